@@ -1,0 +1,90 @@
+// Exact tests on points and polygons. A polygon is a list of its corners, and its side k runs from
+// corner k to the next one. Products are taken in 128 bits, so no coordinate is too large.
+
+// x grows to the east, and y to the north.
+pub data Point { x: i32, y: i32 }
+
+Point is Ordered
+
+// Returns twice the area of the triangle. It's positive if c is left of the line from a to b.
+pub fn turn(a: Point, b: Point, c: Point) -> i128 {
+  i128(Int(b.x) - a.x) * i128(Int(c.y) - a.y) - i128(Int(b.y) - a.y) * i128(Int(c.x) - a.x)
+}
+
+// Returns twice the area, which is always a whole number. It's negative for a clockwise polygon.
+pub fn doubled_area(polygon: [Point]) -> i128 {
+  var total: i128 = 0
+  for k in 2..polygon.size { total += turn(polygon[0], polygon[k - 1], polygon[k]) }
+  total
+}
+
+// These two step around a polygon of `size` corners.
+pub fn after(k: Int, size: Size) -> Int {
+  if k + 1 == size { 0 } else { k + 1 }
+}
+
+pub fn before(k: Int, size: Size) -> Int {
+  if k == 0 { size - 1 } else { k - 1 }
+}
+
+// Whether the point is on the segment from a to b, counting its ends.
+pub fn is_on_segment(point: Point, a: Point, b: Point) -> Bool {
+  boxes_meet(point, point, a, b) and turn(a, b, point) == 0
+}
+
+fn boxes_meet(a: Point, b: Point, c: Point, d: Point) -> Bool {
+  (min(a.x, b.x) <= max(c.x, d.x))
+    & (min(c.x, d.x) <= max(a.x, b.x))
+    & (min(a.y, b.y) <= max(c.y, d.y))
+    & (min(c.y, d.y) <= max(a.y, b.y))
+}
+
+// Whether the segments from a to b and from c to d have any point in common.
+fn segments_meet(a: Point, b: Point, c: Point, d: Point) -> Bool {
+  boxes_meet(a, b, c, d) and not are_on_one_side(a, b, c, d) and not are_on_one_side(c, d, a, b)
+}
+
+// Whether c and d are both strictly left of the line from a to b, or both strictly right of it.
+fn are_on_one_side(a: Point, b: Point, c: Point, d: Point) -> Bool {
+  first = turn(a, b, c)
+  second = turn(a, b, d)
+  (first > 0 and second > 0) or (first < 0 and second < 0)
+}
+
+// Whether a path through the three points stands still or runs back over itself.
+fn doubles_back(a: Point, b: Point, c: Point) -> Bool {
+  is_on_segment(c, a, b) or is_on_segment(a, b, c)
+}
+
+// Whether two different sides meet anywhere but at a corner that joins them.
+fn sides_clash(polygon: [Point], first: Int, second: Int) -> Bool {
+  first_end = after(first, polygon.size)
+  second_end = after(second, polygon.size)
+  (a, b, c, d) = (polygon[first], polygon[first_end], polygon[second], polygon[second_end])
+  if first_end == second { return doubles_back(a, b, d) }
+  if second_end == first { return doubles_back(c, a, b) }
+  segments_meet(a, b, c, d)
+}
+
+// Whether the polygon has at least three corners, and never crosses or touches itself.
+pub fn is_simple(polygon: [Point]) -> Bool {
+  if polygon.size < 3 { return false }
+
+  // A sweep from west to east only has to compare the sides that overlap in x.
+  var sides = List.filled_by(polygon.size, k => {
+    (start, end) = (polygon[k].x, polygon[after(k, polygon.size)].x)
+    Span { side: k, west: min(start, end), east: max(start, end) }
+  })
+
+  sides.sort_by(span => span.west)
+  for k, span in sides {
+    for other in sides[k + 1..] {
+      if other.west > span.east { break }
+      if sides_clash(polygon, span.side, other.side) { return false }
+    }
+  }
+
+  true
+}
+
+data Span { side: Int, west: i32, east: i32 }
