@@ -1,0 +1,83 @@
+// The map's elements, and one of the shards that store them. Each shard has its own lock while
+// threads are at work.
+import ./geometry { Point }
+
+// The runtime has this many locks for a list of providers, so more shards would only share them.
+pub const shard_count = 1 << shard_bits
+const shard_bits = 7
+
+pub type ShardIndex = Int where 0 <= it < shard_count
+
+// A parcel's number, which the registry chooses.
+pub type ParcelId = Int
+
+// The low bits of these ids name a shard, and the rest name a slot in it.
+pub type CornerId = distinct u32
+pub type EdgeId = distinct u32
+
+// One side of one parcel, which has the parcel on its left. It starts at `corner`, and ends where
+// `next` starts. Its twin is the neighbor's edge along the same line. On the map's outline it has
+// no twin.
+pub data Edge { corner: CornerId, next: EdgeId, twin: EdgeId? }
+
+// An element with its value. A parcel's value is any one of its edges, or none if it doesn't exist.
+pub type Entry = corner(CornerId, Point) | edge(EdgeId, Edge) | parcel(ParcelId, EdgeId?)
+
+pub fn CornerId.shard(self) -> ShardIndex { Int(self) % shard_count }
+pub fn EdgeId.shard(self) -> ShardIndex { Int(self) % shard_count }
+fn CornerId.slot(self) -> Size { Int(self) / shard_count }
+fn EdgeId.slot(self) -> Size { Int(self) / shard_count }
+
+// The hash spreads any scheme of numbering over all of the shards.
+pub fn parcel_shard(id: ParcelId) -> ShardIndex {
+  Int((u64.wrap(id) *% 0x9e37_79b9_7f4a_7c15) >> (64 - shard_bits))
+}
+
+pub fn Entry.shard(self) -> ShardIndex {
+  match self {
+    :corner(id, _) => id.shard()
+    :edge(id, _) => id.shard()
+    :parcel(id, _) => parcel_shard(id)
+  }
+}
+
+pub type Shard {
+  index: ShardIndex,
+  corners: List<Point> = [],
+  edges: List<Edge> = [],
+  parcels: Map<ParcelId, EdgeId> = Map(),
+}
+
+pub fn Shard.new(index: ShardIndex) -> Shard { Shard { index } }
+
+pub fn Shard.corner(self, id: CornerId) -> Point { @corners[id.slot()] }
+pub fn Shard.edge(self, id: EdgeId) -> Edge { @edges[id.slot()] }
+pub fn Shard.parcel(self, id: ParcelId) -> EdgeId? { @parcels.get(id) }
+pub fn Shard.parcel_ids(self) -> List<ParcelId> { @parcels.keys() }
+
+pub fn Shard.add_corner(edit self, point: Point) -> CornerId {
+  @corners.push(point)
+  CornerId(@id_of(@corners.size - 1))
+}
+
+pub fn Shard.add_edge(edit self, edge: Edge) -> EdgeId {
+  @edges.push(edge)
+  EdgeId(@id_of(@edges.size - 1))
+}
+
+fn Shard.id_of(self, slot: Size) -> u32 {
+  u32.of(slot * shard_count + @index) else panic("a shard has run out of 32-bit ids")
+}
+
+// Stores an entry, and returns the one that it replaced. Writing that one undoes the write.
+pub fn Shard.write(edit self, entry: Entry) -> ignorable Entry {
+  match entry {
+    :corner(id, point) => :corner(id, replace(edit @corners[id.slot()], point))
+    :edge(id, edge) => :edge(id, replace(edit @edges[id.slot()], edge))
+    :parcel(id, edge) => {
+      previous = @parcel(id)
+      if edge is some(first) { @parcels[id] = first } else { @parcels.swap_remove(id) }
+      :parcel(id, previous)
+    }
+  }
+}
