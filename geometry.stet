@@ -88,3 +88,14 @@ pub fn is_simple(polygon: [Point]) -> Bool {
 }
 
 data Span { side: Int, west: i32, east: i32 }
+
+// Whether a polygon that was simple and counterclockwise still is, now that one corner has moved.
+pub fn is_sound_after_move(polygon: [Point], moved: Int) -> Bool {
+  for side in [before(moved, polygon.size), moved] {
+    for other in 0..polygon.size {
+      if other != side and sides_clash(polygon, side, other) { return false }
+    }
+  }
+
+  doubled_area(polygon) > 0
+}

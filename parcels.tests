@@ -1,7 +1,48 @@
-import ./samples { square, squares }
+import ./samples { at, move, shape, square, squares }
 
 test "a map can be read and measured" {
   land = Land.of(squares(3, 2))
   expect land.parcel(5) == square(5, 4, 4) and land.parcels() == squares(3, 2)
   expect land.doubled_area() == 2 * 12 * 8
+}
+
+// Returns why the edit is refused, and checks that it then leaves the map alone.
+fn refusal_of(parcels: [Parcel], change: Edit) -> Refusal? {
+  var land = Land.of(parcels)
+  before = land.parcels()
+  land.apply(change) catch refusal {
+    expect land.parcels() == before
+    return refusal
+  }
+
+  none
+}
+
+test "a corner moves for every parcel that shares it" {
+  var land = Land.of(squares(2, 2))
+  land.apply(move(each(1..=4), at(4, 4), at(5, 6)))
+  expect land.parcels() == [
+    shape(1, [(0, 0), (4, 0), (5, 6), (0, 4)]),
+    shape(2, [(4, 0), (8, 0), (8, 4), (5, 6)]),
+    shape(3, [(0, 4), (5, 6), (4, 8), (0, 8)]),
+    shape(4, [(4, 8), (5, 6), (8, 4), (8, 8)]),
+  ]
+}
+
+test "a move has to name a parcel and one of its corners" {
+  expect refusal_of(squares(2, 2), move(9, at(4, 4), at(5, 5))) == :no_such_parcel
+  expect refusal_of(squares(2, 2), move(1, at(8, 8), at(5, 5))) == :no_such_corner
+}
+
+test "a move that suits the named parcel is refused if it would ruin a neighbor" {
+  to = each(at(8, 8), at(8, 6), at(9, 9))
+  expect refusal_of(squares(3, 3), move(1, at(4, 4), to)) == :would_overlap
+}
+
+test "a corner may slide along the outline, but not change it" {
+  expect refusal_of(squares(2, 1), move(each(1, 2), at(4, 0), at(7, 0))) is none
+  expect refusal_of(squares(2, 1), move(each(1, 2), at(4, 0), at(8, 0))) == :would_overlap
+  expect refusal_of(squares(2, 1), move(1, at(4, 0), at(4, each(-1, 1)))) == :changes_outline
+  expect refusal_of(squares(2, 1), move(1, at(0, 0), at(1, 0))) == :changes_outline
+  expect refusal_of(squares(2, 1), move(1, at(0, 0), at(0, 0))) is none
 }

@@ -1,4 +1,5 @@
-// Small maps that the tests share.
+// Small maps and edits that the tests share.
+import ./editor { Edit, Move }
 import ./geometry { Point }
 import ./mesh { Parcel }
 
@@ -16,3 +17,5 @@ pub fn square(id: Int, x: i32, y: i32, side: i32 = 4) -> Parcel {
 pub fn squares(columns: Size, rows: Size) -> List<Parcel> {
   List.filled_by(columns * rows, k => square(k + 1, i32(k % columns * 4), i32(k / columns * 4)))
 }
+
+pub fn move(parcel: Int, from: Point, to: Point) -> Edit { :move_corner(Move { parcel, from, to }) }

@@ -1,0 +1,23 @@
+// How an edit reaches the map's elements.
+import ./geometry { Point }
+import ./mesh { Mesh }
+import ./shard { CornerId, Edge, EdgeId, Entry, ParcelId }
+
+// An edit reads an element before it writes it, and any read may fail.
+pub trait Store {
+  type Failure
+  read_corner(edit self, id: CornerId) -> Point fails Self.Failure
+  read_edge(edit self, id: EdgeId) -> Edge fails Self.Failure
+  read_parcel(edit self, id: ParcelId) -> EdgeId? fails Self.Failure
+
+  // Returns the entry that was replaced.
+  write(edit self, entry: Entry) -> Entry
+}
+
+// An edit that has the map to itself uses it directly.
+pub Mesh is Store {
+  fn read_corner(edit self, id: CornerId) -> Point { @corner(id) }
+  fn read_edge(edit self, id: EdgeId) -> Edge { @edge(id) }
+  fn read_parcel(edit self, id: ParcelId) -> EdgeId? { @first_edge(id) }
+  fn write(edit self, entry: Entry) -> Entry { @shards[entry.shard()].write(entry) }
+}
