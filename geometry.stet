@@ -99,3 +99,38 @@ pub fn is_sound_after_move(polygon: [Point], moved: Int) -> Bool {
 
   doubled_area(polygon) > 0
 }
+
+// Returns a side that the point is on.
+pub fn find_side(polygon: [Point], point: Point) -> Int? {
+  for k, start in polygon {
+    if is_on_segment(point, start, polygon[after(k, polygon.size)]) { return k }
+  }
+
+  none
+}
+
+// Whether the segment between two corners of a simple, counterclockwise polygon is strictly inside
+// it, apart from its ends.
+pub fn is_diagonal(polygon: [Point], from: Int, to: Int) -> Bool {
+  if not heads_inside(polygon, from, polygon[to]) { return false }
+
+  for k in 0..polygon.size {
+    end = after(k, polygon.size)
+    if k == from or k == to or end == from or end == to { continue }
+    if segments_meet(polygon[from], polygon[to], polygon[k], polygon[end]) { return false }
+  }
+
+  true
+}
+
+// Whether a line from corner k toward the target starts out strictly inside the polygon.
+fn heads_inside(polygon: [Point], k: Int, target: Point) -> Bool {
+  (previous, next) = (polygon[before(k, polygon.size)], polygon[after(k, polygon.size)])
+  is_left_of_incoming = turn(previous, polygon[k], target) > 0
+  is_left_of_outgoing = turn(polygon[k], next, target) > 0
+  if turn(previous, polygon[k], next) >= 0 {
+    is_left_of_incoming and is_left_of_outgoing
+  } else {
+    is_left_of_incoming or is_left_of_outgoing
+  }
+}

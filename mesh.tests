@@ -1,8 +1,30 @@
 import ./samples { shape, square, squares }
 
+// Checks every link, and that the shards hold nothing that the parcels don't use.
+pub fn expect_sound(mesh: Mesh) {
+  var corners = Map<Point, CornerId>(), edges = Map<(Point, Point), EdgeId>()
+  for parcel in mesh.parcels() {
+    var id = mesh.first_edge(parcel.id) else panic("the parcel exists")
+    for _ in parcel.corners {
+      edge = mesh.edge(id)
+      ends = (mesh.corner(edge.corner), mesh.corner(mesh.edge(edge.next).corner))
+      expect corners.get_or_insert(ends.0, edge.corner) == edge.corner
+      expect not edges.has(ends)
+      edges[ends] = id
+      id = edge.next
+    }
+  }
+
+  for (start, end), id in edges { expect mesh.edge(id).twin == edges.get((end, start)) }
+  expect mesh.shards.sum(part => shard.element_count(part))
+    == corners.size + edges.size + mesh.parcels().size
+}
+
 test "a map gives back the parcels that it was built from" {
   parcels = squares(each(1, 2, 20), each(0, 1, 13))
-  expect Mesh.of(parcels.reversed()).parcels() == parcels
+  mesh = Mesh.of(parcels.reversed())
+  expect mesh.parcels() == parcels
+  expect_sound(mesh)
 }
 
 test "corners come back counterclockwise from the least" {

@@ -10,6 +10,7 @@ pub type Point = geometry.Point
 pub type Parcel = mesh.Parcel
 pub type BadMap = mesh.BadMap
 pub type Edit = editor.Edit
+pub type Split = editor.Split
 pub type Move = editor.Move
 pub type Refusal = editor.Refusal
 

@@ -1,4 +1,5 @@
-import ./samples { at, move, shape, square, squares }
+import ./mesh { expect_sound }
+import ./samples { at, move, shape, split, square, squares }
 
 test "a map can be read and measured" {
   land = Land.of(squares(3, 2))
@@ -12,6 +13,7 @@ fn refusal_of(parcels: [Parcel], change: Edit) -> Refusal? {
   before = land.parcels()
   land.apply(change) catch refusal {
     expect land.parcels() == before
+    expect_sound(land.editor.store)
     return refusal
   }
 
@@ -45,4 +47,38 @@ test "a corner may slide along the outline, but not change it" {
   expect refusal_of(squares(2, 1), move(1, at(4, 0), at(4, each(-1, 1)))) == :changes_outline
   expect refusal_of(squares(2, 1), move(1, at(0, 0), at(1, 0))) == :changes_outline
   expect refusal_of(squares(2, 1), move(1, at(0, 0), at(0, 0))) is none
+}
+
+test "a split gives its right side to the new parcel, and a corner to the neighbor" {
+  var land = Land.of(squares(2, 1))
+  land.apply(split(1, at(0, 1), at(4, 3), 7))
+  expect_sound(land.editor.store)
+  expect land.parcels() == [
+    shape(1, [(0, 1), (4, 3), (4, 4), (0, 4)]),
+    shape(2, [(4, 0), (8, 0), (8, 4), (4, 4), (4, 3)]),
+    shape(7, [(0, 0), (4, 0), (4, 3), (0, 1)]),
+  ]
+}
+
+test "a split needs a parcel, an unused id, and two points of the boundary" {
+  expect refusal_of(squares(2, 1), split(3, at(0, 0), at(4, 4), 7)) == :no_such_parcel
+  expect refusal_of(squares(2, 1), split(1, at(0, 0), at(4, 4), each(1, 2))) == :id_in_use
+  expect refusal_of(squares(2, 1), split(1, at(4, 1), at(2, 2), 7)) == :not_on_boundary
+}
+
+test "a cut may not run along the boundary, touch it or leave the parcel" {
+  dented = [shape(1, [(0, 0), (8, 0), (8, 8), (4, 4), (0, 8)])]
+  for (from, to) in [
+    (at(1, 0), at(1, 0)),
+    (at(1, 0), at(5, 0)),
+    (at(0, 4), at(8, 4)),
+    (at(0, 6), at(8, 6)),
+    (at(0, 8), at(8, 8)),
+    (at(0, 0), at(6, 6)),
+  ] {
+    expect refusal_of(dented, split(1, from, to, 2)) == :cut_not_inside
+    expect refusal_of(dented, split(1, to, from, 2)) == :cut_not_inside
+  }
+
+  expect refusal_of(dented, split(1, at(4, 4), at(8, 6), 2)) is none
 }

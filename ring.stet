@@ -18,3 +18,9 @@ pub fn Ring.push(edit self, id: EdgeId, edge: Edge, point: Point) {
   @edges.push(edge)
   @points.push(point)
 }
+
+pub fn Ring.insert(edit self, k: Int, id: EdgeId, edge: Edge, point: Point) {
+  @ids.insert(k, id)
+  @edges.insert(k, edge)
+  @points.insert(k, point)
+}

@@ -1,5 +1,5 @@
 // Small maps and edits that the tests share.
-import ./editor { Edit, Move }
+import ./editor { Edit, Move, Split }
 import ./geometry { Point }
 import ./mesh { Parcel }
 
@@ -19,3 +19,7 @@ pub fn squares(columns: Size, rows: Size) -> List<Parcel> {
 }
 
 pub fn move(parcel: Int, from: Point, to: Point) -> Edit { :move_corner(Move { parcel, from, to }) }
+
+pub fn split(parcel: Int, from: Point, to: Point, new_parcel: Int) -> Edit {
+  :split(Split { parcel, from, to, new_parcel })
+}

@@ -1,6 +1,7 @@
 // The map's elements, and one of the shards that store them. Each shard has its own lock while
 // threads are at work.
 import ./geometry { Point }
+import ./pool { Pool }
 
 // The runtime has this many locks for a list of providers, so more shards would only share them.
 pub const shard_count = 1 << shard_bits
@@ -20,6 +21,8 @@ pub type EdgeId = distinct u32
 // no twin.
 pub data Edge { corner: CornerId, next: EdgeId, twin: EdgeId? }
 
+pub type Element = corner(CornerId) | edge(EdgeId) | parcel(ParcelId)
+
 // An element with its value. A parcel's value is any one of its edges, or none if it doesn't exist.
 pub type Entry = corner(CornerId, Point) | edge(EdgeId, Edge) | parcel(ParcelId, EdgeId?)
 
@@ -33,36 +36,46 @@ pub fn parcel_shard(id: ParcelId) -> ShardIndex {
   Int((u64.wrap(id) *% 0x9e37_79b9_7f4a_7c15) >> (64 - shard_bits))
 }
 
-pub fn Entry.shard(self) -> ShardIndex {
+pub fn Element.shard(self) -> ShardIndex {
   match self {
-    :corner(id, _) => id.shard()
-    :edge(id, _) => id.shard()
-    :parcel(id, _) => parcel_shard(id)
+    :corner(id) => id.shard()
+    :edge(id) => id.shard()
+    :parcel(id) => parcel_shard(id)
   }
 }
 
+pub fn Entry.element(self) -> Element {
+  match self {
+    :corner(id, _) => :corner(id)
+    :edge(id, _) => :edge(id)
+    :parcel(id, _) => :parcel(id)
+  }
+}
+
+pub fn Entry.shard(self) -> ShardIndex { @element().shard() }
+
 pub type Shard {
   index: ShardIndex,
-  corners: List<Point> = [],
-  edges: List<Edge> = [],
+  corners: Pool<Point> = Pool(),
+  edges: Pool<Edge> = Pool(),
   parcels: Map<ParcelId, EdgeId> = Map(),
 }
 
 pub fn Shard.new(index: ShardIndex) -> Shard { Shard { index } }
 
-pub fn Shard.corner(self, id: CornerId) -> Point { @corners[id.slot()] }
-pub fn Shard.edge(self, id: EdgeId) -> Edge { @edges[id.slot()] }
+pub fn Shard.corner(self, id: CornerId) -> Point { @corners.slots[id.slot()] }
+pub fn Shard.edge(self, id: EdgeId) -> Edge { @edges.slots[id.slot()] }
 pub fn Shard.parcel(self, id: ParcelId) -> EdgeId? { @parcels.get(id) }
 pub fn Shard.parcel_ids(self) -> List<ParcelId> { @parcels.keys() }
 
 pub fn Shard.add_corner(edit self, point: Point) -> CornerId {
-  @corners.push(point)
-  CornerId(@id_of(@corners.size - 1))
+  slot = @corners.add(point)
+  CornerId(@id_of(slot))
 }
 
 pub fn Shard.add_edge(edit self, edge: Edge) -> EdgeId {
-  @edges.push(edge)
-  EdgeId(@id_of(@edges.size - 1))
+  slot = @edges.add(edge)
+  EdgeId(@id_of(slot))
 }
 
 fn Shard.id_of(self, slot: Size) -> u32 {
@@ -72,12 +85,21 @@ fn Shard.id_of(self, slot: Size) -> u32 {
 // Stores an entry, and returns the one that it replaced. Writing that one undoes the write.
 pub fn Shard.write(edit self, entry: Entry) -> ignorable Entry {
   match entry {
-    :corner(id, point) => :corner(id, replace(edit @corners[id.slot()], point))
-    :edge(id, edge) => :edge(id, replace(edit @edges[id.slot()], edge))
+    :corner(id, point) => :corner(id, replace(edit @corners.slots[id.slot()], point))
+    :edge(id, edge) => :edge(id, replace(edit @edges.slots[id.slot()], edge))
     :parcel(id, edge) => {
       previous = @parcel(id)
       if edge is some(first) { @parcels[id] = first } else { @parcels.swap_remove(id) }
       :parcel(id, previous)
     }
+  }
+}
+
+// Frees a corner or an edge that nothing links to any more.
+pub fn Shard.free(edit self, element: Element) {
+  match element {
+    :corner(id) => @corners.free(id.slot())
+    :edge(id) => @edges.free(id.slot())
+    :parcel(_) => panic("a parcel is removed by a write")
   }
 }

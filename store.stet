@@ -1,7 +1,7 @@
 // How an edit reaches the map's elements.
 import ./geometry { Point }
 import ./mesh { Mesh }
-import ./shard { CornerId, Edge, EdgeId, Entry, ParcelId }
+import ./shard { CornerId, Edge, EdgeId, Element, Entry, ParcelId, ShardIndex }
 
 // An edit reads an element before it writes it, and any read may fail.
 pub trait Store {
@@ -12,6 +12,10 @@ pub trait Store {
 
   // Returns the entry that was replaced.
   write(edit self, entry: Entry) -> Entry
+
+  add_corner(edit self, home: ShardIndex, point: Point) -> CornerId
+  add_edge(edit self, home: ShardIndex, edge: Edge) -> EdgeId
+  free(edit self, element: Element)
 }
 
 // An edit that has the map to itself uses it directly.
@@ -20,4 +24,11 @@ pub Mesh is Store {
   fn read_edge(edit self, id: EdgeId) -> Edge { @edge(id) }
   fn read_parcel(edit self, id: ParcelId) -> EdgeId? { @first_edge(id) }
   fn write(edit self, entry: Entry) -> Entry { @shards[entry.shard()].write(entry) }
+
+  fn add_corner(edit self, home: ShardIndex, point: Point) -> CornerId {
+    @shards[home].add_corner(point)
+  }
+
+  fn add_edge(edit self, home: ShardIndex, edge: Edge) -> EdgeId { @shards[home].add_edge(edge) }
+  fn free(edit self, element: Element) { @shards[element.shard()].free(element) }
 }
