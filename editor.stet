@@ -1,17 +1,20 @@
 // Makes one edit at a time, by following links from the parcel that it names. The map is changed in
 // place, and a log keeps what's needed to undo that until the edit is committed.
-part edits/moving, edits/splitting
+part edits/merging, edits/moving, edits/splitting
 
 import ./geometry { Point, after, before }
 import ./ring { Ring }
 import ./shard { CornerId, Edge, EdgeId, Element, Entry, ParcelId, ShardIndex }
 import ./store { Store }
 
-pub type Edit = split(Split) | move_corner(Move)
+pub type Edit = split(Split) | merge(Merge) | move_corner(Move)
 
 // Cuts `parcel` along a straight line between two points of its boundary. The part on the right,
 // looking from `from` to `to`, becomes `new_parcel`.
 pub data Split { parcel: ParcelId, from: Point, to: Point, new_parcel: ParcelId }
+
+// Adds the land of `absorbed` to its neighbor `parcel`, which leaves its id free.
+pub data Merge { parcel: ParcelId, absorbed: ParcelId }
 
 // Moves the corner of `parcel` that's at `from`, for all of the parcels that share it.
 pub data Move { parcel: ParcelId, from: Point, to: Point }
@@ -21,6 +24,8 @@ pub table Refusal | description: Str {
   id_in_use       | "the new parcel's id is in use"
   not_on_boundary | "an end of the cut isn't on the parcel's boundary"
   cut_not_inside  | "the cut doesn't stay inside the parcel"
+  not_neighbors   | "the parcels don't share a side"
+  would_enclose   | "the merged parcel would surround another"
   no_such_corner  | "the parcel has no corner there"
   would_overlap   | "a boundary would cross or touch another"
   changes_outline | "the map's outline would change"
@@ -35,7 +40,10 @@ pub type Editor<S: Store + Owned> {
   pub store: S,
   undo_log: List<Entry> = [],
   added: List<Element> = [],
+  removed: List<Element> = [],  // These aren't freed until the commit, so an undo can relink them.
   ring: Ring = Ring {},
+  other_ring: Ring = Ring {},
+  positions: Map<CornerId, Int> = Map(),  // Where each corner is in `other_ring`.
 }
 
 pub fn Editor.new(take store: S) -> Editor<S> { Editor { store } }
@@ -44,6 +52,7 @@ pub fn Editor.new(take store: S) -> Editor<S> { Editor { store } }
 pub fn Editor.attempt(edit self, change: Edit) fails Refusal | S.Failure {
   match change {
     :split(split) => @split(split)
+    :merge(merge) => @merge(merge)
     :move_corner(move) => @move_corner(move)
   }
 }
@@ -51,11 +60,13 @@ pub fn Editor.attempt(edit self, change: Edit) fails Refusal | S.Failure {
 pub fn Editor.commit(edit self) {
   @undo_log.clear()
   @added.clear()
+  while @removed.pop() is some(element) { @store.free(element) }
 }
 
 pub fn Editor.undo(edit self) {
   while @undo_log.pop() is some(entry) { _ = @store.write(entry) }
   while @added.pop() is some(element) { @store.free(element) }
+  @removed.clear()
 }
 
 fn Editor.write(edit self, entry: Entry) { @undo_log.push(@store.write(entry)) }

@@ -11,6 +11,7 @@ pub type Parcel = mesh.Parcel
 pub type BadMap = mesh.BadMap
 pub type Edit = editor.Edit
 pub type Split = editor.Split
+pub type Merge = editor.Merge
 pub type Move = editor.Move
 pub type Refusal = editor.Refusal
 

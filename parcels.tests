@@ -1,5 +1,5 @@
 import ./mesh { expect_sound }
-import ./samples { at, move, shape, split, square, squares }
+import ./samples { at, merge, move, shape, split, square, squares }
 
 test "a map can be read and measured" {
   land = Land.of(squares(3, 2))
@@ -81,4 +81,35 @@ test "a cut may not run along the boundary, touch it or leave the parcel" {
   }
 
   expect refusal_of(dented, split(1, at(4, 4), at(8, 6), 2)) is none
+}
+
+test "a merge removes the shared boundary, and keeps the corners at its ends" {
+  var land = Land.of(squares(2, 2))
+  for change in [merge(1, 2), merge(4, 3), merge(4, 1)] { land.apply(change) }
+  expect_sound(land.editor.store)
+  expect land.parcels()
+    == [shape(4, [(0, 0), (4, 0), (8, 0), (8, 4), (8, 8), (4, 8), (0, 8), (0, 4)])]
+}
+
+test "a merge undoes a split, and frees the id" {
+  var land = Land.of(squares(2, 1))
+  for _ in 0..2 {
+    land.apply(split(1, at(0, 0), at(4, 4), 3))
+    land.apply(merge(1, 3))
+    expect land.parcels() == squares(2, 1)
+  }
+}
+
+test "only parcels that share a side can merge" {
+  expect refusal_of(squares(2, 2), merge(1, 5)) == :no_such_parcel
+  expect refusal_of(squares(2, 2), merge(5, 1)) == :no_such_parcel
+  expect refusal_of(squares(2, 2), merge(1, each(1, 4))) == :not_neighbors
+}
+
+test "a merge may not surround a parcel, even by closing at one corner" {
+  var land = Land.of(squares(3, 3))
+  for absorbed in [2, 3, 4, 6, 7] { land.apply(merge(1, absorbed)) }
+  expect refusal_of(land.parcels(), merge(1, 8)) == :would_enclose
+  land.apply(merge(8, 9))
+  expect refusal_of(land.parcels(), merge(1, 8)) == :would_enclose
 }

@@ -1,5 +1,5 @@
 // Small maps and edits that the tests share.
-import ./editor { Edit, Move, Split }
+import ./editor { Edit, Merge, Move, Split }
 import ./geometry { Point }
 import ./mesh { Parcel }
 
@@ -23,3 +23,5 @@ pub fn move(parcel: Int, from: Point, to: Point) -> Edit { :move_corner(Move { p
 pub fn split(parcel: Int, from: Point, to: Point, new_parcel: Int) -> Edit {
   :split(Split { parcel, from, to, new_parcel })
 }
+
+pub fn merge(parcel: Int, absorbed: Int) -> Edit { :merge(Merge { parcel, absorbed }) }
