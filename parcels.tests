@@ -1,5 +1,7 @@
+import random
 import ./mesh { expect_sound }
-import ./samples { at, merge, move, shape, split, square, squares }
+import ./model
+import ./samples { at, merge, move, rough_edit, shape, split, square, squares }
 
 test "a map can be read and measured" {
   land = Land.of(squares(3, 2))
@@ -112,4 +114,39 @@ test "a merge may not surround a parcel, even by closing at one corner" {
   expect refusal_of(land.parcels(), merge(1, 8)) == :would_enclose
   land.apply(merge(8, 9))
   expect refusal_of(land.parcels(), merge(1, 8)) == :would_enclose
+}
+
+fn try_edit(edit land: Land, change: Edit) -> Refusal? {
+  land.apply(change) catch refusal { return refusal }
+  none
+}
+
+// Runs random edits on a map and on the model, and returns the refusals that came up.
+fn compare_with_model(seed: Int, edit_count: Size) -> Set<Refusal> {
+  var rng = random.new(seed), expected = squares(4, 4), land = Land.of(expected)
+  var refusals = Set<Refusal>()
+  for _ in 0..edit_count {
+    change = rough_edit(edit rng, expected)
+    outcome = try_edit(edit land, change)
+    expected = model.apply(expected, change) catch refusal {
+      expect outcome == refusal
+      refusals.add(refusal)
+      continue
+    }
+
+    expect outcome is none and land.parcels() == expected
+  }
+
+  expect land.parcels() == expected and land.doubled_area() == 2 * 16 * 16
+  expect Land.of(expected) succeeds
+  expect_sound(land.editor.store)
+  refusals
+}
+
+test "edits agree with a plain model, and lose no land" (seed: Int) {
+  _ = compare_with_model(seed, 150)
+}
+
+test "a long run agrees with the model too, and meets every kind of refusal" {
+  expect compare_with_model(1, 3000) == Set.of(Refusal.all)
 }

@@ -1,4 +1,5 @@
 // Small maps and edits that the tests share.
+import random { Rng }
 import ./editor { Edit, Merge, Move, Split }
 import ./geometry { Point }
 import ./mesh { Parcel }
@@ -25,3 +26,32 @@ pub fn split(parcel: Int, from: Point, to: Point, new_parcel: Int) -> Edit {
 }
 
 pub fn merge(parcel: Int, absorbed: Int) -> Edit { :merge(Merge { parcel, absorbed }) }
+
+// Makes up an edit that may well be refused. Its points are on or near the parcel's corners and
+// sides, so on a small map they often line up exactly with others.
+pub fn rough_edit(edit rng: Rng, parcels: [Parcel]) -> Edit {
+  parcel = parcels[rng.below(parcels.size)]
+  from = near_boundary(edit rng, parcel)
+  match rng.below(5) {
+    0 | 1 => split(parcel.id, from, near_boundary(edit rng, parcel), rng.between(1, 40))
+    2 => {
+      touching = parcels.filter(other => other.corners.has(from))
+      merge(parcel.id, rng.choice(touching)?.id else rng.between(1, 40))
+    }
+    else => move(parcel.id, from, nudged(edit rng, from, 3))
+  }
+}
+
+fn near_boundary(edit rng: Rng, parcel: Parcel) -> Point {
+  k = rng.below(parcel.corners.size)
+  (a, b) = (parcel.corners[k], parcel.corners[(k + 1) % parcel.corners.size])
+  match rng.below(8) {
+    0 => nudged(edit rng, a, 1)
+    1 | 2 => at((a.x + b.x) / 2, (a.y + b.y) / 2)
+    else => a
+  }
+}
+
+fn nudged(edit rng: Rng, point: Point, reach: Int) -> Point {
+  at(point.x + i32(rng.between(-reach, reach)), point.y + i32(rng.between(-reach, reach)))
+}

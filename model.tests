@@ -1,0 +1,129 @@
+// A slow, plain version of the edits, on a list of polygons with no links. It calls none of the
+// package's code. It makes each change and then judges the result.
+import ./editor { Edit, Merge, Move, Refusal, Split }
+import ./geometry { Point }
+import ./mesh { Parcel }
+
+// Returns the parcels after the edit, in the form that `Land.parcels` has.
+pub fn apply(parcels: [Parcel], change: Edit) -> List<Parcel> fails Refusal {
+  changed = match change {
+    :split(split) => after_split(parcels, split)
+    :merge(merge) => after_merge(parcels, merge)
+    :move_corner(move) => after_move(parcels, move)
+  }
+
+  changed.sorted_by(parcel => parcel.id).map(parcel => {
+    Parcel { id: parcel.id, corners: starting_at(parcel.corners, parcel.corners.sorted()[0]) }
+  })
+}
+
+fn after_split(parcels: [Parcel], split: Split) -> List<Parcel> fails Refusal {
+  _ = corners_of(parcels, split.parcel)
+  if parcels.any(parcel => parcel.id == split.new_parcel) { fail :id_in_use }
+
+  marked = parcels.map(parcel => {
+    Parcel {
+      id: parcel.id,
+      corners: with_corner(with_corner(parcel.corners, split.from), split.to),
+    }
+  })
+
+  whole = corners_of(marked, split.parcel)
+  if not whole.has(split.from) or not whole.has(split.to) { fail :not_on_boundary }
+
+  halves = [
+    Parcel { id: split.parcel, corners: stretch(whole, split.to, split.from) },
+    Parcel { id: split.new_parcel, corners: stretch(whole, split.from, split.to) },
+  ]
+
+  if not halves.all(half => is_proper(half.corners)) { fail :cut_not_inside }
+  marked.filter(parcel => parcel.id != split.parcel) + halves.list()
+}
+
+fn after_merge(parcels: [Parcel], merge: Merge) -> List<Parcel> fails Refusal {
+  pair = [merge.parcel, merge.absorbed]
+  both = pair.flat_map(id => sides(corners_of(parcels, id)))
+  outer = unshared(both)
+  if outer.size == both.size { fail :not_neighbors }
+
+  var corners: List<Point> = [outer[0].0]
+  while corners.size < outer.size {
+    onward = outer.filter(side => side.0 == corners[corners.size - 1])
+    corners.push(onward[0].1)
+  }
+
+  if not is_proper(corners) { fail :would_enclose }
+  parcels.filter(parcel => not pair.has(parcel.id)) + [Parcel { id: merge.parcel, corners }]
+}
+
+fn after_move(parcels: [Parcel], move: Move) -> List<Parcel> fails Refusal {
+  if not corners_of(parcels, move.parcel).has(move.from) { fail :no_such_corner }
+
+  moved = parcels.map(parcel => {
+    Parcel {
+      id: parcel.id,
+      corners: parcel.corners.map(p => if p == move.from { move.to } else { p }),
+    }
+  })
+
+  if not moved.all(parcel => is_proper(parcel.corners)) { fail :would_overlap }
+  if outline_bends(moved) != outline_bends(parcels) { fail :changes_outline }
+  moved
+}
+
+fn corners_of(parcels: [Parcel], id: Int) -> List<Point> fails Refusal {
+  (parcels.first_where(parcel => parcel.id == id) else fail :no_such_parcel).corners
+}
+
+fn sides(corners: [Point]) -> List<(Point, Point)> {
+  List.filled_by(corners.size, k => (corners[k], corners[(k + 1) % corners.size]))
+}
+
+fn unshared(all: [(Point, Point)]) -> List<(Point, Point)> {
+  all.filter(((a, b)) => not all.has((b, a)))
+}
+
+fn outline_bends(parcels: [Parcel]) -> Set<Point> {
+  outline = unshared(parcels.flat_map(parcel => sides(parcel.corners)))
+  bends = outline.filter(((a, b)) => outline.any(((c, d)) => b == c and cross(a, b, d) != 0))
+  Set.of(bends.map(side => side.1))
+}
+
+fn starting_at(corners: [Point], first: Point) -> List<Point> {
+  k = corners.find(first) else panic("it's a corner")
+  corners[k..] + corners[..k]
+}
+
+fn stretch(corners: [Point], first: Point, last: Point) -> List<Point> {
+  turned = starting_at(corners, first)
+  copy turned[..(turned.find(last) else panic("it's a corner")) + 1]
+}
+
+fn with_corner(corners: [Point], point: Point) -> List<Point> {
+  var all = List<Point>()
+  for (a, b) in sides(corners) {
+    all.push(a)
+    if is_between(point, a, b) { all.push(point) }
+  }
+
+  all
+}
+
+// Whether the polygon is simple and counterclockwise.
+pub fn is_proper(corners: [Point]) -> Bool {
+  all = sides(corners)
+  Set.of(corners).size == corners.size
+    and all.sum(((a, b)) => Int(a.x) * b.y - Int(b.x) * a.y) > 0
+    and not all.any(((a, b)) => corners.any(point => is_between(point, a, b)))
+    and not all.any(((a, b)) => all.any(((c, d)) => {
+      cross(a, b, c) * cross(a, b, d) < 0 and cross(c, d, a) * cross(c, d, b) < 0
+    }))
+}
+
+fn is_between(point: Point, a: Point, b: Point) -> Bool {
+  cross(a, b, point) == 0 and (a < point < b or b < point < a)
+}
+
+fn cross(a: Point, b: Point, c: Point) -> Int {
+  Int(b.x - a.x) * (c.y - a.y) - Int(b.y - a.y) * (c.x - a.x)
+}
