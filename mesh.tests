@@ -1,6 +1,6 @@
 import ./samples { shape, square, squares }
 
-// Checks every link, and that the shards hold nothing that the parcels don't use.
+// Checks every link, and that the shards hold no claims, and nothing that the parcels don't use.
 pub fn expect_sound(mesh: Mesh) {
   var corners = Map<Point, CornerId>(), edges = Map<(Point, Point), EdgeId>()
   for parcel in mesh.parcels() {
@@ -16,6 +16,7 @@ pub fn expect_sound(mesh: Mesh) {
   }
 
   for (start, end), id in edges { expect mesh.edge(id).twin == edges.get((end, start)) }
+  expect not mesh.shards.any(part => shard.has_claims(part))
   expect mesh.shards.sum(part => shard.element_count(part))
     == corners.size + edges.size + mesh.parcels().size
 }

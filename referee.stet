@@ -1,8 +1,6 @@
 // Deals out a batch's edits, settles their collisions, and records the order in which they commit.
-// An edit's age is its place in the batch, so a lower number is older.
 import ./editor { Refusal }
-
-pub type Age = u32
+import ./shard { Age }
 
 // What became of a batch. Each edit is named by its place in the batch's list.
 pub data Report {

@@ -12,6 +12,9 @@ pub type ShardIndex = Int where 0 <= it < shard_count
 // A parcel's number, which the registry chooses.
 pub type ParcelId = Int
 
+// An edit's place in its batch, so a lower number is older.
+pub type Age = u32
+
 // The low bits of these ids name a shard, and the rest name a slot in it.
 pub type CornerId = distinct u32
 pub type EdgeId = distinct u32
@@ -54,27 +57,31 @@ pub fn Entry.element(self) -> Element {
 
 pub fn Entry.shard(self) -> ShardIndex { @element().shard() }
 
+// The holder sits beside the value, so checking for a conflict costs no extra trip to memory.
+data Slot<T> { value: T, holder: Age? = none }
+
 pub type Shard {
   index: ShardIndex,
-  corners: Pool<Point> = Pool(),
-  edges: Pool<Edge> = Pool(),
+  corners: Pool<Slot<Point>> = Pool(),
+  edges: Pool<Slot<Edge>> = Pool(),
   parcels: Map<ParcelId, EdgeId> = Map(),
+  parcel_holders: Map<ParcelId, Age> = Map(),  // An id can be claimed even if no parcel has it.
 }
 
 pub fn Shard.new(index: ShardIndex) -> Shard { Shard { index } }
 
-pub fn Shard.corner(self, id: CornerId) -> Point { @corners.slots[id.slot()] }
-pub fn Shard.edge(self, id: EdgeId) -> Edge { @edges.slots[id.slot()] }
+pub fn Shard.corner(self, id: CornerId) -> Point { @corners.slots[id.slot()].value }
+pub fn Shard.edge(self, id: EdgeId) -> Edge { @edges.slots[id.slot()].value }
 pub fn Shard.parcel(self, id: ParcelId) -> EdgeId? { @parcels.get(id) }
 pub fn Shard.parcel_ids(self) -> List<ParcelId> { @parcels.keys() }
 
 pub fn Shard.add_corner(edit self, point: Point) -> CornerId {
-  slot = @corners.add(point)
+  slot = @corners.add(Slot { value: point })
   CornerId(@id_of(slot))
 }
 
 pub fn Shard.add_edge(edit self, edge: Edge) -> EdgeId {
-  slot = @edges.add(edge)
+  slot = @edges.add(Slot { value: edge })
   EdgeId(@id_of(slot))
 }
 
@@ -85,8 +92,8 @@ fn Shard.id_of(self, slot: Size) -> u32 {
 // Stores an entry, and returns the one that it replaced. Writing that one undoes the write.
 pub fn Shard.write(edit self, entry: Entry) -> ignorable Entry {
   match entry {
-    :corner(id, point) => :corner(id, replace(edit @corners.slots[id.slot()], point))
-    :edge(id, edge) => :edge(id, replace(edit @edges.slots[id.slot()], edge))
+    :corner(id, point) => :corner(id, replace(edit @corners.slots[id.slot()].value, point))
+    :edge(id, edge) => :edge(id, replace(edit @edges.slots[id.slot()].value, edge))
     :parcel(id, edge) => {
       previous = @parcel(id)
       if edge is some(first) { @parcels[id] = first } else { @parcels.swap_remove(id) }
@@ -101,5 +108,38 @@ pub fn Shard.free(edit self, element: Element) {
     :corner(id) => @corners.free(id.slot())
     :edge(id) => @edges.free(id.slot())
     :parcel(_) => panic("a parcel is removed by a write")
+  }
+}
+
+// Returns the edit that has claimed the element.
+pub fn Shard.holder(self, element: Element) -> Age? {
+  match element {
+    :corner(id) => @corners.slots[id.slot()].holder
+    :edge(id) => @edges.slots[id.slot()].holder
+    :parcel(id) => @parcel_holders.get(id)
+  }
+}
+
+// Claims the element, unless another edit holds it. Returns its holder afterward.
+pub fn Shard.claim_for(edit self, age: Age, element: Element) -> ignorable Age {
+  if @holder(element) is some(holder) { return holder }
+  @set_holder(element, age)
+  age
+}
+
+// An element that this edit freed may belong to another by now, and is then left alone.
+pub fn Shard.release(edit self, age: Age, element: Element) {
+  if @holder(element) == age { @set_holder(element, none) }
+}
+
+fn Shard.set_holder(edit self, element: Element, holder: Age?) {
+  match element {
+    :corner(id) => @corners.slots[id.slot()].holder = holder
+    :edge(id) => @edges.slots[id.slot()].holder = holder
+    :parcel(id) => if holder is some(age) {
+      @parcel_holders[id] = age
+    } else {
+      @parcel_holders.swap_remove(id)
+    }
   }
 }
