@@ -2,9 +2,12 @@
 
 pub module
 
+import cores
+import ./batch
 import ./editor { Editor }
 import ./geometry
 import ./mesh { Mesh }
+import ./referee
 
 pub type Point = geometry.Point
 pub type Parcel = mesh.Parcel
@@ -14,6 +17,19 @@ pub type Split = editor.Split
 pub type Merge = editor.Merge
 pub type Move = editor.Move
 pub type Refusal = editor.Refusal
+pub type Report = referee.Report
+pub type Refused = referee.Refused
+pub type Collision = referee.Collision
+
+// A batch's task was canceled or ran out of time. The edits in `report` are done, and the others
+// have left no trace.
+pub data Canceled { report: Report }
+
+pub Canceled is Shown {
+  fn text(self) -> Text uses nothing {
+    "the batch was canceled after {@report.commit_order.size} commits"
+  }
+}
 
 // Parcels that cover one piece of land, with no gap or overlap.
 pub type Land { editor: Editor<Mesh> }
@@ -43,4 +59,20 @@ pub fn Land.apply(edit self, change: Edit) fails Refusal uses nothing {
   }
 
   @editor.commit()
+}
+
+// Applies a batch of edits, on one thread for each core unless `max_threads` is lower. Each is
+// committed or refused exactly once, though not always in the list's order. The map ends up just as
+// if `apply` had been called for each edit in the report's `commit_order`.
+//
+// Only main's own task can start threads. Called from any other, this runs on one.
+pub fn Land.apply_all(edit self, edits: [Edit], max_threads: Size? = none) -> Report fails Canceled
+    uses tasks {
+  require max_threads != 0
+  require edits.size <= 1 << 32  // An age has 32 bits.
+
+  worker_count = min(cores.count(), max_threads else cores.count())
+  report = batch.run(edit @editor.store, edits, worker_count)
+  if report.commit_order.size + report.refused.size < edits.size { fail Canceled { report } }
+  report
 }

@@ -150,3 +150,17 @@ test "edits agree with a plain model, and lose no land" (seed: Int) {
 test "a long run agrees with the model too, and meets every kind of refusal" {
   expect compare_with_model(1, 3000) == Set.of(Refusal.all)
 }
+
+test "a batch on one thread goes in the list's order" {
+  var land = Land.of(squares(2, 1))
+  report =
+    land.apply_all([split(1, at(0, 0), at(4, 4), 3), merge(1, 2), merge(1, 3)], max_threads: 1)
+  expect report.commit_order == [0, 2] and land.parcels() == squares(2, 1)
+  expect report.refused == [Refused { index: 1, reason: :not_neighbors, commits_before: 1 }]
+}
+
+test "a batch or a map may be empty" {
+  var land = Land.of([])
+  expect land.apply_all([]) == Report {}
+  expect land.apply_all([merge(1, 2)]).refused[0].reason == :no_such_parcel
+}
