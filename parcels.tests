@@ -1,4 +1,5 @@
 import random
+import tasks
 import ./mesh { expect_sound }
 import ./model
 import ./samples { at, merge, move, rough_edit, shape, split, square, squares }
@@ -163,4 +164,15 @@ test "a batch or a map may be empty" {
   var land = Land.of([])
   expect land.apply_all([]) == Report {}
   expect land.apply_all([merge(1, 2)]).refused[0].reason == :no_such_parcel
+}
+
+test "a batch that's out of time fails, and reports what it did" {
+  var land = Land.of(squares(2, 1))
+  expect tasks.limit_waits(1s, () => {
+    _ = tasks.sleep(2s)
+    land.apply_all([merge(1, 2)])
+  }) fails Canceled { report: Report { commit_order: [], .. } }
+
+  expect land.parcels() == squares(2, 1)
+  expect land.apply_all([merge(1, 2)]).commit_order == [0]
 }
