@@ -11,6 +11,9 @@ const spacing = 1024
 // Corners start on multiples of this, so most sides have whole-number points to cut from.
 const grain = 16
 
+// A parcel with more corners has more neighbors to absorb, so with no limit a few would take over.
+const max_corners_to_grow = 12
+
 // A number of columns or rows whose coordinates fit in 32 bits.
 pub type Extent = Int where 1 <= it < (1 << 31) / spacing
 
@@ -80,10 +83,11 @@ fn Surveyor.try_edit(edit self, new_id: Int) -> Edit? {
       to: @point_on(corners, @rng.below(corners.size)),
       new_parcel: new_id,
     })
-    3..=5 => :merge(Merge {
-      parcel: try @owners.get((corners[after(k, corners.size)], corners[k])),
-      absorbed: id,
-    })
+    3..=5 => {
+      neighbor = try @owners.get((corners[after(k, corners.size)], corners[k]))
+      if (try @land.parcel(neighbor)).corners.size > max_corners_to_grow { return none }
+      :merge(Merge { parcel: neighbor, absorbed: id })
+    }
     else => :move_corner(Move { parcel: id, from: corners[k], to: try @near(corners[k]) })
   }
 
