@@ -3,6 +3,7 @@
 // replayed: nothing that an edit has seen can change before it commits.
 import tasks { Notify }
 import ./geometry { Point }
+import ./ring { Ring }
 import ./shard { Age, CornerId, Edge, EdgeId, Element, Entry, ParcelId, ShardIndex }
 import ./sharing { Claim, Rulings, Shards }
 import ./store { Store }
@@ -56,17 +57,38 @@ fn Claims.acquire<T: Plain>(edit self, element: Element, ask: nonblocking fn(Age
   value
 }
 
-pub Claims is Store {
-  fn read_corner(edit self, id: CornerId) -> Point fails Halt {
-    @acquire(:corner(id), age => Shards.claim_corner(id.shard(), age, id))
-  }
+fn Claims.acquire_corner(edit self, id: CornerId) -> Point fails Halt {
+  @acquire(:corner(id), age => Shards.claim_corner(id.shard(), age, id))
+}
 
-  fn read_edge(edit self, id: EdgeId) -> Edge fails Halt {
-    @acquire(:edge(id), age => Shards.claim_edge(id.shard(), age, id))
-  }
+fn Claims.acquire_edge(edit self, id: EdgeId) -> Edge fails Halt {
+  @acquire(:edge(id), age => Shards.claim_edge(id.shard(), age, id))
+}
+
+pub Claims is Store {
+  fn read_edge(edit self, id: EdgeId) -> Edge fails Halt { @acquire_edge(id) }
 
   fn read_parcel(edit self, id: ParcelId) -> EdgeId? fails Halt {
     @acquire(:parcel(id), age => Shards.claim_parcel(shard.parcel_shard(id), age, id))
+  }
+
+  // Taking a shard's lock costs far more than a claim does, so one call claims as many sides as it
+  // can. That's usually the whole ring.
+  fn read_ring(edit self, first: EdgeId, edit ring: Ring) fails Halt {
+    var id = first
+    while not ring.is_closed() {
+      known = ring.size()
+      id = Shards.claim_sides(id.shard(), @age, id, edit ring)
+      for k in known..ring.size() {
+        @remember(:edge(ring.ids[k]))
+        @remember(:corner(ring.edges[k].corner))
+      }
+
+      if ring.is_closed() { break }
+      edge = @acquire_edge(id)
+      ring.push(id, edge, @acquire_corner(edge.corner))
+      id = edge.next
+    }
   }
 
   fn write(edit self, entry: Entry) -> Entry { Shards.write(entry.shard(), @age, entry) }

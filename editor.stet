@@ -95,11 +95,5 @@ fn Editor.load_parcel(edit self, id: ParcelId) fails Refusal | S.Failure {
 // Reads into `ring` the boundary that starts with this edge.
 fn Editor.load_ring(edit self, first: EdgeId) fails S.Failure {
   @ring.clear()
-  var id = first
-  loop {
-    edge = @store.read_edge(id)
-    @ring.push(id, edge, @store.read_corner(edge.corner))
-    id = edge.next
-    if id == first { break }
-  }
+  @store.read_ring(first, edit @ring)
 }

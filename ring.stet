@@ -7,6 +7,9 @@ pub data Ring { ids: List<EdgeId> = [], edges: List<Edge> = [], points: List<Poi
 
 pub fn Ring.size(self) -> Size { @ids.size }
 
+// Whether the last side leads back to the first.
+pub fn Ring.is_closed(self) -> Bool { @edges.last() is some(last) and last.next == @ids[0] }
+
 pub fn Ring.clear(edit self) {
   @ids.clear()
   @edges.clear()

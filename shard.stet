@@ -60,6 +60,8 @@ pub fn Entry.shard(self) -> ShardIndex { @element().shard() }
 // The holder sits beside the value, so checking for a conflict costs no extra trip to memory.
 data Slot<T> { value: T, holder: Age? = none }
 
+fn Slot.is_open_to(self, age: Age) -> Bool { @holder is none or @holder == age }
+
 pub type Shard {
   index: ShardIndex,
   corners: Pool<Slot<Point>> = Pool(),
@@ -125,6 +127,19 @@ pub fn Shard.claim_for(edit self, age: Age, element: Element) -> ignorable Age {
   if @holder(element) is some(holder) { return holder }
   @set_holder(element, age)
   age
+}
+
+// Claims an edge together with its corner, and returns their values. It claims neither if another
+// edit holds one, or if the corner is in another shard.
+pub fn Shard.claim_side(edit self, age: Age, id: EdgeId) -> (Edge, Point)? {
+  edit edge = @edges.slots[id.slot()]
+  if not edge.is_open_to(age) or edge.value.corner.shard() != @index { return none }
+  edit corner = @corners.slots[edge.value.corner.slot()]
+  if not corner.is_open_to(age) { return none }
+
+  edge.holder = age
+  corner.holder = age
+  (edge.value, corner.value)
 }
 
 // An element that this edit freed may belong to another by now, and is then left alone.

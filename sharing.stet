@@ -5,6 +5,7 @@ import tasks { Notify }
 import ./editor { Refusal }
 import ./geometry { Point }
 import ./referee { Referee, Report }
+import ./ring { Ring }
 import ./shard { Age, CornerId, Edge, EdgeId, Element, Entry, ParcelId, Shard }
 
 // The element's value, or else the other edit that holds it.
@@ -15,6 +16,11 @@ pub port Shards {
   claim_corner(shard: Int, age: Age, id: CornerId) -> Claim<Point>
   claim_edge(shard: Int, age: Age, id: EdgeId) -> Claim<Edge>
   claim_parcel(shard: Int, age: Age, id: ParcelId) -> Claim<EdgeId?>
+
+  // Claims sides and adds them to the ring, from `start` on, until it closes or comes to a side
+  // that's held or isn't wholly in this shard. Returns the edge that it stopped at.
+  claim_sides(shard: Int, age: Age, start: EdgeId, edit ring: Ring) -> EdgeId
+
   add_corner(shard: Int, age: Age, point: Point) -> CornerId
   add_edge(shard: Int, age: Age, edge: Edge) -> EdgeId
   write(shard: Int, age: Age, entry: Entry) -> Entry
@@ -53,6 +59,17 @@ pub LockedShard is Shards {
   fn claim_parcel(edit self, _shard: Int, age: Age, id: ParcelId) -> Claim<EdgeId?> {
     if @rival(age, :parcel(id)) is some(rival) { return :held_by(rival) }
     :granted(@shard.parcel(id))
+  }
+
+  fn claim_sides(edit self, index: Int, age: Age, start: EdgeId, edit ring: Ring) -> EdgeId {
+    var id = start
+    while id.shard() == index and not ring.is_closed() {
+      (edge, point) = @shard.claim_side(age, id) else break
+      ring.push(id, edge, point)
+      id = edge.next
+    }
+
+    id
   }
 
   fn add_corner(edit self, _shard: Int, age: Age, point: Point) -> CornerId {
