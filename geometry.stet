@@ -29,19 +29,34 @@ pub fn before(k: Int, size: Size) -> Int {
 
 // Whether the point is on the segment from a to b, counting its ends.
 pub fn is_on_segment(point: Point, a: Point, b: Point) -> Bool {
-  boxes_meet(point, point, a, b) and turn(a, b, point) == 0
+  Bounds.of(point, point).meets(Bounds.of(a, b)) and turn(a, b, point) == 0
 }
 
-fn boxes_meet(a: Point, b: Point, c: Point, d: Point) -> Bool {
-  (min(a.x, b.x) <= max(c.x, d.x))
-    & (min(c.x, d.x) <= max(a.x, b.x))
-    & (min(a.y, b.y) <= max(c.y, d.y))
-    & (min(c.y, d.y) <= max(a.y, b.y))
+// A box that's square to the axes, and includes its border.
+data Bounds { west: i32, east: i32, south: i32, north: i32 }
+
+fn Bounds.of(a: Point, b: Point) -> Bounds {
+  Bounds { west: min(a.x, b.x), east: max(a.x, b.x), south: min(a.y, b.y), north: max(a.y, b.y) }
+}
+
+fn Bounds.union(self, other: Bounds) -> Bounds {
+  Bounds {
+    west: min(@west, other.west),
+    east: max(@east, other.east),
+    south: min(@south, other.south),
+    north: max(@north, other.north),
+  }
+}
+
+fn Bounds.meets(self, other: Bounds) -> Bool {
+  (@west <= other.east) & (other.west <= @east) & (@south <= other.north) & (other.south <= @north)
 }
 
 // Whether the segments from a to b and from c to d have any point in common.
 fn segments_meet(a: Point, b: Point, c: Point, d: Point) -> Bool {
-  boxes_meet(a, b, c, d) and not are_on_one_side(a, b, c, d) and not are_on_one_side(c, d, a, b)
+  Bounds.of(a, b).meets(Bounds.of(c, d))
+    and not are_on_one_side(a, b, c, d)
+    and not are_on_one_side(c, d, a, b)
 }
 
 // Whether c and d are both strictly left of the line from a to b, or both strictly right of it.
@@ -70,24 +85,33 @@ fn sides_clash(polygon: [Point], first: Int, second: Int) -> Bool {
 pub fn is_simple(polygon: [Point]) -> Bool {
   if polygon.size < 3 { return false }
 
-  // A sweep from west to east only has to compare the sides that overlap in x.
-  var sides = List.filled_by(polygon.size, k => {
-    (start, end) = (polygon[k].x, polygon[after(k, polygon.size)].x)
-    Span { side: k, west: min(start, end), east: max(start, end) }
-  })
+  // The boxes make a binary tree over runs of sides, in which node k has the children 2k and
+  // 2k + 1. Its second half is the sides themselves. Two runs are only compared if their boxes
+  // meet.
+  size = polygon.size
+  var tree = List.filled(2 * size, Bounds.of(polygon[0], polygon[0]))
+  for k in 0..size {
+    tree[size + k] = Bounds.of(polygon[k], polygon[after(k, size)])
+  }
 
-  sides.sort_by(span => span.west)
-  for k, span in sides {
-    for other in sides[k + 1..] {
-      if other.west > span.east { break }
-      if sides_clash(polygon, span.side, other.side) { return false }
-    }
+  for k in reverse 1..size {
+    if runs_clash(polygon, tree, 2 * k, 2 * k + 1) { return false }
+    tree[k] = tree[2 * k].union(tree[2 * k + 1])
   }
 
   true
 }
 
-data Span { side: Int, west: i32, east: i32 }
+// Whether a side under one node of the tree clashes with a side under the other.
+fn runs_clash(polygon: [Point], tree: [Bounds], first: Int, second: Int) -> Bool {
+  if not tree[first].meets(tree[second]) { return false }
+  (upper, lower) = (min(first, second), max(first, second))
+  if upper >= polygon.size {
+    return sides_clash(polygon, upper - polygon.size, lower - polygon.size)
+  }
+
+  runs_clash(polygon, tree, 2 * upper, lower) or runs_clash(polygon, tree, 2 * upper + 1, lower)
+}
 
 // Whether a polygon that was simple and counterclockwise still is, now that one corner has moved.
 pub fn is_sound_after_move(polygon: [Point], moved: Int) -> Bool {

@@ -1,3 +1,6 @@
+import random
+import ./model
+
 fn polygon_of(pairs: [(i32, i32)]) -> List<Point> { pairs.map(((x, y)) => Point { x, y }) }
 
 test "area is positive counterclockwise, and negative clockwise" {
@@ -27,4 +30,21 @@ test "a line or a point isn't a polygon" {
   expect not is_simple(polygon_of([(0, 0), (1, 1), (2, 2)]))
   expect not is_simple(polygon_of([(0, 0), (1, 1)]))
   expect not is_simple([])
+}
+
+test "the model agrees on which polygons are simple" (seed: Int) {
+  var rng = random.new(seed)
+  for _ in 0..100 {
+    polygon =
+      List.filled_by(rng.between(3, 7), _ => Point { x: i32(rng.below(5)), y: i32(rng.below(5)) })
+    expect is_simple(polygon) == (model.is_proper(polygon) or model.is_proper(polygon.reversed()))
+  }
+}
+
+test "a boundary with many corners in line is checked without comparing every pair" {
+  var polygon = List.filled_by(50_000, k => Point { x: 0, y: i32(k) })
+  polygon.push(Point { x: -5, y: 0 })
+  expect is_simple(polygon)
+  polygon[20_000].x = -5
+  expect not is_simple(polygon)
 }
