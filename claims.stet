@@ -66,15 +66,17 @@ fn Claims.acquire_edge(edit self, id: EdgeId) -> Edge fails Halt {
 }
 
 pub Claims is Store {
-  fn read_edge(edit self, id: EdgeId) -> Edge fails Halt { @acquire_edge(id) }
+  fn read_edge(edit self, id: EdgeId) -> Edge fails Halt uses Rulings, Shards, tasks {
+    @acquire_edge(id)
+  }
 
-  fn read_parcel(edit self, id: ParcelId) -> EdgeId? fails Halt {
+  fn read_parcel(edit self, id: ParcelId) -> EdgeId? fails Halt uses Rulings, Shards, tasks {
     @acquire(:parcel(id), age => Shards.claim_parcel(shard.parcel_shard(id), age, id))
   }
 
   // Taking a shard's lock costs far more than a claim does, so one call claims as many sides as it
   // can. That's usually the whole ring.
-  fn read_ring(edit self, first: EdgeId, edit ring: Ring) fails Halt {
+  fn read_ring(edit self, first: EdgeId, edit ring: Ring) fails Halt uses Rulings, Shards, tasks {
     var id = first
     while not ring.is_closed() {
       known = ring.size()
@@ -91,19 +93,21 @@ pub Claims is Store {
     }
   }
 
-  fn write(edit self, entry: Entry) -> Entry { Shards.write(entry.shard(), @age, entry) }
+  fn write(edit self, entry: Entry) -> Entry uses Shards {
+    Shards.write(entry.shard(), @age, entry)
+  }
 
-  fn add_corner(edit self, home: ShardIndex, point: Point) -> CornerId {
+  fn add_corner(edit self, home: ShardIndex, point: Point) -> CornerId uses Shards {
     id = Shards.add_corner(home, @age, point)
     @remember(:corner(id))
     id
   }
 
-  fn add_edge(edit self, home: ShardIndex, edge: Edge) -> EdgeId {
+  fn add_edge(edit self, home: ShardIndex, edge: Edge) -> EdgeId uses Shards {
     id = Shards.add_edge(home, @age, edge)
     @remember(:edge(id))
     id
   }
 
-  fn free(edit self, element: Element) { Shards.free(element.shard(), element) }
+  fn free(edit self, element: Element) uses Shards { Shards.free(element.shard(), element) }
 }
