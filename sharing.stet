@@ -116,12 +116,10 @@ pub fn LockedReferee.new(take referee: Referee, changed: Notify) -> LockedRefere
 pub LockedReferee is Rulings {
   fn deal(edit self, seat: Size) -> Age? { @referee.deal(seat) }
 
+  // A holder that loses needs no wake. If it's asleep, it's waiting for claims that are about to be
+  // released, and it finds out at its next contest or when it tries to finish.
   fn contest(edit self, seat: Size, holder: Age) -> Bool {
-    earlier_collisions = @referee.report.collisions.size
     @referee.contest(seat, holder)
-
-    // A holder that has just lost may itself be asleep, waiting for an element.
-    if @referee.report.collisions.size > earlier_collisions { @changed.wake_all() }
     @referee.is_beaten(seat)
   }
 
