@@ -104,6 +104,11 @@ pub fn is_simple(polygon: [Point]) -> Bool {
 
 // Whether a side under one node of the tree clashes with a side under the other.
 fn runs_clash(polygon: [Point], tree: [Bounds], first: Int, second: Int) -> Bool {
+  require first >= 1, second >= 1
+
+  // allow(deep-input): Each call goes one level down a balanced tree.
+  decreases 2 * tree.size - first - second
+
   if not tree[first].meets(tree[second]) { return false }
   (upper, lower) = (min(first, second), max(first, second))
   if upper >= polygon.size {
