@@ -39,6 +39,10 @@ pub fn Referee.new(edit_count: Size, seat_count: Size) -> Referee {
 pub fn Referee.deal(edit self, seat: Size) -> Age? {
   require seat < @seats.size, @seats[seat] is none
 
+  claim only_seat_changed(old @seats, @seats, seat)
+  claim @seats[seat]?.age == result and not @is_beaten(seat)
+  claim @report.commit_order == old @report.commit_order
+
   if @next_age == @edit_count { return none }
   age = Age(@next_age)
   @next_age += 1
@@ -51,6 +55,7 @@ pub fn Referee.deal(edit self, seat: Size) -> Age? {
 pub fn Referee.contest(edit self, seat: Size, holder: Age) {
   require seat < @seats.size, @seats[seat] is not none
 
+  claim @report.commit_order == old @report.commit_order
   claim @seats.size == old @seats.size
   claim every k in 0..@seats.size { @seats[k]?.age == (old @seats)[k]?.age }
   claim every k in 0..@seats.size {
@@ -89,7 +94,8 @@ pub fn Referee.finish(edit self, seat: Size, refusal: Refusal?) -> Bool {
   require seat < @seats.size, @seats[seat] is not none
 
   claim result == not (old self).is_beaten(seat)
-  claim if not result { identical(self, old self) }
+  claim only_seat_changed(old @seats, @seats, seat)
+  claim if result { @seats[seat] is none } else { identical(self, old self) }
   claim if result and refusal is none and (old @seats)[seat] is some(held) {
     @report.commit_order == old @report.commit_order + [held.age]
   } else {
@@ -115,8 +121,9 @@ pub fn Referee.finish(edit self, seat: Size, refusal: Refusal?) -> Bool {
 pub fn Referee.retry(edit self, seat: Size) -> Bool {
   require seat < @seats.size, @is_beaten(seat)
 
-  claim @seats.size == old @seats.size
-  claim every k in 0..@seats.size { @seats[k]?.age == (old @seats)[k]?.age }
+  claim only_seat_changed(old @seats, @seats, seat)
+  claim @seats[seat]?.age == (old @seats)[seat]?.age
+  claim @report.commit_order == old @report.commit_order
   claim result == not @is_beaten(seat)
   claim if (old @seats)[seat]?.beaten_by is some(winner) {
     result == (old @seats).all(other => other?.age != winner)
@@ -134,4 +141,16 @@ pub fn Referee.is_beaten(self, seat: Size) -> Bool {
   @seats[seat]?.beaten_by is not none
 }
 
-fn Referee.seat_of(self, age: Age) -> Size? { @seats.find_where(seat => seat?.age == age) }
+fn Referee.seat_of(self, age: Age) -> Size? {
+  claim if result is some(k) {
+    k < @seats.size and @seats[k]?.age == age
+  } else {
+    @seats.all(seat => seat?.age != age)
+  }
+
+  @seats.find_where(seat => seat?.age == age)
+}
+
+spec fn only_seat_changed(before: [Seat?], after: [Seat?], seat: Int) -> Bool {
+  after.size == before.size and every k in 0..after.size { k == seat or after[k] == before[k] }
+}
