@@ -106,7 +106,6 @@ pub fn is_simple(polygon: [Point]) -> Bool {
 fn runs_clash(polygon: [Point], tree: [Bounds], first: Int, second: Int) -> Bool {
   require first >= 1, second >= 1
 
-  // allow(deep-input): Each call goes one level down a balanced tree.
   decreases 2 * tree.size - first - second
 
   if not tree[first].meets(tree[second]) { return false }
@@ -115,6 +114,7 @@ fn runs_clash(polygon: [Point], tree: [Bounds], first: Int, second: Int) -> Bool
     return sides_clash(polygon, upper - polygon.size, lower - polygon.size)
   }
 
+  // allow(deep-input): Each call goes one level down a balanced tree.
   runs_clash(polygon, tree, 2 * upper, lower) or runs_clash(polygon, tree, 2 * upper + 1, lower)
 }
 
