@@ -1,4 +1,6 @@
-import ./samples { shape, square, squares }
+import random { Rng }
+import ./model
+import ./samples { at, shape, square, squares }
 
 // Checks every link, and that the shards hold no claims, and nothing that the parcels don't use.
 pub fn expect_sound(mesh: Mesh) {
@@ -58,4 +60,38 @@ test "a map has no islands or holes" {
 
 test "neighbors have to list the same corners" {
   expect Mesh.of([square(1, 0, 0), square(2, 4, 0, side: 2)]) fails :not_one_piece
+}
+
+fn damage(edit parcels: List<Parcel>, edit rng: Rng) {
+  (k, other) = (rng.below(parcels.size), rng.below(parcels.size))
+  corner = rng.below(parcels[k].corners.size)
+  match rng.below(7) {
+    0 => parcels[k].id = parcels[other].id
+    1 => parcels.push(Parcel { ..parcels[k], id: rng.between(1, 20) })
+    2 => parcels.remove(k)
+    3 => parcels[k].corners[corner] = at(i32(rng.below(12)), i32(rng.below(12)))
+    4 => parcels[k].corners.reverse()
+    5 => parcels[k].corners.rotate_left(corner)
+    else => rng.shuffle(edit parcels)
+  }
+}
+
+test "a damaged map is judged as the plain model judges it" (seed: Int) {
+  var rng = random.new(seed), parcels = squares(3, 3)
+  for _ in 0..6 {
+    damage(edit parcels, edit rng)
+    expected = model.load(parcels) catch problem {
+      expect fault_of(parcels) == problem
+      continue
+    }
+
+    mesh = Mesh.of(parcels)
+    expect mesh.parcels() == expected
+    expect_sound(mesh)
+  }
+}
+
+fn fault_of(parcels: [Parcel]) -> BadMap? {
+  _ = Mesh.of(parcels) catch problem { return problem }
+  none
 }

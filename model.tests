@@ -1,8 +1,8 @@
-// A slow, plain version of the edits, on a list of polygons with no links. It calls none of the
+// A slow, plain version of the map, as a list of polygons with no links. It calls none of the
 // package's code. It makes each change and then judges the result.
 import ./editor { Edit, Merge, Move, Refusal, Split }
 import ./geometry { Point }
-import ./mesh { Parcel }
+import ./mesh { BadMap, Parcel }
 
 // Returns the parcels after the edit, in the form that `Land.parcels` has.
 pub fn apply(parcels: [Parcel], change: Edit) -> List<Parcel> fails Refusal {
@@ -12,9 +12,63 @@ pub fn apply(parcels: [Parcel], change: Edit) -> List<Parcel> fails Refusal {
     :move_corner(move) => after_move(parcels, move)
   }
 
-  changed.sorted_by(parcel => parcel.id).map(parcel => {
-    Parcel { id: parcel.id, corners: starting_at(parcel.corners, parcel.corners.sorted()[0]) }
+  normalized(changed)
+}
+
+fn normalized(parcels: [Parcel]) -> List<Parcel> {
+  parcels.sorted_by(parcel => parcel.id).map(parcel => {
+    corners = counterclockwise(parcel.corners)
+    Parcel { id: parcel.id, corners: starting_at(corners, corners.sorted()[0]) }
   })
+}
+
+// Returns the map that the parcels make. Of several faults, the one that's reported is the first
+// parcel that isn't simple, or else the first that's met in the Z-order of their first corners.
+pub fn load(parcels: [Parcel]) -> List<Parcel> fails BadMap {
+  for parcel in parcels {
+    if not is_proper(counterclockwise(parcel.corners)) { fail :not_simple(parcel.id) }
+  }
+
+  var ids = List<Int>(), outline = List<(Point, Point)>()
+  for parcel in parcels.sorted_by(parcel => z_order(parcel.corners[0])) {
+    if ids.has(parcel.id) { fail :repeated_id(parcel.id) }
+    ids.push(parcel.id)
+    for (a, b) in sides(counterclockwise(parcel.corners)) {
+      if outline.find((b, a)) is some(k) {
+        outline.remove(k)
+      } else if outline.has((a, b)) {
+        fail :not_one_piece
+      } else {
+        outline.push((a, b))
+      }
+    }
+  }
+
+  if not parcels.is_empty() and not is_proper(chained(outline)) { fail :not_one_piece }
+  normalized(parcels)
+}
+
+fn z_order(point: Point) -> u64 {
+  (x, y) = (u64(Int(point.x) + (1 << 31)), u64(Int(point.y) + (1 << 31)))
+  var bits: u64 = 0
+  for k in reverse 0..32 { bits = bits * 4 + ((y >> k) & 1) * 2 + ((x >> k) & 1) }
+  bits
+}
+
+fn counterclockwise(corners: [Point]) -> List<Point> {
+  if signed_area(corners) < 0 { corners.reversed() } else { corners.list() }
+}
+
+// Follows the sides for as many steps as there are of them. If they aren't one loop, a corner
+// comes up twice.
+fn chained(outer: [(Point, Point)]) -> List<Point> {
+  var corners: List<Point> = [outer[0].0]
+  while corners.size < outer.size {
+    onward = outer.filter(side => side.0 == corners[corners.size - 1])
+    corners.push(onward[0].1)
+  }
+
+  corners
 }
 
 fn after_split(parcels: [Parcel], split: Split) -> List<Parcel> fails Refusal {
@@ -46,12 +100,7 @@ fn after_merge(parcels: [Parcel], merge: Merge) -> List<Parcel> fails Refusal {
   outer = unshared(both)
   if outer.size == both.size { fail :not_neighbors }
 
-  var corners: List<Point> = [outer[0].0]
-  while corners.size < outer.size {
-    onward = outer.filter(side => side.0 == corners[corners.size - 1])
-    corners.push(onward[0].1)
-  }
-
+  corners = chained(outer)
   if not is_proper(corners) { fail :would_enclose }
   parcels.filter(parcel => not pair.has(parcel.id)) + [Parcel { id: merge.parcel, corners }]
 }
@@ -85,7 +134,7 @@ fn unshared(all: [(Point, Point)]) -> List<(Point, Point)> {
 
 fn outline_bends(parcels: [Parcel]) -> Set<Point> {
   outline = unshared(parcels.flat_map(parcel => sides(parcel.corners)))
-  bends = outline.filter(((a, b)) => outline.any(((c, d)) => b == c and cross(a, b, d) != 0))
+  bends = outline.filter(((a, b)) => outline.any(((c, d)) => b == c and side_of(a, b, d) != 0))
   Set.of(bends.map(side => side.1))
 }
 
@@ -113,17 +162,23 @@ fn with_corner(corners: [Point], point: Point) -> List<Point> {
 pub fn is_proper(corners: [Point]) -> Bool {
   all = sides(corners)
   Set.of(corners).size == corners.size
-    and all.sum(((a, b)) => Int(a.x) * b.y - Int(b.x) * a.y) > 0
+    and signed_area(corners) > 0
     and not all.any(((a, b)) => corners.any(point => is_between(point, a, b)))
     and not all.any(((a, b)) => all.any(((c, d)) => {
-      cross(a, b, c) * cross(a, b, d) < 0 and cross(c, d, a) * cross(c, d, b) < 0
+      side_of(a, b, c) * side_of(a, b, d) < 0 and side_of(c, d, a) * side_of(c, d, b) < 0
     }))
 }
 
 fn is_between(point: Point, a: Point, b: Point) -> Bool {
-  cross(a, b, point) == 0 and (a < point < b or b < point < a)
+  side_of(a, b, point) == 0 and (a < point < b or b < point < a)
 }
 
-fn cross(a: Point, b: Point, c: Point) -> Int {
-  Int(b.x - a.x) * (c.y - a.y) - Int(b.y - a.y) * (c.x - a.x)
+fn signed_area(corners: [Point]) -> i128 {
+  sides(corners).sum(((a, b)) => i128(a.x) * b.y - i128(b.x) * a.y)
+}
+
+// Returns 1 if c is left of the line from a to b, -1 if it's right of it, and 0 if it's on it.
+fn side_of(a: Point, b: Point, c: Point) -> Int {
+  cross = (i128(b.x) - a.x) * (i128(c.y) - a.y) - (i128(b.y) - a.y) * (i128(c.x) - a.x)
+  Int(cross > 0) - Int(cross < 0)
 }

@@ -152,6 +152,22 @@ test "a long run agrees with the model too, and meets every kind of refusal" {
   expect compare_with_model(1, 3000) == Set.of(Refusal.all)
 }
 
+test "edits agree with the model at the largest coordinates too" (seed: Int) {
+  var rng = random.new(seed), small = squares(4, 4), land = Land.of(samples.enlarged_map(small))
+  for _ in 0..60 {
+    change = rough_edit(edit rng, small)
+    outcome = try_edit(edit land, samples.enlarged_edit(change))
+    small = model.apply(small, change) catch refusal {
+      expect outcome == refusal
+      continue
+    }
+
+    expect outcome is none
+  }
+
+  expect land.parcels() == samples.enlarged_map(small)
+}
+
 test "a batch on one thread goes in the list's order" {
   var land = Land.of(squares(2, 1))
   report =

@@ -55,3 +55,20 @@ fn near_boundary(edit rng: Rng, parcel: Parcel) -> Point {
 fn nudged(edit rng: Rng, point: Point, reach: Int) -> Point {
   at(point.x + i32(rng.between(-reach, reach)), point.y + i32(rng.between(-reach, reach)))
 }
+
+// Stretches the points from -4 to 20 over nearly the whole range of coordinates.
+pub fn enlarged(point: Point) -> Point {
+  at((point.x - 8) * 178_956_970, (point.y - 8) * 178_956_970)
+}
+
+pub fn enlarged_map(parcels: [Parcel]) -> List<Parcel> {
+  parcels.map(parcel => Parcel { id: parcel.id, corners: parcel.corners.map(p => enlarged(p)) })
+}
+
+pub fn enlarged_edit(change: Edit) -> Edit {
+  match change {
+    :split(cut) => split(cut.parcel, enlarged(cut.from), enlarged(cut.to), cut.new_parcel)
+    :merge(_) => change
+    :move_corner(step) => move(step.parcel, enlarged(step.from), enlarged(step.to))
+  }
+}
