@@ -1,0 +1,32 @@
+// The pieces that a map is stored in. A piece has a parcel's corners side by side in memory, and
+// links each edge to the piece across it, so an edit takes a few trips to memory and not one for
+// each corner.
+import ./geometry { Point }
+
+// Where a piece is stored. The top byte names a strip of the map, and the rest is an index in it.
+pub type Slot = distinct u32
+
+pub const max_strips = 254
+
+// What lies across an edge of the map's outline. Its strip is always empty.
+pub const nowhere = Slot(0xffff_ffff)
+
+pub fn Slot.at(strip: Int, index: Size) -> Slot {
+  if index >= 1 << 24 { panic("a strip has run out of 32-bit slots") }
+  Slot(u32(strip) * (1 << 24) + u32(index))
+}
+
+pub fn Slot.strip(self) -> Int { Int(u32(self) >> 24) }
+pub fn Slot.index(self) -> Size { Int(u32(self) & 0xff_ffff) }
+
+// A corner, and the edge that runs from it to the next one with the parcel on its left. The piece
+// across has the same edge running the other way, which is its *twin*.
+pub data Side { start: Point, across: Slot }
+
+// A piece with no sides is vacant.
+pub data Piece { sides: List<Side> = [] }
+
+// Returns the side that starts at a corner which the piece is known to have.
+pub fn Piece.side_from(self, corner: Point) -> Size {
+  @sides.find_where(side => side.start == corner) else panic("an edge has its twin")
+}
