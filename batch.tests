@@ -1,8 +1,8 @@
 import random
+import ./loading
 import ./mesh { Parcel, expect_sound }
 import ./model
-import ./referee { Collision }
-import ./shard { Element }
+import ./referee { Age }
 import ./samples { at, merge, move, rough_edit, split, squares }
 
 // Checks a report against the model, which takes the edits one at a time.
@@ -33,7 +33,7 @@ fn model_refusal(parcels: [Parcel], change: Edit) -> Refusal? {
 
 // Runs the edits on three workers, which the simulation interleaves in many ways.
 fn race(start: [Parcel], edits: [Edit]) {
-  var mesh = Mesh.of(start)
+  var mesh = loading.link(start)
   report = simulate(only: [], () => run(edit mesh, edits, 3))
   expect_replays(start, edits, report, mesh)
   expect finished(report).size == edits.size
@@ -63,58 +63,4 @@ test "random edits replay in their commit order" (seed: Int) {
   var rng = random.new(seed)
   start = squares(3, 2)
   race(start, List.filled_by(8, _ => rough_edit(edit rng, start)))
-}
-
-fn seated_editor(seat: Size, changed: Notify) -> Editor<Claims> {
-  var editor = Editor.new(Claims(seat, changed))
-  editor.store.age = Rulings.deal(seat) else panic("there's an edit for each seat")
-  editor
-}
-
-test "a younger edit that has made all its changes still gives way to an older one" {
-  start = squares(2, 1)
-  edits = [merge(1, 2), split(2, at(4, 2), at(8, 2), 3)]
-  changed = Notify.new()
-  var shards = Mesh.of(start).shards.map(part => LockedShard(part, changed))
-  report = with Shards = edit shards, Rulings = LockedReferee(Referee(2, 2), changed) {
-    var older = seated_editor(0, changed), younger = seated_editor(1, changed)
-    younger.attempt(edits[1])
-
-    var editors = [older, younger]
-    tasks.each(edit editors, (seat, editor) => {
-      if seat == 1 {
-        _ = tasks.sleep(1s)
-        expect Rulings.finish(1, none) is :beaten and not Rulings.retry(1)
-        editor.undo()
-        editor.store.release_all()
-        expect changed.wait_until(() => Rulings.retry(1))
-      }
-
-      _ = run_edit(edit editor, seat, edits[seat])
-      editor.store.release_all()
-    })
-
-    Rulings.report()
-  }
-
-  expect report.commit_order == [0] and report.collisions == [Collision { winner: 0, loser: 1 }]
-  var mesh = Mesh { shards: [] }
-  for edit locked in shards { mesh.shards.push(locked.take_shard()) }
-  expect_replays(start, edits, report, mesh)
-}
-
-test "a cancel undoes a half-made edit, and stops the one that lost to it" {
-  start = squares(3, 1)
-  var mesh = Mesh.of(start)
-
-  // A claim that's never released stops the split after it has added a corner on the west side.
-  east_side = mesh.edge(mesh.first_edge(2) else panic("it exists")).next
-  obstacle = Element.edge(mesh.edge(east_side).twin else panic("it borders parcel 3"))
-  mesh.shards[obstacle.shard()].claim_for(99, obstacle)
-
-  edits = [split(2, at(4, 2), at(8, 2), 4), move(2, at(8, 0), at(9, 0))]
-  report = simulate(only: [], () => tasks.limit_waits(1m, () => run(edit mesh, edits, 2)))
-  mesh.shards[obstacle.shard()].release(99, obstacle)
-  expect finished(report).is_empty()
-  expect_replays(start, edits, report, mesh)
 }

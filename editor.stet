@@ -2,9 +2,10 @@
 // place, and a log keeps what's needed to undo that until the edit is committed.
 part edits/merging, edits/moving, edits/splitting
 
-import ./geometry { Point, after, before }
-import ./ring { Ring }
-import ./shard { CornerId, Edge, EdgeId, Element, Entry, ParcelId, ShardIndex }
+import ./directory { ParcelId }
+import ./geometry { Bounds, Point, after, before }
+import ./piece { Side, Slot, nowhere }
+import ./ring { Edge }
 import ./store { Store }
 
 pub type Edit = split(Split) | merge(Merge) | move_corner(Move)
@@ -36,64 +37,30 @@ pub Refusal is Shown {
 }
 
 // The lists are kept from one edit to the next, so that most edits allocate nothing.
-pub type Editor<S: Store + Owned> {
-  pub store: S,
-  undo_log: List<Entry> = [],
-  added: List<Element> = [],
-  removed: List<Element> = [],  // These aren't freed until the commit, so an undo can relink them.
-  ring: Ring = Ring {},
-  other_ring: Ring = Ring {},
-  positions: Map<CornerId, Int> = Map(),  // Where each corner is in `other_ring`.
+pub type Editor {
+  pub store: Store = Store(),
+
+  // The boundaries that a split or a merge has read, and those that it has worked out. A merge only
+  // makes a `left`.
+  pub first: List<Edge> = [],
+  pub second: List<Edge> = [],
+  pub left: List<Edge> = [],
+  pub right: List<Edge> = [],
 }
 
-pub fn Editor.new(take store: S) -> Editor<S> { Editor { store } }
-
-// Makes the edit, or fails partway through it. Either way, `commit` or `undo` has to follow.
-pub fn Editor.attempt(edit self, change: Edit) fails Refusal | S.Failure {
-  match change {
-    :split(split) => @split(split)
-    :merge(merge) => @merge(merge)
-    :move_corner(move) => @move_corner(move)
+pub fn read_ring(store: Store, slot: Slot, edit into: List<Edge>) {
+  into.clear()
+  for side in store.piece(slot).sides {
+    into.push(Edge { start: side.start, across: side.across, home: slot })
   }
 }
 
-pub fn Editor.commit(edit self) {
-  @undo_log.clear()
-  @added.clear()
-  while @removed.pop() is some(element) { @store.free(element) }
-}
-
-pub fn Editor.undo(edit self) {
-  while @undo_log.pop() is some(entry) { _ = @store.write(entry) }
-  while @added.pop() is some(element) { @store.free(element) }
-  @removed.clear()
-}
-
-fn Editor.write(edit self, entry: Entry) { @undo_log.push(@store.write(entry)) }
-
-fn Editor.add_corner(edit self, home: ShardIndex, point: Point) -> CornerId {
-  id = @store.add_corner(home, point)
-  @added.push(:corner(id))
-  id
-}
-
-fn Editor.add_edge(edit self, home: ShardIndex, edge: Edge) -> EdgeId {
-  id = @store.add_edge(home, edge)
-  @added.push(:edge(id))
-  id
-}
-
-// Has side k of the ring lead on to another edge.
-fn Editor.redirect(edit self, k: Int, next: EdgeId) {
-  @write(:edge(@ring.ids[k], Edge { ..@ring.edges[k], next }))
-}
-
-fn Editor.load_parcel(edit self, id: ParcelId) fails Refusal | S.Failure {
-  @load_ring(@store.read_parcel(id) else fail Refusal.no_such_parcel)
-}
-
-// Reads into `ring` the boundary that starts with this edge.
-fn Editor.load_ring(edit self, first: EdgeId) fails S.Failure {
-  @ring.clear()
-  @store.read_ring(first, edit @ring)
+// Stores a boundary in one piece, and tells the twins of the edges that weren't there before.
+pub fn write_ring(edit store: Store, slot: Slot, edges: [Edge]) {
+  store.rewrite(slot, edges.size, k => Side { start: edges[k].start, across: edges[k].across })
+  for k, edge in edges {
+    if edge.home != slot and edge.across != nowhere {
+      store.link(edge.across, edges[after(k, edges.size)].start, slot)
+    }
+  }
 }

@@ -33,13 +33,13 @@ pub fn is_on_segment(point: Point, a: Point, b: Point) -> Bool {
 }
 
 // A box that's square to the axes, and includes its border.
-data Bounds { west: i32, east: i32, south: i32, north: i32 }
+pub data Bounds { west: i32, east: i32, south: i32, north: i32 }
 
-fn Bounds.of(a: Point, b: Point) -> Bounds {
+pub fn Bounds.of(a: Point, b: Point) -> Bounds {
   Bounds { west: min(a.x, b.x), east: max(a.x, b.x), south: min(a.y, b.y), north: max(a.y, b.y) }
 }
 
-fn Bounds.union(self, other: Bounds) -> Bounds {
+pub fn Bounds.union(self, other: Bounds) -> Bounds {
   Bounds {
     west: min(@west, other.west),
     east: max(@east, other.east),
@@ -48,12 +48,21 @@ fn Bounds.union(self, other: Bounds) -> Bounds {
   }
 }
 
-fn Bounds.meets(self, other: Bounds) -> Bool {
+pub fn Bounds.meets(self, other: Bounds) -> Bool {
   (@west <= other.east) & (other.west <= @east) & (@south <= other.north) & (other.south <= @north)
 }
 
+// Returns a bit for each of the box's four borders that the point lies beyond. A segment misses the
+// box if its ends have a bit in common.
+pub fn Bounds.beyond(self, point: Point) -> Int {
+  Int(point.x < @west)
+    + 2 * Int(point.x > @east)
+    + 4 * Int(point.y < @south)
+    + 8 * Int(point.y > @north)
+}
+
 // Whether the segments from a to b and from c to d have any point in common.
-fn segments_meet(a: Point, b: Point, c: Point, d: Point) -> Bool {
+pub fn segments_meet(a: Point, b: Point, c: Point, d: Point) -> Bool {
   Bounds.of(a, b).meets(Bounds.of(c, d))
     and not are_on_one_side(a, b, c, d)
     and not are_on_one_side(c, d, a, b)
@@ -67,7 +76,7 @@ fn are_on_one_side(a: Point, b: Point, c: Point, d: Point) -> Bool {
 }
 
 // Whether a path through the three points stands still or runs back over itself.
-fn doubles_back(a: Point, b: Point, c: Point) -> Bool {
+pub fn doubles_back(a: Point, b: Point, c: Point) -> Bool {
   is_on_segment(c, a, b) or is_on_segment(a, b, c)
 }
 
@@ -116,50 +125,4 @@ fn runs_clash(polygon: [Point], tree: [Bounds], first: Int, second: Int) -> Bool
 
   // allow(deep-input): Each call goes one level down a balanced tree.
   runs_clash(polygon, tree, 2 * upper, lower) or runs_clash(polygon, tree, 2 * upper + 1, lower)
-}
-
-// Whether a polygon that was simple and counterclockwise still is, now that one corner has moved.
-pub fn is_sound_after_move(polygon: [Point], moved: Int) -> Bool {
-  for side in [before(moved, polygon.size), moved] {
-    for other in 0..polygon.size {
-      if other != side and sides_clash(polygon, side, other) { return false }
-    }
-  }
-
-  doubled_area(polygon) > 0
-}
-
-// Returns a side that the point is on.
-pub fn find_side(polygon: [Point], point: Point) -> Int? {
-  for k, start in polygon {
-    if is_on_segment(point, start, polygon[after(k, polygon.size)]) { return k }
-  }
-
-  none
-}
-
-// Whether the segment between two corners of a simple, counterclockwise polygon is strictly inside
-// it, apart from its ends.
-pub fn is_diagonal(polygon: [Point], from: Int, to: Int) -> Bool {
-  if not heads_inside(polygon, from, polygon[to]) { return false }
-
-  for k in 0..polygon.size {
-    end = after(k, polygon.size)
-    if k == from or k == to or end == from or end == to { continue }
-    if segments_meet(polygon[from], polygon[to], polygon[k], polygon[end]) { return false }
-  }
-
-  true
-}
-
-// Whether a line from corner k toward the target starts out strictly inside the polygon.
-fn heads_inside(polygon: [Point], k: Int, target: Point) -> Bool {
-  (previous, next) = (polygon[before(k, polygon.size)], polygon[after(k, polygon.size)])
-  is_left_of_incoming = turn(previous, polygon[k], target) > 0
-  is_left_of_outgoing = turn(polygon[k], next, target) > 0
-  if turn(previous, polygon[k], next) >= 0 {
-    is_left_of_incoming and is_left_of_outgoing
-  } else {
-    is_left_of_incoming or is_left_of_outgoing
-  }
 }

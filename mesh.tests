@@ -1,97 +1,21 @@
-import random { Rng }
-import ./model
-import ./samples { at, shape, square, squares }
-
-// Checks every link, and that the shards hold no claims, and nothing that the parcels don't use.
+// Checks every link, and that each piece is either one parcel's or free to be used again.
 pub fn expect_sound(mesh: Mesh) {
-  var corners = Map<Point, CornerId>(), edges = Map<(Point, Point), EdgeId>()
-  for parcel in mesh.parcels() {
-    var id = mesh.first_edge(parcel.id) else panic("the parcel exists")
-    for _ in parcel.corners {
-      edge = mesh.edge(id)
-      ends = (mesh.corner(edge.corner), mesh.corner(mesh.edge(edge.next).corner))
-      expect corners.get_or_insert(ends.0, edge.corner) == edge.corner
-      expect not edges.has(ends)
-      edges[ends] = id
-      id = edge.next
+  store = mesh.editor.store
+  var homes = Map<(Point, Point), Slot>(), acrosses = Map<(Point, Point), Slot>()
+  var slots = mesh.vacant.flatten()
+  expect slots.all(slot => store.piece(slot).sides.is_empty())
+
+  for listing in mesh.directory.listings() {
+    slots.push(listing.slot)
+    sides = store.piece(listing.slot).sides
+    expect sides.size >= 3
+    for k, side in sides {
+      ends = (side.start, sides[(k + 1) % sides.size].start)
+      expect homes.put(ends, listing.slot) is none
+      acrosses[ends] = side.across
     }
   }
 
-  for (start, end), id in edges { expect mesh.edge(id).twin == edges.get((end, start)) }
-  expect not mesh.shards.any(part => shard.has_claims(part))
-  expect mesh.shards.sum(part => shard.element_count(part))
-    == corners.size + edges.size + mesh.parcels().size
-}
-
-test "a map gives back the parcels that it was built from" {
-  parcels = squares(each(1, 2, 20), each(0, 1, 13))
-  mesh = Mesh.of(parcels.reversed())
-  expect mesh.parcels() == parcels
-  expect_sound(mesh)
-}
-
-test "corners come back counterclockwise from the least" {
-  mesh = Mesh.of([shape(-7, [(4, 4), (4, 0), (0, 0), (0, 4)])])
-  expect mesh.parcel(-7) == square(-7, 0, 0) and mesh.parcel(7) is none
-}
-
-test "a bad parcel is named" {
-  expect Mesh.of([square(1, 0, 0), square(1, 4, 0)]) fails :repeated_id(1)
-  expect Mesh.of([square(1, 0, 0), shape(2, [])]) fails :not_simple(2)
-  expect Mesh.of([shape(3, [(0, 0), (4, 4), (4, 0), (0, 4)])]) fails :not_simple(3)
-}
-
-test "parcels may not overlap" {
-  expect Mesh.of([square(1, 0, 0), square(2, 0, 0)]) fails :not_one_piece
-  expect Mesh.of([square(1, 0, 0), square(2, 2, 2)]) fails :not_one_piece
-  expect Mesh.of([square(1, 0, 0), square(2, 1, 1, side: 2)]) fails :not_one_piece
-  expect Mesh.of(squares(3, 3) + [square(10, 4, 4)]) fails :not_one_piece
-
-  // The third parcel shares a side with the second, and curls back over the first.
-  hook = shape(3, [(8, 0), (9, 0), (9, 6), (2, 6), (2, 2), (3, 5), (8, 5), (8, 4)])
-  expect Mesh.of(squares(2, 1) + [hook]) fails :not_one_piece
-}
-
-test "a map has no islands or holes" {
-  expect Mesh.of([square(1, 0, 0), square(2, 9, 0)]) fails :not_one_piece
-  expect Mesh.of([square(1, 0, 0), square(2, 4, 4)]) fails :not_one_piece
-  expect Mesh.of(squares(3, 3).filter(parcel => parcel.id != 5)) fails :not_one_piece
-}
-
-test "neighbors have to list the same corners" {
-  expect Mesh.of([square(1, 0, 0), square(2, 4, 0, side: 2)]) fails :not_one_piece
-}
-
-fn damage(edit parcels: List<Parcel>, edit rng: Rng) {
-  (k, other) = (rng.below(parcels.size), rng.below(parcels.size))
-  corner = rng.below(parcels[k].corners.size)
-  match rng.below(7) {
-    0 => parcels[k].id = parcels[other].id
-    1 => parcels.push(Parcel { ..parcels[k], id: rng.between(1, 20) })
-    2 => parcels.remove(k)
-    3 => parcels[k].corners[corner] = at(i32(rng.below(12)), i32(rng.below(12)))
-    4 => parcels[k].corners.reverse()
-    5 => parcels[k].corners.rotate_left(corner)
-    else => rng.shuffle(edit parcels)
-  }
-}
-
-test "a damaged map is judged as the plain model judges it" (seed: Int) {
-  var rng = random.new(seed), parcels = squares(3, 3)
-  for _ in 0..6 {
-    damage(edit parcels, edit rng)
-    expected = model.load(parcels) catch problem {
-      expect fault_of(parcels) == problem
-      continue
-    }
-
-    mesh = Mesh.of(parcels)
-    expect mesh.parcels() == expected
-    expect_sound(mesh)
-  }
-}
-
-fn fault_of(parcels: [Parcel]) -> BadMap? {
-  _ = Mesh.of(parcels) catch problem { return problem }
-  none
+  for (start, end), across in acrosses { expect across == (homes.get((end, start)) else nowhere) }
+  expect Set.of(slots).size == slots.size and slots.size == store.strips.sum(pieces => pieces.size)
 }

@@ -2,7 +2,8 @@
 // package's code. It makes each change and then judges the result.
 import ./editor { Edit, Merge, Move, Refusal, Split }
 import ./geometry { Point }
-import ./mesh { BadMap, Parcel }
+import ./loading { BadMap }
+import ./mesh { Parcel }
 
 // Returns the parcels after the edit, in the form that `Land.parcels` has.
 pub fn apply(parcels: [Parcel], change: Edit) -> List<Parcel> fails Refusal {

@@ -4,14 +4,15 @@ pub module
 
 import cores
 import ./batch
-import ./editor { Editor }
+import ./editor
 import ./geometry
+import ./loading
 import ./mesh { Mesh }
 import ./referee
 
 pub type Point = geometry.Point
 pub type Parcel = mesh.Parcel
-pub type BadMap = mesh.BadMap
+pub type BadMap = loading.BadMap
 pub type Edit = editor.Edit
 pub type Split = editor.Split
 pub type Merge = editor.Merge
@@ -32,19 +33,19 @@ pub Canceled is Shown {
 }
 
 // Parcels that cover one piece of land, with no gap or overlap.
-pub type Land { editor: Editor<Mesh> }
+pub type Land { mesh: Mesh }
 
 // Links parcels into a map. Their corners may run either way around, and neighbors have to list the
 // same corners along the boundary that they share.
 pub fn Land.of(parcels: [Parcel]) -> Land fails BadMap uses nothing {
-  Land { editor: Editor.new(Mesh.of(parcels)) }
+  Land { mesh: loading.link(parcels) }
 }
 
 // Returns a parcel, with its corners counterclockwise from the least by x and then y.
-pub fn Land.parcel(self, id: Int) -> Parcel? uses nothing { @editor.store.parcel(id) }
+pub fn Land.parcel(self, id: Int) -> Parcel? uses nothing { @mesh.parcel(id) }
 
 // Returns every parcel, in order of id. Two maps are the same exactly when these lists are equal.
-pub fn Land.parcels(self) -> List<Parcel> uses nothing { @editor.store.parcels() }
+pub fn Land.parcels(self) -> List<Parcel> uses nothing { @mesh.parcels() }
 
 // Returns twice the total area, which is always a whole number.
 pub fn Land.doubled_area(self) -> i128 uses nothing {
@@ -52,14 +53,7 @@ pub fn Land.doubled_area(self) -> i128 uses nothing {
 }
 
 // Applies one edit on this thread. If it's refused, the map is as it was.
-pub fn Land.apply(edit self, change: Edit) fails Refusal uses nothing {
-  @editor.attempt(change) catch refusal {
-    @editor.undo()
-    fail refusal
-  }
-
-  @editor.commit()
-}
+pub fn Land.apply(edit self, change: Edit) fails Refusal uses nothing { @mesh.apply(change) }
 
 // Applies a batch of edits, on one thread for each core unless `max_threads` is lower. Each is
 // committed or refused exactly once, though not always in the list's order. The map ends up just as
@@ -72,7 +66,7 @@ pub fn Land.apply_all(edit self, edits: [Edit], max_threads: Size? = none) -> Re
   require edits.size <= 1 << 32  // An age has 32 bits.
 
   worker_count = min(cores.count(), max_threads else cores.count())
-  report = batch.run(edit @editor.store, edits, worker_count)
+  report = batch.run(edit @mesh, edits, worker_count)
   if report.commit_order.size + report.refused.size < edits.size { fail Canceled { report } }
   report
 }

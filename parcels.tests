@@ -16,7 +16,7 @@ fn refusal_of(parcels: [Parcel], change: Edit) -> Refusal? {
   before = land.parcels()
   land.apply(change) catch refusal {
     expect land.parcels() == before
-    expect_sound(land.editor.store)
+    expect_sound(land.mesh)
     return refusal
   }
 
@@ -55,7 +55,7 @@ test "a corner may slide along the outline, but not change it" {
 test "a split gives its right side to the new parcel, and a corner to the neighbor" {
   var land = Land.of(squares(2, 1))
   land.apply(split(1, at(0, 1), at(4, 3), 7))
-  expect_sound(land.editor.store)
+  expect_sound(land.mesh)
   expect land.parcels() == [
     shape(1, [(0, 1), (4, 3), (4, 4), (0, 4)]),
     shape(2, [(4, 0), (8, 0), (8, 4), (4, 4), (4, 3)]),
@@ -89,7 +89,7 @@ test "a cut may not run along the boundary, touch it or leave the parcel" {
 test "a merge removes the shared boundary, and keeps the corners at its ends" {
   var land = Land.of(squares(2, 2))
   for change in [merge(1, 2), merge(4, 3), merge(4, 1)] { land.apply(change) }
-  expect_sound(land.editor.store)
+  expect_sound(land.mesh)
   expect land.parcels()
     == [shape(4, [(0, 0), (4, 0), (8, 0), (8, 4), (8, 8), (4, 8), (0, 8), (0, 4)])]
 }
@@ -140,7 +140,7 @@ fn compare_with_model(seed: Int, edit_count: Size) -> Set<Refusal> {
 
   expect land.parcels() == expected and land.doubled_area() == 2 * 16 * 16
   expect Land.of(expected) succeeds
-  expect_sound(land.editor.store)
+  expect_sound(land.mesh)
   refusals
 }
 

@@ -30,3 +30,13 @@ pub data Piece { sides: List<Side> = [] }
 pub fn Piece.side_from(self, corner: Point) -> Size {
   @sides.find_where(side => side.start == corner) else panic("an edge has its twin")
 }
+
+// Returns twice the area inside a closed run of sides.
+pub fn doubled_area(sides: [Side]) -> i128 {
+  var total: i128 = 0
+  for k in 2..sides.size {
+    total += geometry.turn(sides[0].start, sides[k - 1].start, sides[k].start)
+  }
+
+  total
+}

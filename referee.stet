@@ -1,6 +1,8 @@
 // Deals out a batch's edits, settles their collisions, and records the order in which they commit.
 import ./editor { Refusal }
-import ./shard { Age }
+
+// An edit's place in its batch, so a lower number is older.
+pub type Age = u32
 
 // What became of a batch. Each edit is named by its place in the batch's list.
 pub data Report {

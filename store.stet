@@ -1,46 +1,68 @@
-// How an edit reaches the map's elements.
+// Holds pieces, and changes them in place with a log that can undo each change.
+import arrays
 import ./geometry { Point }
-import ./mesh { Mesh }
-import ./ring { Ring }
-import ./shard { CornerId, Edge, EdgeId, Element, Entry, ParcelId, ShardIndex }
+import ./piece { Piece, Side, Slot }
 
-// An edit reads an element before it writes it, and any read may fail.
-pub trait Store {
-  type Failure
-  read_edge(edit self, id: EdgeId) -> Edge fails Self.Failure
-  read_parcel(edit self, id: ParcelId) -> EdgeId? fails Self.Failure
+// What a piece was like before one change.
+type Step =
+  | moved(Slot, u32, Point)
+  | linked(Slot, u32, Slot)
+  | inserted(Slot, u32)
+  | rewritten(Slot, u32, u32)  // Its old sides are this range of `saved`.
 
-  // Fills an empty ring with the boundary that starts with this edge.
-  read_ring(edit self, first: EdgeId, edit ring: Ring) fails Self.Failure
-
-  // Returns the entry that was replaced.
-  write(edit self, entry: Entry) -> Entry
-
-  add_corner(edit self, home: ShardIndex, point: Point) -> CornerId
-  add_edge(edit self, home: ShardIndex, edge: Edge) -> EdgeId
-  free(edit self, element: Element)
+pub type Store {
+  pub strips: [List<Piece>; 256] = arrays.map([0; 256], _ => List<Piece>()),
+  steps: List<Step> = [],
+  saved: List<Side> = [],
 }
 
-// An edit that has the map to itself uses it directly.
-pub Mesh is Store {
-  fn read_edge(edit self, id: EdgeId) -> Edge { @edge(id) }
-  fn read_parcel(edit self, id: ParcelId) -> EdgeId? { @first_edge(id) }
+pub fn Store.new() -> Store { Store {} }
 
-  fn read_ring(edit self, first: EdgeId, edit ring: Ring) {
-    var id = first
-    while not ring.is_closed() {
-      edge = @edge(id)
-      ring.push(id, edge, @corner(edge.corner))
-      id = edge.next
+pub inline fn Store.piece(self, slot: Slot) -> edit Piece { @strips[slot.strip()][slot.index()] }
+
+pub fn Store.move(edit self, slot: Slot, k: Int, to: Point) {
+  @steps.push(:moved(slot, u32(k), replace(edit @piece(slot).sides[k].start, to)))
+}
+
+// Has the side that starts at this corner lead across to another piece.
+pub fn Store.link(edit self, slot: Slot, corner: Point, across: Slot) {
+  k = @piece(slot).side_from(corner)
+  @steps.push(:linked(slot, u32(k), replace(edit @piece(slot).sides[k].across, across)))
+}
+
+// Adds a corner partway along the side that starts at `corner`.
+pub fn Store.divide(edit self, slot: Slot, corner: Point, point: Point) {
+  edit piece = @piece(slot)
+  k = piece.side_from(corner)
+  piece.sides.reserve_exact(1)
+  piece.sides.insert(k + 1, Side { start: point, across: piece.sides[k].across })
+  @steps.push(:inserted(slot, u32(k + 1)))
+}
+
+// Replaces all of a piece's sides with `size` new ones.
+pub inline fn Store.rewrite(edit self, slot: Slot, size: Size, side: fn(Int) -> Side) {
+  edit sides = @strips[slot.strip()][slot.index()].sides
+  @steps.push(:rewritten(slot, u32(@saved.size), u32(@saved.size + sides.size)))
+  @saved.extend(sides)
+  sides.clear()
+  sides.reserve_exact(size)
+  for k in 0..size { sides.push(side(k)) }
+}
+
+pub fn Store.commit(edit self) {
+  @steps.clear()
+  @saved.clear()
+}
+
+pub fn Store.undo(edit self) {
+  while @steps.pop() is some(step) {
+    match step {
+      :moved(slot, k, point) => @piece(slot).sides[k].start = point
+      :linked(slot, k, across) => @piece(slot).sides[k].across = across
+      :inserted(slot, k) => @piece(slot).sides.remove(k)
+      :rewritten(slot, start, end) => @piece(slot).sides = copy @saved[start..end]
     }
   }
 
-  fn write(edit self, entry: Entry) -> Entry { @shards[entry.shard()].write(entry) }
-
-  fn add_corner(edit self, home: ShardIndex, point: Point) -> CornerId {
-    @shards[home].add_corner(point)
-  }
-
-  fn add_edge(edit self, home: ShardIndex, edge: Edge) -> EdgeId { @shards[home].add_edge(edge) }
-  fn free(edit self, element: Element) { @shards[element.shard()].free(element) }
+  @saved.clear()
 }
