@@ -40,14 +40,16 @@ pub fn Directory.prefetch(self, id: ParcelId) { @entries.prefetch(@home(id)) }
 // Returns `nowhere` for an id that isn't listed.
 pub inline fn Directory.get(self, id: ParcelId) -> Slot { @entries[@position(id)].slot }
 
-pub fn Directory.set(edit self, id: ParcelId, slot: Slot) {
+// This and `remove` return what was listed before.
+pub fn Directory.set(edit self, id: ParcelId, slot: Slot) -> ignorable Slot {
   require slot != nowhere
 
   edit entry = @entries[@position(id)]
-  is_new = entry.slot == nowhere
+  previous = entry.slot
   entry = Entry { low: u32.wrap(id), high: u32.wrap(id >> 32), slot }
-  @size += Int(is_new)
+  @size += Int(previous == nowhere)
   if @size * 8 > @entries.size * 5 { @grow() }
+  previous
 }
 
 fn Directory.grow(edit self) {
@@ -56,9 +58,10 @@ fn Directory.grow(edit self) {
   }
 }
 
-pub fn Directory.remove(edit self, id: ParcelId) {
+pub fn Directory.remove(edit self, id: ParcelId) -> ignorable Slot {
   var gap = @position(id)
-  if @entries[gap].slot == nowhere { return }
+  previous = @entries[gap].slot
+  if previous == nowhere { return nowhere }
 
   // An entry further on moves back into the gap, unless its home lies between the two.
   var k = @after(gap)
@@ -74,6 +77,7 @@ pub fn Directory.remove(edit self, id: ParcelId) {
 
   @entries[gap] = empty
   @size -= 1
+  previous
 }
 
 pub data Listing { id: ParcelId, slot: Slot }

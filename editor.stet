@@ -4,6 +4,7 @@ part edits/merging, edits/moving, edits/splitting
 
 import ./directory { ParcelId }
 import ./geometry { Bounds, Point, after, before }
+import ./long { Long }
 import ./piece { Side, Slot, nowhere }
 import ./ring { Edge }
 import ./store { Store }
@@ -39,6 +40,11 @@ pub Refusal is Shown {
 // The lists are kept from one edit to the next, so that most edits allocate nothing.
 pub type Editor {
   pub store: Store = Store(),
+  pub stretch_size: Size,  // The number of edges that a new stretch gets.
+
+  // Stretches that an edit has pushed out of their boxes, and those that it has made too long.
+  pub escaped: List<Slot> = [],
+  pub crowded: List<Slot> = [],
 
   // The boundaries that a split or a merge has read, and those that it has worked out. A merge only
   // makes a `left`.
@@ -48,19 +54,40 @@ pub type Editor {
   pub right: List<Edge> = [],
 }
 
-pub fn read_ring(store: Store, slot: Slot, edit into: List<Edge>) {
-  into.clear()
-  for side in store.piece(slot).sides {
+pub fn Editor.most_sides_in_piece(self) -> Size { 3 * @stretch_size }
+
+pub fn Editor.is_crowded(self, slot: Slot) -> Bool {
+  @store.piece(slot).is_stretch() and @store.piece(slot).sides.size > 2 * @stretch_size
+}
+
+// Appends a piece's edges to a list.
+pub fn read_edges(store: Store, slot: Slot, edit into: List<Edge>) {
+  for side in store.piece(slot).edges() {
     into.push(Edge { start: side.start, across: side.across, home: slot })
   }
 }
 
-// Stores a boundary in one piece, and tells the twins of the edges that weren't there before.
+// Stores a whole boundary in one piece.
 pub fn write_ring(edit store: Store, slot: Slot, edges: [Edge]) {
   store.rewrite(slot, edges.size, k => Side { start: edges[k].start, across: edges[k].across })
+  relink(edit store, slot, edges, edges[0].start)
+}
+
+// Stores a run of edges that leads to the corner `end`.
+pub fn write_stretch(edit store: Store, slot: Slot, edges: [Edge], end: Point) {
+  store.rewrite(slot, edges.size + 1, k => {
+    edge = edges.get(k) else return Side { start: end, across: nowhere }
+    Side { start: edge.start, across: edge.across }
+  })
+
+  relink(edit store, slot, edges, end)
+}
+
+// Tells the twins of those edges that have come from another piece where they are now.
+fn relink(edit store: Store, slot: Slot, edges: [Edge], end: Point) {
   for k, edge in edges {
     if edge.home != slot and edge.across != nowhere {
-      store.link(edge.across, edges[after(k, edges.size)].start, slot)
+      store.link(edge.across, edges.get(k + 1)?.start else end, slot)
     }
   }
 }

@@ -29,7 +29,7 @@ pub fn before(k: Int, size: Size) -> Int {
 
 // Whether the point is on the segment from a to b, counting its ends.
 pub fn is_on_segment(point: Point, a: Point, b: Point) -> Bool {
-  Bounds.of(point, point).meets(Bounds.of(a, b)) and turn(a, b, point) == 0
+  Bounds.of(a, b).has(point) and turn(a, b, point) == 0
 }
 
 // A box that's square to the axes, and includes its border.
@@ -47,6 +47,20 @@ pub fn Bounds.union(self, other: Bounds) -> Bounds {
     north: max(@north, other.north),
   }
 }
+
+// Returns the box with a margin all around, as far as there are coordinates for it.
+pub fn Bounds.widened(self, margin: Int) -> Bounds {
+  require margin >= 0
+
+  Bounds {
+    west: i32(max(@west - margin, i32.min_value())),
+    east: i32(min(@east + margin, i32.max_value())),
+    south: i32(max(@south - margin, i32.min_value())),
+    north: i32(min(@north + margin, i32.max_value())),
+  }
+}
+
+pub fn Bounds.has(self, point: Point) -> Bool { @meets(Bounds.of(point, point)) }
 
 pub fn Bounds.meets(self, other: Bounds) -> Bool {
   (@west <= other.east) & (other.west <= @east) & (@south <= other.north) & (other.south <= @north)

@@ -1,9 +1,9 @@
 // Checks that polygons make a map, and links them into one.
-import ./directory { Directory, ParcelId }
-import ./editor { Editor }
+import ./directory { ParcelId }
 import ./geometry { Point, after }
 import ./mesh { Mesh, Parcel }
 import ./piece { Side, Slot, nowhere }
+import ./ring { Edge }
 import ./strips { Strips }
 
 // Why some parcels don't make a map.
@@ -24,18 +24,22 @@ pub BadMap is Shown {
 
 // Simple counterclockwise polygons tile a region exactly if their sides pair off, apart from one
 // simple outline. So there's no need to compare each parcel with the others.
-pub fn link(parcels: [Parcel]) -> Mesh fails BadMap {
+pub fn link(parcels: [Parcel], stretch_size: Size = 16) -> Mesh fails BadMap {
   if parcels.first_where(parcel => not geometry.is_simple(parcel.corners)) is some(parcel) {
     fail :not_simple(parcel.id)
   }
 
   strips = Strips(parcels.map(parcel => parcel.corners[0]))
-  vacant = List.filled(strips.count(), List<Slot>())
-  var mesh = Mesh { editor: Editor {}, directory: Directory(parcels.size), strips, vacant }
+  var mesh = Mesh(strips, parcels.size, stretch_size)
   for parcel in parcels {
-    slot = mesh.allocate(mesh.strips.of(parcel.corners[0]))
-    mesh.editor.store.piece(slot).sides = unlinked_sides(parcel.corners)
-    mesh.directory.set(parcel.id, slot)
+    sides = unlinked_sides(parcel.corners)
+    mesh.lay_out(parcel.id, sides.map(side => Edge {
+      start: side.start,
+      across: nowhere,
+      home: nowhere,
+    }))
+
+    mesh.editor.store.commit()
   }
 
   if mesh.directory.size < parcels.size { fail first_fault(parcels) }
@@ -58,7 +62,7 @@ fn pair_sides(edit mesh: Mesh) -> List<(Point, Point)> fails BadMap {
     for index in 0..store.strips[strip].size {
       slot = Slot.at(strip, index)
       size = store.piece(slot).sides.size
-      for k in 0..size {
+      for k in 0..store.piece(slot).edges().size {
         (start, end) =
           (store.piece(slot).sides[k].start, store.piece(slot).sides[after(k, size)].start)
         if unpaired.swap_remove((end, start)) is some((twin_slot, twin)) {

@@ -65,7 +65,7 @@ test "a damaged map is judged as the plain model judges it" (seed: Int) {
       continue
     }
 
-    mesh = link(parcels)
+    mesh = link(parcels, rng.between(1, 2))
     expect mesh.parcels() == expected
     expect_sound(mesh)
   }

@@ -1,8 +1,12 @@
 // The whole map: its pieces, and which parcel each one belongs to.
+part layout
+
 import ./directory { Directory, ParcelId }
-import ./editor { Edit, Editor, Merge, Refusal, Split, read_ring, write_ring }
-import ./geometry { Point }
+import ./editor { Edit, Editor, Merge, Refusal, Split }
+import ./geometry { Bounds, Point }
+import ./long { Long }
 import ./piece { Piece, Slot, nowhere }
+import ./ring { Edge }
 import ./strips { Strips }
 
 pub data Parcel { id: ParcelId, corners: List<Point> }
@@ -14,7 +18,16 @@ pub type Mesh {
   pub editor: Editor,
   pub directory: Directory,
   pub strips: Strips,
-  pub vacant: List<List<Slot>>,  // The slots that can be used again, in each strip.
+  pub longs: List<Long> = [],
+  vacant: List<List<Slot>>,  // The slots that can be used again, in each strip.
+  vacant_longs: List<Slot> = [],
+  reading: Reading = Reading {},
+}
+
+// Returns a map with no parcels yet.
+pub fn Mesh.new(take strips: Strips, parcel_count: Size, stretch_size: Size) -> Mesh {
+  vacant = List.filled(strips.count(), List<Slot>())
+  Mesh { editor: Editor { stretch_size }, directory: Directory(parcel_count), strips, vacant }
 }
 
 pub fn Mesh.parcel(self, id: ParcelId) -> Parcel? {
@@ -31,22 +44,34 @@ pub fn Mesh.parcels(self) -> List<Parcel> {
 // The corners run counterclockwise from the least, so the result doesn't depend on how the parcel
 // happens to be stored.
 fn Mesh.parcel_at(self, id: ParcelId, slot: Slot) -> Parcel {
-  var corners = @editor.store.piece(slot).sides.map(side => side.start)
+  var corners = if slot.is_long() {
+    @longs[slot.index()].stretches.flat_map(stretch => @corners_in(stretch))
+  } else {
+    @corners_in(slot)
+  }
+
   corners.rotate_left(corners.find_min_by(point => point) else panic("a parcel has corners"))
   Parcel { id, corners }
 }
 
+fn Mesh.corners_in(self, slot: Slot) -> List<Point> {
+  @editor.store.piece(slot).edges().map(side => side.start)
+}
+
 // Applies one edit. If it's refused, the map is as it was.
 pub fn Mesh.apply(edit self, change: Edit) fails Refusal {
+  @forget_reading()
   match change {
     :split(split) => @split(split)
     :merge(merge) => @merge(merge)
-    :move_corner(move) => @editor.move_corner(move, @find(move.parcel))
+    :move_corner(move) => @editor.move_corner(move, @find(move.parcel), @longs)
   } catch refusal {
     @editor.store.undo()
+    @editor.escaped.clear()
     fail refusal
   }
 
+  @tidy()
   @editor.store.commit()
 }
 
@@ -57,27 +82,56 @@ fn Mesh.find(self, id: ParcelId) -> Slot fails Refusal {
 }
 
 fn Mesh.split(edit self, split: Split) fails Refusal {
-  slot = @find(split.parcel)
+  listed = @find(split.parcel)
   if @directory.get(split.new_parcel) != nowhere { fail :id_in_use }
-  read_ring(@editor.store, slot, edit @editor.first)
+  @read(listed, (_, box) => box.meets(Bounds.of(split.from, split.to)))
   @editor.cut(split)
 
-  new_slot = @allocate(@strips.of(split.from))
-  @directory.set(split.new_parcel, new_slot)
-  write_ring(edit @editor.store, slot, @editor.left)
-  @editor.right[@editor.right.size - 1].across = slot
-  write_ring(edit @editor.store, new_slot, @editor.right)
+  var left = @editor.left.take(), right = @editor.right.take()
+  @reshape((edit mesh) => {
+    right[right.size - 1].across = mesh.lay_out(split.parcel, left)
+    mesh.lay_out(split.new_parcel, right)
+  })
+
+  (@editor.left, @editor.right) = (left, right)
 }
 
 fn Mesh.merge(edit self, merge: Merge) fails Refusal {
-  (slot, absorbed) = (@find(merge.parcel), @find(merge.absorbed))
-  read_ring(@editor.store, slot, edit @editor.first)
-  read_ring(@editor.store, absorbed, edit @editor.second)
-  @editor.join(@editor.first.find_where(edge => edge.across == absorbed) else fail :not_neighbors)
+  (listed, absorbed) = (@find(merge.parcel), @find(merge.absorbed))
+  if listed == absorbed { fail :not_neighbors }
+  @read_near(absorbed, listed)
+  swap(edit @editor.first, edit @editor.second)
+  @read_near(listed, absorbed)
+  @editor.join(
+    @editor.first.find_where(edge => @is_in(edge.across, absorbed)) else fail :not_neighbors
+  )
 
-  write_ring(edit @editor.store, slot, @editor.left)
-  @directory.remove(merge.absorbed)
-  @free(absorbed)
+  joined = @editor.left.take()
+  @reshape((edit mesh) => { mesh.lay_out(merge.parcel, joined) })
+  @editor.left = joined
+  @unlist(merge.absorbed)
+}
+
+// Reads as much of a parcel as could touch another.
+fn Mesh.read_near(edit self, listed: Slot, other: Slot) {
+  near = if listed.is_long() { @bounds(other) } else { none }
+  @read(listed, (_, box) => near is some(bounds) and bounds.meets(box))
+}
+
+// Whether what lies across an edge is a piece of this parcel.
+fn Mesh.is_in(self, across: Slot, listed: Slot) -> Bool {
+  if not listed.is_long() { return across == listed }
+  across != nowhere and across != unread and @editor.store.piece(across).long == listed
+}
+
+fn Mesh.list(edit self, id: ParcelId, slot: Slot) {
+  previous = @directory.set(id, slot)
+  if previous != slot and previous.is_long() { @free_long(previous) }
+}
+
+fn Mesh.unlist(edit self, id: ParcelId) {
+  previous = @directory.remove(id)
+  if previous.is_long() { @free_long(previous) }
 }
 
 // Returns the slot of a vacant piece.
@@ -88,7 +142,15 @@ pub fn Mesh.allocate(edit self, strip: Int) -> Slot {
   Slot.at(strip, pieces.size - 1)
 }
 
-fn Mesh.free(edit self, slot: Slot) {
-  @editor.store.piece(slot).sides.clear()
-  @vacant[slot.strip()].push(slot)
+fn Mesh.free(edit self, slot: Slot) { @vacant[slot.strip()].push(slot) }
+
+fn Mesh.allocate_long(edit self) -> Slot {
+  if @vacant_longs.pop() is some(listed) { return listed }
+  @longs.push(Long { id: 0 })
+  Slot.of_long(@longs.size - 1)
+}
+
+fn Mesh.free_long(edit self, listed: Slot) {
+  @longs[listed.index()] = Long { id: 0 }
+  @vacant_longs.push(listed)
 }

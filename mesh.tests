@@ -1,21 +1,44 @@
-// Checks every link, and that each piece is either one parcel's or free to be used again.
+// Checks every link and box, and that each piece is either one parcel's or free to be used again.
 pub fn expect_sound(mesh: Mesh) {
   store = mesh.editor.store
   var homes = Map<(Point, Point), Slot>(), acrosses = Map<(Point, Point), Slot>()
-  var slots = mesh.vacant.flatten()
-  expect slots.all(slot => store.piece(slot).sides.is_empty())
+  var slots = mesh.vacant.flatten(), longs = copy mesh.vacant_longs
+  expect slots.all(slot => store.piece(slot) == Piece {})
 
   for listing in mesh.directory.listings() {
-    slots.push(listing.slot)
-    sides = store.piece(listing.slot).sides
-    expect sides.size >= 3
-    for k, side in sides {
-      ends = (side.start, sides[(k + 1) % sides.size].start)
-      expect homes.put(ends, listing.slot) is none
-      acrosses[ends] = side.across
+    if listing.slot.is_long() { longs.push(listing.slot) }
+    for slot in checked_pieces(mesh, listing.id, listing.slot) {
+      slots.push(slot)
+      sides = store.piece(slot).sides
+      for k, side in store.piece(slot).edges() {
+        ends = (side.start, sides[(k + 1) % sides.size].start)
+        expect homes.put(ends, slot) is none
+        acrosses[ends] = side.across
+      }
     }
   }
 
   for (start, end), across in acrosses { expect across == (homes.get((end, start)) else nowhere) }
   expect Set.of(slots).size == slots.size and slots.size == store.strips.sum(pieces => pieces.size)
+  expect Set.of(longs).size == longs.size and longs.size == mesh.longs.size
+}
+
+fn checked_pieces(mesh: Mesh, id: ParcelId, listed: Slot) -> List<Slot> {
+  store = mesh.editor.store
+  if not listed.is_long() {
+    expect store.piece(listed).sides.size >= 3 and not store.piece(listed).is_stretch()
+    return [listed]
+  }
+
+  parcel = mesh.longs[listed.index()]
+  expect parcel.id == id and parcel.stretches.size >= 2
+  for k, slot in parcel.stretches {
+    stretch = store.piece(slot)
+    next = store.piece(parcel.stretches[(k + 1) % parcel.stretches.size])
+    expect stretch.long == listed and stretch.sides.size >= 2 and not mesh.editor.is_crowded(slot)
+    expect stretch.sides.last()?.start == next.sides[0].start
+    expect stretch.sides.all(side => parcel.boxes[k].has(side.start))
+  }
+
+  parcel.stretches
 }

@@ -123,8 +123,9 @@ fn try_edit(edit land: Land, change: Edit) -> Refusal? {
 }
 
 // Runs random edits on a map and on the model, and returns the refusals that came up.
-fn compare_with_model(seed: Int, edit_count: Size) -> Set<Refusal> {
-  var rng = random.new(seed), expected = squares(4, 4), land = Land.of(expected)
+fn compare_with_model(seed: Int, edit_count: Size, stretch_size: Size = 16) -> Set<Refusal> {
+  var rng = random.new(seed), expected = squares(4, 4)
+  var land = Land { mesh: loading.link(expected, stretch_size) }
   var refusals = Set<Refusal>()
   for _ in 0..edit_count {
     change = rough_edit(edit rng, expected)
@@ -148,12 +149,26 @@ test "edits agree with a plain model, and lose no land" (seed: Int) {
   _ = compare_with_model(seed, 150)
 }
 
+// With stretches this short, most parcels are stored as long ones.
+test "edits of long parcels agree with the model" (seed: Int, is_shortest: Bool) {
+  _ = compare_with_model(seed, 150, if is_shortest { 1 } else { 2 })
+}
+
+test "a long parcel can't be turned inside out" {
+  base = List.filled_by(101, x => at(i32(x), 0))
+  sliver = Parcel { id: 1, corners: base + [at(50, 1)] }
+  above = shape(2, [(0, 0), (50, 1), (100, 0), (50, 9)])
+  expect refusal_of([sliver, above], move(each(1, 2), at(50, 1), at(50, -1))) == :would_overlap
+  expect refusal_of([sliver, above], move(each(1, 2), at(50, 1), at(70, 2))) is none
+}
+
 test "a long run agrees with the model too, and meets every kind of refusal" {
-  expect compare_with_model(1, 3000) == Set.of(Refusal.all)
+  expect compare_with_model(1, 3000, each(2, 16)) == Set.of(Refusal.all)
 }
 
 test "edits agree with the model at the largest coordinates too" (seed: Int) {
-  var rng = random.new(seed), small = squares(4, 4), land = Land.of(samples.enlarged_map(small))
+  var rng = random.new(seed), small = squares(4, 4)
+  var land = Land { mesh: loading.link(samples.enlarged_map(small), [1, 2, 16][rng.below(3)]) }
   for _ in 0..60 {
     change = rough_edit(edit rng, small)
     outcome = try_edit(edit land, samples.enlarged_edit(change))

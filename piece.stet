@@ -1,7 +1,7 @@
 // The pieces that a map is stored in. A piece has a parcel's corners side by side in memory, and
 // links each edge to the piece across it, so an edit takes a few trips to memory and not one for
 // each corner.
-import ./geometry { Point }
+import ./geometry { Bounds, Point }
 
 // Where a piece is stored. The top byte names a strip of the map, and the rest is an index in it.
 pub type Slot = distinct u32
@@ -16,6 +16,11 @@ pub fn Slot.at(strip: Int, index: Size) -> Slot {
   Slot(u32(strip) * (1 << 24) + u32(index))
 }
 
+// The directory lists a long parcel under a slot of the strip after the last, which holds no
+// pieces. The slot's index is the parcel's place in the list of long ones.
+pub fn Slot.of_long(index: Size) -> Slot { Slot.at(max_strips, index) }
+pub fn Slot.is_long(self) -> Bool { @strip() == max_strips }
+
 pub fn Slot.strip(self) -> Int { Int(u32(self) >> 24) }
 pub fn Slot.index(self) -> Size { Int(u32(self) & 0xff_ffff) }
 
@@ -23,12 +28,30 @@ pub fn Slot.index(self) -> Size { Int(u32(self) & 0xff_ffff) }
 // across has the same edge running the other way, which is its *twin*.
 pub data Side { start: Point, across: Slot }
 
-// A piece with no sides is vacant.
-pub data Piece { sides: List<Side> = [] }
+// A whole parcel, whose last side leads back to its first, or else a stretch of the parcel `long`.
+// A stretch has one more item in `sides` than it has edges, for the corner where it ends.
+pub data Piece { sides: List<Side> = [], long: Slot = nowhere }
+
+pub fn Piece.is_vacant(self) -> Bool { @sides.is_empty() }
+pub fn Piece.is_stretch(self) -> Bool { @long != nowhere }
+
+pub fn Piece.vacate(edit self) {
+  @sides.clear()
+  @long = nowhere
+}
+
+// Returns the sides that stand for edges.
+pub fn Piece.edges(self) -> [Side] { @sides[..@sides.size - Int(@is_stretch())] }
 
 // Returns the side that starts at a corner which the piece is known to have.
 pub fn Piece.side_from(self, corner: Point) -> Size {
   @sides.find_where(side => side.start == corner) else panic("an edge has its twin")
+}
+
+pub fn bounds(sides: [Side]) -> Bounds {
+  var box = Bounds.of(sides[0].start, sides[0].start)
+  for side in sides { box = box.union(Bounds.of(side.start, side.start)) }
+  box
 }
 
 // Returns twice the area inside a closed run of sides.

@@ -2,31 +2,64 @@
 // stays where it was, then the parcels still tile the same land, so no others have to be read.
 part of editor
 
-pub fn Editor.move_corner(edit self, move: Move, slot: Slot) fails Refusal {
-  k = @store.piece(slot).sides.find_where(side => side.start == move.from) else fail :no_such_corner
+// `listed` is the slot that the directory has for the parcel.
+pub fn Editor.move_corner(edit self, move: Move, listed: Slot, longs: [Long]) fails Refusal {
+  (slot, k) = @find_corner(listed, move.from, longs) else fail :no_such_corner
   if move.from == move.to { return }
-  start = @move_in_piece(move, slot, k)
+  start = @move_in_parcel(move, slot, k, longs)
 
   // Visit the parcels counterclockwise around the corner, until that comes back to the first.
   var left = start
   while left.incoming != nowhere {
     if left.incoming == slot { return }
-    left = @move_in_piece(move, left.incoming, @store.piece(left.incoming).side_from(move.from))
+    left = @move_in_neighbor(move, left.incoming, longs)
   }
 
   // It reached the outline instead, so the rest are clockwise from the first.
   var right = start
-  while right.outgoing != nowhere {
-    right = @move_in_piece(move, right.outgoing, @store.piece(right.outgoing).side_from(move.from))
-  }
+  while right.outgoing != nowhere { right = @move_in_neighbor(move, right.outgoing, longs) }
 
   if not stays_on_outline(move, left.previous, right.next) { fail :changes_outline }
+}
+
+// Returns the piece and the side of a parcel's edge that starts at this point.
+fn Editor.find_corner(edit self, listed: Slot, point: Point, longs: [Long]) -> (Slot, Int)? {
+  if not listed.is_long() {
+    return (listed, try @store.piece(listed).sides.find_where(side => side.start == point))
+  }
+
+  parcel = longs[listed.index()]
+  for position, box in parcel.boxes {
+    if not box.has(point) { continue }
+    slot = parcel.stretches[position]
+    if @store.piece(slot).edges().find_where(side => side.start == point) is some(k) {
+      return (slot, k)
+    }
+  }
+
+  none
+}
+
+fn Editor.move_in_neighbor(edit self, move: Move, slot: Slot, longs: [Long]) -> Wedge
+    fails Refusal {
+  @move_in_parcel(move, slot, @store.piece(slot).side_from(move.from), longs)
+}
+
+// Moves corner k of a piece, if its parcel stays simple and counterclockwise.
+fn Editor.move_in_parcel(edit self, move: Move, slot: Slot, k: Int, longs: [Long]) -> Wedge
+    fails Refusal {
+  listed = @store.piece(slot).long
+  if listed == nowhere { return @move_in_piece(move, slot, k) }
+
+  parcel = longs[listed.index()]
+  position = parcel.position_of(slot)
+  if k < @store.piece(slot).edges().size { return @move_in_stretch(move, parcel, position, k) }
+  @move_in_stretch(move, parcel, after(position, parcel.stretches.size), 0)
 }
 
 // One parcel's two edges at a corner: the points at their far ends, and the pieces across them.
 data Wedge { previous: Point, next: Point, incoming: Slot, outgoing: Slot }
 
-// Moves corner k of a piece, if its parcel stays simple and counterclockwise.
 fn Editor.move_in_piece(edit self, move: Move, slot: Slot, k: Int) -> Wedge fails Refusal {
   sides = @store.piece(slot).sides[..]
   (previous, next) = (before(k, sides.size), after(k, sides.size))
@@ -56,6 +89,60 @@ fn Editor.move_in_piece(edit self, move: Move, slot: Slot, k: Int) -> Wedge fail
   if outside == 0 and sweep.added_area() + piece.doubled_area(sides) <= 0 { fail :would_overlap }
   @store.move(slot, k, move.to)
   wedge
+}
+
+fn Editor.move_in_stretch(edit self, move: Move, parcel: Long, position: Int, k: Int) -> Wedge
+    fails Refusal {
+  // A stretch's first corner is also where the one before it ends.
+  earlier = if k > 0 { position } else { before(position, parcel.stretches.size) }
+  (slot, earlier_slot) = (parcel.stretches[position], parcel.stretches[earlier])
+  previous = if k > 0 { k - 1 } else { @store.piece(earlier_slot).sides.size - 2 }
+  (incoming, sides) = (@store.piece(earlier_slot).sides[previous], @store.piece(slot).sides[..])
+  wedge = Wedge {
+    previous: incoming.start,
+    next: sides[k + 1].start,
+    incoming: incoming.across,
+    outgoing: sides[k].across,
+  }
+
+  @check_long(Sweep(wedge.previous, move, wedge.next), parcel)
+  @store.move(slot, k, move.to)
+  if not parcel.boxes[position].has(move.to) { @escaped.push(slot) }
+  if k == 0 {
+    @store.move(earlier_slot, previous + 1, move.to)
+    if not parcel.boxes[earlier].has(move.to) { @escaped.push(earlier_slot) }
+  }
+
+  wedge
+}
+
+fn Editor.check_long(edit self, sweep: Sweep, parcel: Long) fails Refusal {
+  if sweep.folds() { fail :would_overlap }
+
+  var outside = 0
+  for position, box in parcel.boxes {
+    if not box.meets(sweep.box) { continue }
+    sides = @store.piece(parcel.stretches[position]).sides[..]
+    var start_beyond = sweep.box.beyond(sides[0].start)
+    for k in 1..sides.size {
+      (start, end) = (sides[k - 1].start, sides[k].start)
+      end_beyond = sweep.box.beyond(end)
+      if start_beyond & end_beyond == 0 and start != sweep.from and end != sweep.from {
+        if sweep.clashes(start, end) { fail :would_overlap }
+      }
+
+      outside |= start_beyond | end_beyond
+      start_beyond = end_beyond
+    }
+  }
+
+  if outside == 0 and sweep.added_area() + @doubled_area(parcel) <= 0 { fail :would_overlap }
+}
+
+fn Editor.doubled_area(edit self, parcel: Long) -> i128 {
+  var sides = List<Side>()
+  for slot in parcel.stretches { sides.extend(@store.piece(slot).edges()) }
+  piece.doubled_area(sides)
 }
 
 // A corner's move as one parcel sees it, between its corners `previous` and `next`.

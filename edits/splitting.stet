@@ -26,6 +26,7 @@ fn Editor.make_corner(edit self, point: Point) -> Int fails Refusal {
   edge = @first[k]
   if edge.across != nowhere {
     @store.divide(edge.across, @first[after(k, @first.size)].start, point)
+    if @is_crowded(edge.across) { @crowded.push(edge.across) }
   }
 
   @first.insert(k + 1, Edge { ..edge, start: point })

@@ -1,0 +1,135 @@
+// Reads a parcel's boundary from its pieces, and lays a new boundary out in pieces. A stretch
+// that's far from the edit is neither read nor written. One edge stands in for it, which joins its
+// ends, so it's inside the stretch's box and can't get in the edit's way.
+part of mesh
+
+// What lies across an edge that stands in for a stretch.
+const unread = Slot(0xffff_fffe)
+
+// The pieces that one edit has read in full, and the boxes of the stretches that it hasn't.
+data Reading { slots: List<Slot> = [], unread_boxes: Map<Slot, Bounds> = Map() }
+
+fn Mesh.bounds(self, slot: Slot) -> Bounds {
+  if slot.is_long() {
+    @longs[slot.index()].bounds()
+  } else {
+    piece.bounds(@editor.store.piece(slot).sides)
+  }
+}
+
+// Reads a parcel into the editor's `first`.
+fn Mesh.read(edit self, slot: Slot, is_near: fn(Slot, Bounds) -> Bool) {
+  @editor.first.clear()
+  if not slot.is_long() {
+    @reading.slots.push(slot)
+    return editor.read_edges(@editor.store, slot, edit @editor.first)
+  }
+
+  parcel = @longs[slot.index()]
+  for k, stretch in parcel.stretches {
+    if is_near(stretch, parcel.boxes[k]) {
+      @reading.slots.push(stretch)
+      editor.read_edges(@editor.store, stretch, edit @editor.first)
+    } else {
+      @reading.unread_boxes[stretch] = parcel.boxes[k]
+      start = @editor.store.piece(stretch).sides[0].start
+      @editor.first.push(Edge { start, across: unread, home: stretch })
+    }
+  }
+}
+
+// Empties the pieces that were read, so that `lay_out` can use them, and then frees any that it
+// didn't. None of this can be undone.
+inline fn Mesh.reshape(edit self, lay_out: fn(edit Mesh)) {
+  for slot in @reading.slots { @editor.store.piece(slot).vacate() }
+  lay_out(edit self)
+  while @reading.slots.pop() is some(slot) {
+    if @editor.store.piece(slot).is_vacant() { @free(slot) }
+  }
+}
+
+// Stores a parcel's boundary, and returns the piece that has its last edge.
+pub fn Mesh.lay_out(edit self, id: ParcelId, edges: [Edge]) -> ignorable Slot {
+  if edges.size <= @editor.most_sides_in_piece() and not edges.any(edge => edge.across == unread) {
+    slot = @slot_for(edges[0])
+    editor.write_ring(edit @editor.store, slot, edges)
+    @list(id, slot)
+    return slot
+  }
+
+  current = @directory.get(id)
+  listed = if current.is_long() { current } else { @allocate_long() }
+  var parcel = Long { id }, start = 0
+  while start < edges.size {
+    first = edges[start]
+    end = if first.across == unread {
+      start + 1
+    } else {
+      stretch_end(edges, start, @editor.stretch_size)
+    }
+
+    slot = if first.across == unread { first.home } else { @slot_for(edges[(start + end) / 2]) }
+    if first.across == unread {
+      parcel.boxes.push(@reading.unread_boxes[slot])
+    } else {
+      editor.write_stretch(
+        edit @editor.store,
+        slot,
+        edges[start..end],
+        edges[end % edges.size].start,
+      )
+      parcel.boxes.push(long.box_for(@editor.store.piece(slot).sides))
+    }
+
+    @editor.store.piece(slot).long = listed
+    parcel.stretches.push(slot)
+    start = end
+  }
+
+  last = parcel.stretches[parcel.stretches.size - 1]
+  @longs[listed.index()] = parcel
+  @list(id, listed)
+  last
+}
+
+// Returns where the stretch that begins at `start` should end. That's where an old piece ended, if
+// the sizes allow it, since each edge that changes pieces has to tell its twin.
+fn stretch_end(edges: [Edge], start: Int, size: Size) -> Int {
+  ahead = edges[start..].first_items(3 * size)
+  room = ahead.find_where(edge => edge.across == unread) else ahead.size
+  shortest = (size + 1) / 2
+  for length in shortest..=min(2 * size - 1, room - shortest) {
+    if ahead[length].home != ahead[length - 1].home { return start + length }
+  }
+
+  start + if room < 2 * size { room } else { size }
+}
+
+// Returns a vacant piece for this edge and those beside it: its old one, if that's still vacant.
+fn Mesh.slot_for(edit self, edge: Edge) -> Slot {
+  if edge.home != nowhere and @editor.store.piece(edge.home).is_vacant() { return edge.home }
+  @allocate(@strips.of(edge.start))
+}
+
+// Deals with the stretches that committed edits have pushed out of their boxes, or made too long.
+fn Mesh.tidy(edit self) {
+  while @editor.escaped.pop() is some(stretch) {
+    edit parcel = @longs[@editor.store.piece(stretch).long.index()]
+    parcel.boxes[parcel.position_of(stretch)] = long.box_for(@editor.store.piece(stretch).sides)
+  }
+
+  while @editor.crowded.pop() is some(stretch) {
+    if not @editor.is_crowded(stretch) { continue }
+    listed = @editor.store.piece(stretch).long
+    @forget_reading()
+    @read(listed, (slot, _) => slot == stretch)
+    edges = @editor.first.take()
+    id = @longs[listed.index()].id
+    @reshape((edit mesh) => { mesh.lay_out(id, edges) })
+  }
+}
+
+fn Mesh.forget_reading(edit self) {
+  @reading.slots.clear()
+  @reading.unread_boxes.clear()
+}
