@@ -1,8 +1,8 @@
-import random
+import random { Rng }
 import ./loading
-import ./mesh { Parcel, expect_sound }
+import ./mesh { Parcel, expect_sound, leave_stamps }
 import ./model
-import ./referee { Age }
+import ./referee { Collision, Refused }
 import ./samples { at, merge, move, rough_edit, split, squares }
 
 // Checks a report against the model, which takes the edits one at a time.
@@ -17,6 +17,7 @@ fn expect_replays(start: [Parcel], edits: [Edit], report: Report, mesh: Mesh) {
     expect model_refusal(history[refused.commits_before], edits[refused.index]) == refused.reason
   }
 
+  expect report.commit_order.is_sorted()
   expect Set.of(finished(report)).size == finished(report).size
   expect report.collisions.all(collision => collision.winner < collision.loser)
   expect Set.of(report.collisions).size == report.collisions.size
@@ -31,10 +32,10 @@ fn model_refusal(parcels: [Parcel], change: Edit) -> Refusal? {
   none
 }
 
-// Runs the edits on three workers, which the simulation interleaves in many ways.
+// Runs the edits on any number of workers up to four.
 fn race(start: [Parcel], edits: [Edit]) {
-  var mesh = loading.link(start)
-  report = simulate(only: [], () => run(edit mesh, edits, 3))
+  var mesh = loading.link(start, each(1, 16)), crew = Crew()
+  report = crew.run(edit mesh, edits, each(1..=4))
   expect_replays(start, edits, report, mesh)
   expect finished(report).size == edits.size
 }
@@ -63,4 +64,76 @@ test "random edits replay in their commit order" (seed: Int) {
   var rng = random.new(seed)
   start = squares(3, 2)
   race(start, List.filled_by(8, _ => rough_edit(edit rng, start)))
+}
+
+test "a younger edit that has made all its changes still gives way to an older one" {
+  // Each row goes to its own worker. The merge needs both, and the others have built on each other.
+  start = squares(1, 2)
+  edits = [merge(1, 2), split(2, at(4, 6), at(0, 6), 3), split(3, at(4, 7), at(0, 7), 4)]
+
+  var mesh = loading.link(start), crew = Crew()
+  report = crew.run(edit mesh, edits, 2)
+  expect report.commit_order == [0]
+  expect report.collisions == [Collision { winner: 0, loser: 1 }, Collision { winner: 0, loser: 2 }]
+  expect_replays(start, edits, report, mesh)
+}
+
+test "a refusal is taken back if an older edit changes what it saw" {
+  start = squares(1, 2)
+  edits = [move(1, at(0, 4), at(0, 5)), split(2, at(0, 5), at(4, 8), 3), merge(2, 3)]
+  var mesh = loading.link(start), crew = Crew()
+  report = crew.run(edit mesh, edits, 2)
+  expect report.commit_order == [0, 1, 2]
+  expect_replays(start, edits, report, mesh)
+}
+
+// Makes up edits that follow on from each other, and returns what `apply` makes of them.
+fn made_in_order(edit mesh: Mesh, count: Size, edit rng: Rng) -> (List<Edit>, Report) {
+  var edits = List<Edit>(), report = Report {}
+  for index in 0..count {
+    change = rough_edit(edit rng, mesh.parcels())
+    edits.push(change)
+    mesh.apply(change) catch reason {
+      report.refused.push(Refused {
+        index: Age(index),
+        reason,
+        commits_before: report.commit_order.size,
+      })
+
+      continue
+    }
+
+    report.commit_order.push(Age(index))
+  }
+
+  (edits, report)
+}
+
+test "a batch does just what its edits would do one at a time" (seed: Int) {
+  var rng = random.new(seed), crew = Crew()
+  start = squares(rng.between(2, 5), rng.between(3, 7))
+  var plain = loading.link(start), mesh = loading.link(start, [1, 2, 3, 16][rng.below(4)])
+
+  // The stamps run out, and begin again, along the way.
+  leave_stamps(edit mesh, u32(rng.below(200)))
+  for _ in 0..4 {
+    (edits, expected) = made_in_order(edit plain, 50, edit rng)
+    report = crew.run(edit mesh, edits, rng.between(1, 4), round_size: rng.between(5, 60))
+    expect Report { ..report, collisions: [] } == expected and mesh.parcels() == plain.parcels()
+    expect report.collisions.all(collision => collision.winner < collision.loser)
+    expect_sound(mesh)
+  }
+}
+
+test "a cancel between rounds keeps the edits that were committed, and no trace of the others" {
+  var rng = random.new(1), plain = loading.link(squares(3, 3)), crew = Crew()
+  (edits, _) = made_in_order(edit plain, 20, edit rng)
+  var mesh = loading.link(squares(3, 3)), rounds = 0
+  report = crew.run(edit mesh, edits, 2, round_size: 5, should_go_on: () => {
+    rounds += 1
+    rounds <= 2
+  })
+
+  expect finished(report).sorted() == List.filled_by(10, k => Age(k))
+  expect_replays(squares(3, 3), edits, report, mesh)
 }

@@ -7,7 +7,7 @@ import ./geometry { Bounds, Point, after, before }
 import ./long { Long }
 import ./piece { Side, Slot, nowhere }
 import ./ring { Edge }
-import ./store { Store }
+import ./store { OutOfReach, Store }
 
 pub type Edit = split(Split) | merge(Merge) | move_corner(Move)
 
@@ -20,6 +20,14 @@ pub data Merge { parcel: ParcelId, absorbed: ParcelId }
 
 // Moves the corner of `parcel` that's at `from`, for all of the parcels that share it.
 pub data Move { parcel: ParcelId, from: Point, to: Point }
+
+pub fn parcel_of(change: Edit) -> ParcelId {
+  match change {
+    :split(split) => split.parcel
+    :merge(merge) => merge.parcel
+    :move_corner(move) => move.parcel
+  }
+}
 
 pub table Refusal | description: Str {
   no_such_parcel  | "there is no such parcel"
@@ -54,13 +62,29 @@ pub type Editor {
   pub right: List<Edge> = [],
 }
 
+// Makes an edit in a worker's region, or fails partway through it. `first` and `second` are the
+// slots of the parcels that it names. Only the whole map can change how a long parcel is laid out.
+pub inline fn Editor.attempt(edit self, change: Edit, first: Slot, second: Slot, longs: [Long])
+    fails Refusal | OutOfReach {
+  match change {
+    :split(split) => @split_piece(split, first, second)
+    :merge(_) => @merge_pieces(first, second)
+    :move_corner(move) => @move_within_boxes(move, first, longs)
+  }
+}
+
+inline fn Editor.claim_parcel(edit self, slot: Slot) fails Refusal | OutOfReach {
+  @store.claim(slot)
+  if @store.piece(slot).is_vacant() { fail Refusal.no_such_parcel }
+}
+
 pub fn Editor.most_sides_in_piece(self) -> Size { 3 * @stretch_size }
 
 pub fn Editor.is_crowded(self, slot: Slot) -> Bool {
   @store.piece(slot).is_stretch() and @store.piece(slot).sides.size > 2 * @stretch_size
 }
 
-// Appends a piece's edges to a list.
+// Appends a claimed piece's edges to a list.
 pub fn read_edges(store: Store, slot: Slot, edit into: List<Edge>) {
   for side in store.piece(slot).edges() {
     into.push(Edge { start: side.start, across: side.across, home: slot })
@@ -68,13 +92,13 @@ pub fn read_edges(store: Store, slot: Slot, edit into: List<Edge>) {
 }
 
 // Stores a whole boundary in one piece.
-pub fn write_ring(edit store: Store, slot: Slot, edges: [Edge]) {
+pub fn write_ring(edit store: Store, slot: Slot, edges: [Edge]) fails OutOfReach {
   store.rewrite(slot, edges.size, k => Side { start: edges[k].start, across: edges[k].across })
   relink(edit store, slot, edges, edges[0].start)
 }
 
 // Stores a run of edges that leads to the corner `end`.
-pub fn write_stretch(edit store: Store, slot: Slot, edges: [Edge], end: Point) {
+pub fn write_stretch(edit store: Store, slot: Slot, edges: [Edge], end: Point) fails OutOfReach {
   store.rewrite(slot, edges.size + 1, k => {
     edge = edges.get(k) else return Side { start: end, across: nowhere }
     Side { start: edge.start, across: edge.across }
@@ -84,7 +108,7 @@ pub fn write_stretch(edit store: Store, slot: Slot, edges: [Edge], end: Point) {
 }
 
 // Tells the twins of those edges that have come from another piece where they are now.
-fn relink(edit store: Store, slot: Slot, edges: [Edge], end: Point) {
+fn relink(edit store: Store, slot: Slot, edges: [Edge], end: Point) fails OutOfReach {
   for k, edge in edges {
     if edge.home != slot and edge.across != nowhere {
       store.link(edge.across, edges.get(k + 1)?.start else end, slot)

@@ -6,8 +6,10 @@ part of mesh
 // What lies across an edge that stands in for a stretch.
 const unread = Slot(0xffff_fffe)
 
-// The pieces that one edit has read in full, and the boxes of the stretches that it hasn't.
-data Reading { slots: List<Slot> = [], unread_boxes: Map<Slot, Bounds> = Map() }
+// The pieces that one edit has claimed and read in full, and the stretches that it hasn't.
+data Reading { slots: List<Slot> = [], unread: Map<Slot, Unread> = Map() }
+
+data Unread { id: ParcelId, box: Bounds }
 
 fn Mesh.bounds(self, slot: Slot) -> Bounds {
   if slot.is_long() {
@@ -18,20 +20,25 @@ fn Mesh.bounds(self, slot: Slot) -> Bounds {
 }
 
 // Reads a parcel into the editor's `first`.
-fn Mesh.read(edit self, slot: Slot, is_near: fn(Slot, Bounds) -> Bool) {
+fn Mesh.read(edit self, slot: Slot, is_near: fn(Slot, Bounds) -> Bool) fails OutOfReach {
   @editor.first.clear()
   if not slot.is_long() {
     @reading.slots.push(slot)
     return editor.read_edges(@editor.store, slot, edit @editor.first)
   }
 
+  // The claims come first, since undoing a younger edit can move the end of an unread stretch.
   parcel = @longs[slot.index()]
+  for k, stretch in parcel.stretches {
+    if is_near(stretch, parcel.boxes[k]) { @editor.store.claim(stretch) }
+  }
+
   for k, stretch in parcel.stretches {
     if is_near(stretch, parcel.boxes[k]) {
       @reading.slots.push(stretch)
       editor.read_edges(@editor.store, stretch, edit @editor.first)
     } else {
-      @reading.unread_boxes[stretch] = parcel.boxes[k]
+      @reading.unread[stretch] = Unread { id: parcel.id, box: parcel.boxes[k] }
       start = @editor.store.piece(stretch).sides[0].start
       @editor.first.push(Edge { start, across: unread, home: stretch })
     }
@@ -40,16 +47,24 @@ fn Mesh.read(edit self, slot: Slot, is_near: fn(Slot, Bounds) -> Bool) {
 
 // Empties the pieces that were read, so that `lay_out` can use them, and then frees any that it
 // didn't. None of this can be undone.
-inline fn Mesh.reshape(edit self, lay_out: fn(edit Mesh)) {
-  for slot in @reading.slots { @editor.store.piece(slot).vacate() }
+inline fn Mesh.reshape(edit self, lay_out: fn(edit Mesh) fails OutOfReach) fails OutOfReach {
+  for slot in @reading.slots { @editor.store.vacate(slot) }
   lay_out(edit self)
   while @reading.slots.pop() is some(slot) {
     if @editor.store.piece(slot).is_vacant() { @free(slot) }
   }
 }
 
+// Adds a parcel whose edges aren't linked yet.
+pub fn Mesh.add(edit self, id: ParcelId, sides: [Side]) {
+  @begin(@take_stamps(1))
+  edges = sides.map(side => Edge { start: side.start, across: nowhere, home: nowhere })
+  _ = @lay_out(id, edges) catch _ { panic("the whole map is in reach") }
+  @editor.store.commit()
+}
+
 // Stores a parcel's boundary, and returns the piece that has its last edge.
-pub fn Mesh.lay_out(edit self, id: ParcelId, edges: [Edge]) -> ignorable Slot {
+fn Mesh.lay_out(edit self, id: ParcelId, edges: [Edge]) -> ignorable Slot fails OutOfReach {
   if edges.size <= @editor.most_sides_in_piece() and not edges.any(edge => edge.across == unread) {
     slot = @slot_for(edges[0])
     editor.write_ring(edit @editor.store, slot, edges)
@@ -61,35 +76,41 @@ pub fn Mesh.lay_out(edit self, id: ParcelId, edges: [Edge]) -> ignorable Slot {
   listed = if current.is_long() { current } else { @allocate_long() }
   var parcel = Long { id }, start = 0
   while start < edges.size {
-    first = edges[start]
-    end = if first.across == unread {
-      start + 1
+    if edges[start].across == unread {
+      @keep_stretch(edit parcel, listed, edges[start].home)
+      start += 1
     } else {
-      stretch_end(edges, start, @editor.stretch_size)
+      end = stretch_end(edges, start, @editor.stretch_size)
+      @add_stretch(edit parcel, listed, edges[start..end], edges[end % edges.size].start)
+      start = end
     }
-
-    slot = if first.across == unread { first.home } else { @slot_for(edges[(start + end) / 2]) }
-    if first.across == unread {
-      parcel.boxes.push(@reading.unread_boxes[slot])
-    } else {
-      editor.write_stretch(
-        edit @editor.store,
-        slot,
-        edges[start..end],
-        edges[end % edges.size].start,
-      )
-      parcel.boxes.push(long.box_for(@editor.store.piece(slot).sides))
-    }
-
-    @editor.store.piece(slot).long = listed
-    parcel.stretches.push(slot)
-    start = end
   }
 
   last = parcel.stretches[parcel.stretches.size - 1]
   @longs[listed.index()] = parcel
   @list(id, listed)
   last
+}
+
+// Younger edits can go on holding an unread stretch, unless it now belongs to another parcel.
+fn Mesh.keep_stretch(edit self, edit parcel: Long, listed: Slot, slot: Slot) fails OutOfReach {
+  Unread { id, box } = @reading.unread[slot]
+  if id != parcel.id {
+    @editor.store.claim(slot)
+    @editor.store.set_long(slot, listed)
+  }
+
+  parcel.stretches.push(slot)
+  parcel.boxes.push(box)
+}
+
+fn Mesh.add_stretch(edit self, edit parcel: Long, listed: Slot, edges: [Edge], end: Point)
+    fails OutOfReach {
+  slot = @slot_for(edges[edges.size / 2])
+  editor.write_stretch(edit @editor.store, slot, edges, end)
+  @editor.store.set_long(slot, listed)
+  parcel.stretches.push(slot)
+  parcel.boxes.push(long.box_for(@editor.store.piece(slot).sides))
 }
 
 // Returns where the stretch that begins at `start` should end. That's where an old piece ended, if
@@ -105,31 +126,37 @@ fn stretch_end(edges: [Edge], start: Int, size: Size) -> Int {
   start + if room < 2 * size { room } else { size }
 }
 
-// Returns a vacant piece for this edge and those beside it: its old one, if that's still vacant.
-fn Mesh.slot_for(edit self, edge: Edge) -> Slot {
+// Claims a vacant piece for this edge and those beside it: its old one, if that's still vacant.
+fn Mesh.slot_for(edit self, edge: Edge) -> Slot fails OutOfReach {
   if edge.home != nowhere and @editor.store.piece(edge.home).is_vacant() { return edge.home }
-  @allocate(@strips.of(edge.start))
+  slot = @allocate(@strips.of(edge.start))
+  @editor.store.claim(slot)
+  slot
 }
 
-// Deals with the stretches that committed edits have pushed out of their boxes, or made too long.
-fn Mesh.tidy(edit self) {
+// Gives new boxes to the stretches that the edit in hand has pushed out of theirs.
+fn Mesh.refit_boxes(edit self) {
   while @editor.escaped.pop() is some(stretch) {
     edit parcel = @longs[@editor.store.piece(stretch).long.index()]
     parcel.boxes[parcel.position_of(stretch)] = long.box_for(@editor.store.piece(stretch).sides)
   }
+}
 
+// Divides the stretches that have grown too long. Every edit has to be finished.
+pub fn Mesh.divide_crowded(edit self) {
   while @editor.crowded.pop() is some(stretch) {
     if not @editor.is_crowded(stretch) { continue }
     listed = @editor.store.piece(stretch).long
-    @forget_reading()
-    @read(listed, (slot, _) => slot == stretch)
-    edges = @editor.first.take()
     id = @longs[listed.index()].id
-    @reshape((edit mesh) => { mesh.lay_out(id, edges) })
-  }
-}
+    @begin(@take_stamps(1))
+    {
+      @read(listed, (slot, _) => slot == stretch)
+      edges = @editor.first.take()
+      @reshape((edit mesh) => { mesh.lay_out(id, edges) })
+    } catch _ {
+      panic("the whole map is in reach")
+    }
 
-fn Mesh.forget_reading(edit self) {
-  @reading.slots.clear()
-  @reading.unread_boxes.clear()
+    @editor.store.commit()
+  }
 }

@@ -3,7 +3,6 @@ import ./directory { ParcelId }
 import ./geometry { Point, after }
 import ./mesh { Mesh, Parcel }
 import ./piece { Side, Slot, nowhere }
-import ./ring { Edge }
 import ./strips { Strips }
 
 // Why some parcels don't make a map.
@@ -31,17 +30,7 @@ pub fn link(parcels: [Parcel], stretch_size: Size = 16) -> Mesh fails BadMap {
 
   strips = Strips(parcels.map(parcel => parcel.corners[0]))
   var mesh = Mesh(strips, parcels.size, stretch_size)
-  for parcel in parcels {
-    sides = unlinked_sides(parcel.corners)
-    mesh.lay_out(parcel.id, sides.map(side => Edge {
-      start: side.start,
-      across: nowhere,
-      home: nowhere,
-    }))
-
-    mesh.editor.store.commit()
-  }
-
+  for parcel in parcels { mesh.add(parcel.id, unlinked_sides(parcel.corners)) }
   if mesh.directory.size < parcels.size { fail first_fault(parcels) }
   outline = pair_sides(edit mesh)
   if not parcels.is_empty() and not is_simple_loop(outline) { fail :not_one_piece }

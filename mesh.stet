@@ -5,8 +5,9 @@ import ./directory { Directory, ParcelId }
 import ./editor { Edit, Editor, Merge, Refusal, Split }
 import ./geometry { Bounds, Point }
 import ./long { Long }
-import ./piece { Piece, Slot, nowhere }
+import ./piece { Piece, Side, Slot, Stamp, nowhere }
 import ./ring { Edge }
+import ./store { OutOfReach }
 import ./strips { Strips }
 
 pub data Parcel { id: ParcelId, corners: List<Point> }
@@ -21,6 +22,7 @@ pub type Mesh {
   pub longs: List<Long> = [],
   vacant: List<List<Slot>>,  // The slots that can be used again, in each strip.
   vacant_longs: List<Slot> = [],
+  last_stamp: Stamp = 0,
   reading: Reading = Reading {},
 }
 
@@ -58,32 +60,73 @@ fn Mesh.corners_in(self, slot: Slot) -> List<Point> {
   @editor.store.piece(slot).edges().map(side => side.start)
 }
 
+// Returns the first of `count` stamps in a row, which are younger than any piece's holder.
+pub fn Mesh.take_stamps(edit self, count: Size) -> Stamp {
+  if @last_stamp > Int(Stamp.max_value()) - count {
+    @editor.store.forget_holders()
+    @last_stamp = 0
+  }
+
+  first = @last_stamp + 1
+  @last_stamp += Stamp(count)
+  first
+}
+
 // Applies one edit. If it's refused, the map is as it was.
 pub fn Mesh.apply(edit self, change: Edit) fails Refusal {
-  @forget_reading()
+  @apply_as(@take_stamps(1), change)
+  @divide_crowded()
+}
+
+// Commits or refuses an edit, which has to be the oldest that's unfinished.
+pub fn Mesh.apply_as(edit self, stamp: Stamp, change: Edit) fails Refusal {
+  @begin(stamp)
+  @attempt(change) catch halt {
+    Refusal(reason) = halt else panic("the whole map is in reach")
+    @editor.store.undo_changes()
+    @editor.store.commit()
+    @editor.escaped.clear()
+    fail reason
+  }
+
+  @refit_boxes()
+  @editor.store.commit()
+}
+
+fn Mesh.begin(edit self, stamp: Stamp) {
+  @editor.store.begin(stamp)
+  @reading.slots.clear()
+  @reading.unread.clear()
+}
+
+fn Mesh.attempt(edit self, change: Edit) fails Refusal | OutOfReach {
   match change {
     :split(split) => @split(split)
     :merge(merge) => @merge(merge)
     :move_corner(move) => @editor.move_corner(move, @find(move.parcel), @longs)
-  } catch refusal {
-    @editor.store.undo()
-    @editor.escaped.clear()
-    fail refusal
   }
-
-  @tidy()
-  @editor.store.commit()
 }
 
-fn Mesh.find(self, id: ParcelId) -> Slot fails Refusal {
-  slot = @directory.get(id)
-  if slot == nowhere { fail :no_such_parcel }
-  slot
+// Returns the slot that a parcel is listed under, and claims it if it's a piece.
+fn Mesh.find(edit self, id: ParcelId) -> Slot fails Refusal | OutOfReach {
+  listed = @directory.get(id)
+  if not @has_parcel(listed) { fail Refusal.no_such_parcel }
+  listed
 }
 
-fn Mesh.split(edit self, split: Split) fails Refusal {
+fn Mesh.has_parcel(edit self, listed: Slot) -> Bool fails OutOfReach {
+  if listed == nowhere or listed.is_long() { return listed.is_long() }
+  @editor.store.claim(listed)
+  not @editor.store.piece(listed).is_vacant()
+}
+
+fn Mesh.split(edit self, split: Split) fails Refusal | OutOfReach {
   listed = @find(split.parcel)
-  if @directory.get(split.new_parcel) != nowhere { fail :id_in_use }
+  reserved = @directory.get(split.new_parcel)
+  if @has_parcel(reserved) { fail Refusal.id_in_use }
+
+  // A piece that was reserved for the new id may be far from here, so it's given up.
+  if reserved != nowhere { @reading.slots.push(reserved) }
   @read(listed, (_, box) => box.meets(Bounds.of(split.from, split.to)))
   @editor.cut(split)
 
@@ -96,14 +139,14 @@ fn Mesh.split(edit self, split: Split) fails Refusal {
   (@editor.left, @editor.right) = (left, right)
 }
 
-fn Mesh.merge(edit self, merge: Merge) fails Refusal {
+fn Mesh.merge(edit self, merge: Merge) fails Refusal | OutOfReach {
   (listed, absorbed) = (@find(merge.parcel), @find(merge.absorbed))
-  if listed == absorbed { fail :not_neighbors }
+  if listed == absorbed { fail Refusal.not_neighbors }
   @read_near(absorbed, listed)
   swap(edit @editor.first, edit @editor.second)
   @read_near(listed, absorbed)
   @editor.join(
-    @editor.first.find_where(edge => @is_in(edge.across, absorbed)) else fail :not_neighbors
+    @editor.first.find_where(edge => @is_in(edge.across, absorbed)) else fail Refusal.not_neighbors
   )
 
   joined = @editor.left.take()
@@ -113,7 +156,7 @@ fn Mesh.merge(edit self, merge: Merge) fails Refusal {
 }
 
 // Reads as much of a parcel as could touch another.
-fn Mesh.read_near(edit self, listed: Slot, other: Slot) {
+fn Mesh.read_near(edit self, listed: Slot, other: Slot) fails OutOfReach {
   near = if listed.is_long() { @bounds(other) } else { none }
   @read(listed, (_, box) => near is some(bounds) and bounds.meets(box))
 }
@@ -132,6 +175,23 @@ fn Mesh.list(edit self, id: ParcelId, slot: Slot) {
 fn Mesh.unlist(edit self, id: ParcelId) {
   previous = @directory.remove(id)
   if previous.is_long() { @free_long(previous) }
+}
+
+// Returns the slot that an id is listed under. If there's none, it's given a vacant piece.
+pub fn Mesh.reserve(edit self, id: ParcelId, strip: Int) -> Slot {
+  listed = @directory.get(id)
+  if listed != nowhere { return listed }
+  slot = @allocate(strip)
+  @directory.set(id, slot)
+  slot
+}
+
+// Frees an id's piece, if that's vacant.
+pub fn Mesh.unlist_if_vacant(edit self, id: ParcelId) {
+  listed = @directory.get(id)
+  if listed == nowhere or listed.is_long() or not @editor.store.piece(listed).is_vacant() { return }
+  @directory.remove(id)
+  @free(listed)
 }
 
 // Returns the slot of a vacant piece.

@@ -3,7 +3,7 @@ pub fn expect_sound(mesh: Mesh) {
   store = mesh.editor.store
   var homes = Map<(Point, Point), Slot>(), acrosses = Map<(Point, Point), Slot>()
   var slots = mesh.vacant.flatten(), longs = copy mesh.vacant_longs
-  expect slots.all(slot => store.piece(slot) == Piece {})
+  expect slots.all(slot => store.piece(slot).is_vacant() and not store.piece(slot).is_stretch())
 
   for listing in mesh.directory.listings() {
     if listing.slot.is_long() { longs.push(listing.slot) }
@@ -20,6 +20,7 @@ pub fn expect_sound(mesh: Mesh) {
 
   for (start, end), across in acrosses { expect across == (homes.get((end, start)) else nowhere) }
   expect Set.of(slots).size == slots.size and slots.size == store.strips.sum(pieces => pieces.size)
+  expect store.strips.all(pieces => pieces.all(each => each.holder <= mesh.last_stamp))
   expect Set.of(longs).size == longs.size and longs.size == mesh.longs.size
 }
 
@@ -42,3 +43,5 @@ fn checked_pieces(mesh: Mesh, id: ParcelId, listed: Slot) -> List<Slot> {
 
   parcel.stretches
 }
+
+pub fn leave_stamps(edit mesh: Mesh, count: u32) { mesh.last_stamp = Stamp.max_value() - count }

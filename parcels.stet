@@ -3,7 +3,8 @@
 pub module
 
 import cores
-import ./batch
+import tasks
+import ./batch { Crew }
 import ./editor
 import ./geometry
 import ./loading
@@ -33,7 +34,7 @@ pub Canceled is Shown {
 }
 
 // Parcels that cover one piece of land, with no gap or overlap.
-pub type Land { mesh: Mesh }
+pub type Land { mesh: Mesh, crew: Crew = Crew() }
 
 // Links parcels into a map. Their corners may run either way around, and neighbors have to list the
 // same corners along the boundary that they share.
@@ -55,18 +56,21 @@ pub fn Land.doubled_area(self) -> i128 uses nothing {
 // Applies one edit on this thread. If it's refused, the map is as it was.
 pub fn Land.apply(edit self, change: Edit) fails Refusal uses nothing { @mesh.apply(change) }
 
+// Fewer edits than this take less time than waking a thread does.
+const least_edits_per_worker = 250
+
 // Applies a batch of edits, on one thread for each core unless `max_threads` is lower. Each is
-// committed or refused exactly once, though not always in the list's order. The map ends up just as
-// if `apply` had been called for each edit in the report's `commit_order`.
+// committed or refused just as if `apply` had been called for each in turn.
 //
-// Only main's own task can start threads. Called from any other, this runs on one.
+// In a server's request or a test, the workers take turns on one thread.
 pub fn Land.apply_all(edit self, edits: [Edit], max_threads: Size? = none) -> Report fails Canceled
     uses tasks {
   require max_threads != 0
   require edits.size <= 1 << 32  // An age has 32 bits.
 
-  worker_count = min(cores.count(), max_threads else cores.count())
-  report = batch.run(edit @mesh, edits, worker_count)
+  thread_count = min(cores.count(), max_threads else cores.count())
+  worker_count = min(thread_count, 1 + edits.size / least_edits_per_worker)
+  report = @crew.run(edit @mesh, edits, worker_count, should_go_on: () => tasks.yield_now())
   if report.commit_order.size + report.refused.size < edits.size { fail Canceled { report } }
   report
 }

@@ -28,17 +28,17 @@ pub fn Slot.index(self) -> Size { Int(u32(self) & 0xff_ffff) }
 // across has the same edge running the other way, which is its *twin*.
 pub data Side { start: Point, across: Slot }
 
+// An edit's age among all that a map has been given. A lower one is older.
+pub type Stamp = u32
+
 // A whole parcel, whose last side leads back to its first, or else a stretch of the parcel `long`.
 // A stretch has one more item in `sides` than it has edges, for the corner where it ends.
-pub data Piece { sides: List<Side> = [], long: Slot = nowhere }
+//
+// `holder` is the last edit to have claimed it, so checking for a conflict is one comparison.
+pub data Piece { sides: List<Side> = [], long: Slot = nowhere, holder: Stamp = 0 }
 
 pub fn Piece.is_vacant(self) -> Bool { @sides.is_empty() }
 pub fn Piece.is_stretch(self) -> Bool { @long != nowhere }
-
-pub fn Piece.vacate(edit self) {
-  @sides.clear()
-  @long = nowhere
-}
 
 // Returns the sides that stand for edges.
 pub fn Piece.edges(self) -> [Side] { @sides[..@sides.size - Int(@is_stretch())] }

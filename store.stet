@@ -1,7 +1,14 @@
-// Holds pieces, and changes them in place with a log that can undo each change.
+// Holds pieces, and lets one edit at a time claim them and change them in place. A log can undo any
+// edit that hasn't been committed.
 import arrays
+import hint
 import ./geometry { Point }
-import ./piece { Piece, Side, Slot }
+import ./piece { Piece, Side, Slot, Stamp, nowhere }
+
+// The edit needs something that this worker hasn't been lent.
+pub data OutOfReach {}
+
+data Claim { slot: Slot, previous_holder: Stamp }
 
 // What a piece was like before one change.
 type Step =
@@ -10,59 +17,204 @@ type Step =
   | inserted(Slot, u32)
   | rewritten(Slot, u32, u32)  // Its old sides are this range of `saved`.
 
-pub type Store {
-  pub strips: [List<Piece>; 256] = arrays.map([0; 256], _ => List<Piece>()),
+// Where one edit's part of a log begins.
+data Mark { stamp: Stamp, first_claim: u32, first_step: u32 }
+
+// The edits that one worker has made, from the oldest to the youngest.
+type Log {
+  marks: List<Mark> = [],
+  claims: List<Claim> = [],
   steps: List<Step> = [],
   saved: List<Side> = [],
 }
 
-pub fn Store.new() -> Store { Store {} }
-
-pub inline fn Store.piece(self, slot: Slot) -> edit Piece { @strips[slot.strip()][slot.index()] }
-
-pub fn Store.move(edit self, slot: Slot, k: Int, to: Point) {
-  @steps.push(:moved(slot, u32(k), replace(edit @piece(slot).sides[k].start, to)))
-}
-
-// Has the side that starts at this corner lead across to another piece.
-pub fn Store.link(edit self, slot: Slot, corner: Point, across: Slot) {
-  k = @piece(slot).side_from(corner)
-  @steps.push(:linked(slot, u32(k), replace(edit @piece(slot).sides[k].across, across)))
-}
-
-// Adds a corner partway along the side that starts at `corner`.
-pub fn Store.divide(edit self, slot: Slot, corner: Point, point: Point) {
-  edit piece = @piece(slot)
-  k = piece.side_from(corner)
-  piece.sides.reserve_exact(1)
-  piece.sides.insert(k + 1, Side { start: point, across: piece.sides[k].across })
-  @steps.push(:inserted(slot, u32(k + 1)))
-}
-
-// Replaces all of a piece's sides with `size` new ones.
-pub inline fn Store.rewrite(edit self, slot: Slot, size: Size, side: fn(Int) -> Side) {
-  edit sides = @strips[slot.strip()][slot.index()].sides
-  @steps.push(:rewritten(slot, u32(@saved.size), u32(@saved.size + sides.size)))
-  @saved.extend(sides)
-  sides.clear()
-  sides.reserve_exact(size)
-  for k in 0..size { sides.push(side(k)) }
-}
-
-pub fn Store.commit(edit self) {
+fn Log.clear(edit self) {
+  @marks.clear()
+  @claims.clear()
   @steps.clear()
   @saved.clear()
 }
 
-pub fn Store.undo(edit self) {
-  while @steps.pop() is some(step) {
+// Returns the claims and the steps of edit k.
+fn Log.entries(self, k: Int) -> ([Claim], [Step]) {
+  mark = @marks[k]
+  next = @marks.get(k + 1) else return (@claims[mark.first_claim..], @steps[mark.first_step..])
+  (@claims[mark.first_claim..next.first_claim], @steps[mark.first_step..next.first_step])
+}
+
+// There's a list for each value of a slot's top byte. A worker's lists are empty, apart from the
+// strips that it has been lent.
+type Pieces = [List<Piece>; 256]
+
+pub type Store {
+  pub strips: Pieces = arrays.map([0; 256], _ => List<Piece>()),
+  stamp: Stamp = 0,  // This is the edit in hand.
+  log: Log = Log {},
+
+  // In the map's own store, these are the logs of the workers' uncommitted edits, and which of them
+  // covers each strip.
+  worker_logs: List<Log> = [],
+  log_of_strip: [u8; 256] = [0; 256],
+  pub beaten: List<Stamp> = [],  // The edits that the one in hand has made back off.
+}
+
+pub fn Store.new() -> Store { Store {} }
+
+// Reading a piece that the edit hasn't claimed may show the work of younger edits.
+pub inline fn Store.piece(self, slot: Slot) -> edit Piece { @strips[slot.strip()][slot.index()] }
+
+pub inline fn Store.begin(edit self, stamp: Stamp) {
+  @stamp = stamp
+  @log.marks.push(Mark {
+    stamp,
+    first_claim: u32(@log.claims.size),
+    first_step: u32(@log.steps.size),
+  })
+}
+
+// Claims a piece for the edit in hand. An older holder has done its work, and this edit builds on
+// it. A younger one has to back off.
+pub inline fn Store.claim(edit self, slot: Slot) fails OutOfReach {
+  holder = (@strips[slot.strip()].get(slot.index()) else fail OutOfReach {}).holder
+  if holder == @stamp { return }
+  if holder > @stamp { @evict(slot) }
+  @log.claims.push(Claim { slot, previous_holder: replace(edit @piece(slot).holder, @stamp) })
+}
+
+// Undoes the younger edits that have claimed a piece, and every edit that has built on theirs.
+fn Store.evict(edit self, slot: Slot) {
+  hint.no_inline()
+  log = @worker_logs[@log_of_strip[slot.strip()]]
+  var losers = List<Stamp>()
+  while @strips[slot.strip()][slot.index()].holder > @stamp {
+    if losers.is_empty() { losers.push(@strips[slot.strip()][slot.index()].holder) }
+    loser = losers[losers.size - 1]
+    (claims, steps) = log.entries(log.marks.partition_point(mark => mark.stamp < loser))
+
+    // An edit can only be undone once it's the last to have claimed each of its pieces.
+    if claims.first_where(each => holder_of(@strips, each.slot) != loser) is some(taken) {
+      losers.push(holder_of(@strips, taken.slot))
+      continue
+    }
+
+    undo(edit @strips, steps, log.saved)
+    release(edit @strips, claims)
+    @beaten.push(loser)
+    losers.pop()
+  }
+}
+
+fn holder_of(strips: Pieces, slot: Slot) -> Stamp { strips[slot.strip()][slot.index()].holder }
+
+fn undo(edit strips: Pieces, steps: [Step], saved: [Side]) {
+  for step in reverse steps {
     match step {
-      :moved(slot, k, point) => @piece(slot).sides[k].start = point
-      :linked(slot, k, across) => @piece(slot).sides[k].across = across
-      :inserted(slot, k) => @piece(slot).sides.remove(k)
-      :rewritten(slot, start, end) => @piece(slot).sides = copy @saved[start..end]
+      :moved(slot, k, point) => strips[slot.strip()][slot.index()].sides[k].start = point
+      :linked(slot, k, across) => strips[slot.strip()][slot.index()].sides[k].across = across
+      :inserted(slot, k) => strips[slot.strip()][slot.index()].sides.remove(k)
+      :rewritten(slot, start, end) => {
+        edit sides = strips[slot.strip()][slot.index()].sides
+        sides.clear()
+        sides.extend(saved[start..end])
+      }
     }
   }
+}
 
-  @saved.clear()
+fn release(edit strips: Pieces, claims: [Claim]) {
+  for each in claims {
+    strips[each.slot.strip()][each.slot.index()].holder = each.previous_holder
+  }
+}
+
+// Undoes the changes of the edit in hand. It keeps its claims, since a refusal only stands as long
+// as no older edit changes what it saw.
+pub fn Store.undo_changes(edit self) {
+  first_step = @log.marks[@log.marks.size - 1].first_step
+  undo(edit @strips, @log.steps[first_step..], @log.saved)
+  @log.steps.truncate(first_step)
+}
+
+// Leaves no trace of the edit in hand.
+pub fn Store.abandon(edit self) {
+  @undo_changes()
+  mark = @log.marks.pop() else panic("an edit is in hand")
+  release(edit @strips, @log.claims[mark.first_claim..])
+  @log.claims.truncate(mark.first_claim)
+}
+
+// Makes this store's own edits final. Their claims needn't be released, as they're older than any
+// edit to come.
+pub fn Store.commit(edit self) { @log.clear() }
+
+// Has every piece forget its holder, so that stamps can begin again.
+pub fn Store.forget_holders(edit self) {
+  for edit pieces in @strips {
+    for edit each in pieces { each.holder = 0 }
+  }
+}
+
+// Lends the strips from `start` up to `end` to a worker, whose earlier edits have been committed.
+pub fn Store.lend(edit self, start: Int, end: Int, number: Int, edit worker: Store) {
+  for strip in start..end {
+    swap(edit @strips[strip], edit worker.strips[strip])
+    @log_of_strip[strip] = u8(number)
+  }
+
+  @worker_logs.grow_to(number + 1, Log {})
+  swap(edit @worker_logs[number], edit worker.log)
+  worker.commit()
+}
+
+// Takes back a worker's strips, with the log of what it did to them.
+pub fn Store.take_back(edit self, start: Int, end: Int, number: Int, edit worker: Store) {
+  for strip in start..end { swap(edit @strips[strip], edit worker.strips[strip]) }
+  swap(edit @worker_logs[number], edit worker.log)
+}
+
+// Every change goes through here.
+inline fn Store.claimed(self, slot: Slot) -> edit Piece {
+  if @piece(slot).holder != @stamp { panic("an edit only writes what it has claimed") }
+  @piece(slot)
+}
+
+// This and `vacate` can't be undone, so they're only for an edit that's sure to be committed.
+pub fn Store.set_long(edit self, slot: Slot, long: Slot) { @claimed(slot).long = long }
+
+pub fn Store.vacate(edit self, slot: Slot) {
+  @claimed(slot).sides.clear()
+  @set_long(slot, nowhere)
+}
+
+pub inline fn Store.move(edit self, slot: Slot, k: Int, to: Point) {
+  @log.steps.push(:moved(slot, u32(k), replace(edit @claimed(slot).sides[k].start, to)))
+}
+
+// Has the side that starts at this corner lead across to another piece.
+pub inline fn Store.link(edit self, slot: Slot, corner: Point, across: Slot) fails OutOfReach {
+  @claim(slot)
+  k = @piece(slot).side_from(corner)
+  @log.steps.push(:linked(slot, u32(k), replace(edit @claimed(slot).sides[k].across, across)))
+}
+
+// Adds a corner partway along the side that starts at `corner`.
+pub fn Store.divide(edit self, slot: Slot, corner: Point, point: Point) fails OutOfReach {
+  @claim(slot)
+  k = @piece(slot).side_from(corner)
+  edit sides = @claimed(slot).sides
+  sides.reserve_exact(1)
+  sides.insert(k + 1, Side { start: point, across: sides[k].across })
+  @log.steps.push(:inserted(slot, u32(k + 1)))
+}
+
+// Replaces all of a piece's sides with `size` new ones.
+pub inline fn Store.rewrite(edit self, slot: Slot, size: Size, side: fn(Int) -> Side) {
+  start = u32(@log.saved.size)
+  @log.saved.extend(@strips[slot.strip()][slot.index()].sides)
+  @log.steps.push(:rewritten(slot, start, u32(@log.saved.size)))
+
+  edit sides = @claimed(slot).sides
+  sides.clear()
+  sides.reserve_exact(size)
+  for k in 0..size { sides.push(side(k)) }
 }

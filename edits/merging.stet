@@ -1,6 +1,23 @@
 // Merging two parcels, by leaving out the boundary between them.
 part of editor
 
+fn Editor.merge_pieces(edit self, slot: Slot, absorbed: Slot) fails Refusal | OutOfReach {
+  @claim_parcel(slot)
+  @claim_parcel(absorbed)
+  shared_edge = @store.piece(slot).sides.find_where(side => side.across == absorbed)
+    else fail Refusal.not_neighbors
+
+  @first.clear()
+  read_edges(@store, slot, edit @first)
+  @second.clear()
+  read_edges(@store, absorbed, edit @second)
+  @join(shared_edge)
+  if @left.size > @most_sides_in_piece() { fail OutOfReach {} }
+
+  write_ring(edit @store, slot, @left)
+  @store.rewrite(absorbed, 0, _ => panic("it has no sides"))
+}
+
 // Joins `first` and `second` into `left`. They share the edge `shared_edge` of `first`.
 pub fn Editor.join(edit self, shared_edge: Int) fails Refusal {
   (size, other_size) = (@first.size, @second.size)

@@ -2,9 +2,31 @@
 // stays where it was, then the parcels still tile the same land, so no others have to be read.
 part of editor
 
-// `listed` is the slot that the directory has for the parcel.
-pub fn Editor.move_corner(edit self, move: Move, listed: Slot, longs: [Long]) fails Refusal {
-  (slot, k) = @find_corner(listed, move.from, longs) else fail :no_such_corner
+// A worker can't change a box. Nor can it trust that an edge outside its own box hits nothing, or
+// that a long parcel lacks a corner, since an older edit could change that without claiming any
+// piece that this one has.
+fn Editor.move_within_boxes(edit self, move: Move, listed: Slot, longs: [Long])
+    fails Refusal | OutOfReach {
+  @escaped.clear()
+  if not listed.is_long() { @claim_parcel(listed) }
+  @move_corner(move, listed, longs) catch Refusal(reason) {
+    is_sure = match reason {
+      :would_overlap => true
+      :no_such_corner => not listed.is_long()
+      else => @escaped.is_empty()
+    }
+
+    if is_sure { fail reason } else { fail OutOfReach {} }
+  }
+
+  if not @escaped.is_empty() { fail OutOfReach {} }
+}
+
+// `listed` is the slot that the directory has for the parcel. If that's a piece, it's claimed
+// already.
+pub fn Editor.move_corner(edit self, move: Move, listed: Slot, longs: [Long])
+    fails Refusal | OutOfReach {
+  (slot, k) = @find_corner(listed, move.from, longs) else fail Refusal.no_such_corner
   if move.from == move.to { return }
   start = @move_in_parcel(move, slot, k, longs)
 
@@ -19,11 +41,12 @@ pub fn Editor.move_corner(edit self, move: Move, listed: Slot, longs: [Long]) fa
   var right = start
   while right.outgoing != nowhere { right = @move_in_neighbor(move, right.outgoing, longs) }
 
-  if not stays_on_outline(move, left.previous, right.next) { fail :changes_outline }
+  if not stays_on_outline(move, left.previous, right.next) { fail Refusal.changes_outline }
 }
 
 // Returns the piece and the side of a parcel's edge that starts at this point.
-fn Editor.find_corner(edit self, listed: Slot, point: Point, longs: [Long]) -> (Slot, Int)? {
+fn Editor.find_corner(edit self, listed: Slot, point: Point, longs: [Long]) -> (Slot, Int)?
+    fails OutOfReach {
   if not listed.is_long() {
     return (listed, try @store.piece(listed).sides.find_where(side => side.start == point))
   }
@@ -32,6 +55,7 @@ fn Editor.find_corner(edit self, listed: Slot, point: Point, longs: [Long]) -> (
   for position, box in parcel.boxes {
     if not box.has(point) { continue }
     slot = parcel.stretches[position]
+    @store.claim(slot)
     if @store.piece(slot).edges().find_where(side => side.start == point) is some(k) {
       return (slot, k)
     }
@@ -41,13 +65,14 @@ fn Editor.find_corner(edit self, listed: Slot, point: Point, longs: [Long]) -> (
 }
 
 fn Editor.move_in_neighbor(edit self, move: Move, slot: Slot, longs: [Long]) -> Wedge
-    fails Refusal {
+    fails Refusal | OutOfReach {
+  @store.claim(slot)
   @move_in_parcel(move, slot, @store.piece(slot).side_from(move.from), longs)
 }
 
 // Moves corner k of a piece, if its parcel stays simple and counterclockwise.
 fn Editor.move_in_parcel(edit self, move: Move, slot: Slot, k: Int, longs: [Long]) -> Wedge
-    fails Refusal {
+    fails Refusal | OutOfReach {
   listed = @store.piece(slot).long
   if listed == nowhere { return @move_in_piece(move, slot, k) }
 
@@ -60,7 +85,8 @@ fn Editor.move_in_parcel(edit self, move: Move, slot: Slot, k: Int, longs: [Long
 // One parcel's two edges at a corner: the points at their far ends, and the pieces across them.
 data Wedge { previous: Point, next: Point, incoming: Slot, outgoing: Slot }
 
-fn Editor.move_in_piece(edit self, move: Move, slot: Slot, k: Int) -> Wedge fails Refusal {
+fn Editor.move_in_piece(edit self, move: Move, slot: Slot, k: Int) -> Wedge
+    fails Refusal | OutOfReach {
   sides = @store.piece(slot).sides[..]
   (previous, next) = (before(k, sides.size), after(k, sides.size))
   wedge = Wedge {
@@ -71,7 +97,7 @@ fn Editor.move_in_piece(edit self, move: Move, slot: Slot, k: Int) -> Wedge fail
   }
 
   sweep = Sweep(wedge.previous, move, wedge.next)
-  if sweep.folds() { fail :would_overlap }
+  if sweep.folds() { fail Refusal.would_overlap }
 
   var at = next, outside = 0
   while at != previous {
@@ -79,23 +105,28 @@ fn Editor.move_in_piece(edit self, move: Move, slot: Slot, k: Int) -> Wedge fail
     (start_beyond, end_beyond) =
       (sweep.box.beyond(sides[at].start), sweep.box.beyond(sides[end].start))
     if start_beyond & end_beyond == 0 and sweep.clashes(sides[at].start, sides[end].start) {
-      fail :would_overlap
+      fail Refusal.would_overlap
     }
 
     outside |= end_beyond
     at = end
   }
 
-  if outside == 0 and sweep.added_area() + piece.doubled_area(sides) <= 0 { fail :would_overlap }
+  if outside == 0 and sweep.added_area() + piece.doubled_area(sides) <= 0 {
+    fail Refusal.would_overlap
+  }
+
   @store.move(slot, k, move.to)
   wedge
 }
 
 fn Editor.move_in_stretch(edit self, move: Move, parcel: Long, position: Int, k: Int) -> Wedge
-    fails Refusal {
+    fails Refusal | OutOfReach {
   // A stretch's first corner is also where the one before it ends.
   earlier = if k > 0 { position } else { before(position, parcel.stretches.size) }
   (slot, earlier_slot) = (parcel.stretches[position], parcel.stretches[earlier])
+  @store.claim(slot)
+  @store.claim(earlier_slot)
   previous = if k > 0 { k - 1 } else { @store.piece(earlier_slot).sides.size - 2 }
   (incoming, sides) = (@store.piece(earlier_slot).sides[previous], @store.piece(slot).sides[..])
   wedge = Wedge {
@@ -116,19 +147,20 @@ fn Editor.move_in_stretch(edit self, move: Move, parcel: Long, position: Int, k:
   wedge
 }
 
-fn Editor.check_long(edit self, sweep: Sweep, parcel: Long) fails Refusal {
-  if sweep.folds() { fail :would_overlap }
+fn Editor.check_long(edit self, sweep: Sweep, parcel: Long) fails Refusal | OutOfReach {
+  if sweep.folds() { fail Refusal.would_overlap }
 
   var outside = 0
   for position, box in parcel.boxes {
     if not box.meets(sweep.box) { continue }
+    @store.claim(parcel.stretches[position])
     sides = @store.piece(parcel.stretches[position]).sides[..]
     var start_beyond = sweep.box.beyond(sides[0].start)
     for k in 1..sides.size {
       (start, end) = (sides[k - 1].start, sides[k].start)
       end_beyond = sweep.box.beyond(end)
       if start_beyond & end_beyond == 0 and start != sweep.from and end != sweep.from {
-        if sweep.clashes(start, end) { fail :would_overlap }
+        if sweep.clashes(start, end) { fail Refusal.would_overlap }
       }
 
       outside |= start_beyond | end_beyond
@@ -136,12 +168,16 @@ fn Editor.check_long(edit self, sweep: Sweep, parcel: Long) fails Refusal {
     }
   }
 
-  if outside == 0 and sweep.added_area() + @doubled_area(parcel) <= 0 { fail :would_overlap }
+  if outside == 0 and sweep.added_area() + @doubled_area(parcel) <= 0 { fail Refusal.would_overlap }
 }
 
-fn Editor.doubled_area(edit self, parcel: Long) -> i128 {
+fn Editor.doubled_area(edit self, parcel: Long) -> i128 fails OutOfReach {
   var sides = List<Side>()
-  for slot in parcel.stretches { sides.extend(@store.piece(slot).edges()) }
+  for slot in parcel.stretches {
+    @store.claim(slot)
+    sides.extend(@store.piece(slot).edges())
+  }
+
   piece.doubled_area(sides)
 }
 
