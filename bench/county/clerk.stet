@@ -55,8 +55,9 @@ pub fn Clerk.next_batch(edit self, size: Size) -> List<Edit> {
     }
 
     filed = change else panic("the loop found an edit")
-    if filed is :split(split) and place < neighborhood_count {
-      neighborhoods[place].push(split.new_parcel)
+    if filed is :split(split) {
+      @next_id += 1
+      if place < neighborhood_count { neighborhoods[place].push(split.new_parcel) }
     }
 
     filed
@@ -104,7 +105,6 @@ fn Clerk.try_edit(edit self, kind: Kind, id: Int) -> Edit? {
   @filed += 1
   @note_sides(id)
   if change is :split(split) {
-    @next_id += 1
     @ids[split.new_parcel] = ()
     @note_sides(split.new_parcel)
   }
