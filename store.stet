@@ -63,6 +63,23 @@ pub fn Store.new() -> Store { Store {} }
 // Reading a piece that the edit hasn't claimed may show the work of younger edits.
 pub inline fn Store.piece(self, slot: Slot) -> edit Piece { @strips[slot.strip()][slot.index()] }
 
+// These two only ask memory for a piece, so any slot will do. The piece should be on its way before
+// its sides are asked for.
+pub inline fn Store.prefetch_piece(self, slot: Slot) {
+  @strips[slot.strip()].prefetch(slot.index())
+}
+
+pub inline fn Store.prefetch_sides(self, slot: Slot) {
+  sides = @sides_if_here(slot)
+  sides.prefetch(0)
+  sides.prefetch(sides.size / 2)
+  sides.prefetch(sides.size - 1)
+}
+
+pub inline fn Store.sides_if_here(self, slot: Slot) -> [Side] {
+  (@strips[slot.strip()].get(slot.index()) else return []).sides
+}
+
 pub inline fn Store.begin(edit self, stamp: Stamp) {
   @stamp = stamp
   @log.marks.push(Mark {
