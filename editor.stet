@@ -21,14 +21,6 @@ pub data Merge { parcel: ParcelId, absorbed: ParcelId }
 // Moves the corner of `parcel` that's at `from`, for all of the parcels that share it.
 pub data Move { parcel: ParcelId, from: Point, to: Point }
 
-pub fn parcel_of(change: Edit) -> ParcelId {
-  match change {
-    :split(split) => split.parcel
-    :merge(merge) => merge.parcel
-    :move_corner(move) => move.parcel
-  }
-}
-
 pub table Refusal | description: Str {
   no_such_parcel  | "there is no such parcel"
   id_in_use       | "the new parcel's id is in use"

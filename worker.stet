@@ -3,25 +3,25 @@ import ./editor { Edit, Editor, Refusal }
 import ./geometry
 import ./long { Long }
 import ./piece { Slot, Stamp }
+import ./plan { Job }
 import ./referee { Standing }
 import ./store { OutOfReach, Store }
 
-// The slots of the one or two parcels that an edit names, and the strip that it starts in.
-pub data Job { first: Slot, second: Slot, strip: u8 }
-
 pub type Worker {
   pub editor: Editor,
-  pub first_strip: Int = 0,
-  pub end_strip: Int = 0,
   pub readonly setbacks: List<(Int, Standing)> = [],  // These edits weren't made.
   queue: List<u32> = [],
 }
 
 pub fn Worker.new(stretch_size: Size) -> Worker { Worker { editor: Editor { stretch_size } } }
 
+// Takes on the jobs that start in the strips from `start` up to `end`.
+pub fn Worker.choose(edit self, jobs: [Job], start: Int, end: Int) {
+  plan.pick(jobs.size, k => (start <= jobs[k].strip) & (jobs[k].strip < end), edit @queue)
+}
+
 // Tries its edits from the oldest to the youngest, and commits none of them.
 pub fn Worker.run(edit self, edits: [Edit], jobs: [Job], first_stamp: Stamp, longs: [Long]) {
-  @fill_queue(jobs)
   @setbacks.clear()
   for turn, k in @queue {
     look_ahead(@editor.store, @queue[turn..], edits, jobs)
@@ -76,15 +76,4 @@ inline fn each_neighbor(store: Store, change: Edit, job: Job, visit: fn(Slot)) {
       visit(side.across)
     }
   }
-}
-
-fn Worker.fill_queue(edit self, jobs: [Job]) {
-  @queue.grow_to(jobs.size, 0)
-  var count = 0
-  for k, job in jobs {
-    @queue[count] = u32(k)
-    count += Int((@first_strip <= job.strip) & (job.strip < @end_strip))
-  }
-
-  @queue.truncate(count)
 }
