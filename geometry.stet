@@ -107,6 +107,7 @@ fn sides_clash(polygon: [Point], first: Int, second: Int) -> Bool {
 // Whether the polygon has at least three corners, and never crosses or touches itself.
 pub fn is_simple(polygon: [Point]) -> Bool {
   if polygon.size < 3 { return false }
+  if circles_its_middle(polygon) { return true }
 
   // The boxes make a binary tree over runs of sides, in which node k has the children 2k and
   // 2k + 1. Its second half is the sides themselves. Two runs are only compared if their boxes
@@ -123,6 +124,25 @@ pub fn is_simple(polygon: [Point]) -> Bool {
   }
 
   true
+}
+
+// Whether the boundary goes exactly once around its middle, and never turns back. Then it's simple,
+// and most parcels are like that.
+fn circles_its_middle(polygon: [Point]) -> Bool {
+  var sum_x: i128 = 0, sum_y: i128 = 0
+  for corner in polygon { (sum_x, sum_y) = (sum_x + corner.x, sum_y + corner.y) }
+  middle = Point { x: i32(sum_x / polygon.size), y: i32(sum_y / polygon.size) }
+
+  var leftward = 0, rightward = 0, rises = 0, start = polygon[polygon.size - 1]
+  for end in polygon {
+    swept = turn(middle, start, end)
+    leftward += Int(swept > 0)
+    rightward += Int(swept < 0)
+    rises += Int((start.y <= middle.y) & (end.y > middle.y))
+    start = end
+  }
+
+  rises == 1 and max(leftward, rightward) == polygon.size
 }
 
 // Whether a side under one node of the tree clashes with a side under the other.

@@ -26,6 +26,10 @@ test "a polygon that crosses or touches itself isn't simple" {
   expect not is_simple(polygon_of([(0, 0), (4, 0), (4, 0), (4, 4)]))
 }
 
+test "a star that goes twice around its middle isn't simple" {
+  expect not is_simple(polygon_of([(0, 10), (-6, -8), (10, 3), (-10, 3), (6, -8)]))
+}
+
 test "a line or a point isn't a polygon" {
   expect not is_simple(polygon_of([(0, 0), (1, 1), (2, 2)]))
   expect not is_simple(polygon_of([(0, 0), (1, 1)]))

@@ -1,8 +1,10 @@
 // Checks that polygons make a map, and links them into one.
-import ./directory { ParcelId }
+import parallel
+import ./directory { Directory, ParcelId }
 import ./geometry { Point, after }
 import ./mesh { Mesh, Parcel }
-import ./piece { Side, Slot, nowhere }
+import ./pairing
+import ./piece { Piece, Side, Slot, nowhere }
 import ./strips { Strips }
 
 // Why some parcels don't make a map.
@@ -24,47 +26,87 @@ pub BadMap is Shown {
 // Simple counterclockwise polygons tile a region exactly if their sides pair off, apart from one
 // simple outline. So there's no need to compare each parcel with the others.
 pub fn link(parcels: [Parcel], stretch_size: Size = 16) -> Mesh fails BadMap {
-  if parcels.first_where(parcel => not geometry.is_simple(parcel.corners)) is some(parcel) {
-    fail :not_simple(parcel.id)
+  if parcels.any(parcel => parcel.corners.is_empty()) { fail first_fault(parcels) }
+  step = parcels.size / sample_size + 1
+  strips = Strips(List.filled_by(parcels.size.ceil_div(step), k => parcels[k * step].corners[0]))
+  var mesh = Mesh(strips, parcels.size, stretch_size)
+
+  // The last group has the parcels that are too long for one piece, or whose strip is full.
+  var groups = List.filled(mesh.strips.count() + 1, List<u32>())
+  most_sides = mesh.editor.most_sides_in_piece()
+  var homes = parallel.map(parcels, parcel => {
+    u8(
+      if parcel.corners.size > most_sides {
+        mesh.strips.count()
+      } else {
+        mesh.strips.of(parcel.corners[0])
+      }
+    )
+  })
+
+  for k, edit home in homes {
+    if groups[home].size == piece.max_pieces_in_strip { home = u8(mesh.strips.count()) }
+    groups[home].push(u32(k))
   }
 
-  strips = Strips(parcels.map(parcel => parcel.corners[0]))
-  var mesh = Mesh(strips, parcels.size, stretch_size)
-  for parcel in parcels { mesh.add(parcel.id, unlinked_sides(parcel.corners)) }
+  others = groups.pop() else panic("there's a last group")
+
+  _ = parallel.both_complete(
+    () => list_pieces(parcels, homes, edit mesh.directory, groups.size),
+    () => fill_strips(parcels, groups, edit mesh.editor.store.strips[..groups.size]),
+  ) catch _ {
+    fail first_fault(parcels)
+  }
+
+  if parallel.find_where(others, k => not geometry.is_simple(parcels[k].corners)) is not none {
+    fail first_fault(parcels)
+  }
+
+  for k in others { mesh.add(parcels[k].id, unlinked_sides(parcels[k].corners)) }
   if mesh.directory.size < parcels.size { fail first_fault(parcels) }
-  outline = pair_sides(edit mesh)
+
+  outline = pairing.pair_edges(edit mesh.editor.store.strips[..groups.size]) catch _ {
+    fail :not_one_piece
+  }
+
   if not parcels.is_empty() and not is_simple_loop(outline) { fail :not_one_piece }
   mesh
+}
+
+// The strips' borders are chosen from about this many parcels.
+const sample_size = 8192
+
+// Each strip's pieces are in the same order as their parcels.
+fn list_pieces(parcels: [Parcel], homes: [u8], edit directory: Directory, strip_count: Size) {
+  var sizes = [0; 256]
+  for k, home in homes {
+    if parcels.get(k + 16) is some(later) { directory.prefetch(later.id) }
+    if home < strip_count { directory.set(parcels[k].id, Slot.at(home, sizes[home])) }
+    sizes[home] += 1
+  }
+}
+
+data NotSimple {}
+
+fn fill_strips(parcels: [Parcel], groups: [List<u32>], edit strips: [List<Piece>]) fails NotSimple {
+  strips.parallel_each((strip, edit pieces) => {
+    group = groups[strip]
+
+    // A little spare room saves the first splits from doubling the list.
+    pieces.reserve_exact(group.size + group.size / 8)
+    for turn, k in group {
+      if group.get(turn + 16) is some(later) { parcels.prefetch(later) }
+      if group.get(turn + 8) is some(later) { parcels[later].corners.prefetch(0) }
+      if not geometry.is_simple(parcels[k].corners) { fail NotSimple {} }
+      pieces.push(Piece { sides: unlinked_sides(parcels[k].corners) })
+    }
+  })
 }
 
 fn unlinked_sides(corners: [Point]) -> List<Side> {
   var sides = corners.map(start => Side { start, across: nowhere })
   if geometry.doubled_area(corners) < 0 { sides.reverse() }
   sides
-}
-
-// Links each edge to its twin, and returns the ends of those that have none.
-fn pair_sides(edit mesh: Mesh) -> List<(Point, Point)> fails BadMap {
-  edit store = mesh.editor.store
-  var unpaired = Map<(Point, Point), (Slot, Int)>()
-  for strip in 0..mesh.strips.count() {
-    for index in 0..store.strips[strip].size {
-      slot = Slot.at(strip, index)
-      size = store.piece(slot).sides.size
-      for k in 0..store.piece(slot).edges().size {
-        (start, end) =
-          (store.piece(slot).sides[k].start, store.piece(slot).sides[after(k, size)].start)
-        if unpaired.swap_remove((end, start)) is some((twin_slot, twin)) {
-          store.piece(slot).sides[k].across = twin_slot
-          store.piece(twin_slot).sides[twin].across = slot
-        } else if unpaired.put((start, end), (slot, k)) is not none {
-          fail :not_one_piece
-        }
-      }
-    }
-  }
-
-  unpaired.keys()
 }
 
 fn is_simple_loop(edges: [(Point, Point)]) -> Bool {
@@ -77,9 +119,13 @@ fn is_simple_loop(edges: [(Point, Point)]) -> Bool {
   corners.size == edges.size and geometry.is_simple(corners)
 }
 
-// Parcels that repeat an id may overlap too. The fault to report is the first that's met in the
-// Z-order of their first corners.
+// Chooses what to report of parcels that aren't all simple, or repeat an id. That's the first that
+// isn't simple, or else the first fault that's met in the Z-order of their first corners.
 fn first_fault(parcels: [Parcel]) -> BadMap {
+  if parcels.first_where(parcel => not geometry.is_simple(parcel.corners)) is some(parcel) {
+    return :not_simple(parcel.id)
+  }
+
   var ids = Set<ParcelId>(), unpaired = Set<(Point, Point)>()
   for parcel in parcels.sorted_by(parcel => z_order(parcel.corners[0])) {
     if ids.has(parcel.id) { return :repeated_id(parcel.id) }

@@ -194,12 +194,19 @@ pub fn Mesh.unlist_if_vacant(edit self, id: ParcelId) {
   @free(listed)
 }
 
-// Returns the slot of a vacant piece.
-pub fn Mesh.allocate(edit self, strip: Int) -> Slot {
-  if @vacant[strip].pop() is some(slot) { return slot }
-  edit pieces = @editor.store.strips[strip]
-  pieces.push(Piece {})
-  Slot.at(strip, pieces.size - 1)
+// Returns the slot of a vacant piece, in this strip unless it's full.
+fn Mesh.allocate(edit self, preferred: Int) -> Slot {
+  for step in 0..@vacant.size {
+    strip = if step == 0 { preferred } else { (preferred + step) % @vacant.size }
+    if @vacant[strip].pop() is some(slot) { return slot }
+    edit pieces = @editor.store.strips[strip]
+    if pieces.size < piece.max_pieces_in_strip {
+      pieces.push(Piece {})
+      return Slot.at(strip, pieces.size - 1)
+    }
+  }
+
+  panic("the map has run out of 32-bit slots")
 }
 
 fn Mesh.free(edit self, slot: Slot) { @vacant[slot.strip()].push(slot) }

@@ -7,13 +7,15 @@ import ./geometry { Bounds, Point }
 pub type Slot = distinct u32
 
 pub const max_strips = 254
+pub const max_pieces_in_strip = 1 << 24
 
 // What lies across an edge of the map's outline. Its strip is always empty.
 pub const nowhere = Slot(0xffff_ffff)
 
 pub fn Slot.at(strip: Int, index: Size) -> Slot {
-  if index >= 1 << 24 { panic("a strip has run out of 32-bit slots") }
-  Slot(u32(strip) * (1 << 24) + u32(index))
+  require index < max_pieces_in_strip
+
+  Slot(u32(strip * max_pieces_in_strip + index))
 }
 
 // The directory lists a long parcel under a slot of the strip after the last, which holds no
