@@ -4,9 +4,9 @@ import ./model
 import ./samples { at, shape, square, squares }
 
 test "a map gives back the parcels that it was built from" {
-  parcels = squares(each(1, 2, 20), each(0, 1, 13))
+  parcels = squares(each(1, 2, 20, 80), each(0, 1, 13))
   mesh = link(parcels.reversed())
-  expect mesh.parcels() == parcels
+  expect mesh.parcels() == parcels and mesh.doubled_area() == 32 * parcels.size
   expect_sound(mesh)
 }
 

@@ -1,6 +1,7 @@
 // The whole map: its pieces, and which parcel each one belongs to.
-part layout
+part layout, reading_back
 
+import parallel
 import ./directory { Directory, ParcelId }
 import ./editor { Edit, Editor, Merge, Refusal, Split }
 import ./geometry { Bounds, Point }
@@ -30,34 +31,6 @@ pub type Mesh {
 pub fn Mesh.new(take strips: Strips, parcel_count: Size, stretch_size: Size) -> Mesh {
   vacant = List.filled(strips.count(), List<Slot>())
   Mesh { editor: Editor { stretch_size }, directory: Directory(parcel_count), strips, vacant }
-}
-
-pub fn Mesh.parcel(self, id: ParcelId) -> Parcel? {
-  slot = @directory.get(id)
-  if slot == nowhere { none } else { @parcel_at(id, slot) }
-}
-
-pub fn Mesh.parcels(self) -> List<Parcel> {
-  var listings = @directory.listings()
-  listings.sort_by_int(listing => listing.id)
-  listings.map(listing => @parcel_at(listing.id, listing.slot))
-}
-
-// The corners run counterclockwise from the least, so the result doesn't depend on how the parcel
-// happens to be stored.
-fn Mesh.parcel_at(self, id: ParcelId, slot: Slot) -> Parcel {
-  var corners = if slot.is_long() {
-    @longs[slot.index()].stretches.flat_map(stretch => @corners_in(stretch))
-  } else {
-    @corners_in(slot)
-  }
-
-  corners.rotate_left(corners.find_min_by(point => point) else panic("a parcel has corners"))
-  Parcel { id, corners }
-}
-
-fn Mesh.corners_in(self, slot: Slot) -> List<Point> {
-  @editor.store.piece(slot).edges().map(side => side.start)
 }
 
 // Returns the first of `count` stamps in a row, which are younger than any piece's holder.

@@ -49,9 +49,7 @@ pub fn Land.parcel(self, id: Int) -> Parcel? uses nothing { @mesh.parcel(id) }
 pub fn Land.parcels(self) -> List<Parcel> uses nothing { @mesh.parcels() }
 
 // Returns twice the total area, which is always a whole number.
-pub fn Land.doubled_area(self) -> i128 uses nothing {
-  @parcels().sum(parcel => parcel.doubled_area())
-}
+pub fn Land.doubled_area(self) -> i128 uses nothing { @mesh.doubled_area() }
 
 // Applies one edit on this thread. If it's refused, the map is as it was.
 pub fn Land.apply(edit self, change: Edit) fails Refusal uses nothing { @mesh.apply(change) }

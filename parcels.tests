@@ -140,6 +140,7 @@ fn compare_with_model(seed: Int, edit_count: Size, stretch_size: Size = 16) -> S
   }
 
   expect land.parcels() == expected and land.doubled_area() == 2 * 16 * 16
+  expect expected.sum(parcel => parcel.doubled_area()) == 2 * 16 * 16
   expect Land.of(expected) succeeds
   expect_sound(land.mesh)
   refusals
