@@ -3,11 +3,12 @@
 part edits/merging, edits/moving, edits/splitting
 
 import ./directory { ParcelId }
-import ./geometry { Bounds, Point, after, before }
+import ./geometry { Point, after, before }
 import ./long { Long }
 import ./piece { Side, Slot, nowhere }
-import ./ring { Edge }
+import ./ring { Run }
 import ./store { OutOfReach, Store }
+import ./sweep { Sweep }
 
 pub type Edit = split(Split) | merge(Merge) | move_corner(Move)
 
@@ -37,7 +38,6 @@ pub Refusal is Shown {
   fn text(self) -> Text uses nothing { @description }
 }
 
-// The lists are kept from one edit to the next, so that most edits allocate nothing.
 pub type Editor {
   pub store: Store = Store(),
   pub stretch_size: Size,  // The number of edges that a new stretch gets.
@@ -45,13 +45,6 @@ pub type Editor {
   // Stretches that an edit has pushed out of their boxes, and those that it has made too long.
   pub escaped: List<Slot> = [],
   pub crowded: List<Slot> = [],
-
-  // The boundaries that a split or a merge has read, and those that it has worked out. A merge only
-  // makes a `left`.
-  pub first: List<Edge> = [],
-  pub second: List<Edge> = [],
-  pub left: List<Edge> = [],
-  pub right: List<Edge> = [],
 }
 
 // Makes an edit in a worker's region, or fails partway through it. `first` and `second` are the
@@ -76,34 +69,22 @@ pub fn Editor.is_crowded(self, slot: Slot) -> Bool {
   @store.piece(slot).is_stretch() and @store.piece(slot).sides.size > 2 * @stretch_size
 }
 
-// Appends a claimed piece's edges to a list.
-pub fn read_edges(store: Store, slot: Slot, edit into: List<Edge>) {
-  for side in store.piece(slot).edges() {
-    into.push(Edge { start: side.start, across: side.across, home: slot })
-  }
-}
+// Tells the twins of a piece's edges from `first` up to `end` that those are in this piece now.
+inline fn Editor.relink(edit self, slot: Slot, first: Int, end: Int) fails OutOfReach {
+  var neighbor = nowhere, twin = 0
+  for k in first..end {
+    sides = @store.piece(slot).sides[..]
+    (across, corner) = (sides[k].across, sides[after(k, sides.size)].start)
+    if across == nowhere { continue }
 
-// Stores a whole boundary in one piece.
-pub fn write_ring(edit store: Store, slot: Slot, edges: [Edge]) fails OutOfReach {
-  store.rewrite(slot, edges.size, k => Side { start: edges[k].start, across: edges[k].across })
-  relink(edit store, slot, edges, edges[0].start)
-}
-
-// Stores a run of edges that leads to the corner `end`.
-pub fn write_stretch(edit store: Store, slot: Slot, edges: [Edge], end: Point) fails OutOfReach {
-  store.rewrite(slot, edges.size + 1, k => {
-    edge = edges.get(k) else return Side { start: end, across: nowhere }
-    Side { start: edge.start, across: edge.across }
-  })
-
-  relink(edit store, slot, edges, end)
-}
-
-// Tells the twins of those edges that have come from another piece where they are now.
-fn relink(edit store: Store, slot: Slot, edges: [Edge], end: Point) fails OutOfReach {
-  for k, edge in edges {
-    if edge.home != slot and edge.across != nowhere {
-      store.link(edge.across, edges.get(k + 1)?.start else end, slot)
+    // Along one neighbor, each twin is usually just before the last.
+    if across == neighbor and twin > 0 and @store.piece(across).sides[twin - 1].start == corner {
+      twin -= 1
+    } else {
+      @store.claim(across)
+      (neighbor, twin) = (across, @store.piece(across).side_from(corner))
     }
+
+    @store.link(across, twin, slot)
   }
 }

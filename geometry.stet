@@ -11,6 +11,13 @@ pub fn turn(a: Point, b: Point, c: Point) -> i128 {
   i128(Int(b.x) - a.x) * i128(Int(c.y) - a.y) - i128(Int(b.y) - a.y) * i128(Int(c.x) - a.x)
 }
 
+// Returns 1 if c is left of the line from a to b, -1 if it's right of it, and 0 if it's on it.
+pub inline fn side_of(a: Point, b: Point, c: Point) -> Int {
+  (left, right) =
+    (i128(Int(b.x) - a.x) * i128(Int(c.y) - a.y), i128(Int(b.y) - a.y) * i128(Int(c.x) - a.x))
+  Int(left > right) - Int(left < right)
+}
+
 // Returns twice the area, which is always a whole number. It's negative for a clockwise polygon.
 pub fn doubled_area(polygon: [Point]) -> i128 {
   var total: i128 = 0
@@ -19,13 +26,9 @@ pub fn doubled_area(polygon: [Point]) -> i128 {
 }
 
 // These two step around a polygon of `size` corners.
-pub fn after(k: Int, size: Size) -> Int {
-  if k + 1 == size { 0 } else { k + 1 }
-}
+pub fn after(k: Int, size: Size) -> Int { (k + 1) * Int(k + 1 != size) }
 
-pub fn before(k: Int, size: Size) -> Int {
-  if k == 0 { size - 1 } else { k - 1 }
-}
+pub fn before(k: Int, size: Size) -> Int { k - 1 + size * Int(k == 0) }
 
 // Whether the point is on the segment from a to b, counting its ends.
 pub fn is_on_segment(point: Point, a: Point, b: Point) -> Bool {
@@ -78,15 +81,7 @@ pub fn Bounds.beyond(self, point: Point) -> Int {
 // Whether the segments from a to b and from c to d have any point in common.
 pub fn segments_meet(a: Point, b: Point, c: Point, d: Point) -> Bool {
   Bounds.of(a, b).meets(Bounds.of(c, d))
-    and not are_on_one_side(a, b, c, d)
-    and not are_on_one_side(c, d, a, b)
-}
-
-// Whether c and d are both strictly left of the line from a to b, or both strictly right of it.
-fn are_on_one_side(a: Point, b: Point, c: Point, d: Point) -> Bool {
-  first = turn(a, b, c)
-  second = turn(a, b, d)
-  (first > 0 and second > 0) or (first < 0 and second < 0)
+    and (side_of(a, b, c) * side_of(a, b, d) <= 0) & (side_of(c, d, a) * side_of(c, d, b) <= 0)
 }
 
 // Whether a path through the three points stands still or runs back over itself.

@@ -3,6 +3,13 @@
 // ends, so it's inside the stretch's box and can't get in the edit's way.
 part of mesh
 
+// A side, with the piece that it was read from. That's the piece that its twin links to.
+data Edge { start: Point, across: Slot, home: Slot }
+
+Edge is Cornered {
+  fn corner(self) -> Point { @start }
+}
+
 // What lies across an edge that stands in for a stretch.
 const unread = Slot(0xffff_fffe)
 
@@ -11,63 +18,75 @@ data Reading { slots: List<Slot> = [], unread: Map<Slot, Unread> = Map() }
 
 data Unread { id: ParcelId, box: Bounds }
 
-fn Mesh.bounds(self, slot: Slot) -> Bounds {
-  if slot.is_long() {
-    @longs[slot.index()].bounds()
-  } else {
-    piece.bounds(@editor.store.piece(slot).sides)
-  }
-}
-
-// Reads a parcel into the editor's `first`.
-fn Mesh.read(edit self, slot: Slot, is_near: fn(Slot, Bounds) -> Bool) fails OutOfReach {
-  @editor.first.clear()
-  if not slot.is_long() {
-    @reading.slots.push(slot)
-    return editor.read_edges(@editor.store, slot, edit @editor.first)
+// Returns a parcel's boundary. If it's all one piece, that has to be claimed already.
+fn Mesh.read(
+  edit self,
+  listed: Slot,
+  edit reading: Reading,
+  is_near: fn(Slot, Bounds) -> Bool,
+) -> List<Edge> fails OutOfReach {
+  var edges = List<Edge>()
+  if not listed.is_long() {
+    @read_piece(listed, edit reading, edit edges)
+    return edges
   }
 
   // The claims come first, since undoing a younger edit can move the end of an unread stretch.
-  parcel = @longs[slot.index()]
+  parcel = @longs[listed.index()]
   for k, stretch in parcel.stretches {
+    @editor.store.prefetch_piece(stretch)
     if is_near(stretch, parcel.boxes[k]) { @editor.store.claim(stretch) }
   }
 
+  for stretch in parcel.stretches { @editor.store.sides_if_here(stretch).prefetch(0) }
   for k, stretch in parcel.stretches {
     if is_near(stretch, parcel.boxes[k]) {
-      @reading.slots.push(stretch)
-      editor.read_edges(@editor.store, stretch, edit @editor.first)
+      @read_piece(stretch, edit reading, edit edges)
     } else {
-      @reading.unread[stretch] = Unread { id: parcel.id, box: parcel.boxes[k] }
+      reading.unread[stretch] = Unread { id: parcel.id, box: parcel.boxes[k] }
       start = @editor.store.piece(stretch).sides[0].start
-      @editor.first.push(Edge { start, across: unread, home: stretch })
+      edges.push(Edge { start, across: unread, home: stretch })
     }
+  }
+
+  edges
+}
+
+fn Mesh.read_piece(self, slot: Slot, edit reading: Reading, edit edges: List<Edge>) {
+  reading.slots.push(slot)
+  for side in @editor.store.piece(slot).edges() {
+    edges.push(Edge { start: side.start, across: side.across, home: slot })
   }
 }
 
-// Empties the pieces that were read, so that `lay_out` can use them, and then frees any that it
-// didn't. None of this can be undone.
-inline fn Mesh.reshape(edit self, lay_out: fn(edit Mesh) fails OutOfReach) fails OutOfReach {
-  for slot in @reading.slots { @editor.store.vacate(slot) }
-  lay_out(edit self)
-  while @reading.slots.pop() is some(slot) {
+// Empties the pieces that were read, so that `lay_out` can use them. From here on, the edit can't
+// be undone.
+fn Mesh.vacate(edit self, reading: Reading) {
+  for slot in reading.slots {
+    @editor.store.take_out(slot)
+    @editor.store.set_long(slot, nowhere)
+  }
+}
+
+fn Mesh.free_unused(edit self, reading: Reading) {
+  for slot in reading.slots {
     if @editor.store.piece(slot).is_vacant() { @free(slot) }
   }
 }
 
 // Adds a parcel whose edges aren't linked yet.
 pub fn Mesh.add(edit self, id: ParcelId, sides: [Side]) {
-  @begin(@take_stamps(1))
+  @editor.store.begin(@take_stamps(1))
   edges = sides.map(side => Edge { start: side.start, across: nowhere, home: nowhere })
-  _ = @lay_out(id, edges) catch _ { panic("the whole map is in reach") }
+  _ = @lay_out(id, edges, Reading {}) catch _ { panic("the whole map is in reach") }
   @editor.store.commit()
 }
 
 // Stores a parcel's boundary, and returns the piece that has its last edge.
-fn Mesh.lay_out(edit self, id: ParcelId, edges: [Edge]) -> ignorable Slot fails OutOfReach {
+fn Mesh.lay_out(edit self, id: ParcelId, edges: [Edge], reading: Reading) -> ignorable Slot
+    fails OutOfReach {
   if edges.size <= @editor.most_sides_in_piece() and not edges.any(edge => edge.across == unread) {
-    slot = @slot_for(edges[0])
-    editor.write_ring(edit @editor.store, slot, edges)
+    slot = @write_piece(edges, edges[0].start, nowhere)
     @list(id, slot)
     return slot
   }
@@ -77,11 +96,13 @@ fn Mesh.lay_out(edit self, id: ParcelId, edges: [Edge]) -> ignorable Slot fails 
   var parcel = Long { id }, start = 0
   while start < edges.size {
     if edges[start].across == unread {
-      @keep_stretch(edit parcel, listed, edges[start].home)
+      slot = edges[start].home
+      parcel.add(slot, @keep_stretch(slot, reading.unread[slot], id, listed))
       start += 1
     } else {
       end = stretch_end(edges, start, @editor.stretch_size)
-      @add_stretch(edit parcel, listed, edges[start..end], edges[end % edges.size].start)
+      slot = @write_piece(edges[start..end], edges[end % edges.size].start, listed)
+      parcel.add(slot, long.box_for(@editor.store.piece(slot).sides))
       start = end
     }
   }
@@ -93,24 +114,37 @@ fn Mesh.lay_out(edit self, id: ParcelId, edges: [Edge]) -> ignorable Slot fails 
 }
 
 // Younger edits can go on holding an unread stretch, unless it now belongs to another parcel.
-fn Mesh.keep_stretch(edit self, edit parcel: Long, listed: Slot, slot: Slot) fails OutOfReach {
-  Unread { id, box } = @reading.unread[slot]
-  if id != parcel.id {
+fn Mesh.keep_stretch(edit self, slot: Slot, stretch: Unread, id: ParcelId, listed: Slot) -> Bounds
+    fails OutOfReach {
+  if stretch.id != id {
     @editor.store.claim(slot)
     @editor.store.set_long(slot, listed)
   }
 
-  parcel.stretches.push(slot)
-  parcel.boxes.push(box)
+  stretch.box
 }
 
-fn Mesh.add_stretch(edit self, edit parcel: Long, listed: Slot, edges: [Edge], end: Point)
-    fails OutOfReach {
+// Stores edges that lead to the corner `end`, as a stretch of `long`, or as a whole parcel if
+// that's nowhere. Returns the piece.
+fn Mesh.write_piece(edit self, edges: [Edge], end: Point, long: Slot) -> Slot fails OutOfReach {
   slot = @slot_for(edges[edges.size / 2])
-  editor.write_stretch(edit @editor.store, slot, edges, end)
-  @editor.store.set_long(slot, listed)
-  parcel.stretches.push(slot)
-  parcel.boxes.push(long.box_for(@editor.store.piece(slot).sides))
+  edit store = @editor.store
+  store.set_long(slot, long)
+  store.make_room(slot, edges.size + Int(long != nowhere))
+  for edge in edges {
+    store.push(slot, Side { start: edge.start, across: edge.across })
+  }
+
+  if long != nowhere { store.push(slot, Side { start: end, across: nowhere }) }
+
+  for k, edge in edges {
+    if edge.home == slot or edge.across == nowhere { continue }
+    store.claim(edge.across)
+    twin = store.piece(edge.across).side_from(edges.get(k + 1)?.start else end)
+    store.link(edge.across, twin, slot)
+  }
+
+  slot
 }
 
 // Returns where the stretch that begins at `start` should end. That's where an old piece ended, if
@@ -148,15 +182,17 @@ pub fn Mesh.divide_crowded(edit self) {
     if not @editor.is_crowded(stretch) { continue }
     listed = @editor.store.piece(stretch).long
     id = @longs[listed.index()].id
-    @begin(@take_stamps(1))
+    @editor.store.begin(@take_stamps(1))
+    var reading = Reading {}
     {
-      @read(listed, (slot, _) => slot == stretch)
-      edges = @editor.first.take()
-      @reshape((edit mesh) => { mesh.lay_out(id, edges) })
+      edges = @read(listed, edit reading, (slot, _) => slot == stretch)
+      @vacate(reading)
+      @lay_out(id, edges, reading)
     } catch _ {
       panic("the whole map is in reach")
     }
 
+    @free_unused(reading)
     @editor.store.commit()
   }
 }

@@ -14,6 +14,11 @@ pub fn box_for(sides: [Side]) -> Bounds {
   box.widened(max(Int(box.east) - box.west, Int(box.north) - box.south) / sides.size)
 }
 
+pub fn Long.add(edit self, stretch: Slot, box: Bounds) {
+  @stretches.push(stretch)
+  @boxes.push(box)
+}
+
 pub fn Long.position_of(self, stretch: Slot) -> Int {
   @stretches.find(stretch) else panic("a long parcel lists each of its stretches")
 }

@@ -1,5 +1,5 @@
 // The whole map: its pieces, and which parcel each one belongs to.
-part layout, reading_back
+part edits/long_parcels, layout, reading_back
 
 import parallel
 import ./directory { Directory, ParcelId }
@@ -7,7 +7,7 @@ import ./editor { Edit, Editor, Merge, Refusal, Split }
 import ./geometry { Bounds, Point }
 import ./long { Long }
 import ./piece { Piece, Side, Slot, Stamp, nowhere }
-import ./ring { Edge }
+import ./ring { Cornered, Run }
 import ./store { OutOfReach }
 import ./strips { Strips }
 
@@ -24,7 +24,6 @@ pub type Mesh {
   vacant: List<List<Slot>>,  // The slots that can be used again, in each strip.
   vacant_longs: List<Slot> = [],
   last_stamp: Stamp = 0,
-  reading: Reading = Reading {},
 }
 
 // Returns a map with no parcels yet.
@@ -53,7 +52,7 @@ pub fn Mesh.apply(edit self, change: Edit) fails Refusal {
 
 // Commits or refuses an edit, which has to be the oldest that's unfinished.
 pub fn Mesh.apply_as(edit self, stamp: Stamp, change: Edit) fails Refusal {
-  @begin(stamp)
+  @editor.store.begin(stamp)
   @attempt(change) catch halt {
     Refusal(reason) = halt else panic("the whole map is in reach")
     @editor.store.undo_changes()
@@ -64,12 +63,6 @@ pub fn Mesh.apply_as(edit self, stamp: Stamp, change: Edit) fails Refusal {
 
   @refit_boxes()
   @editor.store.commit()
-}
-
-fn Mesh.begin(edit self, stamp: Stamp) {
-  @editor.store.begin(stamp)
-  @reading.slots.clear()
-  @reading.unread.clear()
 }
 
 fn Mesh.attempt(edit self, change: Edit) fails Refusal | OutOfReach {
@@ -95,49 +88,28 @@ fn Mesh.has_parcel(edit self, listed: Slot) -> Bool fails OutOfReach {
 
 fn Mesh.split(edit self, split: Split) fails Refusal | OutOfReach {
   listed = @find(split.parcel)
-  reserved = @directory.get(split.new_parcel)
-  if @has_parcel(reserved) { fail Refusal.id_in_use }
+  if @has_parcel(@directory.get(split.new_parcel)) { fail Refusal.id_in_use }
 
-  // A piece that was reserved for the new id may be far from here, so it's given up.
-  if reserved != nowhere { @reading.slots.push(reserved) }
-  @read(listed, (_, box) => box.meets(Bounds.of(split.from, split.to)))
-  @editor.cut(split)
+  // A piece that was reserved for the new id may be far from here.
+  @unlist_if_vacant(split.new_parcel)
+  if listed.is_long() or @editor.store.piece(listed).sides.size > @editor.most_sides_in_piece() {
+    return @split_long(split, listed)
+  }
 
-  var left = @editor.left.take(), right = @editor.right.take()
-  @reshape((edit mesh) => {
-    right[right.size - 1].across = mesh.lay_out(split.parcel, left)
-    mesh.lay_out(split.new_parcel, right)
-  })
-
-  (@editor.left, @editor.right) = (left, right)
+  @editor.split_piece(split, listed, @reserve(split.new_parcel, listed.strip())) catch halt {
+    @unlist_if_vacant(split.new_parcel)
+    fail halt
+  }
 }
 
 fn Mesh.merge(edit self, merge: Merge) fails Refusal | OutOfReach {
   (listed, absorbed) = (@find(merge.parcel), @find(merge.absorbed))
   if listed == absorbed { fail Refusal.not_neighbors }
-  @read_near(absorbed, listed)
-  swap(edit @editor.first, edit @editor.second)
-  @read_near(listed, absorbed)
-  @editor.join(
-    @editor.first.find_where(edge => @is_in(edge.across, absorbed)) else fail Refusal.not_neighbors
-  )
+  @editor.merge_pieces(listed, absorbed) catch OutOfReach(_) {
+    return @merge_long(merge, listed, absorbed)
+  }
 
-  joined = @editor.left.take()
-  @reshape((edit mesh) => { mesh.lay_out(merge.parcel, joined) })
-  @editor.left = joined
-  @unlist(merge.absorbed)
-}
-
-// Reads as much of a parcel as could touch another.
-fn Mesh.read_near(edit self, listed: Slot, other: Slot) fails OutOfReach {
-  near = if listed.is_long() { @bounds(other) } else { none }
-  @read(listed, (_, box) => near is some(bounds) and bounds.meets(box))
-}
-
-// Whether what lies across an edge is a piece of this parcel.
-fn Mesh.is_in(self, across: Slot, listed: Slot) -> Bool {
-  if not listed.is_long() { return across == listed }
-  across != nowhere and across != unread and @editor.store.piece(across).long == listed
+  @unlist_if_vacant(merge.absorbed)
 }
 
 fn Mesh.list(edit self, id: ParcelId, slot: Slot) {

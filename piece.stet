@@ -2,6 +2,7 @@
 // links each edge to the piece across it, so an edit takes a few trips to memory and not one for
 // each corner.
 import ./geometry { Bounds, Point }
+import ./ring { Cornered }
 
 // Where a piece is stored. The top byte names a strip of the map, and the rest is an index in it.
 pub type Slot = distinct u32
@@ -30,6 +31,10 @@ pub fn Slot.index(self) -> Size { Int(u32(self) & 0xff_ffff) }
 // across has the same edge running the other way, which is its *twin*.
 pub data Side { start: Point, across: Slot }
 
+pub Side is Cornered {
+  fn corner(self) -> Point { @start }
+}
+
 // An edit's age among all that a map has been given. A lower one is older.
 pub type Stamp = u32
 
@@ -46,8 +51,8 @@ pub fn Piece.is_stretch(self) -> Bool { @long != nowhere }
 pub fn Piece.edges(self) -> [Side] { @sides[..@sides.size - Int(@is_stretch())] }
 
 // Returns the side that starts at a corner which the piece is known to have.
-pub fn Piece.side_from(self, corner: Point) -> Size {
-  @sides.find_where(side => side.start == corner) else panic("an edge has its twin")
+pub inline fn Piece.side_from(self, corner: Point) -> Size {
+  ring.find_corner(@sides, corner) else panic("an edge has its twin")
 }
 
 pub fn bounds(sides: [Side]) -> Bounds {

@@ -1,68 +1,115 @@
-// An edit's copy of one parcel's boundary, and the tests that splits and merges make on it.
-import ./geometry { Point, after, before, turn }
-import ./piece { Slot }
+// The tests that splits and merges make on a parcel's boundary, which is a *ring* of edges.
+import ./geometry { Bounds, Point, after, before, side_of }
 
-// A side, with the piece that it was read from. That's the piece that its twin links to.
-pub data Edge { start: Point, across: Slot, home: Slot }
+pub trait Cornered { corner(self) -> Point }
 
-pub fn find_corner(ring: [Edge], point: Point) -> Int? {
-  ring.find_where(edge => edge.start == point)
+pub inline fn find_corner<T: Cornered>(ring: [T], point: Point) -> Int? {
+  ring.find_where(edge => edge.corner() == point)
 }
 
-// Returns a side that the point is on.
-pub fn find_side(ring: [Edge], point: Point) -> Int? {
+// Returns an edge that the point is on.
+pub fn find_side<T: Cornered>(ring: [T], point: Point) -> Int? {
   for k, edge in ring {
-    if geometry.is_on_segment(point, edge.start, ring[after(k, ring.size)].start) { return k }
+    (start, end) = (edge.corner(), ring[after(k, ring.size)].corner())
+    if side_of(start, end, point) == 0 and Bounds.of(start, end).has(point) { return k }
   }
 
   none
 }
 
-// Appends the edges from corner `first` around to corner `last`.
-pub inline fn copy_run(ring: [Edge], first: Int, last: Int, edit out: List<Edge>) {
-  var k = first
-  while k != last {
-    out.push(ring[k])
-    k = after(k, ring.size)
-  }
+// Some edges in a row, which may go on past the end of a ring to its start.
+pub data Run { first: Int, size: Int }
+
+// Returns the edges from corner `first` around to corner `last`.
+pub fn Run.between(first: Int, last: Int, ring_size: Size) -> Run {
+  Run { first, size: last - first + ring_size * Int(last < first) }
+}
+
+// Returns where the run's edge k is in the ring.
+pub inline fn Run.at(self, k: Int, ring_size: Size) -> Int {
+  @first + k - ring_size * Int(@first + k >= ring_size)
 }
 
 // Whether the segment between two corners is strictly inside the ring, apart from its ends.
-pub fn is_diagonal(ring: [Edge], from: Int, to: Int) -> Bool {
-  (a, b) = (ring[from].start, ring[to].start)
-  if not heads_inside(ring, from, b) { return false }
+pub fn is_diagonal<T: Cornered>(ring: [T], from: Int, to: Int) -> Bool {
+  (a, b) = (ring[from].corner(), ring[to].corner())
+  (previous, next) = (ring[before(from, ring.size)].corner(), ring[after(from, ring.size)].corner())
+  if not heads_inside(previous, a, next, b) { return false }
 
-  for k in 0..ring.size {
-    end = after(k, ring.size)
-    if k == from or k == to or end == from or end == to { continue }
-    if geometry.segments_meet(a, b, ring[k].start, ring[end].start) { return false }
+  // Most edges lie wholly on one side of the cut's line.
+  var start = ring[ring.size - 1].corner(), start_side = side_of(a, b, start)
+  for edge in ring {
+    end = edge.corner()
+    end_side = side_of(a, b, end)
+    is_adjoining = (start == a) | (start == b) | (end == a) | (end == b)
+    if (start_side * end_side <= 0) & (not is_adjoining)
+        and geometry.segments_meet(a, b, start, end) {
+      return false
+    }
+
+    (start, start_side) = (end, end_side)
   }
 
   true
 }
 
-// Whether a line from corner k toward the target starts out strictly inside the ring.
-fn heads_inside(ring: [Edge], k: Int, target: Point) -> Bool {
-  (previous, next) = (ring[before(k, ring.size)].start, ring[after(k, ring.size)].start)
-  is_left_of_incoming = turn(previous, ring[k].start, target) > 0
-  is_left_of_outgoing = turn(ring[k].start, next, target) > 0
-  if turn(previous, ring[k].start, next) >= 0 {
-    is_left_of_incoming and is_left_of_outgoing
-  } else {
-    is_left_of_incoming or is_left_of_outgoing
-  }
+// Whether a line from a corner toward the target starts out strictly inside the ring. It has to be
+// left of both of the corner's edges, or of either if the corner is a dent.
+inline fn heads_inside(previous: Point, corner: Point, next: Point, target: Point) -> Bool {
+  is_dent = side_of(previous, corner, next) < 0
+  Int(side_of(previous, corner, target) > 0) + Int(side_of(corner, next, target) > 0) + Int(is_dent)
+    >= 2
 }
 
-// Up to this many pairs of corners, comparing them all is faster than hashing.
-const most_pairs_to_compare = 2048
+// Returns the edges that two rings keep when they're joined, or none if together they'd surround
+// something. `shared_edge` is any edge of `first` whose twin is in `second`.
+pub fn join<T: Cornered>(first: [T], second: [T], shared_edge: Int) -> (Run, Run)? {
+  (size, other_size) = (first.size, second.size)
 
-// Whether any corner is in both runs.
-pub fn share_a_corner(first: [Edge], second: [Edge]) -> Bool {
-  if first.size * second.size > most_pairs_to_compare {
-    (fewer, more) = if first.size < second.size { (first, second) } else { (second, first) }
-    corners = Set.of(fewer.map(edge => edge.start))
-    return more.any(edge => corners.has(edge.start))
+  // The edges that they share go from `start` to `end` in `first`, and the opposite way in
+  // `second`.
+  var start = shared_edge, end = after(start, size)
+  var other_end = find_corner(second, first[start].corner()) else panic("an edge has its twin")
+  var other_start = before(other_end, other_size)
+  while first[before(start, size)].corner() == second[after(other_end, other_size)].corner() {
+    (start, other_end) = (before(start, size), after(other_end, other_size))
   }
 
-  first.any(edge => find_corner(second, edge.start) is not none)
+  while first[after(end, size)].corner() == second[before(other_start, other_size)].corner() {
+    (end, other_start) = (after(end, size), before(other_start, other_size))
+  }
+
+  (kept, other_kept) =
+    (Run.between(end, start, size), Run.between(other_end, other_start, other_size))
+  if meet_again(first, kept, second, other_kept) { return none }
+  (kept, other_kept)
+}
+
+// Whether two runs have a corner in common, apart from their ends.
+inline fn meet_again<T: Cornered>(first: [T], run: Run, second: [T], other_run: Run) -> Bool {
+  if run.size * other_run.size > most_pairs_to_compare {
+    corners = Set.of(List.filled_by(run.size - 1, k => first[run.at(k + 1, first.size)].corner()))
+    for k in 1..other_run.size {
+      if corners.has(second[other_run.at(k, second.size)].corner()) { return true }
+    }
+
+    return false
+  }
+
+  // Each corner sets one bit of a filter, so that few have to be searched for.
+  var filter: u64 = 0
+  for k in 1..run.size { filter |= filter_bit(first[run.at(k, first.size)].corner()) }
+  for k in 1..other_run.size {
+    corner = second[other_run.at(k, second.size)].corner()
+    if filter & filter_bit(corner) != 0 and find_corner(first, corner) is not none { return true }
+  }
+
+  false
+}
+
+// Up to this many pairs of corners, searching is faster than a Set.
+const most_pairs_to_compare = 2048
+
+inline fn filter_bit(point: Point) -> u64 {
+  u64(1) << ((u32.wrap(point.x) *% 0x9e37_79b1 +% u32.wrap(point.y) *% 0x85eb_ca6b) >> 26)
 }

@@ -4,6 +4,7 @@ import arrays
 import hint
 import ./geometry { Point }
 import ./piece { Piece, Side, Slot, Stamp, nowhere }
+import ./ring { Run }
 
 // The edit needs something that this worker hasn't been lent.
 pub data OutOfReach {}
@@ -15,7 +16,7 @@ type Step =
   | moved(Slot, u32, Point)
   | linked(Slot, u32, Slot)
   | inserted(Slot, u32)
-  | rewritten(Slot, u32, u32)  // Its old sides are this range of `saved`.
+  | emptied(Slot, Saved)
 
 // Where one edit's part of a log begins.
 data Mark { stamp: Stamp, first_claim: u32, first_step: u32 }
@@ -129,7 +130,7 @@ fn undo(edit strips: Pieces, steps: [Step], saved: [Side]) {
       :moved(slot, k, point) => strips[slot.strip()][slot.index()].sides[k].start = point
       :linked(slot, k, across) => strips[slot.strip()][slot.index()].sides[k].across = across
       :inserted(slot, k) => strips[slot.strip()][slot.index()].sides.remove(k)
-      :rewritten(slot, start, end) => {
+      :emptied(slot, Saved { start, end }) => {
         edit sides = strips[slot.strip()][slot.index()].sides
         sides.clear()
         sides.extend(saved[start..end])
@@ -195,43 +196,50 @@ inline fn Store.claimed(self, slot: Slot) -> edit Piece {
   @piece(slot)
 }
 
-// This and `vacate` can't be undone, so they're only for an edit that's sure to be committed.
+// This can't be undone, so it's only for an edit that's sure to be committed.
 pub fn Store.set_long(edit self, slot: Slot, long: Slot) { @claimed(slot).long = long }
-
-pub fn Store.vacate(edit self, slot: Slot) {
-  @claimed(slot).sides.clear()
-  @set_long(slot, nowhere)
-}
 
 pub inline fn Store.move(edit self, slot: Slot, k: Int, to: Point) {
   @log.steps.push(:moved(slot, u32(k), replace(edit @claimed(slot).sides[k].start, to)))
 }
 
-// Has the side that starts at this corner lead across to another piece.
-pub inline fn Store.link(edit self, slot: Slot, corner: Point, across: Slot) fails OutOfReach {
-  @claim(slot)
-  k = @piece(slot).side_from(corner)
+pub inline fn Store.link(edit self, slot: Slot, k: Int, across: Slot) {
   @log.steps.push(:linked(slot, u32(k), replace(edit @claimed(slot).sides[k].across, across)))
 }
 
-// Adds a corner partway along the side that starts at `corner`.
-pub fn Store.divide(edit self, slot: Slot, corner: Point, point: Point) fails OutOfReach {
-  @claim(slot)
-  k = @piece(slot).side_from(corner)
+// Adds a corner partway along side k.
+pub fn Store.divide(edit self, slot: Slot, k: Int, point: Point) {
+  @make_room(slot, 1)
   edit sides = @claimed(slot).sides
-  sides.reserve_exact(1)
   sides.insert(k + 1, Side { start: point, across: sides[k].across })
   @log.steps.push(:inserted(slot, u32(k + 1)))
 }
 
-// Replaces all of a piece's sides with `size` new ones.
-pub inline fn Store.rewrite(edit self, slot: Slot, size: Size, side: fn(Int) -> Side) {
+// Where the log has the sides that were taken out of a piece.
+pub data Saved { start: u32, end: u32 }
+
+// Empties a piece into the log. Undoing this also undoes each `put_back` and `push` that fills the
+// piece again.
+pub inline fn Store.take_out(edit self, slot: Slot) -> ignorable Saved {
   start = u32(@log.saved.size)
   @log.saved.extend(@strips[slot.strip()][slot.index()].sides)
-  @log.steps.push(:rewritten(slot, start, u32(@log.saved.size)))
-
-  edit sides = @claimed(slot).sides
-  sides.clear()
-  sides.reserve_exact(size)
-  for k in 0..size { sides.push(side(k)) }
+  saved = Saved { start, end: u32(@log.saved.size) }
+  @log.steps.push(:emptied(slot, saved))
+  @claimed(slot).sides.clear()
+  saved
 }
+
+// A list that grew by itself would double.
+pub inline fn Store.make_room(edit self, slot: Slot, more: Size) {
+  @piece(slot).sides.reserve_exact(more)
+}
+
+// Adds a run of the sides that were taken out of a piece to this one.
+pub inline fn Store.put_back(edit self, slot: Slot, saved: Saved, run: Run) {
+  _ = @claimed(slot)
+  from = @log.saved[saved.start..saved.end]
+  edit sides = @strips[slot.strip()][slot.index()].sides
+  for k in 0..run.size { sides.push(from[run.at(k, from.size)]) }
+}
+
+pub inline fn Store.push(edit self, slot: Slot, side: Side) { @claimed(slot).sides.push(side) }

@@ -48,7 +48,7 @@ pub fn Editor.move_corner(edit self, move: Move, listed: Slot, longs: [Long])
 fn Editor.find_corner(edit self, listed: Slot, point: Point, longs: [Long]) -> (Slot, Int)?
     fails OutOfReach {
   if not listed.is_long() {
-    return (listed, try @store.piece(listed).sides.find_where(side => side.start == point))
+    return (listed, try ring.find_corner(@store.piece(listed).sides, point))
   }
 
   parcel = longs[listed.index()]
@@ -56,15 +56,13 @@ fn Editor.find_corner(edit self, listed: Slot, point: Point, longs: [Long]) -> (
     if not box.has(point) { continue }
     slot = parcel.stretches[position]
     @store.claim(slot)
-    if @store.piece(slot).edges().find_where(side => side.start == point) is some(k) {
-      return (slot, k)
-    }
+    if ring.find_corner(@store.piece(slot).edges(), point) is some(k) { return (slot, k) }
   }
 
   none
 }
 
-fn Editor.move_in_neighbor(edit self, move: Move, slot: Slot, longs: [Long]) -> Wedge
+inline fn Editor.move_in_neighbor(edit self, move: Move, slot: Slot, longs: [Long]) -> Wedge
     fails Refusal | OutOfReach {
   @store.claim(slot)
   @move_in_parcel(move, slot, @store.piece(slot).side_from(move.from), longs)
@@ -85,7 +83,7 @@ fn Editor.move_in_parcel(edit self, move: Move, slot: Slot, k: Int, longs: [Long
 // One parcel's two edges at a corner: the points at their far ends, and the pieces across them.
 data Wedge { previous: Point, next: Point, incoming: Slot, outgoing: Slot }
 
-fn Editor.move_in_piece(edit self, move: Move, slot: Slot, k: Int) -> Wedge
+inline fn Editor.move_in_piece(edit self, move: Move, slot: Slot, k: Int) -> Wedge
     fails Refusal | OutOfReach {
   sides = @store.piece(slot).sides[..]
   (previous, next) = (before(k, sides.size), after(k, sides.size))
@@ -96,26 +94,8 @@ fn Editor.move_in_piece(edit self, move: Move, slot: Slot, k: Int) -> Wedge
     outgoing: sides[k].across,
   }
 
-  sweep = Sweep(wedge.previous, move, wedge.next)
-  if sweep.folds() { fail Refusal.would_overlap }
-
-  var at = next, outside = 0
-  while at != previous {
-    end = after(at, sides.size)
-    (start_beyond, end_beyond) =
-      (sweep.box.beyond(sides[at].start), sweep.box.beyond(sides[end].start))
-    if start_beyond & end_beyond == 0 and sweep.clashes(sides[at].start, sides[end].start) {
-      fail Refusal.would_overlap
-    }
-
-    outside |= end_beyond
-    at = end
-  }
-
-  if outside == 0 and sweep.added_area() + piece.doubled_area(sides) <= 0 {
-    fail Refusal.would_overlap
-  }
-
+  sweep = Sweep(wedge.previous, move.from, move.to, wedge.next)
+  if not sweep.keeps_sound(sides, previous, next) { fail Refusal.would_overlap }
   @store.move(slot, k, move.to)
   wedge
 }
@@ -136,7 +116,7 @@ fn Editor.move_in_stretch(edit self, move: Move, parcel: Long, position: Int, k:
     outgoing: sides[k].across,
   }
 
-  @check_long(Sweep(wedge.previous, move, wedge.next), parcel)
+  @check_long(Sweep(wedge.previous, move.from, move.to, wedge.next), parcel)
   @store.move(slot, k, move.to)
   if not parcel.boxes[position].has(move.to) { @escaped.push(slot) }
   if k == 0 {
@@ -179,42 +159,6 @@ fn Editor.doubled_area(edit self, parcel: Long) -> i128 fails OutOfReach {
   }
 
   piece.doubled_area(sides)
-}
-
-// A corner's move as one parcel sees it, between its corners `previous` and `next`.
-//
-// All of the land that changes hands is in `box`. So only an edge that reaches the box can be hit,
-// and the parcel can only be turned inside out if all of its corners are in there.
-data Sweep { previous: Point, from: Point, to: Point, next: Point, box: Bounds }
-
-fn Sweep.new(previous: Point, move: Move, next: Point) -> Sweep {
-  box = Bounds.of(previous, next).union(Bounds.of(move.from, move.to))
-  Sweep { previous, from: move.from, to: move.to, next, box }
-}
-
-// Whether the two moved edges would run along each other.
-fn Sweep.folds(self) -> Bool { geometry.doubles_back(@previous, @to, @next) }
-
-// Whether a moved edge would meet the edge from `start` to `end`, which stays where it is, anywhere
-// but at a corner that joins them.
-fn Sweep.clashes(self, start: Point, end: Point) -> Bool {
-  hits_incoming = if end == @previous {
-    geometry.doubles_back(start, end, @to)
-  } else {
-    geometry.segments_meet(@previous, @to, start, end)
-  }
-
-  hits_incoming
-    or if start == @next {
-      geometry.doubles_back(@to, start, end)
-    } else {
-      geometry.segments_meet(@to, @next, start, end)
-    }
-}
-
-// Returns twice the area that the parcel gains.
-fn Sweep.added_area(self) -> i128 {
-  geometry.turn(@previous, @to, @next) - geometry.turn(@previous, @from, @next)
 }
 
 // A corner of the outline, between the corners `a` and `b`, may only slide along a straight

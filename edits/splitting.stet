@@ -2,50 +2,48 @@
 // cut is a diagonal. If it turns out not to be one, the undo log takes those corners away again.
 part of editor
 
-fn Editor.split_piece(edit self, split: Split, slot: Slot, new_slot: Slot)
+pub fn Editor.split_piece(edit self, split: Split, slot: Slot, new_slot: Slot)
     fails Refusal | OutOfReach {
   @claim_parcel(slot)
   @store.claim(new_slot)
   if not @store.piece(new_slot).is_vacant() { fail Refusal.id_in_use }
+  if @store.piece(slot).sides.size > @most_sides_in_piece() { fail OutOfReach {} }
 
-  @first.clear()
-  read_edges(@store, slot, edit @first)
-  @cut(split)
-  if max(@left.size, @right.size) > @most_sides_in_piece() { fail OutOfReach {} }
+  var from = @make_corner(slot, split.from)
+  size_before = @store.piece(slot).sides.size
+  to = @make_corner(slot, split.to)
+  size = @store.piece(slot).sides.size
+  from += Int((size > size_before) & (to <= from))
+  if not ring.is_diagonal(@store.piece(slot).sides, from, to) { fail Refusal.cut_not_inside }
 
-  @left[@left.size - 1] = Edge { start: split.from, across: new_slot, home: slot }
-  @right[@right.size - 1] = Edge { start: split.to, across: slot, home: new_slot }
-  write_ring(edit @store, slot, @left)
-  write_ring(edit @store, new_slot, @right)
+  right = Run.between(from, to, size)
+  whole = @store.take_out(slot)
+  _ = @store.take_out(new_slot)
+  @store.make_room(slot, size - right.size + 1)
+  @store.put_back(slot, whole, Run.between(to, from, size))
+  @store.push(slot, Side { start: split.from, across: new_slot })
+
+  @store.make_room(new_slot, right.size + 1)
+  @store.put_back(new_slot, whole, right)
+  @store.push(new_slot, Side { start: split.to, across: slot })
+  @relink(new_slot, 0, right.size)
 }
 
-// Cuts `first` into `left` and `right`. The cut is the last edge of each, and isn't linked yet.
-pub fn Editor.cut(edit self, split: Split) fails Refusal | OutOfReach {
-  var from = @make_corner(split.from)
-  size = @first.size
-  to = @make_corner(split.to)
-  from += Int(@first.size > size and to <= from)
-  if not ring.is_diagonal(@first, from, to) { fail Refusal.cut_not_inside }
-
-  @left.clear()
-  ring.copy_run(@first, to, from, edit @left)
-  @left.push(Edge { start: split.from, across: nowhere, home: nowhere })
-
-  @right.clear()
-  ring.copy_run(@first, from, to, edit @right)
-  @right.push(Edge { start: split.to, across: nowhere, home: nowhere })
-}
-
-// Makes a point on the ring a corner, for the neighbor too, unless it's one already.
-fn Editor.make_corner(edit self, point: Point) -> Int fails Refusal | OutOfReach {
-  if ring.find_corner(@first, point) is some(k) { return k }
-  k = ring.find_side(@first, point) else fail Refusal.not_on_boundary
-  edge = @first[k]
-  if edge.across != nowhere {
-    @store.divide(edge.across, @first[after(k, @first.size)].start, point)
-    if @is_crowded(edge.across) { @crowded.push(edge.across) }
-  }
-
-  @first.insert(k + 1, Edge { ..edge, start: point })
+// Makes a point on the piece's boundary a corner, for the neighbor too, unless it's one already.
+inline fn Editor.make_corner(edit self, slot: Slot, point: Point) -> Int
+    fails Refusal | OutOfReach {
+  sides = @store.piece(slot).sides[..]
+  if ring.find_corner(sides, point) is some(k) { return k }
+  k = ring.find_side(sides, point) else fail Refusal.not_on_boundary
+  @divide_twin(sides[k].across, sides[after(k, sides.size)].start, point)
+  @store.divide(slot, k, point)
   k + 1
+}
+
+// Adds a corner to the twin of an edge, which starts at that edge's `end`.
+pub fn Editor.divide_twin(edit self, across: Slot, end: Point, point: Point) fails OutOfReach {
+  if across == nowhere { return }
+  @store.claim(across)
+  @store.divide(across, @store.piece(across).side_from(end), point)
+  if @is_crowded(across) { @crowded.push(across) }
 }

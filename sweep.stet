@@ -1,0 +1,75 @@
+// Tests whether a parcel stays simple and counterclockwise when one of its corners moves.
+import ./geometry { Bounds, Point, after, before, side_of }
+import ./piece { Side }
+
+// A corner's move as one parcel sees it, between its corners `previous` and `next`.
+//
+// All of the land that changes hands is in `box`. So only an edge that reaches the box can be hit,
+// and the parcel can only be turned inside out if all of its corners are in there.
+pub data Sweep { previous: Point, from: Point, to: Point, next: Point, box: Bounds }
+
+pub inline fn Sweep.new(previous: Point, from: Point, to: Point, next: Point) -> Sweep {
+  box = Bounds.of(previous, next).union(Bounds.of(from, to))
+  Sweep { previous, from, to, next, box }
+}
+
+// Whether the two moved edges would run along each other.
+pub fn Sweep.folds(self) -> Bool { geometry.doubles_back(@previous, @to, @next) }
+
+// Whether a moved edge would meet the edge from `start` to `end`, which stays where it is, anywhere
+// but at a corner that joins them.
+pub fn Sweep.clashes(self, start: Point, end: Point) -> Bool {
+  hits_incoming = if end == @previous {
+    geometry.doubles_back(start, end, @to)
+  } else {
+    geometry.segments_meet(@previous, @to, start, end)
+  }
+
+  hits_incoming
+    or if start == @next {
+      geometry.doubles_back(@to, start, end)
+    } else {
+      geometry.segments_meet(@to, @next, start, end)
+    }
+}
+
+// Returns twice the area that the parcel gains.
+pub fn Sweep.added_area(self) -> i128 {
+  geometry.turn(@previous, @to, @next) - geometry.turn(@previous, @from, @next)
+}
+
+// Whether a parcel that's all in one piece stays sound. The corners beside the one that moves are
+// at `previous` and `next` in `sides`.
+pub inline fn Sweep.keeps_sound(self, sides: [Side], previous: Int, next: Int) -> Bool {
+  if sides.size == 3 { return geometry.turn(@previous, @to, @next) > 0 }
+
+  (first, last) = (after(next, sides.size), before(previous, sides.size))
+  var start = sides[first].start
+  if not @clears_adjoining(sides[last].start, start) {
+    if @folds() or @clashes(@next, start) or @clashes(sides[last].start, @previous) { return false }
+  }
+
+  var at = first, start_beyond = @box.beyond(start), outside = start_beyond
+  for _ in 4..sides.size {
+    at = after(at, sides.size)
+    end = sides[at].start
+    end_beyond = @box.beyond(end)
+    if start_beyond & end_beyond == 0 and @clashes(start, end) { return false }
+    (start, start_beyond) = (end, end_beyond)
+    outside |= end_beyond
+  }
+
+  outside != 0 or @added_area() + piece.doubled_area(sides) > 0
+}
+
+// Whether the moved edges are plainly clear of each other, and of the edges that adjoin them, from
+// `earlier` and to `later`. Those always reach the box, so this has no branch to mispredict.
+inline fn Sweep.clears_adjoining(self, earlier: Point, later: Point) -> Bool {
+  bend = side_of(@previous, @to, @next)
+  (bend_before, bend_after) = (side_of(earlier, @previous, @to), side_of(@to, @next, later))
+  clears_later =
+    (side_of(@previous, @to, later) == bend) | (side_of(@previous, @next, later) == bend_after)
+  clears_earlier =
+    (side_of(@to, @next, earlier) == bend) | (side_of(earlier, @previous, @next) == bend_before)
+  (bend * bend_before * bend_after != 0) & clears_later & clears_earlier
+}
