@@ -35,7 +35,12 @@ inline fn Directory.position(self, id: ParcelId) -> Int {
   k
 }
 
-pub fn Directory.prefetch(self, id: ParcelId) { @entries.prefetch(@home(id)) }
+// A search often goes a few entries past its home, and so into the next line of memory.
+pub inline fn Directory.prefetch(self, id: ParcelId) {
+  home = @home(id)
+  @entries.prefetch(home)
+  @entries.prefetch(home + 3)
+}
 
 // Returns `nowhere` for an id that isn't listed.
 pub inline fn Directory.get(self, id: ParcelId) -> Slot { @entries[@position(id)].slot }

@@ -130,11 +130,8 @@ fn undo(edit strips: Pieces, steps: [Step], saved: [Side]) {
       :moved(slot, k, point) => strips[slot.strip()][slot.index()].sides[k].start = point
       :linked(slot, k, across) => strips[slot.strip()][slot.index()].sides[k].across = across
       :inserted(slot, k) => strips[slot.strip()][slot.index()].sides.remove(k)
-      :emptied(slot, Saved { start, end }) => {
-        edit sides = strips[slot.strip()][slot.index()].sides
-        sides.clear()
-        sides.extend(saved[start..end])
-      }
+      :emptied(slot, Saved { start, end }) =>
+        strips[slot.strip()][slot.index()].sides = copy saved[start..end]
     }
   }
 }
@@ -225,7 +222,9 @@ pub inline fn Store.take_out(edit self, slot: Slot) -> ignorable Saved {
   @log.saved.extend(@strips[slot.strip()][slot.index()].sides)
   saved = Saved { start, end: u32(@log.saved.size) }
   @log.steps.push(:emptied(slot, saved))
-  @claimed(slot).sides.clear()
+
+  // A list that kept its room would stay as large as any parcel that had ever been in this slot.
+  @claimed(slot).sides = []
   saved
 }
 

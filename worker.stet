@@ -44,22 +44,22 @@ pub fn Worker.run(edit self, edits: [Edit], jobs: [Job], first_stamp: Stamp, lon
 // An edit finds what it needs by a chain of four trips to memory, each of which takes about as long
 // as a whole edit. So each trip is started a few turns before the next.
 inline fn look_ahead(store: Store, queue: [u32], edits: [Edit], jobs: [Job]) {
-  if queue.get(8) is some(k) {
+  if queue.get(12) is some(k) {
     edits.prefetch(k)
     store.prefetch_piece(jobs[k].first)
     store.prefetch_piece(jobs[k].second)
   }
 
-  if queue.get(6) is some(k) {
+  if queue.get(9) is some(k) {
     store.prefetch_sides(jobs[k].first)
     store.prefetch_sides(jobs[k].second)
   }
 
-  if queue.get(4) is some(k) {
+  if queue.get(6) is some(k) {
     each_neighbor(store, edits[k], jobs[k], slot => store.prefetch_piece(slot))
   }
 
-  if queue.get(2) is some(k) {
+  if queue.get(3) is some(k) {
     each_neighbor(store, edits[k], jobs[k], slot => store.prefetch_sides(slot))
   }
 }
