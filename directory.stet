@@ -12,11 +12,12 @@ const empty = Entry { low: 0, high: 0, slot: nowhere }
 
 fn Entry.id(self) -> ParcelId { Int.wrap((u64(@high) << 32) | @low) }
 
-// A hash table with linear probing, which is at most five eighths full.
+// A hash table with linear probing, which is at most three eighths full. Each search that goes past
+// its first entry costs a mispredicted branch, and at half full a batch was a tenth slower.
 pub type Directory { entries: List<Entry>, pub readonly size: Size = 0 }
 
 pub fn Directory.new(expected_size: Size) -> Directory {
-  Directory { entries: List.filled(2 * expected_size + 8, empty) }
+  Directory { entries: List.filled(4 * expected_size + 8, empty) }
 }
 
 fn Directory.home(self, id: ParcelId) -> Int {
@@ -53,12 +54,12 @@ pub fn Directory.set(edit self, id: ParcelId, slot: Slot) -> ignorable Slot {
   previous = entry.slot
   entry = Entry { low: u32.wrap(id), high: u32.wrap(id >> 32), slot }
   @size += Int(previous == nowhere)
-  if @size * 8 > @entries.size * 5 { @grow() }
+  if @size * 8 > @entries.size * 3 { @grow() }
   previous
 }
 
 fn Directory.grow(edit self) {
-  for entry in take replace(edit @entries, List.filled(3 * @size, empty)) {
+  for entry in take replace(edit @entries, List.filled(4 * @size, empty)) {
     if entry.slot != nowhere { @entries[@position(entry.id())] = entry }
   }
 }
