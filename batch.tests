@@ -3,7 +3,7 @@ import ./loading
 import ./mesh { Parcel, expect_sound, leave_stamps }
 import ./model
 import ./referee { Collision, Refused }
-import ./samples { at, merge, move, rough_edit, split, squares }
+import ./samples { at, merge, move, finely_surveyed, rough_edit, split, squares }
 
 // Checks a report against the model, which takes the edits one at a time.
 fn expect_replays(start: [Parcel], edits: [Edit], report: Report, mesh: Mesh) {
@@ -87,6 +87,28 @@ test "a refusal is taken back if an older edit changes what it saw" {
   expect_replays(start, edits, report, mesh)
 }
 
+// Runs two edits on parcels with 400 corners, and returns why the second is refused.
+fn second_refusal(first: Edit, second: Edit) -> Refusal? {
+  var mesh = loading.link(finely_surveyed(squares(1, 2), 25)), crew = Crew()
+  report = crew.run(edit mesh, [first, second], 1)
+  expect report.commit_order[0] == 0
+  expect_sound(mesh)
+  report.refused.first()?.reason
+}
+
+test "a move sees an older edit to a far stretch of its parcel" {
+  expect second_refusal(move(1, at(50, 100), at(50, 50)), move(1, at(50, 0), at(50, 60)))
+    == :would_overlap
+  expect second_refusal(move(1, at(50, 100), at(50, 50)), move(1, at(50, 50), at(50, 60))) is none
+}
+
+test "a far stretch can't be moved in the name of a parcel that has given it up" {
+  cut = split(1, at(0, 2), at(2, 0), 3)
+  keeps_tip = split(1, at(2, 0), at(0, 2), 3)
+  expect second_refusal(cut, move(1, at(50, 100), at(50, 101))) is none
+  expect second_refusal(keeps_tip, move(1, at(50, 100), at(50, 101))) == :no_such_corner
+}
+
 // Makes up edits that follow on from each other, and returns what `apply` makes of them.
 fn made_in_order(edit mesh: Mesh, count: Size, edit rng: Rng) -> (List<Edit>, Report) {
   var edits = List<Edit>(), report = Report {}
@@ -111,7 +133,8 @@ fn made_in_order(edit mesh: Mesh, count: Size, edit rng: Rng) -> (List<Edit>, Re
 
 test "a batch does just what its edits would do one at a time" (seed: Int) {
   var rng = random.new(seed), crew = Crew()
-  start = squares(rng.between(2, 5), rng.between(3, 7))
+  var start = squares(rng.between(2, 5), rng.between(3, 7))
+  if rng.chance(0.25) { start = finely_surveyed(start, 1) }
   var plain = loading.link(start), mesh = loading.link(start, [1, 2, 3, 16][rng.below(4)])
 
   // The stamps run out, and begin again, along the way.

@@ -11,7 +11,7 @@ pub data Long { id: ParcelId, stretches: List<Slot> = [], boxes: List<Bounds> = 
 // Returns a box for a stretch, with room for its corners to move a little.
 pub fn box_for(sides: [Side]) -> Bounds {
   box = piece.bounds(sides)
-  box.widened(max(Int(box.east) - box.west, Int(box.north) - box.south) / sides.size)
+  box.widened(max(Int(box.east) - box.west, Int(box.north) - box.south).ceil_div(sides.size))
 }
 
 pub fn Long.add(edit self, stretch: Slot, box: Bounds) {

@@ -110,7 +110,7 @@ test "only parcels that share a side can merge" {
 }
 
 test "a merge may not surround a parcel, even by closing at one corner" {
-  var land = Land.of(squares(3, 3))
+  var land = Land.of(each(squares(3, 3), samples.finely_surveyed(squares(3, 3), 8)))
   for absorbed in [2, 3, 4, 6, 7] { land.apply(merge(1, absorbed)) }
   expect refusal_of(land.parcels(), merge(1, 8)) == :would_enclose
   land.apply(merge(8, 9))

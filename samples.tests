@@ -19,6 +19,24 @@ pub fn squares(columns: Size, rows: Size) -> List<Parcel> {
   List.filled_by(columns * rows, k => square(k + 1, i32(k % columns * 4), i32(k / columns * 4)))
 }
 
+// Makes a map of squares this many times as large, with a corner at each whole-number point of each
+// side.
+pub fn finely_surveyed(parcels: [Parcel], scale: i32) -> List<Parcel> {
+  parcels.map(parcel => {
+    var corners = List<Point>()
+    for k, a in parcel.corners {
+      b = parcel.corners[(k + 1) % parcel.corners.size]
+      for step in 0..4 * scale {
+        corners.push(
+          at(a.x * scale + (b.x - a.x) / 4 * i32(step), a.y * scale + (b.y - a.y) / 4 * i32(step))
+        )
+      }
+    }
+
+    Parcel { id: parcel.id, corners }
+  })
+}
+
 pub fn move(parcel: Int, from: Point, to: Point) -> Edit { :move_corner(Move { parcel, from, to }) }
 
 pub fn split(parcel: Int, from: Point, to: Point, new_parcel: Int) -> Edit {

@@ -1,7 +1,5 @@
 // Holds pieces, and lets one edit at a time claim them and change them in place. A log can undo any
 // edit that hasn't been committed.
-import arrays
-import hint
 import ./geometry { Point }
 import ./piece { Piece, Side, Slot, Stamp, nowhere }
 import ./ring { Run }
@@ -48,7 +46,7 @@ fn Log.entries(self, k: Int) -> ([Claim], [Step]) {
 type Pieces = [List<Piece>; 256]
 
 pub type Store {
-  pub strips: Pieces = arrays.map([0; 256], _ => List<Piece>()),
+  pub strips: Pieces = [List<Piece>(); 256],
   stamp: Stamp = 0,  // This is the edit in hand.
   log: Log = Log {},
 
@@ -101,7 +99,6 @@ pub inline fn Store.claim(edit self, slot: Slot) fails OutOfReach {
 
 // Undoes the younger edits that have claimed a piece, and every edit that has built on theirs.
 fn Store.evict(edit self, slot: Slot) {
-  hint.no_inline()
   log = @worker_logs[@log_of_strip[slot.strip()]]
   var losers = List<Stamp>()
   while @strips[slot.strip()][slot.index()].holder > @stamp {
