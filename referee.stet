@@ -34,6 +34,13 @@ pub type Referee {
     @report.commit_order[k - 1] < @report.commit_order[k]
   }
 
+  // An edit that stands undone or refused isn't committed, and one that's reported as refused was.
+  claim @finished <= @standings.size
+  claim every age in @report.commit_order { @standings[age] is :made }
+  claim every each in @report.refused {
+    each.index < @finished and @standings[each.index] == :refused(each.reason)
+  }
+
 pub fn Referee.new() -> Referee { Referee {} }
 
 // Takes on `count` more edits. Each stands as made, unless `record` says otherwise.
@@ -50,6 +57,7 @@ pub fn Referee.back_off(edit self, loser: Age) {
   require @finished < loser < @standings.size
 
   claim @standings[loser] is :undone
+  claim @report.collisions == old @report.collisions + [Collision { winner: Age(@finished), loser }]
   claim @finished == old @finished and @report.commit_order == old @report.commit_order
 
   @standings[loser] = :undone
@@ -59,6 +67,13 @@ pub fn Referee.back_off(edit self, loser: Age) {
 // Finishes edits in order of age, up to the first that has to be tried again, and returns that one.
 pub fn Referee.next_retry(edit self) -> Age? {
   require @standings.size <= 1 << 32
+
+  claim @standings == old @standings
+  claim if result is some(age) {
+    age == @finished and age < @standings.size and @standings[age] is :undone
+  } else {
+    @finished == @standings.size
+  }
 
   while @finished < @standings.size {
     age = Age(@finished)
