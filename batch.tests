@@ -148,6 +148,16 @@ test "a batch does just what its edits would do one at a time" (seed: Int) {
   }
 }
 
+test "the edits that a full log has no room for are still made in their turn" (seed: Int) {
+  var rng = random.new(seed), plain = loading.link(squares(3, 4))
+  (edits, expected) = made_in_order(edit plain, 40, edit rng)
+  var mesh = loading.link(squares(3, 4)), crew = Crew { workers: [Worker(16), Worker(16)] }
+  crew.workers[0].most_claims = 5
+  report = crew.run(edit mesh, edits, 2)
+  expect Report { ..report, collisions: [] } == expected and mesh.parcels() == plain.parcels()
+  expect_sound(mesh)
+}
+
 test "a cancel between rounds keeps the edits that were committed, and no trace of the others" {
   var rng = random.new(1), plain = loading.link(squares(3, 3)), crew = Crew()
   (edits, _) = made_in_order(edit plain, 20, edit rng)

@@ -88,6 +88,8 @@ pub inline fn Store.begin(edit self, stamp: Stamp) {
   })
 }
 
+pub fn Store.claim_count(self) -> Size { @log.claims.size }
+
 // Claims a piece for the edit in hand. An older holder has done its work, and this edit builds on
 // it. A younger one has to back off.
 pub inline fn Store.claim(edit self, slot: Slot) fails OutOfReach {

@@ -5,12 +5,17 @@ import ./long { Long }
 import ./piece { Slot, Stamp }
 import ./plan { Job }
 import ./referee { Standing }
+import ./ring
 import ./store { OutOfReach, Store }
 
 pub type Worker {
   pub editor: Editor,
   pub readonly setbacks: List<(Int, Standing)> = [],  // These edits weren't made.
   queue: List<u32> = [],
+
+  // One move claims every parcel around its corner, and there may be any number of those. So once a
+  // round's log is this long, the rest of its edits are left for the whole map, which commits each.
+  pub most_claims: Size = 1 << 20,
 }
 
 pub fn Worker.new(stretch_size: Size) -> Worker { Worker { editor: Editor { stretch_size } } }
@@ -24,6 +29,11 @@ pub fn Worker.choose(edit self, jobs: [Job], start: Int, end: Int) {
 pub fn Worker.run(edit self, edits: [Edit], jobs: [Job], first_stamp: Stamp, longs: [Long]) {
   @setbacks.clear()
   for turn, k in @queue {
+    if @editor.store.claim_count() > @most_claims {
+      @setbacks.push((k, :undone))
+      continue
+    }
+
     look_ahead(@editor.store, @queue[turn..], edits, jobs)
     @editor.store.begin(first_stamp + k)
     @editor.attempt(edits[k], jobs[k].first, jobs[k].second, longs) catch halt {
@@ -68,7 +78,7 @@ inline fn look_ahead(store: Store, queue: [u32], edits: [Edit], jobs: [Job]) {
 inline fn each_neighbor(store: Store, change: Edit, job: Job, visit: fn(Slot)) {
   if change is :move_corner(move) {
     sides = store.sides_if_here(job.first)
-    k = sides.find_where(side => side.start == move.from) else return
+    k = ring.find_corner(sides, move.from) else return
     visit(sides[k].across)
     visit(sides[geometry.before(k, sides.size)].across)
   } else {
