@@ -7,6 +7,7 @@
 // is tried again in its own turn. So the map ends up just as if the edits had been made in order.
 import ./editor { Edit, Refusal }
 import ./mesh { Mesh }
+import ./piece { Stamp }
 import ./plan as planning { Plan, no_strip }
 import ./referee { Age, Referee, Report, Standing }
 import ./worker { Worker }
@@ -58,24 +59,8 @@ fn run_round(
     }
   }
 
-  borders = plan.borders(mesh.strips.count(), workers.size)
-  for number, edit each in workers {
-    mesh.editor.store.lend(borders[number], borders[number + 1], number, edit each.editor.store)
-  }
-
-  workers.parallel_each((number, edit each) => {
-    each.choose(plan.jobs, borders[number], borders[number + 1])
-    each.run(edits, plan.jobs, first_stamp, mesh.longs)
-  })
-
-  for number, edit each in workers {
-    mesh.editor.store.take_back(
-      borders[number],
-      borders[number + 1],
-      number,
-      edit each.editor.store,
-    )
-    mesh.editor.crowded.append(each.editor.crowded.take())
+  run_workers(edit mesh, edit workers, plan, edits, first_stamp)
+  for each in workers {
     for (k, standing) in each.setbacks { referee.record(Age(first_age + k), standing) }
   }
 
@@ -91,4 +76,28 @@ fn run_round(
 
   plan.unlist_vacant(edit mesh, referee.standings[first_age..])
   mesh.divide_crowded()
+}
+
+fn run_workers(
+  edit mesh: Mesh,
+  edit workers: [Worker],
+  plan: Plan,
+  edits: [Edit],
+  first_stamp: Stamp,
+) {
+  borders = plan.borders(mesh.strips.count(), workers.size)
+  edit whole = mesh.editor
+  for k, edit each in workers {
+    whole.store.lend(borders[k], borders[k + 1], k, edit each.editor.store)
+  }
+
+  workers.parallel_each((k, edit each) => {
+    each.choose(plan.jobs, borders[k], borders[k + 1])
+    each.run(edits, plan.jobs, first_stamp, mesh.longs)
+  })
+
+  for k, edit each in workers {
+    whole.store.take_back(borders[k], borders[k + 1], k, edit each.editor.store)
+    whole.crowded.append(each.editor.crowded.take())
+  }
 }

@@ -31,24 +31,9 @@ pub fn link(parcels: [Parcel], stretch_size: Size = 16) -> Mesh fails BadMap {
   strips = Strips(List.filled_by(parcels.size.ceil_div(step), k => parcels[k * step].corners[0]))
   var mesh = Mesh(strips, parcels.size, stretch_size)
 
-  // The last group has the parcels that are too long for one piece, or whose strip is full.
+  homes = choose_strips(parcels, mesh.strips, mesh.editor.most_sides_in_piece())
   var groups = List.filled(mesh.strips.count() + 1, List<u32>())
-  most_sides = mesh.editor.most_sides_in_piece()
-  var homes = parallel.map(parcels, parcel => {
-    u8(
-      if parcel.corners.size > most_sides {
-        mesh.strips.count()
-      } else {
-        mesh.strips.of(parcel.corners[0])
-      }
-    )
-  })
-
-  for k, edit home in homes {
-    if groups[home].size == piece.max_pieces_in_strip { home = u8(mesh.strips.count()) }
-    groups[home].push(u32(k))
-  }
-
+  for k, home in homes { groups[home].push(u32(k)) }
   others = groups.pop() else panic("there's a last group")
 
   _ = parallel.both_complete(
@@ -75,6 +60,22 @@ pub fn link(parcels: [Parcel], stretch_size: Size = 16) -> Mesh fails BadMap {
 
 // The strips' borders are chosen from about this many parcels.
 const sample_size = 8192
+
+// Returns each parcel's strip. That's one past the last if it's too long for one piece, or if its
+// own strip is full.
+fn choose_strips(parcels: [Parcel], strips: Strips, most_sides: Size) -> List<u8> {
+  var homes = parallel.map(parcels, parcel => {
+    u8(if parcel.corners.size > most_sides { strips.count() } else { strips.of(parcel.corners[0]) })
+  })
+
+  var sizes = [0; 256]
+  for edit home in homes {
+    sizes[home] += 1
+    if sizes[home] > piece.max_pieces_in_strip { home = u8(strips.count()) }
+  }
+
+  homes
+}
 
 // Each strip's pieces are in the same order as their parcels.
 fn list_pieces(parcels: [Parcel], homes: [u8], edit directory: Directory, strip_count: Size) {

@@ -49,13 +49,15 @@ pub fn Plan.make(edit self, edit mesh: Mesh, edits: [Edit], thread_count: Size) 
     )
   })
 
-  // An id that isn't listed yet may be given out by a split, so those edits are taken in order.
+  @reserve_ids(edit mesh, edits)
+}
+
+// An id that isn't listed yet may be given out by a split, so those edits are taken in order.
+fn Plan.reserve_ids(edit self, edit mesh: Mesh, edits: [Edit]) {
   pick(@jobs.size, k => (@jobs[k].first == nowhere) | (@jobs[k].second == nowhere), edit @picked)
   for turn, k in @picked {
-    if @picked.get(turn + lead) is some(later) {
-      mesh.directory.prefetch(@names[later].second)
-      @names.prefetch(@picked.get(turn + 2 * lead) else 0)
-    }
+    if @picked.get(turn + 2 * lead) is some(later) { @names.prefetch(later) }
+    if @picked.get(turn + lead) is some(later) { mesh.directory.prefetch(@names[later].second) }
 
     edit job = @jobs[k]
     if job.first == nowhere {
