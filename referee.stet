@@ -36,6 +36,7 @@ pub type Referee {
 
   // An edit that stands undone or refused isn't committed, and one that's reported as refused was.
   claim @finished <= @standings.size
+  claim every age in 0..@finished { @standings[age] is not :undone }
   claim every age in @report.commit_order { @standings[age] is :made }
   claim every each in @report.refused {
     each.index < @finished and @standings[each.index] == :refused(each.reason)
