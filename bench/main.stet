@@ -63,6 +63,7 @@ fn run_round(edit land: Land, edits: [Edit], edit totals: Totals) {
     panic("an edit was lost or repeated")
   }
 
+  if not report.commit_order.is_sorted() { panic("an edit was committed before an older one") }
   if report.collisions.any(each => each.winner >= each.loser) { panic("a younger edit won") }
   totals.committed += report.commit_order.size
   totals.refused += report.refused.size
