@@ -30,11 +30,20 @@ pub fn Crew.run(
   round_size: Size = default_round_size,
   should_go_on: fn() -> Bool = always_go_on,
 ) -> Report {
+  require round_size > 0
+
+  spec finished = result.commit_order.size + result.refused.size
+
+  claim finished <= edits.size, result.has_each_once(finished)
+  claim result.is_in_order(), result.has_older_winners()
+
   while @workers.size < worker_count { @workers.push(Worker(mesh.editor.stretch_size)) }
 
   var referee = Referee()
-  for round in edits.chunks(round_size) {
-    if not should_go_on() { break }
+  while referee.finished < edits.size and should_go_on() {
+    invariant referee.finished == referee.standings.size <= edits.size
+
+    round = edits[referee.finished..].first_items(round_size)
     run_round(edit mesh, edit @workers[..worker_count], edit @plan, edit referee, round)
   }
 
@@ -50,6 +59,8 @@ fn run_round(
   edit referee: Referee,
   edits: [Edit],
 ) {
+  claim referee.finished == referee.standings.size == old referee.standings.size + edits.size
+
   (first_age, first_stamp) = (referee.finished, mesh.take_stamps(edits.size))
   referee.admit(edits.size)
   plan.make(edit mesh, edits, workers.size)

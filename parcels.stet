@@ -66,6 +66,17 @@ pub fn Land.apply_all(edit self, edits: [Edit], max_threads: Size? = none) -> Re
   require max_threads != 0
   require edits.size <= 1 << 32  // An age has 32 bits.
 
+  claim if succeeds {
+    result.has_each_once(edits.size) and result.is_in_order() and result.has_older_winners()
+  }
+
+  // A canceled batch's report has the oldest edits.
+  claim if fails Canceled { report } {
+    report.has_each_once(report.commit_order.size + report.refused.size)
+      and report.is_in_order()
+      and report.has_older_winners()
+  }
+
   thread_count = min(cores.count(), max_threads else cores.count())
   worker_count = min(thread_count, 1 + edits.size / least_edits_per_worker)
   report = @crew.run(edit @mesh, edits, worker_count, should_go_on: () => tasks.yield_now())

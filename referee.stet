@@ -17,6 +17,29 @@ pub data Refused { index: Age, reason: Refusal, commits_before: Size }
 // Two edits wanted the same piece, and the loser backed off.
 pub data Collision { winner: Age, loser: Age }
 
+// Whether the report has each of the first `count` edits exactly once, and no others.
+pub spec fn Report.has_each_once(self, count: Int) -> Bool {
+  @commit_order.size + @refused.size == count
+    and (every age in @commit_order { age < count })
+    and (every each in @refused { each.index < count })
+    and every age in 0..count {
+      @commit_order.count(each => each == age) + @refused.count(each => each.index == age) == 1
+    }
+}
+
+// Whether both lists are in order of age, and each refusal is placed after just the older commits.
+pub spec fn Report.is_in_order(self) -> Bool {
+  (every k in 1..@commit_order.size { @commit_order[k - 1] < @commit_order[k] })
+    and (every k in 1..@refused.size { @refused[k - 1].index < @refused[k].index })
+    and every each in @refused {
+      each.commits_before == @commit_order.count(age => age < each.index)
+    }
+}
+
+pub spec fn Report.has_older_winners(self) -> Bool {
+  every collision in @collisions { collision.winner < collision.loser }
+}
+
 // How an edit's latest try ended. An edit that has been undone has to be tried again.
 pub type Standing = made | refused(Refusal) | undone
 
@@ -25,14 +48,7 @@ pub type Referee {
   pub readonly finished: Size = 0,  // The edits below this age are committed or refused for good.
   pub readonly report: Report = Report {},
 }
-  claim every collision in @report.collisions { collision.winner < collision.loser }
-
-  // Each finished edit is in the report, and the commits are in order of age.
-  claim @report.commit_order.size + @report.refused.size == @finished
-  claim every age in @report.commit_order { age < @finished }
-  claim every k in 1..@report.commit_order.size {
-    @report.commit_order[k - 1] < @report.commit_order[k]
-  }
+  claim @report.has_each_once(@finished), @report.is_in_order(), @report.has_older_winners()
 
   // An edit that stands undone or refused isn't committed, and one that's reported as refused was.
   claim @finished <= @standings.size
