@@ -8,7 +8,7 @@
 import ./editor { Edit, Refusal }
 import ./mesh { Mesh }
 import ./piece { Stamp }
-import ./plan as planning { Plan, no_strip }
+import ./plan as planning { Job, Plan, no_strip }
 import ./referee { Age, Referee, Report, Standing }
 import ./worker { Worker }
 
@@ -62,18 +62,9 @@ fn run_round(
   claim referee.finished == referee.standings.size == old referee.standings.size + edits.size
 
   (first_age, first_stamp) = (referee.finished, mesh.take_stamps(edits.size))
-  referee.admit(edits.size)
   plan.make(edit mesh, edits, workers.size)
-  for k, job in plan.jobs {
-    if job.strip == no_strip {
-      referee.record(Age(first_age + k), :refused(:no_such_parcel))
-    }
-  }
-
   run_workers(edit mesh, edit workers, plan, edits, first_stamp)
-  for each in workers {
-    for (k, standing) in each.setbacks { referee.record(Age(first_age + k), standing) }
-  }
+  record_first_tries(edit referee, plan.jobs, workers)
 
   while referee.next_retry() is some(age) {
     k = age - first_age
@@ -89,6 +80,32 @@ fn run_round(
   mesh.divide_crowded()
 }
 
+// Has the referee take on a round's edits, as the workers have left them.
+fn record_first_tries(edit referee: Referee, jobs: [Job], workers: [Worker]) {
+  spec first = old referee.standings.size
+
+  claim referee.standings.size == first + jobs.size and referee.finished == old referee.finished
+
+  // An edit only stands as made if a worker has made it.
+  claim every k in 0..jobs.size {
+    if referee.standings[first + k] is :made {
+      any each in workers { each.has_made(k) }
+    }
+  }
+
+  first_age = referee.standings.size
+  referee.admit(jobs.size)
+  for k, job in jobs {
+    if job.strip == no_strip {
+      referee.record(Age(first_age + k), :refused(:no_such_parcel))
+    }
+  }
+
+  for each in workers {
+    for turn, k in each.queue { referee.record(Age(first_age + k), each.standings[turn]) }
+  }
+}
+
 fn run_workers(
   edit mesh: Mesh,
   edit workers: [Worker],
@@ -96,6 +113,19 @@ fn run_workers(
   edits: [Edit],
   first_stamp: Stamp,
 ) {
+  // Each edit that starts in the map goes to exactly one worker.
+  claim every k, job in plan.jobs {
+    if job.strip < mesh.strips.count() {
+      any each in workers { each.has(k) }
+    }
+  }
+
+  claim every k in 0..plan.jobs.size {
+    every j in 0..workers.size {
+      every i in 0..j { not (workers[i].has(k) and workers[j].has(k)) }
+    }
+  }
+
   borders = plan.borders(mesh.strips.count(), workers.size)
   edit whole = mesh.editor
   for k, edit each in workers {
@@ -103,12 +133,31 @@ fn run_workers(
   }
 
   workers.parallel_each((k, edit each) => {
+    invariant every i in 0..k { workers[i].has_just(plan.jobs, borders[i], borders[i + 1]) }
+
     each.choose(plan.jobs, borders[k], borders[k + 1])
     each.run(edits, plan.jobs, first_stamp, mesh.longs)
   })
 
   for k, edit each in workers {
+    invariant every i, other in workers { other.has_just(plan.jobs, borders[i], borders[i + 1]) }
+
     whole.store.take_back(borders[k], borders[k + 1], k, edit each.editor.store)
     whole.crowded.append(each.editor.crowded.take())
   }
+
+  prove every k, job in plan.jobs {
+    if job.strip < mesh.strips.count() { workers[band_of(borders, job.strip)].has(k) }
+  }
+}
+
+// Returns the worker whose borders a strip lies between.
+spec fn band_of(borders: [Int], strip: Int) -> Int {
+  claim if borders.size > 0 and borders[0] <= strip < borders[borders.size - 1] {
+    0 <= result < borders.size - 1 and borders[result] <= strip < borders[result + 1]
+  }
+
+  if borders.size < 2 { return 0 }
+  if borders[borders.size - 2] <= strip { return borders.size - 2 }
+  band_of(borders[..borders.size - 1], strip)
 }

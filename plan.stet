@@ -129,14 +129,37 @@ pub fn Plan.unlist_vacant(edit self, edit mesh: Mesh, standings: [Standing]) {
 
 // Lists the numbers below `count` that pass a test, without a branch that could be mispredicted.
 pub inline fn pick(count: Size, test: fn(Int) -> Bool, edit picked: List<u32>) {
+  claim every k in picked { k < count and test(k) }
+  claim every k in 0..count {
+    if test(k) {
+      any each in picked { each == k }
+    }
+  }
+
+  claim is_rising(picked)
+
   picked.grow_to(count, 0)
   var size = 0
   for k in 0..count {
+    invariant 0 <= size <= k and picked.size >= count
+    invariant every i in 0..size { picked[i] < k and test(picked[i]) }
+    invariant every j in 0..k {
+      if test(j) {
+        any i in 0..size { picked[i] == j }
+      }
+    }
+
+    invariant every i in 1..size { picked[i - 1] < picked[i] }
+
     picked[size] = u32(k)
     size += Int(test(k))
   }
 
   picked.truncate(size)
+}
+
+pub spec fn is_rising(numbers: [u32]) -> Bool {
+  every k in 1..numbers.size { numbers[k - 1] < numbers[k] }
 }
 
 // How many edits of imbalance it's worth to have one edit fewer beside a border. That one is likely
@@ -146,11 +169,24 @@ const border_weight = 4
 // Returns the borders of a run of strips for each worker, from 0 to `strip_count`. The runs have
 // about as many jobs each, and their borders keep away from busy strips.
 pub fn Plan.borders(self, strip_count: Size, worker_count: Size) -> List<Int> {
+  require worker_count > 0
+
+  claim result.size == worker_count + 1 and result[0] == 0 and result[worker_count] == strip_count
+  claim every j in 0..result.size {
+    every i in 0..j { result[i] <= result[j] }
+  }
+
   var counts = [0; 256]
   for job in @jobs { counts[job.strip] += 1 }
 
   var borders: List<Int> = [0]
-  for workers_left in reverse 2..=worker_count {
+  for workers_left in reverse 2..worker_count + 1 {
+    invariant borders.size == worker_count + 2 - workers_left and borders[0] == 0
+    invariant every border in borders { border <= strip_count }
+    invariant every j in 0..borders.size {
+      every i in 0..j { borders[i] <= borders[j] }
+    }
+
     start = borders[borders.size - 1]
     fair_share = counts[start..strip_count].sum() / workers_left
     var best = strip_count, least_cost = Int.max_value(), share = 0

@@ -40,11 +40,12 @@ pub spec fn Report.has_older_winners(self) -> Bool {
   every collision in @collisions { collision.winner < collision.loser }
 }
 
-// How an edit's latest try ended. An edit that has been undone has to be tried again.
+// How an edit's latest try ended. One that has been undone, or never made, has to be tried in its
+// turn.
 pub type Standing = made | refused(Refusal) | undone
 
 pub type Referee {
-  pub readonly standings: List<Standing> = [],  // There's one for each edit that has been tried.
+  pub readonly standings: List<Standing> = [],  // There's one for each edit that has been admitted.
   pub readonly finished: Size = 0,  // The edits below this age are committed or refused for good.
   pub readonly report: Report = Report {},
 }
@@ -60,8 +61,8 @@ pub type Referee {
 
 pub fn Referee.new() -> Referee { Referee {} }
 
-// Takes on `count` more edits. Each stands as made, unless `record` says otherwise.
-pub fn Referee.admit(edit self, count: Size) { @standings.grow_by(count, :made) }
+// Takes on `count` more edits. Each has yet to be tried, so one that nobody makes isn't committed.
+pub fn Referee.admit(edit self, count: Size) { @standings.grow_by(count, :undone) }
 
 pub fn Referee.record(edit self, age: Age, standing: Standing) {
   require @finished <= age < @standings.size

@@ -10,8 +10,8 @@ import ./store { OutOfReach, Store }
 
 pub type Worker {
   pub editor: Editor,
-  pub readonly setbacks: List<(Int, Standing)> = [],  // These edits weren't made.
-  queue: List<u32> = [],
+  pub readonly queue: List<u32> = [],           // Its edits' places in the round.
+  pub readonly standings: List<Standing> = [],  // How each of those ended.
 
   // One move claims every parcel around its corner, and there may be any number of those. So once a
   // round's log is this long, the rest of its edits are left for the whole map, which commits each.
@@ -22,33 +22,65 @@ pub fn Worker.new(stretch_size: Size) -> Worker { Worker { editor: Editor { stre
 
 // Takes on the jobs that start in the strips from `start` up to `end`.
 pub fn Worker.choose(edit self, jobs: [Job], start: Int, end: Int) {
+  claim every k in @queue { k < jobs.size }
+  claim @has_just(jobs, start, end)
+  claim plan.is_rising(@queue)
+
   plan.pick(jobs.size, k => (start <= jobs[k].strip) & (jobs[k].strip < end), edit @queue)
+}
+
+pub spec fn Worker.has(self, k: Int) -> Bool {
+  any each in @queue { each == k }
+}
+
+pub spec fn Worker.has_just(self, jobs: [Job], start: Int, end: Int) -> Bool {
+  every k, job in jobs { @has(k) == (start <= job.strip < end) }
+}
+
+pub spec fn Worker.has_made(self, k: Int) -> Bool {
+  any turn, each in @queue { each == k and @standings.get(turn) == :made }
 }
 
 // Tries its edits from the oldest to the youngest, and commits none of them.
 pub fn Worker.run(edit self, edits: [Edit], jobs: [Job], first_stamp: Stamp, longs: [Long]) {
-  @setbacks.clear()
+  claim @queue == old @queue and @standings.size == @queue.size
+
+  @standings.clear()
   for turn, k in @queue {
     if @editor.store.claim_count() > @most_claims {
-      @setbacks.push((k, :undone))
+      @standings.push(:undone)
       continue
     }
 
     look_ahead(@editor.store, @queue[turn..], edits, jobs)
-    @editor.store.begin(first_stamp + k)
-    @editor.attempt(edits[k], jobs[k].first, jobs[k].second, longs) catch halt {
-      match halt {
-        Refusal(reason) => {
-          @editor.store.undo_changes()
-          @setbacks.push((k, :refused(reason)))
-        }
-        OutOfReach(_) => {
-          @editor.store.abandon()
-          @setbacks.push((k, :undone))
-        }
+    @standings.push(try_edit(edit @editor, first_stamp + k, edits[k], jobs[k], longs))
+  }
+}
+
+inline fn try_edit(
+  edit editor: Editor,
+  stamp: Stamp,
+  change: Edit,
+  job: Job,
+  longs: [Long],
+) -> Standing {
+  claim (result is :made) == (Editor.attempt(change: change) returned _)
+
+  editor.store.begin(stamp)
+  editor.attempt(change, job.first, job.second, longs) catch halt {
+    match halt {
+      Refusal(reason) => {
+        editor.store.undo_changes()
+        return :refused(reason)
+      }
+      OutOfReach(_) => {
+        editor.store.abandon()
+        return :undone
       }
     }
   }
+
+  :made
 }
 
 // An edit finds what it needs by a chain of four trips to memory, each of which takes about as long
