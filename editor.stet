@@ -5,7 +5,7 @@ part edits/merging, edits/moving, edits/splitting
 import ./directory { ParcelId }
 import ./geometry { Point, after, before }
 import ./long { Long }
-import ./piece { Side, Slot, nowhere }
+import ./piece { Piece, Side, Slot, nowhere }
 import ./ring { Run }
 import ./store { OutOfReach, Store }
 import ./sweep { Sweep }
@@ -51,6 +51,11 @@ pub type Editor {
 // slots of the parcels that it names. Only the whole map can change how a long parcel is laid out.
 pub inline fn Editor.attempt(edit self, change: Edit, first: Slot, second: Slot, longs: [Long])
     fails Refusal | OutOfReach {
+  // A worker's edit reads no piece that it hasn't claimed.
+  claim never uses Store.peek
+  claim never uses Store.peek_all
+  claim never uses Store.sides_if_here
+
   match change {
     :split(split) => @split_piece(split, first, second)
     :merge(_) => @merge_pieces(first, second)
@@ -65,8 +70,8 @@ inline fn Editor.claim_parcel(edit self, slot: Slot) fails Refusal | OutOfReach 
 
 pub fn Editor.most_sides_in_piece(self) -> Size { 3 * @stretch_size }
 
-pub fn Editor.is_crowded(self, slot: Slot) -> Bool {
-  @store.piece(slot).is_stretch() and @store.piece(slot).sides.size > 2 * @stretch_size
+pub fn Editor.is_crowded(self, stretch: Piece) -> Bool {
+  stretch.is_stretch() and stretch.sides.size > 2 * @stretch_size
 }
 
 // Tells the twins of a piece's edges from `first` up to `end` that those are in this piece now.

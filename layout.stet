@@ -38,18 +38,23 @@ fn Mesh.read(
     if is_near(stretch, parcel.boxes[k]) { @editor.store.claim(stretch) }
   }
 
-  for stretch in parcel.stretches { @editor.store.sides_if_here(stretch).prefetch(0) }
+  for stretch in parcel.stretches { @editor.store.prefetch_first_side(stretch) }
   for k, stretch in parcel.stretches {
     if is_near(stretch, parcel.boxes[k]) {
       @read_piece(stretch, edit reading, edit edges)
     } else {
       reading.unread[stretch] = Unread { id: parcel.id, box: parcel.boxes[k] }
-      start = @editor.store.piece(stretch).sides[0].start
-      edges.push(Edge { start, across: unread, home: stretch })
+      edges.push(@stand_in(stretch))
     }
   }
 
   edges
+}
+
+// A younger edit may have moved this corner, but only within the stretch's box. If the corner also
+// ends a stretch that's read, then that edit held that one too, and has backed off.
+inline fn Mesh.stand_in(self, stretch: Slot) -> Edge {
+  Edge { start: @editor.store.peek(stretch).sides[0].start, across: unread, home: stretch }
 }
 
 fn Mesh.read_piece(self, slot: Slot, edit reading: Reading, edit edges: List<Edge>) {
@@ -179,8 +184,8 @@ fn Mesh.refit_boxes(edit self) {
 // Divides the stretches that have grown too long. Every edit has to be finished.
 pub fn Mesh.divide_crowded(edit self) {
   while @editor.crowded.pop() is some(stretch) {
-    if not @editor.is_crowded(stretch) { continue }
-    listed = @editor.store.piece(stretch).long
+    if not @editor.is_crowded(@editor.store.peek(stretch)) { continue }
+    listed = @editor.store.peek(stretch).long
     id = @longs[listed.index()].id
     @editor.store.begin(@take_stamps(1))
     var reading = Reading {}

@@ -5,6 +5,7 @@ import ./geometry { Point, after }
 import ./mesh { Mesh, Parcel }
 import ./pairing
 import ./piece { Piece, Side, Slot, nowhere }
+import ./store { Store }
 import ./strips { Strips }
 
 // Why some parcels don't make a map.
@@ -36,9 +37,10 @@ pub fn link(parcels: [Parcel], stretch_size: Size = 16) -> Mesh fails BadMap {
   for k, home in homes { groups[home].push(u32(k)) }
   others = groups.pop() else panic("there's a last group")
 
+  var pieces = store.no_pieces()
   _ = parallel.both_complete(
     () => list_pieces(parcels, homes, edit mesh.directory, groups.size),
-    () => fill_strips(parcels, groups, edit mesh.editor.store.strips[..groups.size]),
+    () => fill_strips(parcels, groups, edit pieces[..groups.size]),
   ) catch _ {
     fail first_fault(parcels)
   }
@@ -47,14 +49,14 @@ pub fn link(parcels: [Parcel], stretch_size: Size = 16) -> Mesh fails BadMap {
     fail first_fault(parcels)
   }
 
+  mesh.editor.store = Store(pieces)
   for k in others { mesh.add(parcels[k].id, unlinked_sides(parcels[k].corners)) }
   if mesh.directory.size < parcels.size { fail first_fault(parcels) }
 
-  outline = pairing.pair_edges(edit mesh.editor.store.strips[..groups.size]) catch _ {
-    fail :not_one_piece
-  }
-
+  pieces = replace(edit mesh.editor.store, Store()).into_pieces()
+  outline = pairing.pair_edges(edit pieces[..groups.size]) catch _ { fail :not_one_piece }
   if not parcels.is_empty() and not is_simple_loop(outline) { fail :not_one_piece }
+  mesh.editor.store = Store(pieces)
   mesh
 }
 

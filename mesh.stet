@@ -6,9 +6,9 @@ import ./directory { Directory, ParcelId }
 import ./editor { Edit, Editor, Merge, Refusal, Split }
 import ./geometry { Bounds, Point }
 import ./long { Long }
-import ./piece { Piece, Side, Slot, Stamp, nowhere }
+import ./piece { Side, Slot, Stamp, nowhere }
 import ./ring { Cornered, Run }
-import ./store { OutOfReach }
+import ./store { OutOfReach, Store }
 import ./strips { Strips }
 
 pub data Parcel { id: ParcelId, corners: List<Point> }
@@ -52,6 +52,11 @@ pub fn Mesh.apply(edit self, change: Edit) fails Refusal {
 
 // Commits or refuses an edit, which has to be the oldest that's unfinished.
 pub fn Mesh.apply_as(edit self, stamp: Stamp, change: Edit) fails Refusal {
+  // It claims a piece before it reads it, with two exceptions, whose comments say why they're safe.
+  claim never uses Store.peek except [Mesh.stand_in, Mesh.is_in]
+  claim never uses Store.sides_if_here except [Store.prefetch_first_side]
+  claim never uses Store.peek_all
+
   @editor.store.begin(stamp)
   @attempt(change) catch halt {
     Refusal(reason) = halt else panic("the whole map is in reach")
@@ -91,13 +96,13 @@ fn Mesh.split(edit self, split: Split) fails Refusal | OutOfReach {
   if @has_parcel(@directory.get(split.new_parcel)) { fail Refusal.id_in_use }
 
   // A piece that was reserved for the new id may be far from here.
-  @unlist_if_vacant(split.new_parcel)
+  @give_up(split.new_parcel)
   if listed.is_long() or @editor.store.piece(listed).sides.size > @editor.most_sides_in_piece() {
     return @split_long(split, listed)
   }
 
   @editor.split_piece(split, listed, @reserve(split.new_parcel, listed.strip())) catch halt {
-    @unlist_if_vacant(split.new_parcel)
+    @give_up(split.new_parcel)
     fail halt
   }
 }
@@ -109,7 +114,7 @@ fn Mesh.merge(edit self, merge: Merge) fails Refusal | OutOfReach {
     return @merge_long(merge, listed, absorbed)
   }
 
-  @unlist_if_vacant(merge.absorbed)
+  @give_up(merge.absorbed)
 }
 
 fn Mesh.list(edit self, id: ParcelId, slot: Slot) {
@@ -131,10 +136,18 @@ pub fn Mesh.reserve(edit self, id: ParcelId, strip: Int) -> Slot {
   slot
 }
 
-// Frees an id's piece, if that's vacant.
+// Frees an id's piece for the edit in hand, if that's vacant.
+fn Mesh.give_up(edit self, id: ParcelId) fails OutOfReach {
+  listed = @directory.get(id)
+  if listed == nowhere or @has_parcel(listed) { return }
+  @directory.remove(id)
+  @free(listed)
+}
+
+// This does the same once every edit is finished.
 pub fn Mesh.unlist_if_vacant(edit self, id: ParcelId) {
   listed = @directory.get(id)
-  if listed == nowhere or listed.is_long() or not @editor.store.piece(listed).is_vacant() { return }
+  if listed == nowhere or listed.is_long() or not @editor.store.peek(listed).is_vacant() { return }
   @directory.remove(id)
   @free(listed)
 }
@@ -144,11 +157,7 @@ fn Mesh.allocate(edit self, preferred: Int) -> Slot {
   for step in 0..@vacant.size {
     strip = if step == 0 { preferred } else { (preferred + step) % @vacant.size }
     if @vacant[strip].pop() is some(slot) { return slot }
-    edit pieces = @editor.store.strips[strip]
-    if pieces.size < piece.max_pieces_in_strip {
-      pieces.push(Piece {})
-      return Slot.at(strip, pieces.size - 1)
-    }
+    if @editor.store.add_piece(strip) is some(slot) { return slot }
   }
 
   panic("the map has run out of 32-bit slots")

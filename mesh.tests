@@ -3,14 +3,14 @@ pub fn expect_sound(mesh: Mesh) {
   store = mesh.editor.store
   var homes = Map<(Point, Point), Slot>(), acrosses = Map<(Point, Point), Slot>()
   var slots = mesh.vacant.flatten(), longs = copy mesh.vacant_longs
-  expect slots.all(slot => store.piece(slot).is_vacant() and not store.piece(slot).is_stretch())
+  expect slots.all(slot => store.peek(slot).is_vacant() and not store.peek(slot).is_stretch())
 
   for listing in mesh.directory.listings() {
     if listing.slot.is_long() { longs.push(listing.slot) }
     for slot in checked_pieces(mesh, listing.id, listing.slot) {
       slots.push(slot)
-      sides = store.piece(slot).sides
-      for k, side in store.piece(slot).edges() {
+      sides = store.peek(slot).sides
+      for k, side in store.peek(slot).edges() {
         ends = (side.start, sides[(k + 1) % sides.size].start)
         expect homes.put(ends, slot) is none
         acrosses[ends] = side.across
@@ -19,24 +19,27 @@ pub fn expect_sound(mesh: Mesh) {
   }
 
   for (start, end), across in acrosses { expect across == (homes.get((end, start)) else nowhere) }
-  expect Set.of(slots).size == slots.size and slots.size == store.strips.sum(pieces => pieces.size)
-  expect store.strips.all(pieces => pieces.all(each => each.holder <= mesh.last_stamp))
+  expect Set.of(slots).size == slots.size
+    and slots.size == store.peek_all().sum(pieces => pieces.size)
+  expect store.peek_all().all(pieces => pieces.all(each => each.holder <= mesh.last_stamp))
   expect Set.of(longs).size == longs.size and longs.size == mesh.longs.size
 }
 
 fn checked_pieces(mesh: Mesh, id: ParcelId, listed: Slot) -> List<Slot> {
   store = mesh.editor.store
   if not listed.is_long() {
-    expect store.piece(listed).sides.size >= 3 and not store.piece(listed).is_stretch()
+    expect store.peek(listed).sides.size >= 3 and not store.peek(listed).is_stretch()
     return [listed]
   }
 
   parcel = mesh.longs[listed.index()]
   expect parcel.id == id and parcel.stretches.size >= 2
   for k, slot in parcel.stretches {
-    stretch = store.piece(slot)
-    next = store.piece(parcel.stretches[(k + 1) % parcel.stretches.size])
-    expect stretch.long == listed and stretch.sides.size >= 2 and not mesh.editor.is_crowded(slot)
+    stretch = store.peek(slot)
+    next = store.peek(parcel.stretches[(k + 1) % parcel.stretches.size])
+    expect stretch.long == listed
+      and stretch.sides.size >= 2
+      and not mesh.editor.is_crowded(stretch)
     expect stretch.sides.last()?.start == next.sides[0].start
     expect stretch.sides.all(side => parcel.boxes[k].has(side.start))
   }

@@ -25,11 +25,11 @@ pub fn Mesh.parcels(self) -> List<Parcel> {
 
 fn Mesh.parcel_at(self, id: ParcelId, listed: Slot) -> Parcel {
   if not listed.is_long() {
-    return Parcel { id, corners: from_least(@editor.store.piece(listed).sides) }
+    return Parcel { id, corners: from_least(@editor.store.peek(listed).sides) }
   }
 
   var sides = List<Side>()
-  for slot in @longs[listed.index()].stretches { sides.extend(@editor.store.piece(slot).edges()) }
+  for slot in @longs[listed.index()].stretches { sides.extend(@editor.store.peek(slot).edges()) }
   Parcel { id, corners: from_least(sides) }
 }
 
@@ -52,7 +52,7 @@ fn from_least(sides: [Side]) -> List<Point> {
 // Returns twice the total area of the parcels.
 pub fn Mesh.doubled_area(self) -> i128 {
   var total: i128 = 0
-  for pieces in @editor.store.strips {
+  for pieces in @editor.store.peek_all() {
     for each in pieces {
       for k, side in each.edges() {
         total += geometry.turn(

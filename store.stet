@@ -43,10 +43,10 @@ fn Log.entries(self, k: Int) -> ([Claim], [Step]) {
 
 // There's a list for each value of a slot's top byte. A worker's lists are empty, apart from the
 // strips that it has been lent.
-type Pieces = [List<Piece>; 256]
+pub type Pieces = [List<Piece>; 256]
 
 pub type Store {
-  pub strips: Pieces = [List<Piece>(); 256],
+  strips: Pieces,
   stamp: Stamp = 0,  // This is the edit in hand.
   log: Log = Log {},
 
@@ -57,13 +57,31 @@ pub type Store {
   pub beaten: List<Stamp> = [],  // The edits that the one in hand has made back off.
 }
 
-pub fn Store.new() -> Store { Store {} }
+pub fn no_pieces() -> Pieces { [List<Piece>(); 256] }
 
-// Reading a piece that the edit hasn't claimed may show the work of younger edits.
-pub inline fn Store.piece(self, slot: Slot) -> edit Piece { @strips[slot.strip()][slot.index()] }
+pub fn Store.new(take strips: Pieces = no_pieces()) -> Store { Store { strips } }
+pub fn Store.into_pieces(take self) -> Pieces { take @strips }
 
-// These two only ask memory for a piece, so any slot will do. The piece should be on its way before
-// its sides are asked for.
+// An edit reads its pieces through here.
+pub inline fn Store.piece(self, slot: Slot) -> read Piece {
+  claim result.holder == @stamp
+
+  found = @strips[slot.strip()][slot.index()]
+  if found.holder != @stamp { panic("an edit only reads what it has claimed") }
+  found
+}
+
+// These three need no claim, so while any edit is unfinished they may show a younger one's work.
+// `Mesh.apply_as` and `Editor.attempt` list the few places where an edit may use them.
+pub inline fn Store.peek(self, slot: Slot) -> read Piece { @strips[slot.strip()][slot.index()] }
+pub fn Store.peek_all(self) -> read Pieces { @strips }
+
+pub inline fn Store.sides_if_here(self, slot: Slot) -> [Side] {
+  (@strips[slot.strip()].get(slot.index()) else return []).sides
+}
+
+// These three only ask memory for a piece, so any slot will do. The piece should be on its way
+// before its sides are asked for.
 pub inline fn Store.prefetch_piece(self, slot: Slot) {
   @strips[slot.strip()].prefetch(slot.index())
 }
@@ -75,8 +93,13 @@ pub inline fn Store.prefetch_sides(self, slot: Slot) {
   sides.prefetch(sides.size - 1)
 }
 
-pub inline fn Store.sides_if_here(self, slot: Slot) -> [Side] {
-  (@strips[slot.strip()].get(slot.index()) else return []).sides
+pub inline fn Store.prefetch_first_side(self, slot: Slot) { @sides_if_here(slot).prefetch(0) }
+
+// Adds a vacant piece to a strip, unless that's full.
+pub fn Store.add_piece(edit self, strip: Int) -> Slot? {
+  if @strips[strip].size >= piece.max_pieces_in_strip { return none }
+  @strips[strip].push(Piece {})
+  Slot.at(strip, @strips[strip].size - 1)
 }
 
 pub inline fn Store.begin(edit self, stamp: Stamp) {
@@ -96,7 +119,8 @@ pub inline fn Store.claim(edit self, slot: Slot) fails OutOfReach {
   holder = (@strips[slot.strip()].get(slot.index()) else fail OutOfReach {}).holder
   if holder == @stamp { return }
   if holder > @stamp { @evict(slot) }
-  @log.claims.push(Claim { slot, previous_holder: replace(edit @piece(slot).holder, @stamp) })
+  previous_holder = replace(edit @strips[slot.strip()][slot.index()].holder, @stamp)
+  @log.claims.push(Claim { slot, previous_holder })
 }
 
 // Undoes the younger edits that have claimed a piece, and every edit that has built on theirs.
@@ -188,8 +212,8 @@ pub fn Store.take_back(edit self, start: Int, end: Int, number: Int, edit worker
 
 // Every change goes through here.
 inline fn Store.claimed(self, slot: Slot) -> edit Piece {
-  if @piece(slot).holder != @stamp { panic("an edit only writes what it has claimed") }
-  @piece(slot)
+  if holder_of(@strips, slot) != @stamp { panic("an edit only writes what it has claimed") }
+  @strips[slot.strip()][slot.index()]
 }
 
 // This can't be undone, so it's only for an edit that's sure to be committed.
@@ -229,7 +253,7 @@ pub inline fn Store.take_out(edit self, slot: Slot) -> ignorable Saved {
 
 // A list that grew by itself would double.
 pub inline fn Store.make_room(edit self, slot: Slot, more: Size) {
-  @piece(slot).sides.reserve_exact(more)
+  @claimed(slot).sides.reserve_exact(more)
 }
 
 // Adds a run of the sides that were taken out of a piece to this one.

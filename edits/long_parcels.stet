@@ -50,10 +50,11 @@ fn Mesh.bounds(self, listed: Slot) -> Bounds {
   piece.bounds(@editor.store.piece(listed).sides)
 }
 
-// Whether what lies across an edge is a piece of this parcel.
+// Whether what lies across an edge is a piece of this parcel. That piece needs no claim, since a
+// worker's edit never changes which parcel a stretch belongs to.
 fn Mesh.is_in(self, across: Slot, listed: Slot) -> Bool {
   if not listed.is_long() { return across == listed }
-  across != nowhere and across != unread and @editor.store.piece(across).long == listed
+  across != nowhere and across != unread and @editor.store.peek(across).long == listed
 }
 
 fn copy_of(edges: [Edge], run: Run) -> List<Edge> {

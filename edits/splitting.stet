@@ -45,5 +45,5 @@ pub fn Editor.divide_twin(edit self, across: Slot, end: Point, point: Point) fai
   if across == nowhere { return }
   @store.claim(across)
   @store.divide(across, @store.piece(across).side_from(end), point)
-  if @is_crowded(across) { @crowded.push(across) }
+  if @is_crowded(@store.piece(across)) { @crowded.push(across) }
 }
