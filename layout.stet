@@ -65,7 +65,7 @@ fn Mesh.read_piece(self, slot: Slot, edit reading: Reading, edit edges: List<Edg
 }
 
 // Empties the pieces that were read, so that `lay_out` can use them. From here on, the edit can't
-// be undone.
+// be refused, since the directory and the lists of stretches have no undo log.
 fn Mesh.vacate(edit self, reading: Reading) {
   for slot in reading.slots {
     @editor.store.take_out(slot)

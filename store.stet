@@ -1,5 +1,7 @@
 // Holds pieces, and lets one edit at a time claim them and change them in place. A log can undo any
 // edit that hasn't been committed.
+part undo_log
+
 import ./geometry { Point }
 import ./piece { Piece, Side, Slot, Stamp, nowhere }
 import ./ring { Run }
@@ -7,48 +9,18 @@ import ./ring { Run }
 // The edit needs something that this worker hasn't been lent.
 pub data OutOfReach {}
 
-data Claim { slot: Slot, previous_holder: Stamp }
-
-// What a piece was like before one change.
-type Step =
-  | moved(Slot, u32, Point)
-  | linked(Slot, u32, Slot)
-  | inserted(Slot, u32)
-  | emptied(Slot, Saved)
-
-// Where one edit's part of a log begins.
-data Mark { stamp: Stamp, first_claim: u32, first_step: u32 }
-
-// The edits that one worker has made, from the oldest to the youngest.
-type Log {
-  marks: List<Mark> = [],
-  claims: List<Claim> = [],
-  steps: List<Step> = [],
-  saved: List<Side> = [],
-}
-
-fn Log.clear(edit self) {
-  @marks.clear()
-  @claims.clear()
-  @steps.clear()
-  @saved.clear()
-}
-
-// Returns the claims and the steps of edit k.
-fn Log.entries(self, k: Int) -> ([Claim], [Step]) {
-  mark = @marks[k]
-  next = @marks.get(k + 1) else return (@claims[mark.first_claim..], @steps[mark.first_step..])
-  (@claims[mark.first_claim..next.first_claim], @steps[mark.first_step..next.first_step])
-}
-
 // There's a list for each value of a slot's top byte. A worker's lists are empty, apart from the
 // strips that it has been lent.
 pub type Pieces = [List<Piece>; 256]
 
 pub type Store {
   strips: Pieces,
-  stamp: Stamp = 0,  // This is the edit in hand.
   log: Log = Log {},
+
+  // The edit in hand, and where its part of the log begins.
+  pub readonly stamp: Stamp = 0,
+  first_claim: u32 = 0,
+  first_step: u32 = 0,
 
   // In the map's own store, these are the logs of the workers' uncommitted edits, and which of them
   // covers each strip.
@@ -103,12 +75,8 @@ pub fn Store.add_piece(edit self, strip: Int) -> Slot? {
 }
 
 pub inline fn Store.begin(edit self, stamp: Stamp) {
-  @stamp = stamp
-  @log.marks.push(Mark {
-    stamp,
-    first_claim: u32(@log.claims.size),
-    first_step: u32(@log.steps.size),
-  })
+  (@stamp, @first_claim, @first_step) = (stamp, u32(@log.claims.size), u32(@log.steps.size))
+  @log.marks.push(Mark { stamp, first_claim: @first_claim, first_step: @first_step })
 }
 
 pub fn Store.claim_count(self) -> Size { @log.claims.size }
@@ -130,7 +98,7 @@ fn Store.evict(edit self, slot: Slot) {
   while @strips[slot.strip()][slot.index()].holder > @stamp {
     if losers.is_empty() { losers.push(@strips[slot.strip()][slot.index()].holder) }
     loser = losers[losers.size - 1]
-    (claims, steps) = log.entries(log.marks.partition_point(mark => mark.stamp < loser))
+    (claims, steps) = log.entries(loser)
 
     // An edit can only be undone once it's the last to have claimed each of its pieces.
     if claims.first_where(each => holder_of(@strips, each.slot) != loser) is some(taken) {
@@ -138,52 +106,34 @@ fn Store.evict(edit self, slot: Slot) {
       continue
     }
 
-    undo(edit @strips, steps, log.saved)
-    release(edit @strips, claims)
+    undo(edit @strips, loser, steps, log.saved)
+    release(edit @strips, loser, claims)
     @beaten.push(loser)
     losers.pop()
-  }
-}
-
-fn holder_of(strips: Pieces, slot: Slot) -> Stamp { strips[slot.strip()][slot.index()].holder }
-
-fn undo(edit strips: Pieces, steps: [Step], saved: [Side]) {
-  for step in reverse steps {
-    match step {
-      :moved(slot, k, point) => strips[slot.strip()][slot.index()].sides[k].start = point
-      :linked(slot, k, across) => strips[slot.strip()][slot.index()].sides[k].across = across
-      :inserted(slot, k) => strips[slot.strip()][slot.index()].sides.remove(k)
-      :emptied(slot, Saved { start, end }) =>
-        strips[slot.strip()][slot.index()].sides = copy saved[start..end]
-    }
-  }
-}
-
-fn release(edit strips: Pieces, claims: [Claim]) {
-  for each in claims {
-    strips[each.slot.strip()][each.slot.index()].holder = each.previous_holder
   }
 }
 
 // Undoes the changes of the edit in hand. It keeps its claims, since a refusal only stands as long
 // as no older edit changes what it saw.
 pub fn Store.undo_changes(edit self) {
-  first_step = @log.marks[@log.marks.size - 1].first_step
-  undo(edit @strips, @log.steps[first_step..], @log.saved)
-  @log.steps.truncate(first_step)
+  undo(edit @strips, @stamp, @log.steps[@first_step..], @log.saved)
+  @log.steps.truncate(@first_step)
 }
 
 // Leaves no trace of the edit in hand.
 pub fn Store.abandon(edit self) {
   @undo_changes()
-  mark = @log.marks.pop() else panic("an edit is in hand")
-  release(edit @strips, @log.claims[mark.first_claim..])
-  @log.claims.truncate(mark.first_claim)
+  release(edit @strips, @stamp, @log.claims[@first_claim..])
+  @log.claims.truncate(@first_claim)
+  @log.marks.pop()
 }
 
 // Makes this store's own edits final. Their claims needn't be released, as they're older than any
 // edit to come.
-pub fn Store.commit(edit self) { @log.clear() }
+pub fn Store.commit(edit self) {
+  @log.clear()
+  (@first_claim, @first_step) = (0, 0)
+}
 
 // Has every piece forget its holder, so that stamps can begin again.
 pub fn Store.forget_holders(edit self) {
@@ -210,21 +160,20 @@ pub fn Store.take_back(edit self, start: Int, end: Int, number: Int, edit worker
   swap(edit @worker_logs[number], edit worker.log)
 }
 
-// Every change goes through here.
-inline fn Store.claimed(self, slot: Slot) -> edit Piece {
-  if holder_of(@strips, slot) != @stamp { panic("an edit only writes what it has claimed") }
-  @strips[slot.strip()][slot.index()]
+inline fn Store.claimed(self, slot: Slot) -> edit Piece { held_by(edit @strips, slot, @stamp) }
+
+pub fn Store.set_long(edit self, slot: Slot, long: Slot) {
+  @log.steps.push(Step { slot, change: :reassigned(replace(edit @claimed(slot).long, long)) })
 }
 
-// This can't be undone, so it's only for an edit that's sure to be committed.
-pub fn Store.set_long(edit self, slot: Slot, long: Slot) { @claimed(slot).long = long }
-
 pub inline fn Store.move(edit self, slot: Slot, k: Int, to: Point) {
-  @log.steps.push(:moved(slot, u32(k), replace(edit @claimed(slot).sides[k].start, to)))
+  from = replace(edit @claimed(slot).sides[k].start, to)
+  @log.steps.push(Step { slot, change: :moved(u32(k), from) })
 }
 
 pub inline fn Store.link(edit self, slot: Slot, k: Int, across: Slot) {
-  @log.steps.push(:linked(slot, u32(k), replace(edit @claimed(slot).sides[k].across, across)))
+  previous = replace(edit @claimed(slot).sides[k].across, across)
+  @log.steps.push(Step { slot, change: :linked(u32(k), previous) })
 }
 
 // Adds a corner partway along side k.
@@ -232,19 +181,15 @@ pub fn Store.divide(edit self, slot: Slot, k: Int, point: Point) {
   @make_room(slot, 1)
   edit sides = @claimed(slot).sides
   sides.insert(k + 1, Side { start: point, across: sides[k].across })
-  @log.steps.push(:inserted(slot, u32(k + 1)))
+  @log.steps.push(Step { slot, change: :inserted(u32(k + 1)) })
 }
 
-// Where the log has the sides that were taken out of a piece.
-pub data Saved { start: u32, end: u32 }
-
-// Empties a piece into the log. Undoing this also undoes each `put_back` and `push` that fills the
-// piece again.
+// Empties a piece into the log.
 pub inline fn Store.take_out(edit self, slot: Slot) -> ignorable Saved {
   start = u32(@log.saved.size)
   @log.saved.extend(@strips[slot.strip()][slot.index()].sides)
   saved = Saved { start, end: u32(@log.saved.size) }
-  @log.steps.push(:emptied(slot, saved))
+  @log.steps.push(Step { slot, change: :emptied(saved) })
 
   // A list that kept its room would stay as large as any parcel that had ever been in this slot.
   @claimed(slot).sides = []
@@ -258,10 +203,14 @@ pub inline fn Store.make_room(edit self, slot: Slot, more: Size) {
 
 // Adds a run of the sides that were taken out of a piece to this one.
 pub inline fn Store.put_back(edit self, slot: Slot, saved: Saved, run: Run) {
-  _ = @claimed(slot)
   from = @log.saved[saved.start..saved.end]
-  edit sides = @strips[slot.strip()][slot.index()].sides
+  edit sides = held_by(edit @strips, slot, @stamp).sides
+  @log.steps.push(Step { slot, change: :extended(u32(sides.size)) })
   for k in 0..run.size { sides.push(from[run.at(k, from.size)]) }
 }
 
-pub inline fn Store.push(edit self, slot: Slot, side: Side) { @claimed(slot).sides.push(side) }
+pub inline fn Store.push(edit self, slot: Slot, side: Side) {
+  edit sides = held_by(edit @strips, slot, @stamp).sides
+  @log.steps.push(Step { slot, change: :extended(u32(sides.size)) })
+  sides.push(side)
+}

@@ -1,0 +1,74 @@
+// A log of what edits have claimed and changed, and how to take that back.
+part of store
+
+data Claim { slot: Slot, previous_holder: Stamp }
+data Step { slot: Slot, change: Change }
+
+// What a piece was like before one change.
+type Change =
+  | moved(u32, Point)
+  | linked(u32, Slot)
+  | inserted(u32)
+  | extended(u32)
+  | emptied(Saved)
+  | reassigned(Slot)
+
+// Where the log has the sides that were taken out of a piece.
+pub data Saved { start: u32, end: u32 }
+
+// Where one edit's part of a log begins.
+data Mark { stamp: Stamp, first_claim: u32, first_step: u32 }
+
+// The edits that one worker has made, from the oldest to the youngest.
+type Log {
+  marks: List<Mark> = [],
+  claims: List<Claim> = [],
+  steps: List<Step> = [],
+  saved: List<Side> = [],
+}
+
+fn Log.clear(edit self) {
+  @marks.clear()
+  @claims.clear()
+  @steps.clear()
+  @saved.clear()
+}
+
+// Returns the claims and the steps of the edit with this stamp.
+fn Log.entries(self, stamp: Stamp) -> ([Claim], [Step]) {
+  k = @marks.partition_point(mark => mark.stamp < stamp)
+  mark = @marks[k]
+  next = @marks.get(k + 1) else return (@claims[mark.first_claim..], @steps[mark.first_step..])
+  (@claims[mark.first_claim..next.first_claim], @steps[mark.first_step..next.first_step])
+}
+
+// Every change to a piece that's already claimed goes through here, and so does its undoing.
+inline fn held_by(strips: Pieces, slot: Slot, stamp: Stamp) -> edit Piece {
+  if holder_of(strips, slot) != stamp { panic("an edit only writes what it has claimed") }
+  strips[slot.strip()][slot.index()]
+}
+
+fn holder_of(strips: Pieces, slot: Slot) -> Stamp { strips[slot.strip()][slot.index()].holder }
+
+fn undo(edit strips: Pieces, stamp: Stamp, steps: [Step], saved: [Side]) {
+  for step in reverse steps {
+    undo_change(edit held_by(edit strips, step.slot, stamp), step.change, saved)
+  }
+}
+
+inline fn undo_change(edit target: Piece, change: Change, saved: [Side]) {
+  match change {
+    :moved(k, point) => target.sides[k].start = point
+    :linked(k, across) => target.sides[k].across = across
+    :inserted(k) => target.sides.remove(k)
+    :extended(size) => target.sides.truncate(size)
+    :emptied(Saved { start, end }) => target.sides = copy saved[start..end]
+    :reassigned(long) => target.long = long
+  }
+}
+
+fn release(edit strips: Pieces, stamp: Stamp, claims: [Claim]) {
+  for each in claims {
+    held_by(edit strips, each.slot, stamp).holder = each.previous_holder
+  }
+}
