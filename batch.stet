@@ -59,7 +59,19 @@ fn run_round(
   edit referee: Referee,
   edits: [Edit],
 ) {
+  proved require referee.finished == referee.standings.size
+
   claim referee.finished == referee.standings.size == old referee.standings.size + edits.size
+
+  // An edit is tried again under the stamp that it first had.
+  claim before retry(_, judge, stamp, change) {
+    k = judge.finished - old referee.finished
+    last run_workers(_, _, _, _, first) returned _ and stamp == first + k and edits.get(k) == change
+  }
+
+  // Only an undone edit is, and a round has no more retries than edits.
+  claim before retry(_, judge) { judge.standings.get(judge.finished) == :undone }
+  claim if succeeds { retry.calls.size <= edits.size }
 
   (first_age, first_stamp) = (referee.finished, mesh.take_stamps(edits.size))
   plan.make(edit mesh, edits, workers.size)
@@ -67,17 +79,40 @@ fn run_round(
   record_first_tries(edit referee, plan.jobs, workers)
 
   while referee.next_retry() is some(age) {
+    invariant retry.calls.size
+      <= referee.finished
+        - first_age
+        + Int(referee.standings.get(referee.finished) is some(next) and next is not :undone)
+
     k = age - first_age
-    var standing = Standing.made
-    mesh.apply_as(first_stamp + u32(k), edits[k]) catch reason { standing = :refused(reason) }
-    referee.record(age, standing)
-    while mesh.editor.store.beaten.pop() is some(loser) {
-      referee.back_off(Age(first_age + (loser - first_stamp)))
-    }
+    retry(edit mesh, edit referee, first_stamp + u32(k), edits[k])
   }
 
   plan.unlist_vacant(edit mesh, referee.standings[first_age..])
   mesh.divide_crowded()
+}
+
+// Makes the oldest unfinished edit on the whole map, where it wins any piece that it needs.
+fn retry(edit mesh: Mesh, edit referee: Referee, stamp: Stamp, change: Edit) {
+  spec age = old referee.finished
+
+  claim referee.finished == age and referee.standings.size == old referee.standings.size
+  claim match referee.standings[age] {
+    :made => Mesh.apply_as(stamp: stamp, change: change) returned _
+    :refused(reason) => any Mesh.apply_as(_, _, _) failed given { given == reason }
+    :undone => false
+  }
+
+  // The referee hears of each edit that backs off, and no other younger edit's piece is touched.
+  claim mesh.editor.store.stamp == stamp and mesh.editor.store.spares_younger(old mesh.editor.store)
+  claim every loser in mesh.editor.store.beaten { referee.has_beaten(age, age + loser - stamp) }
+
+  var standing = Standing.made
+  mesh.apply_as(stamp, change) catch reason { standing = :refused(reason) }
+  referee.record(Age(referee.finished), standing)
+  for loser in reverse mesh.editor.store.beaten {
+    referee.back_off(Age(referee.finished + (loser - stamp)))
+  }
 }
 
 // Has the referee take on a round's edits, as the workers have left them.
@@ -135,8 +170,7 @@ fn run_workers(
   workers.parallel_each((k, edit each) => {
     invariant every i in 0..k { workers[i].has_just(plan.jobs, borders[i], borders[i + 1]) }
 
-    each.choose(plan.jobs, borders[k], borders[k + 1])
-    each.run(edits, plan.jobs, first_stamp, mesh.longs)
+    each.run(edits, plan.jobs, borders[k], borders[k + 1], first_stamp, mesh.longs)
   })
 
   for k, edit each in workers {

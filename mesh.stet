@@ -57,6 +57,11 @@ pub fn Mesh.apply_as(edit self, stamp: Stamp, change: Edit) fails Refusal {
   claim never uses Store.sides_if_here except [Store.prefetch_first_side]
   claim never uses Store.peek_all
 
+  claim @editor.store.stamp == stamp and @editor.store.spares_younger(old @editor.store)
+  claim if fails {
+    @editor.store.has_contents_of(old @editor.store) and @longs == old @longs
+  }
+
   @editor.store.begin(stamp)
   @attempt(change) catch halt {
     Refusal(reason) = halt else panic("the whole map is in reach")

@@ -70,6 +70,12 @@ pub fn Referee.record(edit self, age: Age, standing: Standing) {
   @standings[age] = standing
 }
 
+// Whether the report has this collision, and the loser has to be tried again.
+pub spec fn Referee.has_beaten(self, winner: Int, loser: Int) -> Bool {
+  @standings.get(loser) == :undone
+    and any each in @report.collisions { each.winner == winner and each.loser == loser }
+}
+
 // Notes that the oldest unfinished edit has made a younger one back off.
 pub fn Referee.back_off(edit self, loser: Age) {
   require @finished < loser < @standings.size

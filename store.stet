@@ -1,6 +1,6 @@
 // Holds pieces, and lets one edit at a time claim them and change them in place. A log can undo any
 // edit that hasn't been committed.
-part undo_log
+part proofs/undoing, undo_log
 
 import ./geometry { Point }
 import ./piece { Piece, Side, Slot, Stamp, nowhere }
@@ -21,17 +21,76 @@ pub type Store {
   pub readonly stamp: Stamp = 0,
   first_claim: u32 = 0,
   first_step: u32 = 0,
+  pub readonly beaten: List<Stamp> = [],  // These are the edits that it has made back off.
+  found: ProofOnly<Pieces>,               // These are the pieces as they were when it began.
 
   // In the map's own store, these are the logs of the workers' uncommitted edits, and which of them
   // covers each strip.
   worker_logs: List<Log> = [],
   log_of_strip: [u8; 256] = [0; 256],
-  pub beaten: List<Stamp> = [],  // The edits that the one in hand has made back off.
+}
+  // Only a younger edit is made to back off.
+  claim every loser in @beaten { loser > @stamp }
+
+  // The edit in hand only logs what it holds.
+  claim @first_claim <= @log.claims.size and @first_step <= @log.steps.size
+  claim every k in @first_claim..@log.claims.size { is_held(@strips, @log.claims[k].slot, @stamp) }
+  claim every k in @first_step..@log.steps.size {
+    is_held(@strips, @log.steps[k].slot, @stamp) and is_saved(@log.steps[k], @log.saved)
+  }
+
+  // Unless a piece's holder has backed off, the log would bring it back to how it was found. And
+  // it's untouched, or else it has been claimed from an older edit.
+  claim every slot: Slot {
+    if piece_at(@found, slot) is some(was) {
+      piece_at(@strips, slot) is some(now)
+        and (@beaten.has(was.holder)
+          or (rewound(content(now), slot, @log.steps[@first_step..], @log.saved) == content(was)
+            and (now == was
+              or is_taken_from(was.holder, now.holder, slot, @stamp, @log, @first_claim))))
+    }
+  }
+  claim every k in @first_claim..@log.claims.size {
+    if piece_at(@found, @log.claims[k].slot) is some(was) {
+      @beaten.has(was.holder) or @log.claims[k].previous_holder == was.holder
+    }
+  }
+
+pub spec fn Store.at(self, slot: Slot) -> Piece? { piece_at(@strips, slot) }
+pub spec fn Store.as_found(self, slot: Slot) -> Piece? { piece_at(@found, slot) }
+
+// Whether each piece that an edit younger than the one in hand held in `before` is untouched, or
+// else that edit is listed as beaten.
+pub spec fn Store.spares_younger(self, before: Store) -> Bool {
+  every slot: Slot {
+    if before.at(slot) is some(was) and was.holder > @stamp {
+      @beaten.has(was.holder) or @at(slot) == was
+    }
+  }
+}
+
+// Whether each piece has what it had in `before`, unless its holder then has backed off since.
+pub spec fn Store.has_contents_of(self, before: Store) -> Bool {
+  every slot: Slot {
+    if before.at(slot) is some(was) {
+      @at(slot) is some(now) and (@beaten.has(was.holder) or content(now) == content(was))
+    }
+  }
+}
+
+// Whether each such piece has the same holder too.
+pub spec fn Store.has_pieces_of(self, before: Store) -> Bool {
+  every slot: Slot {
+    if before.at(slot) is some(was) { @beaten.has(was.holder) or @at(slot) == was }
+  }
 }
 
 pub fn no_pieces() -> Pieces { [List<Piece>(); 256] }
 
-pub fn Store.new(take strips: Pieces = no_pieces()) -> Store { Store { strips } }
+pub fn Store.new(take strips: Pieces = no_pieces()) -> Store {
+  Store { found: proof_only(strips), strips }
+}
+
 pub fn Store.into_pieces(take self) -> Pieces { take @strips }
 
 // An edit reads its pieces through here.
@@ -77,6 +136,8 @@ pub fn Store.add_piece(edit self, strip: Int) -> Slot? {
 pub inline fn Store.begin(edit self, stamp: Stamp) {
   (@stamp, @first_claim, @first_step) = (stamp, u32(@log.claims.size), u32(@log.steps.size))
   @log.marks.push(Mark { stamp, first_claim: @first_claim, first_step: @first_step })
+  @beaten.clear()
+  @found = proof_only(@strips)
 }
 
 pub fn Store.claim_count(self) -> Size { @log.claims.size }
@@ -84,31 +145,63 @@ pub fn Store.claim_count(self) -> Size { @log.claims.size }
 // Claims a piece for the edit in hand. An older holder has done its work, and this edit builds on
 // it. A younger one has to back off.
 pub inline fn Store.claim(edit self, slot: Slot) fails OutOfReach {
+  // It gets any piece that's here, whoever holds it.
+  claim succeeds == (old @at(slot) is not none)
+  claim if succeeds { @at(slot) is some(claimed) and claimed.holder == @stamp }
+
   holder = (@strips[slot.strip()].get(slot.index()) else fail OutOfReach {}).holder
   if holder == @stamp { return }
-  if holder > @stamp { @evict(slot) }
+  if holder > @stamp {
+    evict(edit @strips, slot, @stamp, @worker_logs[@log_of_strip[slot.strip()]], edit @beaten)
+  }
+
   previous_holder = replace(edit @strips[slot.strip()][slot.index()].holder, @stamp)
   @log.claims.push(Claim { slot, previous_holder })
 }
 
 // Undoes the younger edits that have claimed a piece, and every edit that has built on theirs.
-fn Store.evict(edit self, slot: Slot) {
-  log = @worker_logs[@log_of_strip[slot.strip()]]
+fn evict(edit strips: Pieces, slot: Slot, stamp: Stamp, log: Log, edit beaten: List<Stamp>) {
+  claim piece_at(strips, slot) is some(freed) and freed.holder <= stamp
+  claim (old beaten).is_prefix_of(beaten)
+  claim every k in old beaten.size..beaten.size { beaten[k] > stamp }
+  claim every other: Slot {
+    piece_at(strips, other) == piece_at(old strips, other)
+      or (piece_at(old strips, other) is some(was)
+        and was.holder > stamp
+        and beaten.has(was.holder)
+        and piece_at(strips, other) is not none)
+  }
+
+  claim every undo(_, loser, _, _) returned _ { beaten.has(loser) }
+
   var losers = List<Stamp>()
-  while @strips[slot.strip()][slot.index()].holder > @stamp {
-    if losers.is_empty() { losers.push(@strips[slot.strip()][slot.index()].holder) }
+  while holder_of(strips, slot) > stamp {
+    invariant every loser in losers { loser > stamp }
+    invariant (old beaten).is_prefix_of(beaten)
+    invariant every k in old beaten.size..beaten.size { beaten[k] > stamp }
+    invariant every other: Slot {
+      piece_at(strips, other) == piece_at(old strips, other)
+        or (piece_at(old strips, other) is some(was)
+          and was.holder > stamp
+          and beaten.has(was.holder)
+          and piece_at(strips, other) is not none)
+    }
+
+    invariant every undo(_, loser, _, _) returned _ { beaten.has(loser) }
+
+    if losers.is_empty() { losers.push(holder_of(strips, slot)) }
     loser = losers[losers.size - 1]
     (claims, steps) = log.entries(loser)
 
     // An edit can only be undone once it's the last to have claimed each of its pieces.
-    if claims.first_where(each => holder_of(@strips, each.slot) != loser) is some(taken) {
-      losers.push(holder_of(@strips, taken.slot))
+    if claims.first_where(each => holder_of(strips, each.slot) > loser) is some(taken) {
+      losers.push(holder_of(strips, taken.slot))
       continue
     }
 
-    undo(edit @strips, loser, steps, log.saved)
-    release(edit @strips, loser, claims)
-    @beaten.push(loser)
+    undo(edit strips, loser, steps, log.saved)
+    release(edit strips, loser, claims)
+    beaten.push(loser)
     losers.pop()
   }
 }
@@ -116,12 +209,23 @@ fn Store.evict(edit self, slot: Slot) {
 // Undoes the changes of the edit in hand. It keeps its claims, since a refusal only stands as long
 // as no older edit changes what it saw.
 pub fn Store.undo_changes(edit self) {
+  claim @log.steps.size == @first_step
+  claim every slot: Slot {
+    if @as_found(slot) is some(was) {
+      @at(slot) is some(now) and (@beaten.has(was.holder) or content(now) == content(was))
+    }
+  }
+
   undo(edit @strips, @stamp, @log.steps[@first_step..], @log.saved)
   @log.steps.truncate(@first_step)
 }
 
 // Leaves no trace of the edit in hand.
 pub fn Store.abandon(edit self) {
+  claim every slot: Slot {
+    if @as_found(slot) is some(was) { @beaten.has(was.holder) or @at(slot) == was }
+  }
+
   @undo_changes()
   release(edit @strips, @stamp, @log.claims[@first_claim..])
   @log.claims.truncate(@first_claim)
@@ -132,32 +236,47 @@ pub fn Store.abandon(edit self) {
 // edit to come.
 pub fn Store.commit(edit self) {
   @log.clear()
-  (@first_claim, @first_step) = (0, 0)
+  (@first_claim, @first_step, @found) = (0, 0, proof_only(@strips))
 }
 
 // Has every piece forget its holder, so that stamps can begin again.
 pub fn Store.forget_holders(edit self) {
-  for edit pieces in @strips {
+  @commit()
+  clear_holders(edit @strips)
+  @found = proof_only(@strips)
+}
+
+fn clear_holders(edit strips: Pieces) {
+  for edit pieces in strips {
     for edit each in pieces { each.holder = 0 }
   }
 }
 
 // Lends the strips from `start` up to `end` to a worker, whose earlier edits have been committed.
 pub fn Store.lend(edit self, start: Int, end: Int, number: Int, edit worker: Store) {
-  for strip in start..end {
-    swap(edit @strips[strip], edit worker.strips[strip])
-    @log_of_strip[strip] = u8(number)
-  }
-
   @worker_logs.grow_to(number + 1, Log {})
-  swap(edit @worker_logs[number], edit worker.log)
-  worker.commit()
+  for strip in start..end { @log_of_strip[strip] = u8(number) }
+  @exchange(start, end, number, edit worker)
 }
 
 // Takes back a worker's strips, with the log of what it did to them.
 pub fn Store.take_back(edit self, start: Int, end: Int, number: Int, edit worker: Store) {
-  for strip in start..end { swap(edit @strips[strip], edit worker.strips[strip]) }
+  @exchange(start, end, number, edit worker)
+}
+
+// Swaps strips and a log with a worker, who's left with an empty log.
+fn Store.exchange(edit self, start: Int, end: Int, number: Int, edit worker: Store) {
+  @commit()
+  swap_strips(edit @strips, edit worker.strips, start, end)
+  @found = proof_only(@strips)
+
   swap(edit @worker_logs[number], edit worker.log)
+  worker.log.clear()
+  (worker.first_claim, worker.first_step, worker.found) = (0, 0, proof_only(worker.strips))
+}
+
+fn swap_strips(edit strips: Pieces, edit others: Pieces, start: Int, end: Int) {
+  for strip in start..end { swap(edit strips[strip], edit others[strip]) }
 }
 
 inline fn Store.claimed(self, slot: Slot) -> edit Piece { held_by(edit @strips, slot, @stamp) }
@@ -186,8 +305,20 @@ pub fn Store.divide(edit self, slot: Slot, k: Int, point: Point) {
 
 // Empties a piece into the log.
 pub inline fn Store.take_out(edit self, slot: Slot) -> ignorable Saved {
+  spec saved_before = @log.saved
   start = u32(@log.saved.size)
   @log.saved.extend(@strips[slot.strip()][slot.index()].sides)
+  prove every other: Slot {
+    if piece_at(@strips, other) is some(now) {
+      rewound(content(now), other, @log.steps[@first_step..], @log.saved)
+        == rewound(content(now), other, @log.steps[@first_step..], saved_before)
+    }
+  } by {
+    if piece_at(@strips, other) is some(now) {
+      more_saved(content(now), other, @log.steps[@first_step..], saved_before, @log.saved)
+    }
+  }
+
   saved = Saved { start, end: u32(@log.saved.size) }
   @log.steps.push(Step { slot, change: :emptied(saved) })
 

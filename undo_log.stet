@@ -51,12 +51,29 @@ inline fn held_by(strips: Pieces, slot: Slot, stamp: Stamp) -> edit Piece {
 fn holder_of(strips: Pieces, slot: Slot) -> Stamp { strips[slot.strip()][slot.index()].holder }
 
 fn undo(edit strips: Pieces, stamp: Stamp, steps: [Step], saved: [Side]) {
-  for step in reverse steps {
+  claim every slot: Slot { is_rewound(old strips, strips, slot, stamp, steps, saved) }
+
+  for k, step in reverse steps {
+    invariant every slot: Slot {
+      if piece_at(old strips, slot) is some(was) {
+        piece_at(strips, slot) is some(now)
+          and now.holder == was.holder
+          and (was.holder == stamp or now == was)
+          and rewound(content(now), slot, steps[..k], saved)
+            == rewound(content(was), slot, steps, saved)
+      } else {
+        piece_at(strips, slot) is none
+      }
+    }
+
     undo_change(edit held_by(edit strips, step.slot, stamp), step.change, saved)
   }
 }
 
 inline fn undo_change(edit target: Piece, change: Change, saved: [Side]) {
+  claim content(target) == before_change(content(old target), change, saved)
+  claim target.holder == old target.holder
+
   match change {
     :moved(k, point) => target.sides[k].start = point
     :linked(k, across) => target.sides[k].across = across
@@ -68,7 +85,11 @@ inline fn undo_change(edit target: Piece, change: Change, saved: [Side]) {
 }
 
 fn release(edit strips: Pieces, stamp: Stamp, claims: [Claim]) {
-  for each in claims {
+  claim every slot: Slot { is_released(old strips, strips, slot, stamp, claims) }
+
+  for k, each in claims {
+    invariant every slot: Slot { is_released(old strips, strips, slot, stamp, claims[..k]) }
+
     held_by(edit strips, each.slot, stamp).holder = each.previous_holder
   }
 }

@@ -20,15 +20,6 @@ pub type Worker {
 
 pub fn Worker.new(stretch_size: Size) -> Worker { Worker { editor: Editor { stretch_size } } }
 
-// Takes on the jobs that start in the strips from `start` up to `end`.
-pub fn Worker.choose(edit self, jobs: [Job], start: Int, end: Int) {
-  claim every k in @queue { k < jobs.size }
-  claim @has_just(jobs, start, end)
-  claim plan.is_rising(@queue)
-
-  plan.pick(jobs.size, k => (start <= jobs[k].strip) & (jobs[k].strip < end), edit @queue)
-}
-
 pub spec fn Worker.has(self, k: Int) -> Bool {
   any each in @queue { each == k }
 }
@@ -41,12 +32,40 @@ pub spec fn Worker.has_made(self, k: Int) -> Bool {
   any turn, each in @queue { each == k and @standings.get(turn) == :made }
 }
 
-// Tries its edits from the oldest to the youngest, and commits none of them.
-pub fn Worker.run(edit self, edits: [Edit], jobs: [Job], first_stamp: Stamp, longs: [Long]) {
-  claim @queue == old @queue and @standings.size == @queue.size
+// Tries the edits that start in the strips from `start` up to `end`, from the oldest to the
+// youngest, and commits none of them.
+pub fn Worker.run(
+  edit self,
+  edits: [Edit],
+  jobs: [Job],
+  start: Int,
+  end: Int,
+  first_stamp: Stamp,
+  longs: [Long],
+) {
+  claim @has_just(jobs, start, end), plan.is_rising(@queue), @standings.size == @queue.size
 
+  // An edit's stamp comes from its place in the list, and its standing from its own try.
+  claim before try_edit(_, stamp, change, job) {
+    edits.get(stamp - first_stamp) == change and jobs.get(stamp - first_stamp) == job
+  }
+
+  claim every turn, k in @queue {
+    @standings[turn] is :undone or any try_edit(_, stamp) returned standing {
+      stamp == first_stamp + k and standing == @standings[turn]
+    }
+  }
+
+  plan.pick(jobs.size, k => (start <= jobs[k].strip) & (jobs[k].strip < end), edit @queue)
   @standings.clear()
   for turn, k in @queue {
+    invariant @standings.size == turn
+    invariant every done in 0..turn {
+      @standings[done] is :undone or any try_edit(_, stamp) returned standing {
+        stamp == first_stamp + @queue[done] and standing == @standings[done]
+      }
+    }
+
     if @editor.store.claim_count() > @most_claims {
       @standings.push(:undone)
       continue
@@ -65,6 +84,11 @@ inline fn try_edit(
   longs: [Long],
 ) -> Standing {
   claim (result is :made) == (Editor.attempt(change: change) returned _)
+  claim editor.store.stamp == stamp
+
+  // An edit that isn't made leaves nothing behind, apart from a refused one's claims.
+  claim if result is :undone { editor.store.has_pieces_of(old editor.store) }
+  claim if result is :refused(_) { editor.store.has_contents_of(old editor.store) }
 
   editor.store.begin(stamp)
   editor.attempt(change, job.first, job.second, longs) catch halt {
