@@ -1,18 +1,30 @@
 // Exact tests on points and polygons. A polygon is a list of its corners, and its side k runs from
 // corner k to the next one. Products are taken in 128 bits, so no coordinate is too large.
+part proofs/crossing
+
+import ./proofs/area { share }
+import ./ring { Cornered }
 
 // x grows to the east, and y to the north.
 pub data Point { x: i32, y: i32 }
 
 Point is Ordered
 
+pub Point is Cornered {
+  fn corner(self) -> Point { self }
+}
+
 // Returns twice the area of the triangle. It's positive if c is left of the line from a to b.
 pub fn turn(a: Point, b: Point, c: Point) -> i128 {
+  claim result == share(a, b) + share(b, c) + share(c, a)
+
   i128(Int(b.x) - a.x) * i128(Int(c.y) - a.y) - i128(Int(b.y) - a.y) * i128(Int(c.x) - a.x)
 }
 
 // Returns 1 if c is left of the line from a to b, -1 if it's right of it, and 0 if it's on it.
 pub inline fn side_of(a: Point, b: Point, c: Point) -> Int {
+  claim result == Int(turn(a, b, c) > 0) - Int(turn(a, b, c) < 0)
+
   (left, right) =
     (i128(Int(b.x) - a.x) * i128(Int(c.y) - a.y), i128(Int(b.y) - a.y) * i128(Int(c.x) - a.x))
   Int(left > right) - Int(left < right)
@@ -20,8 +32,16 @@ pub inline fn side_of(a: Point, b: Point, c: Point) -> Int {
 
 // Returns twice the area, which is always a whole number. It's negative for a clockwise polygon.
 pub fn doubled_area(polygon: [Point]) -> i128 {
+  claim result == area.inside(polygon)
+
   var total: i128 = 0
-  for k in 2..polygon.size { total += turn(polygon[0], polygon[k - 1], polygon[k]) }
+  for k in 2..polygon.size {
+    invariant polygon.size < 2
+      or total == area.up_to(polygon, k - 1) + share(polygon[k - 1], polygon[0])
+
+    total += turn(polygon[0], polygon[k - 1], polygon[k])
+  }
+
   total
 }
 
@@ -63,9 +83,21 @@ pub fn Bounds.widened(self, margin: Int) -> Bounds {
   }
 }
 
-pub fn Bounds.has(self, point: Point) -> Bool { @meets(Bounds.of(point, point)) }
+pub spec fn Bounds.holds(self, point: Point) -> Bool {
+  @west <= point.x <= @east and @south <= point.y <= @north
+}
+
+pub fn Bounds.has(self, point: Point) -> Bool {
+  claim result == @holds(point)
+
+  @meets(Bounds.of(point, point))
+}
 
 pub fn Bounds.meets(self, other: Bounds) -> Bool {
+  claim every point: Point {
+    if @holds(point) and other.holds(point) { result }
+  }
+
   (@west <= other.east) & (other.west <= @east) & (@south <= other.north) & (other.south <= @north)
 }
 

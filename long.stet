@@ -1,7 +1,7 @@
 // A parcel with many corners, such as a road, is stored as a chain of short pieces, which are its
 // *stretches*. An edit only reads the stretches near it.
 import ./directory { ParcelId }
-import ./geometry { Bounds }
+import ./geometry { Bounds, Point }
 import ./piece { Side, Slot }
 
 // The stretches are in order around the parcel, and there are at least two. Each lies wholly
@@ -10,6 +10,8 @@ pub data Long { id: ParcelId, stretches: List<Slot> = [], boxes: List<Bounds> = 
 
 // Returns a box for a stretch, with room for its corners to move a little.
 pub fn box_for(sides: [Side]) -> Bounds {
+  claim every side in sides { result.holds(side.start) }
+
   box = piece.bounds(sides)
   box.widened(max(Int(box.east) - box.west, Int(box.north) - box.south).ceil_div(sides.size))
 }
@@ -24,6 +26,12 @@ pub fn Long.position_of(self, stretch: Slot) -> Int {
 }
 
 pub fn Long.bounds(self) -> Bounds {
+  claim every box in @boxes {
+    every point: Point {
+      if box.holds(point) { result.holds(point) }
+    }
+  }
+
   var all = @boxes[0]
   for box in @boxes { all = all.union(box) }
   all

@@ -7,6 +7,7 @@ import ./editor { Edit, Editor, Merge, Refusal, Split }
 import ./geometry { Bounds, Point }
 import ./long { Long }
 import ./piece { Side, Slot, Stamp, nowhere }
+import ./proofs/area
 import ./ring { Cornered, Run }
 import ./store { OutOfReach, Store }
 import ./strips { Strips }
@@ -14,7 +15,11 @@ import ./strips { Strips }
 pub data Parcel { id: ParcelId, corners: List<Point> }
 
 // Returns twice the parcel's area, which is always a whole number.
-pub fn Parcel.doubled_area(self) -> i128 uses nothing { geometry.doubled_area(@corners).abs() }
+pub fn Parcel.doubled_area(self) -> i128 uses nothing {
+  claim result == area.inside(@corners).abs()
+
+  geometry.doubled_area(@corners).abs()
+}
 
 pub type Mesh {
   pub editor: Editor,

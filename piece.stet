@@ -2,6 +2,7 @@
 // links each edge to the piece across it, so an edit takes a few trips to memory and not one for
 // each corner.
 import ./geometry { Bounds, Point }
+import ./proofs/area { share }
 import ./ring { Cornered }
 
 // Where a piece is stored. The top byte names a strip of the map, and the rest is an index in it.
@@ -47,6 +48,11 @@ pub data Piece { sides: List<Side> = [], long: Slot = nowhere, holder: Stamp = 0
 pub fn Piece.is_vacant(self) -> Bool { @sides.is_empty() }
 pub fn Piece.is_stretch(self) -> Bool { @long != nowhere }
 
+// Its edges' share of twice the map's area.
+pub spec fn Piece.area(self) -> Int {
+  if @long == nowhere { area.inside(@sides) } else { area.along(@sides) }
+}
+
 // Returns the sides that stand for edges.
 pub fn Piece.edges(self) -> [Side] { @sides[..@sides.size - Int(@is_stretch())] }
 
@@ -56,6 +62,8 @@ pub inline fn Piece.side_from(self, corner: Point) -> Size {
 }
 
 pub fn bounds(sides: [Side]) -> Bounds {
+  claim every side in sides { result.holds(side.start) }
+
   var box = Bounds.of(sides[0].start, sides[0].start)
   for side in sides { box = box.union(Bounds.of(side.start, side.start)) }
   box
@@ -63,8 +71,13 @@ pub fn bounds(sides: [Side]) -> Bounds {
 
 // Returns twice the area inside a closed run of sides.
 pub fn doubled_area(sides: [Side]) -> i128 {
+  claim result == area.inside(sides)
+
   var total: i128 = 0
   for k in 2..sides.size {
+    invariant sides.size < 2
+      or total == area.up_to(sides, k - 1) + share(sides[k - 1].start, sides[0].start)
+
     total += geometry.turn(sides[0].start, sides[k - 1].start, sides[k].start)
   }
 

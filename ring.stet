@@ -1,7 +1,12 @@
 // The tests that splits and merges make on a parcel's boundary, which is a *ring* of edges.
 import ./geometry { Bounds, Point, after, before, side_of }
+import ./proofs/area
 
-pub trait Cornered { corner(self) -> Point }
+pub trait Cornered {
+  corner(self) -> Point
+    claim never panics
+    claim terminates
+}
 
 pub inline fn find_corner<T: Cornered>(ring: [T], point: Point) -> Int? {
   ring.find_where(edge => edge.corner() == point)
@@ -25,6 +30,15 @@ pub fn Run.between(first: Int, last: Int, ring_size: Size) -> Run {
   Run { first, size: last - first + ring_size * Int(last < first) }
 }
 
+// Returns where the run ends, if it's shorter than its ring.
+pub spec fn Run.last(self, ring_size: Int) -> Int {
+  @first + @size - if @first + @size >= ring_size { ring_size } else { 0 }
+}
+
+pub spec fn Run.is_part_of(self, ring_size: Int) -> Bool {
+  0 <= @first < ring_size and 0 < @size < ring_size
+}
+
 // Returns where the run's edge k is in the ring.
 pub inline fn Run.at(self, k: Int, ring_size: Size) -> Int {
   @first + k - ring_size * Int(@first + k >= ring_size)
@@ -32,6 +46,8 @@ pub inline fn Run.at(self, k: Int, ring_size: Size) -> Int {
 
 // Whether the segment between two corners is strictly inside the ring, apart from its ends.
 pub fn is_diagonal<T: Cornered>(ring: [T], from: Int, to: Int) -> Bool {
+  claim if result { from != to and 0 <= from < ring.size and 0 <= to < ring.size }
+
   (a, b) = (ring[from].corner(), ring[to].corner())
   (previous, next) = (ring[before(from, ring.size)].corner(), ring[after(from, ring.size)].corner())
   if not heads_inside(previous, a, next, b) { return false }
@@ -64,6 +80,17 @@ inline fn heads_inside(previous: Point, corner: Point, next: Point, target: Poin
 // Returns the edges that two rings keep when they're joined, or none if together they'd surround
 // something. `shared_edge` is any edge of `first` whose twin is in `second`.
 pub fn join<T: Cornered>(first: [T], second: [T], shared_edge: Int) -> (Run, Run)? {
+  // The runs make one ring, with the area of both.
+  claim if result is some((kept, gained)) {
+    (last, other_last) = (kept.last(first.size), gained.last(second.size))
+    kept.is_part_of(first.size)
+      and gained.is_part_of(second.size)
+      and first[last].corner() == second[gained.first].corner()
+      and second[other_last].corner() == first[kept.first].corner()
+      and area.between(first, kept.first, last) + area.between(second, gained.first, other_last)
+        == area.inside(first) + area.inside(second)
+  }
+
   (size, other_size) = (first.size, second.size)
 
   // The edges that they share go from `start` to `end` in `first`, and the opposite way in
@@ -71,18 +98,53 @@ pub fn join<T: Cornered>(first: [T], second: [T], shared_edge: Int) -> (Run, Run
   var start = shared_edge, end = after(start, size)
   var other_end = find_corner(second, first[start].corner()) else panic("an edge has its twin")
   var other_start = before(other_end, other_size)
+  if first[end].corner() != second[other_start].corner() { panic("an edge has its twin") }
+  check_partial(start, end, other_start, other_end)
   while first[before(start, size)].corner() == second[after(other_end, other_size)].corner() {
+    invariant are_twins(first, start, end, second, other_start, other_end)
+
     (start, other_end) = (before(start, size), after(other_end, other_size))
+    check_partial(start, end, other_start, other_end)
   }
 
   while first[after(end, size)].corner() == second[before(other_start, other_size)].corner() {
+    invariant are_twins(first, start, end, second, other_start, other_end)
+
     (end, other_start) = (after(end, size), before(other_start, other_size))
+    check_partial(start, end, other_start, other_end)
   }
 
   (kept, other_kept) =
     (Run.between(end, start, size), Run.between(other_end, other_start, other_size))
   if meet_again(first, kept, second, other_kept) { return none }
   (kept, other_kept)
+}
+
+inline fn check_partial(start: Int, end: Int, other_start: Int, other_end: Int) {
+  if start == end or other_start == other_end {
+    panic("no parcel shares its whole boundary with one other")
+  }
+}
+
+// Whether parts of two rings run opposite ways between the same two corners, and their shares of
+// the area cancel out.
+spec fn are_twins<T: Cornered>(
+  first: [T],
+  start: Int,
+  end: Int,
+  second: [T],
+  other_start: Int,
+  other_end: Int,
+) -> Bool {
+  0 <= start < first.size
+    and 0 <= end < first.size
+    and start != end
+    and 0 <= other_start < second.size
+    and 0 <= other_end < second.size
+    and other_start != other_end
+    and first[start].corner() == second[other_end].corner()
+    and first[end].corner() == second[other_start].corner()
+    and area.between(first, start, end) + area.between(second, other_start, other_end) == 0
 }
 
 // Whether two runs have a corner in common, apart from their ends.
