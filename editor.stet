@@ -6,8 +6,9 @@ import ./directory { ParcelId }
 import ./geometry { Point, after, before }
 import ./long { Long }
 import ./piece { Piece, Side, Slot, nowhere }
+import ./proofs/area { swept }
 import ./ring { Run }
-import ./store { OutOfReach, Store }
+import ./store { OutOfReach, Saved, Store }
 import ./sweep { Sweep }
 
 pub type Edit = split(Split) | merge(Merge) | move_corner(Move)
@@ -56,6 +57,8 @@ pub inline fn Editor.attempt(edit self, change: Edit, first: Slot, second: Slot,
   claim never uses Store.peek_all
   claim never uses Store.sides_if_here
 
+  claim if succeeds { @store.own_area() == old @store.own_area() }
+
   match change {
     :split(split) => @split_piece(split, first, second)
     :merge(_) => @merge_pieces(first, second)
@@ -64,8 +67,13 @@ pub inline fn Editor.attempt(edit self, change: Edit, first: Slot, second: Slot,
 }
 
 inline fn Editor.claim_parcel(edit self, slot: Slot) fails Refusal | OutOfReach {
-  @store.claim(slot)
+  @claim_whole(slot)
   if @store.piece(slot).is_vacant() { fail Refusal.no_such_parcel }
+}
+
+inline fn Editor.claim_whole(edit self, slot: Slot) fails OutOfReach {
+  @store.claim(slot)
+  if @store.piece(slot).is_stretch() { panic("the directory never lists a stretch") }
 }
 
 pub fn Editor.most_sides_in_piece(self) -> Size { 3 * @stretch_size }
@@ -76,8 +84,12 @@ pub fn Editor.is_crowded(self, stretch: Piece) -> Bool {
 
 // Tells the twins of a piece's edges from `first` up to `end` that those are in this piece now.
 inline fn Editor.relink(edit self, slot: Slot, first: Int, end: Int) fails OutOfReach {
+  claim @store.own_area() == old @store.own_area()
+
   var neighbor = nowhere, twin = 0
   for k in first..end {
+    invariant @store.own_area() == old @store.own_area()
+
     sides = @store.piece(slot).sides[..]
     (across, corner) = (sides[k].across, sides[after(k, sides.size)].start)
     if across == nowhere { continue }

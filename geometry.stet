@@ -21,6 +21,9 @@ pub fn turn(a: Point, b: Point, c: Point) -> i128 {
   i128(Int(b.x) - a.x) * i128(Int(c.y) - a.y) - i128(Int(b.y) - a.y) * i128(Int(c.x) - a.x)
 }
 
+// Returns an edge's share of twice the area on its left.
+pub fn edge_share(a: Point, b: Point) -> i128 { i128(Int(a.x) * b.y) - Int(b.x) * a.y }
+
 // Returns 1 if c is left of the line from a to b, -1 if it's right of it, and 0 if it's on it.
 pub inline fn side_of(a: Point, b: Point, c: Point) -> Int {
   claim result == Int(turn(a, b, c) > 0) - Int(turn(a, b, c) < 0)

@@ -14,7 +14,11 @@ Edge is Cornered {
 const unread = Slot(0xffff_fffe)
 
 // The pieces that one edit has claimed and read in full, and the stretches that it hasn't.
-data Reading { slots: List<Slot> = [], unread: Map<Slot, Unread> = Map() }
+data Reading {
+  slots: List<Slot> = [],
+  unread: Map<Slot, Unread> = Map(),
+  area_owed: i128 = 0,  // This has been taken out of pieces, and not yet laid out again.
+}
 
 data Unread { id: ParcelId, box: Bounds }
 
@@ -66,14 +70,17 @@ fn Mesh.read_piece(self, slot: Slot, edit reading: Reading, edit edges: List<Edg
 
 // Empties the pieces that were read, so that `lay_out` can use them. From here on, the edit can't
 // be refused, since the directory and the lists of stretches have no undo log.
-fn Mesh.vacate(edit self, reading: Reading) {
+fn Mesh.vacate(edit self, edit reading: Reading) {
   for slot in reading.slots {
+    reading.area_owed += @editor.store.piece(slot).doubled_area()
     @editor.store.take_out(slot)
     @editor.store.set_long(slot, nowhere)
   }
 }
 
-fn Mesh.free_unused(edit self, reading: Reading) {
+// Checks that no land was gained or lost, and frees the pieces that weren't used again.
+fn Mesh.finish_layout(edit self, reading: Reading) {
+  if reading.area_owed != 0 { panic("a new layout has the area of the old one") }
   for slot in reading.slots {
     if @editor.store.piece(slot).is_vacant() { @free(slot) }
   }
@@ -83,15 +90,17 @@ fn Mesh.free_unused(edit self, reading: Reading) {
 pub fn Mesh.add(edit self, id: ParcelId, sides: [Side]) {
   @editor.store.begin(@take_stamps(1))
   edges = sides.map(side => Edge { start: side.start, across: nowhere, home: nowhere })
-  _ = @lay_out(id, edges, Reading {}) catch _ { panic("the whole map is in reach") }
+  var reading = Reading {}
+  _ = @lay_out(id, edges, edit reading) catch _ { panic("the whole map is in reach") }
   @editor.store.commit()
 }
 
 // Stores a parcel's boundary, and returns the piece that has its last edge.
-fn Mesh.lay_out(edit self, id: ParcelId, edges: [Edge], reading: Reading) -> ignorable Slot
+fn Mesh.lay_out(edit self, id: ParcelId, edges: [Edge], edit reading: Reading) -> ignorable Slot
     fails OutOfReach {
   if edges.size <= @editor.most_sides_in_piece() and not edges.any(edge => edge.across == unread) {
     slot = @write_piece(edges, edges[0].start, nowhere)
+    reading.area_owed -= @editor.store.piece(slot).doubled_area()
     @list(id, slot)
     return slot
   }
@@ -107,6 +116,7 @@ fn Mesh.lay_out(edit self, id: ParcelId, edges: [Edge], reading: Reading) -> ign
     } else {
       end = stretch_end(edges, start, @editor.stretch_size)
       slot = @write_piece(edges[start..end], edges[end % edges.size].start, listed)
+      reading.area_owed -= @editor.store.piece(slot).doubled_area()
       parcel.add(slot, long.box_for(@editor.store.piece(slot).sides))
       start = end
     }
@@ -191,13 +201,13 @@ pub fn Mesh.divide_crowded(edit self) {
     var reading = Reading {}
     {
       edges = @read(listed, edit reading, (slot, _) => slot == stretch)
-      @vacate(reading)
-      @lay_out(id, edges, reading)
+      @vacate(edit reading)
+      @lay_out(id, edges, edit reading)
     } catch _ {
       panic("the whole map is in reach")
     }
 
-    @free_unused(reading)
+    @finish_layout(reading)
     @editor.store.commit()
   }
 }

@@ -31,6 +31,8 @@ pub type Mesh {
   last_stamp: Stamp = 0,
 }
 
+spec fn Mesh.own_area(self) -> Int { @editor.store.own_area() }
+
 // Returns a map with no parcels yet.
 pub fn Mesh.new(take strips: Strips, parcel_count: Size, stretch_size: Size) -> Mesh {
   vacant = List.filled(strips.count(), List<Slot>())
@@ -65,6 +67,11 @@ pub fn Mesh.apply_as(edit self, stamp: Stamp, change: Edit) fails Refusal {
   claim @editor.store.stamp == stamp and @editor.store.spares_younger(old @editor.store)
   claim if fails {
     @editor.store.has_contents_of(old @editor.store) and @longs == old @longs
+  }
+
+  // It keeps the total area. If it lays a long parcel out, `finish_layout` checks that instead.
+  claim if succeeds {
+    Mesh.finish_layout returned _ or @editor.store.own_area() == old @editor.store.area()
   }
 
   @editor.store.begin(stamp)
@@ -102,6 +109,10 @@ fn Mesh.has_parcel(edit self, listed: Slot) -> Bool fails OutOfReach {
 }
 
 fn Mesh.split(edit self, split: Split) fails Refusal | OutOfReach {
+  claim if succeeds {
+    Mesh.finish_layout returned _ or @own_area() == old @own_area()
+  }
+
   listed = @find(split.parcel)
   if @has_parcel(@directory.get(split.new_parcel)) { fail Refusal.id_in_use }
 
@@ -118,6 +129,10 @@ fn Mesh.split(edit self, split: Split) fails Refusal | OutOfReach {
 }
 
 fn Mesh.merge(edit self, merge: Merge) fails Refusal | OutOfReach {
+  claim if succeeds {
+    Mesh.finish_layout returned _ or @own_area() == old @own_area()
+  }
+
   (listed, absorbed) = (@find(merge.parcel), @find(merge.absorbed))
   if listed == absorbed { fail Refusal.not_neighbors }
   @editor.merge_pieces(listed, absorbed) catch OutOfReach(_) {
@@ -164,7 +179,11 @@ pub fn Mesh.unlist_if_vacant(edit self, id: ParcelId) {
 
 // Returns the slot of a vacant piece, in this strip unless it's full.
 fn Mesh.allocate(edit self, preferred: Int) -> Slot {
+  claim @own_area() == old @own_area()
+
   for step in 0..@vacant.size {
+    invariant @own_area() == old @own_area()
+
     strip = if step == 0 { preferred } else { (preferred + step) % @vacant.size }
     if @vacant[strip].pop() is some(slot) { return slot }
     if @editor.store.add_piece(strip) is some(slot) { return slot }

@@ -53,6 +53,20 @@ pub spec fn Piece.area(self) -> Int {
   if @long == nowhere { area.inside(@sides) } else { area.along(@sides) }
 }
 
+pub fn Piece.doubled_area(self) -> i128 {
+  claim result == @area()
+
+  var total: i128 = 0
+  for k in 1..@sides.size {
+    invariant total == area.up_to(@sides, k - 1)
+
+    total += geometry.edge_share(@sides[k - 1].start, @sides[k].start)
+  }
+
+  if @is_stretch() or @is_vacant() { return total }
+  total + geometry.edge_share(@sides[@sides.size - 1].start, @sides[0].start)
+}
+
 // Returns the sides that stand for edges.
 pub fn Piece.edges(self) -> [Side] { @sides[..@sides.size - Int(@is_stretch())] }
 

@@ -51,16 +51,18 @@ fn from_least(sides: [Side]) -> List<Point> {
 
 // Returns twice the total area of the parcels.
 pub fn Mesh.doubled_area(self) -> i128 {
+  claim result == @editor.store.area()
+
   var total: i128 = 0
-  for pieces in @editor.store.peek_all() {
-    for each in pieces {
-      for k, side in each.edges() {
-        total += geometry.turn(
-          Point { x: 0, y: 0 },
-          side.start,
-          each.sides[geometry.after(k, each.sides.size)].start,
-        )
-      }
+  strips = @editor.store.peek_all()
+  for strip, pieces in strips {
+    invariant total == strips[..strip].sum(done => done.sum(each => each.area()))
+
+    spec before = total
+    for k, each in pieces {
+      invariant total == before + pieces[..k].sum(done => done.area())
+
+      total += each.doubled_area()
     }
   }
 

@@ -1,9 +1,10 @@
 // Holds pieces, and lets one edit at a time claim them and change them in place. A log can undo any
 // edit that hasn't been committed.
-part proofs/undoing, undo_log
+part proofs/store_area, proofs/undoing, undo_log
 
 import ./geometry { Point }
 import ./piece { Piece, Side, Slot, Stamp, nowhere }
+import ./proofs/area { share }
 import ./ring { Run }
 
 // The edit needs something that this worker hasn't been lent.
@@ -22,7 +23,8 @@ pub type Store {
   first_claim: u32 = 0,
   first_step: u32 = 0,
   pub readonly beaten: List<Stamp> = [],  // These are the edits that it has made back off.
-  found: ProofOnly<Pieces>,               // These are the pieces as they were when it began.
+  found: ProofOnly<Pieces>,  // These are the pieces as they were when it began.
+  evicted_area: ProofOnly<Area> = proof_only(Area {}),  // What undoing those edits added.
 
   // In the map's own store, these are the logs of the workers' uncommitted edits, and which of them
   // covers each strip.
@@ -31,6 +33,7 @@ pub type Store {
 }
   // Only a younger edit is made to back off.
   claim every loser in @beaten { loser > @stamp }
+  claim if @beaten.is_empty() { @evicted_area.value == 0 }
 
   // The edit in hand only logs what it holds.
   claim @first_claim <= @log.claims.size and @first_step <= @log.steps.size
@@ -95,7 +98,7 @@ pub fn Store.into_pieces(take self) -> Pieces { take @strips }
 
 // An edit reads its pieces through here.
 pub inline fn Store.piece(self, slot: Slot) -> read Piece {
-  claim result.holder == @stamp
+  claim result.holder == @stamp and @at(slot) == result
 
   found = @strips[slot.strip()][slot.index()]
   if found.holder != @stamp { panic("an edit only reads what it has claimed") }
@@ -128,6 +131,8 @@ pub inline fn Store.prefetch_first_side(self, slot: Slot) { @sides_if_here(slot)
 
 // Adds a vacant piece to a strip, unless that's full.
 pub fn Store.add_piece(edit self, strip: Int) -> Slot? {
+  claim @has_only_claimed_since(old self)
+
   if @strips[strip].size >= piece.max_pieces_in_strip { return none }
   @strips[strip].push(Piece {})
   Slot.at(strip, @strips[strip].size - 1)
@@ -137,7 +142,7 @@ pub inline fn Store.begin(edit self, stamp: Stamp) {
   (@stamp, @first_claim, @first_step) = (stamp, u32(@log.claims.size), u32(@log.steps.size))
   @log.marks.push(Mark { stamp, first_claim: @first_claim, first_step: @first_step })
   @beaten.clear()
-  @found = proof_only(@strips)
+  (@found, @evicted_area) = (proof_only(@strips), proof_only(Area {}))
 }
 
 pub fn Store.claim_count(self) -> Size { @log.claims.size }
@@ -148,11 +153,14 @@ pub inline fn Store.claim(edit self, slot: Slot) fails OutOfReach {
   // It gets any piece that's here, whoever holds it.
   claim succeeds == (old @at(slot) is not none)
   claim if succeeds { @at(slot) is some(claimed) and claimed.holder == @stamp }
+  claim @has_only_claimed_since(old self)
 
   holder = (@strips[slot.strip()].get(slot.index()) else fail OutOfReach {}).holder
   if holder == @stamp { return }
   if holder > @stamp {
+    spec own_area = @own_area()
     evict(edit @strips, slot, @stamp, @worker_logs[@log_of_strip[slot.strip()]], edit @beaten)
+    @evicted_area = proof_only(Area { value: total_area(@strips) - own_area })
   }
 
   previous_holder = replace(edit @strips[slot.strip()][slot.index()].holder, @stamp)
@@ -285,26 +293,55 @@ pub fn Store.set_long(edit self, slot: Slot, long: Slot) {
   @log.steps.push(Step { slot, change: :reassigned(replace(edit @claimed(slot).long, long)) })
 }
 
-pub inline fn Store.move(edit self, slot: Slot, k: Int, to: Point) {
-  from = replace(edit @claimed(slot).sides[k].start, to)
+pub inline fn Store.move(edit self, slot: Slot, k: Int, from: Point, to: Point) {
+  spec was = old @held(slot)
+
+  claim @has_only_changed(slot, old self) and 0 <= k < was.sides.size
+  claim was.sides[k].start == from
+  claim @held(slot) == Piece { ..was, sides: @held(slot).sides }
+  claim @held(slot).sides == was.sides.with_item_at(k, Side { ..was.sides[k], start: to })
+  claim @own_area() == old @own_area() + gain_by_move(was, k, to)
+
+  if replace(edit @claimed(slot).sides[k].start, to) != from {
+    panic("a corner is in the same place for each piece")
+  }
+
+  proof moved_area(was, @held(slot), k, to)
   @log.steps.push(Step { slot, change: :moved(u32(k), from) })
 }
 
 pub inline fn Store.link(edit self, slot: Slot, k: Int, across: Slot) {
+  claim @own_area() == old @own_area()
+
+  spec was = @held(slot)
   previous = replace(edit @claimed(slot).sides[k].across, across)
+  proof area.same_corners(was.sides, 0, @held(slot).sides, 0, was.sides.size - 1)
   @log.steps.push(Step { slot, change: :linked(u32(k), previous) })
 }
 
 // Adds a corner partway along side k.
 pub fn Store.divide(edit self, slot: Slot, k: Int, point: Point) {
+  spec was = old @held(slot)
+
+  claim @has_only_changed(slot, old self) and @own_area() == old @own_area()
+  claim not was.is_vacant() and not @held(slot).is_vacant() and @held(slot).long == was.long
+
   @make_room(slot, 1)
-  edit sides = @claimed(slot).sides
-  sides.insert(k + 1, Side { start: point, across: sides[k].across })
+  edit target = @claimed(slot)
+  (side, end) = (target.edges()[k], target.sides[geometry.after(k, target.sides.size)].start)
+  if geometry.turn(side.start, point, end) != 0 { panic("a new corner is in line with its edge") }
+  target.sides.insert(k + 1, Side { start: point, across: side.across })
+  proof divided_area(was, target, k)
   @log.steps.push(Step { slot, change: :inserted(u32(k + 1)) })
 }
 
 // Empties a piece into the log.
 pub inline fn Store.take_out(edit self, slot: Slot) -> ignorable Saved {
+  claim @has_only_changed(slot, old self) and @held(slot) == Piece { ..old @held(slot), sides: [] }
+  claim (old @saved_sides()).is_prefix_of(@saved_sides())
+  claim result.start <= result.end <= @saved_sides().size
+  claim @saved_sides()[result.start..result.end] == (old @held(slot)).sides
+
   spec saved_before = @log.saved
   start = u32(@log.saved.size)
   @log.saved.extend(@strips[slot.strip()][slot.index()].sides)
@@ -329,18 +366,47 @@ pub inline fn Store.take_out(edit self, slot: Slot) -> ignorable Saved {
 
 // A list that grew by itself would double.
 pub inline fn Store.make_room(edit self, slot: Slot, more: Size) {
+  claim identical(self, old self)
+
   @claimed(slot).sides.reserve_exact(more)
 }
 
 // Adds a run of the sides that were taken out of a piece to this one.
 pub inline fn Store.put_back(edit self, slot: Slot, saved: Saved, run: Run) {
+  spec ring = old @saved_sides()[saved.start..saved.end]
+  spec was = old @held(slot)
+
+  claim @has_only_changed(slot, old self) and @held(slot).long == was.long
+  claim @saved_sides() == old @saved_sides()
+  claim if run.is_part_of(ring.size) { continues_with(was.sides, @held(slot).sides, ring, run) }
+
   from = @log.saved[saved.start..saved.end]
   edit sides = held_by(edit @strips, slot, @stamp).sides
   @log.steps.push(Step { slot, change: :extended(u32(sides.size)) })
-  for k in 0..run.size { sides.push(from[run.at(k, from.size)]) }
+  append_run(edit sides, from, run)
+}
+
+inline fn append_run(edit sides: List<Side>, ring: [Side], run: Run) {
+  claim (old sides).is_prefix_of(sides)
+  claim if run.is_part_of(ring.size) { continues_with(old sides, sides, ring, run) }
+
+  for k in 0..run.size {
+    invariant (old sides).is_prefix_of(sides) and (k > 0 or sides == old sides)
+    invariant if run.is_part_of(ring.size) and k > 0 {
+      continues_with(old sides, sides, ring, Run { ..run, size: k })
+    }
+
+    spec before = sides
+    sides.push(ring[run.at(k, ring.size)])
+    proof area.pushed(before, sides)
+  }
 }
 
 pub inline fn Store.push(edit self, slot: Slot, side: Side) {
+  claim @has_only_changed(slot, old self) and @held(slot).long == (old @held(slot)).long
+  claim @saved_sides() == old @saved_sides()
+  claim @held(slot).sides == (old @held(slot)).sides + [side]
+
   edit sides = held_by(edit @strips, slot, @stamp).sides
   @log.steps.push(Step { slot, change: :extended(u32(sides.size)) })
   sides.push(side)

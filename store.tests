@@ -1,5 +1,6 @@
 import random { Rng }
 
+// The corners are all in one line, so any of them can divide any edge.
 fn any_side(edit rng: Rng) -> Side {
   Side { start: Point { x: i32(rng.below(99)), y: 0 }, across: Slot.at(0, rng.below(99)) }
 }
@@ -21,10 +22,11 @@ fn scribble(edit store: Store, slot: Slot, edit rng: Rng) {
   for _ in 0..rng.below(4) {
     size = store.piece(slot).sides.size
     (k, side) = (rng.below(size), any_side(edit rng))
+    corner = store.piece(slot).sides[k].start
     match rng.below(6) {
-      0 => store.move(slot, k, side.start)
+      0 => store.move(slot, k, corner, side.start)
       1 => store.link(slot, k, side.across)
-      2 => store.divide(slot, k, store.piece(slot).sides[k].start)
+      2 => if k < store.piece(slot).edges().size { store.divide(slot, k, side.start) }
       3 => store.set_long(slot, side.across)
       4 => store.push(slot, side)
       else =>

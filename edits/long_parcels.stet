@@ -11,15 +11,15 @@ fn Mesh.split_long(edit self, split: Split, listed: Slot) fails Refusal | OutOfR
   to = ring.find_corner(edges, split.to) else panic("the cut ends at a corner")
   if not ring.is_diagonal(edges, from, to) { fail Refusal.cut_not_inside }
 
-  @vacate(reading)
+  @vacate(edit reading)
   var left = copy_of(edges, Run.between(to, from, edges.size))
   left.push(Edge { start: split.from, across: nowhere, home: nowhere })
-  left_of_cut = @lay_out(split.parcel, left, reading)
+  left_of_cut = @lay_out(split.parcel, left, edit reading)
 
   var right = copy_of(edges, Run.between(from, to, edges.size))
   right.push(Edge { start: split.to, across: left_of_cut, home: nowhere })
-  @lay_out(split.new_parcel, right, reading)
-  @free_unused(reading)
+  @lay_out(split.new_parcel, right, edit reading)
+  @finish_layout(reading)
 }
 
 fn Mesh.make_corner(edit self, edit edges: List<Edge>, point: Point) fails Refusal | OutOfReach {
@@ -39,9 +39,9 @@ fn Mesh.merge_long(edit self, merge: Merge, listed: Slot, absorbed: Slot)
     edges.find_where(edge => @is_in(edge.across, absorbed)) else fail Refusal.not_neighbors
   (kept, gained) = ring.join(edges, others, shared_edge) else fail Refusal.would_enclose
 
-  @vacate(reading)
-  @lay_out(merge.parcel, copy_of(edges, kept) + copy_of(others, gained), reading)
-  @free_unused(reading)
+  @vacate(edit reading)
+  @lay_out(merge.parcel, copy_of(edges, kept) + copy_of(others, gained), edit reading)
+  @finish_layout(reading)
   @unlist(merge.absorbed)
 }
 

@@ -3,8 +3,11 @@ part of editor
 
 // If either parcel or their union is long, this is out of reach, and changes nothing.
 pub fn Editor.merge_pieces(edit self, slot: Slot, absorbed: Slot) fails Refusal | OutOfReach {
+  claim if succeeds { @store.own_area() == old @store.own_area() }
+
   @claim_parcel(slot)
   @claim_parcel(absorbed)
+  if slot == absorbed { fail Refusal.not_neighbors }
   (sides, other_sides) = (@store.piece(slot).sides[..], @store.piece(absorbed).sides[..])
   shared_edge = sides.find_where(side => side.across == absorbed) else fail Refusal.not_neighbors
   (kept, gained) = ring.join(sides, other_sides, shared_edge) else fail Refusal.would_enclose

@@ -7,6 +7,8 @@ part of editor
 // piece that this one has.
 fn Editor.move_within_boxes(edit self, move: Move, listed: Slot, longs: [Long])
     fails Refusal | OutOfReach {
+  claim if succeeds { @store.own_area() == old @store.own_area() }
+
   @escaped.clear()
   if not listed.is_long() { @claim_parcel(listed) }
   @move_corner(move, listed, longs) catch Refusal(reason) {
@@ -26,6 +28,9 @@ fn Editor.move_within_boxes(edit self, move: Move, listed: Slot, longs: [Long])
 // already.
 pub fn Editor.move_corner(edit self, move: Move, listed: Slot, longs: [Long])
     fails Refusal | OutOfReach {
+  // What one parcel gains along an edge, the parcel across it loses.
+  claim if succeeds { @store.own_area() == old @store.own_area() }
+
   (slot, k) = @find_corner(listed, move.from, longs) else fail Refusal.no_such_corner
   if move.from == move.to { return }
   start = @move_in_parcel(move, slot, k, longs)
@@ -33,26 +38,51 @@ pub fn Editor.move_corner(edit self, move: Move, listed: Slot, longs: [Long])
   // Visit the parcels counterclockwise around the corner, until that comes back to the first.
   var left = start
   while left.incoming != nowhere {
-    if left.incoming == slot { return }
-    left = @move_in_neighbor(move, left.incoming, longs)
+    invariant @store.own_area() == old @store.own_area() + gain(move, left.previous, start.next)
+
+    if left.incoming == slot { return check_adjoining(left, start) }
+    neighbor = @move_in_neighbor(move, left.incoming, longs)
+    check_adjoining(left, neighbor)
+    left = neighbor
   }
 
   // It reached the outline instead, so the rest are clockwise from the first.
   var right = start
-  while right.outgoing != nowhere { right = @move_in_neighbor(move, right.outgoing, longs) }
+  while right.outgoing != nowhere {
+    invariant @store.own_area() == old @store.own_area() + gain(move, left.previous, right.next)
+
+    neighbor = @move_in_neighbor(move, right.outgoing, longs)
+    check_adjoining(neighbor, right)
+    right = neighbor
+  }
 
   if not stays_on_outline(move, left.previous, right.next) { fail Refusal.changes_outline }
+}
+
+// What the land between the edges from `previous` and to `next` gains by a move.
+spec fn gain(move: Move, previous: Point, next: Point) -> Int {
+  swept(previous, move.from, move.to) - swept(next, move.from, move.to)
+}
+
+// `second` is the next wedge counterclockwise, so its outgoing edge is the twin of the incoming
+// one.
+inline fn check_adjoining(first: Wedge, second: Wedge) {
+  if first.previous != second.next { panic("an edge has its twin") }
 }
 
 // Returns the piece and the side of a parcel's edge that starts at this point.
 fn Editor.find_corner(edit self, listed: Slot, point: Point, longs: [Long]) -> (Slot, Int)?
     fails OutOfReach {
+  claim @store.own_area() == old @store.own_area()
+
   if not listed.is_long() {
     return (listed, try ring.find_corner(@store.piece(listed).sides, point))
   }
 
   parcel = longs[listed.index()]
   for position, box in parcel.boxes {
+    invariant @store.own_area() == old @store.own_area()
+
     if not box.has(point) { continue }
     slot = parcel.stretches[position]
     @store.claim(slot)
@@ -71,6 +101,10 @@ inline fn Editor.move_in_neighbor(edit self, move: Move, slot: Slot, longs: [Lon
 // Moves corner k of a piece, if its parcel stays simple and counterclockwise.
 fn Editor.move_in_parcel(edit self, move: Move, slot: Slot, k: Int, longs: [Long]) -> Wedge
     fails Refusal | OutOfReach {
+  claim if succeeds {
+    @store.own_area() == old @store.own_area() + gain(move, result.previous, result.next)
+  }
+
   listed = @store.piece(slot).long
   if listed == nowhere { return @move_in_piece(move, slot, k) }
 
@@ -96,12 +130,16 @@ inline fn Editor.move_in_piece(edit self, move: Move, slot: Slot, k: Int) -> Wed
 
   sweep = Sweep(wedge.previous, move.from, move.to, wedge.next)
   if not sweep.keeps_sound(sides, previous, next) { fail Refusal.would_overlap }
-  @store.move(slot, k, move.to)
+  @store.move(slot, k, move.from, move.to)
   wedge
 }
 
 fn Editor.move_in_stretch(edit self, move: Move, parcel: Long, position: Int, k: Int) -> Wedge
     fails Refusal | OutOfReach {
+  claim if succeeds {
+    @store.own_area() == old @store.own_area() + gain(move, result.previous, result.next)
+  }
+
   // A stretch's first corner is also where the one before it ends.
   earlier = if k > 0 { position } else { before(position, parcel.stretches.size) }
   (slot, earlier_slot) = (parcel.stretches[position], parcel.stretches[earlier])
@@ -116,11 +154,16 @@ fn Editor.move_in_stretch(edit self, move: Move, parcel: Long, position: Int, k:
     outgoing: sides[k].across,
   }
 
+  is_chained = @store.piece(slot).is_stretch()
+    and @store.piece(earlier_slot).is_stretch()
+    and (k > 0 or slot != earlier_slot)
+  if not is_chained { panic("a long parcel is a chain of stretches") }
+
   @check_long(Sweep(wedge.previous, move.from, move.to, wedge.next), parcel)
-  @store.move(slot, k, move.to)
+  @store.move(slot, k, move.from, move.to)
   if not parcel.boxes[position].has(move.to) { @escaped.push(slot) }
   if k == 0 {
-    @store.move(earlier_slot, previous + 1, move.to)
+    @store.move(earlier_slot, previous + 1, move.from, move.to)
     if not parcel.boxes[earlier].has(move.to) { @escaped.push(earlier_slot) }
   }
 
@@ -128,10 +171,14 @@ fn Editor.move_in_stretch(edit self, move: Move, parcel: Long, position: Int, k:
 }
 
 fn Editor.check_long(edit self, sweep: Sweep, parcel: Long) fails Refusal | OutOfReach {
+  claim @store.has_only_claimed_since(old @store)
+
   if sweep.folds() { fail Refusal.would_overlap }
 
   var outside = 0
   for position, box in parcel.boxes {
+    invariant @store.has_only_claimed_since(old @store)
+
     if not box.meets(sweep.box) { continue }
     @store.claim(parcel.stretches[position])
     sides = @store.piece(parcel.stretches[position]).sides[..]
@@ -152,8 +199,12 @@ fn Editor.check_long(edit self, sweep: Sweep, parcel: Long) fails Refusal | OutO
 }
 
 fn Editor.doubled_area(edit self, parcel: Long) -> i128 fails OutOfReach {
+  claim @store.has_only_claimed_since(old @store)
+
   var sides = List<Side>()
   for slot in parcel.stretches {
+    invariant @store.has_only_claimed_since(old @store)
+
     @store.claim(slot)
     sides.extend(@store.piece(slot).edges())
   }
@@ -164,5 +215,7 @@ fn Editor.doubled_area(edit self, parcel: Long) -> i128 fails OutOfReach {
 // A corner of the outline, between the corners `a` and `b`, may only slide along a straight
 // stretch.
 fn stays_on_outline(move: Move, a: Point, b: Point) -> Bool {
+  claim if result { gain(move, a, b) == 0 }
+
   geometry.is_on_segment(move.from, a, b) and geometry.is_on_segment(move.to, a, b)
 }

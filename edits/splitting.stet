@@ -4,8 +4,10 @@ part of editor
 
 pub fn Editor.split_piece(edit self, split: Split, slot: Slot, new_slot: Slot)
     fails Refusal | OutOfReach {
+  claim if succeeds { @store.own_area() == old @store.own_area() }
+
   @claim_parcel(slot)
-  @store.claim(new_slot)
+  @claim_whole(new_slot)
   if not @store.piece(new_slot).is_vacant() { fail Refusal.id_in_use }
   if @store.piece(slot).sides.size > @most_sides_in_piece() { fail OutOfReach {} }
 
@@ -16,22 +18,44 @@ pub fn Editor.split_piece(edit self, split: Split, slot: Slot, new_slot: Slot)
   from += Int((size > size_before) & (to <= from))
   if not ring.is_diagonal(@store.piece(slot).sides, from, to) { fail Refusal.cut_not_inside }
 
+  sides = @store.piece(slot).sides[..]
+  left_of_cut = Side { start: sides[from].start, across: new_slot }
+  right_of_cut = Side { start: sides[to].start, across: slot }
   right = Run.between(from, to, size)
   whole = @store.take_out(slot)
-  _ = @store.take_out(new_slot)
-  @store.make_room(slot, size - right.size + 1)
-  @store.put_back(slot, whole, Run.between(to, from, size))
-  @store.push(slot, Side { start: split.from, across: new_slot })
-
-  @store.make_room(new_slot, right.size + 1)
-  @store.put_back(new_slot, whole, right)
-  @store.push(new_slot, Side { start: split.to, across: slot })
+  @fill(slot, whole, Run.between(to, from, size), left_of_cut)
+  @fill(new_slot, whole, right, right_of_cut)
   @relink(new_slot, 0, right.size)
+}
+
+// Makes a vacant piece a run of saved sides, and the cut that closes it.
+inline fn Editor.fill(edit self, slot: Slot, whole: Saved, run: Run, cut: Side) {
+  spec ring = (old @store).saved_sides()[whole.start..whole.end]
+  spec last = run.last(ring.size)
+
+  proved require whole.start <= whole.end <= @store.saved_sides().size
+  proved require run.is_part_of(ring.size) and cut.start == ring[last].start
+  proved require @store.held(slot).sides.size == 0 and @store.held(slot).long == nowhere
+
+  claim @store.has_only_changed(slot, old @store)
+    and @store.saved_sides() == (old @store).saved_sides()
+  claim @store.own_area()
+    == old @store.own_area()
+      + area.between(ring, run.first, last)
+      + area.share(cut.start, ring[run.first].start)
+
+  @store.make_room(slot, run.size + 1)
+  @store.put_back(slot, whole, run)
+  spec open = @store.held(slot).sides
+  @store.push(slot, cut)
+  proof area.pushed(open, @store.held(slot).sides)
 }
 
 // Makes a point on the piece's boundary a corner, for the neighbor too, unless it's one already.
 inline fn Editor.make_corner(edit self, slot: Slot, point: Point) -> Int
     fails Refusal | OutOfReach {
+  claim @store.has_only_divided_since(old @store)
+
   sides = @store.piece(slot).sides[..]
   if ring.find_corner(sides, point) is some(k) { return k }
   k = ring.find_side(sides, point) else fail Refusal.not_on_boundary
@@ -42,6 +66,8 @@ inline fn Editor.make_corner(edit self, slot: Slot, point: Point) -> Int
 
 // Adds a corner to the twin of an edge, which starts at that edge's `end`.
 pub fn Editor.divide_twin(edit self, across: Slot, end: Point, point: Point) fails OutOfReach {
+  claim @store.has_only_divided_since(old @store)
+
   if across == nowhere { return }
   @store.claim(across)
   @store.divide(across, @store.piece(across).side_from(end), point)

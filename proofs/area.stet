@@ -1,10 +1,15 @@
 // What area means, for claims. It's always doubled, and it's added up edge by edge, by the shoelace
 // formula.
-import ../geometry { Point, after, before }
+import ../geometry { Point }
 import ../ring { Cornered }
 
 // One edge's share of the area on its left. Its twin has the opposite share.
 pub spec fn share(a: Point, b: Point) -> Int { a.x * b.y - b.x * a.y }
+
+// What an edge from `fixed` gains when its other end moves. Its twin loses as much.
+pub spec fn swept(fixed: Point, from: Point, to: Point) -> Int {
+  share(fixed, to) - share(fixed, from)
+}
 
 // The shares of the edges from the first corner to corner `last`.
 pub spec fn up_to<T: Cornered>(ring: [T], last: Int) -> Int {
@@ -15,10 +20,15 @@ pub spec fn up_to<T: Cornered>(ring: [T], last: Int) -> Int {
 // The shares of the edges between the corners, with none from the last back to the first.
 pub spec fn along<T: Cornered>(path: [T]) -> Int { up_to(path, path.size - 1) }
 
+// The same, with one more edge that leads on to `end`.
+pub spec fn leading_to<T: Cornered>(path: [T], end: Point) -> Int {
+  if path.size == 0 { 0 } else { along(path) + share(path[path.size - 1].corner(), end) }
+}
+
 // The area of a polygon, which is negative if it's clockwise.
 pub spec fn inside<T: Cornered>(ring: [T]) -> Int {
   if ring.size == 0 { return 0 }
-  along(ring) + share(ring[ring.size - 1].corner(), ring[0].corner())
+  leading_to(ring, ring[0].corner())
 }
 
 // The shares of the edges from one corner around to another.
@@ -38,4 +48,13 @@ pub proof fn same_corners<T: Cornered>(a: [T], i: Int, b: [T], j: Int, edge_coun
   claim up_to(a, i + edge_count) - up_to(a, i) == up_to(b, j + edge_count) - up_to(b, j)
 
   if edge_count > 0 { same_corners(a, i, b, j, edge_count - 1) }
+}
+
+// One more corner adds the share of the edge to it.
+pub proof fn pushed<T: Cornered>(path: [T], longer: [T]) {
+  require path.is_prefix_of(longer) and longer.size == path.size + 1
+
+  claim along(longer) == leading_to(path, longer[path.size].corner())
+
+  if path.size > 0 { same_corners(path, 0, longer, 0, path.size - 1) }
 }
