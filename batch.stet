@@ -6,10 +6,10 @@
 // edits have been committed. Any younger edit that holds a piece which it needs then backs off, and
 // is tried again in its own turn. So the map ends up just as if the edits had been made in order.
 import ./editor { Edit, Refusal }
-import ./mesh { Mesh }
+import ./mesh { Mesh, Parcel }
 import ./piece { Stamp }
 import ./plan as planning { Job, Plan, no_strip }
-import ./referee { Age, Referee, Report, Standing }
+import ./referee { Age, Referee, Refused, Report, Standing }
 import ./worker { Worker }
 
 // A longer round would have logs that don't fit in a core's cache, and be slower to notice a
@@ -37,6 +37,10 @@ pub fn Crew.run(
   claim finished <= edits.size, result.has_each_once(finished)
   claim result.is_in_order(), result.has_older_winners()
 
+  // The map and the report are those of the same edits one at a time, on any number of workers.
+  tested claim one_at_a_time(old mesh, edits[..finished])
+    == (mesh.parcels(), Report { ..result, collisions: [] })
+
   while @workers.size < worker_count { @workers.push(Worker(mesh.editor.stretch_size)) }
 
   var referee = Referee()
@@ -48,6 +52,26 @@ pub fn Crew.run(
   }
 
   referee.report
+}
+
+// This is what a batch is compared with. Nothing else should call it.
+fn one_at_a_time(start: Mesh, edits: [Edit]) -> (List<Parcel>, Report) {
+  var mesh = copy start, report = Report {}
+  for k, change in edits {
+    mesh.apply(change) catch reason {
+      report.refused.push(Refused {
+        index: Age(k),
+        reason,
+        commits_before: report.commit_order.size,
+      })
+
+      continue
+    }
+
+    report.commit_order.push(Age(k))
+  }
+
+  (mesh.parcels(), report)
 }
 
 pub fn always_go_on() -> Bool { true }

@@ -1,8 +1,8 @@
 import random { Rng }
 import ./loading
-import ./mesh { Parcel, expect_sound, leave_stamps }
+import ./mesh { expect_sound, leave_stamps }
 import ./model
-import ./referee { Collision, Refused }
+import ./referee { Collision }
 import ./samples { at, merge, move, finely_surveyed, rough_edit, split, squares }
 
 // Checks a report against the model, which takes the edits one at a time.
@@ -19,8 +19,13 @@ fn expect_replays(start: [Parcel], edits: [Edit], report: Report, mesh: Mesh) {
 
   expect report.commit_order.is_sorted()
   expect Set.of(finished(report)).size == finished(report).size
-  expect report.collisions.all(collision => collision.winner < collision.loser)
-  expect Set.of(report.collisions).size == report.collisions.size
+  expect_fair(report.collisions)
+}
+
+// The older edit wins, and none loses twice.
+fn expect_fair(collisions: [Collision]) {
+  expect collisions.all(collision => collision.winner < collision.loser)
+  expect Set.of(collisions.map(collision => collision.loser)).size == collisions.size
 }
 
 fn area(parcels: [Parcel]) -> i128 { parcels.sum(parcel => parcel.doubled_area()) }
@@ -143,8 +148,71 @@ test "a batch does just what its edits would do one at a time" (seed: Int) {
     (edits, expected) = made_in_order(edit plain, 50, edit rng)
     report = crew.run(edit mesh, edits, rng.between(1, 4), round_size: rng.between(5, 60))
     expect Report { ..report, collisions: [] } == expected and mesh.parcels() == plain.parcels()
-    expect report.collisions.all(collision => collision.winner < collision.loser)
+    expect_fair(report.collisions)
     expect_sound(mesh)
+  }
+}
+
+// Runs a batch, and compares it with its edits one at a time on a map that has no long parcels.
+fn expect_as_in_order(start: [Parcel], edits: [Edit], stretch_size: Size, worker_count: Size) {
+  var mesh = loading.link(start, stretch_size), crew = Crew()
+  report = crew.run(edit mesh, edits, worker_count)
+  expect (mesh.parcels(), Report { ..report, collisions: [] })
+    == one_at_a_time(loading.link(start, 1000), edits)
+  expect_fair(report.collisions)
+  expect_sound(mesh)
+}
+
+test "every three edits that give out, use and free the same ids go as they would in order" {
+  // Each row has its own worker, so an id can be reserved in one and then given out in the other.
+  menu = [
+    split(1, at(0, 0), at(4, 4), 3),
+    split(2, at(0, 4), at(4, 8), 3),
+    split(2, at(0, 4), at(4, 8), 1),
+    split(1, at(0, 0), at(4, 0), 3),
+    split(3, at(4, 4), at(4, 8), 4),
+    split(3, at(2, 2), at(4, 2), 2),
+    merge(1, 2),
+    merge(2, 1),
+    merge(1, 3),
+    merge(3, 2),
+    move(3, at(4, 4), at(4, 5)),
+  ]
+
+  (first, stretch_size) = (menu[each(0..11)], each(1, 16))
+  for second in menu {
+    for third in menu {
+      expect_as_in_order(squares(1, 2), [first, second, third], stretch_size, 2)
+    }
+  }
+}
+
+test "a split doesn't see a younger move at the start of a stretch that it leaves unread" {
+  // The corner starts the parcel's first stretch, and ends its last. Only the last is near the cut.
+  start = finely_surveyed(squares(2, 2), 8)
+  edits = [split(4, at(32, 40), at(64, 40), 5), move(1, at(32, 32), at(31, 31))]
+  var mesh = loading.link(start), crew = Crew()
+  report = crew.run(edit mesh, edits, 1)
+  expect report == Report { commit_order: [0, 1], collisions: [Collision { winner: 0, loser: 1 }] }
+  expect_replays(start, edits, report, mesh)
+}
+
+// A worker sees none of the older edits that are left for the whole map. So each edit here is made
+// up for one of the last few maps, and may be sound only before those edits, or only after them.
+test "far-reaching edits of long parcels go as they would in order" (seed: Int) {
+  var rng = random.new(seed)
+  start = finely_surveyed(squares(2, 2), 2)
+  var plain = loading.link(start, 1000), maps: List<List<Parcel>> = [start], edits = List<Edit>()
+  for _ in 0..40 {
+    recent = maps.last_items(4)
+    change = rough_edit(edit rng, recent[rng.below(recent.size)], reach: 8, id_count: 7)
+    edits.push(change)
+    plain.apply(change) catch _ { continue }
+    maps.push(plain.parcels())
+  }
+
+  for stretch_size in [1, 2, 4] {
+    expect_as_in_order(start, edits, stretch_size, rng.between(1, 3))
   }
 }
 

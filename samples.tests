@@ -47,16 +47,16 @@ pub fn merge(parcel: Int, absorbed: Int) -> Edit { :merge(Merge { parcel, absorb
 
 // Makes up an edit that may well be refused. Its points are on or near the parcel's corners and
 // sides, so on a small map they often line up exactly with others.
-pub fn rough_edit(edit rng: Rng, parcels: [Parcel]) -> Edit {
+pub fn rough_edit(edit rng: Rng, parcels: [Parcel], reach: Int = 3, id_count: Int = 40) -> Edit {
   parcel = parcels[rng.below(parcels.size)]
   from = near_boundary(edit rng, parcel)
   match rng.below(5) {
-    0 | 1 => split(parcel.id, from, near_boundary(edit rng, parcel), rng.between(1, 40))
+    0 | 1 => split(parcel.id, from, near_boundary(edit rng, parcel), rng.between(1, id_count))
     2 => {
       touching = parcels.filter(other => other.corners.has(from))
-      merge(parcel.id, rng.choice(touching)?.id else rng.between(1, 40))
+      merge(parcel.id, rng.choice(touching)?.id else rng.between(1, id_count))
     }
-    else => move(parcel.id, from, nudged(edit rng, from, 3))
+    else => move(parcel.id, from, nudged(edit rng, from, reach))
   }
 }
 
