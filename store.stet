@@ -35,29 +35,23 @@ pub type Store {
   claim every loser in @beaten { loser > @stamp }
   claim if @beaten.is_empty() { @evicted_area.value == 0 }
 
-  // The edit in hand only logs what it holds.
+  // The edit in hand has the end of the log, which would undo all that it has done.
   claim @first_claim <= @log.claims.size and @first_step <= @log.steps.size
-  claim every k in @first_claim..@log.claims.size { is_held(@strips, @log.claims[k].slot, @stamp) }
-  claim every k in @first_step..@log.steps.size {
-    is_held(@strips, @log.steps[k].slot, @stamp) and is_saved(@log.steps[k], @log.saved)
+  claim every mark in @log.marks {
+    mark.first_claim <= @first_claim and mark.first_step <= @first_step
   }
-
-  // Unless a piece's holder has backed off, the log would bring it back to how it was found. And
-  // it's untouched, or else it has been claimed from an older edit.
-  claim every slot: Slot {
-    if piece_at(@found, slot) is some(was) {
-      piece_at(@strips, slot) is some(now)
-        and (@beaten.has(was.holder)
-          or (rewound(content(now), slot, @log.steps[@first_step..], @log.saved) == content(was)
-            and (now == was
-              or is_taken_from(was.holder, now.holder, slot, @stamp, @log, @first_claim))))
-    }
+  claim if @log.marks.last() is some(mark) {
+    mark.stamp == @stamp and mark.first_claim == @first_claim and mark.first_step == @first_step
   }
-  claim every k in @first_claim..@log.claims.size {
-    if piece_at(@found, @log.claims[k].slot) is some(was) {
-      @beaten.has(was.holder) or @log.claims[k].previous_holder == was.holder
-    }
-  }
+  claim can_be_undone(
+    @found,
+    @strips,
+    @stamp,
+    @beaten,
+    @log.claims[@first_claim..],
+    @log.steps[@first_step..],
+    @log.saved,
+  )
 
 pub spec fn Store.at(self, slot: Slot) -> Piece? { piece_at(@strips, slot) }
 pub spec fn Store.as_found(self, slot: Slot) -> Piece? { piece_at(@found, slot) }
@@ -139,6 +133,17 @@ pub fn Store.add_piece(edit self, strip: Int) -> Slot? {
 }
 
 pub inline fn Store.begin(edit self, stamp: Stamp) {
+  spec previous = Try {
+    stamp: @stamp,
+    found: @found,
+    left: @strips,
+    beaten: @beaten,
+    claims: @log.claims[@first_claim..],
+    steps: @log.steps[@first_step..],
+    saved: @log.saved,
+  }
+
+  @log.tries = proof_only(if @log.marks.is_empty() { [] } else { @log.tries + [previous] })
   (@stamp, @first_claim, @first_step) = (stamp, u32(@log.claims.size), u32(@log.steps.size))
   @log.marks.push(Mark { stamp, first_claim: @first_claim, first_step: @first_step })
   @beaten.clear()
@@ -170,48 +175,49 @@ pub inline fn Store.claim(edit self, slot: Slot) fails OutOfReach {
 // Undoes the younger edits that have claimed a piece, and every edit that has built on theirs.
 fn evict(edit strips: Pieces, slot: Slot, stamp: Stamp, log: Log, edit beaten: List<Stamp>) {
   claim piece_at(strips, slot) is some(freed) and freed.holder <= stamp
-  claim (old beaten).is_prefix_of(beaten)
-  claim every k in old beaten.size..beaten.size { beaten[k] > stamp }
-  claim every other: Slot {
-    piece_at(strips, other) == piece_at(old strips, other)
-      or (piece_at(old strips, other) is some(was)
-        and was.holder > stamp
-        and beaten.has(was.holder)
-        and piece_at(strips, other) is not none)
-  }
-
-  claim every undo(_, loser, _, _) returned _ { beaten.has(loser) }
+  claim only_undid_younger(old strips, strips, stamp, old beaten, beaten)
+  claim every roll_back(_, loser) returned _ { beaten.has(loser) }
 
   var losers = List<Stamp>()
   while holder_of(strips, slot) > stamp {
     invariant every loser in losers { loser > stamp }
-    invariant (old beaten).is_prefix_of(beaten)
-    invariant every k in old beaten.size..beaten.size { beaten[k] > stamp }
-    invariant every other: Slot {
-      piece_at(strips, other) == piece_at(old strips, other)
-        or (piece_at(old strips, other) is some(was)
-          and was.holder > stamp
-          and beaten.has(was.holder)
-          and piece_at(strips, other) is not none)
-    }
-
-    invariant every undo(_, loser, _, _) returned _ { beaten.has(loser) }
+    invariant only_undid_younger(old strips, strips, stamp, old beaten, beaten)
+    invariant every roll_back(_, loser) returned _ { beaten.has(loser) }
 
     if losers.is_empty() { losers.push(holder_of(strips, slot)) }
     loser = losers[losers.size - 1]
-    (claims, steps) = log.entries(loser)
+    k = log.marks.partition_point(mark => mark.stamp < loser)
 
     // An edit can only be undone once it's the last to have claimed each of its pieces.
-    if claims.first_where(each => holder_of(strips, each.slot) > loser) is some(taken) {
+    if log.claims_of(k).first_where(each => holder_of(strips, each.slot) > loser) is some(taken) {
       losers.push(holder_of(strips, taken.slot))
       continue
     }
 
-    undo(edit strips, loser, steps, log.saved)
-    release(edit strips, loser, claims)
+    roll_back(edit strips, loser, log, k)
     beaten.push(loser)
     losers.pop()
   }
+}
+
+// Whether each edit that has been added to `beaten` is younger than `stamp`, and each piece that
+// has changed was held by one of those edits.
+spec fn only_undid_younger(
+  before: Pieces,
+  after: Pieces,
+  stamp: Stamp,
+  were_beaten: [Stamp],
+  beaten: [Stamp],
+) -> Bool {
+  were_beaten.is_prefix_of(beaten)
+    and (every k in were_beaten.size..beaten.size { beaten[k] > stamp })
+    and every slot: Slot {
+      piece_at(after, slot) == piece_at(before, slot)
+        or (piece_at(before, slot) is some(was)
+          and was.holder > stamp
+          and beaten.has(was.holder)
+          and piece_at(after, slot) is not none)
+    }
 }
 
 // Undoes the changes of the edit in hand. It keeps its claims, since a refusal only stands as long
@@ -228,7 +234,7 @@ pub fn Store.undo_changes(edit self) {
   @log.steps.truncate(@first_step)
 }
 
-// Leaves no trace of the edit in hand.
+// Undoes the edit in hand, and gives up its claims.
 pub fn Store.abandon(edit self) {
   claim every slot: Slot {
     if @as_found(slot) is some(was) { @beaten.has(was.holder) or @at(slot) == was }
@@ -237,7 +243,6 @@ pub fn Store.abandon(edit self) {
   @undo_changes()
   release(edit @strips, @stamp, @log.claims[@first_claim..])
   @log.claims.truncate(@first_claim)
-  @log.marks.pop()
 }
 
 // Makes this store's own edits final. Their claims needn't be released, as they're older than any
@@ -269,6 +274,7 @@ pub fn Store.lend(edit self, start: Int, end: Int, number: Int, edit worker: Sto
 
 // Takes back a worker's strips, with the log of what it did to them.
 pub fn Store.take_back(edit self, start: Int, end: Int, number: Int, edit worker: Store) {
+  worker.begin(Stamp.max_value())  // This marks where its last edit ends.
   @exchange(start, end, number, edit worker)
 }
 

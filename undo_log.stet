@@ -19,27 +19,71 @@ pub data Saved { start: u32, end: u32 }
 // Where one edit's part of a log begins.
 data Mark { stamp: Stamp, first_claim: u32, first_step: u32 }
 
-// The edits that one worker has made, from the oldest to the youngest.
+// The edits that one worker has made, from the oldest to the youngest. Each ends at the next mark.
 type Log {
   marks: List<Mark> = [],
   claims: List<Claim> = [],
   steps: List<Step> = [],
   saved: List<Side> = [],
+  tries: ProofOnly<List<Try>> = proof_only([]),
 }
+  // What it has for each edit that has ended would still undo that edit.
+  claim @tries.size == max(@marks.size - 1, 0)
+  claim every k, each in @tries {
+    (mark, next) = (@marks[k], @marks[k + 1])
+    mark.stamp == each.stamp
+      and mark.first_claim <= next.first_claim <= @claims.size
+      and mark.first_step <= next.first_step <= @steps.size
+      and @claims[mark.first_claim..next.first_claim] == each.claims
+      and @steps[mark.first_step..next.first_step] == each.steps
+      and each.saved.is_prefix_of(@saved)
+  }
+  claim every each in @tries { each.can_be_undone() }
 
 fn Log.clear(edit self) {
   @marks.clear()
   @claims.clear()
   @steps.clear()
   @saved.clear()
+  @tries = proof_only([])
 }
 
-// Returns the claims and the steps of the edit with this stamp.
-fn Log.entries(self, stamp: Stamp) -> ([Claim], [Step]) {
-  k = @marks.partition_point(mark => mark.stamp < stamp)
-  mark = @marks[k]
-  next = @marks.get(k + 1) else return (@claims[mark.first_claim..], @steps[mark.first_step..])
-  (@claims[mark.first_claim..next.first_claim], @steps[mark.first_step..next.first_step])
+fn Log.claims_of(self, k: Int) -> [Claim] {
+  @claims[@marks[k].first_claim..@marks[k + 1].first_claim]
+}
+
+fn Log.steps_of(self, k: Int) -> [Step] { @steps[@marks[k].first_step..@marks[k + 1].first_step] }
+
+// Undoes edit k of a worker's log, and gives its pieces back to their previous holders.
+fn roll_back(edit strips: Pieces, stamp: Stamp, log: Log, k: Int) {
+  require log.marks[k].stamp == stamp
+
+  // Each piece that's as the edit left it goes back to how the edit found it.
+  claim k < log.tries.size and every slot: Slot {
+    if piece_at(log.tries[k].found, slot) is some(was)
+        and piece_at(old strips, slot) == piece_at(log.tries[k].left, slot) {
+      log.tries[k].beaten.has(was.holder) or piece_at(strips, slot) == was
+    }
+  }
+
+  // No other edit's piece is touched.
+  claim every slot: Slot {
+    piece_at(strips, slot) == piece_at(old strips, slot)
+      or (is_held(old strips, slot, stamp) and piece_at(strips, slot) is not none)
+  }
+
+  undo(edit strips, stamp, log.steps_of(k), log.saved)
+  release(edit strips, stamp, log.claims_of(k))
+  prove every slot: Slot {
+    if piece_at(old strips, slot) is some(now) {
+      rewound(content(now), slot, log.tries[k].steps, log.saved)
+        == rewound(content(now), slot, log.tries[k].steps, log.tries[k].saved)
+    }
+  } by {
+    if piece_at(old strips, slot) is some(now) {
+      more_saved(content(now), slot, log.tries[k].steps, log.tries[k].saved, log.saved)
+    }
+  }
 }
 
 // Every change to a piece that's already claimed goes through here, and so does its undoing.

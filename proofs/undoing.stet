@@ -7,18 +7,53 @@ spec fn is_held(strips: Pieces, slot: Slot, stamp: Stamp) -> Bool {
   piece_at(strips, slot) is some(held) and held.holder == stamp
 }
 
-spec fn is_taken_from(
-  previous: Stamp,
-  holder: Stamp,
-  slot: Slot,
+// An edit that has ended: the pieces as it found them and as it left them, and what it logged.
+data Try {
   stamp: Stamp,
-  log: Log,
-  first_claim: u32,
+  found: Pieces,
+  left: Pieces,
+  beaten: List<Stamp>,
+  claims: List<Claim>,
+  steps: List<Step>,
+  saved: List<Side>,
+}
+
+spec fn Try.can_be_undone(self) -> Bool {
+  can_be_undone(@found, @left, @stamp, @beaten, @claims, @steps, @saved)
+}
+
+// Whether an edit has only logged what it holds, and its log would bring each piece back to how it
+// was found, unless the piece's holder has backed off. Each of those is either untouched, or has
+// been claimed from an older edit.
+spec fn can_be_undone(
+  found: Pieces,
+  strips: Pieces,
+  stamp: Stamp,
+  beaten: [Stamp],
+  claims: [Claim],
+  steps: [Step],
+  saved: [Side],
 ) -> Bool {
-  holder == stamp
-    and (previous == stamp
-      or (previous < stamp
-        and any k in first_claim..log.claims.size { log.claims[k].slot == slot }))
+  (every step in steps { is_held(strips, step.slot, stamp) and is_saved(step, saved) })
+    and (every each in claims {
+      is_held(strips, each.slot, stamp)
+        and if piece_at(found, each.slot) is some(was) {
+          beaten.has(was.holder) or each.previous_holder == was.holder
+        } else {
+          true
+        }
+    })
+    and every slot: Slot {
+      if piece_at(found, slot) is some(was) {
+        piece_at(strips, slot) is some(now)
+          and (beaten.has(was.holder)
+            or (rewound(content(now), slot, steps, saved) == content(was)
+              and (now == was
+                or (now.holder == stamp
+                  and (was.holder == stamp
+                    or (was.holder < stamp and any each in claims { each.slot == slot }))))))
+      }
+    }
 }
 
 // All of a piece but its holder.
