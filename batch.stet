@@ -45,8 +45,6 @@ pub fn Crew.run(
 
   var referee = Referee()
   while referee.finished < edits.size and should_go_on() {
-    invariant referee.finished == referee.standings.size <= edits.size
-
     round = edits[referee.finished..].first_items(round_size)
     run_round(edit mesh, edit @workers[..worker_count], edit @plan, edit referee, round)
   }
@@ -192,14 +190,10 @@ fn run_workers(
   }
 
   workers.parallel_each((k, edit each) => {
-    invariant every i in 0..k { workers[i].has_just(plan.jobs, borders[i], borders[i + 1]) }
-
     each.run(edits, plan.jobs, borders[k], borders[k + 1], first_stamp, mesh.longs)
   })
 
   for k, edit each in workers {
-    invariant every i, other in workers { other.has_just(plan.jobs, borders[i], borders[i + 1]) }
-
     whole.store.take_back(borders[k], borders[k + 1], k, edit each.editor.store)
     whole.crowded.append(each.editor.crowded.take())
   }

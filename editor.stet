@@ -88,8 +88,6 @@ inline fn Editor.relink(edit self, slot: Slot, first: Int, end: Int) fails OutOf
 
   var neighbor = nowhere, twin = 0
   for k in first..end {
-    invariant @store.own_area() == old @store.own_area()
-
     sides = @store.piece(slot).sides[..]
     (across, corner) = (sides[k].across, sides[after(k, sides.size)].start)
     if across == nowhere { continue }

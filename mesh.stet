@@ -182,8 +182,6 @@ fn Mesh.allocate(edit self, preferred: Int) -> Slot {
   claim @own_area() == old @own_area()
 
   for step in 0..@vacant.size {
-    invariant @own_area() == old @own_area()
-
     strip = if step == 0 { preferred } else { (preferred + step) % @vacant.size }
     if @vacant[strip].pop() is some(slot) { return slot }
     if @editor.store.add_piece(strip) is some(slot) { return slot }

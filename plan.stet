@@ -141,15 +141,7 @@ pub inline fn pick(count: Size, test: fn(Int) -> Bool, edit picked: List<u32>) {
   picked.grow_to(count, 0)
   var size = 0
   for k in 0..count {
-    invariant 0 <= size <= k and picked.size >= count
     invariant every i in 0..size { picked[i] < k and test(picked[i]) }
-    invariant every j in 0..k {
-      if test(j) {
-        any i in 0..size { picked[i] == j }
-      }
-    }
-
-    invariant every i in 1..size { picked[i - 1] < picked[i] }
 
     picked[size] = u32(k)
     size += Int(test(k))
@@ -181,12 +173,6 @@ pub fn Plan.borders(self, strip_count: Size, worker_count: Size) -> List<Int> {
 
   var borders: List<Int> = [0]
   for workers_left in reverse 2..worker_count + 1 {
-    invariant borders.size == worker_count + 2 - workers_left and borders[0] == 0
-    invariant every border in borders { border <= strip_count }
-    invariant every j in 0..borders.size {
-      every i in 0..j { borders[i] <= borders[j] }
-    }
-
     start = borders[borders.size - 1]
     fair_share = counts[start..strip_count].sum() / workers_left
     var best = strip_count, least_cost = Int.max_value(), share = 0

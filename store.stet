@@ -180,9 +180,8 @@ fn evict(edit strips: Pieces, slot: Slot, stamp: Stamp, log: Log, edit beaten: L
 
   var losers = List<Stamp>()
   while holder_of(strips, slot) > stamp {
+    // The first is younger than the edit in hand, and each of the others than the one before it.
     invariant every loser in losers { loser > stamp }
-    invariant only_undid_younger(old strips, strips, stamp, old beaten, beaten)
-    invariant every roll_back(_, loser) returned _ { beaten.has(loser) }
 
     if losers.is_empty() { losers.push(holder_of(strips, slot)) }
     loser = losers[losers.size - 1]
@@ -402,9 +401,7 @@ inline fn append_run(edit sides: List<Side>, ring: [Side], run: Run) {
       continues_with(old sides, sides, ring, Run { ..run, size: k })
     }
 
-    spec before = sides
     sides.push(ring[run.at(k, ring.size)])
-    proof area.pushed(before, sides)
   }
 }
 

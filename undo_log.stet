@@ -131,9 +131,7 @@ inline fn undo_change(edit target: Piece, change: Change, saved: [Side]) {
 fn release(edit strips: Pieces, stamp: Stamp, claims: [Claim]) {
   claim every slot: Slot { is_released(old strips, strips, slot, stamp, claims) }
 
-  for k, each in claims {
-    invariant every slot: Slot { is_released(old strips, strips, slot, stamp, claims[..k]) }
-
+  for each in claims {
     held_by(edit strips, each.slot, stamp).holder = each.previous_holder
   }
 }

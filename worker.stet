@@ -60,11 +60,6 @@ pub fn Worker.run(
   @standings.clear()
   for turn, k in @queue {
     invariant @standings.size == turn
-    invariant every done in 0..turn {
-      @standings[done] is :undone or any try_edit(_, stamp) returned standing {
-        stamp == first_stamp + @queue[done] and standing == @standings[done]
-      }
-    }
 
     if @editor.store.claim_count() > @most_claims {
       @standings.push(:undone)

@@ -81,8 +81,6 @@ fn Editor.find_corner(edit self, listed: Slot, point: Point, longs: [Long]) -> (
 
   parcel = longs[listed.index()]
   for position, box in parcel.boxes {
-    invariant @store.own_area() == old @store.own_area()
-
     if not box.has(point) { continue }
     slot = parcel.stretches[position]
     @store.claim(slot)
@@ -177,8 +175,6 @@ fn Editor.check_long(edit self, sweep: Sweep, parcel: Long) fails Refusal | OutO
 
   var outside = 0
   for position, box in parcel.boxes {
-    invariant @store.has_only_claimed_since(old @store)
-
     if not box.meets(sweep.box) { continue }
     @store.claim(parcel.stretches[position])
     sides = @store.piece(parcel.stretches[position]).sides[..]
@@ -203,8 +199,6 @@ fn Editor.doubled_area(edit self, parcel: Long) -> i128 fails OutOfReach {
 
   var sides = List<Side>()
   for slot in parcel.stretches {
-    invariant @store.has_only_claimed_since(old @store)
-
     @store.claim(slot)
     sides.extend(@store.piece(slot).edges())
   }

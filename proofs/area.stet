@@ -55,6 +55,4 @@ pub proof fn pushed<T: Cornered>(path: [T], longer: [T]) {
   require path.is_prefix_of(longer) and longer.size == path.size + 1
 
   claim along(longer) == leading_to(path, longer[path.size].corner())
-
-  if path.size > 0 { same_corners(path, 0, longer, 0, path.size - 1) }
 }

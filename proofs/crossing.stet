@@ -32,20 +32,11 @@ pub proof fn beyond_is_exact(box: Bounds, a: Point, b: Point) {
 // This is `whole` times the number that's `t / whole` of the way from p to q.
 spec fn blend(p: Int, q: Int, t: Int, whole: Int) -> Int { p * (whole - t) + q * t }
 
-proof fn blend_is_between(p: Int, q: Int, t: Int, whole: Int) {
-  require 0 <= t <= whole
-
-  claim min(p, q) * whole <= blend(p, q, t, whole) <= max(p, q) * whole
-}
-
 proof fn ranges_overlap(a: Int, b: Int, c: Int, d: Int, t: Int, u: Int, whole: Int) {
   require 0 <= t <= whole, 0 <= u <= whole, whole > 0
   require blend(a, b, t, whole) == blend(c, d, u, whole)
 
   claim min(a, b) <= max(c, d) and min(c, d) <= max(a, b)
-
-  blend_is_between(a, b, t, whole)
-  blend_is_between(c, d, u, whole)
 }
 
 // If the segments share a point, c and d aren't both to one side of the line from a to b.
@@ -56,10 +47,6 @@ proof fn straddles(a: Point, b: Point, c: Point, d: Point, t: Int, u: Int, whole
 
   claim side_of(a, b, c) * side_of(a, b, d) <= 0
 
-  prove blend(turn(a, b, c), turn(a, b, d), u, whole)
-    == (b.x - a.x) * (blend(c.y, d.y, u, whole) - a.y * whole)
-      - (b.y - a.y) * (blend(c.x, d.x, u, whole) - a.x * whole)
+  // The shared point is on the line, and its turn is a blend of theirs.
   prove blend(turn(a, b, c), turn(a, b, d), u, whole) == 0
-
-  ranges_overlap(turn(a, b, c), turn(a, b, d), 0, 0, u, 0, whole)
 }

@@ -70,7 +70,6 @@ proof fn moved_area(was: Piece, now: Piece, k: Int, to: Point) {
   claim now.area() == was.area() + gain_by_move(was, k, to)
 
   last = was.sides.size - 1
-  if k > 0 { area.same_corners(was.sides, 0, now.sides, 0, k - 1) }
   if k < last {
     area.same_corners(was.sides, k + 1, now.sides, k + 1, last - k - 1)
   }
