@@ -85,6 +85,9 @@ fn run_round(
 
   claim referee.finished == referee.standings.size == old referee.standings.size + edits.size
 
+  claim never uses Referee.record except [record_first_tries, retry]
+  claim never uses Mesh.apply_as except [retry]
+
   // An edit is tried again under the stamp that it first had.
   claim before retry(_, judge, stamp, change) {
     k = judge.finished - old referee.finished
@@ -129,6 +132,13 @@ fn retry(edit mesh: Mesh, edit referee: Referee, stamp: Stamp, change: Edit) {
   claim mesh.editor.store.stamp == stamp and mesh.editor.store.spares_younger(old mesh.editor.store)
   claim every loser in mesh.editor.store.beaten { referee.has_beaten(age, age + loser - stamp) }
 
+  // No other edit's standing changes.
+  claim every other, standing in old referee.standings {
+    other == age
+      or referee.standings[other] == standing
+      or any loser in mesh.editor.store.beaten { other == age + loser - stamp }
+  }
+
   var standing = Standing.made
   mesh.apply_as(stamp, change) catch reason { standing = :refused(reason) }
   referee.record(Age(referee.finished), standing)
@@ -143,11 +153,10 @@ fn record_first_tries(edit referee: Referee, jobs: [Job], workers: [Worker]) {
 
   claim referee.standings.size == first + jobs.size and referee.finished == old referee.finished
 
-  // An edit only stands as made if a worker has made it.
+  // An edit stands as its worker reports. If it has none, it doesn't stand as made.
+  claim every each in workers { are_recorded(referee, first, workers, each.queue) }
   claim every k in 0..jobs.size {
-    if referee.standings[first + k] is :made {
-      any each in workers { each.has_made(k) }
-    }
+    if referee.standings[first + k] is :made { is_reported(workers, k, :made) }
   }
 
   first_age = referee.standings.size
@@ -158,9 +167,26 @@ fn record_first_tries(edit referee: Referee, jobs: [Job], workers: [Worker]) {
     }
   }
 
-  for each in workers {
-    for turn, k in each.queue { referee.record(Age(first_age + k), each.standings[turn]) }
+  for number, each in workers {
+    invariant every i in 0..number { are_recorded(referee, first, workers, workers[i].queue) }
+
+    for turn, k in each.queue {
+      invariant every i in 0..number { are_recorded(referee, first, workers, workers[i].queue) }
+      invariant are_recorded(referee, first, workers, each.queue[..turn])
+
+      referee.record(Age(first_age + k), each.standings[turn])
+    }
   }
+}
+
+spec fn are_recorded(referee: Referee, first: Int, workers: [Worker], queue: [u32]) -> Bool {
+  every k in queue {
+    referee.standings.get(first + k) is some(standing) and is_reported(workers, k, standing)
+  }
+}
+
+spec fn is_reported(workers: [Worker], k: Int, standing: Standing) -> Bool {
+  any each in workers { each.reports(k, standing) }
 }
 
 fn run_workers(

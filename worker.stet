@@ -28,8 +28,8 @@ pub spec fn Worker.has_just(self, jobs: [Job], start: Int, end: Int) -> Bool {
   every k, job in jobs { @has(k) == (start <= job.strip < end) }
 }
 
-pub spec fn Worker.has_made(self, k: Int) -> Bool {
-  any turn, each in @queue { each == k and @standings.get(turn) == :made }
+pub spec fn Worker.reports(self, k: Int, standing: Standing) -> Bool {
+  any turn, each in @queue { each == k and @standings.get(turn) == standing }
 }
 
 // Tries the edits that start in the strips from `start` up to `end`, from the oldest to the
