@@ -209,6 +209,8 @@ fn run_workers(
     }
   }
 
+  claim every each in workers { each.first_stamp == first_stamp }
+
   borders = plan.borders(mesh.strips.count(), workers.size)
   edit whole = mesh.editor
   for k, edit each in workers {

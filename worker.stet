@@ -10,8 +10,9 @@ import ./store { OutOfReach, Store }
 
 pub type Worker {
   pub editor: Editor,
-  pub readonly queue: List<u32> = [],           // Its edits' places in the round.
-  pub readonly standings: List<Standing> = [],  // How each of those ended.
+  pub readonly queue: List<u32> = [],                          // Its edits' places in the round.
+  pub readonly standings: List<Standing> = [],                 // How each of those ended.
+  pub readonly first_stamp: ProofOnly<Stamp> = proof_only(0),  // The round's stamps begin here.
 
   // One move claims every parcel around its corner, and there may be any number of those. So once a
   // round's log is this long, the rest of its edits are left for the whole map, which commits each.
@@ -46,6 +47,7 @@ pub fn Worker.run(
   claim @has_just(jobs, start, end), plan.is_rising(@queue), @standings.size == @queue.size
 
   // An edit's stamp comes from its place in the list, and its standing from its own try.
+  claim @first_stamp == first_stamp
   claim before try_edit(_, stamp, change, job) {
     edits.get(stamp - first_stamp) == change and jobs.get(stamp - first_stamp) == job
   }
@@ -58,6 +60,7 @@ pub fn Worker.run(
 
   plan.pick(jobs.size, k => (start <= jobs[k].strip) & (jobs[k].strip < end), edit @queue)
   @standings.clear()
+  @first_stamp = proof_only(first_stamp)
   for turn, k in @queue {
     invariant @standings.size == turn
 
