@@ -63,7 +63,7 @@ A batch goes in rounds of up to 8,192 edits (batch.stet):
     stet build bench/main.stet -o tmp/bench && tmp/bench 100 5000 1
     sh test/whole_county.sh
 
-These times are from a machine with four cores, and up to double when it's busy. The county has 250,000 parcels, 100 of them roads with 200 to 2,000 corners. Half of each batch is bunched in five neighborhoods, and one edit in twenty is refused.
+These times are from a machine with four cores, and up to double when it's busy. The county has 250,000 parcels, 100 of them roads with 200 to 2,000 corners. Half of each batch is bunched in five neighborhoods, and one edit in twenty is refused. Checks that were added after these were timed cost about 3%.
 
 | The county | Four cores | One core |
 |-|-:|-:|
@@ -82,17 +82,41 @@ Threads pay when few edits have to be tried again, since one thread does that. S
 
 ## What's proved, and what's tested
 
-**Proved,** of the referee that writes the report (referee.stet):
-- In each collision that it records, the winner is older than the loser, and the loser then stands as undone.
-- It only commits an edit that stands as made, and stops at the first that stands as undone, which it hands back under the same age.
-- The commits are in order of age, so none is there twice. The commits and refusals add up to the number of edits that it has finished.
+The proofs are about calls that return. They don't rule out a panic, or an edit that never ends.
 
-That an edit's standing matches what was done to the map is only tested.
+### Proved
 
-**Tested,** against a plain model of polygons, against one edit at a time, and on real threads (test/):
-- A batch gives the same map and the same refusals as its edits would one at a time, on any number of workers.
-- The total area never changes, and parcels never overlap.
-- An edit that backs off, is refused or is canceled leaves no change or spare piece behind.
-- Every edit is committed or refused exactly once.
+**The report** (referee.stet, batch.stet, worker.stet)
+- The report of `apply_all` has each edit exactly once, as committed or refused, in the list's order. A canceled batch's report has the oldest edits in that way. `commits_before` is the number of older commits.
+- An edit is only committed if its latest try made it, and it hasn't backed off since.
+- Each edit that starts in one of the map's strips goes to exactly one worker. Finding its strip is only tested.
 
-**Checked on every call:** an edit only changes a piece that it has claimed, and only a younger edit is made to back off.
+**The older edit wins** (store.stet, batch.stet)
+- An edit gets any piece within its reach that it claims, whoever holds it, and only younger edits are made to back off.
+- Each edit that backs off is listed as a collision, and has to be tried again. A retry touches no piece that a younger edit holds, unless that edit backs off.
+- A retry claims pieces at the edit's first age, and a round has no more retries than edits.
+
+**Undoing** (store.stet, undo_log.stet, mesh.stet)
+- An edit that's refused, or reaches past its worker's band, leaves the corners and links of every piece as it found them. The exception is the pieces of younger edits that it has made back off. That it leaves no id or spare piece behind is only tested.
+- An edit that backs off puts back each piece that's as it left it, however many edits were logged after it. That its pieces are all as it left them, once the edits that built on it have backed off, is only tested.
+
+**Area and geometry** (edits/, proofs/)
+- A move keeps the total area, which is what `land.doubled_area()` returns. So does a split or a merge, unless it lays out a long parcel. The proof leaves out the effect of undoing other edits, and relies on the links that are checked below.
+- `parcel.doubled_area()` is exact, at any coordinates.
+- The test of two segments never misses a crossing or a touch, and a stretch's new box holds all of its corners.
+
+### Checked on every call
+
+The package panics if one of these is false.
+- An edit only reads, changes or undoes a piece that it holds. Two reads are let off: the first corner of a far stretch, and which parcel a neighboring stretch belongs to. The compiler checks that there are no others, apart from prefetching.
+- Where an edit adds a corner, moves one or joins two parcels, the pieces on both sides of the edge agree on the points that the proof of area uses.
+- When a long parcel is laid out again, the new pieces have the area of the old ones.
+
+### Only tested
+
+The tests compare the package with a plain model of polygons, and with one edit at a time. The scripts in test/ do the latter on real threads.
+- A batch gives the same map and the same refusals as its edits would one at a time, on any number of workers. That's a `tested claim` of `Crew.run`. Reserved ids, boxes and far stretches have tests of their own in batch.tests, since claims on pieces don't cover them.
+- Each edit gives the right parcels, or is refused for the right reason, and parcels never overlap.
+- The total area is unchanged by a whole batch, and is the sum of the parcels' areas.
+- No edit loses twice, and a batch only stops short if it's canceled. Edits that it didn't finish leave nothing behind.
+- `Land.of` accepts just the valid maps, and `parcels()` reads them back.
