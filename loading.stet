@@ -26,13 +26,17 @@ pub BadMap is Shown {
 
 // Simple counterclockwise polygons tile a region exactly if their sides pair off, apart from one
 // simple outline. So there's no need to compare each parcel with the others.
-pub fn link(parcels: [Parcel], stretch_size: Size = 16) -> Mesh fails BadMap {
+pub fn link(
+  parcels: [Parcel],
+  stretch_size: Size = 16,
+  strip_size: Size = piece.max_pieces_in_strip,
+) -> Mesh fails BadMap {
   if parcels.any(parcel => parcel.corners.is_empty()) { fail first_fault(parcels) }
   step = parcels.size / sample_size + 1
   strips = Strips(List.filled_by(parcels.size.ceil_div(step), k => parcels[k * step].corners[0]))
-  var mesh = Mesh(strips, parcels.size, stretch_size)
+  var mesh = Mesh(strips, parcels.size, stretch_size, strip_size)
 
-  homes = choose_strips(parcels, mesh.strips, mesh.editor.most_sides_in_piece())
+  homes = choose_strips(parcels, mesh.strips, mesh.editor.most_sides_in_piece(), strip_size)
   var groups = List.filled(mesh.strips.count() + 1, List<u32>())
   for k, home in homes { groups[home].push(u32(k)) }
   others = groups.pop() else panic("there's a last group")
@@ -65,7 +69,12 @@ const sample_size = 8192
 
 // Returns each parcel's strip. That's one past the last if it's too long for one piece, or if its
 // own strip is full.
-fn choose_strips(parcels: [Parcel], strips: Strips, most_sides: Size) -> List<u8> {
+fn choose_strips(
+  parcels: [Parcel],
+  strips: Strips,
+  most_sides: Size,
+  strip_size: Size,
+) -> List<u8> {
   var homes = parallel.map(parcels, parcel => {
     u8(if parcel.corners.size > most_sides { strips.count() } else { strips.of(parcel.corners[0]) })
   })
@@ -73,7 +82,7 @@ fn choose_strips(parcels: [Parcel], strips: Strips, most_sides: Size) -> List<u8
   var sizes = [0; 256]
   for edit home in homes {
     sizes[home] += 1
-    if sizes[home] > piece.max_pieces_in_strip { home = u8(strips.count()) }
+    if sizes[home] > strip_size { home = u8(strips.count()) }
   }
 
   homes

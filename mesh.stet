@@ -25,6 +25,7 @@ pub type Mesh {
   pub editor: Editor,
   pub directory: Directory,
   pub strips: Strips,
+  strip_size: Size,  // The most pieces that a strip may have.
   pub longs: List<Long> = [],
   vacant: List<List<Slot>>,  // The slots that can be used again, in each strip.
   vacant_longs: List<Slot> = [],
@@ -34,9 +35,15 @@ pub type Mesh {
 spec fn Mesh.own_area(self) -> Int { @editor.store.own_area() }
 
 // Returns a map with no parcels yet.
-pub fn Mesh.new(take strips: Strips, parcel_count: Size, stretch_size: Size) -> Mesh {
+pub fn Mesh.new(
+  take strips: Strips,
+  parcel_count: Size,
+  stretch_size: Size,
+  strip_size: Size,
+) -> Mesh {
   vacant = List.filled(strips.count(), List<Slot>())
-  Mesh { editor: Editor { stretch_size }, directory: Directory(parcel_count), strips, vacant }
+  directory = Directory(parcel_count)
+  Mesh { editor: Editor { stretch_size }, directory, strips, strip_size, vacant }
 }
 
 // Returns the first of `count` stamps in a row, which are younger than any piece's holder.
@@ -184,7 +191,7 @@ fn Mesh.allocate(edit self, preferred: Int) -> Slot {
   for step in 0..@vacant.size {
     strip = if step == 0 { preferred } else { (preferred + step) % @vacant.size }
     if @vacant[strip].pop() is some(slot) { return slot }
-    if @editor.store.add_piece(strip) is some(slot) { return slot }
+    if @editor.store.add_piece(strip, @strip_size) is some(slot) { return slot }
   }
 
   panic("the map has run out of 32-bit slots")

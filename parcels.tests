@@ -208,3 +208,10 @@ test "a batch that's out of time fails, and reports what it did" {
   expect land.parcels() == squares(2, 1)
   expect land.apply_all([merge(1, 2)]).commit_order == [0]
 }
+
+test "a map that began as one parcel can outgrow its one strip" {
+  var land = Land { mesh: loading.link([square(0, 0, 0, side: 10)], strip_size: 4) }
+  cuts = List.filled_by(9, k => split(0, at(0, i32(k + 1)), at(10, i32(k + 1)), k + 1))
+  expect land.apply_all(cuts).commit_order.size == 9 and land.parcels().size == 10
+  expect_sound(land.mesh)
+}

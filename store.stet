@@ -123,11 +123,11 @@ pub inline fn Store.prefetch_sides(self, slot: Slot) {
 
 pub inline fn Store.prefetch_first_side(self, slot: Slot) { @sides_if_here(slot).prefetch(0) }
 
-// Adds a vacant piece to a strip, unless that's full.
-pub fn Store.add_piece(edit self, strip: Int) -> Slot? {
+// Adds a vacant piece to a strip, unless that has `strip_size` already.
+pub fn Store.add_piece(edit self, strip: Int, strip_size: Size) -> Slot? {
   claim @has_only_claimed_since(old self)
 
-  if @strips[strip].size >= piece.max_pieces_in_strip { return none }
+  if @strips[strip].size >= strip_size { return none }
   @strips[strip].push(Piece {})
   Slot.at(strip, @strips[strip].size - 1)
 }
