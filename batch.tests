@@ -238,3 +238,18 @@ test "a cancel between rounds keeps the edits that were committed, and no trace 
   expect finished(report).sorted() == List.filled_by(10, k => Age(k))
   expect_replays(squares(3, 3), edits, report, mesh)
 }
+
+// Even two pieces to a strip leave room for 508, which is more than these maps can need.
+test "a map works just the same when its strips fill up" (seed: Int) {
+  var rng = random.new(seed), crew = Crew()
+  var start = squares(rng.between(1, 2), rng.between(1, 3))
+  if rng.chance(0.5) { start = finely_surveyed(start, 1) }
+  var plain = loading.link(start)
+  var mesh = loading.link(start, [1, 2, 16][rng.below(3)], strip_size: rng.between(2, 3))
+  for _ in 0..3 {
+    (edits, expected) = made_in_order(edit plain, 30, edit rng)
+    report = crew.run(edit mesh, edits, rng.between(1, 3))
+    expect Report { ..report, collisions: [] } == expected and mesh.parcels() == plain.parcels()
+    expect_sound(mesh)
+  }
+}
