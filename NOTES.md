@@ -20,5 +20,5 @@
 - A split that ends partway along a side adds a corner there, for the neighbor too. That has to be a whole-number point exactly on the side.
 - A merge removes the corners inside the shared boundary, and keeps the two at its ends, even where the side is now straight. The absorbed parcel's id can be used again.
 - A corner on the map's outline may only slide along a straight stretch of it.
-- Coordinates are any 32-bit integers, and a parcel's id is any Int. A batch has at most 2^32 edits.
+- Coordinates are any 32-bit integers, and a parcel's id is any Int. A batch has at most 2^32 edits. A map has room for about four billion pieces, however few parcels it was loaded with.
 - If a batch's task is canceled or runs out of time, `apply_all` fails with `Canceled`. It notices that between rounds, and the edits in its report stay done.

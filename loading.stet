@@ -58,7 +58,7 @@ pub fn link(
   if mesh.directory.size < parcels.size { fail first_fault(parcels) }
 
   pieces = replace(edit mesh.editor.store, Store()).into_pieces()
-  outline = pairing.pair_edges(edit pieces[..groups.size]) catch _ { fail :not_one_piece }
+  outline = pairing.pair_edges(edit pieces[..mesh.strips.count()]) catch _ { fail :not_one_piece }
   if not parcels.is_empty() and not is_simple_loop(outline) { fail :not_one_piece }
   mesh.editor.store = Store(pieces)
   mesh

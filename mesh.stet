@@ -194,7 +194,10 @@ fn Mesh.allocate(edit self, preferred: Int) -> Slot {
     if @editor.store.add_piece(strip, @strip_size) is some(slot) { return slot }
   }
 
-  panic("the map has run out of 32-bit slots")
+  // A map that was loaded with few parcels has few strips, and can outgrow them all.
+  spare = @strips.add_spare() else panic("the map has run out of 32-bit slots")
+  @vacant.push([])
+  @editor.store.add_piece(spare, @strip_size) else panic("a new strip has room")
 }
 
 fn Mesh.free(edit self, slot: Slot) { @vacant[slot.strip()].push(slot) }

@@ -24,6 +24,14 @@ pub fn Strips.new(sample: [Point]) -> Strips {
 
 pub fn Strips.count(self) -> Size { @borders.size + 1 }
 
+// Adds a strip at the far edge of the plane, for pieces that the others have no room for. Returns
+// none if there are as many as a slot can name.
+pub fn Strips.add_spare(edit self) -> Int? {
+  if @count() == max_strips { return none }
+  @borders.push(i32.max_value())
+  @count() - 1
+}
+
 pub fn Strips.of(self, point: Point) -> Int {
   position = if @are_rows { point.y } else { point.x }
   @borders.partition_point(border => border <= position)
