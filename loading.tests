@@ -75,3 +75,15 @@ fn fault_of(parcels: [Parcel]) -> BadMap? {
   _ = link(parcels) catch problem { return problem }
   none
 }
+
+test "a road whose long side streets run diagonally is loaded promptly" {
+  var corners = List<Point>()
+  for street in 0..10_000 {
+    (x, length) = (i32(4 * street), i32(100_000))
+    corners.extend([at(x, 0), at(x, length), at(x + 2, length), at(x + 2, 0)])
+  }
+
+  corners.extend([at(40_000, -5), at(0, -5)])
+  road = Parcel { id: 1, corners: corners.map(p => at(p.x + p.y, p.y - p.x)) }
+  expect link([road]).doubled_area() == road.doubled_area()
+}
