@@ -52,3 +52,47 @@ test "a boundary with many corners in line is checked without comparing every pa
   polygon[20_000].x = -5
   expect not is_simple(polygon)
 }
+
+// Each of these is simple, and has about 30,000 corners. Its sides are long and close together.
+type Maze = comb | saw | spiral
+
+fn Maze.corners(self) -> List<(Int, Int)> {
+  match self {
+    :comb => List
+        .filled_by(7500, k => 4 * k)
+        .flat_map(x => [(x, 0), (x, 90_000), (x + 2, 90_000), (x + 2, 0)].list())
+      + [(30_000, -5), (0, -5)]
+    :saw => List.filled_by(30_000, k => (90_000 * (k % 2), k)) + [(-5, 30_000), (-5, 0)]
+    :spiral => spiral_wall(0) + spiral_wall(1).reversed()
+  }
+}
+
+fn spiral_wall(offset: Int) -> List<(Int, Int)> {
+  List
+    .filled_by(3750, k => 4 * k + 4 + offset)
+    .flat_map(r => [(r, 4 - r), (r, r), (-r, r), (-r, -r)].list())
+}
+
+// Comparing most pairs of sides would take minutes, and so run out of time.
+test "a large boundary is judged promptly, whichever way its sides run" {
+  (a, b, c, d) = each((1, 0, 0, 1), (0, 1, 1, 0), (1, 1, -1, 1), (-3, 7, 2, 5))
+  var polygon =
+    each(Maze.all).corners().map(((x, y)) => Point { x: i32(a * x + b * y), y: i32(c * x + d * y) })
+  expect is_simple(polygon)
+
+  polygon.swap(20_001, 20_009)
+  expect not is_simple(polygon)
+}
+
+// Random corners seldom make a simple polygon, so this adds one at a time and keeps those that do.
+test "the model agrees on winding polygons that are simple, or nearly" (seed: Int) {
+  var rng = random.new(seed), polygon = polygon_of([(3, 3), (6, 3), (3, 6)])
+  for _ in 0..150 {
+    k = rng.below(polygon.size)
+    (x, y) = (polygon[k].x + i32(rng.between(-3, 3)), polygon[k].y + i32(rng.between(-3, 3)))
+    longer = polygon[..k] + [Point { x, y }] + polygon[k..]
+    is_proper = model.is_proper(longer) or model.is_proper(longer.reversed())
+    expect is_simple(longer) == is_proper
+    if is_proper { polygon = longer }
+  }
+}
