@@ -1,6 +1,6 @@
 // Exact tests on points and polygons. A polygon is a list of its corners, and its side k runs from
 // corner k to the next one. Products are taken in 128 bits, so no coordinate is too large.
-part proofs/crossing
+part proofs/crossing, scan_line
 
 import ./proofs/area { share }
 import ./ring { Cornered }
@@ -9,6 +9,9 @@ import ./ring { Cornered }
 pub data Point { x: i32, y: i32 }
 
 Point is Ordered
+
+// Returns a number that's in the same order as the points are, and is quicker to compare.
+pub fn Point.rank(self) -> Int { Int(@x) * (1 << 32) + (Int(@y) - i32.min_value()) }
 
 pub Point is Cornered {
   fn corner(self) -> Point { self }
@@ -124,36 +127,9 @@ pub fn doubles_back(a: Point, b: Point, c: Point) -> Bool {
   is_on_segment(c, a, b) or is_on_segment(a, b, c)
 }
 
-// Whether two different sides meet anywhere but at a corner that joins them.
-fn sides_clash(polygon: [Point], first: Int, second: Int) -> Bool {
-  first_end = after(first, polygon.size)
-  second_end = after(second, polygon.size)
-  (a, b, c, d) = (polygon[first], polygon[first_end], polygon[second], polygon[second_end])
-  if first_end == second { return doubles_back(a, b, d) }
-  if second_end == first { return doubles_back(c, a, b) }
-  segments_meet(a, b, c, d)
-}
-
 // Whether the polygon has at least three corners, and never crosses or touches itself.
 pub fn is_simple(polygon: [Point]) -> Bool {
-  if polygon.size < 3 { return false }
-  if circles_its_middle(polygon) { return true }
-
-  // The boxes make a binary tree over runs of sides, in which node k has the children 2k and
-  // 2k + 1. Its second half is the sides themselves. Two runs are only compared if their boxes
-  // meet.
-  size = polygon.size
-  var tree = List.filled(2 * size, Bounds.of(polygon[0], polygon[0]))
-  for k in 0..size {
-    tree[size + k] = Bounds.of(polygon[k], polygon[after(k, size)])
-  }
-
-  for k in reverse 1..size {
-    if runs_clash(polygon, tree, 2 * k, 2 * k + 1) { return false }
-    tree[k] = tree[2 * k].union(tree[2 * k + 1])
-  }
-
-  true
+  polygon.size >= 3 and (circles_its_middle(polygon) or stays_clear(polygon))
 }
 
 // Whether the boundary goes exactly once around its middle, and never turns back. Then it's simple,
@@ -173,20 +149,4 @@ fn circles_its_middle(polygon: [Point]) -> Bool {
   }
 
   rises == 1 and max(leftward, rightward) == polygon.size
-}
-
-// Whether a side under one node of the tree clashes with a side under the other.
-fn runs_clash(polygon: [Point], tree: [Bounds], first: Int, second: Int) -> Bool {
-  require first >= 1, second >= 1
-
-  decreases 2 * tree.size - first - second
-
-  if not tree[first].meets(tree[second]) { return false }
-  (upper, lower) = (min(first, second), max(first, second))
-  if upper >= polygon.size {
-    return sides_clash(polygon, upper - polygon.size, lower - polygon.size)
-  }
-
-  // allow(deep-input): Each call goes one level down a balanced tree.
-  runs_clash(polygon, tree, 2 * upper, lower) or runs_clash(polygon, tree, 2 * upper + 1, lower)
 }

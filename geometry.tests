@@ -92,7 +92,7 @@ test "the model agrees on winding polygons that are simple, or nearly" (seed: In
     (x, y) = (polygon[k].x + i32(rng.between(-3, 3)), polygon[k].y + i32(rng.between(-3, 3)))
     longer = polygon[..k] + [Point { x, y }] + polygon[k..]
     is_proper = model.is_proper(longer) or model.is_proper(longer.reversed())
-    expect is_simple(longer) == is_proper
+    expect is_simple(longer) == is_proper and stays_clear(longer, group_size: 1) == is_proper
     if is_proper { polygon = longer }
   }
 }

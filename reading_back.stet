@@ -38,7 +38,7 @@ fn Mesh.parcel_at(self, id: ParcelId, listed: Slot) -> Parcel {
 fn from_least(sides: [Side]) -> List<Point> {
   var first = 0, least = Int.max_value()
   for k, side in sides {
-    rank = Int(side.start.x) * (1 << 32) + (Int(side.start.y) - i32.min_value())
+    rank = side.start.rank()
     first = if rank < least { k } else { first }
     least = min(least, rank)
   }
