@@ -3,7 +3,7 @@ import ./loading
 import ./mesh { expect_sound, leave_stamps }
 import ./model
 import ./referee { Collision }
-import ./samples { at, merge, move, finely_surveyed, rough_edit, split, squares }
+import ./samples { at, merge, move, finely_surveyed, rough_edit, shape, split, squares }
 
 // Checks a report against the model, which takes the edits one at a time.
 fn expect_replays(start: [Parcel], edits: [Edit], report: Report, mesh: Mesh) {
@@ -252,4 +252,25 @@ test "a map works just the same when its strips fill up" (seed: Int) {
     expect Report { ..report, collisions: [] } == expected and mesh.parcels() == plain.parcels()
     expect_sound(mesh)
   }
+}
+
+test "a road that has gained its corners from the lots along it is edited a stretch at a time" {
+  bands = List.filled_by(3, k => {
+    y = i32(10 * k)
+    shape(k, [(0, y), (2000, y), (2000, y + 10), (0, y + 10)])
+  })
+
+  var mesh = loading.link(bands), crew = Crew(), cuts = List<Edit>()
+  for lot in 1..200 {
+    x = i32(10 * lot)
+    cuts.extend([split(0, at(x, 10), at(x, 0), -lot), split(2, at(x, 30), at(x, 20), 2 + lot)])
+  }
+
+  expect crew.run(edit mesh, cuts, 1).refused.is_empty()
+
+  // These are far apart along the road, so the split has no need of what the move holds.
+  edits = [split(1, at(50, 20), at(50, 10), 999), move(1, at(1500, 10), at(1500, 11))]
+  var reloaded = loading.link(mesh.parcels())
+  expect crew.run(edit reloaded, edits, 1) == Report { commit_order: [0, 1] }
+  expect crew.run(edit mesh, edits, 1) == Report { commit_order: [0, 1] }
 }
