@@ -5,6 +5,10 @@ pub fn expect_sound(mesh: Mesh) {
   var slots = mesh.vacant.flatten(), longs = copy mesh.vacant_longs
   expect slots.all(slot => store.peek(slot).is_vacant() and not store.peek(slot).is_stretch())
 
+  // An edit reads all of each piece that it claims, so none may be large, however it was made.
+  most_sides = 4 * mesh.editor.stretch_size
+  expect store.peek_all().all(pieces => pieces.all(each => each.sides.size <= most_sides))
+
   for listing in mesh.directory.listings() {
     if listing.slot.is_long() { longs.push(listing.slot) }
     for slot in checked_pieces(mesh, listing.id, listing.slot) {
