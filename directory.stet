@@ -1,5 +1,5 @@
-// Finds a parcel's slot from its id. Unlike in a Map, a lookup usually reads one line of memory,
-// and that line can be fetched ahead of time.
+// Finds a parcel's slot from its id, and its id from its slot. Unlike in a Map, a lookup usually
+// reads one line of memory, and that line can be fetched ahead of time.
 import ./piece { Slot, nowhere }
 
 // A parcel's number, which the registry chooses.
@@ -14,7 +14,11 @@ fn Entry.id(self) -> ParcelId { Int.wrap((u64(@high) << 32) | @low) }
 
 // A hash table with linear probing, which is at most three eighths full. Each search that goes past
 // its first entry costs a mispredicted branch, and at half full a batch was a tenth slower.
-pub type Directory { entries: List<Entry>, pub readonly size: Size = 0 }
+pub type Directory {
+  entries: List<Entry>,
+  pub readonly size: Size = 0,
+  ids: List<List<ParcelId>> = [],  // The id that was last listed under each slot of each strip.
+}
 
 pub fn Directory.new(expected_size: Size) -> Directory {
   Directory { entries: List.filled(4 * expected_size + 8, empty) }
@@ -46,9 +50,17 @@ pub inline fn Directory.prefetch(self, id: ParcelId) {
 // Returns `nowhere` for an id that isn't listed.
 pub inline fn Directory.get(self, id: ParcelId) -> Slot { @entries[@position(id)].slot }
 
+// An id has to be listed under this slot.
+pub fn Directory.id_at(self, slot: Slot) -> ParcelId { @ids[slot.strip()][slot.index()] }
+
 // This and `remove` return what was listed before.
 pub fn Directory.set(edit self, id: ParcelId, slot: Slot) -> ignorable Slot {
   require slot != nowhere
+
+  @ids.grow_to(slot.strip() + 1, [])
+  edit ids = @ids[slot.strip()]
+  ids.grow_to(slot.index() + 1, 0)
+  ids[slot.index()] = id
 
   edit entry = @entries[@position(id)]
   previous = entry.slot

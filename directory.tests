@@ -14,6 +14,7 @@ test "a directory agrees with a Map" (seed: Int, others: List<Int>) {
     }
 
     expect ids.all(each => directory.get(each) == (plain.get(each) else nowhere))
+    expect plain.all((each, slot) => directory.id_at(slot) == each)
   }
 
   expect directory.size == plain.size

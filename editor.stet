@@ -43,7 +43,7 @@ pub type Editor {
   pub store: Store = Store(),
   pub stretch_size: Size,  // The number of edges that a new stretch gets.
 
-  // Stretches that an edit has pushed out of their boxes, and those that it has made too long.
+  // Stretches that an edit has pushed out of their boxes, and pieces that it has made too long.
   pub escaped: List<Slot> = [],
   pub crowded: List<Slot> = [],
 }
@@ -78,8 +78,9 @@ inline fn Editor.claim_whole(edit self, slot: Slot) fails OutOfReach {
 
 pub fn Editor.most_sides_in_piece(self) -> Size { 3 * @stretch_size }
 
-pub fn Editor.is_crowded(self, stretch: Piece) -> Bool {
-  stretch.is_stretch() and stretch.sides.size > 2 * @stretch_size
+// Any piece gains a corner when a neighbor is split partway along their shared side.
+pub fn Editor.is_crowded(self, grown: Piece) -> Bool {
+  grown.sides.size > @stretch_size * if grown.is_stretch() { 2 } else { 4 }
 }
 
 // Tells the twins of a piece's edges from `first` up to `end` that those are in this piece now.

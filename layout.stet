@@ -36,7 +36,7 @@ fn Mesh.read(
   }
 
   // The claims come first, since undoing a younger edit can move the end of an unread stretch.
-  parcel = @longs[listed.index()]
+  (parcel, id) = (@longs[listed.index()], @directory.id_at(listed))
   for k, stretch in parcel.stretches {
     @editor.store.prefetch_piece(stretch)
     if is_near(stretch, parcel.boxes[k]) { @editor.store.claim(stretch) }
@@ -47,7 +47,7 @@ fn Mesh.read(
     if is_near(stretch, parcel.boxes[k]) {
       @read_piece(stretch, edit reading, edit edges)
     } else {
-      reading.unread[stretch] = Unread { id: parcel.id, box: parcel.boxes[k] }
+      reading.unread[stretch] = Unread { id, box: parcel.boxes[k] }
       edges.push(@stand_in(stretch))
     }
   }
@@ -107,7 +107,7 @@ fn Mesh.lay_out(edit self, id: ParcelId, edges: [Edge], edit reading: Reading) -
 
   current = @directory.get(id)
   listed = if current.is_long() { current } else { @allocate_long() }
-  var parcel = Long { id }, start = 0
+  var parcel = Long {}, start = 0
   while start < edges.size {
     if edges[start].across == unread {
       slot = edges[start].home
@@ -191,16 +191,18 @@ fn Mesh.refit_boxes(edit self) {
   }
 }
 
-// Divides the stretches that have grown too long. Every edit has to be finished.
+// Divides the pieces that have grown too long into stretches. Every edit has to be finished.
 pub fn Mesh.divide_crowded(edit self) {
-  while @editor.crowded.pop() is some(stretch) {
-    if not @editor.is_crowded(@editor.store.peek(stretch)) { continue }
-    listed = @editor.store.peek(stretch).long
-    id = @longs[listed.index()].id
+  while @editor.crowded.pop() is some(crowded) {
+    grown = @editor.store.peek(crowded)
+    if not @editor.is_crowded(grown) { continue }
+    listed = if grown.is_stretch() { grown.long } else { crowded }
+    id = @directory.id_at(listed)
     @editor.store.begin(@take_stamps(1))
     var reading = Reading {}
     {
-      edges = @read(listed, edit reading, (slot, _) => slot == stretch)
+      @editor.store.claim(crowded)
+      edges = @read(listed, edit reading, (slot, _) => slot == crowded)
       @vacate(edit reading)
       @lay_out(id, edges, edit reading)
     } catch _ {

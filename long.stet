@@ -1,12 +1,11 @@
 // A parcel with many corners, such as a road, is stored as a chain of short pieces, which are its
 // *stretches*. An edit only reads the stretches near it.
-import ./directory { ParcelId }
 import ./geometry { Bounds, Point }
 import ./piece { Side, Slot }
 
 // The stretches are in order around the parcel, and there are at least two. Each lies wholly
 // inside its box.
-pub data Long { id: ParcelId, stretches: List<Slot> = [], boxes: List<Bounds> = [] }
+pub data Long { stretches: List<Slot> = [], boxes: List<Bounds> = [] }
 
 // Returns a box for a stretch, with room for its corners to move a little.
 pub fn box_for(sides: [Side]) -> Bounds {

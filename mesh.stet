@@ -204,11 +204,11 @@ fn Mesh.free(edit self, slot: Slot) { @vacant[slot.strip()].push(slot) }
 
 fn Mesh.allocate_long(edit self) -> Slot {
   if @vacant_longs.pop() is some(listed) { return listed }
-  @longs.push(Long { id: 0 })
+  @longs.push(Long {})
   Slot.of_long(@longs.size - 1)
 }
 
 fn Mesh.free_long(edit self, listed: Slot) {
-  @longs[listed.index()] = Long { id: 0 }
+  @longs[listed.index()] = Long {}
   @vacant_longs.push(listed)
 }

@@ -31,13 +31,14 @@ pub fn expect_sound(mesh: Mesh) {
 
 fn checked_pieces(mesh: Mesh, id: ParcelId, listed: Slot) -> List<Slot> {
   store = mesh.editor.store
+  expect mesh.directory.id_at(listed) == id
   if not listed.is_long() {
     expect store.peek(listed).sides.size >= 3 and not store.peek(listed).is_stretch()
     return [listed]
   }
 
   parcel = mesh.longs[listed.index()]
-  expect parcel.id == id and parcel.stretches.size >= 2
+  expect parcel.stretches.size >= 2
   for k, slot in parcel.stretches {
     stretch = store.peek(slot)
     next = store.peek(parcel.stretches[(k + 1) % parcel.stretches.size])
