@@ -58,6 +58,9 @@ pub fn Worker.run(
     }
   }
 
+  // No try goes unreported. An edit that was made, and stood as undone, would be made twice.
+  claim every try_edit(_, stamp) returned standing { @reports(stamp - first_stamp, standing) }
+
   plan.pick(jobs.size, k => (start <= jobs[k].strip) & (jobs[k].strip < end), edit @queue)
   @standings.clear()
   @first_stamp = proof_only(first_stamp)
