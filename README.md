@@ -50,7 +50,7 @@ An edit's age is its place in the list, and the first is the oldest. A batch is 
 
 ## How it works
 
-A *piece* is a parcel's corners side by side in memory, with a link from each edge to the piece across it. A long parcel, such as a road, is a chain of short pieces, and an edit only reads those near it. Each piece has the age of the last edit to claim it, so checking for a conflict is one comparison.
+A *piece* is a parcel's corners side by side in memory, with a link from each edge to the piece across it. A parcel that has or gains many corners, such as a road, is a chain of short pieces. An edit only claims those near it. Each piece has the age of the last edit to claim it, so checking for a conflict is one comparison.
 
 A batch goes in rounds of up to 8,192 edits (batch.stet):
 1. Each worker is lent a band of the map, and makes the edits that start there, in place. They keep their claims and their undo logs.
@@ -63,7 +63,7 @@ A batch goes in rounds of up to 8,192 edits (batch.stet):
     stet build bench/main.stet -o tmp/bench && tmp/bench 100 5000 1
     sh test/whole_county.sh
 
-These times are from a machine with four cores, and up to double when it's busy. The county has 250,000 parcels, 100 of them roads with 200 to 2,000 corners. Half of each batch is bunched in five neighborhoods, and one edit in twenty is refused. Checks that were added after these were timed cost about 3%.
+These times are from a machine with four cores, and up to double when it's busy. The county has 250,000 parcels, 100 of them roads with 200 to 2,000 corners. Half of each batch is bunched in five neighborhoods, and one edit in twenty is refused. Since these were timed, batches have become about 5% slower, loading about 10% slower, and the memory 4 MB larger.
 
 | The county | Four cores | One core |
 |-|-:|-:|
@@ -80,6 +80,8 @@ These times are from a machine with four cores, and up to double when it's busy.
 
 Threads pay when few edits have to be tried again, since one thread does that. So they gain little on a small map, or if many edits split or merge roads, or if one batch uses the same new id in places far apart. The bands are fixed by the parcels that are loaded, so reload a map that has grown from just a few.
 
+An edit of a long parcel still glances at each of its pieces, so it takes longer the more corners the parcel has. Merging a row of 40,000 lots into one parcel, one by one, takes about 5 s, and twice as many take four times as long.
+
 ## What's proved, and what's tested
 
 The proofs are about calls that return. They don't rule out a panic, or an edit that never ends.
@@ -88,7 +90,7 @@ The proofs are about calls that return. They don't rule out a panic, or an edit 
 
 **The report** (referee.stet, batch.stet, worker.stet)
 - The report of `apply_all` has each edit exactly once, as committed or refused, in the list's order. A canceled batch's report has the oldest edits in that way. `commits_before` is the number of older commits.
-- An edit is only committed if its latest try made it, and it hasn't backed off since.
+- An edit is only committed if its latest try made it, and it hasn't backed off since. One that a worker has made is only tried again if it backs off.
 - Each edit that starts in one of the map's strips goes to exactly one worker. Finding its strip is only tested.
 
 **The older edit wins** (store.stet, batch.stet)
@@ -103,14 +105,14 @@ The proofs are about calls that return. They don't rule out a panic, or an edit 
 **Area and geometry** (edits/, proofs/)
 - A move keeps the total area, which is what `land.doubled_area()` returns. So does a split or a merge, unless it lays out a long parcel. The proof leaves out the effect of undoing other edits, and relies on the links that are checked below.
 - `parcel.doubled_area()` is exact, at any coordinates.
-- The test of two segments never misses a crossing or a touch, and a stretch's new box holds all of its corners.
+- The test of two segments never misses a crossing or a touch, and a stretch's new box holds all of its corners. That the right segments are put to that test is only tested.
 
 ### Checked on every call
 
 The package panics if one of these is false.
 - An edit only reads, changes or undoes a piece that it holds. Two reads are let off: the first corner of a far stretch, and which parcel a neighboring stretch belongs to. The compiler checks that there are no others, apart from prefetching.
 - Where an edit adds a corner, moves one or joins two parcels, the pieces on both sides of the edge agree on the points that the proof of area uses.
-- When a long parcel is laid out again, the new pieces have the area of the old ones.
+- When a split, a merge or a gain of corners lays out a long parcel, the new pieces have the area of the old ones.
 
 ### Only tested
 
@@ -120,3 +122,4 @@ The tests compare the package with a plain model of polygons, and with one edit 
 - The total area is unchanged by a whole batch, and is the sum of the parcels' areas.
 - No edit loses twice, and a batch only stops short if it's canceled. Edits that it didn't finish leave nothing behind.
 - `Land.of` accepts just the valid maps, and `parcels()` reads them back.
+- No piece grows large, a map can outgrow the strips that it was loaded with, and a winding boundary is checked promptly.
