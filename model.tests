@@ -121,6 +121,20 @@ fn after_move(parcels: [Parcel], move: Move) -> List<Parcel> fails Refusal {
   moved
 }
 
+pub fn is_as_surveyed(corners: [Point], surveyed: [Point]) -> Bool {
+  (actual, given) = (without_straight(corners), without_straight(surveyed))
+  Set.of(surveyed).size == surveyed.size and given.any(first => {
+    actual == starting_at(given, first) or actual == starting_at(given.reversed(), first)
+  })
+}
+
+fn without_straight(corners: [Point]) -> List<Point> {
+  all = sides(corners)
+  corners.filter(point => {
+    not all.any(((a, b)) => b == point and all.any(((c, d)) => c == b and is_between(point, a, d)))
+  })
+}
+
 fn corners_of(parcels: [Parcel], id: Int) -> List<Point> fails Refusal {
   (parcels.first_where(parcel => parcel.id == id) else fail :no_such_parcel).corners
 }
