@@ -36,7 +36,7 @@ fn Mesh.read(
   }
 
   // The claims come first, since undoing a younger edit can move the end of an unread stretch.
-  (parcel, id) = (@longs[listed.index()], @directory.id_at(listed))
+  (parcel, id) = (@longs.all[listed.index()], @directory.id_at(listed))
   for k, stretch in parcel.stretches {
     @editor.store.prefetch_piece(stretch)
     if is_near(stretch, parcel.boxes[k]) { @editor.store.claim(stretch) }
@@ -123,7 +123,7 @@ fn Mesh.lay_out(edit self, id: ParcelId, edges: [Edge], edit reading: Reading) -
   }
 
   last = parcel.stretches[parcel.stretches.size - 1]
-  @longs[listed.index()] = parcel
+  @longs.set(listed, parcel)
   @list(id, listed)
   last
 }
@@ -186,8 +186,8 @@ fn Mesh.slot_for(edit self, edge: Edge) -> Slot fails OutOfReach {
 // Gives new boxes to the stretches that the edit in hand has pushed out of theirs.
 fn Mesh.refit_boxes(edit self) {
   while @editor.escaped.pop() is some(stretch) {
-    edit parcel = @longs[@editor.store.piece(stretch).long.index()]
-    parcel.boxes[parcel.position_of(stretch)] = long.box_for(@editor.store.piece(stretch).sides)
+    moved = @editor.store.piece(stretch)
+    @longs.set_box(moved.long, stretch, long.box_for(moved.sides))
   }
 }
 

@@ -35,3 +35,57 @@ pub fn Long.bounds(self) -> Bounds {
   for box in @boxes { all = all.union(box) }
   all
 }
+
+// A map's long parcels. From `begin` to `commit` or `undo`, it keeps each one that's changed as it
+// first was. That's one copy, however often it's changed.
+pub type Longs {
+  pub readonly all: List<Long> = [],
+  originals: Map<Int, Long> = Map(),
+  found_count: Size = 0,
+  pub readonly found: ProofOnly<List<Long>> = proof_only([]),  // This is what `undo` goes back to.
+}
+  claim @found.size == @found_count <= @all.size
+  claim every index, original in @originals { @found.get(index) == original }
+  claim every index, was in @found { @originals.has(index) or @all[index] == was }
+
+pub fn Longs.new() -> Longs { Longs {} }
+
+pub fn Longs.begin(edit self) {
+  @originals.clear()
+  (@found_count, @found) = (@all.size, proof_only(@all))
+}
+
+pub fn Longs.commit(edit self) {
+  @originals.clear()
+  (@found_count, @found) = (0, proof_only([]))
+}
+
+// Puts the list back as it was at `begin`.
+pub fn Longs.undo(edit self) {
+  claim @all == old @found
+
+  for index, original in @originals { @all[index] = original }
+  @all.truncate(@found_count)
+  @commit()
+}
+
+// Adds a parcel with no stretches yet, and returns what it's to be listed under.
+pub fn Longs.add(edit self) -> Slot {
+  @all.push(Long {})
+  Slot.of_long(@all.size - 1)
+}
+
+pub fn Longs.set(edit self, listed: Slot, take parcel: Long) {
+  @keep_original(listed.index())
+  @all[listed.index()] = parcel
+}
+
+pub fn Longs.set_box(edit self, listed: Slot, stretch: Slot, box: Bounds) {
+  @keep_original(listed.index())
+  edit parcel = @all[listed.index()]
+  parcel.boxes[parcel.position_of(stretch)] = box
+}
+
+fn Longs.keep_original(edit self, index: Size) {
+  if index < @found_count and not @originals.has(index) { @originals[index] = @all[index] }
+}

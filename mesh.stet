@@ -5,7 +5,7 @@ import parallel
 import ./directory { Directory, ParcelId }
 import ./editor { Edit, Editor, Merge, Refusal, Split }
 import ./geometry { Bounds, Point }
-import ./long { Long }
+import ./long { Long, Longs }
 import ./piece { Side, Slot, Stamp, nowhere }
 import ./proofs/area
 import ./ring { Cornered, Run }
@@ -26,7 +26,7 @@ pub type Mesh {
   pub directory: Directory,
   pub strips: Strips,
   strip_size: Size,  // The most pieces that a strip may have.
-  pub longs: List<Long> = [],
+  pub longs: Longs = Longs(),
   vacant: List<List<Slot>>,  // The slots that can be used again, in each strip.
   vacant_longs: List<Slot> = [],
   last_stamp: Stamp = 0,
@@ -73,7 +73,7 @@ pub fn Mesh.apply_as(edit self, stamp: Stamp, change: Edit) fails Refusal {
 
   claim @editor.store.stamp == stamp and @editor.store.spares_younger(old @editor.store)
   claim if fails {
-    @editor.store.has_contents_of(old @editor.store) and @longs == old @longs
+    @editor.store.has_contents_of(old @editor.store) and @longs.all == old @longs.all
   }
 
   // It keeps the total area. If it lays a long parcel out, `finish_layout` checks that instead.
@@ -98,7 +98,7 @@ fn Mesh.attempt(edit self, change: Edit) fails Refusal | OutOfReach {
   match change {
     :split(split) => @split(split)
     :merge(merge) => @merge(merge)
-    :move_corner(move) => @editor.move_corner(move, @find(move.parcel), @longs)
+    :move_corner(move) => @editor.move_corner(move, @find(move.parcel), @longs.all)
   }
 }
 
@@ -202,13 +202,9 @@ fn Mesh.allocate(edit self, preferred: Int) -> Slot {
 
 fn Mesh.free(edit self, slot: Slot) { @vacant[slot.strip()].push(slot) }
 
-fn Mesh.allocate_long(edit self) -> Slot {
-  if @vacant_longs.pop() is some(listed) { return listed }
-  @longs.push(Long {})
-  Slot.of_long(@longs.size - 1)
-}
+fn Mesh.allocate_long(edit self) -> Slot { @vacant_longs.pop() else @longs.add() }
 
 fn Mesh.free_long(edit self, listed: Slot) {
-  @longs[listed.index()] = Long {}
+  @longs.set(listed, Long {})
   @vacant_longs.push(listed)
 }

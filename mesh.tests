@@ -26,7 +26,7 @@ pub fn expect_sound(mesh: Mesh) {
   expect Set.of(slots).size == slots.size
     and slots.size == store.peek_all().sum(pieces => pieces.size)
   expect store.peek_all().all(pieces => pieces.all(each => each.holder <= mesh.last_stamp))
-  expect Set.of(longs).size == longs.size and longs.size == mesh.longs.size
+  expect Set.of(longs).size == longs.size and longs.size == mesh.longs.all.size
 }
 
 fn checked_pieces(mesh: Mesh, id: ParcelId, listed: Slot) -> List<Slot> {
@@ -37,7 +37,7 @@ fn checked_pieces(mesh: Mesh, id: ParcelId, listed: Slot) -> List<Slot> {
     return [listed]
   }
 
-  parcel = mesh.longs[listed.index()]
+  parcel = mesh.longs.all[listed.index()]
   expect parcel.stretches.size >= 2
   for k, slot in parcel.stretches {
     stretch = store.peek(slot)

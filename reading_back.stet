@@ -29,7 +29,10 @@ fn Mesh.parcel_at(self, id: ParcelId, listed: Slot) -> Parcel {
   }
 
   var sides = List<Side>()
-  for slot in @longs[listed.index()].stretches { sides.extend(@editor.store.peek(slot).edges()) }
+  for slot in @longs.all[listed.index()].stretches {
+    sides.extend(@editor.store.peek(slot).edges())
+  }
+
   Parcel { id, corners: from_least(sides) }
 }
 

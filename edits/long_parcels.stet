@@ -46,7 +46,7 @@ fn Mesh.merge_long(edit self, merge: Merge, listed: Slot, absorbed: Slot)
 }
 
 fn Mesh.bounds(self, listed: Slot) -> Bounds {
-  if listed.is_long() { return @longs[listed.index()].bounds() }
+  if listed.is_long() { return @longs.all[listed.index()].bounds() }
   piece.bounds(@editor.store.piece(listed).sides)
 }
 

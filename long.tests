@@ -1,0 +1,36 @@
+import random { Rng }
+import ./samples { at }
+
+fn any_box(edit rng: Rng) -> Bounds { Bounds.of(at(0, 0), at(i32(rng.below(99)), 0)) }
+
+// Changes or adds a few parcels, each of which has one stretch.
+fn scribble(edit longs: Longs, edit rng: Rng) {
+  stretch = Slot.at(0, 0)
+  for _ in 0..rng.below(8) {
+    index = rng.below(longs.all.size + 1)
+    if index < longs.all.size and rng.chance(0.5) {
+      longs.set_box(Slot.of_long(index), stretch, any_box(edit rng))
+    } else {
+      listed = if index < longs.all.size { Slot.of_long(index) } else { longs.add() }
+      longs.set(listed, Long { stretches: [stretch], boxes: [any_box(edit rng)] })
+    }
+  }
+}
+
+test "long parcels go back to how they were at the last `begin`" (seed: Int) {
+  var rng = random.new(seed), longs = Longs()
+  for _ in 0..5 {
+    scribble(edit longs, edit rng)
+    expect longs.originals.is_empty()
+
+    before = copy longs.all
+    longs.begin()
+    scribble(edit longs, edit rng)
+    longs.undo()
+    expect longs.all == before
+
+    longs.begin()
+    scribble(edit longs, edit rng)
+    longs.commit()
+  }
+}
