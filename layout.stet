@@ -68,8 +68,8 @@ fn Mesh.read_piece(self, slot: Slot, edit reading: Reading, edit edges: List<Edg
   }
 }
 
-// Empties the pieces that were read, so that `lay_out` can use them. From here on, the edit can't
-// be refused, since the directory and the lists of stretches have no undo log.
+// Empties the pieces that were read, so that `lay_out` can use them. From here on, the split or the
+// merge can't be refused, since only an open journal could undo the directory and the stretches.
 fn Mesh.vacate(edit self, edit reading: Reading) {
   for slot in reading.slots {
     reading.area_owed += @editor.store.piece(slot).doubled_area()

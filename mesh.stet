@@ -1,5 +1,5 @@
 // The whole map: its pieces, and which parcel each one belongs to.
-part edits/long_parcels, layout, reading_back
+part edits/long_parcels, journal, layout, reading_back
 
 import parallel
 import ./directory { Directory, ParcelId }
@@ -29,6 +29,7 @@ pub type Mesh {
   pub longs: Longs = Longs(),
   vacant: List<List<Slot>>,  // The slots that can be used again, in each strip.
   vacant_longs: List<Slot> = [],
+  journal: Journal = Journal {},
   last_stamp: Stamp = 0,
 }
 
@@ -149,13 +150,16 @@ fn Mesh.merge(edit self, merge: Merge) fails Refusal | OutOfReach {
   @give_up(merge.absorbed)
 }
 
-fn Mesh.list(edit self, id: ParcelId, slot: Slot) {
+// The directory and the vacant slots only change below here, so that the journal misses nothing.
+inline fn Mesh.list(edit self, id: ParcelId, slot: Slot) {
   previous = @directory.set(id, slot)
+  @journal.note(:listed(id, previous))
   if previous != slot and previous.is_long() { @free_long(previous) }
 }
 
-fn Mesh.unlist(edit self, id: ParcelId) {
+inline fn Mesh.unlist(edit self, id: ParcelId) {
   previous = @directory.remove(id)
+  @journal.note(:listed(id, previous))
   if previous.is_long() { @free_long(previous) }
 }
 
@@ -164,7 +168,7 @@ pub fn Mesh.reserve(edit self, id: ParcelId, strip: Int) -> Slot {
   listed = @directory.get(id)
   if listed != nowhere { return listed }
   slot = @allocate(strip)
-  @directory.set(id, slot)
+  @list(id, slot)
   slot
 }
 
@@ -172,7 +176,7 @@ pub fn Mesh.reserve(edit self, id: ParcelId, strip: Int) -> Slot {
 fn Mesh.give_up(edit self, id: ParcelId) fails OutOfReach {
   listed = @directory.get(id)
   if listed == nowhere or @has_parcel(listed) { return }
-  @directory.remove(id)
+  @unlist(id)
   @free(listed)
 }
 
@@ -180,12 +184,18 @@ fn Mesh.give_up(edit self, id: ParcelId) fails OutOfReach {
 pub fn Mesh.unlist_if_vacant(edit self, id: ParcelId) {
   listed = @directory.get(id)
   if listed == nowhere or listed.is_long() or not @editor.store.peek(listed).is_vacant() { return }
-  @directory.remove(id)
+  @unlist(id)
   @free(listed)
 }
 
 // Returns the slot of a vacant piece, in this strip unless it's full.
 fn Mesh.allocate(edit self, preferred: Int) -> Slot {
+  slot = @find_room(preferred)
+  @journal.note(:allocated(slot))
+  slot
+}
+
+inline fn Mesh.find_room(edit self, preferred: Int) -> Slot {
   claim @own_area() == old @own_area()
 
   for step in 0..@vacant.size {
@@ -200,11 +210,18 @@ fn Mesh.allocate(edit self, preferred: Int) -> Slot {
   @editor.store.add_piece(spare, @strip_size) else panic("a new strip has room")
 }
 
-fn Mesh.free(edit self, slot: Slot) { @vacant[slot.strip()].push(slot) }
+fn Mesh.free(edit self, slot: Slot) {
+  @vacancies(slot).push(slot)
+  @journal.note(:freed(slot))
+}
 
-fn Mesh.allocate_long(edit self) -> Slot { @vacant_longs.pop() else @longs.add() }
+fn Mesh.allocate_long(edit self) -> Slot {
+  listed = @vacant_longs.pop() else return @longs.add()
+  @journal.note(:allocated(listed))
+  listed
+}
 
 fn Mesh.free_long(edit self, listed: Slot) {
   @longs.set(listed, Long {})
-  @vacant_longs.push(listed)
+  @free(listed)
 }

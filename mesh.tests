@@ -1,3 +1,7 @@
+import random
+import ./loading
+import ./samples { finely_surveyed, rough_edit, squares }
+
 // Checks every link and box, and that each piece is either one parcel's or free to be used again.
 pub fn expect_sound(mesh: Mesh) {
   store = mesh.editor.store
@@ -53,3 +57,30 @@ fn checked_pieces(mesh: Mesh, id: ParcelId, listed: Slot) -> List<Slot> {
 }
 
 pub fn leave_stamps(edit mesh: Mesh, count: u32) { mesh.last_stamp = Stamp.max_value() - count }
+
+test "a journal and the store's log take back any run of edits" (seed: Int) {
+  var rng = random.new(seed)
+  start = finely_surveyed(squares(2, 2), 1)
+  var mesh = loading.link(start, [1, 2, 16][rng.below(3)], strip_size: rng.between(4, 40))
+  for _ in 0..8 {
+    (before, longs) = (mesh.parcels(), copy mesh.longs.all)
+    mesh.editor.store.begin(mesh.take_stamps(1))
+    mesh.open_journal()
+    for _ in 0..12 {
+      // A refused edit may leave its changes half made, so each is tried on a copy.
+      var next = copy mesh
+      next.attempt(rough_edit(edit rng, mesh.parcels(), id_count: 7)) catch _ { continue }
+      next.refit_boxes()
+      mesh = next
+    }
+
+    mesh.undo_journal()
+    mesh.editor.store.undo_changes()
+    mesh.editor.store.commit()
+    expect mesh.parcels() == before and mesh.longs.all == longs
+    expect_sound(mesh)
+    for _ in 0..4 {
+      mesh.apply(rough_edit(edit rng, mesh.parcels(), id_count: 7)) catch _ {}
+    }
+  }
+}
