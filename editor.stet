@@ -1,6 +1,6 @@
 // Makes one edit at a time, by following links from the parcel that it names. The map is changed in
 // place, and a log keeps what's needed to undo that until the edit is committed.
-part edits/merging, edits/moving, edits/splitting
+part edits/merging, edits/moving, edits/splitting, refusal
 
 import ./directory { ParcelId }
 import ./geometry { Point, after, before }
@@ -22,22 +22,6 @@ pub data Merge { parcel: ParcelId, absorbed: ParcelId }
 
 // Moves the corner of `parcel` that's at `from`, for all of the parcels that share it.
 pub data Move { parcel: ParcelId, from: Point, to: Point }
-
-pub table Refusal | description: Str {
-  no_such_parcel  | "there is no such parcel"
-  id_in_use       | "the new parcel's id is in use"
-  not_on_boundary | "an end of the cut isn't on the parcel's boundary"
-  cut_not_inside  | "the cut doesn't stay inside the parcel"
-  not_neighbors   | "the parcels don't share a side"
-  would_enclose   | "the merged parcel would surround another"
-  no_such_corner  | "the parcel has no corner there"
-  would_overlap   | "a boundary would cross or touch another"
-  changes_outline | "the map's outline would change"
-}
-
-pub Refusal is Shown {
-  fn text(self) -> Text uses nothing { @description }
-}
 
 pub type Editor {
   pub store: Store = Store(),

@@ -19,6 +19,7 @@ pub type Split = editor.Split
 pub type Merge = editor.Merge
 pub type Move = editor.Move
 pub type Refusal = editor.Refusal
+pub type Cause = editor.Cause
 pub type Report = referee.Report
 pub type Refused = referee.Refused
 pub type Collision = referee.Collision

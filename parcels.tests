@@ -164,7 +164,28 @@ test "a long parcel can't be turned inside out" {
 }
 
 test "a long run agrees with the model too, and meets every kind of refusal" {
-  expect compare_with_model(1, 3000, each(2, 16)) == Set.of(Refusal.all)
+  expect compare_with_model(1, 3000, each(2, 16)) == Set.of(plain_refusals)
+}
+
+const plain_refusals: List<Refusal> = [
+  :no_such_parcel,
+  :id_in_use,
+  :not_on_boundary,
+  :cut_not_inside,
+  :not_neighbors,
+  :would_enclose,
+  :no_such_corner,
+  :would_overlap,
+  :changes_outline,
+]
+
+test "a refusal says why, and for a deed, where" {
+  expect plain_refusals.map(refusal => refusal.cause()) + [:not_as_surveyed, :area_out_of_bounds]
+    == Cause.all
+  expect "{Refusal.not_neighbors}" == "the parcels don't share a side"
+  expect "{Refusal.at_survey(0, :not_as_surveyed)}" == "survey 0: not as surveyed"
+  expect "{Refusal.at_step(1, :no_such_parcel)}" == "step 1: there is no such parcel"
+  expect "{Refusal.at_area(2, :area_out_of_bounds)}" == "area 2: area out of bounds"
 }
 
 test "edits agree with the model at the largest coordinates too" (seed: Int) {

@@ -60,7 +60,7 @@ fn run<E>(folder: Path, apply: fn(edit Land, [Edit]) -> Report fails E) {
     refused += report.refused.size
     collisions += report.collisions.size
     for each in report.refused {
-      digest.add([each.index, Int(each.reason), each.commits_before])
+      digest.add([each.index, Int(each.reason.cause()), each.commits_before])
     }
   }
 
