@@ -1,7 +1,8 @@
 // Makes one edit at a time, by following links from the parcel that it names. The map is changed in
 // place, and a log keeps what's needed to undo that until the edit is committed.
-part edits/merging, edits/moving, edits/splitting, refusal
+part edits/checking, edits/merging, edits/moving, edits/splitting, refusal
 
+import ./checks { Area, Survey }
 import ./directory { ParcelId }
 import ./geometry { Point, after, before }
 import ./long { Long }
@@ -11,7 +12,8 @@ import ./ring { Run }
 import ./store { OutOfReach, Saved, Store }
 import ./sweep { Sweep }
 
-pub type Edit = split(Split) | merge(Merge) | move_corner(Move)
+// A deed is in a box, since it would otherwise make every edit twice as large.
+pub type Edit = split(Split) | merge(Merge) | move_corner(Move) | deed(Box<Deed>)
 
 // Cuts `parcel` along a straight line between two points of its boundary. The part on the right,
 // looking from `from` to `to`, becomes `new_parcel`.
@@ -22,6 +24,24 @@ pub data Merge { parcel: ParcelId, absorbed: ParcelId }
 
 // Moves the corner of `parcel` that's at `from`, for all of the parcels that share it.
 pub data Move { parcel: ParcelId, from: Point, to: Point }
+
+// Steps that stand or fall together. The surveys are checked before the first, and the areas after
+// the last. The items of all three lists are the deed's *clauses*.
+pub data Deed { surveys: List<Survey> = [], steps: List<Step> = [], areas: List<Area> = [] }
+
+pub type Step = split(Split) | merge(Merge) | move_corner(Move)
+
+// Returns what a plain edit does, or none for a deed.
+pub inline fn as_step(change: Edit) -> Step? {
+  match change {
+    :split(split) => :split(split)
+    :merge(merge) => :merge(merge)
+    :move_corner(move) => :move_corner(move)
+    :deed(_) => none
+  }
+}
+
+pub fn clause_count(deed: Deed) -> Size { deed.surveys.size + deed.steps.size + deed.areas.size }
 
 pub type Editor {
   pub store: Store = Store(),
@@ -47,7 +67,15 @@ pub inline fn Editor.attempt(edit self, change: Edit, first: Slot, second: Slot,
     :split(split) => @split_piece(split, first, second)
     :merge(_) => @merge_pieces(first, second)
     :move_corner(move) => @move_within_boxes(move, first, longs)
+    :deed(_) => fail OutOfReach {}
   }
+}
+
+// Whether there's a parcel in the slot that an id is listed under. If that's a piece, it's claimed.
+pub fn Editor.has_parcel(edit self, listed: Slot) -> Bool fails OutOfReach {
+  if listed == nowhere or listed.is_long() { return listed.is_long() }
+  @store.claim(listed)
+  not @store.piece(listed).is_vacant()
 }
 
 inline fn Editor.claim_parcel(edit self, slot: Slot) fails Refusal | OutOfReach {

@@ -103,6 +103,7 @@ fn Surveyor.try_edit(edit self, new_id: Int) -> Edit? {
       @note_sides(merge.parcel)
     }
     :move_corner(_) => @note_sides(id)
+    :deed(_) => panic("the surveyor only makes plain edits")
   }
 
   change

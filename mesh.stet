@@ -1,9 +1,9 @@
 // The whole map: its pieces, and which parcel each one belongs to.
-part edits/long_parcels, journal, layout, reading_back
+part edits/deeds, edits/long_parcels, journal, layout, reading_back
 
 import parallel
 import ./directory { Directory, ParcelId }
-import ./editor { Edit, Editor, Merge, Refusal, Split }
+import ./editor { Deed, Edit, Editor, Merge, Move, Refusal, Split, Step }
 import ./geometry { Bounds, Point }
 import ./long { Long, Longs }
 import ./piece { Side, Slot, Stamp, nowhere }
@@ -99,21 +99,16 @@ fn Mesh.attempt(edit self, change: Edit) fails Refusal | OutOfReach {
   match change {
     :split(split) => @split(split)
     :merge(merge) => @merge(merge)
-    :move_corner(move) => @editor.move_corner(move, @find(move.parcel), @longs.all)
+    :move_corner(move) => @move_corner(move)
+    :deed(deed) => @attempt_deed(deed.value)
   }
 }
 
 // Returns the slot that a parcel is listed under, and claims it if it's a piece.
 fn Mesh.find(edit self, id: ParcelId) -> Slot fails Refusal | OutOfReach {
   listed = @directory.get(id)
-  if not @has_parcel(listed) { fail Refusal.no_such_parcel }
+  if not @editor.has_parcel(listed) { fail Refusal.no_such_parcel }
   listed
-}
-
-fn Mesh.has_parcel(edit self, listed: Slot) -> Bool fails OutOfReach {
-  if listed == nowhere or listed.is_long() { return listed.is_long() }
-  @editor.store.claim(listed)
-  not @editor.store.piece(listed).is_vacant()
 }
 
 fn Mesh.split(edit self, split: Split) fails Refusal | OutOfReach {
@@ -122,7 +117,7 @@ fn Mesh.split(edit self, split: Split) fails Refusal | OutOfReach {
   }
 
   listed = @find(split.parcel)
-  if @has_parcel(@directory.get(split.new_parcel)) { fail Refusal.id_in_use }
+  if @editor.has_parcel(@directory.get(split.new_parcel)) { fail Refusal.id_in_use }
 
   // A piece that was reserved for the new id may be far from here.
   @give_up(split.new_parcel)
@@ -150,6 +145,10 @@ fn Mesh.merge(edit self, merge: Merge) fails Refusal | OutOfReach {
   @give_up(merge.absorbed)
 }
 
+inline fn Mesh.move_corner(edit self, move: Move) fails Refusal | OutOfReach {
+  @editor.move_corner(move, @find(move.parcel), @longs.all)
+}
+
 // The directory and the vacant slots only change below here, so that the journal misses nothing.
 inline fn Mesh.list(edit self, id: ParcelId, slot: Slot) {
   previous = @directory.set(id, slot)
@@ -175,7 +174,7 @@ pub fn Mesh.reserve(edit self, id: ParcelId, strip: Int) -> Slot {
 // Frees an id's piece for the edit in hand, if that's vacant.
 fn Mesh.give_up(edit self, id: ParcelId) fails OutOfReach {
   listed = @directory.get(id)
-  if listed == nowhere or @has_parcel(listed) { return }
+  if listed == nowhere or @editor.has_parcel(listed) { return }
   @unlist(id)
   @free(listed)
 }

@@ -1,6 +1,7 @@
 // A slow, plain version of the map, as a list of polygons with no links. It calls none of the
-// package's code. It makes each change and then judges the result.
-import ./editor { Edit, Merge, Move, Refusal, Split }
+// package's code, apart from naming a refusal's cause. It makes each change and then judges the
+// result.
+import ./editor { Deed, Edit, Merge, Move, Refusal, Split }
 import ./geometry { Point }
 import ./loading { BadMap }
 import ./mesh { Parcel }
@@ -11,6 +12,7 @@ pub fn apply(parcels: [Parcel], change: Edit) -> List<Parcel> fails Refusal {
     :split(split) => after_split(parcels, split)
     :merge(merge) => after_merge(parcels, merge)
     :move_corner(move) => after_move(parcels, move)
+    :deed(deed) => after_deed(parcels, deed.value)
   }
 
   normalized(changed)
@@ -119,6 +121,33 @@ fn after_move(parcels: [Parcel], move: Move) -> List<Parcel> fails Refusal {
   if not moved.all(parcel => is_proper(parcel.corners)) { fail :would_overlap }
   if outline_bends(moved) != outline_bends(parcels) { fail :changes_outline }
   moved
+}
+
+fn after_deed(parcels: [Parcel], deed: Deed) -> List<Parcel> fails Refusal {
+  for k, survey in deed.surveys {
+    corners = corners_of(parcels, survey.parcel) catch _ { fail :at_survey(k, :no_such_parcel) }
+    if not is_as_surveyed(corners, survey.corners) { fail :at_survey(k, :not_as_surveyed) }
+  }
+
+  var changed = copy parcels
+  for k, step in deed.steps {
+    changed = match step {
+      :split(split) => after_split(changed, split)
+      :merge(merge) => after_merge(changed, merge)
+      :move_corner(move) => after_move(changed, move)
+    } catch refusal {
+      fail :at_step(k, refusal.cause())
+    }
+  }
+
+  for k, area in deed.areas {
+    corners = corners_of(changed, area.parcel) catch _ { fail :at_area(k, :no_such_parcel) }
+    if signed_area(corners) < area.least or signed_area(corners) > area.most {
+      fail :at_area(k, :area_out_of_bounds)
+    }
+  }
+
+  changed
 }
 
 pub fn is_as_surveyed(corners: [Point], surveyed: [Point]) -> Bool {

@@ -5,6 +5,7 @@ pub module
 import cores
 import tasks
 import ./batch { Crew }
+import ./checks
 import ./editor
 import ./geometry
 import ./loading
@@ -18,6 +19,10 @@ pub type Edit = editor.Edit
 pub type Split = editor.Split
 pub type Merge = editor.Merge
 pub type Move = editor.Move
+pub type Deed = editor.Deed
+pub type Step = editor.Step
+pub type Survey = checks.Survey
+pub type Area = checks.Area
 pub type Refusal = editor.Refusal
 pub type Cause = editor.Cause
 pub type Report = referee.Report

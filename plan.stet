@@ -4,7 +4,7 @@
 // So claiming that piece claims the id.
 import parallel
 import ./directory { ParcelId }
-import ./editor { Edit }
+import ./editor { Deed, Edit, Step }
 import ./mesh { Mesh }
 import ./piece { Slot, max_strips, nowhere }
 import ./referee { Standing }
@@ -12,10 +12,10 @@ import ./referee { Standing }
 // No worker is lent this strip. It's for the edits that name a parcel which can't exist.
 pub const no_strip: u8 = max_strips
 
-pub type Kind = split | merge | move_corner
+pub type Kind = split | merge | move_corner | check | deed
 
-// The slots of the parcels that an edit names, and the strip that it starts in. A move names the
-// same parcel twice.
+// The slots of the parcels that an edit or a clause names, and the strip that it starts in. A move
+// or a check names the same parcel twice. A deed names none itself.
 pub data Job {
   first: Slot = nowhere,
   second: Slot = nowhere,
@@ -24,9 +24,19 @@ pub data Job {
 }
 
 // The lists are kept from one round to the next, so that their memory is used again.
-pub type Plan { pub readonly jobs: List<Job> = [], names: List<Names> = [], picked: List<u32> = [] }
+pub type Plan {
+  pub readonly jobs: List<Job> = [],
+  names: List<Names> = [],
+  picked: List<u32> = [],
+
+  // The deeds' surveys, steps and areas, all in order. Edit k has those from `starts[k]` up to
+  // `starts[k + 1]`.
+  clauses: List<Clause> = [],
+  starts: List<Size> = [],
+}
 
 data Names { first: ParcelId = 0, second: ParcelId = 0 }
+data Clause { job: Job = Job {}, names: Names = Names {} }
 
 pub fn Plan.new() -> Plan { Plan {} }
 
@@ -49,42 +59,65 @@ pub fn Plan.make(edit self, edit mesh: Mesh, edits: [Edit], thread_count: Size) 
     )
   })
 
-  @reserve_ids(edit mesh, edits)
+  @look_up_clauses(mesh, edits, share)
+  @reserve_ids(edit mesh)
 }
 
-// An id that isn't listed yet may be given out by a split, so those edits are taken in order.
-fn Plan.reserve_ids(edit self, edit mesh: Mesh, edits: [Edit]) {
+// An id that isn't listed yet may be given out by a split, so those edits are taken in order. So
+// are all deeds.
+fn Plan.reserve_ids(edit self, edit mesh: Mesh) {
   pick(@jobs.size, k => (@jobs[k].first == nowhere) | (@jobs[k].second == nowhere), edit @picked)
   for turn, k in @picked {
     if @picked.get(turn + 2 * lead) is some(later) { @names.prefetch(later) }
     if @picked.get(turn + lead) is some(later) { mesh.directory.prefetch(@names[later].second) }
 
-    edit job = @jobs[k]
-    if job.first == nowhere {
-      job.first = mesh.directory.get(@names[k].first)
-      job.strip = starting_strip(mesh, job.first, edits[k])
+    if @jobs[k].kind is :deed {
+      @jobs[k].strip = reserve_for_deed(edit mesh, edit @clauses, @starts[k], @starts[k + 1])
+    } else {
+      reserve_for(edit mesh, edit @jobs[k], @names[k])
     }
-
-    if job.first != nowhere and job.second == nowhere {
-      id = @names[k].second
-      job.second = if job.kind is :split {
-        mesh.reserve(id, job.strip)
-      } else {
-        mesh.directory.get(id)
-      }
-    }
-
-    if job.first == nowhere or job.second == nowhere { job.strip = no_strip }
   }
+}
+
+// Returns the strip that the deed starts in. If no clause has one, any worker will do.
+inline fn reserve_for_deed(edit mesh: Mesh, edit clauses: [Clause], start: Int, end: Int) -> u8 {
+  var strip = no_strip
+  for k in start..end {
+    if clauses.get(k + lead) is some(later) { mesh.directory.prefetch(later.names.second) }
+
+    edit clause = clauses[k]
+    reserve_for(edit mesh, edit clause.job, clause.names)
+    if strip == no_strip { strip = clause.job.strip }
+  }
+
+  if strip == no_strip { 0 } else { strip }
+}
+
+inline fn reserve_for(edit mesh: Mesh, edit job: Job, names: Names) {
+  // An id that has only been listed since the round began has a vacant piece, so it isn't long.
+  if job.first == nowhere {
+    job.first = mesh.directory.get(names.first)
+    job.strip = u8(job.first.strip())
+  }
+
+  if job.first != nowhere and job.second == nowhere {
+    job.second = if job.kind is :split {
+      mesh.reserve(names.second, job.strip)
+    } else {
+      mesh.directory.get(names.second)
+    }
+  }
+
+  if job.first == nowhere or job.second == nowhere { job.strip = no_strip }
 }
 
 fn look_up(mesh: Mesh, edits: [Edit], edit jobs: [Job], edit names: [Names]) {
   for k in 0..edits.size + lead {
     if k < edits.size {
-      (jobs[k].kind, names[k]) = match edits[k] {
-        :split(split) => (Kind.split, Names { first: split.parcel, second: split.new_parcel })
-        :merge(merge) => (Kind.merge, Names { first: merge.parcel, second: merge.absorbed })
-        :move_corner(move) => (Kind.move_corner, Names { first: move.parcel, second: move.parcel })
+      (jobs[k].kind, names[k]) = if editor.as_step(edits[k]) is some(step) {
+        names_in(step)
+      } else {
+        (Kind.deed, Names {})
       }
 
       mesh.directory.prefetch(names[k].first)
@@ -93,38 +126,104 @@ fn look_up(mesh: Mesh, edits: [Edit], edit jobs: [Job], edit names: [Names]) {
 
     if k >= lead {
       edit job = jobs[k - lead]
-      job.first = mesh.directory.get(names[k - lead].first)
-      job.second = mesh.directory.get(names[k - lead].second)
-      job.strip = starting_strip(mesh, job.first, edits[k - lead])
+      if job.kind is :deed {
+        job = Job { kind: :deed }
+      } else {
+        find_slots(mesh, edit job, names[k - lead], () => editor.as_step(edits[k - lead]))
+      }
     }
   }
 }
 
-inline fn starting_strip(mesh: Mesh, listed: Slot, change: Edit) -> u8 {
-  if not listed.is_long() { return u8(listed.strip()) }
-  match change {
-    :split(split) => u8(mesh.strips.of(split.from))
-    :merge(_) => 0  // No worker can make it anyway.
-    :move_corner(move) => u8(mesh.strips.of(move.from))
+// Each thread takes the clauses of `share` edits.
+fn Plan.look_up_clauses(edit self, mesh: Mesh, edits: [Edit], share: Size) {
+  @starts.grow_to(edits.size + 1, 0)
+  var count: Size = 0
+  for k, change in edits {
+    if change is :deed(deed) { count += editor.clause_count(deed.value) }
+    @starts[k + 1] = count
+  }
+
+  if count == 0 { return @clauses.clear() }
+  @clauses.grow_to(count, Clause {})
+  @clauses.truncate(count)
+  bounds =
+    List.filled_by(edits.size.ceil_div(share) + 1, part => @starts[min(part * share, edits.size)])
+  parallel.parts(edit @clauses, bounds, (part, edit clauses) => {
+    var done = 0
+    for change in edits.chunk_up_to(part, share) {
+      :deed(deed) = change else continue
+      look_up_deed(mesh, deed.value, edit clauses[done..])
+      done += editor.clause_count(deed.value)
+    }
+  })
+}
+
+fn look_up_deed(mesh: Mesh, deed: Deed, edit clauses: [Clause]) {
+  first_step = deed.surveys.size
+  for k, survey in deed.surveys { clauses[k] = check_of(survey.parcel) }
+  for k, step in deed.steps {
+    (kind, names) = names_in(step)
+    clauses[first_step + k] = Clause { job: Job { kind }, names }
+  }
+
+  for k, area in deed.areas {
+    clauses[first_step + deed.steps.size + k] = check_of(area.parcel)
+  }
+
+  for k, edit clause in clauses[..editor.clause_count(deed)] {
+    find_slots(mesh, edit clause.job, clause.names, () => deed.steps.get(k - first_step))
+  }
+}
+
+fn check_of(id: ParcelId) -> Clause {
+  Clause { job: Job { kind: :check }, names: Names { first: id, second: id } }
+}
+
+inline fn names_in(step: Step) -> (Kind, Names) {
+  match step {
+    :split(split) => (Kind.split, Names { first: split.parcel, second: split.new_parcel })
+    :merge(merge) => (Kind.merge, Names { first: merge.parcel, second: merge.absorbed })
+    :move_corner(move) => (Kind.move_corner, Names { first: move.parcel, second: move.parcel })
+  }
+}
+
+// A long parcel isn't in any one strip, so there it goes by the job's step. A check has none.
+inline fn find_slots(mesh: Mesh, edit job: Job, names: Names, step_of: fn() -> Step?) {
+  job.first = mesh.directory.get(names.first)
+  job.second = mesh.directory.get(names.second)
+  job.strip = u8(job.first.strip())
+  if not job.first.is_long() { return }
+  job.strip = match step_of() {
+    some(:split(split)) => u8(mesh.strips.of(split.from))
+    some(:merge(_)) => 0  // No worker can make it anyway.
+    some(:move_corner(move)) => u8(mesh.strips.of(move.from))
+    none => no_strip
   }
 }
 
 // Takes the ids of absorbed parcels and refused splits out of the directory, unless a later edit
 // has used them.
 pub fn Plan.unlist_vacant(edit self, edit mesh: Mesh, standings: [Standing]) {
-  pick(@jobs.size, k => {
-    is_made = standings[k] is :made
-    ((@jobs[k].kind is :merge) & is_made) | ((@jobs[k].kind is :split) & (not is_made))
-  }, edit @picked)
-
+  pick(@jobs.size, k => may_leave_vacant(@jobs[k].kind, standings[k]), edit @picked)
   for turn, k in @picked {
     if @picked.get(turn + lead) is some(later) {
       mesh.directory.prefetch(@names[later].second)
       mesh.editor.store.prefetch_piece(@jobs[later].second)
     }
 
-    mesh.unlist_if_vacant(@names[k].second)
+    if @jobs[k].kind is not :deed { mesh.unlist_if_vacant(@names[k].second) }
+    for clause in @clauses[@starts[k]..@starts[k + 1]] {
+      if may_leave_vacant(clause.job.kind, standings[k]) {
+        mesh.unlist_if_vacant(clause.names.second)
+      }
+    }
   }
+}
+
+inline fn may_leave_vacant(kind: Kind, standing: Standing) -> Bool {
+  is_made = standing is :made
+  ((kind is :merge) & is_made) | ((kind is :split) & (not is_made)) | (kind is :deed)
 }
 
 // Lists the numbers below `count` that pass a test, without a branch that could be mispredicted.

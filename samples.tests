@@ -1,6 +1,7 @@
 // Small maps and edits that the tests share.
 import random { Rng }
-import ./editor { Edit, Merge, Move, Split }
+import ./checks { Area, Survey }
+import ./editor { Deed, Edit, Merge, Move, Split }
 import ./geometry { Point }
 import ./mesh { Parcel }
 
@@ -45,6 +46,17 @@ pub fn split(parcel: Int, from: Point, to: Point, new_parcel: Int) -> Edit {
 
 pub fn merge(parcel: Int, absorbed: Int) -> Edit { :merge(Merge { parcel, absorbed }) }
 
+pub fn deed(plain: [Edit], take areas: List<Area> = [], take surveys: List<Survey> = []) -> Edit {
+  steps = plain.map(change => editor.as_step(change) else panic("a step isn't a deed"))
+  :deed(Box.of(Deed { surveys, steps, areas }))
+}
+
+pub fn area(parcel: Int, least: i128, most: i128) -> Area { Area { parcel, least, most } }
+
+pub fn survey(parcel: Int, corners: [(i32, i32)]) -> Survey {
+  Survey { parcel, corners: shape(parcel, corners).corners }
+}
+
 // Makes up an edit that may well be refused. Its points are on or near the parcel's corners and
 // sides, so on a small map they often line up exactly with others.
 pub fn rough_edit(edit rng: Rng, parcels: [Parcel], reach: Int = 3, id_count: Int = 40) -> Edit {
@@ -87,6 +99,7 @@ pub fn enlarged_edit(change: Edit) -> Edit {
   match change {
     :split(cut) => split(cut.parcel, enlarged(cut.from), enlarged(cut.to), cut.new_parcel)
     :merge(_) => change
+    :deed(_) => panic("only a plain edit is enlarged")
     :move_corner(step) => move(step.parcel, enlarged(step.from), enlarged(step.to))
   }
 }

@@ -195,6 +195,11 @@ fn Editor.check_long(edit self, sweep: Sweep, parcel: Long) fails Refusal | OutO
 }
 
 fn Editor.doubled_area(edit self, parcel: Long) -> i128 fails OutOfReach {
+  piece.doubled_area(@boundary(parcel))
+}
+
+// Claims each stretch of a long parcel, and returns all of its sides.
+fn Editor.boundary(edit self, parcel: Long) -> List<Side> fails OutOfReach {
   claim @store.has_only_claimed_since(old @store)
 
   var sides = List<Side>()
@@ -203,7 +208,7 @@ fn Editor.doubled_area(edit self, parcel: Long) -> i128 fails OutOfReach {
     sides.extend(@store.piece(slot).edges())
   }
 
-  piece.doubled_area(sides)
+  sides
 }
 
 // A corner of the outline, between the corners `a` and `b`, may only slide along a straight

@@ -20,6 +20,7 @@ pub fn encode_batch(edits: [Edit]) -> List<u8> {
       :merge(Merge { parcel, absorbed }) => put(edit out, [1, parcel, absorbed])
       :move_corner(Move { parcel, from, to }) =>
         put(edit out, [2, parcel, from.x, from.y, to.x, to.y])
+      :deed(_) => panic("the clerk only files plain edits")
     }
   }
 

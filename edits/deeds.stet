@@ -1,0 +1,31 @@
+// Making a deed on the whole map. Its steps share one stamp and one stretch of the store's log, and
+// the journal has the rest of what they change.
+part of mesh
+
+fn Mesh.attempt_deed(edit self, deed: Deed) fails Refusal | OutOfReach {
+  @open_journal()
+  @carry_out(deed) catch halt {
+    @undo_journal()
+    fail halt
+  }
+
+  @close_journal()
+}
+
+fn Mesh.carry_out(edit self, deed: Deed) fails Refusal | OutOfReach {
+  @editor.check_surveys(deed.surveys, k => @directory.get(deed.surveys[k].parcel), @longs.all)
+  for k, step in deed.steps {
+    @attempt_step(step) catch Refusal(reason) { fail Refusal.at_step(k, reason.cause()) }
+    @refit_boxes()
+  }
+
+  @editor.check_areas(deed.areas, k => @directory.get(deed.areas[k].parcel), @longs.all)
+}
+
+fn Mesh.attempt_step(edit self, step: Step) fails Refusal | OutOfReach {
+  match step {
+    :split(split) => @split(split)
+    :merge(merge) => @merge(merge)
+    :move_corner(move) => @move_corner(move)
+  }
+}
