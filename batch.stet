@@ -218,7 +218,7 @@ fn run_workers(
   }
 
   workers.parallel_each((k, edit each) => {
-    each.run(edits, plan.jobs, borders[k], borders[k + 1], first_stamp, mesh.longs.all)
+    each.run(edits, plan, borders[k], borders[k + 1], first_stamp, mesh.longs.all)
   })
 
   for k, edit each in workers {

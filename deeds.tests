@@ -1,11 +1,16 @@
 // Deeds, as a caller sees them. The numbered cases are the owner's.
+import random { Rng }
 import ./batch { Crew }
 import ./editor { Edit, Refusal }
 import ./loading
-import ./mesh { Parcel, expect_sound }
+import ./mesh { Mesh, Parcel, expect_sound }
+import ./model
 import ./parcels { Land }
-import ./referee { Refused, Report }
-import ./samples { area, at, deed, merge, move, shape, split, square, survey }
+import ./referee { Collision, Refused, Report }
+import ./samples {
+  area, at, deed, finely_surveyed, merge, move, rough_deed, rough_edit, shape, split, square,
+  squares, survey,
+}
 
 fn two_lots() -> List<Parcel> { [square(1, 0, 0, side: 10), square(2, 10, 0, side: 10)] }
 
@@ -114,4 +119,123 @@ test "case 6: a road" {
   (parcels, report) = outcome(start, [deed(steps), deed(steps[..2])])
   expect report.commit_order == [1]
   expect areas(parcels).has((0, 100_000)) and areas(parcels).has((2000, 100_200))
+}
+
+// Returns edits that are mostly deeds. A worker sees none of the older edits that are left for the
+// whole map, so each is made up for one of the last few maps.
+fn rough_batch(edit rng: Rng, start: [Parcel], count: Size, id_count: Int) -> List<Edit> {
+  var mesh = loading.link(start, 1000), maps: List<Mesh> = [mesh]
+  List.filled_by(count, _ => {
+    back = if rng.chance(0.7) { 0 } else { rng.below(min(maps.size, 4)) }
+    seen = maps[maps.size - 1 - back]
+    change = if rng.chance(0.6) {
+      rough_deed(edit rng, seen, 4, id_count)
+    } else {
+      rough_edit(edit rng, seen.parcels(), 4, id_count)
+    }
+
+    mesh.apply(change) catch _ {}
+    maps.push(mesh)
+    change
+  })
+}
+
+// Returns what the model makes of the edits, in order.
+fn modeled(start: [Parcel], edits: [Edit]) -> (List<Parcel>, Report) {
+  var parcels = model.load(start), report = Report {}
+  for k, change in edits {
+    parcels = model.apply(parcels, change) catch reason {
+      report.refused.push(Refused {
+        index: u32(k),
+        reason,
+        commits_before: report.commit_order.size,
+      })
+
+      continue
+    }
+
+    report.commit_order.push(u32(k))
+  }
+
+  (parcels, report)
+}
+
+test "deeds agree with the model, alone and in batches, and lose no land" (seed: Int) {
+  var rng = random.new(seed), crew = Crew(), start = squares(rng.between(1, 3), rng.between(2, 5))
+  if rng.chance(0.3) { start = finely_surveyed(squares(1, rng.between(2, 4)), 1) }
+  edits = rough_batch(edit rng, start, 25, id_count: [7, 40][rng.below(2)])
+  expected = modeled(start, edits)
+  expect outcome(start, edits) == expected
+
+  var mesh = loading.link(start, rng.between(1, 3), strip_size: rng.between(3, 30))
+  report = crew.run(edit mesh, edits, rng.between(2, 4), round_size: rng.between(5, 100))
+  expect (mesh.parcels(), Report { ..report, collisions: [] }) == expected
+  expect mesh.doubled_area() == start.sum(parcel => parcel.doubled_area())
+  expect Set.of(report.collisions.map(each => each.loser)).size == report.collisions.size
+  expect_sound(mesh)
+}
+
+test "a long run of deeds meets every cause of refusal, in each list that has it" {
+  var rng = random.new(1), seen = Set<Refusal>()
+
+  // A random deed is seldom long enough to surround a parcel.
+  surrounding = deed([2, 3, 7, 5, 9, 10].map(id => merge(1, id)))
+  for _ in 0..20 {
+    edits = [surrounding] + rough_batch(edit rng, squares(4, 4), 50, id_count: 40)
+    for refused in outcome(squares(4, 4), edits).1.refused {
+      match refused.reason {
+        :at_survey(_, cause) => seen.add(:at_survey(0, cause))
+        :at_step(_, cause) => seen.add(:at_step(0, cause))
+        :at_area(_, cause) => seen.add(:at_area(0, cause))
+        else => {}
+      }
+    }
+  }
+
+  expect seen.size == 2 + 9 + 2
+}
+
+test "every three deeds that give out, use and free the same ids go as they would in order" {
+  // Each row has its own worker. A deed with this area makes all of its steps, and is then refused.
+  never_holds = area(1, 1, 0)
+  (lower, upper) = (split(1, at(0, 0), at(4, 4), 3), split(2, at(0, 4), at(4, 8), 3))
+  menu = [
+    upper,
+    merge(1, 3),
+    deed([lower]),
+    deed([lower], [never_holds]),
+    deed([lower, merge(3, 1)]),
+    deed([upper, merge(2, 3), lower]),
+    deed([merge(1, 2), split(1, at(0, 4), at(4, 4), 2)], [never_holds]),
+    deed([merge(2, 1), split(2, at(0, 6), at(4, 6), 1)]),
+    deed([], [area(3, 16, 16)]),
+    deed([], surveys: [survey(2, [(0, 4), (4, 4), (4, 8), (0, 8)])]),
+  ]
+
+  (first, second) = (menu[each(0..10)], menu[each(0..10)])
+  for third in menu {
+    edits = [first, second, third]
+    expect outcome(squares(1, 2), edits) == modeled(squares(1, 2), edits)
+  }
+}
+
+test "a worker makes a deed, which then backs off as a whole" {
+  // Each row goes to its own worker, and the merge needs both. The move builds on the second step.
+  steps = [split(2, at(4, 6), at(0, 6), 3), split(3, at(4, 7), at(0, 7), 4)]
+  edits = [merge(1, 2), deed(steps), move(4, at(0, 7), at(0, 7))]
+  var mesh = loading.link(squares(1, 2)), crew = Crew()
+  report = crew.run(edit mesh, edits, 2)
+  expect report.collisions == [Collision { winner: 0, loser: 1 }, Collision { winner: 0, loser: 2 }]
+  expect report.refused.map(each => each.reason) == [:at_step(0, :no_such_parcel), :no_such_parcel]
+  expect mesh.parcels() == model.apply(squares(1, 2), edits[0])
+  expect_sound(mesh)
+}
+
+test "an area is exact at the largest coordinates" {
+  (low, high) = (i32.min_value(), i32.max_value())
+  start = [shape(1, [(low, low), (high, low), (high, high), (low, high)])]
+  exact = 2 * i128((1 << 32) - 1) * i128((1 << 32) - 1)
+  expect committed(start, deed([], [area(1, exact, exact)])) == start
+  expect refusal_of(start, deed([], [area(1, 0, exact), area(1, 0, exact - 1)]))
+    == :at_area(1, :area_out_of_bounds)
 }

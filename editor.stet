@@ -7,6 +7,7 @@ import ./directory { ParcelId }
 import ./geometry { Point, after, before }
 import ./long { Long }
 import ./piece { Piece, Side, Slot, nowhere }
+import ./plan { Clause, Job }
 import ./proofs/area { swept }
 import ./ring { Run }
 import ./store { OutOfReach, Saved, Store }
@@ -52,9 +53,10 @@ pub type Editor {
   pub crowded: List<Slot> = [],
 }
 
-// Makes an edit in a worker's region, or fails partway through it. `first` and `second` are the
-// slots of the parcels that it names. Only the whole map can change how a long parcel is laid out.
-pub inline fn Editor.attempt(edit self, change: Edit, first: Slot, second: Slot, longs: [Long])
+// Makes an edit in a worker's region, or fails partway through it. `job` has the slots of the
+// parcels that it names, or for a deed, `clauses` has. Only the whole map can change how a long
+// parcel is laid out.
+pub inline fn Editor.attempt(edit self, change: Edit, job: Job, clauses: [Clause], longs: [Long])
     fails Refusal | OutOfReach {
   // A worker's edit reads no piece that it hasn't claimed.
   claim never uses Store.peek
@@ -64,10 +66,33 @@ pub inline fn Editor.attempt(edit self, change: Edit, first: Slot, second: Slot,
   claim if succeeds { @store.own_area() == old @store.own_area() }
 
   match change {
-    :split(split) => @split_piece(split, first, second)
-    :merge(_) => @merge_pieces(first, second)
-    :move_corner(move) => @move_within_boxes(move, first, longs)
-    :deed(_) => fail OutOfReach {}
+    :split(split) => @split_piece(split, job.first, job.second)
+    :merge(_) => @merge_pieces(job.first, job.second)
+    :move_corner(move) => @move_within_boxes(move, job.first, longs)
+    :deed(deed) => @attempt_deed(deed.value, clauses, longs)
+  }
+}
+
+// A worker only changes pieces, so the store's log is enough to undo all of the steps.
+fn Editor.attempt_deed(edit self, deed: Deed, clauses: [Clause], longs: [Long])
+    fails Refusal | OutOfReach {
+  (first_step, first_area) = (deed.surveys.size, deed.surveys.size + deed.steps.size)
+  @check_surveys(deed.surveys, k => clauses[k].job.first, longs)
+  for k, step in deed.steps {
+    @attempt_step(step, clauses[first_step + k].job, longs) catch Refusal(reason) {
+      fail Refusal.at_step(k, reason.cause())
+    }
+  }
+
+  @check_areas(deed.areas, k => clauses[first_area + k].job.first, longs)
+}
+
+fn Editor.attempt_step(edit self, step: Step, job: Job, longs: [Long]) fails Refusal | OutOfReach {
+  if job.first == nowhere or job.second == nowhere { fail Refusal.no_such_parcel }
+  match step {
+    :split(split) => @split_piece(split, job.first, job.second)
+    :merge(_) => @merge_pieces(job.first, job.second)
+    :move_corner(move) => @move_within_boxes(move, job.first, longs)
   }
 }
 

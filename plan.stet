@@ -36,9 +36,13 @@ pub type Plan {
 }
 
 data Names { first: ParcelId = 0, second: ParcelId = 0 }
-data Clause { job: Job = Job {}, names: Names = Names {} }
+
+pub type Clause { pub readonly job: Job = Job {}, names: Names = Names {} }
 
 pub fn Plan.new() -> Plan { Plan {} }
+
+// A plain edit has none.
+pub inline fn Plan.clauses_of(self, k: Int) -> [Clause] { @clauses[@starts[k]..@starts[k + 1]] }
 
 // How many lookups are on their way from memory at once.
 const lead = 16
@@ -213,7 +217,7 @@ pub fn Plan.unlist_vacant(edit self, edit mesh: Mesh, standings: [Standing]) {
     }
 
     if @jobs[k].kind is not :deed { mesh.unlist_if_vacant(@names[k].second) }
-    for clause in @clauses[@starts[k]..@starts[k + 1]] {
+    for clause in @clauses_of(k) {
       if may_leave_vacant(clause.job.kind, standings[k]) {
         mesh.unlist_if_vacant(clause.names.second)
       }

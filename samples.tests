@@ -3,7 +3,7 @@ import random { Rng }
 import ./checks { Area, Survey }
 import ./editor { Deed, Edit, Merge, Move, Split }
 import ./geometry { Point }
-import ./mesh { Parcel }
+import ./mesh { Mesh, Parcel }
 
 pub fn at(x: i32, y: i32) -> Point { Point { x, y } }
 
@@ -70,6 +70,48 @@ pub fn rough_edit(edit rng: Rng, parcels: [Parcel], reach: Int = 3, id_count: In
     }
     else => move(parcel.id, from, nudged(edit rng, from, reach))
   }
+}
+
+// Makes up a deed whose steps follow on from each other. Most of its clauses hold on this map.
+pub fn rough_deed(edit rng: Rng, start: Mesh, reach: Int = 3, id_count: Int = 40) -> Edit {
+  var mesh = copy start, parcels = mesh.parcels(), steps = List<Edit>()
+  surveys = List.filled_by(rng.below(3), _ => rough_survey(edit rng, parcels, id_count))
+
+  // Half of the deeds keep to the neighbors of one parcel, so that a worker can often make them.
+  (is_local, center) = (rng.chance(0.5), parcels[rng.below(parcels.size)].corners[0])
+  for _ in 0..rng.below(12) {
+    near = parcels.filter(parcel => is_local and parcel.corners.has(center))
+    step = rough_edit(edit rng, if near.is_empty() { parcels } else { near }, reach, id_count)
+    mesh.apply(step) catch _ {
+      if rng.chance(0.9) { continue }
+    }
+
+    steps.push(step)
+    parcels = mesh.parcels()
+  }
+
+  near = parcels.filter(parcel => not is_local or parcel.corners.has(center))
+  areas = List.filled_by(
+    rng.below(3),
+    _ => rough_area(edit rng, if near.is_empty() { parcels } else { near }, id_count),
+  )
+  deed(steps, areas, surveys)
+}
+
+fn rough_survey(edit rng: Rng, parcels: [Parcel], id_count: Int) -> Survey {
+  parcel = parcels[rng.below(parcels.size)]
+  k = rng.below(parcel.corners.size)
+  var corners = parcel.corners[k..] + parcel.corners[..k]
+  if rng.chance(0.5) { corners.reverse() }
+  if rng.chance(0.15) { corners[0] = near_boundary(edit rng, parcel) }
+  Survey { parcel: if rng.chance(0.05) { rng.between(1, id_count) } else { parcel.id }, corners }
+}
+
+fn rough_area(edit rng: Rng, parcels: [Parcel], id_count: Int) -> Area {
+  parcel = parcels[rng.below(parcels.size)]
+  id = if rng.chance(0.1) { rng.between(1, id_count) } else { parcel.id }
+  exact = parcel.doubled_area()
+  area(id, exact + Int(rng.chance(0.1)), exact - Int(rng.chance(0.1)))
 }
 
 fn near_boundary(edit rng: Rng, parcel: Parcel) -> Point {

@@ -3,7 +3,7 @@ import ./editor { Edit, Editor, Refusal }
 import ./geometry
 import ./long { Long }
 import ./piece { Slot, Stamp }
-import ./plan { Job }
+import ./plan as planning { Clause, Job, Plan }
 import ./referee { Standing }
 import ./ring
 import ./store { OutOfReach, Store }
@@ -38,18 +38,18 @@ pub spec fn Worker.reports(self, k: Int, standing: Standing) -> Bool {
 pub fn Worker.run(
   edit self,
   edits: [Edit],
-  jobs: [Job],
+  plan: Plan,
   start: Int,
   end: Int,
   first_stamp: Stamp,
   longs: [Long],
 ) {
-  claim @has_just(jobs, start, end), plan.is_rising(@queue), @standings.size == @queue.size
+  claim @has_just(plan.jobs, start, end), planning.is_rising(@queue), @standings.size == @queue.size
 
   // An edit's stamp comes from its place in the list, and its standing from its own try.
   claim @first_stamp == first_stamp
   claim before try_edit(_, stamp, change, job) {
-    edits.get(stamp - first_stamp) == change and jobs.get(stamp - first_stamp) == job
+    edits.get(stamp - first_stamp) == change and plan.jobs.get(stamp - first_stamp) == job
   }
 
   claim every turn, k in @queue {
@@ -61,7 +61,8 @@ pub fn Worker.run(
   // No try goes unreported. An edit that was made, and stood as undone, would be made twice.
   claim every try_edit(_, stamp) returned standing { @reports(stamp - first_stamp, standing) }
 
-  plan.pick(jobs.size, k => (start <= jobs[k].strip) & (jobs[k].strip < end), edit @queue)
+  jobs = plan.jobs[..]
+  planning.pick(jobs.size, k => (start <= jobs[k].strip) & (jobs[k].strip < end), edit @queue)
   @standings.clear()
   @first_stamp = proof_only(first_stamp)
   for turn, k in @queue {
@@ -73,7 +74,8 @@ pub fn Worker.run(
     }
 
     look_ahead(@editor.store, @queue[turn..], edits, jobs)
-    @standings.push(try_edit(edit @editor, first_stamp + k, edits[k], jobs[k], longs))
+    clauses = if jobs[k].kind is :deed { plan.clauses_of(k) } else { [] }
+    @standings.push(try_edit(edit @editor, first_stamp + k, edits[k], jobs[k], clauses, longs))
   }
 }
 
@@ -82,6 +84,7 @@ inline fn try_edit(
   stamp: Stamp,
   change: Edit,
   job: Job,
+  clauses: [Clause],
   longs: [Long],
 ) -> Standing {
   claim (result is :made) == (Editor.attempt(change: change) returned _)
@@ -92,7 +95,7 @@ inline fn try_edit(
   claim if result is :refused(_) { editor.store.has_contents_of(old editor.store) }
 
   editor.store.begin(stamp)
-  editor.attempt(change, job.first, job.second, longs) catch halt {
+  editor.attempt(change, job, clauses, longs) catch halt {
     match halt {
       Refusal(reason) => {
         editor.store.undo_changes()
