@@ -1,0 +1,16 @@
+#!/bin/sh
+# Runs large batches of deeds on real threads. The benchmark fails if a replay differs, or if a deed
+# is refused that shouldn't be.
+set -e
+stet build bench/deeds.stet -o tmp/deeds
+
+# This is the owner's case 7, in its own order and with the deeds scattered.
+for threads in 1 2 4; do
+  for order in rows shuffled; do
+    STET_CORES=$threads tmp/deeds 100 6 $order $threads |
+      grep '^9000 committed, 1000 refused, 55000 parcels$'
+  done
+done
+
+# These deeds are few and long, and crowd their neighbors with corners.
+STET_CORES=4 tmp/deeds 10 300 shuffled 4 | grep '^90 committed, 10 refused, 27010 parcels$'
