@@ -13,8 +13,12 @@ import ./referee { Age, Referee, Refused, Report, Standing }
 import ./worker { Worker }
 
 // A longer round would have logs that don't fit in a core's cache, and be slower to notice a
-// cancel.
+// cancel. A deed counts as its clauses.
 const default_round_size = 8192
+
+// However long its deeds are, a round has this many for each worker, so that they can be shared
+// out.
+const least_deeds_per_worker = 4
 
 // The lists are kept from one batch to the next, so that their memory is used again.
 pub type Crew { workers: List<Worker> = [], plan: Plan = Plan() }
@@ -45,11 +49,16 @@ pub fn Crew.run(
 
   var referee = Referee()
   while referee.finished < edits.size and should_go_on() {
-    round = edits[referee.finished..].first_items(round_size)
+    round = next_round(edits[referee.finished..], round_size, worker_count)
     run_round(edit mesh, edit @workers[..worker_count], edit @plan, edit referee, round)
   }
 
   referee.report
+}
+
+fn next_round(edits: [Edit], round_size: Size, worker_count: Size) -> [Edit] {
+  (count, _) = editor.measure(edits, round_size)
+  edits.first_items(max(count, min(least_deeds_per_worker * worker_count, round_size)))
 }
 
 // This is what a batch is compared with. Nothing else should call it.

@@ -1,9 +1,10 @@
 import random { Rng }
+import ./geometry { Point }
 import ./loading
 import ./mesh { expect_sound, leave_stamps }
 import ./model
 import ./referee { Collision }
-import ./samples { at, merge, move, finely_surveyed, rough_edit, shape, split, squares }
+import ./samples { at, deed, merge, move, finely_surveyed, rough_edit, shape, split, squares }
 
 // Checks a report against the model, which takes the edits one at a time.
 fn expect_replays(start: [Parcel], edits: [Edit], report: Report, mesh: Mesh) {
@@ -273,4 +274,42 @@ test "a road that has gained its corners from the lots along it is edited a stre
   var reloaded = loading.link(mesh.parcels())
   expect crew.run(edit reloaded, edits, 1) == Report { commit_order: [0, 1] }
   expect crew.run(edit mesh, edits, 1) == Report { commit_order: [0, 1] }
+}
+
+// Returns a deed that cuts a square's corner off, and joins it on again, this many times.
+fn busy_deed(id: Int, corner: Point, times: Size) -> Edit {
+  there_and_back = [
+    split(id, at(corner.x + 1, corner.y), at(corner.x, corner.y + 1), -id),
+    merge(id, -id),
+  ]
+  deed(List.filled_by(2 * times, k => there_and_back[k % 2]))
+}
+
+test "a round is measured in clauses, but has enough deeds to share out" {
+  edits = List.filled(100, busy_deed(1, at(0, 0), 5))
+  expect next_round(edits, 200, 2).size == 20 and next_round(edits, 20, 2).size == 8
+  expect next_round(List.filled(100, each(merge(1, 2), deed([]))), 20, 2).size == 20
+}
+
+test "deeds that lie apart are each made once, by different workers" {
+  start = squares(1, 9)
+  edits = [busy_deed(1, at(0, 0), 50), busy_deed(5, at(0, 16), 50), busy_deed(9, at(0, 32), 50)]
+  var mesh = loading.link(start), crew = Crew()
+  report = crew.run(edit mesh, edits, 3)
+  expect report == Report { commit_order: [0, 1, 2] }
+  expect crew.workers.all(each => each.standings == [:made])
+  expect_replays(start, edits, report, mesh)
+}
+
+test "a cancel comes between deeds, however long they are" {
+  start = squares(1, 9)
+  edits = List.filled_by(9, k => busy_deed(k + 1, at(0, i32(4 * k)), 5))
+  var mesh = loading.link(start), crew = Crew(), rounds = 0
+  report = crew.run(edit mesh, edits, 1, round_size: 5, should_go_on: () => {
+    rounds += 1
+    rounds <= 1
+  })
+
+  expect report.commit_order == [0, 1, 2, 3]
+  expect_replays(start, edits, report, mesh)
 }

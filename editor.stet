@@ -44,6 +44,18 @@ pub inline fn as_step(change: Edit) -> Step? {
 
 pub fn clause_count(deed: Deed) -> Size { deed.surveys.size + deed.steps.size + deed.areas.size }
 
+// Returns how many of the first edits it takes to have `wanted` clauses, and how many they have.
+// That measures work, so a plain edit or an empty deed counts as one.
+pub fn measure(edits: [Edit], wanted: Size) -> (Size, Size) {
+  var work: Size = 0
+  for k, change in edits {
+    if work >= wanted { return (k, work) }
+    work += if change is :deed(deed) { max(clause_count(deed.value), 1) } else { 1 }
+  }
+
+  (edits.size, work)
+}
+
 pub type Editor {
   pub store: Store = Store(),
   pub stretch_size: Size,  // The number of edges that a new stretch gets.

@@ -60,7 +60,7 @@ pub fn Land.doubled_area(self) -> i128 uses nothing { @mesh.doubled_area() }
 // Applies one edit on this thread. If it's refused, the map is as it was.
 pub fn Land.apply(edit self, change: Edit) fails Refusal uses nothing { @mesh.apply(change) }
 
-// Fewer edits than this take less time than waking a thread does.
+// Fewer edits than this take less time than waking a thread does. A deed counts as its clauses.
 const least_edits_per_worker = 250
 
 // Applies a batch of edits, on one thread for each core unless `max_threads` is lower. Each is
@@ -84,7 +84,8 @@ pub fn Land.apply_all(edit self, edits: [Edit], max_threads: Size? = none) -> Re
   }
 
   thread_count = min(cores.count(), max_threads else cores.count())
-  worker_count = min(thread_count, 1 + edits.size / least_edits_per_worker)
+  (_, work) = editor.measure(edits, thread_count * least_edits_per_worker)
+  worker_count = min(thread_count, 1 + work / least_edits_per_worker)
   report = @crew.run(edit @mesh, edits, worker_count, should_go_on: () => tasks.yield_now())
   if report.commit_order.size + report.refused.size < edits.size { fail Canceled { report } }
   report

@@ -262,7 +262,7 @@ pub spec fn is_rising(numbers: [u32]) -> Bool {
 const border_weight = 4
 
 // Returns the borders of a run of strips for each worker, from 0 to `strip_count`. The runs have
-// about as many jobs each, and their borders keep away from busy strips.
+// about as many jobs and clauses each, and their borders keep away from busy strips.
 pub fn Plan.borders(self, strip_count: Size, worker_count: Size) -> List<Int> {
   require worker_count > 0
 
@@ -273,6 +273,7 @@ pub fn Plan.borders(self, strip_count: Size, worker_count: Size) -> List<Int> {
 
   var counts = [0; 256]
   for job in @jobs { counts[job.strip] += 1 }
+  for clause in @clauses { counts[clause.job.strip] += 1 }
 
   var borders: List<Int> = [0]
   for workers_left in reverse 2..worker_count + 1 {
