@@ -41,7 +41,7 @@ pub type Clause { pub readonly job: Job = Job {}, names: Names = Names {} }
 
 pub fn Plan.new() -> Plan { Plan {} }
 
-// A plain edit has none.
+// The round has to have a deed in it.
 pub inline fn Plan.clauses_of(self, k: Int) -> [Clause] { @clauses[@starts[k]..@starts[k + 1]] }
 
 // How many lookups are on their way from memory at once.
@@ -63,7 +63,12 @@ pub fn Plan.make(edit self, edit mesh: Mesh, edits: [Edit], thread_count: Size) 
     )
   })
 
-  @look_up_clauses(mesh, edits, share)
+  if jobs.any(job => job.kind is :deed) {
+    @look_up_clauses(mesh, edits, share)
+  } else {
+    @clauses.clear()
+  }
+
   @reserve_ids(edit mesh)
 }
 
@@ -148,35 +153,55 @@ fn Plan.look_up_clauses(edit self, mesh: Mesh, edits: [Edit], share: Size) {
     @starts[k + 1] = count
   }
 
-  if count == 0 { return @clauses.clear() }
   @clauses.grow_to(count, Clause {})
   @clauses.truncate(count)
   bounds =
     List.filled_by(edits.size.ceil_div(share) + 1, part => @starts[min(part * share, edits.size)])
   parallel.parts(edit @clauses, bounds, (part, edit clauses) => {
-    var done = 0
-    for change in edits.chunk_up_to(part, share) {
-      :deed(deed) = change else continue
-      look_up_deed(mesh, deed.value, edit clauses[done..])
-      done += editor.clause_count(deed.value)
-    }
+    name_clauses(edits.chunk_up_to(part, share), edit clauses)
+    find_clause_slots(mesh, edits.chunk_up_to(part, share), edit clauses)
   })
 }
 
-fn look_up_deed(mesh: Mesh, deed: Deed, edit clauses: [Clause]) {
-  first_step = deed.surveys.size
-  for k, survey in deed.surveys { clauses[k] = check_of(survey.parcel) }
-  for k, step in deed.steps {
-    (kind, names) = names_in(step)
-    clauses[first_step + k] = Clause { job: Job { kind }, names }
-  }
+fn name_clauses(edits: [Edit], edit clauses: [Clause]) {
+  var at = 0
+  for k, change in edits {
+    if edits.get(k + lead) is some(:deed(later)) { prefetch_lists(later.value) }
 
-  for k, area in deed.areas {
-    clauses[first_step + deed.steps.size + k] = check_of(area.parcel)
-  }
+    :deed(deed) = change else continue
+    for i, survey in deed.surveys { clauses[at + i] = check_of(survey.parcel) }
+    at += deed.surveys.size
+    for i, step in deed.steps {
+      (kind, names) = names_in(step)
+      clauses[at + i] = Clause { job: Job { kind }, names }
+    }
 
-  for k, edit clause in clauses[..editor.clause_count(deed)] {
-    find_slots(mesh, edit clause.job, clause.names, () => deed.steps.get(k - first_step))
+    at += deed.steps.size
+    for i, area in deed.areas { clauses[at + i] = check_of(area.parcel) }
+    at += deed.areas.size
+  }
+}
+
+pub inline fn prefetch_lists(deed: Deed) {
+  deed.surveys.prefetch(0)
+  deed.steps.prefetch(0)
+  deed.areas.prefetch(0)
+}
+
+fn find_clause_slots(mesh: Mesh, edits: [Edit], edit clauses: [Clause]) {
+  var at = 0
+  for change in edits {
+    :deed(deed) = change else continue
+    for i in 0..editor.clause_count(deed.value) {
+      if clauses.get(at + lead) is some(later) {
+        mesh.directory.prefetch(later.names.first)
+        mesh.directory.prefetch(later.names.second)
+      }
+
+      edit clause = clauses[at]
+      find_slots(mesh, edit clause.job, clause.names, () => deed.steps.get(i - deed.surveys.size))
+      at += 1
+    }
   }
 }
 
@@ -216,18 +241,20 @@ pub fn Plan.unlist_vacant(edit self, edit mesh: Mesh, standings: [Standing]) {
       mesh.editor.store.prefetch_piece(@jobs[later].second)
     }
 
-    if @jobs[k].kind is not :deed { mesh.unlist_if_vacant(@names[k].second) }
+    mesh.unlist_if_vacant(@names[k].second)
+  }
+
+  if @clauses.is_empty() { return }
+  for k, standing in standings {
     for clause in @clauses_of(k) {
-      if may_leave_vacant(clause.job.kind, standings[k]) {
-        mesh.unlist_if_vacant(clause.names.second)
-      }
+      if may_leave_vacant(clause.job.kind, standing) { mesh.unlist_if_vacant(clause.names.second) }
     }
   }
 }
 
 inline fn may_leave_vacant(kind: Kind, standing: Standing) -> Bool {
   is_made = standing is :made
-  ((kind is :merge) & is_made) | ((kind is :split) & (not is_made)) | (kind is :deed)
+  ((kind is :merge) & is_made) | ((kind is :split) & (not is_made))
 }
 
 // Lists the numbers below `count` that pass a test, without a branch that could be mispredicted.

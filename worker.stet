@@ -1,5 +1,5 @@
 // One thread's share of a batch: the edits that start in the strips that it has been lent.
-import ./editor { Edit, Editor, Refusal }
+import ./editor { Edit, Editor, Refusal, Step }
 import ./geometry
 import ./long { Long }
 import ./piece { Slot, Stamp }
@@ -73,7 +73,7 @@ pub fn Worker.run(
       continue
     }
 
-    look_ahead(@editor.store, @queue[turn..], edits, jobs)
+    look_ahead(@editor.store, @queue[turn..], edits, plan)
     clauses = if jobs[k].kind is :deed { plan.clauses_of(k) } else { [] }
     @standings.push(try_edit(edit @editor, first_stamp + k, edits[k], jobs[k], clauses, longs))
   }
@@ -113,36 +113,56 @@ inline fn try_edit(
 
 // An edit finds what it needs by a chain of four trips to memory, each of which takes about as long
 // as a whole edit. So each trip is started a few turns before the next.
-inline fn look_ahead(store: Store, queue: [u32], edits: [Edit], jobs: [Job]) {
+inline fn look_ahead(store: Store, queue: [u32], edits: [Edit], plan: Plan) {
   if queue.get(12) is some(k) {
     edits.prefetch(k)
-    store.prefetch_piece(jobs[k].first)
-    store.prefetch_piece(jobs[k].second)
+    each_job(plan, k, job => {
+      store.prefetch_piece(job.first)
+      store.prefetch_piece(job.second)
+    })
   }
 
   if queue.get(9) is some(k) {
-    store.prefetch_sides(jobs[k].first)
-    store.prefetch_sides(jobs[k].second)
+    if edits[k] is :deed(deed) { planning.prefetch_lists(deed.value) }
+    each_job(plan, k, job => {
+      store.prefetch_sides(job.first)
+      store.prefetch_sides(job.second)
+    })
   }
 
   if queue.get(6) is some(k) {
-    each_neighbor(store, edits[k], jobs[k], slot => store.prefetch_piece(slot))
+    each_neighbor(store, edits[k], plan, k, slot => store.prefetch_piece(slot))
   }
 
   if queue.get(3) is some(k) {
-    each_neighbor(store, edits[k], jobs[k], slot => store.prefetch_sides(slot))
+    each_neighbor(store, edits[k], plan, k, slot => store.prefetch_sides(slot))
   }
 }
 
-// Visits the neighbors that an edit is likely to change.
-inline fn each_neighbor(store: Store, change: Edit, job: Job, visit: fn(Slot)) {
-  if change is :move_corner(move) {
+// Visits edit k's job, or for a deed, those of its clauses.
+inline fn each_job(plan: Plan, k: Int, visit: fn(Job)) {
+  if plan.jobs[k].kind is not :deed { return visit(plan.jobs[k]) }
+  for clause in plan.clauses_of(k) { visit(clause.job) }
+}
+
+// Visits the neighbors that edit k is likely to change.
+inline fn each_neighbor(store: Store, change: Edit, plan: Plan, k: Int, visit: fn(Slot)) {
+  if change is :deed(deed) {
+    clauses = plan.clauses_of(k)[deed.surveys.size..]
+    for i, step in deed.steps { each_neighbor_of(store, step, clauses[i].job, visit) }
+  } else if editor.as_step(change) is some(step) {
+    each_neighbor_of(store, step, plan.jobs[k], visit)
+  }
+}
+
+inline fn each_neighbor_of(store: Store, step: Step, job: Job, visit: fn(Slot)) {
+  if step is :move_corner(move) {
     sides = store.sides_if_here(job.first)
     k = ring.find_corner(sides, move.from) else return
     visit(sides[k].across)
     visit(sides[geometry.before(k, sides.size)].across)
   } else {
-    for side in store.sides_if_here(if change is :merge(_) { job.second } else { job.first }) {
+    for side in store.sides_if_here(if step is :merge(_) { job.second } else { job.first }) {
       visit(side.across)
     }
   }
