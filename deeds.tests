@@ -33,6 +33,7 @@ fn outcome(start: [Parcel], edits: [Edit]) -> (List<Parcel>, Report) {
 
   for (stretch_size, worker_count) in [(1, 1), (16, 1), (16, 2)] {
     var mesh = loading.link(start, stretch_size), crew = Crew()
+    if worker_count == 1 { mesh.editor.most_crowding = 0 }
     expect Report { ..crew.run(edit mesh, edits, worker_count), collisions: [] } == report
     expect mesh.parcels() == land.parcels()
     expect_sound(mesh)
@@ -168,6 +169,7 @@ test "deeds agree with the model, alone and in batches, and lose no land" (seed:
   expect outcome(start, edits) == expected
 
   var mesh = loading.link(start, rng.between(1, 3), strip_size: rng.between(3, 30))
+  mesh.editor.most_crowding = rng.below(3)
   report = crew.run(edit mesh, edits, rng.between(2, 4), round_size: rng.between(5, 100))
   expect (mesh.parcels(), Report { ..report, collisions: [] }) == expected
   expect mesh.doubled_area() == start.sum(parcel => parcel.doubled_area())
@@ -238,4 +240,28 @@ test "an area is exact at the largest coordinates" {
   expect committed(start, deed([], [area(1, exact, exact)])) == start
   expect refusal_of(start, deed([], [area(1, 0, exact), area(1, 0, exact - 1)]))
     == :at_area(1, :area_out_of_bounds)
+}
+
+// Cuts a strip of land into lots, each of which adds a corner to the road above it.
+fn lots_along_road(count: Size) -> (List<Parcel>, List<Edit>) {
+  end = i32(count)
+  start = [
+    shape(0, [(0, 0), (end, 0), (end, 9), (0, 9)]),
+    shape(-1, [(0, 9), (end, 9), (end, 19), (0, 19)]),
+  ]
+  (start, List.filled_by(count - 1, k => split(k, at(i32(k + 1), 0), at(i32(k + 1), 9), k + 1)))
+}
+
+test "a deed that adds many corners to a road is made or refused whole" {
+  (start, cuts) = lots_along_road(each(100, 1200))
+  expect refusal_of(start, deed(cuts + [merge(0, 2)])) == :at_step(cuts.size, :not_neighbors)
+  expect committed(start, deed(cuts)) == outcome(start, cuts).0
+}
+
+test "a refused deed doesn't lose track of a piece that an older edit has crowded" {
+  (start, cuts) = lots_along_road(100)
+
+  // A worker can't split the road, so the deed is tried on the whole map, where it divides it.
+  refused = deed(cuts[80..] + [split(-1, at(0, 9), at(1, 19), -2)], [area(0, 1, 0)])
+  expect outcome(start, cuts[..80] + [refused]).0 == outcome(start, cuts[..80]).0
 }

@@ -63,6 +63,9 @@ pub type Editor {
   // Stretches that an edit has pushed out of their boxes, and pieces that it has made too long.
   pub escaped: List<Slot> = [],
   pub crowded: List<Slot> = [],
+
+  // A deed may add this many corners to crowded pieces before they have to be divided.
+  pub most_crowding: Size = 1024,
 }
 
 // Makes an edit in a worker's region, or fails partway through it. `job` has the slots of the
@@ -90,7 +93,9 @@ fn Editor.attempt_deed(edit self, deed: Deed, clauses: [Clause], longs: [Long])
     fails Refusal | OutOfReach {
   (first_step, first_area) = (deed.surveys.size, deed.surveys.size + deed.steps.size)
   @check_surveys(deed.surveys, k => clauses[k].job.first, longs)
+  already_crowded = @crowded.size
   for k, step in deed.steps {
+    if @has_crowded_much(already_crowded) { fail OutOfReach {} }
     @attempt_step(step, clauses[first_step + k].job, longs) catch Refusal(reason) {
       fail Refusal.at_step(k, reason.cause())
     }
@@ -130,6 +135,11 @@ pub fn Editor.most_sides_in_piece(self) -> Size { 3 * @stretch_size }
 // Any piece gains a corner when a neighbor is split partway along their shared side.
 pub fn Editor.is_crowded(self, grown: Piece) -> Bool {
   grown.sides.size > @stretch_size * if grown.is_stretch() { 2 } else { 4 }
+}
+
+// `crowded` lists a piece again for each corner that it gains.
+pub fn Editor.has_crowded_much(self, already_crowded: Size) -> Bool {
+  @crowded.size - already_crowded > @most_crowding
 }
 
 // Tells the twins of a piece's edges from `first` up to `end` that those are in this piece now.

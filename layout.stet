@@ -194,22 +194,21 @@ fn Mesh.refit_boxes(edit self) {
 // Divides the pieces that have grown too long into stretches. Every edit has to be finished.
 pub fn Mesh.divide_crowded(edit self) {
   while @editor.crowded.pop() is some(crowded) {
-    grown = @editor.store.peek(crowded)
-    if not @editor.is_crowded(grown) { continue }
-    listed = if grown.is_stretch() { grown.long } else { crowded }
-    id = @directory.id_at(listed)
+    if not @editor.is_crowded(@editor.store.peek(crowded)) { continue }
     @editor.store.begin(@take_stamps(1))
-    var reading = Reading {}
-    {
-      @editor.store.claim(crowded)
-      edges = @read(listed, edit reading, (slot, _) => slot == crowded)
-      @vacate(edit reading)
-      @lay_out(id, edges, edit reading)
-    } catch _ {
-      panic("the whole map is in reach")
-    }
-
-    @finish_layout(reading)
+    @divide(crowded) catch _ { panic("the whole map is in reach") }
     @editor.store.commit()
   }
+}
+
+fn Mesh.divide(edit self, crowded: Slot) fails OutOfReach {
+  @editor.store.claim(crowded)
+  grown = @editor.store.piece(crowded)
+  listed = if grown.is_stretch() { grown.long } else { crowded }
+  id = @directory.id_at(listed)
+  var reading = Reading {}
+  edges = @read(listed, edit reading, (slot, _) => slot == crowded)
+  @vacate(edit reading)
+  @lay_out(id, edges, edit reading)
+  @finish_layout(reading)
 }

@@ -1,6 +1,6 @@
 import random
 import ./loading
-import ./samples { finely_surveyed, rough_edit, squares }
+import ./samples { at, deed, finely_surveyed, rough_edit, split, square, squares }
 
 // Checks every link and box, and that each piece is either one parcel's or free to be used again.
 pub fn expect_sound(mesh: Mesh) {
@@ -83,4 +83,12 @@ test "a journal and the store's log take back any run of edits" (seed: Int) {
       mesh.apply(rough_edit(edit rng, mesh.parcels(), id_count: 7)) catch _ {}
     }
   }
+}
+
+test "a deed divides the pieces that it crowds as it goes" {
+  var mesh = loading.link([square(0, 0, 0, side: 500), square(-1, 0, 500, side: 500)])
+  mesh.editor.most_crowding = 0
+  cuts = List.filled_by(499, k => split(k, at(i32(k + 1), 0), at(i32(k + 1), 500), k + 1))
+  mesh.apply_as(mesh.take_stamps(1), deed(cuts))
+  expect_sound(mesh)
 }

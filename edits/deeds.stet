@@ -14,9 +14,11 @@ fn Mesh.attempt_deed(edit self, deed: Deed) fails Refusal | OutOfReach {
 
 fn Mesh.carry_out(edit self, deed: Deed) fails Refusal | OutOfReach {
   @editor.check_surveys(deed.surveys, k => @directory.get(deed.surveys[k].parcel), @longs.all)
+  already_crowded = @editor.crowded.size
   for k, step in deed.steps {
     @attempt_step(step) catch Refusal(reason) { fail Refusal.at_step(k, reason.cause()) }
     @refit_boxes()
+    if @editor.has_crowded_much(already_crowded) { @divide_newly_crowded(already_crowded) }
   }
 
   @editor.check_areas(deed.areas, k => @directory.get(deed.areas[k].parcel), @longs.all)
@@ -27,5 +29,13 @@ fn Mesh.attempt_step(edit self, step: Step) fails Refusal | OutOfReach {
     :split(split) => @split(split)
     :merge(merge) => @merge(merge)
     :move_corner(move) => @move_corner(move)
+  }
+}
+
+// A deed may have any number of steps, and each would be slower than the last if a piece could go
+// on growing. The pieces that were listed before it began are left for the end of the round.
+fn Mesh.divide_newly_crowded(edit self, already_crowded: Size) fails OutOfReach {
+  while @editor.crowded.size > already_crowded and @editor.crowded.pop() is some(crowded) {
+    if @editor.is_crowded(@editor.store.piece(crowded)) { @divide(crowded) }
   }
 }
