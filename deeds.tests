@@ -33,7 +33,7 @@ fn outcome(start: [Parcel], edits: [Edit]) -> (List<Parcel>, Report) {
 
   for (stretch_size, worker_count) in [(1, 1), (16, 1), (16, 2)] {
     var mesh = loading.link(start, stretch_size), crew = Crew()
-    if worker_count == 1 { mesh.editor.most_crowding = 0 }
+    if worker_count == 1 { (mesh.editor.most_crowding, mesh.log_slack) = (0, 0) }
     expect Report { ..crew.run(edit mesh, edits, worker_count), collisions: [] } == report
     expect mesh.parcels() == land.parcels()
     expect_sound(mesh)
@@ -169,7 +169,7 @@ test "deeds agree with the model, alone and in batches, and lose no land" (seed:
   expect outcome(start, edits) == expected
 
   var mesh = loading.link(start, rng.between(1, 3), strip_size: rng.between(3, 30))
-  mesh.editor.most_crowding = rng.below(3)
+  (mesh.editor.most_crowding, mesh.log_slack) = (rng.below(3), rng.below(500))
   report = crew.run(edit mesh, edits, rng.between(2, 4), round_size: rng.between(5, 100))
   expect (mesh.parcels(), Report { ..report, collisions: [] }) == expected
   expect mesh.doubled_area() == start.sum(parcel => parcel.doubled_area())

@@ -2,7 +2,11 @@
 // long parcels. A plain edit has no need of that, since it changes those once it can't be refused.
 part of mesh
 
-type Journal { is_open: Bool = false, entries: List<Entry> = [] }
+type Journal {
+  is_open: Bool = false,
+  entries: List<Entry> = [],
+  shortened_log_size: Int = 0,  // The size of the store's log when it was last shortened.
+}
 
 type Entry =
   | listed(ParcelId, Slot)  // This has the id's previous slot, which may be nowhere.
@@ -14,7 +18,7 @@ inline fn Journal.note(edit self, entry: Entry) {
 }
 
 fn Mesh.open_journal(edit self) {
-  @journal.is_open = true
+  (@journal.is_open, @journal.shortened_log_size) = (true, 0)
   @longs.begin()
 }
 

@@ -84,6 +84,8 @@ fn Mesh.finish_layout(edit self, reading: Reading) {
   for slot in reading.slots {
     if @editor.store.piece(slot).is_vacant() { @free(slot) }
   }
+
+  if @journal.is_open { @keep_log_short() }
 }
 
 // Adds a parcel whose edges aren't linked yet.

@@ -30,6 +30,7 @@ pub type Mesh {
   vacant: List<List<Slot>>,  // The slots that can be used again, in each strip.
   vacant_longs: List<Slot> = [],
   journal: Journal = Journal {},
+  pub log_slack: Size = 1 << 18,  // A deed's log isn't shortened until it has this many entries.
   last_stamp: Stamp = 0,
 }
 

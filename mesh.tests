@@ -1,6 +1,6 @@
 import random
 import ./loading
-import ./samples { at, deed, finely_surveyed, rough_edit, split, square, squares }
+import ./samples { at, deed, finely_surveyed, merge, rough_edit, split, square, squares }
 
 // Checks every link and box, and that each piece is either one parcel's or free to be used again.
 pub fn expect_sound(mesh: Mesh) {
@@ -91,4 +91,16 @@ test "a deed divides the pieces that it crowds as it goes" {
   cuts = List.filled_by(499, k => split(k, at(i32(k + 1), 0), at(i32(k + 1), 500), k + 1))
   mesh.apply_as(mesh.take_stamps(1), deed(cuts))
   expect_sound(mesh)
+}
+
+test "a deed's log stays short, however often it reshapes a road" {
+  var mesh = loading.link(finely_surveyed(squares(1, 1), 25))
+  mesh.log_slack = 0
+  mesh.editor.store.begin(mesh.take_stamps(1))
+  mesh.open_journal()
+  for _ in 0..50 {
+    mesh.attempt(split(1, at(0, 0), at(100, 100), 2))
+    mesh.attempt(merge(1, 2))
+    expect mesh.editor.store.log_size() < 6 * 400  // The road has 400 corners.
+  }
 }

@@ -233,6 +233,25 @@ pub fn Store.undo_changes(edit self) {
   @log.steps.truncate(@first_step)
 }
 
+pub fn Store.log_size(self) -> Int { @log.claims.size + @log.steps.size + @log.saved.size }
+
+// Logs the edit in hand afresh, as if it had written each of its pieces just once.
+pub fn Store.shorten_log(edit self) {
+  require @is_only_edit_in_log()
+
+  written = @log.claims[@first_claim..].map(each => (each.slot, copy @piece(each.slot)))
+  @undo_changes()
+  @log.saved.clear()
+  for (slot, latest) in written {
+    @take_out(slot)
+    @set_long(slot, latest.long)
+    @make_room(slot, latest.sides.size)
+    for side in latest.sides { @push(slot, side) }
+  }
+}
+
+pub fn Store.is_only_edit_in_log(self) -> Bool { @log.marks.size == 1 }
+
 // Undoes the edit in hand, and gives up its claims.
 pub fn Store.abandon(edit self) {
   claim every slot: Slot {

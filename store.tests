@@ -86,3 +86,21 @@ test "younger edits that back off leave the pieces as if they'd never been made"
   expect store.beaten.sorted() == losers
   expect store.strips == plain.strips
 }
+
+test "a shortened log changes no piece, and still undoes its edit" (seed: Int) {
+  var rng = random.new(seed), store = any_store(edit rng)
+  before = copy store.strips
+  store.begin(1)
+  for _ in 0..3 {
+    for _ in 0..20 {
+      scribble(edit store, Slot.at(0, rng.below(piece_count)), edit rng)
+    }
+
+    written = copy store.strips
+    store.shorten_log()
+    expect store.strips == written
+  }
+
+  store.abandon()
+  expect store.strips == before
+}

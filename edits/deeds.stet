@@ -39,3 +39,11 @@ fn Mesh.divide_newly_crowded(edit self, already_crowded: Size) fails OutOfReach 
     if @editor.is_crowded(@editor.store.piece(crowded)) { @divide(crowded) }
   }
 }
+
+// Each layout of a long parcel may log all of it, so a deed that went on reshaping a road would
+// fill the memory. Shortening the log only once it has doubled keeps the time in proportion.
+fn Mesh.keep_log_short(edit self) {
+  if @editor.store.log_size() < 2 * @journal.shortened_log_size + @log_slack { return }
+  @editor.store.shorten_log()
+  @journal.shortened_log_size = @editor.store.log_size()
+}
