@@ -97,6 +97,11 @@ pub fn Mesh.apply_as(edit self, stamp: Stamp, change: Edit) fails Refusal {
 }
 
 fn Mesh.attempt(edit self, change: Edit) fails Refusal | OutOfReach {
+  claim if fails Refusal(_) { @longs.all == old @longs.all }
+  claim if succeeds {
+    Mesh.finish_layout returned _ or @own_area() == old @own_area()
+  }
+
   match change {
     :split(split) => @split(split)
     :merge(merge) => @merge(merge)
@@ -150,17 +155,22 @@ inline fn Mesh.move_corner(edit self, move: Move) fails Refusal | OutOfReach {
   @editor.move_corner(move, @find(move.parcel), @longs.all)
 }
 
-// The directory and the vacant slots only change below here, so that the journal misses nothing.
-inline fn Mesh.list(edit self, id: ParcelId, slot: Slot) {
-  previous = @directory.set(id, slot)
-  @journal.note(:listed(id, previous))
+fn Mesh.list(edit self, id: ParcelId, slot: Slot) {
+  previous = @relist(id, slot)
   if previous != slot and previous.is_long() { @free_long(previous) }
 }
 
-inline fn Mesh.unlist(edit self, id: ParcelId) {
-  previous = @directory.remove(id)
-  @journal.note(:listed(id, previous))
+fn Mesh.unlist(edit self, id: ParcelId) {
+  previous = @relist(id, nowhere)
   if previous.is_long() { @free_long(previous) }
+}
+
+// Every change to the directory goes through here, so that the journal misses none. Returns the
+// id's previous slot.
+inline fn Mesh.relist(edit self, id: ParcelId, slot: Slot) -> ignorable Slot {
+  previous = if slot == nowhere { @directory.remove(id) } else { @directory.set(id, slot) }
+  @journal.note(:listed(id, previous))
+  previous
 }
 
 // Returns the slot that an id is listed under. If there's none, it's given a vacant piece.
@@ -168,7 +178,7 @@ pub fn Mesh.reserve(edit self, id: ParcelId, strip: Int) -> Slot {
   listed = @directory.get(id)
   if listed != nowhere { return listed }
   slot = @allocate(strip)
-  @list(id, slot)
+  @relist(id, slot)
   slot
 }
 
@@ -176,7 +186,7 @@ pub fn Mesh.reserve(edit self, id: ParcelId, strip: Int) -> Slot {
 fn Mesh.give_up(edit self, id: ParcelId) fails OutOfReach {
   listed = @directory.get(id)
   if listed == nowhere or @editor.has_parcel(listed) { return }
-  @unlist(id)
+  @relist(id, nowhere)
   @free(listed)
 }
 
@@ -184,12 +194,14 @@ fn Mesh.give_up(edit self, id: ParcelId) fails OutOfReach {
 pub fn Mesh.unlist_if_vacant(edit self, id: ParcelId) {
   listed = @directory.get(id)
   if listed == nowhere or listed.is_long() or not @editor.store.peek(listed).is_vacant() { return }
-  @unlist(id)
+  @relist(id, nowhere)
   @free(listed)
 }
 
 // Returns the slot of a vacant piece, in this strip unless it's full.
 fn Mesh.allocate(edit self, preferred: Int) -> Slot {
+  claim @own_area() == old @own_area()
+
   slot = @find_room(preferred)
   @journal.note(:allocated(slot))
   slot

@@ -3,6 +3,11 @@
 part of mesh
 
 fn Mesh.attempt_deed(edit self, deed: Deed) fails Refusal | OutOfReach {
+  claim if fails { @longs.all == old @longs.all }
+  claim if succeeds {
+    Mesh.finish_layout returned _ or @own_area() == old @own_area()
+  }
+
   @open_journal()
   @carry_out(deed) catch halt {
     @undo_journal()
@@ -13,9 +18,15 @@ fn Mesh.attempt_deed(edit self, deed: Deed) fails Refusal | OutOfReach {
 }
 
 fn Mesh.carry_out(edit self, deed: Deed) fails Refusal | OutOfReach {
+  claim if succeeds {
+    Mesh.finish_layout returned _ or @own_area() == old @own_area()
+  }
+
   @editor.check_surveys(deed.surveys, k => @directory.get(deed.surveys[k].parcel), @longs.all)
   already_crowded = @editor.crowded.size
   for k, step in deed.steps {
+    invariant Mesh.finish_layout returned _ or @own_area() == old @own_area()
+
     @attempt_step(step) catch Refusal(reason) { fail Refusal.at_step(k, reason.cause()) }
     @refit_boxes()
     if @editor.has_crowded_much(already_crowded) { @divide_newly_crowded(already_crowded) }
