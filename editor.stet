@@ -91,6 +91,24 @@ pub inline fn Editor.attempt(edit self, change: Edit, job: Job, clauses: [Clause
 // A worker only changes pieces, so the store's log is enough to undo all of the steps.
 fn Editor.attempt_deed(edit self, deed: Deed, clauses: [Clause], longs: [Long])
     fails Refusal | OutOfReach {
+  claim if succeeds { @store.own_area() == old @store.own_area() }
+
+  // The surveys come first, then each step once and in order, and then the areas. A deed is only
+  // made if all of those pass, and a refused step is the last that's tried.
+  claim before Editor.attempt_step(_, step) {
+    Editor.check_surveys(surveys: deed.surveys) returned _
+      and deed.steps.get(Editor.attempt_step.calls.size) == step
+  }
+
+  claim before Editor.check_areas(_) { Editor.attempt_step.calls.size == deed.steps.size }
+  claim if succeeds {
+    Editor.check_surveys(surveys: deed.surveys) returned _
+      and Editor.check_areas(areas: deed.areas) returned _
+  }
+
+  claim every Editor.attempt_step(_, _) failed _ { fails }
+  claim if fails Refusal(:at_step(position, _)) { Editor.attempt_step.calls.size == position + 1 }
+
   (first_step, first_area) = (deed.surveys.size, deed.surveys.size + deed.steps.size)
   @check_surveys(deed.surveys, k => clauses[k].job.first, longs)
   already_crowded = @crowded.size
@@ -105,6 +123,8 @@ fn Editor.attempt_deed(edit self, deed: Deed, clauses: [Clause], longs: [Long])
 }
 
 fn Editor.attempt_step(edit self, step: Step, job: Job, longs: [Long]) fails Refusal | OutOfReach {
+  claim if succeeds { @store.own_area() == old @store.own_area() }
+
   if job.first == nowhere or job.second == nowhere { fail Refusal.no_such_parcel }
   match step {
     :split(split) => @split_piece(split, job.first, job.second)

@@ -52,6 +52,10 @@ pub fn Worker.run(
     edits.get(stamp - first_stamp) == change and plan.jobs.get(stamp - first_stamp) == job
   }
 
+  claim before try_edit(_, stamp, _, job, clauses) {
+    if job.kind is :deed { clauses == plan.clauses_of(stamp - first_stamp) }
+  }
+
   claim every turn, k in @queue {
     @standings[turn] is :undone or any try_edit(_, stamp) returned standing {
       stamp == first_stamp + k and standing == @standings[turn]

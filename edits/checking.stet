@@ -9,6 +9,9 @@ pub inline fn Editor.check_surveys(
   slot_of: fn(Int) -> Slot,
   longs: [Long],
 ) fails Refusal | OutOfReach {
+  claim @store.has_only_claimed_since(old @store)
+  claim if fails Refusal(refusal) { refusal is :at_survey(k, _) and k < surveys.size }
+
   for k, survey in surveys {
     listed = slot_of(k)
     if not @has_parcel(listed) { fail Refusal.at_survey(k, :no_such_parcel) }
@@ -24,7 +27,24 @@ pub inline fn Editor.check_surveys(
 
 pub inline fn Editor.check_areas(edit self, areas: [Area], slot_of: fn(Int) -> Slot, longs: [Long])
     fails Refusal | OutOfReach {
+  claim @store.has_only_claimed_since(old @store)
+
+  // If they pass, each parcel that's in one piece is there and has an area within its bounds.
+  claim if succeeds {
+    every k, bounds in areas { @is_within(slot_of(k), bounds) }
+  }
+
+  // If they don't, the refusal names the first that fails.
+  claim if fails Refusal(refusal) {
+    refusal is :at_area(k, _)
+      and k < areas.size
+      and (slot_of(k).is_long() or not @is_within(slot_of(k), areas[k]))
+      and every i in 0..k { @is_within(slot_of(i), areas[i]) }
+  }
+
   for k, bounds in areas {
+    invariant every i in 0..k { @is_within(slot_of(i), areas[i]) }
+
     listed = slot_of(k)
     if not @has_parcel(listed) { fail Refusal.at_area(k, :no_such_parcel) }
     actual = if listed.is_long() {
@@ -35,4 +55,13 @@ pub inline fn Editor.check_areas(edit self, areas: [Area], slot_of: fn(Int) -> S
 
     if not checks.allows(bounds, actual) { fail Refusal.at_area(k, :area_out_of_bounds) }
   }
+}
+
+spec fn Editor.is_within(self, listed: Slot, bounds: Area) -> Bool {
+  sides = @store.held(listed).sides
+  listed.is_long()
+    or (listed != nowhere
+      and @store.holds(listed)
+      and sides.size > 0
+      and bounds.least <= area.inside(sides) <= bounds.most)
 }

@@ -3,7 +3,11 @@
 part of mesh
 
 fn Mesh.attempt_deed(edit self, deed: Deed) fails Refusal | OutOfReach {
-  claim if fails { @longs.all == old @longs.all }
+  claim if fails {
+    Mesh.undo_journal returned _ and @longs.all == old @longs.all
+  }
+
+  claim not @journal.is_open
   claim if succeeds {
     Mesh.finish_layout returned _ or @own_area() == old @own_area()
   }
@@ -21,6 +25,22 @@ fn Mesh.carry_out(edit self, deed: Deed) fails Refusal | OutOfReach {
   claim if succeeds {
     Mesh.finish_layout returned _ or @own_area() == old @own_area()
   }
+
+  // The surveys come first, then each step once and in order, and then the areas. A deed is only
+  // made if all of those pass, and a refused step is the last that's tried.
+  claim before Mesh.attempt_step(_, step) {
+    Editor.check_surveys(surveys: deed.surveys) returned _
+      and deed.steps.get(Mesh.attempt_step.calls.size) == step
+  }
+
+  claim before Editor.check_areas(_) { Mesh.attempt_step.calls.size == deed.steps.size }
+  claim if succeeds {
+    Editor.check_surveys(surveys: deed.surveys) returned _
+      and Editor.check_areas(areas: deed.areas) returned _
+  }
+
+  claim every Mesh.attempt_step(_, _) failed _ { fails }
+  claim if fails Refusal(:at_step(position, _)) { Mesh.attempt_step.calls.size == position + 1 }
 
   @editor.check_surveys(deed.surveys, k => @directory.get(deed.surveys[k].parcel), @longs.all)
   already_crowded = @editor.crowded.size
@@ -46,7 +66,13 @@ fn Mesh.attempt_step(edit self, step: Step) fails Refusal | OutOfReach {
 // A deed may have any number of steps, and each would be slower than the last if a piece could go
 // on growing. The pieces that were listed before it began are left for the end of the round.
 fn Mesh.divide_newly_crowded(edit self, already_crowded: Size) fails OutOfReach {
+  claim if succeeds {
+    Mesh.finish_layout returned _ or @own_area() == old @own_area()
+  }
+
   while @editor.crowded.size > already_crowded and @editor.crowded.pop() is some(crowded) {
+    invariant Mesh.finish_layout returned _ or @own_area() == old @own_area()
+
     if @editor.is_crowded(@editor.store.piece(crowded)) { @divide(crowded) }
   }
 }
