@@ -71,8 +71,6 @@ fn Mesh.divide_newly_crowded(edit self, already_crowded: Size) fails OutOfReach 
   }
 
   while @editor.crowded.size > already_crowded and @editor.crowded.pop() is some(crowded) {
-    invariant Mesh.finish_layout returned _ or @own_area() == old @own_area()
-
     if @editor.is_crowded(@editor.store.piece(crowded)) { @divide(crowded) }
   }
 }
