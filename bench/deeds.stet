@@ -4,7 +4,7 @@
 //
 // The map is SIDE fields square, and a deed cuts each field into LOTS lots. Every tenth deed asks
 // for too large an area. ORDER is `rows` or `shuffled`. The batch is checked against a replay.
-import parcels { Area, Deed, Edit, Land, Parcel, Point, Split, Step }
+import parcels { Area, Deed, Edit, Land, Parcel, Point, Refusal, Split, Step }
 import random
 
 const lot_width = 100
@@ -26,6 +26,12 @@ fn main() -> u8 {
   var land = copy start, replayed = copy start
   report = land.apply_all(deeds, threads)
   for index in report.commit_order { replayed.apply(deeds[index]) }
+  for each in report.refused {
+    if refusal_of(edit replayed, deeds[each.index]) != each.reason {
+      panic("deed {each.index} has another outcome alone")
+    }
+  }
+
   if replayed.parcels() != land.parcels() { panic("the replay gave another map") }
   if land.doubled_area() != start.doubled_area() { panic("the total area changed") }
   for each in report.refused {
@@ -47,6 +53,11 @@ fn read_arguments() -> (Fields, Bool, Size)? {
   fields = Fields { side: try Size.of(try side.to_int()), lots: try Size.of(try lots.to_int()) }
   if order != "rows" and order != "shuffled" { return none }
   (fields, order == "shuffled", try Size.of(try threads.to_int()))
+}
+
+fn refusal_of(edit land: Land, change: Edit) -> Refusal? {
+  land.apply(change) catch refusal { return refusal }
+  none
 }
 
 fn best_time(start: Land, edits: [Edit], threads: Size) -> Duration {

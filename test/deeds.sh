@@ -14,3 +14,7 @@ done
 
 # These deeds are few and long, and crowd their neighbors with corners.
 STET_CORES=4 tmp/deeds 10 300 shuffled 4 | grep '^90 committed, 10 refused, 27010 parcels$'
+
+# Each refused deed is also tried alone. That would take minutes if a refusal cost as much as the map.
+STET_CORES=4 timeout 120 tmp/deeds 500 3 shuffled 4 |
+  grep '^225000 committed, 25000 refused, 700000 parcels$'
