@@ -265,3 +265,11 @@ test "a refused deed doesn't lose track of a piece that an older edit has crowde
   refused = deed(cuts[80..] + [split(-1, at(0, 9), at(1, 19), -2)], [area(0, 1, 0)])
   expect outcome(start, cuts[..80] + [refused]).0 == outcome(start, cuts[..80]).0
 }
+
+test "a batch of plain edits may follow a shorter one of deeds" {
+  var land = Land.of(two_lots())
+  (cut, rejoin) = (split(1, at(0, 0), at(10, 10), 3), merge(1, 3))
+  expect land.apply_all([deed([cut, rejoin])]).commit_order == [0]
+  expect land.apply_all([cut, rejoin, cut, rejoin]).commit_order == [0, 1, 2, 3]
+  expect land.parcels() == two_lots()
+}
