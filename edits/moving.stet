@@ -195,6 +195,8 @@ fn Editor.check_long(edit self, sweep: Sweep, parcel: Long) fails Refusal | OutO
 }
 
 fn Editor.doubled_area(edit self, parcel: Long) -> i128 fails OutOfReach {
+  claim @store.has_only_claimed_since(old @store)
+
   piece.doubled_area(@boundary(parcel))
 }
 
