@@ -1,7 +1,7 @@
 # Notes
 
 ## Open questions
-- **Is a deed's "neighborhood" ever a road?** The ticket wants deeds that stay in one neighborhood to be about as quick as their steps. We take it that a survey or an area of a road isn't such a deed, since it has to read, and so claim, the whole road.
+- **Does a deed that reshapes or checks a road "stay in one neighborhood"?** Such deeds are to be about as quick as their steps. We take it that it doesn't. A split or a merge of a road is made on the calling thread, so all of its deed is too, and a survey or an area of a road has to read the whole road.
 
 ## Rules that must always hold
 1. Replaying the committed edits one at a time, in the commit order, gives exactly the same map. That's the order of the batch's list.

@@ -1,6 +1,6 @@
 # parcels
 
-A Stet package that splits, merges and adjusts the parcels of one land map on several threads at once. Each edit claims pieces of the map as it finds them, and keeps an undo log. When two want the same one, the younger backs off and tries again. You get the commit order back, and replaying it gives exactly the same map.
+A Stet package that splits, merges and adjusts the parcels of one land map on several threads at once. Each edit claims pieces of the map as it finds them, and keeps an undo log. When two want the same one, the younger backs off and tries again. You get the commit order back, and replaying it gives exactly the same map. A deed is an edit of several steps, which stand or fall together.
 
 ## Using it
 
@@ -36,7 +36,7 @@ fn main() {
 |-|-|
 | `Land.of(parcels)` | Links simple polygons into a map. They have to fit corner to corner, with no gap or overlap. |
 | `land.apply_all(edits)` | Runs a batch on every core, or on `max_threads`. Its report has the commit order, the refusals and the collisions. |
-| `land.apply(change)` | Applies one edit on this thread, or fails with the reason. A replay is a loop over this. |
+| `land.apply(change)` | Applies one edit or deed on this thread, or fails with the reason. A replay is a loop over this. |
 | `land.parcel(id)`, `land.parcels()`, `land.doubled_area()` | Read the map. Compare two maps by their `parcels()`. |
 | `made_up.land(…)`, `made_up.edits(…)` | Make up a map and edits from a seed. They're in `registry/parcels/made_up`. |
 
@@ -45,25 +45,56 @@ fn main() {
 | `:split` | Cuts straight between two points of a parcel's boundary. The right side gets the new id. | the cut isn't strictly inside, or the id is in use |
 | `:merge` | Adds one parcel to its neighbor. | they share no side, or together would surround a parcel |
 | `:move_corner` | Moves a corner for every parcel that shares it. | boundaries would cross or touch, or the map's outline would change |
+| `:deed` | Checks its surveys, makes its steps, and checks its areas. | any one of those fails, and then nothing is changed |
 
 An edit's age is its place in the list, and the first is the oldest. A batch is committed in that order, on any number of threads, so an edit may build on an earlier one.
+
+### Deeds
+
+```stet
+deed = Deed {
+  surveys: [Survey { parcel: 1, corners: [at(0, 0), at(10, 0), at(10, 10), at(0, 10)] }],
+  steps: [
+    :split(Split { parcel: 1, from: at(3, 0), to: at(3, 10), new_parcel: 3 }),
+    :split(Split { parcel: 3, from: at(6, 0), to: at(6, 10), new_parcel: 4 }),
+  ],
+  areas: [Area { parcel: 4, least: 90, most: 100 }],
+}
+
+land.apply(:deed(Box.of(deed))) catch refusal {
+  Console.print("{refusal}")  // area 0: area out of bounds
+}
+```
+
+Each list may have any length, or be left out. In a batch, a deed is one edit.
+
+| List | Each item | The refusal |
+|-|-|-|
+| `surveys` | Has a parcel's corners before the first step, from any corner and in either direction. Corners along a straight side are ignored. | `:at_survey(position, cause)`, with `:not_as_surveyed` or `:no_such_parcel` |
+| `steps` | Is a split, a merge or a move, anywhere on the map, which sees the steps before it. | `:at_step(position, cause)`, with the cause that a plain edit would have |
+| `areas` | Has the least and the most doubled area of a parcel after the last step, both included. | `:at_area(position, cause)`, with `:area_out_of_bounds` or `:no_such_parcel` |
+
+A plain edit's refusal is a bare case, such as `:no_such_parcel`. For either kind, `refusal.cause()` gives a `Cause`, which has a `name`, a `description` and a number.
 
 ## How it works
 
 A *piece* is a parcel's corners side by side in memory, with a link from each edge to the piece across it. A parcel that has or gains many corners, such as a road, is a chain of short pieces. An edit only claims those near it. Each piece has the age of the last edit to claim it, so checking for a conflict is one comparison.
 
-A batch goes in rounds of up to 8,192 edits (batch.stet):
+A batch goes in rounds of about 8,192 edits, where a deed counts as its surveys, steps and areas, and is never cut in two (batch.stet):
 1. Each worker is lent a band of the map, and makes the edits that start there, in place. They keep their claims and their undo logs.
 2. An edit that turns out to need more than its band, or to reshape a long parcel, is undone.
 3. The calling thread commits the edits in order of age, and tries each undone one again on the whole map. If that needs a piece which a younger edit holds, the younger backs off, along with any that built on it. Those are the report's collisions.
+
+A deed's steps share one age and one undo log, so a worker makes and undoes it like any other edit. On the whole map, a journal also keeps what the steps do to ids and long parcels (journal.stet).
 
 ## The demo, and speed
 
     stet build demo/main.stet -o tmp/demo && tmp/demo
     stet build bench/main.stet -o tmp/bench && tmp/bench 100 5000 1
+    stet build bench/deeds.stet -o tmp/deeds && tmp/deeds 100 6 shuffled 4
     sh test/whole_county.sh
 
-These times are from a machine with four cores, and up to double when it's busy. The county has 250,000 parcels, 100 of them roads with 200 to 2,000 corners. Half of each batch is bunched in five neighborhoods, and one edit in twenty is refused. Since these were timed, batches have become about 5% slower, loading about 10% slower, and the memory 4 MB larger.
+These times are from a machine with four cores, and up to double when it's busy. The county has 250,000 parcels, 100 of them roads with 200 to 2,000 corners. Half of each batch is bunched in five neighborhoods, and one edit in twenty is refused. Since these were timed, batches have become about 8% slower, loading about 10% slower, and the memory 4 MB larger.
 
 | The county | Four cores | One core |
 |-|-:|-:|
@@ -78,7 +109,9 @@ These times are from a machine with four cores, and up to double when it's busy.
 | 10,000 | 5,000 | 2.2 ms | 2.0 ms |
 | 1,000,000 | 1,000,000 | 0.18 s | 1.4 s |
 
-Threads pay when few edits have to be tried again, since one thread does that. So they gain little on a small map, or if many edits split or merge roads, or if one batch uses the same new id in places far apart. The bands are fixed by the parcels that are loaded, so reload a map that has grown from just a few.
+Threads pay when few edits have to be tried again, since one thread does that. So they gain little on a small map, or if many edits split or merge roads, or if one batch uses the same new id in places far apart. Nor do they gain if a batch sweeps across the map in order, each edit building on its neighbor's, since one retry then undoes many. The bands are fixed by the parcels that are loaded, so reload a map that has grown from just a few.
+
+A batch of deeds that each keep to one neighborhood takes about 1.0 to 1.3 times as long as their steps do as plain edits, and up to 1.6 times if they have only a step or two. Refusing a deed of two steps takes about 1 µs, on a map of a hundred parcels or a million. A survey or an area of a road reads all of it, so it collides with the younger edits along it.
 
 An edit of a long parcel still glances at each of its pieces, so it takes longer the more corners the parcel has. Merging a row of 40,000 lots into one parcel, one by one, takes about 5 s, and twice as many take four times as long.
 
@@ -102,8 +135,13 @@ The proofs are about calls that return. They don't rule out a panic, or an edit 
 - An edit that's refused, or reaches past its worker's band, leaves the corners and links of every piece as it found them. The exception is the pieces of younger edits that it has made back off. That it leaves no id or spare piece behind is only tested.
 - An edit that backs off puts back each piece that's as it left it, however many edits were logged after it. That its pieces are all as it left them, once the edits that built on it have backed off, is only tested.
 
+**Deeds** (editor.stet, edits/deeds.stet, edits/checking.stet, long.stet)
+- What's said above of an edit holds for a whole deed. One that's refused also leaves each long parcel's stretches and boxes as it found them.
+- On a worker and on the whole map alike, a deed is only made if the check of its surveys passed, each step was then made once and in order, and the check of its areas then passed. A refusal at a step has the position of the last step that was tried.
+- The areas only pass if each parcel that's stored in one piece is within its bounds, and if such a parcel is named in the refusal, it's the first of them that's missing or out of bounds. Finding a parcel by its id, the area of a long parcel, and whether a survey matches are only tested.
+
 **Area and geometry** (edits/, proofs/)
-- A move keeps the total area, which is what `land.doubled_area()` returns. So does a split or a merge, unless it lays out a long parcel. The proof leaves out the effect of undoing other edits, and relies on the links that are checked below.
+- A move keeps the total area, which is what `land.doubled_area()` returns. So does a split, a merge or a deed, unless it lays out a long parcel. The proof leaves out the effect of undoing other edits, and relies on the links that are checked below.
 - `parcel.doubled_area()` is exact, at any coordinates.
 - The test of two segments never misses a crossing or a touch, and a stretch's new box holds all of its corners. That the right segments are put to that test is only tested.
 
@@ -118,7 +156,8 @@ The package panics if one of these is false.
 
 The tests compare the package with a plain model of polygons, and with one edit at a time. The scripts in test/ do the latter on real threads.
 - A batch gives the same map and the same refusals as its edits would one at a time, on any number of workers. That's a `tested claim` of `Crew.run`. Reserved ids, boxes and far stretches have tests of their own in batch.tests, since claims on pieces don't cover them.
-- Each edit gives the right parcels, or is refused for the right reason, and parcels never overlap.
+- A deed that isn't made leaves no id behind, and no other edit sees part of it. Shortening a long deed's undo log changes no piece.
+- Each edit or deed gives the right parcels, or is refused for the right reason, and parcels never overlap.
 - The total area is unchanged by a whole batch, and is the sum of the parcels' areas.
 - No edit loses twice, and a batch only stops short if it's canceled. Edits that it didn't finish leave nothing behind.
 - `Land.of` accepts just the valid maps, and `parcels()` reads them back.
