@@ -61,6 +61,18 @@ pub fn is_on_segment(point: Point, a: Point, b: Point) -> Bool {
   Bounds.of(a, b).has(point) and turn(a, b, point) == 0
 }
 
+// Whether the point is less than one unit from the segment between two different points.
+//
+// A whole-number point outside the segment's box is at least that far. From one inside it, the
+// shortest way to the line meets the segment, and its length is the turn over the segment's.
+pub fn is_near_segment(point: Point, a: Point, b: Point) -> Bool {
+  if not Bounds.of(a, b).has(point) { return false }
+  (dx, dy, offset) = (i128(Int(b.x) - a.x), i128(Int(b.y) - a.y), turn(a, b, point))
+
+  // No segment is 2^33 long, and the square of a larger turn might not fit.
+  offset.abs() < 1 << 33 and offset * offset < dx * dx + dy * dy
+}
+
 // A box that's square to the axes, and includes its border.
 pub data Bounds { west: i32, east: i32, south: i32, north: i32 }
 

@@ -1,5 +1,6 @@
 import random
 import ./model
+import ./samples { at }
 
 fn polygon_of(pairs: [(i32, i32)]) -> List<Point> { pairs.map(((x, y)) => Point { x, y }) }
 
@@ -13,6 +14,43 @@ test "the largest square is measured exactly" {
   square = polygon_of([(low, low), (high, low), (high, high), (low, high)])
   expect is_simple(square)
   expect doubled_area(square) == i128(2) * 0xffff_ffff * 0xffff_ffff
+}
+
+test "a point that's exactly one unit from a segment isn't near it" {
+  expect not is_near_segment(at(2, 1), at(0, 0), at(3, 4))
+  expect is_near_segment(at(2, 2), at(0, 0), at(3, 4))
+  expect not is_near_segment(at(2, 1), at(0, 0), at(9, 0))
+  expect not is_near_segment(at(10, 1), at(0, 0), at(9, 1))
+
+  // This is the first of those again, nearly as long as can be. Then it's turned by a hair.
+  (a, b) = (at(-1_500_000_000, -2_000_000_000), at(1_500_000_000, 2_000_000_000))
+  expect not is_near_segment(at(a.x + 2, a.y + 1), a, b)
+  expect is_near_segment(at(a.x + 2, a.y + 1), a, at(b.x + 1, b.y))
+  expect not is_near_segment(at(a.x + 2, a.y + 1), a, at(b.x - 1, b.y))
+}
+
+test "the far corner of the largest box isn't near its diagonal" {
+  (low, high) = (i32.min_value(), i32.max_value())
+  expect not is_near_segment(at(low, high), at(low, low), at(high, high))
+  expect is_near_segment(at(high - 1, high), at(low, low), at(high, high))
+}
+
+test "the model agrees on which points are near a short segment" {
+  grid = List.filled_by(81, k => at(i32(k % 9 - 4), i32(k / 9 - 4)))
+  for b in grid.filter(end => end != at(0, 0)) {
+    for point in grid {
+      expect is_near_segment(point, at(0, 0), b) == model.is_near(point, at(0, 0), b)
+    }
+  }
+}
+
+test "the model agrees on which points are near any segment" (a: Point, b: Point, share: u16) {
+  if a == b { return }
+  (x, y) = (a.x + (Int(b.x) - a.x) * share / 0xffff, a.y + (Int(b.y) - a.y) * share / 0xffff)
+  for k in 0..25 {
+    point = at(i32.of(x + k % 5 - 2) else continue, i32.of(y + k / 5 - 2) else continue)
+    expect is_near_segment(point, a, b) == model.is_near(point, a, b)
+  }
 }
 
 test "a simple polygon may have dents, and corners on a straight side" {

@@ -217,6 +217,19 @@ fn is_between(point: Point, a: Point, b: Point) -> Bool {
   side_of(a, b, point) == 0 and (a < point < b or b < point < a)
 }
 
+// Whether the nearest point of the side from a to b is less than one unit away.
+pub fn is_near(point: Point, a: Point, b: Point) -> Bool {
+  if dot(a, b, point) <= 0 { return dot(a, point, point) < 1 }
+  if dot(b, a, point) <= 0 { return dot(b, point, point) < 1 }
+  doubled = signed_area([a, b, point])
+  doubled.checked_mul(doubled) is some(squared) and squared < dot(a, b, b)
+}
+
+// Returns the dot product of the lines from a to b and from a to c.
+fn dot(a: Point, b: Point, c: Point) -> i128 {
+  (i128(b.x) - a.x) * (i128(c.x) - a.x) + (i128(b.y) - a.y) * (i128(c.y) - a.y)
+}
+
 fn signed_area(corners: [Point]) -> i128 {
   sides(corners).sum(((a, b)) => i128(a.x) * b.y - i128(b.x) * a.y)
 }
