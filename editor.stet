@@ -9,7 +9,7 @@ import ./long { Long }
 import ./piece { Piece, Side, Slot, nowhere }
 import ./plan { Clause, Job }
 import ./proofs/area { swept }
-import ./ring { Run }
+import ./ring { Cornered, End, Run }
 import ./store { OutOfReach, Saved, Store }
 import ./sweep { Sweep }
 

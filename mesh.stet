@@ -8,7 +8,7 @@ import ./geometry { Bounds, Point }
 import ./long { Long, Longs }
 import ./piece { Side, Slot, Stamp, nowhere }
 import ./proofs/area
-import ./ring { Cornered, Run }
+import ./ring { Cornered, End, Run }
 import ./store { OutOfReach, Store }
 import ./strips { Strips }
 

@@ -12,8 +12,16 @@ pub inline fn find_corner<T: Cornered>(ring: [T], point: Point) -> Int? {
   ring.find_where(edge => edge.corner() == point)
 }
 
+// An end of a cut. It's the corner that `edge` starts at, or else a new one for that edge.
+pub data End { point: Point, edge: Int, is_new: Bool }
+
+pub inline fn find_end<T: Cornered>(ring: [T], point: Point) -> End? {
+  if find_corner(ring, point) is some(edge) { return End { point, edge, is_new: false } }
+  End { point, edge: try find_side(ring, point), is_new: true }
+}
+
 // Returns an edge that the point is on.
-pub fn find_side<T: Cornered>(ring: [T], point: Point) -> Int? {
+fn find_side<T: Cornered>(ring: [T], point: Point) -> Int? {
   for k, edge in ring {
     (start, end) = (edge.corner(), ring[after(k, ring.size)].corner())
     if side_of(start, end, point) == 0 and Bounds.of(start, end).has(point) { return k }

@@ -5,8 +5,9 @@ part of mesh
 fn Mesh.split_long(edit self, split: Split, listed: Slot) fails Refusal | OutOfReach {
   var reading = Reading {}
   var edges = @read(listed, edit reading, (_, box) => box.meets(Bounds.of(split.from, split.to)))
-  @make_corner(edit edges, split.from)
-  @make_corner(edit edges, split.to)
+  (first, second) = editor.find_ends(edges, split)
+  @make_corner(edit edges, first)
+  @make_corner(edit edges, second)
   from = ring.find_corner(edges, split.from) else panic("the cut starts at a corner")
   to = ring.find_corner(edges, split.to) else panic("the cut ends at a corner")
   if not ring.is_diagonal(edges, from, to) { fail Refusal.cut_not_inside }
@@ -22,11 +23,12 @@ fn Mesh.split_long(edit self, split: Split, listed: Slot) fails Refusal | OutOfR
   @finish_layout(reading)
 }
 
-fn Mesh.make_corner(edit self, edit edges: List<Edge>, point: Point) fails Refusal | OutOfReach {
-  if ring.find_corner(edges, point) is not none { return }
-  k = ring.find_side(edges, point) else fail Refusal.not_on_boundary
-  @editor.divide_twin(edges[k].across, edges[geometry.after(k, edges.size)].start, point)
-  edges.insert(k + 1, Edge { ..edges[k], start: point })
+// A new corner goes in the pieces as well as the copy, so that the two go on agreeing.
+fn Mesh.make_corner(edit self, edit edges: List<Edge>, end: End) fails OutOfReach {
+  if not end.is_new { return }
+  edge = edges[end.edge]
+  @editor.add_corner(edge.home, @editor.store.piece(edge.home).side_from(edge.start), end.point)
+  edges.insert(end.edge + 1, Edge { ..edge, start: end.point })
 }
 
 fn Mesh.merge_long(edit self, merge: Merge, listed: Slot, absorbed: Slot)

@@ -11,11 +11,11 @@ pub fn Editor.split_piece(edit self, split: Split, slot: Slot, new_slot: Slot)
   if not @store.piece(new_slot).is_vacant() { fail Refusal.id_in_use }
   if @store.piece(slot).sides.size > @most_sides_in_piece() { fail OutOfReach {} }
 
-  var from = @make_corner(slot, split.from)
-  size_before = @store.piece(slot).sides.size
-  to = @make_corner(slot, split.to)
+  (first, second) = find_ends(@store.piece(slot).sides, split)
+  var from = @make_corner(slot, first)
+  to = @make_corner(slot, second)
   size = @store.piece(slot).sides.size
-  from += Int((size > size_before) & (to <= from))
+  from += Int(second.is_new & (to <= from))
   if not ring.is_diagonal(@store.piece(slot).sides, from, to) { fail Refusal.cut_not_inside }
 
   sides = @store.piece(slot).sides[..]
@@ -51,25 +51,34 @@ inline fn Editor.fill(edit self, slot: Slot, whole: Saved, run: Run, cut: Side) 
   proof area.pushed(open, @store.held(slot).sides)
 }
 
-// Makes a point on the piece's boundary a corner, for the neighbor too, unless it's one already.
-inline fn Editor.make_corner(edit self, slot: Slot, point: Point) -> Int
-    fails Refusal | OutOfReach {
+// Finds both ends of a cut on the boundary as it is. The second is numbered as it will be once the
+// first is a corner.
+pub inline fn find_ends<T: Cornered>(boundary: [T], split: Split) -> (End, End) fails Refusal {
+  first = ring.find_end(boundary, split.from) else fail Refusal.not_on_boundary
+  second = ring.find_end(boundary, split.to) else fail Refusal.not_on_boundary
+  if first.is_new & second.is_new & (first.edge == second.edge) { fail Refusal.cut_not_inside }
+  (first, End { ..second, edge: second.edge + Int(first.is_new & (second.edge > first.edge)) })
+}
+
+// Makes an end of the cut a corner, unless it's one already, and returns which it is.
+inline fn Editor.make_corner(edit self, slot: Slot, end: End) -> Int fails OutOfReach {
+  claim @store.has_only_divided_since(old @store)
+
+  if end.is_new { @add_corner(slot, end.edge, end.point) }
+  end.edge + Int(end.is_new)
+}
+
+// Adds a corner to a piece's edge k, and to its twin.
+pub fn Editor.add_corner(edit self, slot: Slot, k: Int, point: Point) fails OutOfReach {
   claim @store.has_only_divided_since(old @store)
 
   sides = @store.piece(slot).sides[..]
-  if ring.find_corner(sides, point) is some(k) { return k }
-  k = ring.find_side(sides, point) else fail Refusal.not_on_boundary
-  @divide_twin(sides[k].across, sides[after(k, sides.size)].start, point)
+  (across, end) = (sides[k].across, sides[after(k, sides.size)].start)
+  if across != nowhere {
+    @store.claim(across)
+    @store.divide(across, @store.piece(across).side_from(end), point)
+    if @is_crowded(@store.piece(across)) { @crowded.push(across) }
+  }
+
   @store.divide(slot, k, point)
-  k + 1
-}
-
-// Adds a corner to the twin of an edge, which starts at that edge's `end`.
-pub fn Editor.divide_twin(edit self, across: Slot, end: Point, point: Point) fails OutOfReach {
-  claim @store.has_only_divided_since(old @store)
-
-  if across == nowhere { return }
-  @store.claim(across)
-  @store.divide(across, @store.piece(across).side_from(end), point)
-  if @is_crowded(@store.piece(across)) { @crowded.push(across) }
 }
