@@ -15,7 +15,7 @@ import ./samples {
 fn two_lots() -> List<Parcel> { [square(1, 0, 0, side: 10), square(2, 10, 0, side: 10)] }
 
 // Applies edits one at a time, and checks that batches give the same however the map is stored.
-fn outcome(start: [Parcel], edits: [Edit]) -> (List<Parcel>, Report) {
+pub fn outcome(start: [Parcel], edits: [Edit]) -> (List<Parcel>, Report) {
   var land = Land.of(start), report = Report {}
   for k, change in edits {
     land.apply(change) catch reason {
@@ -42,20 +42,20 @@ fn outcome(start: [Parcel], edits: [Edit]) -> (List<Parcel>, Report) {
   (land.parcels(), report)
 }
 
-fn committed(start: [Parcel], change: Edit) -> List<Parcel> {
+pub fn committed(start: [Parcel], change: Edit) -> List<Parcel> {
   (parcels, report) = outcome(start, [change])
   expect report.commit_order == [0]
   parcels
 }
 
 // Returns why an edit is refused, and checks that the map is as it was loaded.
-fn refusal_of(start: [Parcel], change: Edit) -> Refusal {
+pub fn refusal_of(start: [Parcel], change: Edit) -> Refusal {
   (parcels, report) = outcome(start, [change])
   expect parcels == Land.of(start).parcels()
   report.refused[0].reason
 }
 
-fn areas(parcels: [Parcel]) -> List<(Int, i128)> {
+pub fn areas(parcels: [Parcel]) -> List<(Int, i128)> {
   parcels.map(each => (each.id, each.doubled_area()))
 }
 
@@ -142,7 +142,7 @@ fn rough_batch(edit rng: Rng, start: [Parcel], count: Size, id_count: Int) -> Li
 }
 
 // Returns what the model makes of the edits, in order.
-fn modeled(start: [Parcel], edits: [Edit]) -> (List<Parcel>, Report) {
+pub fn modeled(start: [Parcel], edits: [Edit]) -> (List<Parcel>, Report) {
   var parcels = model.load(start), report = Report {}
   for k, change in edits {
     parcels = model.apply(parcels, change) catch reason {

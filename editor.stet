@@ -17,7 +17,8 @@ import ./sweep { Sweep }
 pub type Edit = split(Split) | merge(Merge) | move_corner(Move) | deed(Box<Deed>)
 
 // Cuts `parcel` along a straight line between two points of its boundary. The part on the right,
-// looking from `from` to `to`, becomes `new_parcel`.
+// looking from `from` to `to`, becomes `new_parcel`. An end may also be less than one unit from
+// just one of the parcel's sides, which then bends to meet it.
 pub data Split { parcel: ParcelId, from: Point, to: Point, new_parcel: ParcelId }
 
 // Adds the land of `absorbed` to its neighbor `parcel`, which leaves its id free.
@@ -81,7 +82,7 @@ pub inline fn Editor.attempt(edit self, change: Edit, job: Job, clauses: [Clause
   claim if succeeds { @store.own_area() == old @store.own_area() }
 
   match change {
-    :split(split) => @split_piece(split, job.first, job.second)
+    :split(split) => @split_piece(split, job.first, job.second, longs)
     :merge(_) => @merge_pieces(job.first, job.second)
     :move_corner(move) => @move_within_boxes(move, job.first, longs)
     :deed(deed) => @attempt_deed(deed.value, clauses, longs)
@@ -127,7 +128,7 @@ fn Editor.attempt_step(edit self, step: Step, job: Job, longs: [Long]) fails Ref
 
   if job.first == nowhere or job.second == nowhere { fail Refusal.no_such_parcel }
   match step {
-    :split(split) => @split_piece(split, job.first, job.second)
+    :split(split) => @split_piece(split, job.first, job.second, longs)
     :merge(_) => @merge_pieces(job.first, job.second)
     :move_corner(move) => @move_within_boxes(move, job.first, longs)
   }

@@ -131,7 +131,8 @@ fn Mesh.split(edit self, split: Split) fails Refusal | OutOfReach {
     return @split_long(split, listed)
   }
 
-  @editor.split_piece(split, listed, @reserve(split.new_parcel, listed.strip())) catch halt {
+  new_slot = @reserve(split.new_parcel, listed.strip())
+  @editor.split_piece(split, listed, new_slot, @longs.all) catch halt {
     @give_up(split.new_parcel)
     fail halt
   }

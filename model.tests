@@ -75,19 +75,22 @@ fn chained(outer: [(Point, Point)]) -> List<Point> {
 }
 
 fn after_split(parcels: [Parcel], split: Split) -> List<Parcel> fails Refusal {
-  _ = corners_of(parcels, split.parcel)
+  before = corners_of(parcels, split.parcel)
   if parcels.any(parcel => parcel.id == split.new_parcel) { fail :id_in_use }
 
-  marked = parcels.map(parcel => {
-    Parcel {
-      id: parcel.id,
-      corners: with_corner(with_corner(parcel.corners, split.from), split.to),
-    }
-  })
+  (from_side, to_side) = (side_for(before, split.from), side_for(before, split.to))
+  if from_side is not none and from_side == to_side { fail :cut_not_inside }
+
+  half_marked = with_corner(parcels, from_side, split.from)
+  marked = with_corner(half_marked, to_side, split.to)
+  if bends_outline(parcels, from_side, split.from) { fail :changes_outline }
+  if bends_outline(parcels, to_side, split.to) {
+    fail if stay_proper(parcels, half_marked) { :changes_outline } else { :would_overlap }
+  }
+
+  if not stay_proper(parcels, marked) { fail :would_overlap }
 
   whole = corners_of(marked, split.parcel)
-  if not whole.has(split.from) or not whole.has(split.to) { fail :not_on_boundary }
-
   halves = [
     Parcel { id: split.parcel, corners: stretch(whole, split.to, split.from) },
     Parcel { id: split.new_parcel, corners: stretch(whole, split.from, split.to) },
@@ -95,6 +98,23 @@ fn after_split(parcels: [Parcel], split: Split) -> List<Parcel> fails Refusal {
 
   if not halves.all(half => is_proper(half.corners)) { fail :cut_not_inside }
   marked.filter(parcel => parcel.id != split.parcel) + halves.list()
+}
+
+// Returns the side that an end of a cut adds a corner to, or none if it's a corner already.
+fn side_for(corners: [Point], end: Point) -> (Point, Point)? fails Refusal {
+  if corners.has(end) { return none }
+  if sides(corners).first_where(((a, b)) => is_between(end, a, b)) is some(side) { return side }
+  [side] = sides(corners).filter(((a, b)) => is_near(end, a, b)) else fail :not_on_boundary
+  side
+}
+
+fn bends_outline(parcels: [Parcel], side: (Point, Point)?, end: Point) -> Bool {
+  (a, b) = side else return false
+  not is_between(end, a, b) and not parcels.any(parcel => sides(parcel.corners).has((b, a)))
+}
+
+fn stay_proper(before: [Parcel], after: [Parcel]) -> Bool {
+  after.all(parcel => before.has(parcel) or is_proper(parcel.corners))
 }
 
 fn after_merge(parcels: [Parcel], merge: Merge) -> List<Parcel> fails Refusal {
@@ -192,14 +212,17 @@ fn stretch(corners: [Point], first: Point, last: Point) -> List<Point> {
   copy turned[..(turned.find(last) else panic("it's a corner")) + 1]
 }
 
-fn with_corner(corners: [Point], point: Point) -> List<Point> {
-  var all = List<Point>()
-  for (a, b) in sides(corners) {
-    all.push(a)
-    if is_between(point, a, b) { all.push(point) }
-  }
+// Puts a corner between the side's two corners, in each parcel that has that side.
+fn with_corner(parcels: [Parcel], side: (Point, Point)?, point: Point) -> List<Parcel> {
+  parcels.map(parcel => {
+    var corners = List<Point>()
+    for (a, b) in sides(parcel.corners) {
+      corners.push(a)
+      if side == (a, b) or side == (b, a) { corners.push(point) }
+    }
 
-  all
+    Parcel { id: parcel.id, corners }
+  })
 }
 
 // Whether the polygon is simple and counterclockwise.

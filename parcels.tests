@@ -194,12 +194,15 @@ test "edits agree with the model at the largest coordinates too" (seed: Int) {
   for _ in 0..60 {
     change = rough_edit(edit rng, small)
     outcome = try_edit(edit land, samples.enlarged_edit(change))
-    small = model.apply(small, change) catch refusal {
+
+    // A point that's just off a side of the small map is far from it on the large one.
+    _ = model.apply(samples.enlarged_map(small), samples.enlarged_edit(change)) catch refusal {
       expect outcome == refusal
       continue
     }
 
     expect outcome is none
+    small = model.apply(small, change)
   }
 
   expect land.parcels() == samples.enlarged_map(small)

@@ -17,7 +17,7 @@ pub data End { point: Point, edge: Int, is_new: Bool }
 
 pub inline fn find_end<T: Cornered>(ring: [T], point: Point) -> End? {
   if find_corner(ring, point) is some(edge) { return End { point, edge, is_new: false } }
-  End { point, edge: try find_side(ring, point), is_new: true }
+  End { point, edge: try (find_side(ring, point) else find_near_side(ring, point)), is_new: true }
 }
 
 // Returns an edge that the point is on.
@@ -28,6 +28,19 @@ fn find_side<T: Cornered>(ring: [T], point: Point) -> Int? {
   }
 
   none
+}
+
+// Returns the edge that's less than one unit from the point, if there's just one.
+fn find_near_side<T: Cornered>(ring: [T], point: Point) -> Int? {
+  var found: Int? = none
+  for k, edge in ring {
+    if geometry.is_near_segment(point, edge.corner(), ring[after(k, ring.size)].corner()) {
+      if found is not none { return none }
+      found = k
+    }
+  }
+
+  found
 }
 
 // Some edges in a row, which may go on past the end of a ring to its start.

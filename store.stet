@@ -343,17 +343,18 @@ pub inline fn Store.link(edit self, slot: Slot, k: Int, across: Slot) {
   @log.steps.push(Step { slot, change: :linked(u32(k), previous) })
 }
 
-// Adds a corner partway along side k.
-pub fn Store.divide(edit self, slot: Slot, k: Int, point: Point) {
+// Adds a corner to side k, which runs from `start` to `end`.
+pub fn Store.divide(edit self, slot: Slot, k: Int, start: Point, point: Point, end: Point) {
   spec was = old @held(slot)
 
-  claim @has_only_changed(slot, old self) and @own_area() == old @own_area()
+  claim @has_only_changed(slot, old self)
+  claim @own_area() == old @own_area() + geometry.turn(start, point, end)
   claim not was.is_vacant() and not @held(slot).is_vacant() and @held(slot).long == was.long
 
   @make_room(slot, 1)
   edit target = @claimed(slot)
-  (side, end) = (target.edges()[k], target.sides[geometry.after(k, target.sides.size)].start)
-  if geometry.turn(side.start, point, end) != 0 { panic("a new corner is in line with its edge") }
+  (side, next) = (target.edges()[k], target.sides[geometry.after(k, target.sides.size)])
+  if side.start != start or next.start != end { panic("an edge has the same ends for each piece") }
   target.sides.insert(k + 1, Side { start: point, across: side.across })
   proof divided_area(was, target, k)
   @log.steps.push(Step { slot, change: :inserted(u32(k + 1)) })

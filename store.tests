@@ -1,6 +1,5 @@
 import random { Rng }
 
-// The corners are all in one line, so any of them can divide any edge.
 fn any_side(edit rng: Rng) -> Side {
   Side { start: Point { x: i32(rng.below(99)), y: 0 }, across: Slot.at(0, rng.below(99)) }
 }
@@ -26,7 +25,9 @@ fn scribble(edit store: Store, slot: Slot, edit rng: Rng) {
     match rng.below(6) {
       0 => store.move(slot, k, corner, side.start)
       1 => store.link(slot, k, side.across)
-      2 => if k < store.piece(slot).edges().size { store.divide(slot, k, side.start) }
+      2 => if k < store.piece(slot).edges().size {
+        store.divide(slot, k, corner, side.start, store.piece(slot).sides[(k + 1) % size].start)
+      }
       3 => store.set_long(slot, side.across)
       4 => store.push(slot, side)
       else =>

@@ -3,6 +3,7 @@
 part of mesh
 
 fn Mesh.split_long(edit self, split: Split, listed: Slot) fails Refusal | OutOfReach {
+  // A side that an end is near has that end in its box, so it's among those that are read.
   var reading = Reading {}
   var edges = @read(listed, edit reading, (_, box) => box.meets(Bounds.of(split.from, split.to)))
   (first, second) = editor.find_ends(edges, split)
@@ -24,10 +25,11 @@ fn Mesh.split_long(edit self, split: Split, listed: Slot) fails Refusal | OutOfR
 }
 
 // A new corner goes in the pieces as well as the copy, so that the two go on agreeing.
-fn Mesh.make_corner(edit self, edit edges: List<Edge>, end: End) fails OutOfReach {
+fn Mesh.make_corner(edit self, edit edges: List<Edge>, end: End) fails Refusal | OutOfReach {
   if not end.is_new { return }
   edge = edges[end.edge]
-  @editor.add_corner(edge.home, @editor.store.piece(edge.home).side_from(edge.start), end.point)
+  k = @editor.store.piece(edge.home).side_from(edge.start)
+  @editor.add_corner(edge.home, k, end.point, @longs.all)
   edges.insert(end.edge + 1, Edge { ..edge, start: end.point })
 }
 

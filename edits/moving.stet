@@ -182,7 +182,7 @@ fn Editor.check_long(edit self, sweep: Sweep, parcel: Long) fails Refusal | OutO
     for k in 1..sides.size {
       (start, end) = (sides[k - 1].start, sides[k].start)
       end_beyond = sweep.box.beyond(end)
-      if start_beyond & end_beyond == 0 and start != sweep.from and end != sweep.from {
+      if start_beyond & end_beyond == 0 and start != sweep.previous and end != sweep.next {
         if sweep.clashes(start, end) { fail Refusal.would_overlap }
       }
 

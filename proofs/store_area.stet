@@ -22,7 +22,7 @@ pub spec fn Store.has_only_claimed_since(self, before: Store) -> Bool {
   }
 }
 
-// Whether it has at most added corners along edges since `before`.
+// Whether it has at most added corners to edges since `before`.
 pub spec fn Store.has_only_divided_since(self, before: Store) -> Bool {
   @stamp == before.stamp and @own_area() == before.own_area() and every slot: Slot {
     if before.holds(slot) {
@@ -75,18 +75,18 @@ proof fn moved_area(was: Piece, now: Piece, k: Int, to: Point) {
   }
 }
 
-// A corner that's in line with its edge adds no area.
+// A new corner adds the triangle that it makes with its edge.
 proof fn divided_area(was: Piece, now: Piece, k: Int) {
   require 0 <= k < was.sides.size - Int(was.long != nowhere) and now.long == was.long
   require now.sides.size == was.sides.size + 1
   require every i, side in was.sides { now.sides[i + Int(i > k)] == side }
-  require geometry.turn(
-    was.sides[k].start,
-    now.sides[k + 1].start,
-    was.sides[if k + 1 == was.sides.size { 0 } else { k + 1 }].start,
-  ) == 0
 
-  claim now.area() == was.area()
+  claim now.area()
+    == was.area() + geometry.turn(
+      was.sides[k].start,
+      now.sides[k + 1].start,
+      was.sides[if k + 1 == was.sides.size { 0 } else { k + 1 }].start,
+    )
 
   last = was.sides.size - 1
   area.same_corners(was.sides, 0, now.sides, 0, k)

@@ -1,0 +1,149 @@
+// Cuts that end just off a side, as a caller sees them. The numbered cases are the owner's.
+import ./deeds { areas, committed, outcome, refusal_of }
+import ./editor { Refusal }
+import ./geometry { Point }
+import ./mesh { Parcel }
+import ./referee { Refused, Report }
+import ./samples { area, at, deed, shape, split, survey }
+
+fn three_lots() -> List<Parcel> {
+  [
+    shape(1, [(0, 0), (10, 0), (13, 10), (0, 10)]),
+    shape(2, [(10, 0), (20, 0), (23, 10), (13, 10)]),
+    shape(3, [(20, 0), (30, 0), (30, 10), (23, 10)]),
+  ]
+}
+
+test "case 1: just inside, and just outside" {
+  inside = committed(three_lots(), split(1, at(0, 5), at(11, 5), 4))
+  expect inside == [
+    shape(1, [(0, 5), (11, 5), (13, 10), (0, 10)]),
+    shape(2, [(10, 0), (20, 0), (23, 10), (13, 10), (11, 5)]),
+    three_lots()[2],
+    shape(4, [(0, 0), (10, 0), (11, 5), (0, 5)]),
+  ]
+
+  expect areas(inside) == [(1, 120), (2, 205), (3, 170), (4, 105)]
+  outside = committed(three_lots(), split(1, at(0, 5), at(12, 5), 4))
+  expect areas(outside) == [(1, 125), (2, 195), (3, 170), (4, 110)]
+}
+
+test "case 2: both ends bend" {
+  parcels = committed(three_lots(), split(2, at(11, 5), at(22, 5), 4))
+  expect parcels[0].corners.has(at(11, 5)) and parcels[2].corners.has(at(22, 5))
+  expect areas(parcels) == [(1, 225), (2, 105), (3, 165), (4, 105)]
+}
+
+test "case 3: refusals" {
+  expect refusal_of(three_lots(), split(1, at(0, 5), at(11, 7), 4)) == :not_on_boundary
+  expect refusal_of(three_lots(), split(1, at(11, 5), at(1, 5), 4)) == :not_on_boundary
+  expect refusal_of(three_lots(), split(1, at(11, 3), at(12, 7), 4)) == :cut_not_inside
+}
+
+test "case 4: exactly on one side, and near another" {
+  expect committed(three_lots(), split(1, at(0, 5), at(12, 10), 4)) == [
+    shape(1, [(0, 5), (12, 10), (0, 10)]),
+    three_lots()[1],
+    three_lots()[2],
+    shape(4, [(0, 0), (10, 0), (13, 10), (12, 10), (0, 5)]),
+  ]
+}
+
+test "case 5: with deeds" {
+  cut = split(1, at(0, 5), at(11, 5), 4)
+  surveyed = deed([], surveys: [survey(2, [(10, 0), (20, 0), (23, 10), (13, 10)])])
+  edits = [deed([cut], [area(2, 200, 200)]), surveyed, cut, surveyed]
+  expect outcome(three_lots(), edits).1 == Report {
+    commit_order: [1, 2],
+    refused: [
+      Refused { index: 0, reason: :at_area(0, :area_out_of_bounds), commits_before: 0 },
+      Refused { index: 3, reason: :at_survey(0, :not_as_surveyed), commits_before: 2 },
+    ],
+  }
+}
+
+test "case 6: near two sides" {
+  start = [
+    shape(1, [(0, 0), (20, 0), (20, 4), (0, 5)]),
+    shape(2, [(0, 5), (20, 4), (20, 6)]),
+    shape(3, [(0, 5), (20, 6), (20, 10), (0, 10)]),
+  ]
+  expect refusal_of(start, split(2, at(10, 5), at(20, 5), 4)) == :not_on_boundary
+}
+
+test "case 7: large coordinates" {
+  n: i32 = 2_000_000_000
+  start = [
+    shape(1, [(-n, -n), (n, -n), (n, n - 1)]),
+    shape(2, [(-n, -n), (n, n - 1), (n, n), (-n, n)]),
+  ]
+  expect refusal_of(start, split(1, at(0, -n), at(0, 1), 3)) == :not_on_boundary
+
+  parcels = committed(start, split(1, at(0, -n), at(0, 0), 3))
+  expect parcels[0] == shape(1, [(-n, -n), (0, -n), (0, 0)])
+  expect parcels[1].doubled_area() == 16_000_000_002_000_000_000
+}
+
+// Returns why a cut is refused, which has to be the same in both directions.
+fn refusal_either_way(start: [Parcel], parcel: Int, a: Point, b: Point) -> Refusal {
+  reason = refusal_of(start, split(parcel, a, b, 9))
+  expect refusal_of(start, split(parcel, b, a, 9)) == reason
+  reason
+}
+
+test "the map's outline isn't bent, even by two slivers that cancel out" {
+  alone = [three_lots()[1]]
+  expect refusal_either_way(alone, 2, at(15, 0), at(each(21, 22), 5)) == :changes_outline
+  expect refusal_either_way(alone, 2, at(11, 5), at(21, 5)) == :changes_outline
+}
+
+test "a bend may not run into the neighbor's other sides, or pass over it" {
+  // Parcel 2 is a sliver. The end is on one of its other sides, at its tip, across a side, or so
+  // far out that the bend would take in all of it.
+  (tip, end) = each(
+    (at(13, 9), at(12, 6)),
+    (at(12, 5), at(12, 5)),
+    (at(13, 9), at(12, 5)),
+    (at(11, 3), at(12, 5)),
+  )
+
+  lot = three_lots()[0]
+  sliver = Parcel { id: 2, corners: [at(10, 0), tip, at(13, 10)] }
+  beyond = Parcel { id: 3, corners: [at(10, 0), at(30, 0), at(30, 10), at(13, 10), tip] }
+  start = [lot, sliver, beyond]
+  expect refusal_either_way(start[..each(2, 3)], 1, at(0, 5), end) == :would_overlap
+}
+
+// The side from (0,0) to (1000,1) has a parcel each way. The upper one has a spike that comes down
+// to (900,1), a tenth of a unit from that side.
+fn spiked() -> List<Parcel> {
+  [
+    shape(1, [(0, 0), (1000, 1), (1000, 50), (910, 50), (900, 1), (890, 50), (0, 50)]),
+    shape(2, [(0, -50), (1000, -50), (1000, 1), (0, 0)]),
+  ]
+}
+
+test "a bend may not touch a corner that's far from the cut, whichever parcel is split" {
+  expect refusal_either_way(spiked(), 1, at(100, 1), at(100, 50)) == :would_overlap
+  expect refusal_either_way(spiked(), 2, at(100, 1), at(100, -50)) == :would_overlap
+  expect committed(spiked(), split(1, at(100, 0), at(100, 50), 3)).size == 3
+  expect committed(spiked(), split(2, at(100, 0), at(100, -50), 3)).size == 3
+}
+
+test "a cut along a bent side doesn't stay inside" {
+  start = [shape(1, [(0, 0), (20, 2), (0, 9)]), shape(2, [(0, 0), (20, -9), (20, 2)])]
+  other = each(at(0, 0), at(20, 2), at(10, 1), at(5, 0), at(5, 1), at(15, 1))
+  expect refusal_either_way(start, 1, at(5, each(0, 1)), other) == :cut_not_inside
+}
+
+test "the second end is measured against the side as it was before the first bent it" {
+  // (6,2) is over a unit from the side, but near it once that's bent to (5,1).
+  start = [shape(1, [(0, 0), (20, 2), (0, 9)]), shape(2, [(0, 0), (20, -9), (20, 2)])]
+  expect refusal_either_way(start, 1, at(5, 1), at(6, 2)) == :not_on_boundary
+}
+
+test "a split with a fault at each end is refused for the one at `from`" {
+  (overlapping, on_outline) = (at(100, 1), at(895, 25))
+  expect refusal_of(spiked(), split(1, overlapping, on_outline, 3)) == :would_overlap
+  expect refusal_of(spiked(), split(1, on_outline, overlapping, 3)) == :changes_outline
+}
