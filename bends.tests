@@ -1,10 +1,13 @@
 // Cuts that end just off a side, as a caller sees them. The numbered cases are the owner's.
-import ./deeds { areas, committed, outcome, refusal_of }
-import ./editor { Refusal }
+import random { Rng }
+import ./batch { Crew }
+import ./deeds { areas, committed, modeled, outcome, refusal_of }
+import ./editor { Edit, Refusal }
 import ./geometry { Point }
-import ./mesh { Parcel }
-import ./referee { Refused, Report }
-import ./samples { area, at, deed, shape, split, survey }
+import ./loading
+import ./mesh { Parcel, expect_sound }
+import ./referee { Collision, Refused, Report }
+import ./samples { area, at, deed, move, rough_edit, shape, split, square, squares, survey }
 
 fn three_lots() -> List<Parcel> {
   [
@@ -146,4 +149,129 @@ test "a split with a fault at each end is refused for the one at `from`" {
   (overlapping, on_outline) = (at(100, 1), at(895, 25))
   expect refusal_of(spiked(), split(1, overlapping, on_outline, 3)) == :would_overlap
   expect refusal_of(spiked(), split(1, on_outline, overlapping, 3)) == :changes_outline
+}
+
+// Returns a point along one of the parcel's sides, rounded up or down as a surveyor might.
+fn rounded_end(edit rng: Rng, parcel: Parcel) -> Point {
+  k = rng.below(parcel.corners.size)
+  (a, b, share) = (parcel.corners[k], parcel.corners[(k + 1) % parcel.corners.size], rng.below(100))
+  at(
+    i32(a.x + ((Int(b.x) - a.x) * share + rng.below(100)).floor_div(100)),
+    i32(a.y + ((Int(b.y) - a.y) * share + rng.below(100)).floor_div(100)),
+  )
+}
+
+fn rounded_split(edit rng: Rng, parcels: [Parcel]) -> Edit {
+  parcel = parcels[rng.below(parcels.size)]
+  split(parcel.id, rounded_end(edit rng, parcel), rounded_end(edit rng, parcel), rng.below(200))
+}
+
+// Runs edits that are made up for one of the last few maps, alone and in batches, and compares them
+// with the model. Returns the report.
+fn compare_with_model(
+  edit rng: Rng,
+  start: [Parcel],
+  count: Size,
+  make_up: fn(edit Rng, [Parcel]) -> Edit,
+) -> Report {
+  var plain = loading.link(start, 1000), maps: List<List<Parcel>> = [plain.parcels()]
+  edits = List.filled_by(count, _ => {
+    recent = maps.last_items(3)
+    step = make_up(edit rng, recent[rng.below(recent.size)])
+    change = if rng.chance(0.2) { deed([step, make_up(edit rng, plain.parcels())]) } else { step }
+    plain.apply(change) catch _ {}
+    maps.push(plain.parcels())
+    change
+  })
+
+  expected = modeled(start, edits)
+  expect outcome(start, edits) == expected
+
+  var mesh = loading.link(start, rng.between(1, 2)), crew = Crew()
+  report = crew.run(edit mesh, edits, rng.between(2, 4), round_size: rng.between(5, 60))
+  expect (mesh.parcels(), Report { ..report, collisions: [] }) == expected
+  expect_sound(mesh)
+
+  // Whatever the model says, the parcels have to fit together and cover as much land as before.
+  expect loading.link(mesh.parcels()) succeeds
+  expect mesh.parcels().sum(each => each.doubled_area()) == start.sum(each => each.doubled_area())
+  report
+}
+
+// Every side of this map is slanted, the outline's too. It's small, so slivers are often in the
+// way.
+fn slanted_map() -> List<Parcel> {
+  squares(3, 3).map(each => {
+    Parcel { ..each, corners: each.corners.map(p => at(2 * p.x + p.y / 4, 2 * p.y + p.x / 4)) }
+  })
+}
+
+fn mostly_splits(edit rng: Rng, parcels: [Parcel]) -> Edit {
+  if rng.chance(0.6) { rounded_split(edit rng, parcels) } else { rough_edit(edit rng, parcels, 6) }
+}
+
+test "rounded cuts agree with the model, alone and in batches, and lose no land" (seed: Int) {
+  var rng = random.new(seed)
+  _ = compare_with_model(edit rng, slanted_map(), 50, mostly_splits)
+}
+
+test "rounded cuts agree with the model at the largest coordinates too" (seed: Int) {
+  var rng = random.new(seed)
+  _ = compare_with_model(
+    edit rng,
+    samples.enlarged_map([square(1, -4, -4, side: 24)]),
+    25,
+    rounded_split,
+  )
+}
+
+test "a long run of rounded cuts meets every reason to refuse a parcel's split" {
+  var rng = random.new(1)
+  report = compare_with_model(edit rng, slanted_map(), 300, rounded_split)
+  expect report.commit_order.size > 40
+  expect Set.of(report.refused.map(each => each.reason.cause()))
+    == Set.of([:id_in_use, :not_on_boundary, :cut_not_inside, :would_overlap, :changes_outline])
+}
+
+// Parcel 2 is long, and its top side is slanted. The stretches along its bottom are far from that.
+fn lot_above_road() -> List<Parcel> {
+  curb = List.filled_by(101, k => at(i32(10 * k), -50))
+  [
+    shape(1, [(0, 0), (1000, -1), (1000, 50), (0, 50)]),
+    Parcel { id: 2, corners: curb + [at(1000, -1), at(0, 0)] },
+    Parcel { id: 3, corners: curb.reversed() + [at(0, -99), at(1000, -99)] },
+  ]
+}
+
+test "of a bend and a move of a far stretch that are only sound apart, the older is made" {
+  (bend, spike) = (split(1, at(100, -1), at(100, 50), 4), move(2, at(500, -50), at(500, -1)))
+  expect outcome(lot_above_road(), each([bend, spike], [spike, bend])).1 == Report {
+    commit_order: [0],
+    refused: [Refused { index: 1, reason: :would_overlap, commits_before: 1 }],
+  }
+}
+
+test "a worker bends a road, and backs off if an older edit needs that stretch" {
+  edits = [move(2, at(500, -50), at(500, -1)), split(1, at(100, -1), at(100, 50), 4)]
+  var mesh = loading.link(lot_above_road()), crew = Crew()
+  report = crew.run(edit mesh, edits, 1)
+  expect crew.workers[0].standings == [:undone, :made]
+  expect report.collisions == [Collision { winner: 0, loser: 1 }]
+  expect mesh.parcels() == committed(lot_above_road(), edits[0])
+}
+
+test "a road that's split bends a side that reaches far past the cut" {
+  (cut, spike) = (split(2, at(100, -1), at(100, -50), 4), move(2, at(900, -50), at(900, -1)))
+  expect areas(committed(lot_above_road(), cut))[0] == (1, 101_000 + 900)
+  expect refusal_of(committed(lot_above_road(), spike), cut) == :would_overlap
+}
+
+test "a bend may not pass over a thin neighbor that has many corners" {
+  // They all lie between the side and the bend, so no boundary is crossed.
+  hair = List.filled_by(60, k => at(i32(100 + k), i32(100 + k)))
+  start = [
+    shape(1, [(0, 0), (2000, 2001), (0, 2001)]),
+    Parcel { id: 2, corners: [at(0, 0)] + hair + [at(2000, 2001)] },
+  ]
+  expect refusal_either_way(start, 1, at(0, 500), at(200, 199)) == :would_overlap
 }
