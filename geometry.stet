@@ -1,6 +1,6 @@
 // Exact tests on points and polygons. A polygon is a list of its corners, and its side k runs from
 // corner k to the next one. Products are taken in 128 bits, so no coordinate is too large.
-part proofs/crossing, scan_line
+part proofs/crossing, proofs/nearness, scan_line
 
 import ./proofs/area { share }
 import ./ring { Cornered }
@@ -66,6 +66,8 @@ pub fn is_on_segment(point: Point, a: Point, b: Point) -> Bool {
 // A whole-number point outside the segment's box is at least that far. From one inside it, the
 // shortest way to the line meets the segment, and its length is the turn over the segment's.
 pub fn is_near_segment(point: Point, a: Point, b: Point) -> Bool {
+  claim never panics
+
   if not Bounds.of(a, b).has(point) { return false }
   (dx, dy, offset) = (i128(Int(b.x) - a.x), i128(Int(b.y) - a.y), turn(a, b, point))
 

@@ -16,8 +16,39 @@ pub inline fn find_corner<T: Cornered>(ring: [T], point: Point) -> Int? {
 pub data End { point: Point, edge: Int, is_new: Bool }
 
 pub inline fn find_end<T: Cornered>(ring: [T], point: Point) -> End? {
+  spec is_on_boundary = any k in 0..ring.size { is_on_edge(ring, k, point) }
+
+  // A point of the boundary is given an edge that it's on, however near it is to another.
+  claim if is_on_boundary { result is some(end) and is_on_edge(ring, end.edge, point) }
+
+  // Any other is given the only edge that it's near, or none if there's no such edge.
+  claim every k in 0..ring.size {
+    is_on_boundary or (result?.edge == k) == is_only_near_edge(ring, k, point)
+  }
+
+  claim if result is some(end) {
+    end.point == point
+      and 0 <= end.edge < ring.size
+      and end.is_new == (ring[end.edge].corner() != point)
+  }
+
   if find_corner(ring, point) is some(edge) { return End { point, edge, is_new: false } }
   End { point, edge: try (find_side(ring, point) else find_near_side(ring, point)), is_new: true }
+}
+
+spec fn is_on_edge<T: Cornered>(ring: [T], k: Int, point: Point) -> Bool {
+  0 <= k < ring.size
+    and geometry.is_on_segment(point, ring[k].corner(), ring[after(k, ring.size)].corner())
+}
+
+spec fn is_near_edge<T: Cornered>(ring: [T], k: Int, point: Point) -> Bool {
+  0 <= k < ring.size
+    and geometry.is_near_segment(point, ring[k].corner(), ring[after(k, ring.size)].corner())
+}
+
+spec fn is_only_near_edge<T: Cornered>(ring: [T], k: Int, point: Point) -> Bool {
+  is_near_edge(ring, k, point)
+    and every i in 0..ring.size { i == k or not is_near_edge(ring, i, point) }
 }
 
 // Returns an edge that the point is on.
@@ -32,10 +63,20 @@ fn find_side<T: Cornered>(ring: [T], point: Point) -> Int? {
 
 // Returns the edge that's less than one unit from the point, if there's just one.
 fn find_near_side<T: Cornered>(ring: [T], point: Point) -> Int? {
+  claim every k in 0..ring.size { (result == k) == is_only_near_edge(ring, k, point) }
+  claim if result is some(k) { is_near_edge(ring, k, point) }
+
   var found: Int? = none
   for k, edge in ring {
+    invariant every i in 0..k { is_near_edge(ring, i, point) == (found == i) }
+    invariant if found is some(i) { 0 <= i < k }
+
     if geometry.is_near_segment(point, edge.corner(), ring[after(k, ring.size)].corner()) {
-      if found is not none { return none }
+      if found is some(earlier) {
+        prove is_near_edge(ring, earlier, point) and is_near_edge(ring, k, point)
+        return none
+      }
+
       found = k
     }
   }
