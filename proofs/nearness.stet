@@ -11,11 +11,7 @@ pub proof fn no_near_segment_is_missed(point: Point, a: Point, b: Point, t: Int,
   (x, y) = (gap(point.x, a.x, b.x, t, whole), gap(point.y, a.y, b.y, t, whole))
   is_in_range(point.x, a.x, b.x, t, whole, y)
   is_in_range(point.y, a.y, b.y, t, whole, x)
-  prove Bounds.of(a, b).has(point)
-  prove (b.y - a.y) * x - (b.x - a.x) * y == whole * turn(a, b, point)
   turn_is_small(b.x - a.x, b.y - a.y, x, y, whole, turn(a, b, point))
-  prove dot(a, b, b) < 1 << 66
-  is_less_by_squares(turn(a, b, point), 1 << 33)
 }
 
 // If the answer is yes, the foot of the perpendicular is such a point.
@@ -26,8 +22,6 @@ pub proof fn no_far_segment_is_near(point: Point, a: Point, b: Point) {
 
   (t, whole, offset) = (dot(a, b, point), dot(a, b, b), turn(a, b, point))
   (x, y) = (gap(point.x, a.x, b.x, t, whole), gap(point.y, a.y, b.y, t, whole))
-  prove x == (b.y - a.y) * offset and y == (a.x - b.x) * offset
-  prove offset * offset < whole
   foot_is_near(b.x - a.x, b.y - a.y, x, y, whole, offset)
 }
 
@@ -67,8 +61,9 @@ proof fn turn_is_small(dx: Int, dy: Int, x: Int, y: Int, whole: Int, offset: Int
   claim offset * offset < dx * dx + dy * dy
 
   (across, along, length) = (dy * x - dx * y, dx * x + dy * y, dx * dx + dy * dy)
+
+  // This is Pythagoras, on the parts of (x, y) that run across the line and along it.
   prove across * across + along * along == length * (x * x + y * y)
-  prove across * across == (offset * offset) * (whole * whole)
   cancels(offset * offset, length, x * x + y * y, whole * whole, along * along)
 }
 
@@ -82,6 +77,4 @@ proof fn foot_is_near(dx: Int, dy: Int, x: Int, y: Int, whole: Int, offset: Int)
   require x == dy * offset, y == -dx * offset, whole == dx * dx + dy * dy, offset * offset < whole
 
   claim x * x + y * y < whole * whole
-
-  prove x * x + y * y == whole * (offset * offset)
 }
