@@ -42,12 +42,23 @@ fn main() {
 
 | Edit | What it does | Refused if |
 |-|-|-|
-| `:split` | Cuts straight between two points of a parcel's boundary. The right side gets the new id. | the cut isn't strictly inside, or the id is in use |
+| `:split` | Cuts straight between two points of a parcel's boundary, or just off it. The right side gets the new id. | the cut isn't strictly inside, the id is in use, or a side can't bend |
 | `:merge` | Adds one parcel to its neighbor. | they share no side, or together would surround a parcel |
 | `:move_corner` | Moves a corner for every parcel that shares it. | boundaries would cross or touch, or the map's outline would change |
 | `:deed` | Checks its surveys, makes its steps, and checks its areas. | any one of those fails, and then nothing is changed |
 
 An edit's age is its place in the list, and the first is the oldest. A batch is committed in that order, on any number of threads, so an edit may build on an earlier one.
+
+### Ending a cut just off a side
+
+Most slanted sides have no whole-number point between their corners. So an end of a cut may be less than one unit from a side, inside the parcel or outside it. The side *bends* to meet it: the point becomes a real corner, for the neighbor too, and their areas change by the sliver. Both ends are measured against the parcel as it was, and one that's exactly on the boundary bends nothing. Nor does a split that's refused.
+
+| If | The refusal |
+|-|-|
+| An end off the boundary is near no side of the parcel, or near two or more | `:not_on_boundary` |
+| The cut would run along the bent side, as it does if both ends are near the same one | `:cut_not_inside` |
+| The side is on the map's outline, so the map would gain or lose land | `:changes_outline` |
+| The bend would cross or touch another boundary, or pass over a thin neighbor | `:would_overlap` |
 
 ### Deeds
 
@@ -92,6 +103,7 @@ A deed's steps share one age and one undo log, so a worker makes and undoes it l
     stet build demo/main.stet -o tmp/demo && tmp/demo
     stet build bench/main.stet -o tmp/bench && tmp/bench 100 5000 1
     stet build bench/deeds.stet -o tmp/deeds && tmp/deeds 100 6 shuffled 4
+    stet build bench/bends.stet -o tmp/bends && tmp/bends 1000 up 4
     sh test/whole_county.sh
 
 These times are from a machine with four cores, and up to double when it's busy. The county has 250,000 parcels, 100 of them roads with 200 to 2,000 corners. Half of each batch is bunched in five neighborhoods, and one edit in twenty is refused. Since these were timed, batches have become about 8% slower, loading about 10% slower, and the memory 4 MB larger.
@@ -113,7 +125,7 @@ Threads pay when few edits have to be tried again, since one thread does that. S
 
 A batch of deeds that each keep to one neighborhood takes about 1.0 to 1.3 times as long as their steps do as plain edits, and up to 1.6 times if they have only a step or two. Refusing a deed of two steps takes about 1 µs, on a map of a hundred parcels or a million. A survey or an area of a road reads all of it, so it collides with the younger edits along it.
 
-An edit of a long parcel still glances at each of its pieces, so it takes longer the more corners the parcel has. Merging a row of 40,000 lots into one parcel, one by one, takes about 5 s, and twice as many take four times as long.
+An edit of a long parcel still glances at each of its pieces, so it takes longer the more corners the parcel has. Merging a row of 40,000 lots into one parcel, one by one, takes about 5 s, and twice as many take four times as long. So it is with adding corners to a road: splitting 1,000 lots along one takes about 1 ms, and 100,000 take 1.3 s, or twice that if each bend takes land from the road.
 
 ## What's proved, and what's tested
 
@@ -141,8 +153,10 @@ The proofs are about calls that return. They don't rule out a panic, or an edit 
 - The areas only pass if each parcel that's stored in one piece is within its bounds, and if such a parcel is named in the refusal, it's the first of them that's missing or out of bounds. Finding a parcel by its id, the area of a long parcel, and whether a survey matches are only tested.
 
 **Area and geometry** (edits/, proofs/)
-- A move keeps the total area, which is what `land.doubled_area()` returns. So does a split, a merge or a deed, unless it lays out a long parcel. The proof leaves out the effect of undoing other edits, and relies on the links that are checked below.
+- A move keeps the total area, which is what `land.doubled_area()` returns. So does a split, a merge or a deed, with or without bends, unless it lays out a long parcel. The proof leaves out the effect of undoing other edits, and relies on the links that are checked below.
 - `parcel.doubled_area()` is exact, at any coordinates.
+- Whether a point is less than one unit from a side is judged exactly, at any coordinates.
+- Of the sides that are searched, an end of a cut is given one that it's exactly on, if there is one. Otherwise it's given the only one that it's near, or none if there are none or several. That a long parcel's search has all the sides that matter, and that the cut then ends at those points, are only tested.
 - The test of two segments never misses a crossing or a touch, and a stretch's new box holds all of its corners. That the right segments are put to that test is only tested.
 
 ### Checked on every call
@@ -157,7 +171,7 @@ The package panics if one of these is false.
 The tests compare the package with a plain model of polygons, and with one edit at a time. The scripts in test/ do the latter on real threads.
 - A batch gives the same map and the same refusals as its edits would one at a time, on any number of workers. That's a `tested claim` of `Crew.run`. Reserved ids, boxes and far stretches have tests of their own in batch.tests, since claims on pieces don't cover them.
 - A deed that isn't made leaves no id behind, and no other edit sees part of it. Shortening a long deed's undo log changes no piece.
-- Each edit or deed gives the right parcels, or is refused for the right reason, and parcels never overlap.
+- Each edit or deed gives the right parcels, or is refused for the right reason, and parcels never overlap, even after a bend.
 - The total area is unchanged by a whole batch, and is the sum of the parcels' areas.
 - No edit loses twice, and a batch only stops short if it's canceled. Edits that it didn't finish leave nothing behind.
 - `Land.of` accepts just the valid maps, and `parcels()` reads them back.
