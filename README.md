@@ -129,42 +129,44 @@ An edit of a long parcel still glances at each of its pieces, so it takes longer
 
 ## What's proved, and what's tested
 
-The proofs are about calls that return. They don't rule out a panic, or an edit that never ends.
+The proofs cover a batch's report, who wins a collision, undoing, and the total area. **That an edit makes the right parcels, that parcels never overlap, and that a replay gives the same map are only tested.** So is the reason for a refusal, except where it says otherwise below. The proofs are about calls that return, so they don't rule out a panic, or an edit that never ends.
+
+A *long* parcel is, roughly, one with more than 48 corners. Its pieces are called *stretches*, and each has a *box* around it, by which an edit skips those that are far away.
 
 ### Proved
 
 **The report** (referee.stet, batch.stet, worker.stet)
 - The report of `apply_all` has each edit exactly once, as committed or refused, in the list's order. A canceled batch's report has the oldest edits in that way. `commits_before` is the number of older commits.
-- An edit is only committed if its latest try made it, and it hasn't backed off since. One that a worker has made is only tried again if it backs off.
-- Each edit that starts in one of the map's strips goes to exactly one worker. Finding its strip is only tested.
+- An edit is only committed if its latest try succeeded, and it hasn't backed off since. One that a worker has made is only tried again if it backs off.
+- An edit that starts in a band of the map goes to exactly one worker. Finding where it starts is only tested.
 
 **The older edit wins** (store.stet, batch.stet)
-- An edit gets any piece within its reach that it claims, whoever holds it, and only younger edits are made to back off.
+- An edit gets any piece that it claims, whoever holds it, as long as that's in its worker's band or it's being tried on the whole map. Only younger edits are made to back off.
 - Each edit that backs off is listed as a collision, and has to be tried again. A retry touches no piece that a younger edit holds, unless that edit backs off.
-- A retry claims pieces at the edit's first age, and a round has no more retries than edits.
+- A retried edit keeps its age, and a round has no more retries than edits.
 
 **Undoing** (store.stet, undo_log.stet, mesh.stet)
-- An edit that's refused, or reaches past its worker's band, leaves the corners and links of every piece as it found them. The exception is the pieces of younger edits that it has made back off. That it leaves no id or spare piece behind is only tested.
-- An edit that backs off puts back each piece that's as it left it, however many edits were logged after it. That its pieces are all as it left them, once the edits that built on it have backed off, is only tested.
+- An edit that's refused, or reaches past its worker's band, leaves every piece's corners and links as it found them, apart from undoing the younger edits that it beat. That it leaves no id or spare piece behind is only tested.
+- When an edit backs off, each of its pieces is restored, provided that any later edit's changes to that piece have been undone first. That they always have been is only tested.
 
 **Deeds** (editor.stet, edits/deeds.stet, edits/checking.stet, long.stet)
 - What's said above of an edit holds for a whole deed. One that's refused also leaves each long parcel's stretches and boxes as it found them.
-- On a worker and on the whole map alike, a deed is only made if the check of its surveys passed, each step was then made once and in order, and the check of its areas then passed. A refusal at a step has the position of the last step that was tried.
-- The areas only pass if each parcel that's stored in one piece is within its bounds, and if such a parcel is named in the refusal, it's the first of them that's missing or out of bounds. Finding a parcel by its id, the area of a long parcel, and whether a survey matches are only tested.
+- A deed's surveys are checked first, then each step is tried once and in order, and then its areas are checked. It only succeeds if all of those do. A refusal at a step has the position of the last step that was tried.
+- The areas only pass if each parcel that isn't long is within its bounds. If such a parcel is named in the refusal, it's the first of them that's missing or out of bounds. Finding a parcel by its id, the area of a long parcel, and whether a survey matches are only tested.
 
-**Area and geometry** (edits/, proofs/)
-- A move keeps the total area, which is what `land.doubled_area()` returns. So does a split, a merge or a deed, with or without bends, unless it lays out a long parcel. The proof leaves out the effect of undoing other edits, and relies on the links that are checked below.
+**Area and geometry** (edits/, proofs/, ring.stet)
+- A move keeps the total area, which is what `land.doubled_area()` returns. So does a split, a merge or a deed, with or without bends, unless it splits, merges or makes a long parcel. There the area is checked on every call instead. The proof takes one edit at a time, and leaves out the undoing of those that it beats. It relies on the check below that neighbors agree.
 - `parcel.doubled_area()` is exact, at any coordinates.
 - Whether a point is less than one unit from a side is judged exactly, at any coordinates.
-- Of the sides that are searched, an end of a cut is given one that it's exactly on, if there is one. Otherwise it's given the only one that it's near, or none if there are none or several. That a long parcel's search has all the sides that matter, and that the cut then ends at those points, are only tested.
-- The test of two segments never misses a crossing or a touch, and a stretch's new box holds all of its corners. That the right segments are put to that test is only tested.
+- Given some sides and an end of a cut, the search picks a side that the end is exactly on. Failing that, it picks the only one that's less than one unit away, or none if there are none or several. The rest of a bend is only tested, for a parcel of any size: that the search gets all the sides that matter, as they were before the split, that the side it picks is the one that bends, and that the cut ends at the points given.
+- The test of whether two sides meet never misses a crossing or a touch, and a stretch's new box holds all of its corners. That the right sides are put to that test is only tested.
 
 ### Checked on every call
 
 The package panics if one of these is false.
 - An edit only reads, changes or undoes a piece that it holds. Two reads are let off: the first corner of a far stretch, and which parcel a neighboring stretch belongs to. The compiler checks that there are no others, apart from prefetching.
-- Where an edit adds a corner, moves one or joins two parcels, the pieces on both sides of the edge agree on the points that the proof of area uses.
-- When a split, a merge or a gain of corners lays out a long parcel, the new pieces have the area of the old ones.
+- Where an edit adds a corner, moves one or joins two parcels, the neighbors agree on the corners of the sides that change.
+- When a long parcel is split, merged, made or stored in new stretches, the new pieces have the area of the old ones.
 
 ### Only tested
 
