@@ -1,6 +1,7 @@
 // Deeds, as a caller sees them. The numbered cases are the owner's.
 import random { Rng }
 import ./batch { Crew }
+import ./checks { Survey }
 import ./editor { Edit, Refusal }
 import ./loading
 import ./mesh { Mesh, Parcel, expect_sound }
@@ -120,6 +121,33 @@ test "case 6: a road" {
   (parcels, report) = outcome(start, [deed(steps), deed(steps[..2])])
   expect report.commit_order == [1]
   expect areas(parcels).has((0, 100_000)) and areas(parcels).has((2000, 100_200))
+}
+
+// Parcel 2 has been split and merged back, which leaves a corner at (10,1) on a straight side.
+fn worked_lots() -> List<Parcel> {
+  outcome(two_lots(), [split(2, at(10, 1), at(20, 1), 3), merge(2, 3)]).0
+}
+
+fn surveys_as_loaded() -> List<Survey> {
+  two_lots().map(lot => Survey { parcel: lot.id, corners: lot.corners })
+}
+
+test "a deed with a move is refused if a parcel has a corner that its survey doesn't" {
+  change = deed([move(1, at(10, 0), at(16, 0))], surveys: surveys_as_loaded())
+  expect areas(committed(two_lots(), change)) == [(1, 260), (2, 140)]
+  expect refusal_of(worked_lots(), change) == :at_survey(0, :not_as_surveyed)
+}
+
+test "a deed with a move is refused if its survey has a corner that the parcel doesn't" {
+  surveys = [survey(1, [(0, 10), (10, 10), (10, 1), (10, 0), (0, 0)])]
+  change = deed([move(1, at(10, 0), at(16, 0))], surveys: surveys.list())
+  expect areas(committed(worked_lots(), change)) == [(1, 206), (2, 194)]
+  expect refusal_of(two_lots(), change) == :at_survey(0, :not_as_surveyed)
+}
+
+test "a deed with no move ignores a corner on a straight side" {
+  change = deed([split(1, at(3, 0), at(3, 10), 3)], surveys: surveys_as_loaded())
+  expect areas(committed(worked_lots(), change)) == [(1, 60), (2, 200), (3, 140)]
 }
 
 // Returns edits that are mostly deeds. A worker sees none of the older edits that are left for the
