@@ -35,7 +35,7 @@ test "every short list of a triangle's points is judged as the model judges it" 
   for number in 0..5.pow(size) {
     corners = List.filled_by(size, k => points[number / 5.pow(k) % 5])
     is_fit = fits(Survey { parcel: 1, corners }, boundary)
-    expect is_fit == model.is_as_surveyed(boundary, corners)
+    expect is_fit == model.is_as_surveyed(boundary, corners, has_move: false)
     fitting += Int(is_fit)
   }
 

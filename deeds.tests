@@ -150,6 +150,32 @@ test "a deed with no move ignores a corner on a straight side" {
   expect areas(committed(worked_lots(), change)) == [(1, 60), (2, 200), (3, 140)]
 }
 
+// Cuts a few parcels and merges each back, which moves no land but may leave corners.
+fn reworked(edit rng: Rng, start: [Parcel]) -> List<Parcel> {
+  var land = Land.of(start)
+  for _ in 0..6 {
+    :split(cut) = rough_edit(edit rng, start) else continue
+    land.apply(deed([:split(cut), merge(cut.parcel, cut.new_parcel)])) catch _ {}
+  }
+
+  land.parcels()
+}
+
+test "a deed that surveys every parcel gives each the area that it was drawn up to" (seed: Int) {
+  var rng = random.new(seed), maps = [squares(2, 2), reworked(edit rng, squares(2, 2))]
+  rng.shuffle(edit maps)
+  (drawn_on, filed_on) = (maps[0], maps[1])
+  surveys = drawn_on.map(each => Survey { parcel: each.id, corners: each.corners })
+  for _ in 0..20 {
+    steps = List.filled_by(rng.between(1, 2), _ => rough_edit(edit rng, drawn_on))
+    change = deed(steps, surveys: surveys)
+    var intended = Land.of(drawn_on)
+    intended.apply(change) catch _ { continue }
+    (parcels, report) = outcome(filed_on, [change])
+    expect report.commit_order.is_empty() or areas(parcels) == areas(intended.parcels())
+  }
+}
+
 // Returns edits that are mostly deeds. A worker sees none of the older edits that are left for the
 // whole map, so each is made up for one of the last few maps.
 fn rough_batch(edit rng: Rng, start: [Parcel], count: Size, id_count: Int) -> List<Edit> {

@@ -144,9 +144,12 @@ fn after_move(parcels: [Parcel], move: Move) -> List<Parcel> fails Refusal {
 }
 
 fn after_deed(parcels: [Parcel], deed: Deed) -> List<Parcel> fails Refusal {
+  has_move = deed.steps.any(step => step is :move_corner(_))
   for k, survey in deed.surveys {
     corners = corners_of(parcels, survey.parcel) catch _ { fail :at_survey(k, :no_such_parcel) }
-    if not is_as_surveyed(corners, survey.corners) { fail :at_survey(k, :not_as_surveyed) }
+    if not is_as_surveyed(corners, survey.corners, has_move) {
+      fail :at_survey(k, :not_as_surveyed)
+    }
   }
 
   var changed = copy parcels
@@ -170,8 +173,13 @@ fn after_deed(parcels: [Parcel], deed: Deed) -> List<Parcel> fails Refusal {
   changed
 }
 
-pub fn is_as_surveyed(corners: [Point], surveyed: [Point]) -> Bool {
-  (actual, given) = (without_straight(corners), without_straight(surveyed))
+pub fn is_as_surveyed(corners: [Point], surveyed: [Point], has_move: Bool) -> Bool {
+  (actual, given) = if has_move {
+    (corners.list(), surveyed.list())
+  } else {
+    (without_straight(corners), without_straight(surveyed))
+  }
+
   Set.of(surveyed).size == surveyed.size and given.any(first => {
     actual == starting_at(given, first) or actual == starting_at(given.reversed(), first)
   })

@@ -104,6 +104,13 @@ fn rough_survey(edit rng: Rng, parcels: [Parcel], id_count: Int) -> Survey {
   var corners = parcel.corners[k..] + parcel.corners[..k]
   if rng.chance(0.5) { corners.reverse() }
   if rng.chance(0.15) { corners[0] = near_boundary(edit rng, parcel) }
+
+  // A corner that's left out or added may well be on a straight side.
+  if rng.chance(0.1) { corners.remove(0) }
+  if rng.chance(0.1) {
+    corners.insert(1, at((corners[0].x + corners[1].x) / 2, (corners[0].y + corners[1].y) / 2))
+  }
+
   Survey { parcel: if rng.chance(0.05) { rng.between(1, id_count) } else { parcel.id }, corners }
 }
 
