@@ -14,12 +14,13 @@
 8. Neither a parcel nor the map may have a hole. Each is one simple polygon, so a lake has to be a parcel too.
 9. A split with both ends exactly on the boundary bends nothing, and its answer doesn't depend on the rules for bends.
 10. A cut ends at exactly the two points given, and their distance from a side is judged exactly, at any coordinates.
+11. A deed with a move is only committed if each parcel that it surveys had exactly the corners listed.
 
 ## Other rules
 - A claim that's made on discovery and held until commit is lock enough. No thread waits on a lock, and batches commit in the list's order.
 - A split or a merge may cost about 0.1 ms for each 40,000 corners of its parcel. So may a bend, for each 40,000 of the neighbor that it takes land from.
 - A deed is refused at its first failure, taking surveys, then steps, then areas, each in order. The refusal has the list, the position from 0 and the reason, and is the same alone as in a batch.
-- A survey holds if it has the parcel's corners in order, from any corner and in either direction. On both lists, a corner that's strictly between its two neighbors in that list, on a straight line, is ignored. A list that repeats a corner never holds, even if it only ends where it began.
+- A survey holds if it has the parcel's corners in order, from any corner and in either direction. On both lists, a corner that's strictly between its two neighbors in that list, on a straight line, is ignored, unless the deed has a move among its steps, even one that goes nowhere or is never reached. A list that repeats a corner never holds, even if it only ends where it began.
 - An area's bounds are doubled areas, and both are included. If the least is above the most it never holds, but a missing parcel is still "no such parcel".
 - In a batch, a deed is one edit, with one age and one entry in the report. It wins or backs off as a whole.
 - Deeds that lie apart are made at the same time, and take about as long as their steps would as plain edits. Refusing one costs about what its steps did, on a map of any size.

@@ -81,9 +81,11 @@ Each list may have any length, or be left out. In a batch, a deed is one edit.
 
 | List | Each item | The refusal |
 |-|-|-|
-| `surveys` | Has a parcel's corners before the first step, from any corner and in either direction. Corners along a straight side are ignored. | `:at_survey(position, cause)`, with `:not_as_surveyed` or `:no_such_parcel` |
+| `surveys` | Has a parcel's corners before the first step, from any corner and in either direction. Corners along a straight side are ignored, unless the deed has a move among its steps. | `:at_survey(position, cause)`, with `:not_as_surveyed` or `:no_such_parcel` |
 | `steps` | Is a split, a merge or a move, anywhere on the map, which sees the steps before it. | `:at_step(position, cause)`, with the cause that a plain edit would have |
 | `areas` | Has the least and the most doubled area of a parcel after the last step, both included. | `:at_area(position, cause)`, with `:area_out_of_bounds` or `:no_such_parcel` |
+
+**A deed only guards the parcels that it surveys.** A move changes every parcel that shares its corner, and swings each side from the next corner along. So survey all of those, or bound their areas.
 
 A plain edit's refusal is a bare case, such as `:no_such_parcel`. For either kind, `refusal.cause()` gives a `Cause`, which has a `name`, a `description` and a number.
 
@@ -152,7 +154,8 @@ A *long* parcel is, roughly, one with more than 48 corners. Its pieces are calle
 **Deeds** (editor.stet, edits/deeds.stet, edits/checking.stet, long.stet)
 - What's said above of an edit holds for a whole deed. One that's refused also leaves each long parcel's stretches and boxes as it found them.
 - A deed's surveys are checked first, then each step is tried once and in order, and then its areas are checked. It only succeeds if all of those do. A refusal at a step has the position of the last step that was tried.
-- The areas only pass if each parcel that isn't long is within its bounds. If such a parcel is named in the refusal, it's the first of them that's missing or out of bounds. Finding a parcel by its id, the area of a long parcel, and whether a survey matches are only tested.
+- The surveys of a deed with a move only pass if each parcel that isn't long has exactly the corners listed.
+- The areas only pass if each parcel that isn't long is within its bounds. If such a parcel is named in the refusal, it's the first of them that's missing or out of bounds. Finding a parcel by its id, the area or the survey of a long parcel, the surveys of a deed with no move, and that a right survey passes are only tested.
 
 **Area and geometry** (edits/, proofs/, ring.stet)
 - A move keeps the total area, which is what `land.doubled_area()` returns. So does a split, a merge or a deed, with or without bends, unless it splits, merges or makes a long parcel. There the area is checked on every call instead. The proof takes one edit at a time, and leaves out the undoing of those that it beats. It relies on the check below that neighbors agree.

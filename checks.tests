@@ -6,7 +6,7 @@ const lot = [(0, 0), (4, 0), (4, 1), (4, 4), (0, 4)]
 
 fn fits_lot(corners: [(i32, i32)]) -> Bool {
   boundary = lot.map(((x, y)) => at(i32(x), i32(y)))
-  fits(Survey { parcel: 1, corners: shape(1, corners).corners }, boundary)
+  fits(Survey { parcel: 1, corners: shape(1, corners).corners }, boundary, is_exact: false)
 }
 
 test "a survey may start anywhere, run either way, and have other corners along straight sides" {
@@ -30,17 +30,18 @@ test "a survey doesn't fit if it has another shape or order, or repeats a corner
 test "every short list of a triangle's points is judged as the model judges it" {
   points = [at(0, 0), at(1, 0), at(2, 0), at(1, 1), at(0, 2)]
   boundary = [points[0], points[2], points[3], points[4]]
-  size = each(0..=6)
+  (size, is_exact) = (each(0..=6), each(false, true))
   var fitting = 0
   for number in 0..5.pow(size) {
     corners = List.filled_by(size, k => points[number / 5.pow(k) % 5])
-    is_fit = fits(Survey { parcel: 1, corners }, boundary)
-    expect is_fit == model.is_as_surveyed(boundary, corners, has_move: false)
+    is_fit = fits(Survey { parcel: 1, corners }, boundary, is_exact)
+    expect is_fit == model.is_as_surveyed(boundary, corners, has_move: is_exact)
     fitting += Int(is_fit)
   }
 
-  // Each of two points may be left out, and a list may start anywhere and run either way.
-  expect fitting == [0, 0, 0, 6, 16, 10, 0][size]
+  // A list may start anywhere and run either way. Unless it's exact, two points are optional.
+  expect fitting
+    == if is_exact { [0, 0, 0, 0, 8, 0, 0][size] } else { [0, 0, 0, 6, 16, 10, 0][size] }
 }
 
 test "an area includes both of its bounds, and allows nothing if they're the wrong way around" {

@@ -97,21 +97,20 @@ fn Editor.attempt_deed(edit self, deed: Deed, clauses: [Clause], longs: [Long])
   // The surveys come first, then each step once and in order, and then the areas. A deed is only
   // made if all of those pass, and a refused step is the last that's tried.
   claim before Editor.attempt_step(_, step) {
-    Editor.check_surveys(surveys: deed.surveys) returned _
+    Editor.check_surveys(deed: deed) returned _
       and deed.steps.get(Editor.attempt_step.calls.size) == step
   }
 
   claim before Editor.check_areas(_) { Editor.attempt_step.calls.size == deed.steps.size }
   claim if succeeds {
-    Editor.check_surveys(surveys: deed.surveys) returned _
-      and Editor.check_areas(areas: deed.areas) returned _
+    Editor.check_surveys(deed: deed) returned _ and Editor.check_areas(areas: deed.areas) returned _
   }
 
   claim every Editor.attempt_step(_, _) failed _ { fails }
   claim if fails Refusal(:at_step(position, _)) { Editor.attempt_step.calls.size == position + 1 }
 
   (first_step, first_area) = (deed.surveys.size, deed.surveys.size + deed.steps.size)
-  @check_surveys(deed.surveys, k => clauses[k].job.first, longs)
+  @check_surveys(deed, k => clauses[k].job.first, longs)
   already_crowded = @crowded.size
   for k, step in deed.steps {
     if @has_crowded_much(already_crowded) { fail OutOfReach {} }

@@ -3,26 +3,39 @@
 part of editor
 
 // In both of these, `slot_of` gives the slot that the directory has for item k's parcel.
-pub inline fn Editor.check_surveys(
-  edit self,
-  surveys: [Survey],
-  slot_of: fn(Int) -> Slot,
-  longs: [Long],
-) fails Refusal | OutOfReach {
+pub inline fn Editor.check_surveys(edit self, deed: Deed, slot_of: fn(Int) -> Slot, longs: [Long])
+    fails Refusal | OutOfReach {
   claim @store.has_only_claimed_since(old @store)
-  claim if fails Refusal(refusal) { refusal is :at_survey(k, _) and k < surveys.size }
+  claim if fails Refusal(refusal) { refusal is :at_survey(k, _) and k < deed.surveys.size }
 
-  for k, survey in surveys {
+  // If they pass for a deed with a move, each parcel that's in one piece has just the corners
+  // listed.
+  claim if succeeds and any step in deed.steps { step is :move_corner(_) } {
+    every k, survey in deed.surveys { @has_exactly(slot_of(k), survey) }
+  }
+
+  // A move swings each side from the next corner, even if that's on a straight line.
+  is_exact = not deed.surveys.is_empty() and deed.steps.any(step => step is :move_corner(_))
+  for k, survey in deed.surveys {
+    invariant if is_exact {
+      every i in 0..k { @has_exactly(slot_of(i), deed.surveys[i]) }
+    }
+
     listed = slot_of(k)
     if not @has_parcel(listed) { fail Refusal.at_survey(k, :no_such_parcel) }
     is_fit = if listed.is_long() {
-      checks.fits(survey, @boundary(longs[listed.index()]))
+      checks.fits(survey, @boundary(longs[listed.index()]), is_exact)
     } else {
-      checks.fits(survey, @store.piece(listed).sides)
+      checks.fits(survey, @store.piece(listed).sides, is_exact)
     }
 
     if not is_fit { fail Refusal.at_survey(k, :not_as_surveyed) }
   }
+}
+
+spec fn Editor.has_exactly(self, listed: Slot, survey: Survey) -> Bool {
+  listed.is_long()
+    or (@store.holds(listed) and checks.lists_exactly(survey.corners, @store.held(listed).sides))
 }
 
 pub inline fn Editor.check_areas(edit self, areas: [Area], slot_of: fn(Int) -> Slot, longs: [Long])

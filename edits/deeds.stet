@@ -29,20 +29,19 @@ fn Mesh.carry_out(edit self, deed: Deed) fails Refusal | OutOfReach {
   // The surveys come first, then each step once and in order, and then the areas. A deed is only
   // made if all of those pass, and a refused step is the last that's tried.
   claim before Mesh.attempt_step(_, step) {
-    Editor.check_surveys(surveys: deed.surveys) returned _
+    Editor.check_surveys(deed: deed) returned _
       and deed.steps.get(Mesh.attempt_step.calls.size) == step
   }
 
   claim before Editor.check_areas(_) { Mesh.attempt_step.calls.size == deed.steps.size }
   claim if succeeds {
-    Editor.check_surveys(surveys: deed.surveys) returned _
-      and Editor.check_areas(areas: deed.areas) returned _
+    Editor.check_surveys(deed: deed) returned _ and Editor.check_areas(areas: deed.areas) returned _
   }
 
   claim every Mesh.attempt_step(_, _) failed _ { fails }
   claim if fails Refusal(:at_step(position, _)) { Mesh.attempt_step.calls.size == position + 1 }
 
-  @editor.check_surveys(deed.surveys, k => @directory.get(deed.surveys[k].parcel), @longs.all)
+  @editor.check_surveys(deed, k => @directory.get(deed.surveys[k].parcel), @longs.all)
   already_crowded = @editor.crowded.size
   for k, step in deed.steps {
     invariant Mesh.finish_layout returned _ or @own_area() == old @own_area()
