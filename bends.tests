@@ -38,7 +38,7 @@ test "case 2: both ends bend" {
 }
 
 test "case 3: refusals" {
-  expect refusal_of(three_lots(), split(1, at(0, 5), at(11, 7), 4)) == :not_on_boundary
+  expect refusal_of(three_lots(), split(1, at(0, 5), at(11, 8), 4)) == :not_on_boundary
   expect refusal_of(three_lots(), split(1, at(11, 5), at(1, 5), 4)) == :not_on_boundary
   expect refusal_of(three_lots(), split(1, at(11, 3), at(12, 7), 4)) == :cut_not_inside
 }
@@ -80,11 +80,25 @@ test "case 7: large coordinates" {
     shape(1, [(-n, -n), (n, -n), (n, n - 1)]),
     shape(2, [(-n, -n), (n, n - 1), (n, n), (-n, n)]),
   ]
-  expect refusal_of(start, split(1, at(0, -n), at(0, 1), 3)) == :not_on_boundary
+  expect refusal_of(start, split(1, at(0, -n), at(0, 2), 3)) == :not_on_boundary
+  expect committed(start, split(1, at(0, -n), at(0, 1), 3))[1].doubled_area()
+    == 15_999_999_998_000_000_000
 
   parcels = committed(start, split(1, at(0, -n), at(0, 0), 3))
   expect parcels[0] == shape(1, [(-n, -n), (0, -n), (0, 0)])
   expect parcels[1].doubled_area() == 16_000_000_002_000_000_000
+}
+
+test "an end is near a side if it's less than one unit off in x, and in y" {
+  expect areas(committed(three_lots(), split(1, at(0, 5), at(11, 7), 4)))
+    == [(1, 94), (2, 211), (3, 170), (4, 125)]
+}
+
+test "two cuts that are rounded from one side are both committed" {
+  start = [shape(1, [(0, -10), (32, -10), (32, 18), (0, 0)]), shape(2, [(0, 0), (32, 18), (0, 18)])]
+  (parcels, report) =
+    outcome(start, [split(1, at(10, 5), at(10, -10), 3), split(1, at(13, 8), at(13, -10), 4)])
+  expect report.commit_order == [0, 1] and areas(parcels) == [(1, 874), (2, 569), (3, 250), (4, 99)]
 }
 
 // Returns why a cut is refused, which has to be the same in both directions.
