@@ -6,6 +6,7 @@ import ./editor { Edit, Refusal }
 import ./geometry { Point }
 import ./loading
 import ./mesh { Parcel, expect_sound }
+import ./parcels { Land }
 import ./referee { Collision, Refused, Report }
 import ./samples { area, at, deed, move, rough_edit, shape, split, square, squares, survey }
 
@@ -237,6 +238,34 @@ test "rounded cuts agree with the model at the largest coordinates too" (seed: I
     25,
     rounded_split,
   )
+}
+
+// Parcel 0 is cut into twelve lots, in any order. Each cut runs due south from a point of its
+// slanted side as surveyed, which is rounded to the nearest whole numbers.
+test "every cut that's rounded from a side as surveyed is committed" (seed: Int) {
+  var rng = random.new(seed)
+  for _ in 0..20 {
+    width = i32(rng.between(50, [100, 500_000][rng.below(2)]))
+    (rise, edge) = (i32(rng.between(-2 * width, 2 * width)), 3 * width)
+    var land = Land.of([
+      shape(0, [(0, -edge), (width, -edge), (width, rise), (0, 0)]),
+      shape(-1, [(0, 0), (width, rise), (width, edge), (0, edge)]),
+    ])
+
+    var lots = List.filled_by(11, k => k + 1), ids: List<Int> = [0]
+    rng.shuffle(edit lots)
+    for lot in lots {
+      share = 1000 * lot + rng.below(500)
+      end = at(nearest(width * share, 12_000), nearest(rise * share, 12_000))
+      parent = ids.filter(id => id < lot).max() else panic("parcel 0 is to the west")
+      expect land.apply(split(parent, at(end.x, -edge), end, lot)) succeeds
+      ids.push(lot)
+    }
+  }
+}
+
+fn nearest(dividend: Int, divisor: Int) -> i32 {
+  i32((2 * dividend + divisor).floor_div(2 * divisor))
 }
 
 test "a long run of rounded cuts meets every reason to refuse a parcel's split" {

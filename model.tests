@@ -248,17 +248,24 @@ fn is_between(point: Point, a: Point, b: Point) -> Bool {
   side_of(a, b, point) == 0 and (a < point < b or b < point < a)
 }
 
-// Whether the nearest point of the side from a to b is less than one unit away.
+// Whether some point of the side from a to b is less than one unit away in x, and also in y. Places
+// along the side are counted from 0 to `whole`, and each of those holds between two of them.
 pub fn is_near(point: Point, a: Point, b: Point) -> Bool {
-  if dot(a, b, point) <= 0 { return dot(a, point, point) < 1 }
-  if dot(b, a, point) <= 0 { return dot(b, point, point) < 1 }
-  doubled = signed_area([a, b, point])
-  doubled.checked_mul(doubled) is some(squared) and squared < dot(a, b, b)
+  whole = max((i128(b.x) - a.x).abs(), 1) * max((i128(b.y) - a.y).abs(), 1)
+  (x_from, x_to) = close_places(point.x, a.x, b.x, whole) else return false
+  (y_from, y_to) = close_places(point.y, a.y, b.y, whole) else return false
+  (from, to) = (max(x_from, y_from), min(x_to, y_to))
+  from < to and from < whole and to > 0
 }
 
-// Returns the dot product of the lines from a to b and from a to c.
-fn dot(a: Point, b: Point, c: Point) -> i128 {
-  (i128(b.x) - a.x) * (i128(c.x) - a.x) + (i128(b.y) - a.y) * (i128(c.y) - a.y)
+// Returns the places between which a number that runs from a to b is less than one from p.
+fn close_places(p: i128, a: i128, b: i128, whole: i128) -> (i128, i128)? {
+  if a == b {
+    return if p == a { (i128(-1), whole + 1) } else { none }
+  }
+
+  (below, above) = ((p - 1 - a) * (whole / (b - a)), (p + 1 - a) * (whole / (b - a)))
+  (min(below, above), max(below, above))
 }
 
 fn signed_area(corners: [Point]) -> i128 {
