@@ -13,7 +13,7 @@
 7. On any number of threads, a batch gives the same map and refusals as its edits would one at a time, deeds included.
 8. Neither a parcel nor the map may have a hole. Each is one simple polygon, so a lake has to be a parcel too.
 9. A split with both ends exactly on the boundary bends nothing, and its answer doesn't depend on the rules for bends.
-10. A cut ends at exactly the two points given, and their distance from a side is judged exactly, at any coordinates.
+10. A cut ends at exactly the two points given, and whether each is near a side is judged exactly, at any coordinates.
 11. A deed with a move is only committed if each parcel that it surveys had exactly the corners listed.
 
 ## Other rules
@@ -31,7 +31,7 @@
 - A refusal is final once every older edit has finished. Its `commits_before` says which state of the map refused it.
 - A batch gets at most one thread for each 250 edits, and one more. For that, a deed counts as its surveys, steps and areas, and at least as one. A `max_threads` of 0 is the caller's mistake, and panics. `Land.of` and `parcels()` may use every core.
 - A split that ends partway along a side adds a corner there, for the neighbor too.
-- An end of a cut that isn't on the boundary has to be less than one unit from exactly one of the parcel's sides, inside or outside, or it's "not on the boundary". That side, from one corner to the next, bends to meet it. Both ends are measured against the parcel as it was before the split, and the cut is made in the parcel as bent.
+- An end of a cut that isn't on the boundary has to be near exactly one of the parcel's sides, inside or outside, or it's "not on the boundary". README.md says what near means. That side, from one corner to the next, bends to meet it. Both ends are measured against the parcel as it was before the split, and the cut is made in the parcel as bent.
 - A bend is a real corner, for the neighbor too. The parcels' areas change by the sliver, and a survey without it no longer matches.
 - A bend of the map's outline is refused as "the map's outline would change". One that would make a boundary cross or touch another, or pass over a thin neighbor, is refused as "a boundary would cross or touch another".
 - A split has the first of these reasons that fits: its ids; an end that's not on the boundary; both ends partway along the same side, on it or just off it, which is a cut that doesn't stay inside; the bend at `from`; the bend at `to`; and the cut itself.

@@ -51,7 +51,9 @@ An edit's age is its place in the list, and the first is the oldest. A batch is 
 
 ### Ending a cut just off a side
 
-Most slanted sides have no whole-number point between their corners. So an end of a cut may be less than one unit from a side, inside the parcel or outside it. The side *bends* to meet it: the point becomes a real corner, for the neighbor too, and their areas change by the sliver. Both ends are measured against the parcel as it was, and one that's exactly on the boundary bends nothing. Nor does a split that's refused.
+Most slanted sides have no whole-number point between their corners. So an end of a cut may be *near* a side, inside the parcel or outside it. That means that some point of the side, whole-number or not, differs from it by less than one unit in x and also by less than one unit in y. The side *bends* to meet it: the point becomes a real corner, for the neighbor too, and their areas change by the sliver. Both ends are measured against the parcel as it was, and one that's exactly on the boundary bends nothing. Nor does a split that's refused.
+
+**An end is measured against the side as last bent.** That leaves room for any number of ends that are rounded to the nearest whole numbers from one side as surveyed, with halves all going the same way. An end that's rounded further than that may be refused once an earlier cut has bent the side.
 
 | If | The refusal |
 |-|-|
@@ -160,8 +162,8 @@ A *long* parcel is, roughly, one with more than 48 corners. Its pieces are calle
 **Area and geometry** (edits/, proofs/, ring.stet)
 - A move keeps the total area, which is what `land.doubled_area()` returns. So does a split, a merge or a deed, with or without bends, unless it splits, merges or makes a long parcel. There the area is checked on every call instead. The proof takes one edit at a time, and leaves out the undoing of those that it beats. It relies on the check below that neighbors agree.
 - `parcel.doubled_area()` is exact, at any coordinates.
-- Whether a point is less than one unit from a side is judged exactly, at any coordinates.
-- Given some sides and an end of a cut, the search picks a side that the end is exactly on. Failing that, it picks the only one that's less than one unit away, or none if there are none or several. The rest of a bend is only tested, for a parcel of any size: that the search gets all the sides that matter, as they were before the split, that the side it picks is the one that bends, and that the cut ends at the points given.
+- Whether a point is near a side is judged exactly, at any coordinates.
+- Given some sides and an end of a cut, the search picks a side that the end is exactly on. Failing that, it picks the only one that's near, or none if there are none or several. The rest of a bend is only tested, for a parcel of any size: that the search gets all the sides that matter, as they were before the split, that the side it picks is the one that bends, and that the cut ends at the points given.
 - The test of whether two sides meet never misses a crossing or a touch, and a stretch's new box holds all of its corners. That the right sides are put to that test is only tested.
 
 ### Checked on every call

@@ -155,7 +155,7 @@ test "a cut along a bent side doesn't stay inside" {
 }
 
 test "the second end is measured against the side as it was before the first bent it" {
-  // (6,2) is over a unit from the side, but near it once that's bent to (5,1).
+  // (6,2) isn't near the side, but is once that's bent to (5,1).
   start = [shape(1, [(0, 0), (20, 2), (0, 9)]), shape(2, [(0, 0), (20, -9), (20, 2)])]
   expect refusal_either_way(start, 1, at(5, 1), at(6, 2)) == :not_on_boundary
 }

@@ -17,8 +17,8 @@ import ./sweep { Sweep }
 pub type Edit = split(Split) | merge(Merge) | move_corner(Move) | deed(Box<Deed>)
 
 // Cuts `parcel` along a straight line between two points of its boundary. The part on the right,
-// looking from `from` to `to`, becomes `new_parcel`. An end may also be less than one unit from
-// just one of the parcel's sides, which then bends to meet it.
+// looking from `from` to `to`, becomes `new_parcel`. An end may also be near just one of the
+// parcel's sides, by less than one unit in both x and y. That side then bends to meet it.
 pub data Split { parcel: ParcelId, from: Point, to: Point, new_parcel: ParcelId }
 
 // Adds the land of `absorbed` to its neighbor `parcel`, which leaves its id free.

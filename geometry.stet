@@ -61,19 +61,19 @@ pub fn is_on_segment(point: Point, a: Point, b: Point) -> Bool {
   Bounds.of(a, b).has(point) and turn(a, b, point) == 0
 }
 
-// Whether the point is less than one unit from the segment between two different points.
+// Whether some point of the segment between two different points is less than one unit from this
+// one in x, and also in y. That is, whether it passes through the square around the point.
 //
-// A whole-number point outside the segment's box is at least that far. From one inside it, the
-// shortest way to the line meets the segment, and its length is the turn over the segment's.
+// A whole-number point outside the segment's box is too far. For one inside it, the square's
+// corners have to lie on both sides of the line.
 pub fn is_near_segment(point: Point, a: Point, b: Point) -> Bool {
   claim never panics
 
-  if not Bounds.of(a, b).has(point) { return false }
-  (dx, dy, offset) = (i128(Int(b.x) - a.x), i128(Int(b.y) - a.y), turn(a, b, point))
-
-  // No segment is 2^33 long, and the square of a larger turn might not fit.
-  offset.abs() < 1 << 33 and offset * offset < dx * dx + dy * dy
+  Bounds.of(a, b).has(point) and turn(a, b, point).abs() < turn_per_unit(a, b)
 }
+
+// Returns the most that `turn(a, b, c)` changes if c moves by one unit in x and one in y.
+pub fn turn_per_unit(a: Point, b: Point) -> Int { (Int(b.x) - a.x).abs() + (Int(b.y) - a.y).abs() }
 
 // A box that's square to the axes, and includes its border.
 pub data Bounds { west: i32, east: i32, south: i32, north: i32 }

@@ -16,17 +16,17 @@ test "the largest square is measured exactly" {
   expect doubled_area(square) == i128(2) * 0xffff_ffff * 0xffff_ffff
 }
 
-test "a point that's exactly one unit from a segment isn't near it" {
-  expect not is_near_segment(at(2, 1), at(0, 0), at(3, 4))
-  expect is_near_segment(at(2, 2), at(0, 0), at(3, 4))
+test "a point that's exactly one unit from a segment in both x and y isn't near it" {
+  expect not is_near_segment(at(3, 1), at(0, 0), at(4, 4))
+  expect is_near_segment(at(2, 1), at(0, 0), at(3, 4))
   expect not is_near_segment(at(2, 1), at(0, 0), at(9, 0))
   expect not is_near_segment(at(10, 1), at(0, 0), at(9, 1))
 
   // This is the first of those again, nearly as long as can be. Then it's turned by a hair.
-  (a, b) = (at(-1_500_000_000, -2_000_000_000), at(1_500_000_000, 2_000_000_000))
-  expect not is_near_segment(at(a.x + 2, a.y + 1), a, b)
-  expect is_near_segment(at(a.x + 2, a.y + 1), a, at(b.x + 1, b.y))
-  expect not is_near_segment(at(a.x + 2, a.y + 1), a, at(b.x - 1, b.y))
+  (a, b) = (at(-2_000_000_000, -2_000_000_000), at(2_000_000_000, 2_000_000_000))
+  expect not is_near_segment(at(a.x + 3, a.y + 1), a, b)
+  expect is_near_segment(at(a.x + 3, a.y + 1), a, at(b.x + 1, b.y))
+  expect not is_near_segment(at(a.x + 3, a.y + 1), a, at(b.x - 1, b.y))
 }
 
 test "the far corner of the largest box isn't near its diagonal" {

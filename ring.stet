@@ -61,7 +61,7 @@ fn find_side<T: Cornered>(ring: [T], point: Point) -> Int? {
   none
 }
 
-// Returns the edge that's less than one unit from the point, if there's just one.
+// Returns the edge that the point is near, if there's just one.
 fn find_near_side<T: Cornered>(ring: [T], point: Point) -> Int? {
   claim every k in 0..ring.size { (result == k) == is_only_near_edge(ring, k, point) }
   claim if result is some(k) { is_near_edge(ring, k, point) }
