@@ -1,6 +1,8 @@
 import random
 import ./loading
-import ./samples { at, deed, finely_surveyed, merge, rough_edit, split, square, squares }
+import ./samples {
+  at, deed, finely_surveyed, merge, rough_edit, move, split, square, squares, street,
+}
 
 // Checks every link and box, and that each piece is either one parcel's or free to be used again.
 pub fn expect_sound(mesh: Mesh) {
@@ -103,4 +105,51 @@ test "a deed's log stays short, however often it reshapes a road" {
     mesh.attempt(merge(1, 2))
     expect mesh.editor.store.log_size() < 6 * 400  // The road has 400 corners.
   }
+}
+
+fn road_of(mesh: Mesh) -> Long { mesh.longs.all[mesh.directory.get(-1).index()] }
+
+// A split or a merge of the road glances at each stretch, so their number decides its time.
+fn expect_as_few_stretches_as_reloaded(mesh: Mesh) {
+  reloaded = loading.link(mesh.parcels())
+  expect 2 * road_of(mesh).stretches.size <= 3 * road_of(reloaded).stretches.size
+}
+
+test "widening a road lot by lot leaves it about as few stretches as reloading it" {
+  var mesh = loading.link(street(400))
+  stride = each(1, 399, 7919)
+  for i in 0..400 {
+    k = stride * i % 400
+    mesh.apply(split(k, at(i32(10 * k), 1), at(i32(10 * k + 10), 1), -2))
+    mesh.apply(merge(-1, -2))
+  }
+
+  expect_as_few_stretches_as_reloaded(mesh)
+}
+
+test "so does merging each lot into the road, and cutting it off again" {
+  var mesh = loading.link(street(400))
+  stride = each(1, 399, 7919)
+  for i in 0..800 {
+    k = stride * i % 400
+    mesh.apply(merge(-1, k))
+    mesh.apply(split(-1, at(i32(10 * k + 10), 0), at(i32(10 * k), 0), k))
+  }
+
+  expect mesh.parcels() == street(400)
+  expect_as_few_stretches_as_reloaded(mesh)
+}
+
+// An edit reads each stretch whose box it reaches.
+test "moving a road's corners far away and back leaves few stretches near any place" {
+  (lower, upper) = (street(400)[0], street(400)[1..])
+  far_side = lower.corners[..401]
+  field = Parcel { id: -2, corners: far_side + [at(9000, -10), at(9000, -9000), at(0, -9000)] }
+  var mesh = loading.link([lower, field] + upper)
+  for corner in far_side[1..400] {
+    mesh.apply(move(-1, corner, at(2000, -8000)))
+    mesh.apply(move(-1, at(2000, -8000), corner))
+  }
+
+  expect road_of(mesh).boxes.count(box => box.has(at(2000, -10))) <= 4
 }

@@ -20,6 +20,13 @@ pub fn squares(columns: Size, rows: Size) -> List<Parcel> {
   List.filled_by(columns * rows, k => square(k + 1, i32(k % columns * 4), i32(k / columns * 4)))
 }
 
+// A road, parcel -1, with a row of lots to the north of it. They're 10 wide, and numbered from 0.
+pub fn street(lots: Size) -> List<Parcel> {
+  curb = List.filled_by(lots + 1, k => at(i32(10 * k), 0))
+  road = Parcel { id: -1, corners: curb.map(corner => at(corner.x, -10)) + curb.reversed() }
+  [road] + List.filled_by(lots, k => square(k, i32(10 * k), 0, side: 10))
+}
+
 // Makes a map of squares this many times as large, with a corner at each whole-number point of each
 // side.
 pub fn finely_surveyed(parcels: [Parcel], scale: i32) -> List<Parcel> {

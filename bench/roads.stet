@@ -1,0 +1,116 @@
+// Times edits along a road, in pairs that should take about as long as each other.
+//
+//     roads widen|rejoin LOTS
+//
+// `widen` adds a strip of each lot to the road, in batches. `rejoin` merges each lot into the road
+// and cuts it off again, one edit at a time.
+import parcels { Edit, Land, Merge, Parcel, Point, Split }
+import random
+
+const road = -1
+
+fn main() -> u8 {
+  [job, count] = Env.args() else return usage()
+  lots = Size.of(count.to_int() else return usage()) else return usage()
+  if job == "widen" {
+    time_widening(lots)
+  } else if job == "rejoin" {
+    time_rejoining(lots)
+  } else {
+    return usage()
+  }
+
+  0
+}
+
+fn usage() -> u8 {
+  Log.line("usage: roads widen|rejoin LOTS")
+  2
+}
+
+fn time_widening(lots: Size) {
+  var land = street(lots), other = street(lots)
+  upward = List.filled_by(lots, k => k)
+  compare(
+    "upward, against downward",
+    batch_time(edit land, widening(upward, 1)),
+    batch_time(edit other, widening(upward.reversed(), 1)),
+  )
+
+  if other.parcels() != land.parcels() { panic("the two orders gave different maps") }
+  describe_road(land)
+
+  var reloaded = Land.of(land.parcels())
+  more = widening(scattered(lots / 20, lots), 2)
+  compare(
+    "afterward, against reloaded",
+    batch_time(edit land, more),
+    batch_time(edit reloaded, more),
+  )
+  describe_road(land)
+}
+
+fn time_rejoining(lots: Size) {
+  var land = street(lots), rng = random.new(1)
+  upward = rejoining(List.filled_by(lots, k => k))
+  first = plain_time(edit land, upward)
+  compare("a second pass, against the first", plain_time(edit land, upward), first)
+
+  land = street(lots)
+  few = rejoining(List.filled_by(lots / 10, _ => rng.below(lots)))
+  fresh = plain_time(edit land, few)
+  _ = plain_time(edit land, rejoining(List.filled_by(3 * lots, _ => rng.below(lots))))
+  compare("after random ones, against before", plain_time(edit land, few), fresh)
+  if land.parcels() != street(lots).parcels() { panic("the map has changed") }
+}
+
+fn at(x: Int, y: Int) -> Point { Point { x: i32(x), y: i32(y) } }
+
+// Returns a road that runs due east, with a row of square lots to the north of it.
+fn street(lots: Size) -> Land {
+  curb = List.filled_by(lots + 1, k => at(10 * k, 0))
+  paved = Parcel { id: road, corners: curb.map(corner => at(corner.x, -10)) + curb.reversed() }
+  Land.of(
+    [paved] + List.filled_by(lots, k => {
+      Parcel { id: k, corners: [curb[k], curb[k + 1], at(10 * k + 10, 10), at(10 * k, 10)] }
+    })
+  )
+}
+
+fn scattered(count: Size, lots: Size) -> List<Int> { List.filled_by(count, i => 7919 * i % lots) }
+
+fn split(parcel: Int, from: Point, to: Point, new_parcel: Int) -> Edit {
+  :split(Split { parcel, from, to, new_parcel })
+}
+
+fn pave(absorbed: Int) -> Edit { :merge(Merge { parcel: road, absorbed }) }
+
+fn widening(lots: [Int], y: Int) -> List<Edit> {
+  lots.flat_map(k => [split(k, at(10 * k, y), at(10 * k + 10, y), -2), pave(-2)].list())
+}
+
+fn rejoining(lots: [Int]) -> List<Edit> {
+  lots.flat_map(k => [pave(k), split(road, at(10 * k + 10, 0), at(10 * k, 0), k)].list())
+}
+
+fn batch_time(edit land: Land, edits: [Edit]) -> Duration {
+  began = Clock.monotonic()
+  if not land.apply_all(edits).refused.is_empty() { panic("an edit was refused") }
+  Clock.monotonic() - began
+}
+
+fn plain_time(edit land: Land, edits: [Edit]) -> Duration {
+  began = Clock.monotonic()
+  for change in edits { land.apply(change) }
+  Clock.monotonic() - began
+}
+
+fn compare(title: Str, time: Duration, other: Duration) {
+  ratio = time.float_seconds() / other.float_seconds()
+  Console.print("{title}: {time.ms()} ms and {other.ms()} ms, a ratio of {ratio.to_fixed(2)}")
+}
+
+fn describe_road(land: Land) {
+  paved = land.parcel(road) else panic("the road is still there")
+  Console.print("the road has {paved.corners.size} corners and area {paved.doubled_area()}")
+}
