@@ -53,9 +53,19 @@ fn checked_pieces(mesh: Mesh, id: ParcelId, listed: Slot) -> List<Slot> {
       and not mesh.editor.is_crowded(stretch)
     expect stretch.sides.last()?.start == next.sides[0].start
     expect stretch.sides.all(side => parcel.boxes[k].has(side.start))
+
+    // However it was made, a parcel has about as many stretches as when it's loaded, with boxes
+    // about as small. Those two decide how long an edit of it takes.
+    expect 4 * stretch.edges().size >= 3 * mesh.editor.stretch_size
+    expect_snug(parcel.boxes[k], long.box_for(stretch.sides))
   }
 
   parcel.stretches
+}
+
+fn expect_snug(box: Bounds, fresh: Bounds) {
+  expect Int(box.east) - box.west <= 5 * (Int(fresh.east) - fresh.west)
+  expect Int(box.north) - box.south <= 5 * (Int(fresh.north) - fresh.south)
 }
 
 pub fn leave_stamps(edit mesh: Mesh, count: u32) { mesh.last_stamp = Stamp.max_value() - count }
@@ -138,6 +148,26 @@ test "so does merging each lot into the road, and cutting it off again" {
 
   expect mesh.parcels() == street(400)
   expect_as_few_stretches_as_reloaded(mesh)
+}
+
+test "no run of edits along a road leaves it with short stretches or loose boxes" (seed: Int) {
+  var rng = random.new(seed)
+  field = Parcel { id: -2, corners: street(30)[0].corners[..31] + [at(300, -999), at(0, -999)] }
+  var mesh = loading.link([field] + street(30), [2, 4, 16][rng.below(3)])
+  for _ in 0..10 {
+    for _ in 0..10 {
+      change = rough_edit(edit rng, mesh.parcels(), reach: [3, 500][rng.below(2)])
+      mesh.apply(change) catch _ { continue }
+
+      // Half of the moves are taken back.
+      if change is :move_corner(made) and rng.chance(0.5) {
+        mesh.apply(move(made.parcel, made.to, made.from))
+      }
+    }
+
+    mesh.apply(merge(-1, rng.below(30))) catch _ {}
+    expect_sound(mesh)
+  }
 }
 
 // An edit reads each stretch whose box it reaches.
