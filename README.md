@@ -108,6 +108,7 @@ A deed's steps share one age and one undo log, so a worker makes and undoes it l
     stet build bench/main.stet -o tmp/bench && tmp/bench 100 5000 1
     stet build bench/deeds.stet -o tmp/deeds && tmp/deeds 100 6 shuffled 4
     stet build bench/bends.stet -o tmp/bends && tmp/bends 1000 up 4
+    stet build bench/roads.stet -o tmp/roads && tmp/roads widen 20000
     sh test/whole_county.sh
 
 These times are from a machine with four cores, and up to double when it's busy. The county has 250,000 parcels, 100 of them roads with 200 to 2,000 corners. Half of each batch is bunched in five neighborhoods, and one edit in twenty is refused. Since these were timed, batches have become about 8% slower, loading about 10% slower, and the memory 4 MB larger.
@@ -130,6 +131,8 @@ Threads pay when few edits have to be tried again, since one thread does that. S
 A batch of deeds that each keep to one neighborhood takes about 1.0 to 1.3 times as long as their steps do as plain edits, and up to 1.6 times if they have only a step or two. Refusing a deed of two steps takes about 1 µs, on a map of a hundred parcels or a million. A survey or an area of a road reads all of it, so it collides with the younger edits along it.
 
 An edit of a long parcel still glances at each of its pieces, so it takes longer the more corners the parcel has. Merging a row of 40,000 lots into one parcel, one by one, takes about 5 s, and twice as many take four times as long. So it is with adding corners to a road: splitting 1,000 lots along one takes about 1 ms, and 100,000 take 1.3 s, or twice that if each bend takes land from the road.
+
+Whatever was done to a road before, it's about as quick to edit as the same road freshly loaded.
 
 ## What's proved, and what's tested
 
@@ -182,4 +185,4 @@ The tests compare the package with a plain model of polygons, and with one edit 
 - The total area is unchanged by a whole batch, and is the sum of the parcels' areas.
 - No edit loses twice, and a batch only stops short if it's canceled. Edits that it didn't finish leave nothing behind.
 - `Land.of` accepts just the valid maps, and `parcels()` reads them back.
-- No piece grows large, a map can outgrow the strips that it was loaded with, and a winding boundary is checked promptly.
+- No piece grows large, no stretch is left short or in a loose box, a map can outgrow the strips that it was loaded with, and a winding boundary is checked promptly.

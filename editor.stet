@@ -61,8 +61,9 @@ pub type Editor {
   pub store: Store = Store(),
   pub stretch_size: Size,  // The number of edges that a new stretch gets.
 
-  // Stretches that an edit has pushed out of their boxes, and pieces that it has made too long.
-  pub escaped: List<Slot> = [],
+  // Stretches whose boxes an edit has left too small or too large, and pieces that it has made too
+  // long.
+  pub misfits: List<Slot> = [],
   pub crowded: List<Slot> = [],
 
   // A deed may add this many corners to crowded pieces before they have to be divided.

@@ -82,6 +82,9 @@ pub fn Bounds.of(a: Point, b: Point) -> Bounds {
   Bounds { west: min(a.x, b.x), east: max(a.x, b.x), south: min(a.y, b.y), north: max(a.y, b.y) }
 }
 
+pub fn Bounds.width(self) -> Int { Int(@east) - @west }
+pub fn Bounds.height(self) -> Int { Int(@north) - @south }
+
 pub fn Bounds.union(self, other: Bounds) -> Bounds {
   Bounds {
     west: min(@west, other.west),

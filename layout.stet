@@ -35,16 +35,26 @@ fn Mesh.read(
     return edges
   }
 
-  // The claims come first, since undoing a younger edit can move the end of an unread stretch.
+  // The stretch before each near one is read too. So however few edges the edit leaves of the near
+  // ones, they're laid out with enough others to fill a stretch.
   (parcel, id) = (@longs.all[listed.index()], @directory.id_at(listed))
+  var is_read = List.filled(parcel.stretches.size, false)
   for k, stretch in parcel.stretches {
     @editor.store.prefetch_piece(stretch)
-    if is_near(stretch, parcel.boxes[k]) { @editor.store.claim(stretch) }
+    if is_near(stretch, parcel.boxes[k]) {
+      is_read[k] = true
+      is_read[geometry.before(k, is_read.size)] = true
+    }
+  }
+
+  // The claims come first, since undoing a younger edit can move the end of an unread stretch.
+  for k, stretch in parcel.stretches {
+    if is_read[k] { @editor.store.claim(stretch) }
   }
 
   for stretch in parcel.stretches { @editor.store.prefetch_first_side(stretch) }
   for k, stretch in parcel.stretches {
-    if is_near(stretch, parcel.boxes[k]) {
+    if is_read[k] {
       @read_piece(stretch, edit reading, edit edges)
     } else {
       reading.unread[stretch] = Unread { id, box: parcel.boxes[k] }
@@ -97,19 +107,29 @@ pub fn Mesh.add(edit self, id: ParcelId, sides: [Side]) {
   @editor.store.commit()
 }
 
-// Stores a parcel's boundary, and returns the piece that has its last edge.
-fn Mesh.lay_out(edit self, id: ParcelId, edges: [Edge], edit reading: Reading) -> ignorable Slot
-    fails OutOfReach {
-  if edges.size <= @editor.most_sides_in_piece() and not edges.any(edge => edge.across == unread) {
+// Stores a parcel's boundary, and returns the piece that has its last edge, if that was read.
+fn Mesh.lay_out(
+  edit self,
+  id: ParcelId,
+  take edges: List<Edge>,
+  edit reading: Reading,
+) -> ignorable Slot fails OutOfReach {
+  first_unread = edges.find_where(edge => edge.across == unread)
+  if edges.size <= @editor.most_sides_in_piece() and first_unread is none {
     slot = @write_piece(edges, edges[0].start, nowhere)
     reading.area_owed -= @editor.store.piece(slot).doubled_area()
     @list(id, slot)
     return slot
   }
 
+  // Starting among the edges that were read could leave too few on one side to fill a stretch.
+  first = first_unread else 0
+  edges.rotate_left(first)
+  last_edge = edges.size - 1 - first
+
   current = @directory.get(id)
   listed = if current.is_long() { current } else { @allocate_long() }
-  var parcel = Long {}, start = 0
+  var parcel = Long {}, start = 0, last = nowhere
   while start < edges.size {
     if edges[start].across == unread {
       slot = edges[start].home
@@ -120,11 +140,11 @@ fn Mesh.lay_out(edit self, id: ParcelId, edges: [Edge], edit reading: Reading) -
       slot = @write_piece(edges[start..end], edges[end % edges.size].start, listed)
       reading.area_owed -= @editor.store.piece(slot).doubled_area()
       parcel.add(slot, long.box_for(@editor.store.piece(slot).sides))
+      if start <= last_edge < end { last = slot }
       start = end
     }
   }
 
-  last = parcel.stretches[parcel.stretches.size - 1]
   @longs.set(listed, parcel)
   @list(id, listed)
   last
@@ -169,7 +189,7 @@ fn Mesh.write_piece(edit self, edges: [Edge], end: Point, long: Slot) -> Slot fa
 fn stretch_end(edges: [Edge], start: Int, size: Size) -> Int {
   ahead = edges[start..].first_items(3 * size)
   room = ahead.find_where(edge => edge.across == unread) else ahead.size
-  shortest = (size + 1) / 2
+  shortest = (3 * size).ceil_div(4)
   for length in shortest..=min(2 * size - 1, room - shortest) {
     if ahead[length].home != ahead[length - 1].home { return start + length }
   }
@@ -185,9 +205,9 @@ fn Mesh.slot_for(edit self, edge: Edge) -> Slot fails OutOfReach {
   slot
 }
 
-// Gives new boxes to the stretches that the edit in hand has pushed out of theirs.
+// Gives new boxes to the stretches that no longer suit theirs, after the edit in hand.
 fn Mesh.refit_boxes(edit self) {
-  while @editor.escaped.pop() is some(stretch) {
+  while @editor.misfits.pop() is some(stretch) {
     moved = @editor.store.piece(stretch)
     @longs.set_box(moved.long, stretch, long.box_for(moved.sides))
   }

@@ -12,7 +12,20 @@ pub fn box_for(sides: [Side]) -> Bounds {
   claim every side in sides { result.holds(side.start) }
 
   box = piece.bounds(sides)
-  box.widened(max(Int(box.east) - box.west, Int(box.north) - box.south).ceil_div(sides.size))
+  box.widened(max(box.width(), box.height()).ceil_div(sides.size))
+}
+
+// Whether a stretch may keep its box. One that's much larger than a new one would have edits read
+// the stretch for nothing.
+pub fn suits(box: Bounds, sides: [Side]) -> Bool {
+  claim if result {
+    every side in sides { box.holds(side.start) }
+  }
+
+  fresh = box_for(sides)
+  sides.all(side => box.has(side.start))
+    and box.width() <= 2 * fresh.width()
+    and box.height() <= 2 * fresh.height()
 }
 
 pub fn Long.add(edit self, stretch: Slot, box: Bounds) {

@@ -88,7 +88,7 @@ pub fn Mesh.apply_as(edit self, stamp: Stamp, change: Edit) fails Refusal {
     Refusal(reason) = halt else panic("the whole map is in reach")
     @editor.store.undo_changes()
     @editor.store.commit()
-    @editor.escaped.clear()
+    @editor.misfits.clear()
     fail reason
   }
 

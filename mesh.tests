@@ -57,15 +57,11 @@ fn checked_pieces(mesh: Mesh, id: ParcelId, listed: Slot) -> List<Slot> {
     // However it was made, a parcel has about as many stretches as when it's loaded, with boxes
     // about as small. Those two decide how long an edit of it takes.
     expect 4 * stretch.edges().size >= 3 * mesh.editor.stretch_size
-    expect_snug(parcel.boxes[k], long.box_for(stretch.sides))
+    (box, fresh) = (parcel.boxes[k], long.box_for(stretch.sides))
+    expect box.width() <= 5 * fresh.width() and box.height() <= 5 * fresh.height()
   }
 
   parcel.stretches
-}
-
-fn expect_snug(box: Bounds, fresh: Bounds) {
-  expect Int(box.east) - box.west <= 5 * (Int(fresh.east) - fresh.west)
-  expect Int(box.north) - box.south <= 5 * (Int(fresh.north) - fresh.south)
 }
 
 pub fn leave_stamps(edit mesh: Mesh, count: u32) { mesh.last_stamp = Stamp.max_value() - count }

@@ -13,7 +13,7 @@ pub fn Strips.new(sample: [Point]) -> Strips {
   var box = Bounds.of(first, first)
   for point in sample { box = box.union(Bounds.of(point, point)) }
 
-  are_rows = Int(box.north) - box.south >= Int(box.east) - box.west
+  are_rows = box.height() >= box.width()
   positions = sample.map(point => if are_rows { point.y } else { point.x }).sorted()
   count = min(sample.size, max_strips)
   Strips {

@@ -9,19 +9,19 @@ fn Editor.move_within_boxes(edit self, move: Move, listed: Slot, longs: [Long])
     fails Refusal | OutOfReach {
   claim if succeeds { @store.own_area() == old @store.own_area() }
 
-  @escaped.clear()
+  @misfits.clear()
   if not listed.is_long() { @claim_parcel(listed) }
   @move_corner(move, listed, longs) catch Refusal(reason) {
     is_sure = match reason {
       :would_overlap => true
       :no_such_corner => not listed.is_long()
-      else => @escaped.is_empty()
+      else => @misfits.is_empty()
     }
 
     if is_sure { fail reason } else { fail OutOfReach {} }
   }
 
-  if not @escaped.is_empty() { fail OutOfReach {} }
+  if not @misfits.is_empty() { fail OutOfReach {} }
 }
 
 // `listed` is the slot that the directory has for the parcel. If that's a piece, it's claimed
@@ -159,13 +159,19 @@ fn Editor.move_in_stretch(edit self, move: Move, parcel: Long, position: Int, k:
 
   @check_long(Sweep(wedge.previous, move.from, move.to, wedge.next), parcel)
   @store.move(slot, k, move.from, move.to)
-  if not parcel.boxes[position].has(move.to) { @escaped.push(slot) }
+  @check_box(parcel, position)
   if k == 0 {
     @store.move(earlier_slot, previous + 1, move.from, move.to)
-    if not parcel.boxes[earlier].has(move.to) { @escaped.push(earlier_slot) }
+    @check_box(parcel, earlier)
   }
 
   wedge
+}
+
+// Notes a stretch that has just been changed, if it needs a new box.
+fn Editor.check_box(edit self, parcel: Long, position: Int) {
+  slot = parcel.stretches[position]
+  if not long.suits(parcel.boxes[position], @store.piece(slot).sides) { @misfits.push(slot) }
 }
 
 fn Editor.check_long(edit self, sweep: Sweep, parcel: Long) fails Refusal | OutOfReach {
