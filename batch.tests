@@ -4,7 +4,9 @@ import ./loading
 import ./mesh { expect_sound, leave_stamps }
 import ./model
 import ./referee { Collision }
-import ./samples { at, deed, merge, move, finely_surveyed, rough_edit, shape, split, squares }
+import ./samples {
+  at, deed, merge, move, finely_surveyed, rough_edit, shape, split, squares, street,
+}
 
 // Checks a report against the model, which takes the edits one at a time.
 fn expect_replays(start: [Parcel], edits: [Edit], report: Report, mesh: Mesh) {
@@ -312,4 +314,21 @@ test "a cancel comes between deeds, however long they are" {
 
   expect report.commit_order == [0, 1, 2, 3]
   expect_replays(start, edits, report, mesh)
+}
+
+// Runs a batch that's canceled once it has asked this many times whether to go on.
+fn run_until_canceled(edit mesh: Mesh, edits: [Edit], worker_count: Size, asks: Size) -> Report {
+  var crew = Crew(), asked = 0
+  crew.run(edit mesh, edits, worker_count, should_go_on: () => {
+    asked += 1
+    asked <= asks
+  })
+}
+
+test "a batch of merges into a road stops at the first one after a cancel" {
+  edits = List.filled_by(40, i => merge(-1, 7919 * i % 40))
+  var mesh = loading.link(street(40))
+  report = run_until_canceled(edit mesh, edits, each(1, 4), asks: 4)
+  expect report == Report { commit_order: [0, 1, 2] }
+  expect_replays(street(40), edits, report, mesh)
 }

@@ -1,11 +1,12 @@
 // Times edits along a road, in pairs that should take about as long as each other.
 //
-//     roads widen|rejoin LOTS
+//     roads widen|rejoin|cancel LOTS
 //
 // `widen` adds a strip of each lot to the road, in batches. `rejoin` merges each lot into the road
-// and cuts it off again, one edit at a time.
-import parcels { Edit, Land, Merge, Parcel, Point, Split }
+// and cuts it off again, one edit at a time. `cancel` gives slow batches a time limit.
+import parcels { Area, Canceled, Deed, Edit, Land, Merge, Move, Parcel, Point, Split, Step }
 import random
+import tasks
 
 const road = -1
 
@@ -16,6 +17,8 @@ fn main() -> u8 {
     time_widening(lots)
   } else if job == "rejoin" {
     time_rejoining(lots)
+  } else if job == "cancel" {
+    time_canceling(lots)
   } else {
     return usage()
   }
@@ -24,7 +27,7 @@ fn main() -> u8 {
 }
 
 fn usage() -> u8 {
-  Log.line("usage: roads widen|rejoin LOTS")
+  Log.line("usage: roads widen|rejoin|cancel LOTS")
   2
 }
 
@@ -64,6 +67,51 @@ fn time_rejoining(lots: Size) {
   if land.parcels() != street(lots).parcels() { panic("the map has changed") }
 }
 
+fn time_canceling(lots: Size) {
+  order = scattered(lots, lots)
+  run_out_of_time("merges", street(lots), order.map(k => pave(k)))
+
+  any_area = Area { parcel: road, least: 0, most: 200 * lots }
+  run_out_of_time("areas", street(lots), List.filled(lots, deed(Deed { areas: [any_area] })))
+
+  // Each of these takes about a tenth of a second, and a worker can make it.
+  (corner, aside) = (at(50, 0), at(50, 1))
+  there_and_back = List.filled_by(
+    10_000,
+    i => Step.move_corner(
+      if i % 2 == 0 {
+        Move { parcel: 5, from: corner, to: aside }
+      } else {
+        Move { parcel: 5, from: aside, to: corner }
+      }
+    ),
+  )
+  run_out_of_time("deeds", street(lots), List.filled(100, deed(Deed { steps: there_and_back })))
+
+  // The first cuts fill each stretch of the curb, so one round of the others crowds thousands.
+  var filled = street(lots)
+  _ = batch_time(edit filled, order.filter(k => k % 16 != 0).map(k => across_lot(k, 1, lots + k)))
+  run_out_of_time("cuts", filled, order.map(k => across_lot(k, 2, 2 * lots + k)))
+}
+
+// Gives a batch 100 ms, and checks that the map is just what the edits in its report give.
+fn run_out_of_time(title: Str, take land: Land, edits: [Edit]) {
+  var replayed = copy land
+  began = Clock.monotonic()
+  report = tasks.limit_waits(100ms, () => land.apply_all(edits)) catch Canceled(stop) {
+    stop.report
+  }
+
+  time = Clock.monotonic() - began
+
+  done = report.commit_order.size
+  if report.commit_order != List.filled_by(done, k => u32(k)) { panic("an old edit was left out") }
+  _ = plain_time(edit replayed, edits[..done])
+  if replayed.parcels() != land.parcels() { panic("the replay gave another map") }
+  Console.print("{title}: {done} of {edits.size} committed")
+  compare("{title}, against the limit", time, 100ms)
+}
+
 fn at(x: Int, y: Int) -> Point { Point { x: i32(x), y: i32(y) } }
 
 // Returns a road that runs due east, with a row of square lots to the north of it.
@@ -82,6 +130,13 @@ fn scattered(count: Size, lots: Size) -> List<Int> { List.filled_by(count, i => 
 fn split(parcel: Int, from: Point, to: Point, new_parcel: Int) -> Edit {
   :split(Split { parcel, from, to, new_parcel })
 }
+
+// Cuts the west side off a lot.
+fn across_lot(k: Int, x: Int, new_parcel: Int) -> Edit {
+  split(k, at(10 * k + x, 10), at(10 * k + x, 0), new_parcel)
+}
+
+fn deed(take clauses: Deed) -> Edit { :deed(Box.of(clauses)) }
 
 fn pave(absorbed: Int) -> Edit { :merge(Merge { parcel: road, absorbed }) }
 

@@ -9,3 +9,4 @@ echo "$output" | grep '^the road has 40004 corners and area 4400000$'
 echo "$output" | grep '^the road has 42004 corners and area 4420000$'
 
 timeout 300 tmp/roads rejoin 5000
+timeout 300 tmp/roads cancel 100000
