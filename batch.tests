@@ -1,4 +1,5 @@
 import random { Rng }
+import ./deeds { rough_batch }
 import ./geometry { Point }
 import ./loading
 import ./mesh { expect_sound, leave_stamps }
@@ -331,4 +332,50 @@ test "a batch of merges into a road stops at the first one after a cancel" {
   report = run_until_canceled(edit mesh, edits, each(1, 4), asks: 4)
   expect report == Report { commit_order: [0, 1, 2] }
   expect_replays(street(40), edits, report, mesh)
+}
+
+test "a batch that's canceled at any point leaves just its oldest edits, and can go on" (
+  seed: Int,
+) {
+  var rng = random.new(seed), start = squares(rng.between(1, 3), rng.between(3, 5))
+  if rng.chance(0.3) { start = finely_surveyed(squares(1, 3), 1) }
+  edits = rough_batch(edit rng, start, 25, id_count: [7, 40][rng.below(2)])
+  var mesh = loading.link(start, [1, 2, 16][rng.below(3)]), plain = loading.link(start, 1000)
+  var done = 0
+  while done < edits.size {
+    report = run_until_canceled(edit mesh, edits[done..], rng.between(1, 4), rng.between(1, 5))
+    count = finished(report).size
+    expect (mesh.parcels(), Report { ..report, collisions: [] })
+      == one_at_a_time(plain, edits[done..done + count])
+    expect report.collisions.all(collision => collision.loser < count)
+    expect_sound(mesh)
+
+    for index in report.commit_order { plain.apply(edits[done + index]) }
+    done += count
+  }
+}
+
+// Edits that leave the road as it was. Each clause at least glances at all of its stretches.
+type Chore = rejoin | measure | survey | nudge | many_nudges
+
+// Returns a thousand clauses or more.
+fn Chore.edits(self, road: Parcel) -> List<Edit> {
+  nudge: List<Edit> = [move(5, at(50, 0), at(50, 1)), move(5, at(50, 1), at(50, 0))]
+  match self {
+    :rejoin => List.filled(500, [merge(-1, 5), split(-1, at(60, 0), at(50, 0), 5)].list()).flatten()
+    :measure => List.filled(1000, deed([], [samples.area(-1, 0, road.doubled_area())]))
+    :survey => List.filled(1000, deed([], surveys: [samples.survey(-1, [])]))
+    :nudge => List.filled(500, nudge).flatten()
+    :many_nudges => List.filled(8, deed(List.filled(400, nudge).flatten()))
+  }
+}
+
+test "a batch of any slow edits asks whether to go on before it has done much" {
+  start = street(12_000)
+  var mesh = loading.link(start)
+  edits = each(Chore.all).edits(start[0])
+  report = run_until_canceled(edit mesh, edits, each(1, 2), asks: 1)
+  (_, clause_count) = editor.measure(edits[..finished(report).size], 1 << 20)
+  expect clause_count <= 800
+  expect_sound(mesh)
 }

@@ -178,7 +178,7 @@ test "a deed that surveys every parcel gives each the area that it was drawn up 
 
 // Returns edits that are mostly deeds. A worker sees none of the older edits that are left for the
 // whole map, so each is made up for one of the last few maps.
-fn rough_batch(edit rng: Rng, start: [Parcel], count: Size, id_count: Int) -> List<Edit> {
+pub fn rough_batch(edit rng: Rng, start: [Parcel], count: Size, id_count: Int) -> List<Edit> {
   var mesh = loading.link(start, 1000), maps: List<Mesh> = [mesh]
   List.filled_by(count, _ => {
     back = if rng.chance(0.7) { 0 } else { rng.below(min(maps.size, 4)) }
