@@ -39,4 +39,4 @@
 - A merge removes the corners inside the shared boundary, and keeps the two at its ends, even where the side is now straight. The absorbed parcel's id can be used again.
 - A corner on the map's outline may only slide along a straight stretch of it.
 - Coordinates are any 32-bit integers, and a parcel's id is any Int. A batch has at most 2^32 edits. A map has room for about four billion pieces, however few parcels it was loaded with.
-- If a batch's task is canceled or runs out of time, `apply_all` fails with `Canceled`. It notices that between rounds, never within a deed, and the edits in its report stay done.
+- If a batch's task is canceled or runs out of time, `apply_all` fails with `Canceled`. It stops within about half a second, though it may first finish the deed that each thread has begun. The edits in its report stay done, and the rest aren't named even in its collisions.

@@ -49,6 +49,8 @@ fn main() {
 
 An edit's age is its place in the list, and the first is the oldest. A batch is committed in that order, on any number of threads, so an edit may build on an earlier one.
 
+If a batch's task is canceled or runs out of time, `apply_all` fails with `Canceled` within about half a second. **A deed that has begun may still be finished first,** however long it is, and each thread may have begun one. The failure's report has the oldest edits, which stay done, and the rest leave nothing behind.
+
 ### Ending a cut just off a side
 
 Most slanted sides have no whole-number point between their corners. So an end of a cut may be *near* a side, inside the parcel or outside it. That means that some point of the side, whole-number or not, differs from it by less than one unit in x and also by less than one unit in y. The side *bends* to meet it: the point becomes a real corner, for the neighbor too, and their areas change by the sliver. Both ends are measured against the parcel as it was, and one that's exactly on the boundary bends nothing. Nor does a split that's refused.
@@ -99,6 +101,8 @@ A batch goes in rounds of about 8,192 edits, where a deed counts as its surveys,
 1. Each worker is lent a band of the map, and makes the edits that start there, in place. They keep their claims and their undo logs.
 2. An edit that turns out to need more than its band, or to reshape a long parcel, is undone.
 3. The calling thread commits the edits in order of age, and tries each undone one again on the whole map. If that needs a piece which a younger edit holds, the younger backs off, along with any that built on it. Those are the report's collisions.
+
+It looks for a cancel before each of those retries, and whenever the workers have read about a million sides each. If there is one, it undoes the edits that aren't committed yet.
 
 A deed's steps share one age and one undo log, so a worker makes and undoes it like any other edit. On the whole map, a journal also keeps what the steps do to ids and long parcels (journal.stet).
 

@@ -5,6 +5,9 @@
 // One that needs more than its region is undone, and tried again on the whole map once all older
 // edits have been committed. Any younger edit that holds a piece which it needs then backs off, and
 // is tried again in its own turn. So the map ends up just as if the edits had been made in order.
+//
+// One edit of a long parcel can take as long as a whole round of others. So a round asks whether to
+// go on before each retry, and whenever the workers have done a shift's work.
 import ./editor { Edit, Refusal }
 import ./mesh { Mesh, Parcel }
 import ./piece { Stamp }
@@ -12,8 +15,7 @@ import ./plan as planning { Job, Plan, no_strip }
 import ./referee { Age, Referee, Refused, Report, Standing }
 import ./worker { Worker }
 
-// A longer round would have logs that don't fit in a core's cache, and be slower to notice a
-// cancel. A deed counts as its clauses.
+// A longer round would have logs that don't fit in a core's cache. A deed counts as its clauses.
 const default_round_size = 8192
 
 // However long its deeds are, a round has this many for each worker, so that they can be shared
@@ -25,7 +27,7 @@ pub type Crew { workers: List<Worker> = [], plan: Plan = Plan() }
 
 pub fn Crew.new() -> Crew { Crew {} }
 
-// It stops between rounds if `should_go_on` is false, and the report then leaves out the rest.
+// It stops between edits if `should_go_on` is false, and the report then leaves out the rest.
 pub fn Crew.run(
   edit self,
   edit mesh: Mesh,
@@ -50,7 +52,14 @@ pub fn Crew.run(
   var referee = Referee()
   while referee.finished < edits.size and should_go_on() {
     round = next_round(edits[referee.finished..], round_size, worker_count)
-    run_round(edit mesh, edit @workers[..worker_count], edit @plan, edit referee, round)
+    run_round(
+      edit mesh,
+      edit @workers[..worker_count],
+      edit @plan,
+      edit referee,
+      round,
+      should_go_on,
+    )
   }
 
   referee.report
@@ -89,10 +98,13 @@ fn run_round(
   edit plan: Plan,
   edit referee: Referee,
   edits: [Edit],
+  should_go_on: fn() -> Bool,
 ) {
   proved require referee.finished == referee.standings.size
 
-  claim referee.finished == referee.standings.size == old referee.standings.size + edits.size
+  // It finishes every edit, unless it's canceled and undoes the rest.
+  claim referee.finished == referee.standings.size <= old referee.standings.size + edits.size
+  claim withdraw returned _ or referee.finished == old referee.standings.size + edits.size
 
   claim never uses Referee.record except [record_first_tries, retry]
   claim never uses Mesh.apply_as except [retry]
@@ -109,7 +121,7 @@ fn run_round(
 
   (first_age, first_stamp) = (referee.finished, mesh.take_stamps(edits.size))
   plan.make(edit mesh, edits, workers.size)
-  run_workers(edit mesh, edit workers, plan, edits, first_stamp)
+  run_workers(edit mesh, edit workers, plan, edits, first_stamp, should_go_on)
   record_first_tries(edit referee, plan.jobs, workers)
 
   while referee.next_retry() is some(age) {
@@ -119,11 +131,24 @@ fn run_round(
         + Int(referee.standings.get(referee.finished) is some(next) and next is not :undone)
 
     k = age - first_age
+    if not should_go_on() {
+      withdraw(edit mesh, edit referee, first_stamp + u32(k))
+      break
+    }
+
     retry(edit mesh, edit referee, first_stamp + u32(k), edits[k])
   }
 
   plan.unlist_vacant(edit mesh, referee.standings[first_age..])
   mesh.divide_crowded()
+}
+
+// Takes back every unfinished edit. The oldest of them has this stamp, and stands undone already.
+fn withdraw(edit mesh: Mesh, edit referee: Referee, stamp: Stamp) {
+  claim referee.finished == referee.standings.size == old referee.finished
+
+  mesh.editor.store.undo_younger(stamp)
+  referee.dismiss_unfinished()
 }
 
 // Makes the oldest unfinished edit on the whole map, where it wins any piece that it needs.
@@ -204,6 +229,7 @@ fn run_workers(
   plan: Plan,
   edits: [Edit],
   first_stamp: Stamp,
+  should_go_on: fn() -> Bool,
 ) {
   // Each edit that starts in the map goes to exactly one worker.
   claim every k, job in plan.jobs {
@@ -227,10 +253,19 @@ fn run_workers(
   }
 
   workers.parallel_each((k, edit each) => {
-    each.run(edits, plan, borders[k], borders[k + 1], first_stamp, mesh.longs.all)
+    each.take_on(plan.jobs, borders[k], borders[k + 1], first_stamp)
+    each.work_shift(edits, plan, first_stamp, mesh.longs.all)
   })
 
+  // A worker's thread can't see a cancel, so they all come back to this one between shifts.
+  while workers.any(each => each.has_work_left()) and should_go_on() {
+    workers.parallel_each(
+      (_, edit each) => each.work_shift(edits, plan, first_stamp, mesh.longs.all)
+    )
+  }
+
   for k, edit each in workers {
+    each.leave_rest_undone()
     whole.store.take_back(borders[k], borders[k + 1], k, edit each.editor.store)
     whole.crowded.append(each.editor.crowded.take())
   }

@@ -230,17 +230,23 @@ test "the edits that a full log has no room for are still made in their turn" (s
   expect_sound(mesh)
 }
 
-test "a cancel between rounds keeps the edits that were committed, and no trace of the others" {
+test "a cancel keeps the edits that were committed, and no trace of the others" {
   var rng = random.new(1), plain = loading.link(squares(3, 3)), crew = Crew()
   (edits, _) = made_in_order(edit plain, 20, edit rng)
-  var mesh = loading.link(squares(3, 3)), rounds = 0
-  report = crew.run(edit mesh, edits, 2, round_size: 5, should_go_on: () => {
-    rounds += 1
-    rounds <= 2
+  counts = List.filled_by(13, asks => {
+    var mesh = loading.link(squares(3, 3)), asked = 0
+    report = crew.run(edit mesh, edits, 2, round_size: 5, should_go_on: () => {
+      asked += 1
+      asked <= asks
+    })
+
+    expect finished(report).sorted() == List.filled_by(finished(report).size, k => Age(k))
+    expect_replays(squares(3, 3), edits, report, mesh)
+    finished(report).size
   })
 
-  expect finished(report).sorted() == List.filled_by(10, k => Age(k))
-  expect_replays(squares(3, 3), edits, report, mesh)
+  // It can stop after each round, and within one.
+  expect counts.is_sorted() and [0, 1, 5, 10, 15, 20].all(count => counts.has(count))
 }
 
 // Even two pieces to a strip leave room for 508, which is more than these maps can need.
@@ -318,8 +324,14 @@ test "a cancel comes between deeds, however long they are" {
 }
 
 // Runs a batch that's canceled once it has asked this many times whether to go on.
-fn run_until_canceled(edit mesh: Mesh, edits: [Edit], worker_count: Size, asks: Size) -> Report {
-  var crew = Crew(), asked = 0
+fn run_until_canceled(
+  edit mesh: Mesh,
+  edits: [Edit],
+  worker_count: Size,
+  asks: Size,
+  take crew: Crew = Crew(),
+) -> Report {
+  var asked = 0
   crew.run(edit mesh, edits, worker_count, should_go_on: () => {
     asked += 1
     asked <= asks
@@ -343,7 +355,11 @@ test "a batch that's canceled at any point leaves just its oldest edits, and can
   var mesh = loading.link(start, [1, 2, 16][rng.below(3)]), plain = loading.link(start, 1000)
   var done = 0
   while done < edits.size {
-    report = run_until_canceled(edit mesh, edits[done..], rng.between(1, 4), rng.between(1, 5))
+    // Shifts this short let a cancel come while the workers still have edits to try.
+    var crew = Crew { workers: List.filled(4, Worker(mesh.editor.stretch_size)) }
+    for edit each in crew.workers { each.shift_effort = rng.between(1, 500) }
+    report =
+      run_until_canceled(edit mesh, edits[done..], rng.between(1, 4), rng.between(1, 12), crew)
     count = finished(report).size
     expect (mesh.parcels(), Report { ..report, collisions: [] })
       == one_at_a_time(plain, edits[done..done + count])

@@ -232,9 +232,9 @@ inline fn find_slots(mesh: Mesh, edit job: Job, names: Names, step_of: fn() -> S
 }
 
 // Takes the ids of absorbed parcels and refused splits out of the directory, unless a later edit
-// has used them.
+// has used them. The edits that a cancel has left out of `standings` weren't made either.
 pub fn Plan.unlist_vacant(edit self, edit mesh: Mesh, standings: [Standing]) {
-  pick(@jobs.size, k => may_leave_vacant(@jobs[k].kind, standings[k]), edit @picked)
+  pick(@jobs.size, k => may_leave_vacant(@jobs[k].kind, standings, k), edit @picked)
   for turn, k in @picked {
     if @picked.get(turn + lead) is some(later) {
       mesh.directory.prefetch(@names[later].second)
@@ -245,15 +245,17 @@ pub fn Plan.unlist_vacant(edit self, edit mesh: Mesh, standings: [Standing]) {
   }
 
   if @clauses.is_empty() { return }
-  for k, standing in standings {
+  for k in 0..@jobs.size {
     for clause in @clauses_of(k) {
-      if may_leave_vacant(clause.job.kind, standing) { mesh.unlist_if_vacant(clause.names.second) }
+      if may_leave_vacant(clause.job.kind, standings, k) {
+        mesh.unlist_if_vacant(clause.names.second)
+      }
     }
   }
 }
 
-inline fn may_leave_vacant(kind: Kind, standing: Standing) -> Bool {
-  is_made = standing is :made
+inline fn may_leave_vacant(kind: Kind, standings: [Standing], k: Int) -> Bool {
+  is_made = standings.get(k) is some(:made)
   ((kind is :merge) & is_made) | ((kind is :split) & (not is_made))
 }
 

@@ -88,6 +88,15 @@ pub fn Referee.back_off(edit self, loser: Age) {
   @report.collisions.push(Collision { winner: Age(@finished), loser })
 }
 
+// Forgets the edits that aren't finished, as if they had never been admitted.
+pub fn Referee.dismiss_unfinished(edit self) {
+  claim @standings.size == @finished == old @finished
+
+  finished = @finished
+  @standings.truncate(finished)
+  @report.collisions.retain(collision => collision.loser < finished)
+}
+
 // Finishes edits in order of age, up to the first that has to be tried again, and returns that one.
 pub fn Referee.next_retry(edit self) -> Age? {
   require @standings.size <= 1 << 32

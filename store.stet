@@ -26,6 +26,10 @@ pub type Store {
   found: ProofOnly<Pieces>,  // These are the pieces as they were when it began.
   evicted_area: ProofOnly<Area> = proof_only(Area {}),  // What undoing those edits added.
 
+  // About how many sides and boxes its edits have looked at, which measures their time. A claim
+  // counts the piece's sides, and an edit adds anything else that it reads much of.
+  pub effort: Int = 0,
+
   // In the map's own store, these are the logs of the workers' uncommitted edits, and which of them
   // covers each strip.
   worker_logs: List<Log> = [],
@@ -160,7 +164,9 @@ pub inline fn Store.claim(edit self, slot: Slot) fails OutOfReach {
   claim if succeeds { @at(slot) is some(claimed) and claimed.holder == @stamp }
   claim @has_only_claimed_since(old self)
 
-  holder = (@strips[slot.strip()].get(slot.index()) else fail OutOfReach {}).holder
+  wanted = @strips[slot.strip()].get(slot.index()) else fail OutOfReach {}
+  holder = wanted.holder
+  @effort += wanted.sides.size
   if holder == @stamp { return }
   if holder > @stamp {
     spec own_area = @own_area()
@@ -170,6 +176,16 @@ pub inline fn Store.claim(edit self, slot: Slot) fails OutOfReach {
 
   previous_holder = replace(edit @strips[slot.strip()][slot.index()].holder, @stamp)
   @log.claims.push(Claim { slot, previous_holder })
+}
+
+// Undoes all of the workers' edits that are younger than this stamp, by claiming whatever they did.
+pub fn Store.undo_younger(edit self, stamp: Stamp) {
+  @begin(stamp)
+  for slot in @worker_logs.flat_map(log => log.claims.map(each => each.slot)).reversed() {
+    @claim(slot) catch _ { panic("the whole map is in reach") }
+  }
+
+  @commit()
 }
 
 // Undoes the younger edits that have claimed a piece, and every edit that has built on theirs.

@@ -11,13 +11,17 @@ import ./store { OutOfReach, Store }
 pub type Worker {
   pub editor: Editor,
   pub readonly queue: List<u32> = [],                          // Its edits' places in the round.
-  pub readonly standings: List<Standing> = [],                 // How each of those ended.
+  pub readonly standings: List<Standing> = [],                 // How each that it has tried ended.
   pub readonly first_stamp: ProofOnly<Stamp> = proof_only(0),  // The round's stamps begin here.
 
   // One move claims every parcel around its corner, and there may be any number of those. So once a
   // round's log is this long, the rest of its edits are left for the whole map, which commits each.
   pub most_claims: Size = 1 << 20,
+
+  // This is more than a round of ordinary edits takes, and a few hundredths of a second at worst.
+  pub shift_effort: Int = 1 << 20,
 }
+  claim planning.is_rising(@queue), @standings.size <= @queue.size
 
 pub fn Worker.new(stretch_size: Size) -> Worker { Worker { editor: Editor { stretch_size } } }
 
@@ -33,21 +37,26 @@ pub spec fn Worker.reports(self, k: Int, standing: Standing) -> Bool {
   any turn, each in @queue { each == k and @standings.get(turn) == standing }
 }
 
-// Tries the edits that start in the strips from `start` up to `end`, from the oldest to the
-// youngest, and commits none of them.
-pub fn Worker.run(
-  edit self,
-  edits: [Edit],
-  plan: Plan,
-  start: Int,
-  end: Int,
-  first_stamp: Stamp,
-  longs: [Long],
-) {
-  claim @has_just(plan.jobs, start, end), planning.is_rising(@queue), @standings.size == @queue.size
+// Takes on the edits that start in the strips from `start` up to `end`.
+pub fn Worker.take_on(edit self, jobs: [Job], start: Int, end: Int, first_stamp: Stamp) {
+  claim @has_just(jobs, start, end), @standings.is_empty(), @first_stamp == first_stamp
+
+  @standings.clear()
+  @first_stamp = proof_only(first_stamp)
+  planning.pick(jobs.size, k => (start <= jobs[k].strip) & (jobs[k].strip < end), edit @queue)
+}
+
+pub fn Worker.has_work_left(self) -> Bool { @standings.size < @queue.size }
+
+// Tries the next edits of its queue, from the oldest to the youngest, and commits none of them. It
+// stops between edits once they've taken a shift's effort.
+pub fn Worker.work_shift(edit self, edits: [Edit], plan: Plan, first_stamp: Stamp, longs: [Long]) {
+  spec first_turn = old @standings.size
+
+  claim @queue == old @queue, @first_stamp == old @first_stamp
+  claim (old @standings).is_prefix_of(@standings)
 
   // An edit's stamp comes from its place in the list, and its standing from its own try.
-  claim @first_stamp == first_stamp
   claim before try_edit(_, stamp, change, job) {
     edits.get(stamp - first_stamp) == change and plan.jobs.get(stamp - first_stamp) == job
   }
@@ -56,9 +65,9 @@ pub fn Worker.run(
     if job.kind is :deed { clauses == plan.clauses_of(stamp - first_stamp) }
   }
 
-  claim every turn, k in @queue {
+  claim every turn in first_turn..@standings.size {
     @standings[turn] is :undone or any try_edit(_, stamp) returned standing {
-      stamp == first_stamp + k and standing == @standings[turn]
+      stamp == first_stamp + @queue[turn] and standing == @standings[turn]
     }
   }
 
@@ -66,21 +75,26 @@ pub fn Worker.run(
   claim every try_edit(_, stamp) returned standing { @reports(stamp - first_stamp, standing) }
 
   jobs = plan.jobs[..]
-  planning.pick(jobs.size, k => (start <= jobs[k].strip) & (jobs[k].strip < end), edit @queue)
-  @standings.clear()
-  @first_stamp = proof_only(first_stamp)
-  for turn, k in @queue {
-    invariant @standings.size == turn
-
+  @editor.store.effort = 0
+  while @has_work_left() and @editor.store.effort < @shift_effort {
     if @editor.store.claim_count() > @most_claims {
       @standings.push(:undone)
       continue
     }
 
+    (turn, k) = (@standings.size, @queue[@standings.size])
     look_ahead(@editor.store, @queue[turn..], edits, plan)
     clauses = if jobs[k].kind is :deed { plan.clauses_of(k) } else { [] }
     @standings.push(try_edit(edit @editor, first_stamp + k, edits[k], jobs[k], clauses, longs))
   }
+}
+
+// A cancel may leave it with edits that it hasn't tried.
+pub fn Worker.leave_rest_undone(edit self) {
+  claim @queue == old @queue, @first_stamp == old @first_stamp, @standings.size == @queue.size
+  claim every turn, standing in @standings { standing == ((old @standings).get(turn) else :undone) }
+
+  @standings.grow_to(@queue.size, :undone)
 }
 
 inline fn try_edit(

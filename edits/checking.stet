@@ -23,6 +23,7 @@ pub inline fn Editor.check_surveys(edit self, deed: Deed, slot_of: fn(Int) -> Sl
 
     listed = slot_of(k)
     if not @has_parcel(listed) { fail Refusal.at_survey(k, :no_such_parcel) }
+    @store.effort += survey.corners.size
     is_fit = if listed.is_long() {
       checks.fits(survey, @boundary(longs[listed.index()]), is_exact)
     } else {

@@ -80,6 +80,7 @@ fn Editor.find_corner(edit self, listed: Slot, point: Point, longs: [Long]) -> (
   }
 
   parcel = longs[listed.index()]
+  @store.effort += parcel.boxes.size
   for position, box in parcel.boxes {
     if not box.has(point) { continue }
     slot = parcel.stretches[position]
@@ -179,6 +180,7 @@ fn Editor.check_long(edit self, sweep: Sweep, parcel: Long) fails Refusal | OutO
 
   if sweep.folds() { fail Refusal.would_overlap }
 
+  @store.effort += parcel.boxes.size
   var outside = 0
   for position, box in parcel.boxes {
     if not box.meets(sweep.box) { continue }
