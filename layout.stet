@@ -215,21 +215,25 @@ fn Mesh.refit_boxes(edit self) {
 
 // Divides the pieces that have grown too long into stretches. Every edit has to be finished.
 pub fn Mesh.divide_crowded(edit self) {
+  if @editor.crowded.is_empty() { return }
+  all = Set.of(@editor.crowded)
   while @editor.crowded.pop() is some(crowded) {
     if not @editor.is_crowded(@editor.store.peek(crowded)) { continue }
     @editor.store.begin(@take_stamps(1))
-    @divide(crowded) catch _ { panic("the whole map is in reach") }
+    @divide(crowded, all) catch _ { panic("the whole map is in reach") }
     @editor.store.commit()
   }
 }
 
-fn Mesh.divide(edit self, crowded: Slot) fails OutOfReach {
+// This glances at all of a parcel's stretches, so it divides its other crowded ones at the same
+// time.
+fn Mesh.divide(edit self, crowded: Slot, all: Set<Slot>) fails OutOfReach {
   @editor.store.claim(crowded)
   grown = @editor.store.piece(crowded)
   listed = if grown.is_stretch() { grown.long } else { crowded }
   id = @directory.id_at(listed)
   var reading = Reading {}
-  edges = @read(listed, edit reading, (slot, _) => slot == crowded)
+  edges = @read(listed, edit reading, (slot, _) => all.has(slot))
   @vacate(edit reading)
   @lay_out(id, edges, edit reading)
   @finish_layout(reading)

@@ -179,3 +179,17 @@ test "moving a road's corners far away and back leaves few stretches near any pl
 
   expect road_of(mesh).boxes.count(box => box.has(at(2000, -10))) <= 4
 }
+
+test "a road is laid out once, however many of its stretches are crowded" {
+  var mesh = loading.link(street(400))
+  for i in 0..800 {
+    x = i32(i / 2 * 10 + i % 2 + 1)
+    mesh.apply_as(mesh.take_stamps(1), split(i / 2, at(x, 10), at(x, 0), 400 + i))
+  }
+
+  // Each layout takes a stamp.
+  before = mesh.last_stamp
+  mesh.divide_crowded()
+  expect mesh.last_stamp == before + 1
+  expect_sound(mesh)
+}

@@ -69,8 +69,9 @@ fn Mesh.divide_newly_crowded(edit self, already_crowded: Size) fails OutOfReach 
     Mesh.finish_layout returned _ or @own_area() == old @own_area()
   }
 
+  all = Set.of(@editor.crowded[already_crowded..])
   while @editor.crowded.size > already_crowded and @editor.crowded.pop() is some(crowded) {
-    if @editor.is_crowded(@editor.store.piece(crowded)) { @divide(crowded) }
+    if @editor.is_crowded(@editor.store.piece(crowded)) { @divide(crowded, all) }
   }
 }
 
