@@ -318,3 +318,35 @@ test "a bend may not pass over a thin neighbor that has many corners" {
   ]
   expect refusal_either_way(start, 1, at(0, 500), at(200, 199)) == :would_overlap
 }
+
+// A road that passes `lots` places, each a `step` on from the last. Its south side has a corner at
+// each. Its north side has none, and climbs one unit more.
+data Highway { lots: Size, step: Point, width: i32 }
+
+fn Highway.at(self, k: Int, north: Int) -> Point { at(i32(@step.x * k), i32(@step.y * k + north)) }
+
+fn Highway.parcels(self) -> List<Parcel> {
+  (start, end) = (@at(0, 0), @at(@lots, 1))
+  curb = List.filled_by(@lots + 1, k => @at(k, -@width))
+  [
+    Parcel { id: -1, corners: curb + [end, start] },
+    Parcel { id: -2, corners: [start, end, @at(@lots, 50_000), @at(0, 50_000)] },
+    Parcel { id: -3, corners: curb + [@at(@lots, -50_000), @at(0, -50_000)] },
+  ]
+}
+
+// Cuts a lot off the west of parcel -2, which bends the road's north side.
+fn Highway.cut(self, k: Int) -> Edit { split(-2, @at(k, 50_000), @at(k, 0), k) }
+
+// Returns how many sides and boxes are read to cut the first few lots.
+fn Highway.effort(self) -> Int {
+  var mesh = loading.link(@parcels())
+  mesh.editor.store.effort = 0
+  for k in 1..40 { mesh.apply(@cut(k)) }
+  mesh.editor.store.effort
+}
+
+test "bending a slanted road's long side reads about as much as if the road ran due east" {
+  due_east = Highway { lots: 4000, step: at(1000, 0), width: 5000 }
+  expect Highway { ..due_east, step: at(1000, 1000) }.effort() <= 2 * due_east.effort()
+}

@@ -1,9 +1,10 @@
 // Times edits along a road, in pairs that should take about as long as each other.
 //
-//     roads widen|rejoin|cancel LOTS
+//     roads widen|rejoin|cancel|slant LOTS
 //
 // `widen` adds a strip of each lot to the road, in batches. `rejoin` merges each lot into the road
-// and cuts it off again, one edit at a time. `cancel` gives slow batches a time limit.
+// and cuts it off again, one edit at a time. `cancel` gives slow batches a time limit. `slant`
+// bends a road's one long side at every lot, for roads of several slopes.
 import parcels { Area, Canceled, Deed, Edit, Land, Merge, Move, Parcel, Point, Split, Step }
 import random
 import tasks
@@ -19,6 +20,8 @@ fn main() -> u8 {
     time_rejoining(lots)
   } else if job == "cancel" {
     time_canceling(lots)
+  } else if job == "slant" {
+    time_slants(lots)
   } else {
     return usage()
   }
@@ -27,7 +30,7 @@ fn main() -> u8 {
 }
 
 fn usage() -> u8 {
-  Log.line("usage: roads widen|rejoin|cancel LOTS")
+  Log.line("usage: roads widen|rejoin|cancel|slant LOTS")
   2
 }
 
@@ -111,6 +114,39 @@ fn run_out_of_time(title: Str, take land: Land, edits: [Edit]) {
   Console.print("{title}: {done} of {edits.size} committed")
   compare("{title}, against the limit", time, 100ms)
 }
+
+fn time_slants(lots: Size) {
+  due_east = bending_time(lots, 0)
+  for rise in [1000, 3, -430, 20_000] {
+    compare("rising {rise} in 1000, against due east", bending_time(lots, rise), due_east)
+  }
+}
+
+// The road rises this much past each lot. Its south side has a corner at each, and its north side
+// has none until the lots are cut.
+fn bending_time(lots: Size, rise: Int) -> Duration {
+  (start, end) = (on_slant(0, 0, rise), on_slant(lots, 1, rise))
+  var land = Land.of([
+    Parcel {
+      id: road,
+      corners: List.filled_by(lots + 1, k => on_slant(k, -5000, rise)) + [end, start],
+    },
+    Parcel {
+      id: -2,
+      corners: [start, end, on_slant(lots, 50_000, rise), on_slant(0, 50_000, rise)],
+    },
+  ])
+
+  cuts = List.filled_by(
+    lots - 1,
+    k => split(-2, on_slant(k + 1, 50_000, rise), on_slant(k + 1, 0, rise), k + 1),
+  )
+  time = batch_time(edit land, cuts)
+  describe_road(land)
+  time
+}
+
+fn on_slant(k: Int, north: Int, rise: Int) -> Point { at(1000 * k, rise * k + north) }
 
 fn at(x: Int, y: Int) -> Point { Point { x: i32(x), y: i32(y) } }
 

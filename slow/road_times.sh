@@ -17,3 +17,4 @@ within() {
 within 2 widen 20000
 within 2 rejoin 20000
 within 6 cancel 100000
+within 3 slant 40000

@@ -10,3 +10,7 @@ echo "$output" | grep '^the road has 42004 corners and area 4420000$'
 
 timeout 300 tmp/roads rejoin 5000
 timeout 300 tmp/roads cancel 100000
+
+# The road has the same area at each of the five slopes.
+output=$(timeout 300 tmp/roads slant 40000)
+test "$(echo "$output" | grep -c '^the road has 80002 corners and area 400000001000$')" = 5
