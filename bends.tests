@@ -350,3 +350,53 @@ test "bending a slanted road's long side reads about as much as if the road ran 
   due_east = Highway { lots: 4000, step: at(1000, 0), width: 5000 }
   expect Highway { ..due_east, step: at(1000, 1000) }.effort() <= 2 * due_east.effort()
 }
+
+test "so does bending a road of any slope and width" (seed: Int) {
+  var rng = random.new(seed)
+  (run, width) = (rng.between(10, 2000), rng.between(1, 5000))
+  rise = rng.between(-run, run) * [1, 1, 5, 20][rng.below(4)]
+  due_east = Highway { lots: 2000, step: at(i32(run), 0), width: i32(width + 200) }
+  expect Highway { ..due_east, step: at(i32(run), i32(rise)) }.effort() <= 2 * due_east.effort()
+}
+
+// The road is so narrow that its south side is often in the way, once that has been moved or bent.
+test "a slanted road's long side is checked against each far corner that it could hit" (seed: Int) {
+  var rng = random.new(seed), crew = Crew()
+  step = at(i32(rng.between(2, 9)), i32(rng.between(-20, 20)))
+  road = Highway { lots: 80, step, width: i32(rng.between(1, 12)) }
+  var plain = loading.link(road.parcels(), 1000)
+  var mesh = loading.link(road.parcels(), rng.between(1, 2))
+  for _ in 0..3 {
+    var expected = Report {}
+    edits = List.filled_by(40, k => {
+      change = across_road(edit rng, plain.parcels())
+      plain.apply(change) catch reason {
+        expected.refused.push(Refused {
+          index: u32(k),
+          reason,
+          commits_before: expected.commit_order.size,
+        })
+
+        return change
+      }
+
+      expected.commit_order.push(u32(k))
+      change
+    })
+
+    report = crew.run(edit mesh, edits, rng.between(1, 3), round_size: rng.between(5, 60))
+    expect Report { ..report, collisions: [] } == expected and mesh.parcels() == plain.parcels()
+    expect_sound(mesh)
+  }
+}
+
+// Returns a move of one of the road's corners, or a cut that may well bend one of its sides.
+fn across_road(edit rng: Rng, parcels: [Parcel]) -> Edit {
+  road = parcels.first_where(parcel => parcel.id == -1) else panic("nothing absorbs the road")
+  corner = road.corners[rng.below(road.corners.size)]
+  if rng.chance(0.3) {
+    return move(-1, corner, at(corner.x, corner.y + i32(rng.between(-6, 6))))
+  }
+
+  rounded_split(edit rng, parcels)
+}
