@@ -19,6 +19,7 @@
 ## Other rules
 - A claim that's made on discovery and held until commit is lock enough. No thread waits on a lock, and batches commit in the list's order.
 - A split or a merge may cost about 0.1 ms for each 40,000 corners of its parcel. So may a bend, for each 40,000 of the neighbor that it takes land from.
+- Bending a slanted road's long side takes at most about three times as long as if the road ran due east.
 - Whatever was done to it before, a road takes at most about twice as long to edit as the same road freshly loaded.
 - A deed is refused at its first failure, taking surveys, then steps, then areas, each in order. The refusal has the list, the position from 0 and the reason, and is the same alone as in a batch.
 - A survey holds if it has the parcel's corners in order, from any corner and in either direction. On both lists, a corner that's strictly between its two neighbors in that list, on a straight line, is ignored, unless the deed has a move among its steps, even one that goes nowhere or is never reached. A list that repeats a corner never holds, even if it only ends where it began.

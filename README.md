@@ -142,7 +142,7 @@ Whatever was done to a road before, it's about as quick to edit as the same road
 
 The proofs cover a batch's report, who wins a collision, undoing, and the total area. **That an edit makes the right parcels, that parcels never overlap, and that a replay gives the same map are only tested.** So is the reason for a refusal, except where it says otherwise below. The proofs are about calls that return, so they don't rule out a panic, or an edit that never ends.
 
-A *long* parcel is, roughly, one with more than 48 corners. Its pieces are called *stretches*, and each has a *box* around it, by which an edit skips those that are far away.
+A *long* parcel is, roughly, one with more than 48 corners. Its pieces are called *stretches*, and each has a *box* around it, by which an edit skips those that are far away. If the parcel has a long slanted side, each also has a tighter *lane*, which runs the way that it does.
 
 ### Proved
 
@@ -161,7 +161,7 @@ A *long* parcel is, roughly, one with more than 48 corners. Its pieces are calle
 - When an edit backs off, each of its pieces is restored, provided that any later edit's changes to that piece have been undone first. That they always have been is only tested.
 
 **Deeds** (editor.stet, edits/deeds.stet, edits/checking.stet, long.stet)
-- What's said above of an edit holds for a whole deed. One that's refused also leaves each long parcel's stretches and boxes as it found them.
+- What's said above of an edit holds for a whole deed. One that's refused also leaves each long parcel's stretches, boxes and lanes as it found them.
 - A deed's surveys are checked first, then each step is tried once and in order, and then its areas are checked. It only succeeds if all of those do. A refusal at a step has the position of the last step that was tried.
 - The surveys of a deed with a move only pass if each parcel that isn't long has exactly the corners listed.
 - The areas only pass if each parcel that isn't long is within its bounds. If such a parcel is named in the refusal, it's the first of them that's missing or out of bounds. Finding a parcel by its id, the area or the survey of a long parcel, the surveys of a deed with no move, and that a right survey passes are only tested.
@@ -171,7 +171,7 @@ A *long* parcel is, roughly, one with more than 48 corners. Its pieces are calle
 - `parcel.doubled_area()` is exact, at any coordinates.
 - Whether a point is near a side is judged exactly, at any coordinates.
 - Given some sides and an end of a cut, the search picks a side that the end is exactly on. Failing that, it picks the only one that's near, or none if there are none or several. The rest of a bend is only tested, for a parcel of any size: that the search gets all the sides that matter, as they were before the split, that the side it picks is the one that bends, and that the cut ends at the points given.
-- The test of whether two sides meet never misses a crossing or a touch, and a stretch's new box holds all of its corners. That the right sides are put to that test is only tested.
+- The test of whether two sides meet never misses a crossing or a touch, and a stretch's new box and lane hold all of its corners. That the right sides are put to that test is only tested.
 
 ### Checked on every call
 
@@ -189,4 +189,4 @@ The tests compare the package with a plain model of polygons, and with one edit 
 - The total area is unchanged by a whole batch, and is the sum of the parcels' areas.
 - No edit loses twice, and a batch only stops short if it's canceled. Edits that it didn't finish leave nothing behind.
 - `Land.of` accepts just the valid maps, and `parcels()` reads them back.
-- No piece grows large, no stretch is left short or in a loose box, a map can outgrow the strips that it was loaded with, and a winding boundary is checked promptly.
+- No piece grows large, no stretch is left short or in a loose box or lane, a map can outgrow the strips that it was loaded with, and a winding boundary is checked promptly.

@@ -5,7 +5,7 @@ import ./deeds { areas, committed, modeled, outcome, refusal_of }
 import ./editor { Edit, Refusal }
 import ./geometry { Point }
 import ./loading
-import ./mesh { Parcel, expect_sound }
+import ./mesh { Parcel, expect_sound, road_of }
 import ./parcels { Land }
 import ./referee { Collision, Refused, Report }
 import ./samples { area, at, deed, move, rough_edit, shape, split, square, squares, survey }
@@ -357,6 +357,33 @@ test "so does bending a road of any slope and width" (seed: Int) {
   rise = rng.between(-run, run) * [1, 1, 5, 20][rng.below(4)]
   due_east = Highway { lots: 2000, step: at(i32(run), 0), width: i32(width + 200) }
   expect Highway { ..due_east, step: at(i32(run), i32(rise)) }.effort() <= 2 * due_east.effort()
+}
+
+test "a road only has lanes while it has a long slanted side" {
+  road = Highway { lots: 2000, step: at(1000, 1000), width: 5000 }
+  var mesh = loading.link(road.parcels()), crew = Crew()
+  expect not road_of(mesh).lanes.is_empty()
+
+  _ = crew.run(edit mesh, List.filled_by(1999, k => road.cut(k + 1)), 2)
+  expect road_of(mesh).lanes.is_empty()
+
+  // This cut runs the length of the road, just south of the bent side.
+  mesh.apply(split(-1, road.at(2000, -10), road.at(0, -10), -4))
+  expect not road_of(mesh).lanes.is_empty()
+  expect_sound(mesh)
+}
+
+test "a stretch that's bent a little further by each cut gets a new lane" {
+  road = Highway { lots: 2000, step: at(1000, 1000), width: 5000 }
+  corners = [road.at(20, -5000), road.at(21, -5000), at(21_000, 0), at(20_000, 0)]
+  cuts = List.filled_by(8, k => {
+    x = i32(20_010 + 10 * k)
+    split(0, at(x, x - 5001 - i32(k)), at(x, 0), k + 1)
+  })
+
+  start = [road.parcels()[0], Parcel { id: 0, corners: corners.list() }]
+  expect outcome(start, cuts).1.commit_order.size == 8
+  expect outcome(start, [deed(cuts)]).0 == outcome(start, cuts).0
 }
 
 // The road is so narrow that its south side is often in the way, once that has been moved or bent.

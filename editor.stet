@@ -61,8 +61,8 @@ pub type Editor {
   pub store: Store = Store(),
   pub stretch_size: Size,  // The number of edges that a new stretch gets.
 
-  // Stretches whose boxes an edit has left too small or too large, and pieces that it has made too
-  // long.
+  // Stretches whose boxes or lanes an edit has left too small or too large, and pieces that it has
+  // made too long.
   pub misfits: List<Slot> = [],
   pub crowded: List<Slot> = [],
 
@@ -83,7 +83,7 @@ pub inline fn Editor.attempt(edit self, change: Edit, job: Job, clauses: [Clause
   claim if succeeds { @store.own_area() == old @store.own_area() }
 
   match change {
-    :split(split) => @split_piece(split, job.first, job.second, longs)
+    :split(split) => @split_within_lanes(split, job, longs)
     :merge(_) => @merge_pieces(job.first, job.second)
     :move_corner(move) => @move_within_boxes(move, job.first, longs)
     :deed(deed) => @attempt_deed(deed.value, clauses, longs)
@@ -128,7 +128,7 @@ fn Editor.attempt_step(edit self, step: Step, job: Job, longs: [Long]) fails Ref
 
   if job.first == nowhere or job.second == nowhere { fail Refusal.no_such_parcel }
   match step {
-    :split(split) => @split_piece(split, job.first, job.second, longs)
+    :split(split) => @split_within_lanes(split, job, longs)
     :merge(_) => @merge_pieces(job.first, job.second)
     :move_corner(move) => @move_within_boxes(move, job.first, longs)
   }

@@ -84,6 +84,7 @@ pub fn Bounds.of(a: Point, b: Point) -> Bounds {
 
 pub fn Bounds.width(self) -> Int { Int(@east) - @west }
 pub fn Bounds.height(self) -> Int { Int(@north) - @south }
+pub fn Bounds.length(self) -> Int { max(@width(), @height()) }
 
 pub fn Bounds.union(self, other: Bounds) -> Bounds {
   Bounds {
@@ -114,6 +115,12 @@ pub fn Bounds.has(self, point: Point) -> Bool {
   claim result == @holds(point)
 
   @meets(Bounds.of(point, point))
+}
+
+// Returns how far the box would have to be widened to hold the point.
+pub fn Bounds.distance_to(self, point: Point) -> Int {
+  (x, y) = (Int(point.x), Int(point.y))
+  max(max(max(@west - x, x - @east), max(@south - y, y - @north)), 0)
 }
 
 pub fn Bounds.meets(self, other: Bounds) -> Bool {

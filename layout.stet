@@ -3,8 +3,9 @@
 // ends, so it's inside the stretch's box and can't get in the edit's way.
 part of mesh
 
-// A side, with the piece that it was read from. That's the piece that its twin links to.
-data Edge { start: Point, across: Slot, home: Slot }
+// A side, with the piece that it was read from. That's the piece that its twin links to. One that
+// stands in for a stretch also has that stretch's place among a reading's unread ones.
+data Edge { start: Point, across: Slot, home: Slot, place: u32 = 0 }
 
 Edge is Cornered {
   fn corner(self) -> Point { @start }
@@ -16,11 +17,11 @@ const unread = Slot(0xffff_fffe)
 // The pieces that one edit has claimed and read in full, and the stretches that it hasn't.
 data Reading {
   slots: List<Slot> = [],
-  unread: Map<Slot, Unread> = Map(),
+  unread: List<Unread> = [],
   area_owed: i128 = 0,  // This has been taken out of pieces, and not yet laid out again.
 }
 
-data Unread { id: ParcelId, box: Bounds }
+data Unread { id: ParcelId, box: Bounds, lane: Lane? }
 
 // Returns a parcel's boundary. If it's all one piece, that has to be claimed already.
 fn Mesh.read(
@@ -57,8 +58,8 @@ fn Mesh.read(
     if is_read[k] {
       @read_piece(stretch, edit reading, edit edges)
     } else {
-      reading.unread[stretch] = Unread { id, box: parcel.boxes[k] }
-      edges.push(@stand_in(stretch))
+      edges.push(@stand_in(stretch, u32(reading.unread.size)))
+      reading.unread.push(Unread { id, box: parcel.boxes[k], lane: parcel.lanes.get(k) })
     }
   }
 
@@ -67,8 +68,8 @@ fn Mesh.read(
 
 // A younger edit may have moved this corner, but only within the stretch's box. If the corner also
 // ends a stretch that's read, then that edit held that one too, and has backed off.
-inline fn Mesh.stand_in(self, stretch: Slot) -> Edge {
-  Edge { start: @editor.store.peek(stretch).sides[0].start, across: unread, home: stretch }
+inline fn Mesh.stand_in(self, stretch: Slot, place: u32) -> Edge {
+  Edge { start: @editor.store.peek(stretch).sides[0].start, across: unread, home: stretch, place }
 }
 
 fn Mesh.read_piece(self, slot: Slot, edit reading: Reading, edit edges: List<Edge>) {
@@ -129,20 +130,27 @@ fn Mesh.lay_out(
 
   current = @directory.get(id)
   listed = if current.is_long() { current } else { @allocate_long() }
-  var parcel = Long {}, start = 0, last = nowhere
+  var parcel = Long {}, kept_lanes = List<Lane?>(), start = 0, last = nowhere
   while start < edges.size {
     if edges[start].across == unread {
-      slot = edges[start].home
-      parcel.add(slot, @keep_stretch(slot, reading.unread[slot], id, listed))
+      (slot, kept) = (edges[start].home, reading.unread[edges[start].place])
+      if kept.id != id { @hand_over(slot, listed) }
+      parcel.add(slot, kept.box)
+      kept_lanes.push(kept.lane)
       start += 1
     } else {
       end = stretch_end(edges, start, @editor.stretch_size)
       slot = @write_piece(edges[start..end], edges[end % edges.size].start, listed)
       reading.area_owed -= @editor.store.piece(slot).doubled_area()
       parcel.add(slot, long.box_for(@editor.store.piece(slot).sides))
+      kept_lanes.push(none)
       if start <= last_edge < end { last = slot }
       start = end
     }
+  }
+
+  if @needs_lanes(edges, reading, parcel.boxes) {
+    for k, slot in parcel.stretches { parcel.lanes.push(kept_lanes[k] else @new_lane(slot)) }
   }
 
   @longs.set(listed, parcel)
@@ -150,15 +158,30 @@ fn Mesh.lay_out(
   last
 }
 
-// Younger edits can go on holding an unread stretch, unless it now belongs to another parcel.
-fn Mesh.keep_stretch(edit self, slot: Slot, stretch: Unread, id: ParcelId, listed: Slot) -> Bounds
-    fails OutOfReach {
-  if stretch.id != id {
-    @editor.store.claim(slot)
-    @editor.store.set_long(slot, listed)
+// Whether a bend of the longest slanted edge would read many stretches if it went by their boxes.
+// Other parcels are better off with no lanes, since a worker can't move a corner out of one.
+fn Mesh.needs_lanes(self, edges: [Edge], reading: Reading, boxes: [Bounds]) -> Bool {
+  var longest: Bounds? = none
+  for k, edge in edges {
+    // A stretch that had no lane has no such edge, wherever its ends are.
+    if edge.across == unread and reading.unread[edge.place].lane is none { continue }
+    box = Bounds.of(edge.start, edges[geometry.after(k, edges.size)].start)
+    is_slanted = box.width() > 0 and box.height() > 0
+    if is_slanted and box.length() > (longest?.length() else 0) { longest = box }
   }
 
-  stretch.box
+  longest is some(slant) and boxes.count(box => box.meets(slant)) > 4 * @editor.stretch_size
+}
+
+fn Mesh.new_lane(edit self, stretch: Slot) -> Lane fails OutOfReach {
+  @editor.store.claim(stretch)
+  Lane(@editor.store.piece(stretch).sides)
+}
+
+// Younger edits can go on holding an unread stretch, unless it now belongs to another parcel.
+fn Mesh.hand_over(edit self, stretch: Slot, listed: Slot) fails OutOfReach {
+  @editor.store.claim(stretch)
+  @editor.store.set_long(stretch, listed)
 }
 
 // Stores edges that lead to the corner `end`, as a stretch of `long`, or as a whole parcel if
@@ -205,11 +228,11 @@ fn Mesh.slot_for(edit self, edge: Edge) -> Slot fails OutOfReach {
   slot
 }
 
-// Gives new boxes to the stretches that no longer suit theirs, after the edit in hand.
+// Gives new boxes and lanes to the stretches that no longer suit theirs, after the edit in hand.
 fn Mesh.refit_boxes(edit self) {
   while @editor.misfits.pop() is some(stretch) {
     moved = @editor.store.piece(stretch)
-    @longs.set_box(moved.long, stretch, long.box_for(moved.sides))
+    @longs.refit(moved.long, stretch, moved.sides)
   }
 }
 

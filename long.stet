@@ -1,31 +1,31 @@
 // A parcel with many corners, such as a road, is stored as a chain of short pieces, which are its
 // *stretches*. An edit only reads the stretches near it.
 import ./geometry { Bounds, Point }
+import ./lane { Lane }
 import ./piece { Side, Slot }
 
 // The stretches are in order around the parcel, and there are at least two. Each lies wholly
-// inside its box.
-pub data Long { stretches: List<Slot> = [], boxes: List<Bounds> = [] }
+// inside its box. If the parcel has a long slanted side, each has a lane too, and otherwise none
+// does.
+pub data Long { stretches: List<Slot> = [], boxes: List<Bounds> = [], lanes: List<Lane> = [] }
 
 // Returns a box for a stretch, with room for its corners to move a little.
 pub fn box_for(sides: [Side]) -> Bounds {
   claim every side in sides { result.holds(side.start) }
 
   box = piece.bounds(sides)
-  box.widened(max(box.width(), box.height()).ceil_div(sides.size))
+  box.widened(box.length().ceil_div(sides.size))
 }
 
-// Whether a stretch may keep its box. One that's much larger than a new one would have edits read
-// the stretch for nothing.
-pub fn suits(box: Bounds, sides: [Side]) -> Bool {
-  claim if result {
-    every side in sides { box.holds(side.start) }
+// Whether a stretch may keep its box and its lane, now that it has a corner at `moved`. If either
+// is much larger than a new one, edits would read the stretch for nothing.
+pub fn Long.suits(self, position: Int, moved: Point, sides: [Side]) -> Bool {
+  if @lanes.get(position) is some(lane) {
+    if not lane.has(moved) or lane.reach > 2 * Lane(sides).reach { return false }
   }
 
-  fresh = box_for(sides)
-  sides.all(side => box.has(side.start))
-    and box.width() <= 2 * fresh.width()
-    and box.height() <= 2 * fresh.height()
+  (box, fresh) = (@boxes[position], box_for(sides))
+  box.has(moved) and box.width() <= 2 * fresh.width() and box.height() <= 2 * fresh.height()
 }
 
 pub fn Long.add(edit self, stretch: Slot, box: Bounds) {
@@ -93,10 +93,13 @@ pub fn Longs.set(edit self, listed: Slot, take parcel: Long) {
   @all[listed.index()] = parcel
 }
 
-pub fn Longs.set_box(edit self, listed: Slot, stretch: Slot, box: Bounds) {
+// Gives a stretch a new box, and a new lane if it has one, to suit these sides.
+pub fn Longs.refit(edit self, listed: Slot, stretch: Slot, sides: [Side]) {
   @keep_original(listed.index())
   edit parcel = @all[listed.index()]
-  parcel.boxes[parcel.position_of(stretch)] = box
+  position = parcel.position_of(stretch)
+  parcel.boxes[position] = box_for(sides)
+  if not parcel.lanes.is_empty() { parcel.lanes[position] = Lane(sides) }
 }
 
 fn Longs.keep_original(edit self, index: Size) {

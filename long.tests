@@ -1,7 +1,13 @@
 import random { Rng }
+import ./piece { nowhere }
 import ./samples { at }
 
-fn any_box(edit rng: Rng) -> Bounds { Bounds.of(at(0, 0), at(i32(rng.below(99)), 0)) }
+fn any_sides(edit rng: Rng) -> [Side; 2] {
+  [
+    Side { start: at(0, 0), across: nowhere },
+    Side { start: at(i32(rng.between(1, 99)), 0), across: nowhere },
+  ]
+}
 
 // Changes or adds a few parcels, each of which has one stretch.
 fn scribble(edit longs: Longs, edit rng: Rng) {
@@ -9,10 +15,15 @@ fn scribble(edit longs: Longs, edit rng: Rng) {
   for _ in 0..rng.below(8) {
     index = rng.below(longs.all.size + 1)
     if index < longs.all.size and rng.chance(0.5) {
-      longs.set_box(Slot.of_long(index), stretch, any_box(edit rng))
+      longs.refit(Slot.of_long(index), stretch, any_sides(edit rng))
     } else {
       listed = if index < longs.all.size { Slot.of_long(index) } else { longs.add() }
-      longs.set(listed, Long { stretches: [stretch], boxes: [any_box(edit rng)] })
+      sides = any_sides(edit rng)
+      longs.set(listed, Long {
+        stretches: [stretch],
+        boxes: [box_for(sides)],
+        lanes: [Lane(sides)],
+      })
     }
   }
 }

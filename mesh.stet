@@ -5,6 +5,7 @@ import parallel
 import ./directory { Directory, ParcelId }
 import ./editor { Deed, Edit, Editor, Merge, Move, Refusal, Split, Step }
 import ./geometry { Bounds, Point }
+import ./lane { Lane }
 import ./long { Long, Longs }
 import ./piece { Side, Slot, Stamp, nowhere }
 import ./proofs/area

@@ -59,6 +59,9 @@ fn checked_pieces(mesh: Mesh, id: ParcelId, listed: Slot) -> List<Slot> {
     expect 4 * stretch.edges().size >= 3 * mesh.editor.stretch_size
     (box, fresh) = (parcel.boxes[k], long.box_for(stretch.sides))
     expect box.width() <= 5 * fresh.width() and box.height() <= 5 * fresh.height()
+    if parcel.lanes.is_empty() { continue }
+    expect stretch.sides.all(side => parcel.lanes[k].has(side.start))
+    expect parcel.lanes[k].reach <= 2 * Lane(stretch.sides).reach
   }
 
   parcel.stretches
@@ -113,7 +116,7 @@ test "a deed's log stays short, however often it reshapes a road" {
   }
 }
 
-fn road_of(mesh: Mesh) -> Long { mesh.longs.all[mesh.directory.get(-1).index()] }
+pub fn road_of(mesh: Mesh) -> Long { mesh.longs.all[mesh.directory.get(-1).index()] }
 
 // A split or a merge of the road glances at each stretch, so their number decides its time.
 fn expect_as_few_stretches_as_reloaded(mesh: Mesh) {

@@ -1,16 +1,42 @@
 // Tests whether a parcel stays simple and counterclockwise when one of its corners moves.
 import ./geometry { Bounds, Point, after, before, side_of }
+import ./lane { Lane }
 import ./piece { Side }
 
 // A corner's move as one parcel sees it, between its corners `previous` and `next`.
 //
-// All of the land that changes hands is in `box`. So only an edge that reaches the box can be hit,
-// and the parcel can only be turned inside out if all of its corners are in there.
-pub data Sweep { previous: Point, from: Point, to: Point, next: Point, box: Bounds }
+// All of the land that changes hands is in `box`, and has a turn from `least` to `most` off the
+// line from `previous` to `next`. So only an edge that reaches that *zone* can be hit, and the
+// parcel can only be turned inside out if all of its corners are in there.
+pub data Sweep {
+  previous: Point,
+  from: Point,
+  to: Point,
+  next: Point,
+  box: Bounds,
+  least: i128,
+  most: i128,
+}
 
 pub inline fn Sweep.new(previous: Point, from: Point, to: Point, next: Point) -> Sweep {
   box = Bounds.of(previous, next).union(Bounds.of(from, to))
-  Sweep { previous, from, to, next, box }
+  (was, now) = (geometry.turn(previous, next, from), geometry.turn(previous, next, to))
+  Sweep { previous, from, to, next, box, least: min(min(was, now), 0), most: max(max(was, now), 0) }
+}
+
+// Returns a bit for some of the zone's borders that the point lies beyond, or 0 if it's in the
+// zone. An edge misses the zone if its ends have a bit in common.
+pub inline fn Sweep.beyond(self, point: Point) -> Int {
+  beyond_box = @box.beyond(point)
+  if beyond_box != 0 { return beyond_box }
+  offset = geometry.turn(@previous, @next, point)
+  16 * Int(offset < @least) + 32 * Int(offset > @most)
+}
+
+// Whether a lane lies wholly to one side of the zone.
+pub inline fn Sweep.misses(self, lane: Lane) -> Bool {
+  (least, most) = lane.turns(@previous, @next)
+  (most < @least) | (least > @most)
 }
 
 // Whether the two moved edges would run along each other.
@@ -49,11 +75,11 @@ pub inline fn Sweep.keeps_sound(self, sides: [Side], previous: Int, next: Int) -
     if @folds() or @clashes(@next, start) or @clashes(sides[last].start, @previous) { return false }
   }
 
-  var at = first, start_beyond = @box.beyond(start), outside = start_beyond
+  var at = first, start_beyond = @beyond(start), outside = start_beyond
   for _ in 4..sides.size {
     at = after(at, sides.size)
     end = sides[at].start
-    end_beyond = @box.beyond(end)
+    end_beyond = @beyond(end)
     if start_beyond & end_beyond == 0 and @clashes(start, end) { return false }
     (start, start_beyond) = (end, end_beyond)
     outside |= end_beyond

@@ -2,9 +2,9 @@
 // stays where it was, then the parcels still tile the same land, so no others have to be read.
 part of editor
 
-// A worker can't change a box. Nor can it trust that an edge outside its own box hits nothing, or
-// that a long parcel lacks a corner, since an older edit could change that without claiming any
-// piece that this one has.
+// A worker can't change a box or a lane. Nor can it trust that an edge outside its own hits
+// nothing, or that a long parcel lacks a corner, since an older edit could change that without
+// claiming any piece that this one has.
 fn Editor.move_within_boxes(edit self, move: Move, listed: Slot, longs: [Long])
     fails Refusal | OutOfReach {
   claim if succeeds { @store.own_area() == old @store.own_area() }
@@ -160,19 +160,19 @@ fn Editor.move_in_stretch(edit self, move: Move, parcel: Long, position: Int, k:
 
   @check_long(Sweep(wedge.previous, move.from, move.to, wedge.next), parcel)
   @store.move(slot, k, move.from, move.to)
-  @check_box(parcel, position)
+  @check_box(parcel, position, move.to)
   if k == 0 {
     @store.move(earlier_slot, previous + 1, move.from, move.to)
-    @check_box(parcel, earlier)
+    @check_box(parcel, earlier, move.to)
   }
 
   wedge
 }
 
-// Notes a stretch that has just been changed, if it needs a new box.
-fn Editor.check_box(edit self, parcel: Long, position: Int) {
+// Notes a stretch whose corner has just been moved, if it needs a new box or lane.
+fn Editor.check_box(edit self, parcel: Long, position: Int, moved: Point) {
   slot = parcel.stretches[position]
-  if not long.suits(parcel.boxes[position], @store.piece(slot).sides) { @misfits.push(slot) }
+  if not parcel.suits(position, moved, @store.piece(slot).sides) { @misfits.push(slot) }
 }
 
 fn Editor.check_long(edit self, sweep: Sweep, parcel: Long) fails Refusal | OutOfReach {
@@ -184,12 +184,13 @@ fn Editor.check_long(edit self, sweep: Sweep, parcel: Long) fails Refusal | OutO
   var outside = 0
   for position, box in parcel.boxes {
     if not box.meets(sweep.box) { continue }
+    if parcel.lanes.get(position) is some(lane) and sweep.misses(lane) { continue }
     @store.claim(parcel.stretches[position])
     sides = @store.piece(parcel.stretches[position]).sides[..]
-    var start_beyond = sweep.box.beyond(sides[0].start)
+    var start_beyond = sweep.beyond(sides[0].start)
     for k in 1..sides.size {
       (start, end) = (sides[k - 1].start, sides[k].start)
-      end_beyond = sweep.box.beyond(end)
+      end_beyond = sweep.beyond(end)
       if start_beyond & end_beyond == 0 and start != sweep.previous and end != sweep.next {
         if sweep.clashes(start, end) { fail Refusal.would_overlap }
       }

@@ -5,6 +5,17 @@
 // loses it stays simple and counterclockwise, the sliver was all its own, so no others are checked.
 part of editor
 
+// As with a move, a worker can neither make nor judge a bend that leaves its stretch's lane.
+inline fn Editor.split_within_lanes(edit self, split: Split, job: Job, longs: [Long])
+    fails Refusal | OutOfReach {
+  @misfits.clear()
+  @split_piece(split, job.first, job.second, longs) catch Refusal(reason) {
+    if @misfits.is_empty() { fail reason }
+  }
+
+  if not @misfits.is_empty() { fail OutOfReach {} }
+}
+
 pub fn Editor.split_piece(edit self, split: Split, slot: Slot, new_slot: Slot, longs: [Long])
     fails Refusal | OutOfReach {
   claim if succeeds { @store.own_area() == old @store.own_area() }
@@ -75,7 +86,7 @@ inline fn Editor.make_corner(edit self, slot: Slot, end: End, longs: [Long]) -> 
 }
 
 // Adds a corner to a piece's edge k, and to its twin. The point has to be near that edge. Then it's
-// in the edge's box, so no stretch is pushed out of its own.
+// in the edge's box, so no stretch is pushed out of its own, though a bend may leave its lane.
 pub fn Editor.add_corner(edit self, slot: Slot, k: Int, point: Point, longs: [Long])
     fails Refusal | OutOfReach {
   // What one parcel gains by a bend, the parcel across it loses.
@@ -95,8 +106,21 @@ pub fn Editor.add_corner(edit self, slot: Slot, k: Int, point: Point, longs: [Lo
   @store.divide(slot, k, start, point, end)
   if @is_crowded(@store.piece(across)) { @crowded.push(across) }
 
-  if inward > 0 { @check_bend(slot, k, longs) }
-  if inward < 0 { @check_bend(across, twin, longs) }
+  if inward == 0 { return }
+
+  // If the piece that's being split is a stretch, it's about to get a new lane anyway.
+  @check_lane(across, point, longs)
+  if inward > 0 { @check_bend(slot, k, longs) } else { @check_bend(across, twin, longs) }
+}
+
+// Notes a stretch whose new corner is outside its lane.
+fn Editor.check_lane(edit self, slot: Slot, corner: Point, longs: [Long]) {
+  listed = @store.piece(slot).long
+  if listed == nowhere { return }
+  parcel = longs[listed.index()]
+  if parcel.lanes.is_empty() { return }
+  @store.effort += parcel.stretches.size
+  if not parcel.lanes[parcel.position_of(slot)].has(corner) { @misfits.push(slot) }
 }
 
 // Checks that a parcel is still simple and counterclockwise, now that this piece's edge k is bent.
