@@ -18,9 +18,12 @@ import ./worker { Worker }
 // A longer round would have logs that don't fit in a core's cache. A deed counts as its clauses.
 const default_round_size = 8192
 
-// However long its deeds are, a round has this many for each worker, so that they can be shared
-// out.
+// A round of long deeds has this many for each worker, so that they can be shared out.
 const least_deeds_per_worker = 4
+
+// Planning a round can't be canceled. So past this many clauses, it only has a deed for each
+// worker.
+const most_clauses_to_share = 1 << 20
 
 // The lists are kept from one batch to the next, so that their memory is used again.
 pub type Crew { workers: List<Worker> = [], plan: Plan = Plan() }
@@ -67,7 +70,9 @@ pub fn Crew.run(
 
 fn next_round(edits: [Edit], round_size: Size, worker_count: Size) -> [Edit] {
   (count, _) = editor.measure(edits, round_size)
-  edits.first_items(max(count, min(least_deeds_per_worker * worker_count, round_size)))
+  (to_share, _) =
+    editor.measure(edits.first_items(least_deeds_per_worker * worker_count), most_clauses_to_share)
+  edits.first_items(max(count, min(max(to_share, worker_count), round_size)))
 }
 
 // This is what a batch is compared with. Nothing else should call it.

@@ -300,6 +300,11 @@ test "a round is measured in clauses, but has enough deeds to share out" {
   expect next_round(List.filled(100, each(merge(1, 2), deed([]))), 20, 2).size == 20
 }
 
+test "a round stops at about a million clauses, once it has a deed for each worker" {
+  edits = List.filled(4, busy_deed(1, at(0, 0), 1 << 18))
+  expect next_round(edits, 200, 1).size == 2 and next_round(edits, 200, 3).size == 3
+}
+
 test "deeds that lie apart are each made once, by different workers" {
   start = squares(1, 9)
   edits = [busy_deed(1, at(0, 0), 50), busy_deed(5, at(0, 16), 50), busy_deed(9, at(0, 32), 50)]
