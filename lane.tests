@@ -39,3 +39,10 @@ test "a lane's turns are just those of the points in it or a unit outside it" {
     expect turns.min() == least and turns.max() == most
   }
 }
+
+test "a deep bay on one side of a stretch doesn't widen its lane on the other" {
+  bay = each([at(3000, -17_000), at(4000, -16_000)], [at(13_000, -7000), at(14_000, -6000)])
+  corners = [at(0, 0), at(3000, 3000)].list() + bay.list() + [at(4000, 4000), at(16_000, 16_000)]
+  lane = Lane(sides_through(each(corners, corners.reversed())))
+  expect lane.has(at(3000, 3000)) and not lane.has(at(3000, 3010))
+}

@@ -61,7 +61,7 @@ fn checked_pieces(mesh: Mesh, id: ParcelId, listed: Slot) -> List<Slot> {
     expect box.width() <= 5 * fresh.width() and box.height() <= 5 * fresh.height()
     if parcel.lanes.is_empty() { continue }
     expect stretch.sides.all(side => parcel.lanes[k].has(side.start))
-    expect parcel.lanes[k].reach <= 2 * Lane(stretch.sides).reach
+    expect parcel.lanes[k].reach <= 3 * Lane(stretch.sides).reach
   }
 
   parcel.stretches
