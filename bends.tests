@@ -351,6 +351,11 @@ test "bending a slanted road's long side reads about as much as if the road ran 
   expect Highway { ..due_east, step: at(1000, 1000) }.effort() <= 2 * due_east.effort()
 }
 
+test "so does bending one whose long side's box only holds a part of it" {
+  due_east = Highway { lots: 2000, step: at(39, 0), width: 4779 }
+  expect Highway { ..due_east, step: at(39, -3) }.effort() <= 2 * due_east.effort()
+}
+
 test "so does bending a road of any slope and width" (seed: Int) {
   var rng = random.new(seed)
   (run, width) = (rng.between(10, 2000), rng.between(1, 5000))

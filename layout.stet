@@ -149,7 +149,7 @@ fn Mesh.lay_out(
     }
   }
 
-  if @needs_lanes(edges, reading, parcel.boxes) {
+  if needs_lanes(edges, reading, parcel.boxes) {
     for k, slot in parcel.stretches { parcel.lanes.push(kept_lanes[k] else @new_lane(slot)) }
   }
 
@@ -158,9 +158,12 @@ fn Mesh.lay_out(
   last
 }
 
+// An ordinary side of a road meets the boxes of a few stretches, on both sides of it.
+const most_boxes_near_a_side = 12
+
 // Whether a bend of the longest slanted edge would read many stretches if it went by their boxes.
 // Other parcels are better off with no lanes, since a worker can't move a corner out of one.
-fn Mesh.needs_lanes(self, edges: [Edge], reading: Reading, boxes: [Bounds]) -> Bool {
+fn needs_lanes(edges: [Edge], reading: Reading, boxes: [Bounds]) -> Bool {
   var longest: Bounds? = none
   for k, edge in edges {
     // A stretch that had no lane has no such edge, wherever its ends are.
@@ -170,7 +173,7 @@ fn Mesh.needs_lanes(self, edges: [Edge], reading: Reading, boxes: [Bounds]) -> B
     if is_slanted and box.length() > (longest?.length() else 0) { longest = box }
   }
 
-  longest is some(slant) and boxes.count(box => box.meets(slant)) > 4 * @editor.stretch_size
+  longest is some(slant) and boxes.count(box => box.meets(slant)) > most_boxes_near_a_side
 }
 
 fn Mesh.new_lane(edit self, stretch: Slot) -> Lane fails OutOfReach {
