@@ -1,7 +1,7 @@
 # Notes
 
 ## Open questions
-- **May a cut bend a side that's on the map's outline?** We take it that it may not, since the map would gain or lose the sliver, against rule 2. So a cut still has to end exactly on a slanted side that has no neighbor. Loading the land beyond it as a parcel gets around that.
+- **Should a map that has grown from a few parcels be shared among threads as well as a reloaded one?** The workers' bands are fixed when a map is loaded, so a batch on such a map may use fewer threads, along a road or anywhere else. We take it that the rule on a road's speed is about the road, and have left the bands alone.
 
 ## Rules that must always hold
 1. Replaying the committed edits one at a time, in the commit order, gives exactly the same map. That's the order of the batch's list.
@@ -18,7 +18,7 @@
 
 ## Other rules
 - A claim that's made on discovery and held until commit is lock enough. No thread waits on a lock, and batches commit in the list's order.
-- A split or a merge may cost about 0.1 ms for each 40,000 corners of its parcel. So may a bend, for each 40,000 of the neighbor that it takes land from.
+- A split or a merge may cost about 0.1 ms for each 40,000 corners of its parcel. So may a bend, for each 40,000 of the neighbor that it takes land from. So merging a long row of lots may take quadratic time.
 - Bending a slanted road's long side takes at most about three times as long as if the road ran due east.
 - Whatever was done to it before, a road takes at most about twice as long to edit as the same road freshly loaded.
 - A deed is refused at its first failure, taking surveys, then steps, then areas, each in order. The refusal has the list, the position from 0 and the reason, and is the same alone as in a batch.
@@ -35,7 +35,8 @@
 - A split that ends partway along a side adds a corner there, for the neighbor too.
 - An end of a cut that isn't on the boundary has to be near exactly one of the parcel's sides, inside or outside, or it's "not on the boundary". README.md says what near means. That side, from one corner to the next, bends to meet it. Both ends are measured against the parcel as it was before the split, and the cut is made in the parcel as bent.
 - A bend is a real corner, for the neighbor too. The parcels' areas change by the sliver, and a survey without it no longer matches.
-- A bend of the map's outline is refused as "the map's outline would change". One that would make a boundary cross or touch another, or pass over a thin neighbor, is refused as "a boundary would cross or touch another".
+- A cut may not bend the map's outline, and is refused as "the map's outline would change". Loading the land beyond it as a parcel gets around that.
+- A bend that would make a boundary cross or touch another, or pass over a thin neighbor, is refused as "a boundary would cross or touch another". That goes for touching a corner too, however far it is from the cut.
 - A split has the first of these reasons that fits: its ids; an end that's not on the boundary; both ends partway along the same side, on it or just off it, which is a cut that doesn't stay inside; the bend at `from`; the bend at `to`; and the cut itself.
 - A merge removes the corners inside the shared boundary, and keeps the two at its ends, even where the side is now straight. The absorbed parcel's id can be used again.
 - A corner on the map's outline may only slide along a straight stretch of it.

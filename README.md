@@ -62,7 +62,7 @@ Most slanted sides have no whole-number point between their corners. So an end o
 | An end off the boundary is near no side of the parcel, or near two or more | `:not_on_boundary` |
 | The cut would run along the bent side, as it does if both ends are near the same one | `:cut_not_inside` |
 | The side is on the map's outline, so the map would gain or lose land | `:changes_outline` |
-| The bend would cross or touch another boundary, or pass over a thin neighbor | `:would_overlap` |
+| The bend would cross or touch another boundary, however far from the cut, or pass over a thin neighbor | `:would_overlap` |
 
 ### Deeds
 
@@ -134,9 +134,9 @@ Threads pay when few edits have to be tried again, since one thread does that. S
 
 A batch of deeds that each keep to one neighborhood takes about 1.0 to 1.3 times as long as their steps do as plain edits, and up to 1.6 times if they have only a step or two. Refusing a deed of two steps takes about 1 µs, on a map of a hundred parcels or a million. A survey or an area of a road reads all of it, so it collides with the younger edits along it.
 
-An edit of a long parcel still glances at each of its pieces, so it takes longer the more corners the parcel has. Merging a row of 40,000 lots into one parcel, one by one, takes about 5 s, and twice as many take four times as long. So it is with adding corners to a road: splitting 1,000 lots along one takes about 1 ms, and 100,000 take 1.3 s, or twice that if each bend takes land from the road.
+An edit of a long parcel still glances at each of its pieces, so it takes longer the more corners the parcel has. Merging a row of 40,000 lots into one parcel, one by one, takes about 3 s, and twice as many take four times as long. Splitting 1,000 lots along a road takes about 1 ms, and 100,000 take 0.1 s, or 1.7 s if each bend takes land from the road.
 
-Whatever was done to a road before, it's about as quick to edit as the same road freshly loaded.
+Whatever was done to a road before, it's about as quick to edit as the same road freshly loaded. Cutting 40,000 lots along a road's one long side takes 0.75 s if it's slanted, and 0.5 s if it runs due east. While a parcel has such a long slanted side, threads gain little on moves of its other corners. `sh slow/road_times.sh` checks the times of roads and of cancels.
 
 ## What's proved, and what's tested
 
@@ -153,7 +153,7 @@ A *long* parcel is, roughly, one with more than 48 corners. Its pieces are calle
 
 **The older edit wins** (store.stet, batch.stet)
 - An edit gets any piece that it claims, whoever holds it, as long as that's in its worker's band or it's being tried on the whole map. Only younger edits are made to back off.
-- Each edit that backs off is listed as a collision, and has to be tried again. A retry touches no piece that a younger edit holds, unless that edit backs off.
+- Each edit that backs off is listed as a collision, and has to be tried again, unless a cancel comes before it's finished. A retry touches no piece that a younger edit holds, unless that edit backs off.
 - A retried edit keeps its age, and a round has no more retries than edits.
 
 **Undoing** (store.stet, undo_log.stet, mesh.stet)
@@ -183,10 +183,10 @@ The package panics if one of these is false.
 ### Only tested
 
 The tests compare the package with a plain model of polygons, and with one edit at a time. The scripts in test/ do the latter on real threads.
-- A batch gives the same map and the same refusals as its edits would one at a time, on any number of workers. That's a `tested claim` of `Crew.run`. Reserved ids, boxes and far stretches have tests of their own in batch.tests, since claims on pieces don't cover them.
+- A batch gives the same map and the same refusals as its edits would one at a time, on any number of workers. That's a `tested claim` of `Crew.run`. Reserved ids, boxes, lanes and far stretches have tests of their own in batch.tests and bends.tests, since claims on pieces don't cover them.
 - A deed that isn't made leaves no id behind, and no other edit sees part of it. Shortening a long deed's undo log changes no piece.
 - Each edit or deed gives the right parcels, or is refused for the right reason, and parcels never overlap, even after a bend.
 - The total area is unchanged by a whole batch, and is the sum of the parcels' areas.
-- No edit loses twice, and a batch only stops short if it's canceled. Edits that it didn't finish leave nothing behind.
+- No edit loses twice, and a batch only stops short if it's canceled. It asks often whether it has been, and edits that it didn't finish leave nothing behind.
 - `Land.of` accepts just the valid maps, and `parcels()` reads them back.
-- No piece grows large, no stretch is left short or in a loose box or lane, a map can outgrow the strips that it was loaded with, and a winding boundary is checked promptly.
+- No piece grows large, no stretch is left short or in a loose box or lane, a map can outgrow the strips that it was loaded with, a winding boundary is checked promptly, and a bend of a slanted road reads little more than one of a road that runs due east.
