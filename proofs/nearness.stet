@@ -21,6 +21,8 @@ pub proof fn no_far_segment_is_near(point: Point, a: Point, b: Point) {
   claim is_within_one_unit(point, a, b, steps(a, point), steps(a, b))
 
   (t, whole, offset) = (steps(a, point), steps(a, b), turn(a, b, point))
+
+  // It's off by the turn over `whole`, both ways.
   prove gap(point.x, a.x, b.x, t, whole).abs() == offset.abs()
   prove gap(point.y, a.y, b.y, t, whole).abs() == offset.abs()
 }
