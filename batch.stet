@@ -75,8 +75,8 @@ fn next_round(edits: [Edit], round_size: Size, worker_count: Size) -> [Edit] {
   edits.first_items(max(count, min(max(to_share, worker_count), round_size)))
 }
 
-// This is what a batch is compared with. Nothing else should call it.
-fn one_at_a_time(start: Mesh, edits: [Edit]) -> (List<Parcel>, Report) {
+// This is what a batch is compared with. Only its claim and the tests should call it.
+pub fn one_at_a_time(start: Mesh, edits: [Edit]) -> (List<Parcel>, Report) {
   var mesh = copy start, report = Report {}
   for k, change in edits {
     mesh.apply(change) catch reason {

@@ -1,12 +1,13 @@
-import random { Rng }
-import ./deeds { rough_batch }
+import random
 import ./geometry { Point }
 import ./loading
 import ./mesh { expect_sound, leave_stamps }
 import ./model
+import ./outcomes { expect_fair, expect_outcome, made_in_order, total_area }
 import ./referee { Collision }
 import ./samples {
-  at, deed, merge, move, finely_surveyed, rough_edit, shape, split, squares, street,
+  area, at, deed, finely_surveyed, merge, move, rough_batch, rough_edit, shape, split, squares,
+  street, survey, without_long_parcels,
 }
 
 // Checks a report against the model, which takes the edits one at a time.
@@ -14,7 +15,7 @@ fn expect_replays(start: [Parcel], edits: [Edit], report: Report, mesh: Mesh) {
   var history: List<List<Parcel>> = [copy start]
   for k, index in report.commit_order { history.push(model.apply(history[k], edits[index])) }
   expect mesh.parcels() == history[report.commit_order.size]
-  expect area(mesh.parcels()) == area(start)
+  expect total_area(mesh.parcels()) == total_area(start)
   expect_sound(mesh)
 
   for refused in report.refused {
@@ -25,14 +26,6 @@ fn expect_replays(start: [Parcel], edits: [Edit], report: Report, mesh: Mesh) {
   expect Set.of(finished(report)).size == finished(report).size
   expect_fair(report.collisions)
 }
-
-// The older edit wins, and none loses twice.
-fn expect_fair(collisions: [Collision]) {
-  expect collisions.all(collision => collision.winner < collision.loser)
-  expect Set.of(collisions.map(collision => collision.loser)).size == collisions.size
-}
-
-fn area(parcels: [Parcel]) -> i128 { parcels.sum(parcel => parcel.doubled_area()) }
 
 fn finished(report: Report) -> List<Age> { report.commit_order + report.refused.map(r => r.index) }
 
@@ -118,28 +111,6 @@ test "a far stretch can't be moved in the name of a parcel that has given it up"
   expect second_refusal(keeps_tip, move(1, at(50, 100), at(50, 101))) == :no_such_corner
 }
 
-// Makes up edits that follow on from each other, and returns what `apply` makes of them.
-fn made_in_order(edit mesh: Mesh, count: Size, edit rng: Rng) -> (List<Edit>, Report) {
-  var edits = List<Edit>(), report = Report {}
-  for index in 0..count {
-    change = rough_edit(edit rng, mesh.parcels())
-    edits.push(change)
-    mesh.apply(change) catch reason {
-      report.refused.push(Refused {
-        index: Age(index),
-        reason,
-        commits_before: report.commit_order.size,
-      })
-
-      continue
-    }
-
-    report.commit_order.push(Age(index))
-  }
-
-  (edits, report)
-}
-
 test "a batch does just what its edits would do one at a time" (seed: Int) {
   var rng = random.new(seed), crew = Crew()
   var start = squares(rng.between(2, 5), rng.between(3, 7))
@@ -149,11 +120,9 @@ test "a batch does just what its edits would do one at a time" (seed: Int) {
   // The stamps run out, and begin again, along the way.
   leave_stamps(edit mesh, u32(rng.below(200)))
   for _ in 0..4 {
-    (edits, expected) = made_in_order(edit plain, 50, edit rng)
+    (edits, expected) = made_in_order(edit plain, 50, map => rough_edit(edit rng, map))
     report = crew.run(edit mesh, edits, rng.between(1, 4), round_size: rng.between(5, 60))
-    expect Report { ..report, collisions: [] } == expected and mesh.parcels() == plain.parcels()
-    expect_fair(report.collisions)
-    expect_sound(mesh)
+    expect_outcome(mesh, report, expected)
   }
 }
 
@@ -161,10 +130,7 @@ test "a batch does just what its edits would do one at a time" (seed: Int) {
 fn expect_as_in_order(start: [Parcel], edits: [Edit], stretch_size: Size, worker_count: Size) {
   var mesh = loading.link(start, stretch_size), crew = Crew()
   report = crew.run(edit mesh, edits, worker_count)
-  expect (mesh.parcels(), Report { ..report, collisions: [] })
-    == one_at_a_time(loading.link(start, 1000), edits)
-  expect_fair(report.collisions)
-  expect_sound(mesh)
+  expect_outcome(mesh, report, one_at_a_time(without_long_parcels(start), edits))
 }
 
 test "every three edits that give out, use and free the same ids go as they would in order" {
@@ -206,7 +172,7 @@ test "a split doesn't see a younger move at the start of a stretch that it leave
 test "far-reaching edits of long parcels go as they would in order" (seed: Int) {
   var rng = random.new(seed)
   start = finely_surveyed(squares(2, 2), 2)
-  var plain = loading.link(start, 1000), maps: List<List<Parcel>> = [start], edits = List<Edit>()
+  var plain = without_long_parcels(start), maps: List<List<Parcel>> = [start], edits = List<Edit>()
   for _ in 0..40 {
     recent = maps.last_items(4)
     change = rough_edit(edit rng, recent[rng.below(recent.size)], reach: 8, id_count: 7)
@@ -222,17 +188,16 @@ test "far-reaching edits of long parcels go as they would in order" (seed: Int) 
 
 test "the edits that a full log has no room for are still made in their turn" (seed: Int) {
   var rng = random.new(seed), plain = loading.link(squares(3, 4))
-  (edits, expected) = made_in_order(edit plain, 40, edit rng)
+  (edits, expected) = made_in_order(edit plain, 40, map => rough_edit(edit rng, map))
   var mesh = loading.link(squares(3, 4)), crew = Crew { workers: [Worker(16), Worker(16)] }
   crew.workers[0].most_claims = 5
   report = crew.run(edit mesh, edits, 2)
-  expect Report { ..report, collisions: [] } == expected and mesh.parcels() == plain.parcels()
-  expect_sound(mesh)
+  expect_outcome(mesh, report, expected)
 }
 
 test "a cancel keeps the edits that were committed, and no trace of the others" {
   var rng = random.new(1), plain = loading.link(squares(3, 3)), crew = Crew()
-  (edits, _) = made_in_order(edit plain, 20, edit rng)
+  (edits, _) = made_in_order(edit plain, 20, map => rough_edit(edit rng, map))
   counts = List.filled_by(13, asks => {
     var mesh = loading.link(squares(3, 3)), asked = 0
     report = crew.run(edit mesh, edits, 2, round_size: 5, should_go_on: () => {
@@ -257,10 +222,9 @@ test "a map works just the same when its strips fill up" (seed: Int) {
   var plain = loading.link(start)
   var mesh = loading.link(start, [1, 2, 16][rng.below(3)], strip_size: rng.between(2, 3))
   for _ in 0..3 {
-    (edits, expected) = made_in_order(edit plain, 30, edit rng)
+    (edits, expected) = made_in_order(edit plain, 30, map => rough_edit(edit rng, map))
     report = crew.run(edit mesh, edits, rng.between(1, 3))
-    expect Report { ..report, collisions: [] } == expected and mesh.parcels() == plain.parcels()
-    expect_sound(mesh)
+    expect_outcome(mesh, report, expected)
   }
 }
 
@@ -357,7 +321,7 @@ test "a batch that's canceled at any point leaves just its oldest edits, and can
   var rng = random.new(seed), start = squares(rng.between(1, 3), rng.between(3, 5))
   if rng.chance(0.3) { start = finely_surveyed(squares(1, 3), 1) }
   edits = rough_batch(edit rng, start, 25, id_count: [7, 40][rng.below(2)])
-  var mesh = loading.link(start, [1, 2, 16][rng.below(3)]), plain = loading.link(start, 1000)
+  var mesh = loading.link(start, [1, 2, 16][rng.below(3)]), plain = without_long_parcels(start)
   var done = 0
   while done < edits.size {
     // Shifts this short let a cancel come while the workers still have edits to try.
@@ -366,10 +330,8 @@ test "a batch that's canceled at any point leaves just its oldest edits, and can
     report =
       run_until_canceled(edit mesh, edits[done..], rng.between(1, 4), rng.between(1, 12), crew)
     count = finished(report).size
-    expect (mesh.parcels(), Report { ..report, collisions: [] })
-      == one_at_a_time(plain, edits[done..done + count])
+    expect_outcome(mesh, report, one_at_a_time(plain, edits[done..done + count]))
     expect report.collisions.all(collision => collision.loser < count)
-    expect_sound(mesh)
 
     for index in report.commit_order { plain.apply(edits[done + index]) }
     done += count
@@ -384,8 +346,8 @@ fn Chore.edits(self, road: Parcel) -> List<Edit> {
   nudge: List<Edit> = [move(5, at(50, 0), at(50, 1)), move(5, at(50, 1), at(50, 0))]
   match self {
     :rejoin => List.filled(500, [merge(-1, 5), split(-1, at(60, 0), at(50, 0), 5)].list()).flatten()
-    :measure => List.filled(1000, deed([], [samples.area(-1, 0, road.doubled_area())]))
-    :survey => List.filled(1000, deed([], surveys: [samples.survey(-1, [])]))
+    :measure => List.filled(1000, deed([], [area(-1, 0, road.doubled_area())]))
+    :survey => List.filled(1000, deed([], surveys: [survey(-1, [])]))
     :nudge => List.filled(500, nudge).flatten()
     :many_nudges => List.filled(8, deed(List.filled(400, nudge).flatten()))
   }

@@ -1,14 +1,19 @@
 // Cuts that end just off a side, as a caller sees them. The numbered cases are the owner's.
 import random { Rng }
 import ./batch { Crew }
-import ./deeds { areas, committed, modeled, outcome, refusal_of }
 import ./editor { Edit, Refusal }
 import ./geometry { Point }
 import ./loading
 import ./mesh { Parcel, expect_sound, road_of }
+import ./model
+import ./outcomes {
+  areas_by_id, committed, expect_outcome, made_in_order, outcome, refusal_of, total_area,
+}
 import ./parcels { Land }
 import ./referee { Collision, Refused, Report }
-import ./samples { area, at, deed, move, rough_edit, shape, split, square, squares, survey }
+import ./samples {
+  area, at, deed, move, rough_edit, shape, split, square, squares, survey, without_long_parcels,
+}
 
 fn three_lots() -> List<Parcel> {
   [
@@ -27,15 +32,15 @@ test "case 1: just inside, and just outside" {
     shape(4, [(0, 0), (10, 0), (11, 5), (0, 5)]),
   ]
 
-  expect areas(inside) == [(1, 120), (2, 205), (3, 170), (4, 105)]
+  expect areas_by_id(inside) == [(1, 120), (2, 205), (3, 170), (4, 105)]
   outside = committed(three_lots(), split(1, at(0, 5), at(12, 5), 4))
-  expect areas(outside) == [(1, 125), (2, 195), (3, 170), (4, 110)]
+  expect areas_by_id(outside) == [(1, 125), (2, 195), (3, 170), (4, 110)]
 }
 
 test "case 2: both ends bend" {
   parcels = committed(three_lots(), split(2, at(11, 5), at(22, 5), 4))
   expect parcels[0].corners.has(at(11, 5)) and parcels[2].corners.has(at(22, 5))
-  expect areas(parcels) == [(1, 225), (2, 105), (3, 165), (4, 105)]
+  expect areas_by_id(parcels) == [(1, 225), (2, 105), (3, 165), (4, 105)]
 }
 
 test "case 3: refusals" {
@@ -91,7 +96,7 @@ test "case 7: large coordinates" {
 }
 
 test "an end is near a side if it's less than one unit off in x, and in y" {
-  expect areas(committed(three_lots(), split(1, at(0, 5), at(11, 7), 4)))
+  expect areas_by_id(committed(three_lots(), split(1, at(0, 5), at(11, 7), 4)))
     == [(1, 94), (2, 211), (3, 170), (4, 125)]
 }
 
@@ -99,11 +104,12 @@ test "two cuts that are rounded from one side are both committed" {
   start = [shape(1, [(0, -10), (32, -10), (32, 18), (0, 0)]), shape(2, [(0, 0), (32, 18), (0, 18)])]
   (parcels, report) =
     outcome(start, [split(1, at(10, 5), at(10, -10), 3), split(1, at(13, 8), at(13, -10), 4)])
-  expect report.commit_order == [0, 1] and areas(parcels) == [(1, 874), (2, 569), (3, 250), (4, 99)]
+  expect report.commit_order == [0, 1]
+    and areas_by_id(parcels) == [(1, 874), (2, 569), (3, 250), (4, 99)]
 }
 
 // Returns why a cut is refused, which has to be the same in both directions.
-fn refusal_either_way(start: [Parcel], parcel: Int, a: Point, b: Point) -> Refusal {
+fn refusal_either_way(start: [Parcel], parcel: Int, a: Point, b: Point) -> Refusal? {
   reason = refusal_of(start, split(parcel, a, b, 9))
   expect refusal_of(start, split(parcel, b, a, 9)) == reason
   reason
@@ -183,13 +189,13 @@ fn rounded_split(edit rng: Rng, parcels: [Parcel]) -> Edit {
 
 // Runs edits that are made up for one of the last few maps, alone and in batches, and compares them
 // with the model. Returns the report.
-fn compare_with_model(
+fn batch_against_model(
   edit rng: Rng,
   start: [Parcel],
   count: Size,
   make_up: fn(edit Rng, [Parcel]) -> Edit,
 ) -> Report {
-  var plain = loading.link(start, 1000), maps: List<List<Parcel>> = [plain.parcels()]
+  var plain = without_long_parcels(start), maps: List<List<Parcel>> = [plain.parcels()]
   edits = List.filled_by(count, _ => {
     recent = maps.last_items(3)
     step = make_up(edit rng, recent[rng.below(recent.size)])
@@ -199,17 +205,16 @@ fn compare_with_model(
     change
   })
 
-  expected = modeled(start, edits)
+  expected = model.apply_all(start, edits)
   expect outcome(start, edits) == expected
 
   var mesh = loading.link(start, rng.between(1, 2)), crew = Crew()
   report = crew.run(edit mesh, edits, rng.between(2, 4), round_size: rng.between(5, 60))
-  expect (mesh.parcels(), Report { ..report, collisions: [] }) == expected
-  expect_sound(mesh)
+  expect_outcome(mesh, report, expected)
 
   // Whatever the model says, the parcels have to fit together and cover as much land as before.
   expect loading.link(mesh.parcels()) succeeds
-  expect mesh.parcels().sum(each => each.doubled_area()) == start.sum(each => each.doubled_area())
+  expect total_area(mesh.parcels()) == total_area(start)
   report
 }
 
@@ -227,12 +232,12 @@ fn mostly_splits(edit rng: Rng, parcels: [Parcel]) -> Edit {
 
 test "rounded cuts agree with the model, alone and in batches, and lose no land" (seed: Int) {
   var rng = random.new(seed)
-  _ = compare_with_model(edit rng, slanted_map(), 50, mostly_splits)
+  _ = batch_against_model(edit rng, slanted_map(), 50, mostly_splits)
 }
 
 test "rounded cuts agree with the model at the largest coordinates too" (seed: Int) {
   var rng = random.new(seed)
-  _ = compare_with_model(
+  _ = batch_against_model(
     edit rng,
     samples.enlarged_map([square(1, -4, -4, side: 24)]),
     25,
@@ -270,7 +275,7 @@ fn nearest(dividend: Int, divisor: Int) -> i32 {
 
 test "a long run of rounded cuts meets every reason to refuse a parcel's split" {
   var rng = random.new(1)
-  report = compare_with_model(edit rng, slanted_map(), 300, rounded_split)
+  report = batch_against_model(edit rng, slanted_map(), 300, rounded_split)
   expect report.commit_order.size > 40
   expect Set.of(report.refused.map(each => each.reason.cause()))
     == Set.of([:id_in_use, :not_on_boundary, :cut_not_inside, :would_overlap, :changes_outline])
@@ -305,7 +310,7 @@ test "a worker bends a road, and backs off if an older edit needs that stretch" 
 
 test "a road that's split bends a side that reaches far past the cut" {
   (cut, spike) = (split(2, at(100, -1), at(100, -50), 4), move(2, at(900, -50), at(900, -1)))
-  expect areas(committed(lot_above_road(), cut))[0] == (1, 101_000 + 900)
+  expect areas_by_id(committed(lot_above_road(), cut))[0] == (1, 101_000 + 900)
   expect refusal_of(committed(lot_above_road(), spike), cut) == :would_overlap
 }
 
@@ -396,29 +401,12 @@ test "a slanted road's long side is checked against each far corner that it coul
   var rng = random.new(seed), crew = Crew()
   step = at(i32(rng.between(2, 9)), i32(rng.between(-20, 20)))
   road = Highway { lots: 80, step, width: i32(rng.between(1, 12)) }
-  var plain = loading.link(road.parcels(), 1000)
+  var plain = without_long_parcels(road.parcels())
   var mesh = loading.link(road.parcels(), rng.between(1, 2))
   for _ in 0..3 {
-    var expected = Report {}
-    edits = List.filled_by(40, k => {
-      change = across_road(edit rng, plain.parcels())
-      plain.apply(change) catch reason {
-        expected.refused.push(Refused {
-          index: u32(k),
-          reason,
-          commits_before: expected.commit_order.size,
-        })
-
-        return change
-      }
-
-      expected.commit_order.push(u32(k))
-      change
-    })
-
+    (edits, expected) = made_in_order(edit plain, 40, map => across_road(edit rng, map))
     report = crew.run(edit mesh, edits, rng.between(1, 3), round_size: rng.between(5, 60))
-    expect Report { ..report, collisions: [] } == expected and mesh.parcels() == plain.parcels()
-    expect_sound(mesh)
+    expect_outcome(mesh, report, expected)
   }
 }
 

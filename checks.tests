@@ -45,7 +45,7 @@ test "every short list of a triangle's points is judged as the model judges it" 
 }
 
 test "an area includes both of its bounds, and allows nothing if they're the wrong way around" {
-  area = each(0..=9)
-  expect allows(Area { parcel: 1, least: 3, most: 5 }, area) == [3, 4, 5].has(area)
-  expect not allows(Area { parcel: 1, least: 5, most: 3 }, area)
+  actual = each(0..=9)
+  expect allows(Area { parcel: 1, least: 3, most: 5 }, actual) == [3, 4, 5].has(actual)
+  expect not allows(Area { parcel: 1, least: 5, most: 3 }, actual)
 }

@@ -4,66 +4,20 @@ import ./batch { Crew }
 import ./checks { Survey }
 import ./editor { Edit, Refusal }
 import ./loading
-import ./mesh { Mesh, Parcel, expect_sound }
+import ./mesh { Parcel, expect_sound }
 import ./model
+import ./outcomes { areas_by_id, committed, expect_outcome, outcome, refusal_of, total_area }
 import ./parcels { Land }
 import ./referee { Collision, Refused, Report }
 import ./samples {
-  area, at, deed, finely_surveyed, merge, move, rough_deed, rough_edit, shape, split, square,
-  squares, survey,
-}
-
-fn two_lots() -> List<Parcel> { [square(1, 0, 0, side: 10), square(2, 10, 0, side: 10)] }
-
-// Applies edits one at a time, and checks that batches give the same however the map is stored.
-pub fn outcome(start: [Parcel], edits: [Edit]) -> (List<Parcel>, Report) {
-  var land = Land.of(start), report = Report {}
-  for k, change in edits {
-    land.apply(change) catch reason {
-      report.refused.push(Refused {
-        index: u32(k),
-        reason,
-        commits_before: report.commit_order.size,
-      })
-
-      continue
-    }
-
-    report.commit_order.push(u32(k))
-  }
-
-  for (stretch_size, worker_count) in [(1, 1), (16, 1), (16, 2)] {
-    var mesh = loading.link(start, stretch_size), crew = Crew()
-    if worker_count == 1 { (mesh.editor.most_crowding, mesh.log_slack) = (0, 0) }
-    expect Report { ..crew.run(edit mesh, edits, worker_count), collisions: [] } == report
-    expect mesh.parcels() == land.parcels()
-    expect_sound(mesh)
-  }
-
-  (land.parcels(), report)
-}
-
-pub fn committed(start: [Parcel], change: Edit) -> List<Parcel> {
-  (parcels, report) = outcome(start, [change])
-  expect report.commit_order == [0]
-  parcels
-}
-
-// Returns why an edit is refused, and checks that the map is as it was loaded.
-pub fn refusal_of(start: [Parcel], change: Edit) -> Refusal {
-  (parcels, report) = outcome(start, [change])
-  expect parcels == Land.of(start).parcels()
-  report.refused[0].reason
-}
-
-pub fn areas(parcels: [Parcel]) -> List<(Int, i128)> {
-  parcels.map(each => (each.id, each.doubled_area()))
+  area, at, deed, finely_surveyed, merge, move, rough_batch, rough_edit, shape, split, square,
+  squares, survey, two_lots,
 }
 
 test "case 1: a subdivision" {
   steps = [split(1, at(3, 0), at(3, 10), 3), split(3, at(6, 0), at(6, 10), 4)]
   parcels = committed(two_lots(), deed(steps, [area(1, 60, 60), area(4, 80, 100)]))
-  expect areas(parcels) == [(1, 60), (2, 200), (3, 60), (4, 80)]
+  expect areas_by_id(parcels) == [(1, 60), (2, 200), (3, 60), (4, 80)]
 }
 
 test "case 2: a step fails" {
@@ -107,7 +61,7 @@ test "case 5: nothing builds on a refused deed" {
     deed([]),
   ])
 
-  expect report.commit_order == [2, 3] and areas(parcels) == [(1, 200), (2, 100), (3, 100)]
+  expect report.commit_order == [2, 3] and areas_by_id(parcels) == [(1, 200), (2, 100), (3, 100)]
   expect report.refused.map(each => each.reason) == [:at_area(1, :no_such_parcel), :no_such_parcel]
 }
 
@@ -120,7 +74,7 @@ test "case 6: a road" {
 
   (parcels, report) = outcome(start, [deed(steps), deed(steps[..2])])
   expect report.commit_order == [1]
-  expect areas(parcels).has((0, 100_000)) and areas(parcels).has((2000, 100_200))
+  expect areas_by_id(parcels).has((0, 100_000)) and areas_by_id(parcels).has((2000, 100_200))
 }
 
 // Parcel 2 has been split and merged back, which leaves a corner at (10,1) on a straight side.
@@ -134,20 +88,20 @@ fn surveys_as_loaded() -> List<Survey> {
 
 test "a deed with a move is refused if a parcel has a corner that its survey doesn't" {
   change = deed([move(1, at(10, 0), at(16, 0))], surveys: surveys_as_loaded())
-  expect areas(committed(two_lots(), change)) == [(1, 260), (2, 140)]
+  expect areas_by_id(committed(two_lots(), change)) == [(1, 260), (2, 140)]
   expect refusal_of(worked_lots(), change) == :at_survey(0, :not_as_surveyed)
 }
 
 test "a deed with a move is refused if its survey has a corner that the parcel doesn't" {
   surveys = [survey(1, [(0, 10), (10, 10), (10, 1), (10, 0), (0, 0)])]
   change = deed([move(1, at(10, 0), at(16, 0))], surveys: surveys.list())
-  expect areas(committed(worked_lots(), change)) == [(1, 206), (2, 194)]
+  expect areas_by_id(committed(worked_lots(), change)) == [(1, 206), (2, 194)]
   expect refusal_of(two_lots(), change) == :at_survey(0, :not_as_surveyed)
 }
 
 test "a deed with no move ignores a corner on a straight side" {
   change = deed([split(1, at(3, 0), at(3, 10), 3)], surveys: surveys_as_loaded())
-  expect areas(committed(worked_lots(), change)) == [(1, 60), (2, 200), (3, 140)]
+  expect areas_by_id(committed(worked_lots(), change)) == [(1, 60), (2, 200), (3, 140)]
 }
 
 // Cuts a few parcels and merges each back, which moves no land but may leave corners.
@@ -172,63 +126,22 @@ test "a deed that surveys every parcel gives each the area that it was drawn up 
     var intended = Land.of(drawn_on)
     intended.apply(change) catch _ { continue }
     (parcels, report) = outcome(filed_on, [change])
-    expect report.commit_order.is_empty() or areas(parcels) == areas(intended.parcels())
+    expect report.commit_order.is_empty() or areas_by_id(parcels) == areas_by_id(intended.parcels())
   }
-}
-
-// Returns edits that are mostly deeds. A worker sees none of the older edits that are left for the
-// whole map, so each is made up for one of the last few maps.
-pub fn rough_batch(edit rng: Rng, start: [Parcel], count: Size, id_count: Int) -> List<Edit> {
-  var mesh = loading.link(start, 1000), maps: List<Mesh> = [mesh]
-  List.filled_by(count, _ => {
-    back = if rng.chance(0.7) { 0 } else { rng.below(min(maps.size, 4)) }
-    seen = maps[maps.size - 1 - back]
-    change = if rng.chance(0.6) {
-      rough_deed(edit rng, seen, 4, id_count)
-    } else {
-      rough_edit(edit rng, seen.parcels(), 4, id_count)
-    }
-
-    mesh.apply(change) catch _ {}
-    maps.push(mesh)
-    change
-  })
-}
-
-// Returns what the model makes of the edits, in order.
-pub fn modeled(start: [Parcel], edits: [Edit]) -> (List<Parcel>, Report) {
-  var parcels = model.load(start), report = Report {}
-  for k, change in edits {
-    parcels = model.apply(parcels, change) catch reason {
-      report.refused.push(Refused {
-        index: u32(k),
-        reason,
-        commits_before: report.commit_order.size,
-      })
-
-      continue
-    }
-
-    report.commit_order.push(u32(k))
-  }
-
-  (parcels, report)
 }
 
 test "deeds agree with the model, alone and in batches, and lose no land" (seed: Int) {
   var rng = random.new(seed), crew = Crew(), start = squares(rng.between(1, 3), rng.between(2, 5))
   if rng.chance(0.3) { start = finely_surveyed(squares(1, rng.between(2, 4)), 1) }
   edits = rough_batch(edit rng, start, 25, id_count: [7, 40][rng.below(2)])
-  expected = modeled(start, edits)
+  expected = model.apply_all(start, edits)
   expect outcome(start, edits) == expected
 
   var mesh = loading.link(start, rng.between(1, 3), strip_size: rng.between(3, 30))
   (mesh.editor.most_crowding, mesh.log_slack) = (rng.below(3), rng.below(500))
   report = crew.run(edit mesh, edits, rng.between(2, 4), round_size: rng.between(5, 100))
-  expect (mesh.parcels(), Report { ..report, collisions: [] }) == expected
-  expect mesh.doubled_area() == start.sum(parcel => parcel.doubled_area())
-  expect Set.of(report.collisions.map(each => each.loser)).size == report.collisions.size
-  expect_sound(mesh)
+  expect_outcome(mesh, report, expected)
+  expect mesh.doubled_area() == total_area(start)
 }
 
 test "a long run of deeds meets every cause of refusal, in each list that has it" {
@@ -271,7 +184,7 @@ test "every three deeds that give out, use and free the same ids go as they woul
   (first, second) = (menu[each(0..10)], menu[each(0..10)])
   for third in menu {
     edits = [first, second, third]
-    expect outcome(squares(1, 2), edits) == modeled(squares(1, 2), edits)
+    expect outcome(squares(1, 2), edits) == model.apply_all(squares(1, 2), edits)
   }
 }
 

@@ -5,6 +5,7 @@ import ./editor { Deed, Edit, Merge, Move, Refusal, Split }
 import ./geometry { Point }
 import ./loading { BadMap }
 import ./mesh { Parcel }
+import ./referee { Refused, Report }
 
 // Returns the parcels after the edit, in the form that `Land.parcels` has.
 pub fn apply(parcels: [Parcel], change: Edit) -> List<Parcel> fails Refusal {
@@ -16,6 +17,26 @@ pub fn apply(parcels: [Parcel], change: Edit) -> List<Parcel> fails Refusal {
   }
 
   normalized(changed)
+}
+
+// Returns the parcels after all of the edits, and what became of each.
+pub fn apply_all(start: [Parcel], edits: [Edit]) -> (List<Parcel>, Report) {
+  var parcels = load(start), report = Report {}
+  for k, change in edits {
+    parcels = apply(parcels, change) catch reason {
+      report.refused.push(Refused {
+        index: u32(k),
+        reason,
+        commits_before: report.commit_order.size,
+      })
+
+      continue
+    }
+
+    report.commit_order.push(u32(k))
+  }
+
+  (parcels, report)
 }
 
 fn normalized(parcels: [Parcel]) -> List<Parcel> {

@@ -2,25 +2,13 @@ import random
 import tasks
 import ./mesh { expect_sound }
 import ./model
+import ./outcomes { refusal_of, total_area }
 import ./samples { at, merge, move, rough_edit, shape, split, square, squares }
 
 test "a map can be read and measured" {
   land = Land.of(squares(3, 2))
   expect land.parcel(5) == square(5, 4, 4) and land.parcels() == squares(3, 2)
   expect land.doubled_area() == 2 * 12 * 8
-}
-
-// Returns why the edit is refused, and checks that it then leaves the map alone.
-fn refusal_of(parcels: [Parcel], change: Edit) -> Refusal? {
-  var land = Land.of(parcels)
-  before = land.parcels()
-  land.apply(change) catch refusal {
-    expect land.parcels() == before
-    expect_sound(land.mesh)
-    return refusal
-  }
-
-  none
 }
 
 test "a corner moves for every parcel that shares it" {
@@ -117,42 +105,42 @@ test "a merge may not surround a parcel, even by closing at one corner" {
   expect refusal_of(land.parcels(), merge(1, 8)) == :would_enclose
 }
 
-fn try_edit(edit land: Land, change: Edit) -> Refusal? {
+fn answer_to(edit land: Land, change: Edit) -> Refusal? {
   land.apply(change) catch refusal { return refusal }
   none
 }
 
 // Runs random edits on a map and on the model, and returns the refusals that came up.
-fn compare_with_model(seed: Int, edit_count: Size, stretch_size: Size = 16) -> Set<Refusal> {
+fn edits_against_model(seed: Int, edit_count: Size, stretch_size: Size = 16) -> Set<Refusal> {
   var rng = random.new(seed), expected = squares(4, 4)
   var land = Land { mesh: loading.link(expected, stretch_size) }
   var refusals = Set<Refusal>()
   for _ in 0..edit_count {
     change = rough_edit(edit rng, expected)
-    outcome = try_edit(edit land, change)
+    answer = answer_to(edit land, change)
     expected = model.apply(expected, change) catch refusal {
-      expect outcome == refusal
+      expect answer == refusal
       refusals.add(refusal)
       continue
     }
 
-    expect outcome is none and land.parcels() == expected
+    expect answer is none and land.parcels() == expected
   }
 
   expect land.parcels() == expected and land.doubled_area() == 2 * 16 * 16
-  expect expected.sum(parcel => parcel.doubled_area()) == 2 * 16 * 16
+  expect total_area(expected) == 2 * 16 * 16
   expect Land.of(expected) succeeds
   expect_sound(land.mesh)
   refusals
 }
 
 test "edits agree with a plain model, and lose no land" (seed: Int) {
-  _ = compare_with_model(seed, 150)
+  _ = edits_against_model(seed, 150)
 }
 
 // With stretches this short, most parcels are stored as long ones.
 test "edits of long parcels agree with the model" (seed: Int, is_shortest: Bool) {
-  _ = compare_with_model(seed, 150, if is_shortest { 1 } else { 2 })
+  _ = edits_against_model(seed, 150, if is_shortest { 1 } else { 2 })
 }
 
 test "a long parcel can't be turned inside out" {
@@ -164,7 +152,7 @@ test "a long parcel can't be turned inside out" {
 }
 
 test "a long run agrees with the model too, and meets every kind of refusal" {
-  expect compare_with_model(1, 3000, each(2, 16)) == Set.of(plain_refusals)
+  expect edits_against_model(1, 3000, each(2, 16)) == Set.of(plain_refusals)
 }
 
 const plain_refusals: List<Refusal> = [
@@ -193,15 +181,15 @@ test "edits agree with the model at the largest coordinates too" (seed: Int) {
   var land = Land { mesh: loading.link(samples.enlarged_map(small), [1, 2, 16][rng.below(3)]) }
   for _ in 0..60 {
     change = rough_edit(edit rng, small)
-    outcome = try_edit(edit land, samples.enlarged_edit(change))
+    answer = answer_to(edit land, samples.enlarged_edit(change))
 
     // A point that's just off a side of the small map is far from it on the large one.
     _ = model.apply(samples.enlarged_map(small), samples.enlarged_edit(change)) catch refusal {
-      expect outcome == refusal
+      expect answer == refusal
       continue
     }
 
-    expect outcome is none
+    expect answer is none
     small = model.apply(small, change)
   }
 

@@ -3,6 +3,7 @@ import random { Rng }
 import ./checks { Area, Survey }
 import ./editor { Deed, Edit, Merge, Move, Split }
 import ./geometry { Point }
+import ./loading
 import ./mesh { Mesh, Parcel }
 
 pub fn at(x: i32, y: i32) -> Point { Point { x, y } }
@@ -19,6 +20,8 @@ pub fn square(id: Int, x: i32, y: i32, side: i32 = 4) -> Parcel {
 pub fn squares(columns: Size, rows: Size) -> List<Parcel> {
   List.filled_by(columns * rows, k => square(k + 1, i32(k % columns * 4), i32(k / columns * 4)))
 }
+
+pub fn two_lots() -> List<Parcel> { [square(1, 0, 0, side: 10), square(2, 10, 0, side: 10)] }
 
 // A road, parcel -1, with a row of lots to the north of it. They're 10 wide, and numbered from 0.
 pub fn street(lots: Size) -> List<Parcel> {
@@ -44,6 +47,9 @@ pub fn finely_surveyed(parcels: [Parcel], scale: i32) -> List<Parcel> {
     Parcel { id: parcel.id, corners }
   })
 }
+
+// Loads a map whose stretches are so large that no parcel of under 3,000 corners needs any.
+pub fn without_long_parcels(start: [Parcel]) -> Mesh { loading.link(start, stretch_size: 1000) }
 
 pub fn move(parcel: Int, from: Point, to: Point) -> Edit { :move_corner(Move { parcel, from, to }) }
 
@@ -77,6 +83,25 @@ pub fn rough_edit(edit rng: Rng, parcels: [Parcel], reach: Int = 3, id_count: In
     }
     else => move(parcel.id, from, nudged(edit rng, from, reach))
   }
+}
+
+// Returns edits that are mostly deeds. A worker sees none of the older edits that are left for the
+// whole map, so each is made up for one of the last few maps.
+pub fn rough_batch(edit rng: Rng, start: [Parcel], count: Size, id_count: Int) -> List<Edit> {
+  var mesh = without_long_parcels(start), maps: List<Mesh> = [mesh]
+  List.filled_by(count, _ => {
+    back = if rng.chance(0.7) { 0 } else { rng.below(min(maps.size, 4)) }
+    seen = maps[maps.size - 1 - back]
+    change = if rng.chance(0.6) {
+      rough_deed(edit rng, seen, 4, id_count)
+    } else {
+      rough_edit(edit rng, seen.parcels(), 4, id_count)
+    }
+
+    mesh.apply(change) catch _ {}
+    maps.push(mesh)
+    change
+  })
 }
 
 // Makes up a deed whose steps follow on from each other. Most of its clauses hold on this map.
