@@ -1,4 +1,4 @@
-// Cuts that end just off a side, as a caller sees them. The numbered cases are the owner's.
+// Cuts that end just off a side, as a caller sees them.
 import random { Rng }
 import ./batch { Crew }
 import ./editor { Edit, Refusal }
@@ -23,7 +23,7 @@ fn three_lots() -> List<Parcel> {
   ]
 }
 
-test "case 1: just inside, and just outside" {
+test "a side bends to meet a cut that ends just inside it, or just outside" {
   inside = committed(three_lots(), split(1, at(0, 5), at(11, 5), 4))
   expect inside == [
     shape(1, [(0, 5), (11, 5), (13, 10), (0, 10)]),
@@ -37,19 +37,19 @@ test "case 1: just inside, and just outside" {
   expect areas_by_id(outside) == [(1, 125), (2, 195), (3, 170), (4, 110)]
 }
 
-test "case 2: both ends bend" {
+test "a cut may bend a side at each of its ends" {
   parcels = committed(three_lots(), split(2, at(11, 5), at(22, 5), 4))
   expect parcels[0].corners.has(at(11, 5)) and parcels[2].corners.has(at(22, 5))
   expect areas_by_id(parcels) == [(1, 225), (2, 105), (3, 165), (4, 105)]
 }
 
-test "case 3: refusals" {
+test "a cut is refused if an end is near no side, or both are near the same one" {
   expect refusal_of(three_lots(), split(1, at(0, 5), at(11, 8), 4)) == :not_on_boundary
   expect refusal_of(three_lots(), split(1, at(11, 5), at(1, 5), 4)) == :not_on_boundary
   expect refusal_of(three_lots(), split(1, at(11, 3), at(12, 7), 4)) == :cut_not_inside
 }
 
-test "case 4: exactly on one side, and near another" {
+test "an end that's exactly on one side bends nothing, though it's near another" {
   expect committed(three_lots(), split(1, at(0, 5), at(12, 10), 4)) == [
     shape(1, [(0, 5), (12, 10), (0, 10)]),
     three_lots()[1],
@@ -58,7 +58,7 @@ test "case 4: exactly on one side, and near another" {
   ]
 }
 
-test "case 5: with deeds" {
+test "a deed's areas and surveys see a bend, and a refused deed leaves none" {
   cut = split(1, at(0, 5), at(11, 5), 4)
   surveyed = deed([], surveys: [survey(2, [(10, 0), (20, 0), (23, 10), (13, 10)])])
   edits = [deed([cut], [area(2, 200, 200)]), surveyed, cut, surveyed]
@@ -71,7 +71,7 @@ test "case 5: with deeds" {
   }
 }
 
-test "case 6: near two sides" {
+test "an end that's near two sides isn't on the boundary" {
   start = [
     shape(1, [(0, 0), (20, 0), (20, 4), (0, 5)]),
     shape(2, [(0, 5), (20, 4), (20, 6)]),
@@ -80,7 +80,7 @@ test "case 6: near two sides" {
   expect refusal_of(start, split(2, at(10, 5), at(20, 5), 4)) == :not_on_boundary
 }
 
-test "case 7: large coordinates" {
+test "an end is judged exactly against a side that is billions of units long" {
   n: i32 = 2_000_000_000
   start = [
     shape(1, [(-n, -n), (n, -n), (n, n - 1)]),
@@ -356,12 +356,12 @@ test "bending a slanted road's long side reads about as much as if the road ran 
   expect Highway { ..due_east, step: at(1000, 1000) }.effort() <= 2 * due_east.effort()
 }
 
-test "so does bending one whose long side's box only holds a part of it" {
+test "bending a slanted road reads little, even if its long side's box only holds a part of it" {
   due_east = Highway { lots: 2000, step: at(39, 0), width: 4779 }
   expect Highway { ..due_east, step: at(39, -3) }.effort() <= 2 * due_east.effort()
 }
 
-test "so does bending a road of any slope and width" (seed: Int) {
+test "bending a road of any slope and width reads about as much as if it ran due east" (seed: Int) {
   var rng = random.new(seed)
   (run, width) = (rng.between(10, 2000), rng.between(1, 5000))
   rise = rng.between(-run, run) * [1, 1, 5, 20][rng.below(4)]

@@ -1,4 +1,4 @@
-// Deeds, as a caller sees them. The numbered cases are the owner's.
+// Deeds, as a caller sees them.
 import random { Rng }
 import ./batch { Crew }
 import ./checks { Survey }
@@ -14,13 +14,13 @@ import ./samples {
   squares, survey, two_lots,
 }
 
-test "case 1: a subdivision" {
+test "a deed subdivides a parcel, and then checks the areas of its lots" {
   steps = [split(1, at(3, 0), at(3, 10), 3), split(3, at(6, 0), at(6, 10), 4)]
   parcels = committed(two_lots(), deed(steps, [area(1, 60, 60), area(4, 80, 100)]))
   expect areas_by_id(parcels) == [(1, 60), (2, 200), (3, 60), (4, 80)]
 }
 
-test "case 2: a step fails" {
+test "a deed is refused at the step that fails, before its areas are checked" {
   change = deed([split(1, at(0, 5), at(10, 5), 3), merge(2, 9)], [area(1, 0, 0)])
   expect refusal_of(two_lots(), change) == :at_step(1, :no_such_parcel)
 }
@@ -35,7 +35,7 @@ fn swap_to(x: i32) -> Edit {
   deed(steps, [area(1, 200, 200), area(2, 200, 200)])
 }
 
-test "case 3: an even swap" {
+test "a deed that bounds both areas swaps land only if the swap is even" {
   expect committed(two_lots(), swap_to(12)) == [
     shape(1, [(0, 0), (10, 0), (12, 0), (10, 5), (8, 10), (0, 10)]),
     shape(2, [(8, 10), (10, 5), (12, 0), (20, 0), (20, 10), (10, 10)]),
@@ -44,7 +44,7 @@ test "case 3: an even swap" {
   expect refusal_of(two_lots(), swap_to(13)) == :at_area(0, :area_out_of_bounds)
 }
 
-test "case 4: a survey goes stale" {
+test "a survey outlasts a new corner on a straight side, but not a move of that corner" {
   surveyed = deed([], surveys: [survey(2, [(20, 10), (20, 0), (15, 0), (10, 0), (10, 10)])])
   edits = [split(1, at(0, 5), at(10, 5), 3), surveyed, move(2, at(10, 5), at(11, 5)), surveyed]
   expect outcome(two_lots(), edits).1 == Report {
@@ -53,7 +53,7 @@ test "case 4: a survey goes stale" {
   }
 }
 
-test "case 5: nothing builds on a refused deed" {
+test "nothing builds on a refused deed" {
   (parcels, report) = outcome(two_lots(), [
     deed([merge(1, 2), split(1, at(5, 0), at(5, 10), 3)], [area(3, 300, 300), area(2, 0, 400)]),
     merge(1, 3),
@@ -65,7 +65,7 @@ test "case 5: nothing builds on a refused deed" {
   expect report.refused.map(each => each.reason) == [:at_area(1, :no_such_parcel), :no_such_parcel]
 }
 
-test "case 6: a road" {
+test "a deed that splits a road and adds a lot to it is made or refused whole" {
   top = List.filled_by(1001, k => at(i32(10_000 - 10 * k), 10))
   road = Parcel { id: 0, corners: [at(0, 0), at(10_000, 0)] + top }
   start = [road] + List.filled_by(1000, k => square(k + 1, i32(10 * k), 10, side: 10))

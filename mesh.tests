@@ -136,7 +136,7 @@ test "widening a road lot by lot leaves it about as few stretches as reloading i
   expect_as_few_stretches_as_reloaded(mesh)
 }
 
-test "so does merging each lot into the road, and cutting it off again" {
+test "merging each lot into a road and cutting it off again leaves the road few stretches" {
   var mesh = loading.link(street(400))
   stride = each(1, 399, 7919)
   for i in 0..800 {

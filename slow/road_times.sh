@@ -1,5 +1,5 @@
 #!/bin/sh
-# Holds the owner's long roads to their times. Run it alone, on a machine that isn't busy.
+# Holds long roads to their times. Run it alone, on a machine that isn't busy.
 set -e
 stet build bench/roads.stet -o tmp/roads
 

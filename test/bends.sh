@@ -10,7 +10,7 @@ bend() {
   echo "$output" | grep "^the road has $((2 * $1 + 3)) corners and area $4$"
 }
 
-# The first of these is the owner's case 8. In the second, the road loses each sliver.
+# Rounding up gives each sliver to the road, and rounding down takes it from the road.
 for threads in 1 2 4; do
   bend 1000 up $threads 120050000
   bend 1000 down $threads 119950000

@@ -4,7 +4,7 @@
 set -e
 stet build bench/deeds.stet -o tmp/deeds
 
-# This is the owner's case 7, in its own order and with the deeds scattered.
+# Each of 10,000 fields is cut into six lots, row by row and with the deeds scattered.
 for threads in 1 2 4; do
   for order in rows shuffled; do
     STET_CORES=$threads tmp/deeds 100 6 $order $threads |

@@ -1,5 +1,5 @@
 #!/bin/sh
-# Runs the owner's long roads through the optimized package, and checks the maps that they give.
+# Runs long roads through the optimized package, and checks the maps that they give.
 # Their times are for slow/road_times.sh, since these scripts run side by side.
 set -e
 stet build bench/roads.stet -o tmp/roads
