@@ -12,7 +12,8 @@ import ./outcomes {
 import ./parcels { Land }
 import ./referee { Collision, Refused, Report }
 import ./samples {
-  area, at, deed, move, rough_edit, shape, split, square, squares, survey, without_long_parcels,
+  area, at, deed, merge, move, rough_edit, shape, split, square, squares, survey,
+  without_long_parcels,
 }
 
 fn three_lots() -> List<Parcel> {
@@ -100,12 +101,32 @@ test "an end is near a side if it's less than one unit off in x, and in y" {
     == [(1, 94), (2, 211), (3, 170), (4, 125)]
 }
 
+fn slanted_field() -> List<Parcel> {
+  [shape(1, [(0, -10), (32, -10), (32, 18), (0, 0)]), shape(2, [(0, 0), (32, 18), (0, 18)])]
+}
+
 test "two cuts that are rounded from one side are both committed" {
-  start = [shape(1, [(0, -10), (32, -10), (32, 18), (0, 0)]), shape(2, [(0, 0), (32, 18), (0, 18)])]
-  (parcels, report) =
-    outcome(start, [split(1, at(10, 5), at(10, -10), 3), split(1, at(13, 8), at(13, -10), 4)])
+  (parcels, report) = outcome(slanted_field(), [
+    split(1, at(10, 5), at(10, -10), 3),
+    split(1, at(13, 8), at(13, -10), 4),
+  ])
   expect report.commit_order == [0, 1]
     and areas_by_id(parcels) == [(1, 874), (2, 569), (3, 250), (4, 99)]
+}
+
+test "an end is measured against the side as last bent" {
+  (first, second) = (split(1, at(7, 3), at(7, -10), 3), split(1, at(9, 6), at(9, -10), 4))
+  expect areas_by_id(committed(slanted_field(), second)).has((2, 546))
+
+  (parcels, report) = outcome(slanted_field(), [first, second, split(1, at(9, 5), at(9, -10), 4)])
+  expect report.refused == [Refused { index: 1, reason: :not_on_boundary, commits_before: 1 }]
+  expect areas_by_id(parcels) == [(1, 989), (2, 586), (3, 161), (4, 56)]
+}
+
+test "a bend outlasts its cut" {
+  (parcels, _) = outcome(three_lots(), [split(1, at(0, 5), at(11, 5), 4), merge(1, 4)])
+  expect parcels[0] == shape(1, [(0, 0), (10, 0), (11, 5), (13, 10), (0, 10), (0, 5)])
+  expect areas_by_id(parcels) == [(1, 225), (2, 205), (3, 170)]
 }
 
 // Returns why a cut is refused, which has to be the same in both directions.

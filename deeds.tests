@@ -11,7 +11,7 @@ import ./parcels { Land }
 import ./referee { Collision, Refused, Report }
 import ./samples {
   area, at, deed, finely_surveyed, merge, move, rough_batch, rough_edit, shape, split, square,
-  squares, survey, two_lots,
+  squares, street, survey, two_lots,
 }
 
 test "a deed subdivides a parcel, and then checks the areas of its lots" {
@@ -102,6 +102,28 @@ test "a deed with a move is refused if its survey has a corner that the parcel d
 test "a deed with no move ignores a corner on a straight side" {
   change = deed([split(1, at(3, 0), at(3, 10), 3)], surveys: surveys_as_loaded())
   expect areas_by_id(committed(worked_lots(), change)) == [(1, 60), (2, 200), (3, 140)]
+}
+
+test "a move makes a deed's surveys exact, even if it goes nowhere or is never reached" {
+  surveys: List<Survey> = [survey(1, [(0, 0), (5, 0), (10, 0), (10, 10), (0, 10)])]
+  (idle_move, bad_merge) = (move(1, at(0, 0), at(0, 0)), merge(1, 9))
+  expect committed(two_lots(), deed([], surveys: surveys)) == two_lots()
+  expect refusal_of(two_lots(), deed([idle_move], surveys: surveys))
+    == :at_survey(0, :not_as_surveyed)
+  expect refusal_of(two_lots(), deed([bad_merge], surveys: surveys)) == :at_step(0, :no_such_parcel)
+  expect refusal_of(two_lots(), deed([bad_merge, idle_move], surveys: surveys))
+    == :at_survey(0, :not_as_surveyed)
+}
+
+test "a survey of a road only has to list all of its corners if the deed has a move" {
+  (start, nudge) = (street(30), move(5, at(50, 0), at(50, 1)))
+  ends = survey(-1, [(0, -10), (300, -10), (300, 0), (0, 0)])
+  expect committed(start, deed([], surveys: [ends])) == start
+  expect refusal_of(start, deed([nudge], surveys: [ends])) == :at_survey(0, :not_as_surveyed)
+
+  clockwise = Survey { parcel: -1, corners: start[0].corners.reversed() }
+  areas = areas_by_id(committed(start, deed([nudge], surveys: [clockwise])))
+  expect areas.has((-1, 6020)) and areas.has((4, 190)) and areas.has((5, 190))
 }
 
 // Cuts a few parcels and merges each back, which moves no land but may leave corners.
@@ -198,6 +220,11 @@ test "a worker makes a deed, which then backs off as a whole" {
   expect report.refused.map(each => each.reason) == [:at_step(0, :no_such_parcel), :no_such_parcel]
   expect mesh.parcels() == model.apply(squares(1, 2), edits[0])
   expect_sound(mesh)
+}
+
+test "bounds that are the wrong way around never hold, but a missing parcel is reported first" {
+  expect refusal_of(two_lots(), deed([], [area(9, 5, 3)])) == :at_area(0, :no_such_parcel)
+  expect refusal_of(two_lots(), deed([], [area(1, 201, 199)])) == :at_area(0, :area_out_of_bounds)
 }
 
 test "an area is exact at the largest coordinates" {

@@ -2,8 +2,8 @@ import random
 import tasks
 import ./mesh { expect_sound }
 import ./model
-import ./outcomes { refusal_of, total_area }
-import ./samples { at, merge, move, rough_edit, shape, split, square, squares }
+import ./outcomes { areas_by_id, outcome, refusal_of, total_area }
+import ./samples { at, merge, move, rough_edit, shape, split, square, squares, two_lots }
 
 test "a map can be read and measured" {
   land = Land.of(squares(3, 2))
@@ -55,6 +55,20 @@ test "a split needs a parcel, an unused id, and two points of the boundary" {
   expect refusal_of(squares(2, 1), split(3, at(0, 0), at(4, 4), 7)) == :no_such_parcel
   expect refusal_of(squares(2, 1), split(1, at(0, 0), at(4, 4), each(1, 2))) == :id_in_use
   expect refusal_of(squares(2, 1), split(1, at(4, 1), at(2, 2), 7)) == :not_on_boundary
+}
+
+test "a split's ids are judged before its ends" {
+  expect refusal_of(two_lots(), split(9, at(5, 5), at(6, 6), 2)) == :no_such_parcel
+  expect refusal_of(two_lots(), split(1, at(5, 5), at(6, 6), 2)) == :id_in_use
+  expect refusal_of(two_lots(), split(1, at(5, 5), at(6, 6), 3)) == :not_on_boundary
+}
+
+test "a parcel may have the least id, or the greatest" {
+  (least, greatest) = (Int.min_value(), Int.max_value())
+  start = [square(least, 0, 0, side: 10), square(0, 10, 0, side: 10)]
+  (parcels, report) =
+    outcome(start, [split(least, at(3, 0), at(3, 10), greatest), merge(greatest, 0)])
+  expect report.commit_order == [0, 1] and areas_by_id(parcels) == [(least, 60), (greatest, 340)]
 }
 
 test "a cut may not run along the boundary, touch it or leave the parcel" {
