@@ -69,9 +69,9 @@ pub fn Crew.run(
 }
 
 fn next_round(edits: [Edit], round_size: Size, worker_count: Size) -> [Edit] {
-  (count, _) = editor.measure(edits, round_size)
-  (to_share, _) =
-    editor.measure(edits.first_items(least_deeds_per_worker * worker_count), most_clauses_to_share)
+  count = editor.first_with_work(edits, round_size).size
+  few_each = edits.first_items(least_deeds_per_worker * worker_count)
+  to_share = editor.first_with_work(few_each, most_clauses_to_share).size
   edits.first_items(max(count, min(max(to_share, worker_count), round_size)))
 }
 

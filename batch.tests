@@ -358,7 +358,6 @@ test "a batch of any slow edits asks whether to go on before it has done much" {
   var mesh = loading.link(start)
   edits = each(Chore.all).edits(start[0])
   report = run_until_canceled(edit mesh, edits, each(1, 2), asks: 1)
-  (_, clause_count) = editor.measure(edits[..finished(report).size], 1 << 20)
-  expect clause_count <= 800
+  expect editor.total_work(edits[..finished(report).size]) <= 800
   expect_sound(mesh)
 }

@@ -14,12 +14,12 @@ pub data Area { parcel: ParcelId, least: i128, most: i128 }
 pub fn allows(area: Area, doubled_area: i128) -> Bool { area.least <= doubled_area <= area.most }
 
 // Whether a survey fits a parcel's boundary. One that repeats a corner can't, since the boundary
-// repeats none, and a corner is only ignored on the way from one bend to the next.
+// repeats none, and a corner is only ignored on the way from one turn to the next.
 pub fn fits<T: Cornered>(survey: Survey, boundary: [T], is_exact: Bool) -> Bool {
   claim if is_exact and result { lists_exactly(survey.corners, boundary) }
 
   if is_exact { return is_same_ring(survey.corners, boundary) }
-  is_same_ring(bends(survey.corners), bends(boundary))
+  is_same_ring(turning_corners(survey.corners), turning_corners(boundary))
 }
 
 // Whether these are all of the boundary's corners and no others, in order or in reverse.
@@ -62,7 +62,7 @@ fn is_same_ring<T: Cornered>(surveyed: [Point], actual: [T]) -> Bool {
 }
 
 // Returns the corners that aren't strictly between their neighbors on a straight line.
-fn bends<T: Cornered>(corners: [T]) -> List<Point> {
+fn turning_corners<T: Cornered>(corners: [T]) -> List<Point> {
   var kept = List<Point>()
   kept.reserve_exact(corners.size)
   for k, each in corners {

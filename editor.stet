@@ -45,16 +45,22 @@ pub inline fn as_step(change: Edit) -> Step? {
 
 pub fn clause_count(deed: Deed) -> Size { deed.surveys.size + deed.steps.size + deed.areas.size }
 
-// Returns how many of the first edits it takes to have `wanted` clauses, and how many they have.
-// That measures work, so a plain edit or an empty deed counts as one.
-pub fn measure(edits: [Edit], wanted: Size) -> (Size, Size) {
+// An edit's *work* is about how long it takes: one for each clause, and never less than one.
+fn work_of(change: Edit) -> Size {
+  if change is :deed(deed) { max(clause_count(deed.value), 1) } else { 1 }
+}
+
+pub fn total_work(edits: [Edit]) -> Size { edits.sum(change => work_of(change)) }
+
+// Returns as few of the first edits as have this much work, or else all of them.
+pub fn first_with_work(edits: [Edit], wanted: Size) -> [Edit] {
   var work: Size = 0
   for k, change in edits {
-    if work >= wanted { return (k, work) }
-    work += if change is :deed(deed) { max(clause_count(deed.value), 1) } else { 1 }
+    if work >= wanted { return edits[..k] }
+    work += work_of(change)
   }
 
-  (edits.size, work)
+  edits
 }
 
 pub type Editor {

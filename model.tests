@@ -113,8 +113,8 @@ fn after_split(parcels: [Parcel], split: Split) -> List<Parcel> fails Refusal {
 
   whole = corners_of(marked, split.parcel)
   halves = [
-    Parcel { id: split.parcel, corners: stretch(whole, split.to, split.from) },
-    Parcel { id: split.new_parcel, corners: stretch(whole, split.from, split.to) },
+    Parcel { id: split.parcel, corners: path_between(whole, split.to, split.from) },
+    Parcel { id: split.new_parcel, corners: path_between(whole, split.from, split.to) },
   ]
 
   if not halves.all(half => is_proper(half.corners)) { fail :cut_not_inside }
@@ -160,7 +160,7 @@ fn after_move(parcels: [Parcel], move: Move) -> List<Parcel> fails Refusal {
   })
 
   if not moved.all(parcel => is_proper(parcel.corners)) { fail :would_overlap }
-  if outline_bends(moved) != outline_bends(parcels) { fail :changes_outline }
+  if outline_turns(moved) != outline_turns(parcels) { fail :changes_outline }
   moved
 }
 
@@ -225,10 +225,10 @@ fn unshared(all: [(Point, Point)]) -> List<(Point, Point)> {
   all.filter(((a, b)) => not all.has((b, a)))
 }
 
-fn outline_bends(parcels: [Parcel]) -> Set<Point> {
+fn outline_turns(parcels: [Parcel]) -> Set<Point> {
   outline = unshared(parcels.flat_map(parcel => sides(parcel.corners)))
-  bends = outline.filter(((a, b)) => outline.any(((c, d)) => b == c and side_of(a, b, d) != 0))
-  Set.of(bends.map(side => side.1))
+  turns = outline.filter(((a, b)) => outline.any(((c, d)) => b == c and side_of(a, b, d) != 0))
+  Set.of(turns.map(side => side.1))
 }
 
 fn starting_at(corners: [Point], first: Point) -> List<Point> {
@@ -236,7 +236,7 @@ fn starting_at(corners: [Point], first: Point) -> List<Point> {
   corners[k..] + corners[..k]
 }
 
-fn stretch(corners: [Point], first: Point, last: Point) -> List<Point> {
+fn path_between(corners: [Point], first: Point, last: Point) -> List<Point> {
   turned = starting_at(corners, first)
   copy turned[..(turned.find(last) else panic("it's a corner")) + 1]
 }

@@ -84,7 +84,7 @@ pub fn Land.apply_all(edit self, edits: [Edit], max_threads: Size? = none) -> Re
   }
 
   thread_count = min(cores.count(), max_threads else cores.count())
-  (_, work) = editor.measure(edits, thread_count * least_edits_per_worker)
+  work = editor.total_work(editor.first_with_work(edits, thread_count * least_edits_per_worker))
   worker_count = min(thread_count, 1 + work / least_edits_per_worker)
   report = @crew.run(edit @mesh, edits, worker_count, should_go_on: () => tasks.yield_now())
   if report.commit_order.size + report.refused.size < edits.size { fail Canceled { report } }

@@ -21,10 +21,10 @@ pub type Store {
   // The edit in hand, and where its part of the log begins.
   pub readonly stamp: Stamp = 0,
   first_claim: u32 = 0,
-  first_step: u32 = 0,
+  first_write: u32 = 0,
   pub readonly beaten: List<Stamp> = [],  // These are the edits that it has made back off.
   found: ProofOnly<Pieces>,  // These are the pieces as they were when it began.
-  evicted_area: ProofOnly<Area> = proof_only(Area {}),  // What undoing those edits added.
+  evicted_area: ProofOnly<AddedArea> = proof_only(AddedArea {}),  // What undoing those edits added.
 
   // About how many sides and boxes its edits have looked at, which measures their time. A claim
   // counts the piece's sides, and an edit adds anything else that it reads much of.
@@ -40,12 +40,12 @@ pub type Store {
   claim if @beaten.is_empty() { @evicted_area.value == 0 }
 
   // The edit in hand has the end of the log, which would undo all that it has done.
-  claim @first_claim <= @log.claims.size and @first_step <= @log.steps.size
+  claim @first_claim <= @log.claims.size and @first_write <= @log.writes.size
   claim every mark in @log.marks {
-    mark.first_claim <= @first_claim and mark.first_step <= @first_step
+    mark.first_claim <= @first_claim and mark.first_write <= @first_write
   }
   claim if @log.marks.last() is some(mark) {
-    mark.stamp == @stamp and mark.first_claim == @first_claim and mark.first_step == @first_step
+    mark.stamp == @stamp and mark.first_claim == @first_claim and mark.first_write == @first_write
   }
   claim can_be_undone(
     @found,
@@ -53,7 +53,7 @@ pub type Store {
     @stamp,
     @beaten,
     @log.claims[@first_claim..],
-    @log.steps[@first_step..],
+    @log.writes[@first_write..],
     @log.saved,
   )
 
@@ -143,15 +143,15 @@ pub inline fn Store.begin(edit self, stamp: Stamp) {
     left: @strips,
     beaten: @beaten,
     claims: @log.claims[@first_claim..],
-    steps: @log.steps[@first_step..],
+    writes: @log.writes[@first_write..],
     saved: @log.saved,
   }
 
   @log.tries = proof_only(if @log.marks.is_empty() { [] } else { @log.tries + [previous] })
-  (@stamp, @first_claim, @first_step) = (stamp, u32(@log.claims.size), u32(@log.steps.size))
-  @log.marks.push(Mark { stamp, first_claim: @first_claim, first_step: @first_step })
+  (@stamp, @first_claim, @first_write) = (stamp, u32(@log.claims.size), u32(@log.writes.size))
+  @log.marks.push(Mark { stamp, first_claim: @first_claim, first_write: @first_write })
   @beaten.clear()
-  (@found, @evicted_area) = (proof_only(@strips), proof_only(Area {}))
+  (@found, @evicted_area) = (proof_only(@strips), proof_only(AddedArea {}))
 }
 
 pub fn Store.claim_count(self) -> Size { @log.claims.size }
@@ -171,7 +171,7 @@ pub inline fn Store.claim(edit self, slot: Slot) fails OutOfReach {
   if holder > @stamp {
     spec own_area = @own_area()
     evict(edit @strips, slot, @stamp, @worker_logs[@log_of_strip[slot.strip()]], edit @beaten)
-    @evicted_area = proof_only(Area { value: total_area(@strips) - own_area })
+    @evicted_area = proof_only(AddedArea { value: total_area(@strips) - own_area })
   }
 
   previous_holder = replace(edit @strips[slot.strip()][slot.index()].holder, @stamp)
@@ -238,18 +238,18 @@ spec fn only_undid_younger(
 // Undoes the changes of the edit in hand. It keeps its claims, since a refusal only stands as long
 // as no older edit changes what it saw.
 pub fn Store.undo_changes(edit self) {
-  claim @log.steps.size == @first_step
+  claim @log.writes.size == @first_write
   claim every slot: Slot {
     if @as_found(slot) is some(was) {
       @at(slot) is some(now) and (@beaten.has(was.holder) or content(now) == content(was))
     }
   }
 
-  undo(edit @strips, @stamp, @log.steps[@first_step..], @log.saved)
-  @log.steps.truncate(@first_step)
+  undo(edit @strips, @stamp, @log.writes[@first_write..], @log.saved)
+  @log.writes.truncate(@first_write)
 }
 
-pub fn Store.log_size(self) -> Int { @log.claims.size + @log.steps.size + @log.saved.size }
+pub fn Store.log_size(self) -> Int { @log.claims.size + @log.writes.size + @log.saved.size }
 
 // Logs the edit in hand afresh, as if it had written each of its pieces just once.
 pub fn Store.shorten_log(edit self) {
@@ -283,7 +283,7 @@ pub fn Store.abandon(edit self) {
 // edit to come.
 pub fn Store.commit(edit self) {
   @log.clear()
-  (@first_claim, @first_step, @found) = (0, 0, proof_only(@strips))
+  (@first_claim, @first_write, @found) = (0, 0, proof_only(@strips))
 }
 
 // Has every piece forget its holder, so that stamps can begin again.
@@ -320,7 +320,7 @@ fn Store.exchange(edit self, start: Int, end: Int, number: Int, edit worker: Sto
 
   swap(edit @worker_logs[number], edit worker.log)
   worker.log.clear()
-  (worker.first_claim, worker.first_step, worker.found) = (0, 0, proof_only(worker.strips))
+  (worker.first_claim, worker.first_write, worker.found) = (0, 0, proof_only(worker.strips))
 }
 
 fn swap_strips(edit strips: Pieces, edit others: Pieces, start: Int, end: Int) {
@@ -330,7 +330,7 @@ fn swap_strips(edit strips: Pieces, edit others: Pieces, start: Int, end: Int) {
 inline fn Store.claimed(self, slot: Slot) -> edit Piece { held_by(edit @strips, slot, @stamp) }
 
 pub fn Store.set_long(edit self, slot: Slot, long: Slot) {
-  @log.steps.push(Step { slot, change: :reassigned(replace(edit @claimed(slot).long, long)) })
+  @log.writes.push(Write { slot, change: :reassigned(replace(edit @claimed(slot).long, long)) })
 }
 
 pub inline fn Store.move(edit self, slot: Slot, k: Int, from: Point, to: Point) {
@@ -347,7 +347,7 @@ pub inline fn Store.move(edit self, slot: Slot, k: Int, from: Point, to: Point) 
   }
 
   proof moved_area(was, @held(slot), k, to)
-  @log.steps.push(Step { slot, change: :moved(u32(k), from) })
+  @log.writes.push(Write { slot, change: :moved(u32(k), from) })
 }
 
 pub inline fn Store.link(edit self, slot: Slot, k: Int, across: Slot) {
@@ -356,7 +356,7 @@ pub inline fn Store.link(edit self, slot: Slot, k: Int, across: Slot) {
   spec was = @held(slot)
   previous = replace(edit @claimed(slot).sides[k].across, across)
   proof area.same_corners(was.sides, 0, @held(slot).sides, 0, was.sides.size - 1)
-  @log.steps.push(Step { slot, change: :linked(u32(k), previous) })
+  @log.writes.push(Write { slot, change: :linked(u32(k), previous) })
 }
 
 // Adds a corner to side k, which runs from `start` to `end`.
@@ -373,7 +373,7 @@ pub fn Store.divide(edit self, slot: Slot, k: Int, start: Point, point: Point, e
   if side.start != start or next.start != end { panic("an edge has the same ends for each piece") }
   target.sides.insert(k + 1, Side { start: point, across: side.across })
   proof divided_area(was, target, k)
-  @log.steps.push(Step { slot, change: :inserted(u32(k + 1)) })
+  @log.writes.push(Write { slot, change: :inserted(u32(k + 1)) })
 }
 
 // Empties a piece into the log.
@@ -388,17 +388,17 @@ pub inline fn Store.take_out(edit self, slot: Slot) -> ignorable Saved {
   @log.saved.extend(@strips[slot.strip()][slot.index()].sides)
   prove every other: Slot {
     if piece_at(@strips, other) is some(now) {
-      rewound(content(now), other, @log.steps[@first_step..], @log.saved)
-        == rewound(content(now), other, @log.steps[@first_step..], saved_before)
+      rewound(content(now), other, @log.writes[@first_write..], @log.saved)
+        == rewound(content(now), other, @log.writes[@first_write..], saved_before)
     }
   } by {
     if piece_at(@strips, other) is some(now) {
-      more_saved(content(now), other, @log.steps[@first_step..], saved_before, @log.saved)
+      more_saved(content(now), other, @log.writes[@first_write..], saved_before, @log.saved)
     }
   }
 
   saved = Saved { start, end: u32(@log.saved.size) }
-  @log.steps.push(Step { slot, change: :emptied(saved) })
+  @log.writes.push(Write { slot, change: :emptied(saved) })
 
   // A list that kept its room would stay as large as any parcel that had ever been in this slot.
   @claimed(slot).sides = []
@@ -423,7 +423,7 @@ pub inline fn Store.put_back(edit self, slot: Slot, saved: Saved, run: Run) {
 
   from = @log.saved[saved.start..saved.end]
   edit sides = held_by(edit @strips, slot, @stamp).sides
-  @log.steps.push(Step { slot, change: :extended(u32(sides.size)) })
+  @log.writes.push(Write { slot, change: :extended(u32(sides.size)) })
   append_run(edit sides, from, run)
 }
 
@@ -447,6 +447,6 @@ pub inline fn Store.push(edit self, slot: Slot, side: Side) {
   claim @held(slot).sides == (old @held(slot)).sides + [side]
 
   edit sides = held_by(edit @strips, slot, @stamp).sides
-  @log.steps.push(Step { slot, change: :extended(u32(sides.size)) })
+  @log.writes.push(Write { slot, change: :extended(u32(sides.size)) })
   sides.push(side)
 }

@@ -91,11 +91,11 @@ pub inline fn Sweep.keeps_sound(self, sides: [Side], previous: Int, next: Int) -
 // Whether the moved edges are plainly clear of each other, and of the edges that adjoin them, from
 // `earlier` and to `later`. Those always reach the box, so this has no branch to mispredict.
 inline fn Sweep.clears_adjoining(self, earlier: Point, later: Point) -> Bool {
-  bend = side_of(@previous, @to, @next)
-  (bend_before, bend_after) = (side_of(earlier, @previous, @to), side_of(@to, @next, later))
+  turn = side_of(@previous, @to, @next)
+  (turn_before, turn_after) = (side_of(earlier, @previous, @to), side_of(@to, @next, later))
   clears_later =
-    (side_of(@previous, @to, later) == bend) | (side_of(@previous, @next, later) == bend_after)
+    (side_of(@previous, @to, later) == turn) | (side_of(@previous, @next, later) == turn_after)
   clears_earlier =
-    (side_of(@to, @next, earlier) == bend) | (side_of(earlier, @previous, @next) == bend_before)
-  (bend * bend_before * bend_after != 0) & clears_later & clears_earlier
+    (side_of(@to, @next, earlier) == turn) | (side_of(earlier, @previous, @next) == turn_before)
+  (turn * turn_before * turn_after != 0) & clears_later & clears_earlier
 }

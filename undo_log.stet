@@ -2,7 +2,9 @@
 part of store
 
 data Claim { slot: Slot, previous_holder: Stamp }
-data Step { slot: Slot, change: Change }
+
+// One change to one piece.
+data Write { slot: Slot, change: Change }
 
 // What a piece was like before one change.
 type Change =
@@ -17,13 +19,13 @@ type Change =
 pub data Saved { start: u32, end: u32 }
 
 // Where one edit's part of a log begins.
-data Mark { stamp: Stamp, first_claim: u32, first_step: u32 }
+data Mark { stamp: Stamp, first_claim: u32, first_write: u32 }
 
 // The edits that one worker has made, from the oldest to the youngest. Each ends at the next mark.
 type Log {
   marks: List<Mark> = [],
   claims: List<Claim> = [],
-  steps: List<Step> = [],
+  writes: List<Write> = [],
   saved: List<Side> = [],
   tries: ProofOnly<List<Try>> = proof_only([]),
 }
@@ -33,9 +35,9 @@ type Log {
     (mark, next) = (@marks[k], @marks[k + 1])
     mark.stamp == each.stamp
       and mark.first_claim <= next.first_claim <= @claims.size
-      and mark.first_step <= next.first_step <= @steps.size
+      and mark.first_write <= next.first_write <= @writes.size
       and @claims[mark.first_claim..next.first_claim] == each.claims
-      and @steps[mark.first_step..next.first_step] == each.steps
+      and @writes[mark.first_write..next.first_write] == each.writes
       and each.saved.is_prefix_of(@saved)
   }
   claim every each in @tries { each.can_be_undone() }
@@ -43,7 +45,7 @@ type Log {
 fn Log.clear(edit self) {
   @marks.clear()
   @claims.clear()
-  @steps.clear()
+  @writes.clear()
   @saved.clear()
   @tries = proof_only([])
 }
@@ -52,7 +54,9 @@ fn Log.claims_of(self, k: Int) -> [Claim] {
   @claims[@marks[k].first_claim..@marks[k + 1].first_claim]
 }
 
-fn Log.steps_of(self, k: Int) -> [Step] { @steps[@marks[k].first_step..@marks[k + 1].first_step] }
+fn Log.writes_of(self, k: Int) -> [Write] {
+  @writes[@marks[k].first_write..@marks[k + 1].first_write]
+}
 
 // Undoes edit k of a worker's log, and gives its pieces back to their previous holders.
 fn roll_back(edit strips: Pieces, stamp: Stamp, log: Log, k: Int) {
@@ -72,16 +76,16 @@ fn roll_back(edit strips: Pieces, stamp: Stamp, log: Log, k: Int) {
       or (is_held(old strips, slot, stamp) and piece_at(strips, slot) is not none)
   }
 
-  undo(edit strips, stamp, log.steps_of(k), log.saved)
+  undo(edit strips, stamp, log.writes_of(k), log.saved)
   release(edit strips, stamp, log.claims_of(k))
   prove every slot: Slot {
     if piece_at(old strips, slot) is some(now) {
-      rewound(content(now), slot, log.tries[k].steps, log.saved)
-        == rewound(content(now), slot, log.tries[k].steps, log.tries[k].saved)
+      rewound(content(now), slot, log.tries[k].writes, log.saved)
+        == rewound(content(now), slot, log.tries[k].writes, log.tries[k].saved)
     }
   } by {
     if piece_at(old strips, slot) is some(now) {
-      more_saved(content(now), slot, log.tries[k].steps, log.tries[k].saved, log.saved)
+      more_saved(content(now), slot, log.tries[k].writes, log.tries[k].saved, log.saved)
     }
   }
 }
@@ -94,23 +98,23 @@ inline fn held_by(strips: Pieces, slot: Slot, stamp: Stamp) -> edit Piece {
 
 fn holder_of(strips: Pieces, slot: Slot) -> Stamp { strips[slot.strip()][slot.index()].holder }
 
-fn undo(edit strips: Pieces, stamp: Stamp, steps: [Step], saved: [Side]) {
-  claim every slot: Slot { is_rewound(old strips, strips, slot, stamp, steps, saved) }
+fn undo(edit strips: Pieces, stamp: Stamp, writes: [Write], saved: [Side]) {
+  claim every slot: Slot { is_rewound(old strips, strips, slot, stamp, writes, saved) }
 
-  for k, step in reverse steps {
+  for k, write in reverse writes {
     invariant every slot: Slot {
       if piece_at(old strips, slot) is some(was) {
         piece_at(strips, slot) is some(now)
           and now.holder == was.holder
           and (was.holder == stamp or now == was)
-          and rewound(content(now), slot, steps[..k], saved)
-            == rewound(content(was), slot, steps, saved)
+          and rewound(content(now), slot, writes[..k], saved)
+            == rewound(content(was), slot, writes, saved)
       } else {
         piece_at(strips, slot) is none
       }
     }
 
-    undo_change(edit held_by(edit strips, step.slot, stamp), step.change, saved)
+    undo_change(edit held_by(edit strips, write.slot, stamp), write.change, saved)
   }
 }
 

@@ -1,7 +1,7 @@
 // What each of the store's writes does to the map's area.
 part of store
 
-spec data Area { value: Int = 0 }
+spec data AddedArea { value: Int = 0 }
 
 spec fn total_area(strips: Pieces) -> Int { strips.sum(pieces => pieces.sum(each => each.area())) }
 

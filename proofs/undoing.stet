@@ -14,12 +14,12 @@ data Try {
   left: Pieces,
   beaten: List<Stamp>,
   claims: List<Claim>,
-  steps: List<Step>,
+  writes: List<Write>,
   saved: List<Side>,
 }
 
 spec fn Try.can_be_undone(self) -> Bool {
-  can_be_undone(@found, @left, @stamp, @beaten, @claims, @steps, @saved)
+  can_be_undone(@found, @left, @stamp, @beaten, @claims, @writes, @saved)
 }
 
 // Whether an edit has only logged what it holds, and its log would bring each piece back to how it
@@ -31,10 +31,12 @@ spec fn can_be_undone(
   stamp: Stamp,
   beaten: [Stamp],
   claims: [Claim],
-  steps: [Step],
+  writes: [Write],
   saved: [Side],
 ) -> Bool {
-  (every step in steps { is_held(strips, step.slot, stamp) and is_saved(step, saved) })
+  (every write in writes {
+    is_held(strips, write.slot, stamp) and is_saved(write, saved)
+  })
     and (every each in claims {
       is_held(strips, each.slot, stamp)
         and if piece_at(found, each.slot) is some(was) {
@@ -47,7 +49,7 @@ spec fn can_be_undone(
       if piece_at(found, slot) is some(was) {
         piece_at(strips, slot) is some(now)
           and (beaten.has(was.holder)
-            or (rewound(content(now), slot, steps, saved) == content(was)
+            or (rewound(content(now), slot, writes, saved) == content(was)
               and (now == was
                 or (now.holder == stamp
                   and (was.holder == stamp
@@ -61,8 +63,8 @@ pub spec data Content { sides: List<Side>, long: Slot }
 
 pub spec fn content(whole: Piece) -> Content { Content { sides: whole.sides, long: whole.long } }
 
-spec fn is_saved(step: Step, saved: [Side]) -> Bool {
-  if step.change is :emptied(range) { range.start <= range.end <= saved.size } else { true }
+spec fn is_saved(write: Write, saved: [Side]) -> Bool {
+  if write.change is :emptied(range) { range.start <= range.end <= saved.size } else { true }
 }
 
 spec fn before_change(now: Content, change: Change, saved: [Side]) -> Content {
@@ -87,11 +89,11 @@ spec fn before_change(now: Content, change: Change, saved: [Side]) -> Content {
   }
 }
 
-// What the piece in `slot` had before these steps.
-spec fn rewound(now: Content, slot: Slot, steps: [Step], saved: [Side]) -> Content {
-  last = steps.last() else return now
+// What the piece in `slot` had before these writes.
+spec fn rewound(now: Content, slot: Slot, writes: [Write], saved: [Side]) -> Content {
+  last = writes.last() else return now
   before = if last.slot == slot { before_change(now, last.change, saved) } else { now }
-  rewound(before, slot, steps[..steps.size - 1], saved)
+  rewound(before, slot, writes[..writes.size - 1], saved)
 }
 
 spec fn is_rewound(
@@ -99,14 +101,14 @@ spec fn is_rewound(
   after: Pieces,
   slot: Slot,
   stamp: Stamp,
-  steps: [Step],
+  writes: [Write],
   saved: [Side],
 ) -> Bool {
   was = piece_at(before, slot) else return piece_at(after, slot) is none
   piece_at(after, slot) is some(now)
     and now.holder == was.holder
     and (was.holder == stamp or now == was)
-    and content(now) == rewound(content(was), slot, steps, saved)
+    and content(now) == rewound(content(was), slot, writes, saved)
 }
 
 spec fn is_released(
@@ -124,15 +126,15 @@ spec fn is_released(
     and any each in claims { each.slot == slot and each.previous_holder == now.holder }
 }
 
-// Saving more sides doesn't change what the earlier steps mean.
-proof fn more_saved(now: Content, slot: Slot, steps: [Step], saved: [Side], more: [Side]) {
+// Saving more sides doesn't change what the earlier writes mean.
+proof fn more_saved(now: Content, slot: Slot, writes: [Write], saved: [Side], more: [Side]) {
   require saved.is_prefix_of(more)
-  require every step in steps { is_saved(step, saved) }
+  require every write in writes { is_saved(write, saved) }
 
-  claim rewound(now, slot, steps, more) == rewound(now, slot, steps, saved)
+  claim rewound(now, slot, writes, more) == rewound(now, slot, writes, saved)
 
-  if steps.last() is some(last) {
+  if writes.last() is some(last) {
     before = if last.slot == slot { before_change(now, last.change, saved) } else { now }
-    more_saved(before, slot, steps[..steps.size - 1], saved, more)
+    more_saved(before, slot, writes[..writes.size - 1], saved, more)
   }
 }

@@ -79,13 +79,17 @@ fn Grid.new(side: Int, paved: Set<(Int, Int)>, edit rng: Rng) -> Grid {
     (x, y) = (k % width, k / width)
     var east = List<Point>(), north = List<Point>()
     if x < side and 0 < y < side {
-      east =
-        bends(start, grid.crossings[k + 1], paved.has((x, y)) or paved.has((x, y - 1)), edit rng)
+      east = corners_between(
+        start,
+        grid.crossings[k + 1],
+        paved.has((x, y)) or paved.has((x, y - 1)),
+        edit rng,
+      )
     }
 
     if y < side and 0 < x < side {
       is_frontage = paved.has((x, y)) or paved.has((x - 1, y))
-      north = bends(start, grid.crossings[k + width], is_frontage, edit rng)
+      north = corners_between(start, grid.crossings[k + width], is_frontage, edit rng)
     }
 
     grid.eastward.push(east)
@@ -100,7 +104,7 @@ fn grid_line(line: Int, last: Int, edit rng: Rng) -> i32 {
   i32(line * spacing + if 0 < line < last { rng.between(-10, 10) * grain } else { 0 })
 }
 
-fn bends(start: Point, end: Point, is_frontage: Bool, edit rng: Rng) -> List<Point> {
+fn corners_between(start: Point, end: Point, is_frontage: Bool, edit rng: Rng) -> List<Point> {
   count = if is_frontage { 2 } else { [0, 0, 1, 2][rng.below(4)] }
   List.filled_by(count, k => {
     Point {
