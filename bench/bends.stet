@@ -5,6 +5,7 @@
 // WAY is `up` or `down`, for how the cuts' ends are rounded. The road gains the slivers, or loses
 // them. The batch is checked against a replay.
 import parcels { Edit, Land, Parcel, Point, Split }
+import ./harness { Limits, at }
 
 fn main() -> u8 {
   (lots, is_up, threads) = read_arguments() else {
@@ -14,7 +15,6 @@ fn main() -> u8 {
 
   top = lots + 1000
   var land = Land.of([road(lots)] + List.filled_by(lots, k => lot(k + 1, top)))
-  var replayed = copy land
   cuts: List<Edit> = List.filled_by(lots, k => :split(Split {
     parcel: k + 1,
     from: at(100 * k + 50, 100 + k + Int(is_up)),
@@ -22,19 +22,11 @@ fn main() -> u8 {
     new_parcel: lots + k + 1,
   }))
 
-  began = Clock.monotonic()
-  report = land.apply_all(cuts, threads)
-  time = Clock.monotonic() - began
-
-  if land.doubled_area() != replayed.doubled_area() { panic("the total area changed") }
-  for index in report.commit_order { replayed.apply(cuts[index]) }
-  if replayed.parcels() != land.parcels() { panic("the replay gave another map") }
-  _ = Land.of(land.parcels())
-
+  (batch, _) = harness.time_and_check(edit land, cuts, Limits { threads })
   bent = land.parcel(0) else panic("the road is still there")
-  Console.print("{report.commit_order.size} committed, {land.parcels().size} parcels")
+  Console.print("{batch.report.commit_order.size} committed, {land.parcels().size} parcels")
   Console.print("the road has {bent.corners.size} corners and area {bent.doubled_area()}")
-  Console.print("apply_all: {time}")
+  Console.print("apply_all: {batch.time}")
   0
 }
 
@@ -43,8 +35,6 @@ fn read_arguments() -> (Size, Bool, Size)? {
   if way != "up" and way != "down" { return none }
   (try Size.of(try lots.to_int()), way == "up", try Size.of(try threads.to_int()))
 }
-
-fn at(x: Int, y: Int) -> Point { Point { x: i32(x), y: i32(y) } }
 
 // Returns the corner of the road that has k lots to the west of it.
 fn curb(k: Int) -> Point { at(100 * k, 100 + k) }

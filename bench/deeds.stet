@@ -4,8 +4,9 @@
 //
 // The map is SIDE fields square, and a deed cuts each field into LOTS lots. Every tenth deed asks
 // for too large an area. ORDER is `rows` or `shuffled`. The batch is checked against a replay.
-import parcels { Area, Deed, Edit, Land, Parcel, Point, Refusal, Split, Step }
+import parcels { Area, Deed, Edit, Land, Parcel, Point, Split, Step }
 import random
+import ./harness { Limits }
 
 const lot_width = 100
 
@@ -23,17 +24,9 @@ fn main() -> u8 {
   deeds: List<Edit> = ids.map(id => :deed(Box.of(fields.deed(id))))
   steps: List<Edit> = ids.flat_map(id => fields.cuts(id)).map(cut => :split(cut))
 
-  var land = copy start, replayed = copy start
-  report = land.apply_all(deeds, threads)
-  for index in report.commit_order { replayed.apply(deeds[index]) }
-  for each in report.refused {
-    if refusal_of(edit replayed, deeds[each.index]) != each.reason {
-      panic("deed {each.index} has another outcome alone")
-    }
-  }
-
-  if replayed.parcels() != land.parcels() { panic("the replay gave another map") }
-  if land.doubled_area() != start.doubled_area() { panic("the total area changed") }
+  var land = copy start
+  (batch, _) = harness.time_and_check(edit land, deeds, Limits { threads })
+  report = batch.report
   for each in report.refused {
     if ids[each.index] % 10 != 0 or each.reason != :at_area(0, :area_out_of_bounds) {
       panic("deed {each.index} was refused at {each.reason}")
@@ -55,18 +48,11 @@ fn read_arguments() -> (Fields, Bool, Size)? {
   (fields, order == "shuffled", try Size.of(try threads.to_int()))
 }
 
-fn refusal_of(edit land: Land, change: Edit) -> Refusal? {
-  land.apply(change) catch refusal { return refusal }
-  none
-}
-
 fn best_time(start: Land, edits: [Edit], threads: Size) -> Duration {
   var best = 1h
   for _ in 0..5 {
     var land = copy start
-    began = Clock.monotonic()
-    _ = land.apply_all(edits, threads)
-    best = min(best, Clock.monotonic() - began)
+    best = min(best, harness.time_batch(edit land, edits, Limits { threads }).time)
   }
 
   best

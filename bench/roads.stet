@@ -5,9 +5,9 @@
 // `widen` adds a strip of each lot to the road, in batches. `rejoin` merges each lot into the road
 // and cuts it off again, one edit at a time. `cancel` gives slow batches a time limit. `slant`
 // bends a road's one long side at every lot, for roads of several slopes.
-import parcels { Area, Canceled, Deed, Edit, Land, Merge, Move, Parcel, Point, Split, Step }
+import parcels { Area, Deed, Edit, Land, Merge, Move, Parcel, Point, Split, Step }
 import random
-import tasks
+import ./harness { Limits, at }
 
 const road = -1
 
@@ -99,20 +99,10 @@ fn time_canceling(lots: Size) {
 
 // Gives a batch 100 ms, and checks that the map is just what the edits in its report give.
 fn run_out_of_time(title: Str, take land: Land, edits: [Edit]) {
-  var replayed = copy land
-  began = Clock.monotonic()
-  report = tasks.limit_waits(100ms, () => land.apply_all(edits)) catch Canceled(stop) {
-    stop.report
-  }
-
-  time = Clock.monotonic() - began
-
-  done = report.commit_order.size
-  if report.commit_order != List.filled_by(done, k => u32(k)) { panic("an old edit was left out") }
-  _ = plain_time(edit replayed, edits[..done])
-  if replayed.parcels() != land.parcels() { panic("the replay gave another map") }
-  Console.print("{title}: {done} of {edits.size} committed")
-  compare("{title}, against the limit", time, 100ms)
+  (batch, _) = harness.time_and_check(edit land, edits, Limits { time: 100ms })
+  if not batch.report.refused.is_empty() { panic("an edit was refused") }
+  Console.print("{title}: {batch.report.commit_order.size} of {edits.size} committed")
+  compare("{title}, against the limit", batch.time, 100ms)
 }
 
 fn time_slants(lots: Size) {
@@ -147,8 +137,6 @@ fn bending_time(lots: Size, rise: Int) -> Duration {
 }
 
 fn on_slant(k: Int, north: Int, rise: Int) -> Point { at(1000 * k, rise * k + north) }
-
-fn at(x: Int, y: Int) -> Point { Point { x: i32(x), y: i32(y) } }
 
 // Returns a road that runs due east, with a row of square lots to the north of it.
 fn street(lots: Size) -> Land {
@@ -185,9 +173,9 @@ fn rejoining(lots: [Int]) -> List<Edit> {
 }
 
 fn batch_time(edit land: Land, edits: [Edit]) -> Duration {
-  began = Clock.monotonic()
-  if not land.apply_all(edits).refused.is_empty() { panic("an edit was refused") }
-  Clock.monotonic() - began
+  batch = harness.time_batch(edit land, edits)
+  if batch.report.commit_order.size != edits.size { panic("an edit wasn't committed") }
+  batch.time
 }
 
 fn plain_time(edit land: Land, edits: [Edit]) -> Duration {
