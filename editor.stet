@@ -1,6 +1,6 @@
 // Makes one edit at a time, by following links from the parcel that it names. The map is changed in
 // place, and a log keeps what's needed to undo that until the edit is committed.
-part edits/checking, edits/merging, edits/moving, edits/splitting, refusal
+part edits/checking, edits/merging, edits/moving, edits/splitting, edits/stretches, refusal
 
 import ./checks { Area, Survey }
 import ./directory { ParcelId }

@@ -161,19 +161,19 @@ pub fn join<T: Cornered>(first: [T], second: [T], shared_edge: Int) -> (Run, Run
   var other_end = find_corner(second, first[start].corner()) else panic("an edge has its twin")
   var other_start = before(other_end, other_size)
   if first[end].corner() != second[other_start].corner() { panic("an edge has its twin") }
-  check_partial(start, end, other_start, other_end)
+  assert_partial(start, end, other_start, other_end)
   while first[before(start, size)].corner() == second[after(other_end, other_size)].corner() {
     invariant are_twins(first, start, end, second, other_start, other_end)
 
     (start, other_end) = (before(start, size), after(other_end, other_size))
-    check_partial(start, end, other_start, other_end)
+    assert_partial(start, end, other_start, other_end)
   }
 
   while first[after(end, size)].corner() == second[before(other_start, other_size)].corner() {
     invariant are_twins(first, start, end, second, other_start, other_end)
 
     (end, other_start) = (after(end, size), before(other_start, other_size))
-    check_partial(start, end, other_start, other_end)
+    assert_partial(start, end, other_start, other_end)
   }
 
   (kept, other_kept) =
@@ -182,7 +182,7 @@ pub fn join<T: Cornered>(first: [T], second: [T], shared_edge: Int) -> (Run, Run
   (kept, other_kept)
 }
 
-inline fn check_partial(start: Int, end: Int, other_start: Int, other_end: Int) {
+inline fn assert_partial(start: Int, end: Int, other_start: Int, other_end: Int) {
   if start == end or other_start == other_end {
     panic("no parcel shares its whole boundary with one other")
   }

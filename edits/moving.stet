@@ -40,9 +40,9 @@ pub fn Editor.move_corner(edit self, move: Move, listed: Slot, longs: [Long])
   while left.incoming != nowhere {
     invariant @store.own_area() == old @store.own_area() + gain(move, left.previous, start.next)
 
-    if left.incoming == slot { return check_adjoining(left, start) }
+    if left.incoming == slot { return assert_adjoining(left, start) }
     neighbor = @move_in_neighbor(move, left.incoming, longs)
-    check_adjoining(left, neighbor)
+    assert_adjoining(left, neighbor)
     left = neighbor
   }
 
@@ -52,7 +52,7 @@ pub fn Editor.move_corner(edit self, move: Move, listed: Slot, longs: [Long])
     invariant @store.own_area() == old @store.own_area() + gain(move, left.previous, right.next)
 
     neighbor = @move_in_neighbor(move, right.outgoing, longs)
-    check_adjoining(neighbor, right)
+    assert_adjoining(neighbor, right)
     right = neighbor
   }
 
@@ -66,7 +66,7 @@ spec fn gain(move: Move, previous: Point, next: Point) -> Int {
 
 // `second` is the next wedge counterclockwise, so its outgoing edge is the twin of the incoming
 // one.
-inline fn check_adjoining(first: Wedge, second: Wedge) {
+inline fn assert_adjoining(first: Wedge, second: Wedge) {
   if first.previous != second.next { panic("an edge has its twin") }
 }
 
@@ -160,66 +160,13 @@ fn Editor.move_in_stretch(edit self, move: Move, parcel: Long, position: Int, k:
 
   @check_long(Sweep(wedge.previous, move.from, move.to, wedge.next), parcel)
   @store.move(slot, k, move.from, move.to)
-  @check_box(parcel, position, move.to)
+  @note_moved_corner(parcel, position, move.to)
   if k == 0 {
     @store.move(earlier_slot, previous + 1, move.from, move.to)
-    @check_box(parcel, earlier, move.to)
+    @note_moved_corner(parcel, earlier, move.to)
   }
 
   wedge
-}
-
-// Notes a stretch whose corner has just been moved, if it needs a new box or lane.
-fn Editor.check_box(edit self, parcel: Long, position: Int, moved: Point) {
-  slot = parcel.stretches[position]
-  if not parcel.suits(position, moved, @store.piece(slot).sides) { @misfits.push(slot) }
-}
-
-fn Editor.check_long(edit self, sweep: Sweep, parcel: Long) fails Refusal | OutOfReach {
-  claim @store.has_only_claimed_since(old @store)
-
-  if sweep.folds() { fail Refusal.would_overlap }
-
-  @store.effort += parcel.boxes.size
-  var outside = 0
-  for position, box in parcel.boxes {
-    if not box.meets(sweep.box) { continue }
-    if parcel.lanes.get(position) is some(lane) and sweep.misses(lane) { continue }
-    @store.claim(parcel.stretches[position])
-    sides = @store.piece(parcel.stretches[position]).sides[..]
-    var start_beyond = sweep.beyond(sides[0].start)
-    for k in 1..sides.size {
-      (start, end) = (sides[k - 1].start, sides[k].start)
-      end_beyond = sweep.beyond(end)
-      if start_beyond & end_beyond == 0 and start != sweep.previous and end != sweep.next {
-        if sweep.clashes(start, end) { fail Refusal.would_overlap }
-      }
-
-      outside |= start_beyond | end_beyond
-      start_beyond = end_beyond
-    }
-  }
-
-  if outside == 0 and sweep.added_area() + @doubled_area(parcel) <= 0 { fail Refusal.would_overlap }
-}
-
-fn Editor.doubled_area(edit self, parcel: Long) -> i128 fails OutOfReach {
-  claim @store.has_only_claimed_since(old @store)
-
-  piece.doubled_area(@boundary(parcel))
-}
-
-// Claims each stretch of a long parcel, and returns all of its sides.
-fn Editor.boundary(edit self, parcel: Long) -> List<Side> fails OutOfReach {
-  claim @store.has_only_claimed_since(old @store)
-
-  var sides = List<Side>()
-  for slot in parcel.stretches {
-    @store.claim(slot)
-    sides.extend(@store.piece(slot).edges())
-  }
-
-  sides
 }
 
 // A corner of the outline, between the corners `a` and `b`, may only slide along a straight

@@ -109,18 +109,8 @@ pub fn Editor.add_corner(edit self, slot: Slot, k: Int, point: Point, longs: [Lo
   if inward == 0 { return }
 
   // If the piece that's being split is a stretch, it's about to get a new lane anyway.
-  @check_lane(across, point, longs)
+  @note_bend(across, point, longs)
   if inward > 0 { @check_bend(slot, k, longs) } else { @check_bend(across, twin, longs) }
-}
-
-// Notes a stretch whose new corner is outside its lane.
-fn Editor.check_lane(edit self, slot: Slot, corner: Point, longs: [Long]) {
-  listed = @store.piece(slot).long
-  if listed == nowhere { return }
-  parcel = longs[listed.index()]
-  if parcel.lanes.is_empty() { return }
-  @store.effort += parcel.stretches.size
-  if not parcel.lanes[parcel.position_of(slot)].has(corner) { @misfits.push(slot) }
 }
 
 // Checks that a parcel is still simple and counterclockwise, now that this piece's edge k is bent.
