@@ -393,14 +393,14 @@ test "bending a road of any slope and width reads about as much as if it ran due
 test "a road only has lanes while it has a long slanted side" {
   road = Highway { lots: 2000, step: at(1000, 1000), width: 5000 }
   var mesh = loading.link(road.parcels()), crew = Crew()
-  expect not road_of(mesh).lanes.is_empty()
+  expect road_of(mesh).has_lanes()
 
   _ = crew.run(edit mesh, List.filled_by(1999, k => road.cut(k + 1)), 2)
-  expect road_of(mesh).lanes.is_empty()
+  expect not road_of(mesh).has_lanes()
 
   // This cut runs the length of the road, just south of the bent side.
   mesh.apply(split(-1, road.at(2000, -10), road.at(0, -10), -4))
-  expect not road_of(mesh).lanes.is_empty()
+  expect road_of(mesh).has_lanes()
   expect_sound(mesh)
 }
 

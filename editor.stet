@@ -67,8 +67,8 @@ pub type Editor {
   pub store: Store = Store(),
   pub stretch_size: Size,  // The number of edges that a new stretch gets.
 
-  // Stretches whose boxes or lanes an edit has left too small or too large, and pieces that it has
-  // made too long.
+  // Stretches whose envelopes an edit has left too small or too large, and pieces that it has made
+  // too long.
   pub misfits: List<Slot> = [],
   pub crowded: List<Slot> = [],
 

@@ -21,7 +21,7 @@ data Reading {
   area_owed: i128 = 0,  // This has been taken out of pieces, and not yet laid out again.
 }
 
-data Unread { id: ParcelId, box: Bounds, lane: Lane? }
+data Unread { id: ParcelId, envelope: Envelope }
 
 // Returns a parcel's boundary. If it's all one piece, that has to be claimed already.
 fn Mesh.read(
@@ -59,7 +59,7 @@ fn Mesh.read(
       @read_piece(stretch, edit reading, edit edges)
     } else {
       edges.push(@stand_in(stretch, u32(reading.unread.size)))
-      reading.unread.push(Unread { id, box: parcel.boxes[k], lane: parcel.lanes.get(k) })
+      reading.unread.push(Unread { id, envelope: parcel.envelope(k) })
     }
   }
 
@@ -117,8 +117,7 @@ fn Mesh.lay_out(
 ) -> ignorable Slot fails OutOfReach {
   first_unread = edges.find_where(edge => edge.across == unread)
   if edges.size <= @editor.most_sides_in_piece() and first_unread is none {
-    slot = @write_piece(edges, edges[0].start, nowhere)
-    reading.area_owed -= @editor.store.piece(slot).doubled_area()
+    slot = @write_piece(edges, edges[0].start, nowhere, edit reading)
     @list(id, slot)
     return slot
   }
@@ -130,32 +129,45 @@ fn Mesh.lay_out(
 
   current = @directory.get(id)
   listed = if current.is_long() { current } else { @allocate_long() }
-  var parcel = Long {}, kept_lanes = List<Lane?>(), start = 0, last = nowhere
-  while start < edges.size {
-    if edges[start].across == unread {
-      (slot, kept) = (edges[start].home, reading.unread[edges[start].place])
-      if kept.id != id { @hand_over(slot, listed) }
-      parcel.add(slot, kept.box)
-      kept_lanes.push(kept.lane)
-      start += 1
-    } else {
-      end = stretch_end(edges, start, @editor.stretch_size)
-      slot = @write_piece(edges[start..end], edges[end % edges.size].start, listed)
-      reading.area_owed -= @editor.store.piece(slot).doubled_area()
-      parcel.add(slot, long.box_for(@editor.store.piece(slot).sides))
-      kept_lanes.push(none)
-      if start <= last_edge < end { last = slot }
-      start = end
-    }
-  }
-
+  var (parcel, last) = @write_stretches(id, listed, edges, last_edge, edit reading)
   if needs_lanes(edges, reading, parcel.boxes) {
-    for k, slot in parcel.stretches { parcel.lanes.push(kept_lanes[k] else @new_lane(slot)) }
+    @add_missing_lanes(edit parcel)
+  } else {
+    parcel.remove_lanes()
   }
 
   @longs.set(listed, parcel)
   @list(id, listed)
   last
+}
+
+// Writes the edges that were read as stretches of `listed`, and chains them with the unread ones.
+// Also returns the stretch that has edge `wanted`, if that was read.
+fn Mesh.write_stretches(
+  edit self,
+  id: ParcelId,
+  listed: Slot,
+  edges: [Edge],
+  wanted: Int,
+  edit reading: Reading,
+) -> (Long, Slot) fails OutOfReach {
+  var parcel = Long(), start = 0, found = nowhere
+  while start < edges.size {
+    if edges[start].across == unread {
+      (slot, kept) = (edges[start].home, reading.unread[edges[start].place])
+      if kept.id != id { @hand_over(slot, listed) }
+      parcel.add(slot, kept.envelope)
+      start += 1
+    } else {
+      end = stretch_end(edges, start, @editor.stretch_size)
+      slot = @write_piece(edges[start..end], edges[end % edges.size].start, listed, edit reading)
+      parcel.add(slot, Envelope(@editor.store.piece(slot).sides, has_lane: false))
+      if start <= wanted < end { found = slot }
+      start = end
+    }
+  }
+
+  (parcel, found)
 }
 
 // An ordinary side of a road meets the boxes of a few stretches, on both sides of it.
@@ -167,7 +179,7 @@ fn needs_lanes(edges: [Edge], reading: Reading, boxes: [Bounds]) -> Bool {
   var longest: Bounds? = none
   for k, edge in edges {
     // A stretch that had no lane has no such edge, wherever its ends are.
-    if edge.across == unread and reading.unread[edge.place].lane is none { continue }
+    if edge.across == unread and reading.unread[edge.place].envelope.lane is none { continue }
     box = Bounds.of(edge.start, edges[geometry.after(k, edges.size)].start)
     is_slanted = box.width() > 0 and box.height() > 0
     if is_slanted and box.length() > (longest?.length() else 0) { longest = box }
@@ -176,9 +188,13 @@ fn needs_lanes(edges: [Edge], reading: Reading, boxes: [Bounds]) -> Bool {
   longest is some(slant) and boxes.count(box => box.meets(slant)) > most_boxes_near_a_side
 }
 
-fn Mesh.new_lane(edit self, stretch: Slot) -> Lane fails OutOfReach {
-  @editor.store.claim(stretch)
-  Lane(@editor.store.piece(stretch).sides)
+fn Mesh.add_missing_lanes(edit self, edit parcel: Long) fails OutOfReach {
+  for position in 0..parcel.stretches.size {
+    if parcel.envelope(position).lane is not none { continue }
+    stretch = parcel.stretches[position]
+    @editor.store.claim(stretch)
+    parcel.set_lane(position, Lane(@editor.store.piece(stretch).sides))
+  }
 }
 
 // Younger edits can go on holding an unread stretch, unless it now belongs to another parcel.
@@ -189,7 +205,8 @@ fn Mesh.hand_over(edit self, stretch: Slot, listed: Slot) fails OutOfReach {
 
 // Stores edges that lead to the corner `end`, as a stretch of `long`, or as a whole parcel if
 // that's nowhere. Returns the piece.
-fn Mesh.write_piece(edit self, edges: [Edge], end: Point, long: Slot) -> Slot fails OutOfReach {
+fn Mesh.write_piece(edit self, edges: [Edge], end: Point, long: Slot, edit reading: Reading) -> Slot
+    fails OutOfReach {
   slot = @slot_for(edges[edges.size / 2])
   edit store = @editor.store
   store.set_long(slot, long)
@@ -199,6 +216,7 @@ fn Mesh.write_piece(edit self, edges: [Edge], end: Point, long: Slot) -> Slot fa
   }
 
   if long != nowhere { store.push(slot, Side { start: end, across: nowhere }) }
+  reading.area_owed -= store.piece(slot).doubled_area()
 
   for k, edge in edges {
     if edge.home == slot or edge.across == nowhere { continue }
@@ -231,8 +249,8 @@ fn Mesh.slot_for(edit self, edge: Edge) -> Slot fails OutOfReach {
   slot
 }
 
-// Gives new boxes and lanes to the stretches that no longer suit theirs, after the edit in hand.
-fn Mesh.refit_boxes(edit self) {
+// Gives new envelopes to the stretches that no longer suit theirs, after the edit in hand.
+fn Mesh.refit_envelopes(edit self) {
   while @editor.misfits.pop() is some(stretch) {
     moved = @editor.store.piece(stretch)
     @longs.refit(moved.long, stretch, moved.sides)

@@ -1,37 +1,44 @@
 // A parcel with many corners, such as a road, is stored as a chain of short pieces, which are its
 // *stretches*. An edit only reads the stretches near it.
+import ./envelope { Envelope }
 import ./geometry { Bounds, Point }
 import ./lane { Lane }
 import ./piece { Side, Slot }
 
-// The stretches are in order around the parcel, and there are at least two. Each lies wholly
-// inside its box. If the parcel has a long slanted side, each has a lane too, and otherwise none
-// does.
-pub data Long { stretches: List<Slot> = [], boxes: List<Bounds> = [], lanes: List<Lane> = [] }
-
-// Returns a box for a stretch, with room for its corners to move a little.
-pub fn box_for(sides: [Side]) -> Bounds {
-  claim every side in sides { result.holds(side.start) }
-
-  box = piece.bounds(sides)
-  box.widened(box.length().ceil_div(sides.size))
+// The stretches are in order around the parcel, and there are at least two. Each has an envelope.
+// If the parcel has a long slanted side, those all have lanes, and otherwise none does.
+//
+// An edit runs through all of the slots or all of the boxes, so each has its own list. With one
+// list of records, bending a road took a tenth longer.
+pub type Long {
+  pub readonly stretches: List<Slot> = [],
+  pub readonly boxes: List<Bounds> = [],
+  lanes: List<Lane?> = [],  // This ends at the last lane, so a parcel with none is cheap to copy.
 }
+  claim @stretches.size == @boxes.size
 
-// Whether a stretch may keep its box and its lane, now that it has a corner at `moved`. If either
-// is much larger than a new one, edits would read the stretch for nothing.
-pub fn Long.suits(self, position: Int, moved: Point, sides: [Side]) -> Bool {
-  if @lanes.get(position) is some(lane) {
-    if not lane.has(moved) or lane.reach > 2 * Lane(sides).reach { return false }
-  }
+pub fn Long.new() -> Long { Long {} }
 
-  (box, fresh) = (@boxes[position], box_for(sides))
-  box.has(moved) and box.width() <= 2 * fresh.width() and box.height() <= 2 * fresh.height()
-}
-
-pub fn Long.add(edit self, stretch: Slot, box: Bounds) {
+pub inline fn Long.add(edit self, stretch: Slot, envelope: Envelope) {
   @stretches.push(stretch)
-  @boxes.push(box)
+  @boxes.push(envelope.box)
+  if envelope.lane is some(lane) { @set_lane(@stretches.size - 1, lane) }
 }
+
+pub inline fn Long.envelope(self, position: Int) -> Envelope {
+  Envelope {
+    box: @boxes[position],
+    lane: if position < @lanes.size { @lanes[position] } else { none },
+  }
+}
+
+pub inline fn Long.set_lane(edit self, position: Int, lane: Lane) {
+  while @lanes.size <= position { @lanes.push(none) }
+  @lanes[position] = lane
+}
+
+pub fn Long.has_lanes(self) -> Bool { not @lanes.is_empty() }
+pub fn Long.remove_lanes(edit self) { @lanes = [] }
 
 pub fn Long.position_of(self, stretch: Slot) -> Int {
   @stretches.find(stretch) else panic("a long parcel lists each of its stretches")
@@ -93,13 +100,14 @@ pub fn Longs.set(edit self, listed: Slot, take parcel: Long) {
   @all[listed.index()] = parcel
 }
 
-// Gives a stretch a new box, and a new lane if it has one, to suit these sides.
+// Gives a stretch a new envelope, to suit these sides.
 pub fn Longs.refit(edit self, listed: Slot, stretch: Slot, sides: [Side]) {
   @keep_original(listed.index())
   edit parcel = @all[listed.index()]
   position = parcel.position_of(stretch)
-  parcel.boxes[position] = box_for(sides)
-  if not parcel.lanes.is_empty() { parcel.lanes[position] = Lane(sides) }
+  fresh = parcel.envelope(position).refitted(sides)
+  parcel.boxes[position] = fresh.box
+  if fresh.lane is some(lane) { parcel.set_lane(position, lane) }
 }
 
 fn Longs.keep_original(edit self, index: Size) {

@@ -18,12 +18,9 @@ fn scribble(edit longs: Longs, edit rng: Rng) {
       longs.refit(Slot.of_long(index), stretch, any_sides(edit rng))
     } else {
       listed = if index < longs.all.size { Slot.of_long(index) } else { longs.add() }
-      sides = any_sides(edit rng)
-      longs.set(listed, Long {
-        stretches: [stretch],
-        boxes: [box_for(sides)],
-        lanes: [Lane(sides)],
-      })
+      var parcel = Long()
+      parcel.add(stretch, Envelope(any_sides(edit rng), has_lane: true))
+      longs.set(listed, parcel)
     }
   }
 }

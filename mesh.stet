@@ -4,6 +4,7 @@ part edits/deeds, edits/long_parcels, journal, layout, reading_back
 import parallel
 import ./directory { Directory, ParcelId }
 import ./editor { Deed, Edit, Editor, Merge, Move, Refusal, Split, Step }
+import ./envelope { Envelope }
 import ./geometry { Bounds, Point }
 import ./lane { Lane }
 import ./long { Long, Longs }
@@ -93,7 +94,7 @@ pub fn Mesh.apply_as(edit self, stamp: Stamp, change: Edit) fails Refusal {
     fail reason
   }
 
-  @refit_boxes()
+  @refit_envelopes()
   @editor.store.commit()
 }
 
@@ -236,6 +237,6 @@ fn Mesh.allocate_long(edit self) -> Slot {
 }
 
 fn Mesh.free_long(edit self, listed: Slot) {
-  @longs.set(listed, Long {})
+  @longs.set(listed, Long())
   @free(listed)
 }

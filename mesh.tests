@@ -57,11 +57,12 @@ fn checked_pieces(mesh: Mesh, id: ParcelId, listed: Slot) -> List<Slot> {
     // However it was made, a parcel has about as many stretches as when it's loaded, with boxes
     // about as small. Those two decide how long an edit of it takes.
     expect 4 * stretch.edges().size >= 3 * mesh.editor.stretch_size
-    (box, fresh) = (parcel.boxes[k], long.box_for(stretch.sides))
+    (box, fresh) = (parcel.boxes[k], Envelope(stretch.sides, has_lane: false).box)
     expect box.width() <= 5 * fresh.width() and box.height() <= 5 * fresh.height()
-    if parcel.lanes.is_empty() { continue }
-    expect stretch.sides.all(side => parcel.lanes[k].has(side.start))
-    expect parcel.lanes[k].reach <= 3 * Lane(stretch.sides).reach
+    expect (parcel.envelope(k).lane is not none) == parcel.has_lanes()
+    lane = parcel.envelope(k).lane else continue
+    expect stretch.sides.all(side => lane.has(side.start))
+    expect lane.reach <= 3 * Lane(stretch.sides).reach
   }
 
   parcel.stretches
@@ -81,7 +82,7 @@ test "a journal and the store's log take back any run of edits" (seed: Int) {
       // A refused edit may leave its changes half made, so each is tried on a copy.
       var next = copy mesh
       next.attempt(rough_edit(edit rng, mesh.parcels(), id_count: 7)) catch _ { continue }
-      next.refit_boxes()
+      next.refit_envelopes()
       mesh = next
     }
 

@@ -47,7 +47,7 @@ fn Mesh.carry_out(edit self, deed: Deed) fails Refusal | OutOfReach {
     invariant Mesh.finish_layout returned _ or @own_area() == old @own_area()
 
     @attempt_step(step) catch Refusal(reason) { fail Refusal.at_step(k, reason.cause()) }
-    @refit_boxes()
+    @refit_envelopes()
     if @editor.has_crowded_much(already_crowded) { @divide_newly_crowded(already_crowded) }
   }
 

@@ -11,7 +11,7 @@ fn Editor.check_long(edit self, sweep: Sweep, parcel: Long) fails Refusal | OutO
   var outside = 0
   for position, box in parcel.boxes {
     if not box.meets(sweep.box) { continue }
-    if parcel.lanes.get(position) is some(lane) and sweep.misses(lane) { continue }
+    if parcel.envelope(position).lane is some(lane) and sweep.misses(lane) { continue }
     @store.claim(parcel.stretches[position])
     sides = @store.piece(parcel.stretches[position]).sides[..]
     var start_beyond = sweep.beyond(sides[0].start)
@@ -49,18 +49,19 @@ fn Editor.boundary(edit self, parcel: Long) -> List<Side> fails OutOfReach {
   sides
 }
 
-// Notes a stretch whose corner has just been moved, if it needs a new box or lane.
+// Notes a stretch whose corner has just been moved, if it needs a new envelope.
 fn Editor.note_moved_corner(edit self, parcel: Long, position: Int, moved: Point) {
-  slot = parcel.stretches[position]
-  if not parcel.suits(position, moved, @store.piece(slot).sides) { @misfits.push(slot) }
+  (slot, envelope) = (parcel.stretches[position], parcel.envelope(position))
+  if not envelope.has(moved) or envelope.is_loose(@store.piece(slot).sides) { @misfits.push(slot) }
 }
 
-// Notes a stretch whose new corner is outside its lane.
+// The same, for a piece that has just been bent. A bend is in its side's box, so it can only leave
+// a lane.
 fn Editor.note_bend(edit self, slot: Slot, corner: Point, longs: [Long]) {
   listed = @store.piece(slot).long
   if listed == nowhere { return }
   parcel = longs[listed.index()]
-  if parcel.lanes.is_empty() { return }
+  if not parcel.has_lanes() { return }
   @store.effort += parcel.stretches.size
-  if not parcel.lanes[parcel.position_of(slot)].has(corner) { @misfits.push(slot) }
+  if not parcel.envelope(parcel.position_of(slot)).has(corner) { @misfits.push(slot) }
 }
