@@ -11,7 +11,7 @@
 import ./editor { Edit, Refusal }
 import ./mesh { Mesh, Parcel }
 import ./piece { Stamp }
-import ./plan as planning { Job, Plan, no_strip }
+import ./plan as planning { Plan, no_strip }
 import ./referee { Age, Referee, Refused, Report, Standing }
 import ./worker { Worker }
 
@@ -127,7 +127,7 @@ fn run_round(
   (first_age, first_stamp) = (referee.finished, mesh.take_stamps(edits.size))
   plan.make(edit mesh, edits, workers.size)
   run_workers(edit mesh, edit workers, plan, edits, first_stamp, should_go_on)
-  record_first_tries(edit referee, plan.jobs, workers)
+  record_first_tries(edit referee, plan.strips, workers)
 
   while referee.next_retry() is some(age) {
     invariant retry.calls.size
@@ -187,21 +187,21 @@ fn retry(edit mesh: Mesh, edit referee: Referee, stamp: Stamp, change: Edit) {
 }
 
 // Has the referee take on a round's edits, as the workers have left them.
-fn record_first_tries(edit referee: Referee, jobs: [Job], workers: [Worker]) {
+fn record_first_tries(edit referee: Referee, strips: [u8], workers: [Worker]) {
   spec first = old referee.standings.size
 
-  claim referee.standings.size == first + jobs.size and referee.finished == old referee.finished
+  claim referee.standings.size == first + strips.size and referee.finished == old referee.finished
 
   // An edit stands as its worker reports. If it has none, it doesn't stand as made.
   claim every each in workers { are_recorded(referee, first, workers, each.queue) }
-  claim every k in 0..jobs.size {
+  claim every k in 0..strips.size {
     if referee.standings[first + k] is :made { is_reported(workers, k, :made) }
   }
 
   first_age = referee.standings.size
-  referee.admit(jobs.size)
-  for k, job in jobs {
-    if job.strip == no_strip {
+  referee.admit(strips.size)
+  for k, strip in strips {
+    if strip == no_strip {
       referee.record(Age(first_age + k), :refused(:no_such_parcel))
     }
   }
@@ -237,13 +237,13 @@ fn run_workers(
   should_go_on: fn() -> Bool,
 ) {
   // Each edit that starts in the map goes to exactly one worker.
-  claim every k, job in plan.jobs {
-    if job.strip < mesh.strips.count() {
+  claim every k, strip in plan.strips {
+    if strip < mesh.strips.count() {
       any each in workers { each.has(k) }
     }
   }
 
-  claim every k in 0..plan.jobs.size {
+  claim every k in 0..plan.strips.size {
     every j in 0..workers.size {
       every i in 0..j { not (workers[i].has(k) and workers[j].has(k)) }
     }
@@ -258,7 +258,7 @@ fn run_workers(
   }
 
   workers.parallel_each((k, edit each) => {
-    each.take_on(plan.jobs, borders[k], borders[k + 1], first_stamp)
+    each.take_on(plan.strips, borders[k], borders[k + 1], first_stamp)
     each.work_shift(edits, plan, first_stamp, mesh.longs.all)
   })
 
@@ -275,8 +275,8 @@ fn run_workers(
     whole.crowded.append(each.editor.crowded.take())
   }
 
-  prove every k, job in plan.jobs {
-    if job.strip < mesh.strips.count() { workers[band_of(borders, job.strip)].has(k) }
+  prove every k, strip in plan.strips {
+    if strip < mesh.strips.count() { workers[band_of(borders, strip)].has(k) }
   }
 }
 

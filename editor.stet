@@ -7,7 +7,7 @@ import ./directory { ParcelId }
 import ./geometry { Point, after, before }
 import ./long { Long }
 import ./piece { Piece, Side, Slot, nowhere }
-import ./plan { Clause, Job }
+import ./plan { Job }
 import ./proofs/area { swept }
 import ./ring { Cornered, End, Run }
 import ./store { OutOfReach, Saved, Store }
@@ -45,6 +45,18 @@ pub inline fn as_step(change: Edit) -> Step? {
 
 pub fn clause_count(deed: Deed) -> Size { deed.surveys.size + deed.steps.size + deed.areas.size }
 
+// A survey or an area is a check of one parcel.
+pub type Clause = step(Step) | check(ParcelId)
+
+// A deed has its surveys, then its steps, and then its areas. A plain edit is its own only clause.
+pub inline fn clause_at(change: Edit, place: Int) -> Clause {
+  :deed(deed) = change else return :step(as_step(change) else panic("a plain edit is a step"))
+  (first_step, first_area) = (deed.surveys.size, deed.surveys.size + deed.steps.size)
+  if place < first_step { return :check(deed.surveys[place].parcel) }
+  if place < first_area { return :step(deed.steps[place - first_step]) }
+  :check(deed.areas[place - first_area].parcel)
+}
+
 // An edit's *work* is about how long it takes: one for each clause, and never less than one.
 fn work_of(change: Edit) -> Size {
   if change is :deed(deed) { max(clause_count(deed.value), 1) } else { 1 }
@@ -76,10 +88,9 @@ pub type Editor {
   pub most_crowding: Size = 1024,
 }
 
-// Makes an edit in a worker's region, or fails partway through it. `job` has the slots of the
-// parcels that it names, or for a deed, `clauses` has. Only the whole map can change how a long
-// parcel is laid out.
-pub inline fn Editor.attempt(edit self, change: Edit, job: Job, clauses: [Clause], longs: [Long])
+// Makes an edit in a worker's region, or fails partway through it. `jobs` has the slots of the
+// parcels that it names. Only the whole map can change how a long parcel is laid out.
+pub inline fn Editor.attempt(edit self, change: Edit, jobs: [Job], longs: [Long])
     fails Refusal | OutOfReach {
   // A worker's edit reads no piece that it hasn't claimed.
   claim never uses Store.peek
@@ -89,15 +100,15 @@ pub inline fn Editor.attempt(edit self, change: Edit, job: Job, clauses: [Clause
   claim if succeeds { @store.own_area() == old @store.own_area() }
 
   match change {
-    :split(split) => @split_within_lanes(split, job, longs)
-    :merge(_) => @merge_pieces(job.first, job.second)
-    :move_corner(move) => @move_within_boxes(move, job.first, longs)
-    :deed(deed) => @attempt_deed(deed.value, clauses, longs)
+    :split(split) => @split_within_lanes(split, jobs[0], longs)
+    :merge(_) => @merge_pieces(jobs[0].first, jobs[0].second)
+    :move_corner(move) => @move_within_boxes(move, jobs[0].first, longs)
+    :deed(deed) => @attempt_deed(deed.value, jobs, longs)
   }
 }
 
 // A worker only changes pieces, so the store's log is enough to undo all of the steps.
-fn Editor.attempt_deed(edit self, deed: Deed, clauses: [Clause], longs: [Long])
+fn Editor.attempt_deed(edit self, deed: Deed, jobs: [Job], longs: [Long])
     fails Refusal | OutOfReach {
   claim if succeeds { @store.own_area() == old @store.own_area() }
 
@@ -117,22 +128,22 @@ fn Editor.attempt_deed(edit self, deed: Deed, clauses: [Clause], longs: [Long])
   claim if fails Refusal(:at_step(position, _)) { Editor.attempt_step.calls.size == position + 1 }
 
   (first_step, first_area) = (deed.surveys.size, deed.surveys.size + deed.steps.size)
-  @check_surveys(deed, k => clauses[k].job.first, longs)
+  @check_surveys(deed, k => jobs[k].first, longs)
   already_crowded = @crowded.size
   for k, step in deed.steps {
     if @has_crowded_much(already_crowded) { fail OutOfReach {} }
-    @attempt_step(step, clauses[first_step + k].job, longs) catch Refusal(reason) {
+    @attempt_step(step, jobs[first_step + k], longs) catch Refusal(reason) {
       fail Refusal.at_step(k, reason.cause())
     }
   }
 
-  @check_areas(deed.areas, k => clauses[first_area + k].job.first, longs)
+  @check_areas(deed.areas, k => jobs[first_area + k].first, longs)
 }
 
 fn Editor.attempt_step(edit self, step: Step, job: Job, longs: [Long]) fails Refusal | OutOfReach {
   claim if succeeds { @store.own_area() == old @store.own_area() }
 
-  if job.first == nowhere or job.second == nowhere { fail Refusal.no_such_parcel }
+  if job.lacks_slot() { fail Refusal.no_such_parcel }
   match step {
     :split(split) => @split_within_lanes(split, job, longs)
     :merge(_) => @merge_pieces(job.first, job.second)

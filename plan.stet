@@ -4,7 +4,7 @@
 // So claiming that piece claims the id.
 import parallel
 import ./directory { ParcelId }
-import ./editor { Deed, Edit, Step }
+import ./editor { Clause, Deed, Edit }
 import ./mesh { Mesh }
 import ./piece { Slot, max_strips, nowhere }
 import ./referee { Standing }
@@ -12,173 +12,109 @@ import ./referee { Standing }
 // No worker is lent this strip. It's for the edits that name a parcel which can't exist.
 pub const no_strip: u8 = max_strips
 
-pub type Kind = split | merge | move_corner | check | deed
+pub type Kind = split | merge | move_corner | check
 
-// The slots of the parcels that an edit or a clause names, and the strip that it starts in. A move
-// or a check names the same parcel twice. A deed names none itself.
+// What has been looked up for one clause. A move or a check names the same parcel twice.
 pub data Job {
+  first_id: ParcelId,
+  second_id: ParcelId,
   first: Slot = nowhere,
   second: Slot = nowhere,
+  owner: u32,  // This is its edit's place in the round.
+  kind: Kind,
   strip: u8 = no_strip,
-  kind: Kind = :merge,
 }
+
+inline fn Job.new(owner: u32, clause: Clause) -> Job {
+  (kind, first_id, second_id) = match clause {
+    :step(:split(split)) => (Kind.split, split.parcel, split.new_parcel)
+    :step(:merge(merge)) => (Kind.merge, merge.parcel, merge.absorbed)
+    :step(:move_corner(move)) => (Kind.move_corner, move.parcel, move.parcel)
+    :check(id) => (Kind.check, id, id)
+  }
+
+  Job { kind, owner, first_id, second_id }
+}
+
+pub inline fn Job.lacks_slot(self) -> Bool { (@first == nowhere) | (@second == nowhere) }
 
 // The lists are kept from one round to the next, so that their memory is used again.
 pub type Plan {
-  pub readonly jobs: List<Job> = [],
-  names: List<Names> = [],
+  // Edit k has the jobs from `starts[k]` up to `starts[k + 1]`, and starts in `strips[k]`.
+  jobs: List<Job> = [],
+  starts: List<u32> = [],
+  pub readonly strips: List<u8> = [],
+
+  deeds: List<u32> = [],  // The places of the edits that are deeds.
   picked: List<u32> = [],
-
-  // The deeds' surveys, steps and areas, all in order. Edit k has those from `starts[k]` up to
-  // `starts[k + 1]`.
-  clauses: List<Clause> = [],
-  starts: List<Size> = [],
 }
-
-data Names { first: ParcelId = 0, second: ParcelId = 0 }
-
-pub type Clause { pub readonly job: Job = Job {}, names: Names = Names {} }
 
 pub fn Plan.new() -> Plan { Plan {} }
 
-// The round has to have a deed in it.
-pub inline fn Plan.clauses_of(self, k: Int) -> [Clause] { @clauses[@starts[k]..@starts[k + 1]] }
+// A deed has one for each of its surveys, steps and areas, in that order.
+pub inline fn Plan.jobs_of(self, k: Int) -> [Job] { @jobs[@starts[k]..@starts[k + 1]] }
+
+pub inline fn Plan.prefetch_jobs(self, k: Int) { @jobs.prefetch(@starts[k]) }
 
 // How many lookups are on their way from memory at once.
 const lead = 16
 
 pub fn Plan.make(edit self, edit mesh: Mesh, edits: [Edit], thread_count: Size) {
-  @jobs.grow_to(edits.size, Job {})
-  @jobs.truncate(edits.size)
-  @names.grow_to(edits.size, Names {})
+  @make_room(edits)
+  starts = @starts[..edits.size + 1]
   edit jobs = @jobs[..]
-  edit names = @names[..edits.size]
-  share = edits.size.ceil_div(thread_count)
-  parallel.each_index(edits.size.ceil_div(share), part => {
-    look_up(
-      mesh,
-      edits.chunk_up_to(part, share),
-      edit jobs.chunk_up_to(part, share),
-      edit names.chunk_up_to(part, share),
-    )
+  share = jobs.size / thread_count + 1
+  parallel.each_index(jobs.size.ceil_div(share), part => {
+    look_up(mesh, edits, starts, part * share, edit jobs.chunk_up_to(part, share))
   })
 
-  if jobs.any(job => job.kind is :deed) {
-    @look_up_clauses(mesh, edits, share)
-  } else {
-    @clauses.clear()
-  }
-
   @reserve_ids(edit mesh)
+  @choose_strips(edits.size)
 }
 
-// An id that isn't listed yet may be given out by a split, so those edits are taken in order. So
-// are all deeds.
-fn Plan.reserve_ids(edit self, edit mesh: Mesh) {
-  pick(@jobs.size, k => (@jobs[k].first == nowhere) | (@jobs[k].second == nowhere), edit @picked)
-  for turn, k in @picked {
-    if @picked.get(turn + 2 * lead) is some(later) { @names.prefetch(later) }
-    if @picked.get(turn + lead) is some(later) { mesh.directory.prefetch(@names[later].second) }
-
-    if @jobs[k].kind is :deed {
-      @jobs[k].strip = reserve_for_deed(edit mesh, edit @clauses, @starts[k], @starts[k + 1])
+// Gives each edit its place in `jobs`, which `look_up` then fills.
+fn Plan.make_room(edit self, edits: [Edit]) {
+  @starts.grow_to(edits.size + 1, 0)
+  @deeds.clear()
+  var count: Size = 0
+  for k, change in edits {
+    if change is :deed(deed) {
+      @deeds.push(u32(k))
+      count += editor.clause_count(deed.value)
     } else {
-      reserve_for(edit mesh, edit @jobs[k], @names[k])
+      count += 1
     }
+
+    @starts[k + 1] = u32(count)
   }
+
+  @jobs.grow_to(count, Job(0, :check(0)))
+  @jobs.truncate(count)
 }
 
-// Returns the strip that the deed starts in. If no clause has one, any worker will do.
-inline fn reserve_for_deed(edit mesh: Mesh, edit clauses: [Clause], start: Int, end: Int) -> u8 {
-  var strip = no_strip
-  for k in start..end {
-    if clauses.get(k + lead) is some(later) { mesh.directory.prefetch(later.names.second) }
-
-    edit clause = clauses[k]
-    reserve_for(edit mesh, edit clause.job, clause.names)
-    if strip == no_strip { strip = clause.job.strip }
-  }
-
-  if strip == no_strip { 0 } else { strip }
-}
-
-inline fn reserve_for(edit mesh: Mesh, edit job: Job, names: Names) {
-  // An id that has only been listed since the round began has a vacant piece, so it isn't long.
-  if job.first == nowhere {
-    job.first = mesh.directory.get(names.first)
-    job.strip = u8(job.first.strip())
-  }
-
-  if job.first != nowhere and job.second == nowhere {
-    job.second = if job.kind is :split {
-      mesh.reserve(names.second, job.strip)
-    } else {
-      mesh.directory.get(names.second)
-    }
-  }
-
-  if job.first == nowhere or job.second == nowhere { job.strip = no_strip }
-}
-
-fn look_up(mesh: Mesh, edits: [Edit], edit jobs: [Job], edit names: [Names]) {
-  for k in 0..edits.size + lead {
-    if k < edits.size {
-      (jobs[k].kind, names[k]) = if editor.as_step(edits[k]) is some(step) {
-        names_in(step)
-      } else {
-        (Kind.deed, Names {})
+// Fills in some of the round's jobs, which begin at `first` among all of them.
+fn look_up(mesh: Mesh, edits: [Edit], starts: [u32], first: Int, edit jobs: [Job]) {
+  var owner = starts.partition_point(start => start <= first) - 1
+  for k in 0..jobs.size + lead {
+    if k < jobs.size {
+      while starts[owner + 1] <= first + k {
+        owner += 1
+        if edits.get(owner + lead) is some(:deed(later)) { prefetch_lists(later.value) }
       }
 
-      mesh.directory.prefetch(names[k].first)
-      mesh.directory.prefetch(names[k].second)
+      jobs[k] = Job(u32(owner), editor.clause_at(edits[owner], first + k - starts[owner]))
+      mesh.directory.prefetch(jobs[k].first_id)
+      mesh.directory.prefetch(jobs[k].second_id)
     }
 
     if k >= lead {
-      edit job = jobs[k - lead]
-      if job.kind is :deed {
-        job = Job { kind: :deed }
-      } else {
-        find_slots(mesh, edit job, names[k - lead], () => editor.as_step(edits[k - lead]))
-      }
+      (place, its_owner) = (first + k - lead, jobs[k - lead].owner)
+      find_slots(
+        mesh,
+        edit jobs[k - lead],
+        () => editor.clause_at(edits[its_owner], place - starts[its_owner]),
+      )
     }
-  }
-}
-
-// Each thread takes the clauses of `share` edits.
-fn Plan.look_up_clauses(edit self, mesh: Mesh, edits: [Edit], share: Size) {
-  @starts.grow_to(edits.size + 1, 0)
-  var count: Size = 0
-  for k, change in edits {
-    if change is :deed(deed) { count += editor.clause_count(deed.value) }
-    @starts[k + 1] = count
-  }
-
-  @clauses.grow_to(count, Clause {})
-  @clauses.truncate(count)
-  bounds =
-    List.filled_by(edits.size.ceil_div(share) + 1, part => @starts[min(part * share, edits.size)])
-  parallel.parts(edit @clauses, bounds, (part, edit clauses) => {
-    name_clauses(edits.chunk_up_to(part, share), edit clauses)
-    find_clause_slots(mesh, edits.chunk_up_to(part, share), edit clauses)
-  })
-}
-
-fn name_clauses(edits: [Edit], edit clauses: [Clause]) {
-  var at = 0
-  for k, change in edits {
-    if edits.get(k + lead) is some(:deed(later)) { prefetch_lists(later.value) }
-
-    :deed(deed) = change else continue
-    for i, survey in deed.surveys { clauses[at + i] = check_of(survey.parcel) }
-    at += deed.surveys.size
-    for i, step in deed.steps {
-      (kind, names) = names_in(step)
-      clauses[at + i] = Clause { job: Job { kind }, names }
-    }
-
-    at += deed.steps.size
-    for i, area in deed.areas { clauses[at + i] = check_of(area.parcel) }
-    at += deed.areas.size
   }
 }
 
@@ -188,75 +124,76 @@ pub inline fn prefetch_lists(deed: Deed) {
   deed.areas.prefetch(0)
 }
 
-fn find_clause_slots(mesh: Mesh, edits: [Edit], edit clauses: [Clause]) {
-  var at = 0
-  for change in edits {
-    :deed(deed) = change else continue
-    for i in 0..editor.clause_count(deed.value) {
-      if clauses.get(at + lead) is some(later) {
-        mesh.directory.prefetch(later.names.first)
-        mesh.directory.prefetch(later.names.second)
-      }
-
-      edit clause = clauses[at]
-      find_slots(mesh, edit clause.job, clause.names, () => deed.steps.get(i - deed.surveys.size))
-      at += 1
-    }
-  }
-}
-
-fn check_of(id: ParcelId) -> Clause {
-  Clause { job: Job { kind: :check }, names: Names { first: id, second: id } }
-}
-
-inline fn names_in(step: Step) -> (Kind, Names) {
-  match step {
-    :split(split) => (Kind.split, Names { first: split.parcel, second: split.new_parcel })
-    :merge(merge) => (Kind.merge, Names { first: merge.parcel, second: merge.absorbed })
-    :move_corner(move) => (Kind.move_corner, Names { first: move.parcel, second: move.parcel })
-  }
-}
-
-// A long parcel isn't in any one strip, so there it goes by the job's step. A check has none.
-inline fn find_slots(mesh: Mesh, edit job: Job, names: Names, step_of: fn() -> Step?) {
-  job.first = mesh.directory.get(names.first)
-  job.second = mesh.directory.get(names.second)
+// A long parcel isn't in any one strip, so there a job goes by where its clause is.
+inline fn find_slots(mesh: Mesh, edit job: Job, clause_of: fn() -> Clause) {
+  job.first = mesh.directory.get(job.first_id)
+  job.second = mesh.directory.get(job.second_id)
   job.strip = u8(job.first.strip())
   if not job.first.is_long() { return }
-  job.strip = match step_of() {
-    some(:split(split)) => u8(mesh.strips.of(split.from))
-    some(:merge(_)) => 0  // No worker can make it anyway.
-    some(:move_corner(move)) => u8(mesh.strips.of(move.from))
-    none => no_strip
+  job.strip = match clause_of() {
+    :step(:split(split)) => u8(mesh.strips.of(split.from))
+    :step(:merge(_)) => 0  // No worker can make it anyway.
+    :step(:move_corner(move)) => u8(mesh.strips.of(move.from))
+    :check(_) => no_strip
+  }
+}
+
+// An id that isn't listed yet may be given out by a split, so those jobs are taken in order.
+fn Plan.reserve_ids(edit self, edit mesh: Mesh) {
+  pick(@jobs.size, k => @jobs[k].lacks_slot(), edit @picked)
+  for turn, k in @picked {
+    if @picked.get(turn + lead) is some(later) { mesh.directory.prefetch(@jobs[later].second_id) }
+
+    reserve_for(edit mesh, edit @jobs[k])
+  }
+}
+
+inline fn reserve_for(edit mesh: Mesh, edit job: Job) {
+  // An id that has only been listed since the round began has a vacant piece, so it isn't long.
+  if job.first == nowhere {
+    job.first = mesh.directory.get(job.first_id)
+    job.strip = u8(job.first.strip())
+  }
+
+  if job.first != nowhere and job.second == nowhere {
+    job.second = if job.kind is :split {
+      mesh.reserve(job.second_id, job.strip)
+    } else {
+      mesh.directory.get(job.second_id)
+    }
+  }
+
+  if job.lacks_slot() { job.strip = no_strip }
+}
+
+// An edit starts where the first of its jobs that has a strip does. A plain edit with none names a
+// parcel that can't exist. A deed with none still has to be tried, and any worker will do.
+fn Plan.choose_strips(edit self, edit_count: Size) {
+  @strips.clear()
+  @strips.grow_to(edit_count, no_strip)
+  for k in @deeds { @strips[k] = 0 }
+  for job in reverse @jobs {
+    if job.strip != no_strip { @strips[job.owner] = job.strip }
   }
 }
 
 // Takes the ids of absorbed parcels and refused splits out of the directory, unless a later edit
 // has used them. The edits that a cancel has left out of `standings` weren't made either.
 pub fn Plan.unlist_vacant(edit self, edit mesh: Mesh, standings: [Standing]) {
-  pick(@jobs.size, k => may_leave_vacant(@jobs[k].kind, standings, k), edit @picked)
+  pick(@jobs.size, k => @jobs[k].may_leave_vacant(standings), edit @picked)
   for turn, k in @picked {
     if @picked.get(turn + lead) is some(later) {
-      mesh.directory.prefetch(@names[later].second)
+      mesh.directory.prefetch(@jobs[later].second_id)
       mesh.editor.store.prefetch_piece(@jobs[later].second)
     }
 
-    mesh.unlist_if_vacant(@names[k].second)
-  }
-
-  if @clauses.is_empty() { return }
-  for k in 0..@jobs.size {
-    for clause in @clauses_of(k) {
-      if may_leave_vacant(clause.job.kind, standings, k) {
-        mesh.unlist_if_vacant(clause.names.second)
-      }
-    }
+    mesh.unlist_if_vacant(@jobs[k].second_id)
   }
 }
 
-inline fn may_leave_vacant(kind: Kind, standings: [Standing], k: Int) -> Bool {
-  is_made = standings.get(k) is some(:made)
-  ((kind is :merge) & is_made) | ((kind is :split) & (not is_made))
+inline fn Job.may_leave_vacant(self, standings: [Standing]) -> Bool {
+  is_made = standings.get(@owner) is some(:made)
+  ((@kind is :merge) & is_made) | ((@kind is :split) & (not is_made))
 }
 
 // Lists the numbers below `count` that pass a test, without a branch that could be mispredicted.
@@ -291,7 +228,7 @@ pub spec fn is_rising(numbers: [u32]) -> Bool {
 const border_weight = 4
 
 // Returns the borders of a run of strips for each worker, from 0 to `strip_count`. The runs have
-// about as many jobs and clauses each, and their borders keep away from busy strips.
+// about as many jobs and deeds each, and their borders keep away from busy strips.
 pub fn Plan.borders(self, strip_count: Size, worker_count: Size) -> List<Int> {
   require worker_count > 0
 
@@ -302,7 +239,7 @@ pub fn Plan.borders(self, strip_count: Size, worker_count: Size) -> List<Int> {
 
   var counts = [0; 256]
   for job in @jobs { counts[job.strip] += 1 }
-  for clause in @clauses { counts[clause.job.strip] += 1 }
+  for k in @deeds { counts[@strips[k]] += 1 }
 
   var borders: List<Int> = [0]
   for workers_left in reverse 2..worker_count + 1 {

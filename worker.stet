@@ -3,7 +3,7 @@ import ./editor { Edit, Editor, Refusal, Step }
 import ./geometry
 import ./long { Long }
 import ./piece { Slot, Stamp }
-import ./plan as planning { Clause, Job, Plan }
+import ./plan as planning { Job, Plan }
 import ./referee { Standing }
 import ./ring
 import ./store { OutOfReach, Store }
@@ -29,8 +29,8 @@ pub spec fn Worker.has(self, k: Int) -> Bool {
   any each in @queue { each == k }
 }
 
-pub spec fn Worker.has_just(self, jobs: [Job], start: Int, end: Int) -> Bool {
-  every k, job in jobs { @has(k) == (start <= job.strip < end) }
+pub spec fn Worker.has_just(self, strips: [u8], start: Int, end: Int) -> Bool {
+  every k, strip in strips { @has(k) == (start <= strip < end) }
 }
 
 pub spec fn Worker.reports(self, k: Int, standing: Standing) -> Bool {
@@ -38,12 +38,12 @@ pub spec fn Worker.reports(self, k: Int, standing: Standing) -> Bool {
 }
 
 // Takes on the edits that start in the strips from `start` up to `end`.
-pub fn Worker.take_on(edit self, jobs: [Job], start: Int, end: Int, first_stamp: Stamp) {
-  claim @has_just(jobs, start, end), @standings.is_empty(), @first_stamp == first_stamp
+pub fn Worker.take_on(edit self, strips: [u8], start: Int, end: Int, first_stamp: Stamp) {
+  claim @has_just(strips, start, end), @standings.is_empty(), @first_stamp == first_stamp
 
   @standings.clear()
   @first_stamp = proof_only(first_stamp)
-  planning.pick(jobs.size, k => (start <= jobs[k].strip) & (jobs[k].strip < end), edit @queue)
+  planning.pick(strips.size, k => (start <= strips[k]) & (strips[k] < end), edit @queue)
 }
 
 pub fn Worker.has_work_left(self) -> Bool { @standings.size < @queue.size }
@@ -57,13 +57,8 @@ pub fn Worker.work_shift(edit self, edits: [Edit], plan: Plan, first_stamp: Stam
   claim (old @standings).is_prefix_of(@standings)
 
   // An edit's stamp comes from its place in the list, and its standing from its own try.
-  claim before try_edit(_, stamp, change, job) {
-    edits.get(stamp - first_stamp) == change and plan.jobs.get(stamp - first_stamp) == job
-  }
-
-  claim before try_edit(_, stamp, _, job, clauses) {
-    if job.kind is :deed { clauses == plan.clauses_of(stamp - first_stamp) }
-  }
+  claim before try_edit(_, stamp, change) { edits.get(stamp - first_stamp) == change }
+  claim before try_edit(_, stamp, _, jobs) { jobs == plan.jobs_of(stamp - first_stamp) }
 
   claim every turn in first_turn..@standings.size {
     @standings[turn] is :undone or any try_edit(_, stamp) returned standing {
@@ -74,7 +69,6 @@ pub fn Worker.work_shift(edit self, edits: [Edit], plan: Plan, first_stamp: Stam
   // No try goes unreported. An edit that was made, and stood as undone, would be made twice.
   claim every try_edit(_, stamp) returned standing { @reports(stamp - first_stamp, standing) }
 
-  jobs = plan.jobs[..]
   @editor.store.effort = 0
   while @has_work_left() and @editor.store.effort < @shift_effort {
     if @editor.store.claim_count() > @most_claims {
@@ -84,8 +78,7 @@ pub fn Worker.work_shift(edit self, edits: [Edit], plan: Plan, first_stamp: Stam
 
     (turn, k) = (@standings.size, @queue[@standings.size])
     look_ahead(@editor.store, @queue[turn..], edits, plan)
-    clauses = if jobs[k].kind is :deed { plan.clauses_of(k) } else { [] }
-    @standings.push(try_edit(edit @editor, first_stamp + k, edits[k], jobs[k], clauses, longs))
+    @standings.push(try_edit(edit @editor, first_stamp + k, edits[k], plan.jobs_of(k), longs))
   }
 }
 
@@ -101,8 +94,7 @@ inline fn try_edit(
   edit editor: Editor,
   stamp: Stamp,
   change: Edit,
-  job: Job,
-  clauses: [Clause],
+  jobs: [Job],
   longs: [Long],
 ) -> Standing {
   claim (result is :made) == (Editor.attempt(change: change) returned _)
@@ -113,7 +105,7 @@ inline fn try_edit(
   claim if result is :refused(_) { editor.store.has_contents_of(old editor.store) }
 
   editor.store.begin(stamp)
-  editor.attempt(change, job, clauses, longs) catch halt {
+  editor.attempt(change, jobs, longs) catch halt {
     match halt {
       Refusal(reason) => {
         editor.store.undo_changes()
@@ -129,23 +121,25 @@ inline fn try_edit(
   :made
 }
 
-// An edit finds what it needs by a chain of four trips to memory, each of which takes about as long
+// An edit finds what it needs by a chain of five trips to memory, each of which takes about as long
 // as a whole edit. So each trip is started a few turns before the next.
 inline fn look_ahead(store: Store, queue: [u32], edits: [Edit], plan: Plan) {
+  if queue.get(15) is some(k) { plan.prefetch_jobs(k) }
+
   if queue.get(12) is some(k) {
     edits.prefetch(k)
-    each_job(plan, k, job => {
+    for job in plan.jobs_of(k) {
       store.prefetch_piece(job.first)
       store.prefetch_piece(job.second)
-    })
+    }
   }
 
   if queue.get(9) is some(k) {
     if edits[k] is :deed(deed) { planning.prefetch_lists(deed.value) }
-    each_job(plan, k, job => {
+    for job in plan.jobs_of(k) {
       store.prefetch_sides(job.first)
       store.prefetch_sides(job.second)
-    })
+    }
   }
 
   if queue.get(6) is some(k) {
@@ -157,19 +151,13 @@ inline fn look_ahead(store: Store, queue: [u32], edits: [Edit], plan: Plan) {
   }
 }
 
-// Visits edit k's job, or for a deed, those of its clauses.
-inline fn each_job(plan: Plan, k: Int, visit: fn(Job)) {
-  if plan.jobs[k].kind is not :deed { return visit(plan.jobs[k]) }
-  for clause in plan.clauses_of(k) { visit(clause.job) }
-}
-
 // Visits the neighbors that edit k is likely to change.
 inline fn each_neighbor(store: Store, change: Edit, plan: Plan, k: Int, visit: fn(Slot)) {
   if change is :deed(deed) {
-    clauses = plan.clauses_of(k)[deed.surveys.size..]
-    for i, step in deed.steps { each_neighbor_of(store, step, clauses[i].job, visit) }
+    jobs = plan.jobs_of(k)[deed.surveys.size..]
+    for i, step in deed.steps { each_neighbor_of(store, step, jobs[i], visit) }
   } else if editor.as_step(change) is some(step) {
-    each_neighbor_of(store, step, plan.jobs[k], visit)
+    each_neighbor_of(store, step, plan.jobs_of(k)[0], visit)
   }
 }
 
