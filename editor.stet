@@ -33,13 +33,13 @@ pub data Deed { surveys: List<Survey> = [], steps: List<Step> = [], areas: List<
 
 pub type Step = split(Split) | merge(Merge) | move_corner(Move)
 
-// Returns what a plain edit does, or none for a deed.
-pub inline fn as_step(change: Edit) -> Step? {
+// Returns what a plain edit does.
+pub inline fn as_step(change: Edit) -> Step {
   match change {
     :split(split) => :split(split)
     :merge(merge) => :merge(merge)
     :move_corner(move) => :move_corner(move)
-    :deed(_) => none
+    :deed(_) => panic("a deed isn't one step")
   }
 }
 
@@ -50,7 +50,7 @@ pub type Clause = step(Step) | check(ParcelId)
 
 // A deed has its surveys, then its steps, and then its areas. A plain edit is its own only clause.
 pub inline fn clause_at(change: Edit, place: Int) -> Clause {
-  :deed(deed) = change else return :step(as_step(change) else panic("a plain edit is a step"))
+  :deed(deed) = change else return :step(as_step(change))
   (first_step, first_area) = (deed.surveys.size, deed.surveys.size + deed.steps.size)
   if place < first_step { return :check(deed.surveys[place].parcel) }
   if place < first_area { return :step(deed.steps[place - first_step]) }
@@ -99,12 +99,8 @@ pub inline fn Editor.attempt(edit self, change: Edit, jobs: [Job], longs: [Long]
 
   claim if succeeds { @store.own_area() == old @store.own_area() }
 
-  match change {
-    :split(split) => @split_within_lanes(split, jobs[0], longs)
-    :merge(_) => @merge_pieces(jobs[0].first, jobs[0].second)
-    :move_corner(move) => @move_within_boxes(move, jobs[0].first, longs)
-    :deed(deed) => @attempt_deed(deed.value, jobs, longs)
-  }
+  if change is :deed(deed) { return @attempt_deed(deed.value, jobs, longs) }
+  @attempt_step(as_step(change), jobs[0], longs)
 }
 
 // A worker only changes pieces, so the store's log is enough to undo all of the steps.
@@ -140,14 +136,35 @@ fn Editor.attempt_deed(edit self, deed: Deed, jobs: [Job], longs: [Long])
   @check_areas(deed.areas, k => jobs[first_area + k].first, longs)
 }
 
-fn Editor.attempt_step(edit self, step: Step, job: Job, longs: [Long]) fails Refusal | OutOfReach {
+// A worker can't change an envelope, so a step that leaves a misfit is out of its reach.
+inline fn Editor.attempt_step(edit self, step: Step, job: Job, longs: [Long])
+    fails Refusal | OutOfReach {
   claim if succeeds { @store.own_area() == old @store.own_area() }
 
   if job.lacks_slot() { fail Refusal.no_such_parcel }
+  @misfits.clear()
   match step {
-    :split(split) => @split_within_lanes(split, job, longs)
+    :split(split) => @split_piece(split, job.first, job.second, longs)
     :merge(_) => @merge_pieces(job.first, job.second)
-    :move_corner(move) => @move_within_boxes(move, job.first, longs)
+    :move_corner(move) => {
+      if not job.first.is_long() { @claim_parcel(job.first) }
+      @move_corner(move, job.first, longs)
+    }
+  } catch Refusal(reason) {
+    if @is_sure_of(reason, job) { fail reason } else { fail OutOfReach {} }
+  }
+
+  if not @misfits.is_empty() { fail OutOfReach {} }
+}
+
+// A worker can't trust that an edge outside its envelope hits nothing, or that a long parcel lacks
+// a corner, since an older edit could change that without claiming any piece that this one has. But
+// a move that overlaps is refused for that, whatever else it would hit.
+fn Editor.is_sure_of(self, reason: Refusal, job: Job) -> Bool {
+  match reason {
+    :would_overlap if job.kind is :move_corner => true
+    :no_such_corner => not job.first.is_long()
+    else => @misfits.is_empty()
   }
 }
 

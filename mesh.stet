@@ -104,11 +104,15 @@ fn Mesh.attempt(edit self, change: Edit) fails Refusal | OutOfReach {
     Mesh.finish_layout returned _ or @own_area() == old @own_area()
   }
 
-  match change {
+  if change is :deed(deed) { return @attempt_with_journal(deed.value) }
+  @attempt_step(editor.as_step(change))
+}
+
+inline fn Mesh.attempt_step(edit self, step: Step) fails Refusal | OutOfReach {
+  match step {
     :split(split) => @split(split)
     :merge(merge) => @merge(merge)
     :move_corner(move) => @move_corner(move)
-    :deed(deed) => @attempt_deed(deed.value)
   }
 }
 

@@ -60,6 +60,8 @@ pub inline fn Plan.prefetch_jobs(self, k: Int) { @jobs.prefetch(@starts[k]) }
 const lead = 16
 
 pub fn Plan.make(edit self, edit mesh: Mesh, edits: [Edit], thread_count: Size) {
+  claim @strips.size == edits.size
+
   @make_room(edits)
   starts = @starts[..edits.size + 1]
   edit jobs = @jobs[..]

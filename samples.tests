@@ -60,7 +60,7 @@ pub fn split(parcel: Int, from: Point, to: Point, new_parcel: Int) -> Edit {
 pub fn merge(parcel: Int, absorbed: Int) -> Edit { :merge(Merge { parcel, absorbed }) }
 
 pub fn deed(plain: [Edit], take areas: List<Area> = [], take surveys: List<Survey> = []) -> Edit {
-  steps = plain.map(change => editor.as_step(change) else panic("a step isn't a deed"))
+  steps = plain.map(change => editor.as_step(change))
   :deed(Box.of(Deed { surveys, steps, areas }))
 }
 

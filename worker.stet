@@ -156,8 +156,8 @@ inline fn each_neighbor(store: Store, change: Edit, plan: Plan, k: Int, visit: f
   if change is :deed(deed) {
     jobs = plan.jobs_of(k)[deed.surveys.size..]
     for i, step in deed.steps { each_neighbor_of(store, step, jobs[i], visit) }
-  } else if editor.as_step(change) is some(step) {
-    each_neighbor_of(store, step, plan.jobs_of(k)[0], visit)
+  } else {
+    each_neighbor_of(store, editor.as_step(change), plan.jobs_of(k)[0], visit)
   }
 }
 

@@ -2,7 +2,7 @@
 // the journal has the rest of what they change.
 part of mesh
 
-fn Mesh.attempt_deed(edit self, deed: Deed) fails Refusal | OutOfReach {
+fn Mesh.attempt_with_journal(edit self, deed: Deed) fails Refusal | OutOfReach {
   claim if fails {
     Mesh.undo_journal returned _ and @longs.all == old @longs.all
   }
@@ -13,7 +13,7 @@ fn Mesh.attempt_deed(edit self, deed: Deed) fails Refusal | OutOfReach {
   }
 
   @open_journal()
-  @carry_out(deed) catch halt {
+  @attempt_deed(deed) catch halt {
     @undo_journal()
     fail halt
   }
@@ -21,7 +21,7 @@ fn Mesh.attempt_deed(edit self, deed: Deed) fails Refusal | OutOfReach {
   @close_journal()
 }
 
-fn Mesh.carry_out(edit self, deed: Deed) fails Refusal | OutOfReach {
+fn Mesh.attempt_deed(edit self, deed: Deed) fails Refusal | OutOfReach {
   claim if succeeds {
     Mesh.finish_layout returned _ or @own_area() == old @own_area()
   }
@@ -52,14 +52,6 @@ fn Mesh.carry_out(edit self, deed: Deed) fails Refusal | OutOfReach {
   }
 
   @editor.check_areas(deed.areas, k => @directory.get(deed.areas[k].parcel), @longs.all)
-}
-
-fn Mesh.attempt_step(edit self, step: Step) fails Refusal | OutOfReach {
-  match step {
-    :split(split) => @split(split)
-    :merge(merge) => @merge(merge)
-    :move_corner(move) => @move_corner(move)
-  }
 }
 
 // A deed may have any number of steps, and each would be slower than the last if a piece could go

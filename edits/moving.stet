@@ -2,28 +2,6 @@
 // stays where it was, then the parcels still tile the same land, so no others have to be read.
 part of editor
 
-// A worker can't change a box or a lane. Nor can it trust that an edge outside its own hits
-// nothing, or that a long parcel lacks a corner, since an older edit could change that without
-// claiming any piece that this one has.
-fn Editor.move_within_boxes(edit self, move: Move, listed: Slot, longs: [Long])
-    fails Refusal | OutOfReach {
-  claim if succeeds { @store.own_area() == old @store.own_area() }
-
-  @misfits.clear()
-  if not listed.is_long() { @claim_parcel(listed) }
-  @move_corner(move, listed, longs) catch Refusal(reason) {
-    is_sure = match reason {
-      :would_overlap => true
-      :no_such_corner => not listed.is_long()
-      else => @misfits.is_empty()
-    }
-
-    if is_sure { fail reason } else { fail OutOfReach {} }
-  }
-
-  if not @misfits.is_empty() { fail OutOfReach {} }
-}
-
 // `listed` is the slot that the directory has for the parcel. If that's a piece, it's claimed
 // already.
 pub fn Editor.move_corner(edit self, move: Move, listed: Slot, longs: [Long])

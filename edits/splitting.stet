@@ -5,17 +5,6 @@
 // loses it stays simple and counterclockwise, the sliver was all its own, so no others are checked.
 part of editor
 
-// As with a move, a worker can neither make nor judge a bend that leaves its stretch's lane.
-inline fn Editor.split_within_lanes(edit self, split: Split, job: Job, longs: [Long])
-    fails Refusal | OutOfReach {
-  @misfits.clear()
-  @split_piece(split, job.first, job.second, longs) catch Refusal(reason) {
-    if @misfits.is_empty() { fail reason }
-  }
-
-  if not @misfits.is_empty() { fail OutOfReach {} }
-}
-
 pub fn Editor.split_piece(edit self, split: Split, slot: Slot, new_slot: Slot, longs: [Long])
     fails Refusal | OutOfReach {
   claim if succeeds { @store.own_area() == old @store.own_area() }
