@@ -1,11 +1,18 @@
 // Makes one edit at a time, by following links from the parcel that it names. The map is changed in
 // place, and a log keeps what's needed to undo that until the edit is committed.
-part edits/checking, edits/merging, edits/moving, edits/splitting, edits/stretches, refusal
+part edits/carrying_out
+part edits/checking
+part edits/merging
+part edits/moving
+part edits/splitting
+part edits/stretches
+part refusal
 
 import ./checks { Area, Survey }
 import ./directory { ParcelId }
 import ./geometry { Point, after, before }
 import ./long { Long }
+import ./mesh { Mesh }
 import ./piece { Piece, Side, Slot, nowhere }
 import ./plan { Job }
 import ./proofs/area { swept }
@@ -101,39 +108,6 @@ pub inline fn Editor.attempt(edit self, change: Edit, jobs: [Job], longs: [Long]
 
   if change is :deed(deed) { return @attempt_deed(deed.value, jobs, longs) }
   @attempt_step(as_step(change), jobs[0], longs)
-}
-
-// A worker only changes pieces, so the store's log is enough to undo all of the steps.
-fn Editor.attempt_deed(edit self, deed: Deed, jobs: [Job], longs: [Long])
-    fails Refusal | OutOfReach {
-  claim if succeeds { @store.own_area() == old @store.own_area() }
-
-  // The surveys come first, then each step once and in order, and then the areas. A deed is only
-  // made if all of those pass, and a refused step is the last that's tried.
-  claim before Editor.attempt_step(_, step) {
-    Editor.check_surveys(deed: deed) returned _
-      and deed.steps.get(Editor.attempt_step.calls.size) == step
-  }
-
-  claim before Editor.check_areas(_) { Editor.attempt_step.calls.size == deed.steps.size }
-  claim if succeeds {
-    Editor.check_surveys(deed: deed) returned _ and Editor.check_areas(areas: deed.areas) returned _
-  }
-
-  claim every Editor.attempt_step(_, _) failed _ { fails }
-  claim if fails Refusal(:at_step(position, _)) { Editor.attempt_step.calls.size == position + 1 }
-
-  (first_step, first_area) = (deed.surveys.size, deed.surveys.size + deed.steps.size)
-  @check_surveys(deed, k => jobs[k].first, longs)
-  already_crowded = @crowded.size
-  for k, step in deed.steps {
-    if @has_crowded_much(already_crowded) { fail OutOfReach {} }
-    @attempt_step(step, jobs[first_step + k], longs) catch Refusal(reason) {
-      fail Refusal.at_step(k, reason.cause())
-    }
-  }
-
-  @check_areas(deed.areas, k => jobs[first_area + k].first, longs)
 }
 
 // A worker can't change an envelope, so a step that leaves a misfit is out of its reach.

@@ -2,8 +2,9 @@
 part edits/deeds, edits/long_parcels, journal, layout, reading_back
 
 import parallel
+import ./checks { Area }
 import ./directory { Directory, ParcelId }
-import ./editor { Deed, Edit, Editor, Merge, Move, Refusal, Split, Step }
+import ./editor { Deed, Edit, Editor, Maker, Merge, Move, Refusal, Split, Step }
 import ./envelope { Envelope }
 import ./geometry { Bounds, Point }
 import ./lane { Lane }

@@ -26,32 +26,27 @@ fn Mesh.attempt_deed(edit self, deed: Deed) fails Refusal | OutOfReach {
     Mesh.finish_layout returned _ or @own_area() == old @own_area()
   }
 
-  // The surveys come first, then each step once and in order, and then the areas. A deed is only
-  // made if all of those pass, and a refused step is the last that's tried.
-  claim before Mesh.attempt_step(_, step) {
-    Editor.check_surveys(deed: deed) returned _
-      and deed.steps.get(Mesh.attempt_step.calls.size) == step
+  editor.carry_out(edit self, deed, @editor.crowded.size)
+}
+
+Mesh is Maker {
+  Context = Size  // This many pieces were listed as crowded before the deed.
+
+  spec fn land_area(self) -> Int { @own_area() }
+
+  fn check_start(edit self, deed: Deed, _already_crowded: Size) {
+    @editor.check_surveys(deed, k => @directory.get(deed.surveys[k].parcel), @longs.all)
   }
 
-  claim before Editor.check_areas(_) { Mesh.attempt_step.calls.size == deed.steps.size }
-  claim if succeeds {
-    Editor.check_surveys(deed: deed) returned _ and Editor.check_areas(areas: deed.areas) returned _
-  }
-
-  claim every Mesh.attempt_step(_, _) failed _ { fails }
-  claim if fails Refusal(:at_step(position, _)) { Mesh.attempt_step.calls.size == position + 1 }
-
-  @editor.check_surveys(deed, k => @directory.get(deed.surveys[k].parcel), @longs.all)
-  already_crowded = @editor.crowded.size
-  for k, step in deed.steps {
-    invariant Mesh.finish_layout returned _ or @own_area() == old @own_area()
-
-    @attempt_step(step) catch Refusal(reason) { fail Refusal.at_step(k, reason.cause()) }
+  fn make_step(edit self, step: Step, _place: Int, already_crowded: Size) {
+    @attempt_step(step)
     @refit_envelopes()
     if @editor.has_crowded_much(already_crowded) { @divide_newly_crowded(already_crowded) }
   }
 
-  @editor.check_areas(deed.areas, k => @directory.get(deed.areas[k].parcel), @longs.all)
+  fn check_end(edit self, areas: [Area], _already_crowded: Size) {
+    @editor.check_areas(areas, k => @directory.get(areas[k].parcel), @longs.all)
+  }
 }
 
 // A deed may have any number of steps, and each would be slower than the last if a piece could go
