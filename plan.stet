@@ -52,9 +52,12 @@ pub type Plan {
 pub fn Plan.new() -> Plan { Plan {} }
 
 // A deed has one for each of its surveys, steps and areas, in that order.
-pub inline fn Plan.jobs_of(self, k: Int) -> [Job] { @jobs[@starts[k]..@starts[k + 1]] }
+pub inline fn Plan.jobs_of(self, k: Int) -> [Job] {
+  // Most rounds have no deed, and then a worker is spared a trip to memory for `starts`.
+  if @deeds.is_empty() { @jobs[k..k + 1] } else { @jobs[@starts[k]..@starts[k + 1]] }
+}
 
-pub inline fn Plan.prefetch_jobs(self, k: Int) { @jobs.prefetch(@starts[k]) }
+pub inline fn Plan.prefetch_jobs(self, k: Int) { @jobs_of(k).prefetch(0) }
 
 // How many lookups are on their way from memory at once.
 const lead = 16

@@ -138,7 +138,7 @@ inline fn look_ahead(store: Store, queue: [u32], edits: [Edit], plan: Plan) {
     if edits[k] is :deed(deed) { planning.prefetch_lists(deed.value) }
     for job in plan.jobs_of(k) {
       store.prefetch_sides(job.first)
-      store.prefetch_sides(job.second)
+      if job.kind is :merge { store.prefetch_sides(job.second) }
     }
   }
 
