@@ -71,6 +71,10 @@ Editor is Maker {
   }
 
   fn make_step(edit self, step: Step, place: Int, brief: Brief) {
+    claim Editor.attempt_step.calls.size <= 1
+    claim if succeeds { Editor.attempt_step(step: step) returned _ }
+    claim if fails Refusal(_) { Editor.attempt_step(step: step) failed _ }
+
     if @has_crowded_much(brief.already_crowded) { fail OutOfReach {} }
     @attempt_step(step, brief.jobs[place], brief.longs)
   }

@@ -1,4 +1,4 @@
-// Making a deed on the whole map. Its steps share one stamp and one stretch of the store's log, and
+// Making a deed on the whole map. Its steps share one stamp and one part of the store's log, and
 // the journal has the rest of what they change.
 part of mesh
 
@@ -39,6 +39,10 @@ Mesh is Maker {
   }
 
   fn make_step(edit self, step: Step, _place: Int, already_crowded: Size) {
+    claim Mesh.attempt_step.calls.size <= 1
+    claim if succeeds { Mesh.attempt_step(step: step) returned _ }
+    claim if fails Refusal(_) { Mesh.attempt_step(step: step) failed _ }
+
     @attempt_step(step)
     @refit_envelopes()
     if @editor.has_crowded_much(already_crowded) { @divide_newly_crowded(already_crowded) }
