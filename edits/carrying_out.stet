@@ -19,12 +19,12 @@ pub trait Maker {
 pub fn carry_out<M: Maker>(edit maker: M, deed: Deed, context: M.Context)
     fails Refusal | OutOfReach {
   // The surveys come first, then each step once and in order, and then the areas. A deed is only
-  // made if all of those pass, and a refused step is the last that's tried.
+  // made if all of those pass, and a refused step is the last that's tried. Each caller claims
+  // that the areas come last, since that claim is rejected here once the package is a dependency.
   claim before try_step(_, step) {
     Editor.check_surveys(deed: deed) returned _ and deed.steps.get(try_step.calls.size) == step
   }
 
-  claim before Editor.check_areas(_) { try_step.calls.size == deed.steps.size }
   claim if succeeds {
     Editor.check_surveys(deed: deed) returned _ and Editor.check_areas(areas: deed.areas) returned _
   }
@@ -54,6 +54,7 @@ inline fn try_step<M: Maker>(edit maker: M, step: Step, place: Int, context: M.C
 fn Editor.attempt_deed(edit self, deed: Deed, jobs: [Job], longs: [Long])
     fails Refusal | OutOfReach {
   claim if succeeds { @store.own_area() == old @store.own_area() }
+  claim before Editor.check_areas(_) { try_step.calls.size == deed.steps.size }
 
   carry_out(edit self, deed, Brief { jobs, longs, already_crowded: @crowded.size })
 }

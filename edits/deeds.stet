@@ -26,6 +26,8 @@ fn Mesh.attempt_deed(edit self, deed: Deed) fails Refusal | OutOfReach {
     Mesh.finish_layout returned _ or @own_area() == old @own_area()
   }
 
+  claim before Editor.check_areas(_) { editor.try_step.calls.size == deed.steps.size }
+
   editor.carry_out(edit self, deed, @editor.crowded.size)
 }
 
