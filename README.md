@@ -1,12 +1,16 @@
 # parcels
 
-A Stet package that splits, merges and adjusts the parcels of one land map on several threads at once. Each edit claims pieces of the map as it finds them, and keeps an undo log. When two want the same one, the younger backs off and tries again. You get the commit order back, and replaying it gives exactly the same map. A deed is an edit of several steps, which stand or fall together.
+This Stet package keeps a map of land parcels, and changes their boundaries. It's for programs such as a land registry's, which have thousands of changes to apply and can't tell beforehand which neighbors each will touch. You give it a list of changes, and it makes them on several threads at once. The result is the same as if they had been made one at a time, in your order. A change that would leave a gap or an overlap is refused, with its reason.
 
-## Using it
+A *parcel* is a polygon with an id. Its *corners* have whole-number coordinates, and a *side* runs from one corner to the next. An *edit* is one change, such as splitting a parcel, merging two or moving a corner. A *batch* is a list of edits. Each edit is either *committed*, which makes it part of the map, or *refused*, which changes nothing. Every area is given as a *doubled area*, since twice a parcel's area is always a whole number.
+
+## Applying a batch
+
+Add the package to your project:
 
     stet add PATH/TO/THIS/FOLDER registry/parcels
 
-Then write `trusted` at the end of its line in your package.stet, since only a trusted package may ask how many cores there are.
+That says that the package isn't trusted yet. Write `trusted` at the end of its line in your package.stet, since only a trusted package may ask how many cores there are. Then put this in src/main.stet:
 
 ```stet
 import registry/parcels { Edit, Land, Merge, Move, Parcel, Point, Split }
@@ -26,32 +30,48 @@ fn main() {
   ]
 
   report = land.apply_all(edits)
-  Console.print("commit order: {report.commit_order}")  // [0, 1]
-  for refused in report.refused { Console.print("edit {refused.index}: {refused.reason}") }
-  for parcel in land.parcels() { Console.print("{parcel.id}: {parcel.doubled_area()} / 2") }
+  Console.print("committed: {report.commit_order}")
+  for refused in report.refused { Console.print("refused {refused.index}: {refused.reason}") }
+  for parcel in land.parcels() {
+    Console.print("parcel {parcel.id} has doubled area {parcel.doubled_area()}")
+  }
 }
+```
+
+`stet run` prints:
+
+```text
+committed: [0, 1]
+refused 2: there is no such parcel
+parcel 1 has doubled area 25
+parcel 2 has doubled area 180
+parcel 3 has doubled area 195
 ```
 
 | Call | What it does |
 |-|-|
-| `Land.of(parcels)` | Links simple polygons into a map. They have to fit corner to corner, with no gap or overlap. |
-| `land.apply_all(edits)` | Runs a batch on every core, or on `max_threads`. Its report has the commit order, the refusals and the collisions. |
-| `land.apply(change)` | Applies one edit or deed on this thread, or fails with the reason. A replay is a loop over this. |
+| `Land.of(parcels)` | Makes a map. No parcel may cross or touch itself, and they have to fit corner to corner, with no gap or overlap. |
+| `land.apply_all(edits)` | Runs a batch on every core, or on `max_threads`, and returns a report. |
+| `land.apply(change)` | Applies one edit on this thread, or fails with the reason. |
 | `land.parcel(id)`, `land.parcels()`, `land.doubled_area()` | Read the map. Compare two maps by their `parcels()`. |
 | `made_up.land(…)`, `made_up.edits(…)` | Make up a map and edits from a seed. They're in `registry/parcels/made_up`. |
 
 | Edit | What it does | Refused if |
 |-|-|-|
-| `:split` | Cuts straight between two points of a parcel's boundary, or just off it. The right side gets the new id. | the cut isn't strictly inside, the id is in use, or a side can't bend |
+| `:split` | Makes a straight *cut* between two points of a parcel's boundary. The part on the right gets the new id. | the cut isn't strictly inside, or the id is in use |
 | `:merge` | Adds one parcel to its neighbor. | they share no side, or together would surround a parcel |
-| `:move_corner` | Moves a corner for every parcel that shares it. | boundaries would cross or touch, or the map's outline would change |
-| `:deed` | Checks its surveys, makes its steps, and checks its areas. | any one of those fails, and then nothing is changed |
+| `:move_corner` | Moves a corner for every parcel that shares it. | boundaries would cross or touch, or the map's outer boundary, its *outline*, would change |
 
-An edit's age is its place in the list, and the first is the oldest. A batch is committed in that order, on any number of threads, so an edit may build on an earlier one.
+The report names each edit by its place in the list, from 0. That place is also its *age*, so the first edit is the oldest, and an edit may build on older ones.
+- `commit_order` lists the committed edits, oldest first. Calling `apply` for each of them is a *replay*, which gives the same map.
+- `refused` has the others. Each has its `reason`, and `commits_before`, the number of older edits that were committed.
+- `collisions` lists each time that two edits wanted the same part of the map. The younger one *backs off*, which means that it's undone and tried again later. That only costs time.
 
-If a batch's task is canceled or runs out of time, `apply_all` fails with `Canceled` within about half a second. **A deed that has begun may still be finished first,** however long it is, and each thread may have begun one. The failure's report has the oldest edits, which stay done, and the rest leave nothing behind.
+If a batch's task is canceled or runs out of time, `apply_all` fails with `Canceled` within about half a second. The failure's report has the oldest edits, which stay done, and the rest leave nothing behind.
 
-### Ending a cut just off a side
+For a larger example, run `stet run demo/main.stet` in this folder. It applies 5,000 made-up edits, and replays them.
+
+## Ending a cut just off a side
 
 Most slanted sides have no whole-number point between their corners. So an end of a cut may be *near* a side, inside the parcel or outside it. That means that some point of the side, whole-number or not, differs from it by less than one unit in x and also by less than one unit in y. The side *bends* to meet it: the point becomes a real corner, for the neighbor too, and their areas change by the sliver. Both ends are measured against the parcel as it was, and one that's exactly on the boundary bends nothing. Nor does a split that's refused.
 
@@ -64,24 +84,51 @@ Most slanted sides have no whole-number point between their corners. So an end o
 | The side is on the map's outline, so the map would gain or lose land | `:changes_outline` |
 | The bend would cross or touch another boundary, however far from the cut, or pass over a thin neighbor | `:would_overlap` |
 
-### Deeds
+To bend a side that's on the outline, load the land beyond it as a parcel too.
+
+## Making several changes as one
+
+A *deed* is an edit with several *steps*, which are all committed or all refused. Each step is a split, a merge or a move. A deed may also have *surveys*, which say what corners a parcel must have beforehand, and *areas*, which say how large one must be afterward. An edit that isn't a deed is a *plain* edit.
+
+This program cuts a field into three lots, as long as the last is large enough.
 
 ```stet
-deed = Deed {
-  surveys: [Survey { parcel: 1, corners: [at(0, 0), at(10, 0), at(10, 10), at(0, 10)] }],
-  steps: [
-    :split(Split { parcel: 1, from: at(3, 0), to: at(3, 10), new_parcel: 3 }),
-    :split(Split { parcel: 3, from: at(6, 0), to: at(6, 10), new_parcel: 4 }),
-  ],
-  areas: [Area { parcel: 4, least: 90, most: 100 }],
-}
+import registry/parcels { Area, Deed, Land, Parcel, Point, Split, Survey }
 
-land.apply(:deed(Box.of(deed))) catch refusal {
-  Console.print("{refusal}")  // area 0: area out of bounds
+fn at(x: i32, y: i32) -> Point { Point { x, y } }
+
+fn main() {
+  field = Parcel { id: 1, corners: [at(0, 0), at(10, 0), at(10, 10), at(0, 10)] }
+  var land = Land.of([field])
+
+  for least in [90, 80] {
+    deed = Deed {
+      surveys: [Survey { parcel: 1, corners: field.corners }],
+      steps: [
+        :split(Split { parcel: 1, from: at(3, 0), to: at(3, 10), new_parcel: 2 }),
+        :split(Split { parcel: 2, from: at(6, 0), to: at(6, 10), new_parcel: 3 }),
+      ],
+      areas: [Area { parcel: 3, least, most: 100 }],
+    }
+
+    Console.print("asking for at least {least}")
+    land.apply(:deed(Box.of(deed))) catch refusal { Console.print("refused at {refusal}") }
+    Console.print("doubled areas: {land.parcels().map(parcel => parcel.doubled_area())}")
+  }
 }
 ```
 
-Each list may have any length, or be left out. In a batch, a deed is one edit.
+It prints:
+
+```text
+asking for at least 90
+refused at area 0: area out of bounds
+doubled areas: [200]
+asking for at least 80
+doubled areas: [60, 60, 80]
+```
+
+Each list may have any length, or be left out. In a batch, a deed is one edit. **If the batch is canceled, a deed that has begun may still be finished first,** however long it is, and each thread may have begun one.
 
 | List | Each item | The refusal |
 |-|-|-|
@@ -91,58 +138,47 @@ Each list may have any length, or be left out. In a batch, a deed is one edit.
 
 **A deed only guards the parcels that it surveys.** A move changes every parcel that shares its corner, and swings each side from the next corner along. So survey all of those, or bound their areas.
 
-A plain edit's refusal is a bare case, such as `:no_such_parcel`. For either kind, `refusal.cause()` gives a `Cause`, which has a `name`, a `description` and a number.
+A position counts from 0 in its own list. A plain edit's refusal is a bare case, such as `:no_such_parcel`. For either kind, `refusal.cause()` gives a `Cause`, which has a `name`, a `description` and a number.
 
-## How it works
+## Speed
 
-A *piece* is a parcel's corners side by side in memory, with a link from each edge to the piece across it. A parcel that has or gains many corners, such as a road, is a chain of short pieces. An edit only claims those near it. Each piece has the age of the last edit to claim it, so checking for a conflict is one comparison.
-
-A batch goes in rounds of about 8,192 edits, where a deed counts as its surveys, steps and areas, and is never cut in two (batch.stet):
-1. Each worker is lent a band of the map, and makes the edits that start there, in place. They keep their claims and their undo logs.
-2. An edit that turns out to need more than its band, or to reshape a long parcel, is undone.
-3. The calling thread commits the edits in order of age, and tries each undone one again on the whole map. If that needs a piece which a younger edit holds, the younger backs off, along with any that built on it. Those are the report's collisions.
-
-It looks for a cancel before each of those retries, and whenever the workers have read about a million sides each. If there is one, it undoes the edits that aren't committed yet.
-
-A deed's steps share one age and one undo log, so a worker makes and undoes it like any other edit. On the whole map, a journal also keeps what the steps do to ids and long parcels (journal.stet).
-
-## The demo, and speed
-
-    stet build demo/main.stet -o tmp/demo && tmp/demo
-    stet build bench/main.stet -o tmp/bench && tmp/bench 100 5000 1
-    stet build bench/deeds.stet -o tmp/deeds && tmp/deeds 100 6 shuffled 4
-    stet build bench/bends.stet -o tmp/bends && tmp/bends 1000 up 4
-    stet build bench/roads.stet -o tmp/roads && tmp/roads widen 20000
-    sh test/whole_county.sh
-
-These times are from a machine with four cores, and up to double when it's busy. The county has 250,000 parcels, 100 of them roads with 200 to 2,000 corners. Half of each batch is bunched in five neighborhoods, and one edit in twenty is refused. Since these were timed, batches have become about 8% slower, loading about 10% slower, and the memory 4 MB larger.
+`sh test/whole_county.sh` times a made-up county of 250,000 parcels, 100 of them roads with 200 to 2,000 corners. These times are the medians of 21 runs on a shared machine with four cores, in January 2027. One run can differ by a third or more.
 
 | The county | Four cores | One core |
 |-|-:|-:|
-| `Land.of` | 30 ms | 64 ms |
-| `apply_all`, for 400 batches of 5,000 edits | 380 ms | 900 ms |
-| `parcels()` | 25 ms | 34 ms |
-| Peak memory, with the caller's own lists | 99 MB | 90 MB |
+| `Land.of` | 50 ms | 125 ms |
+| `apply_all`, for 400 batches of 5,000 edits | 680 ms | 1,500 ms |
+| `parcels()` | 36 ms | 55 ms |
+| Peak memory, with the caller's own lists | 102 MB | 96 MB |
 
-| Parcels | Edits in the batch | `apply_all` | `apply`, one at a time |
-|-:|-:|-:|-:|
-| 16 | 30 | 0.016 ms | 0.011 ms |
-| 10,000 | 5,000 | 2.2 ms | 2.0 ms |
-| 1,000,000 | 1,000,000 | 0.18 s | 1.4 s |
+The same edits take 2.7 s by `apply`. Deeds that each keep to one neighborhood take about as long as their steps would as plain edits.
 
-Threads pay when few edits have to be tried again, since one thread does that. So they gain little on a small map, or if many edits split or merge roads, or if one batch uses the same new id in places far apart. Nor do they gain if a batch sweeps across the map in order, each edit building on its neighbor's, since one retry then undoes many. The bands are fixed by the parcels that are loaded, so reload a map that has grown from just a few.
+Threads gain little when many edits have to be tried again, since one thread does that. That happens on a small map, and in a batch that splits or merges many roads, moves the corners of a road that has a long slanted side, uses the same new id in places far apart, or sweeps across the map with each edit building on the last. How a map can be shared among threads is fixed when it's loaded, so reload one that has grown from just a few parcels.
 
-A batch of deeds that each keep to one neighborhood takes about 1.0 to 1.3 times as long as their steps do as plain edits, and up to 1.6 times if they have only a step or two. Refusing a deed of two steps takes about 1 µs, on a map of a hundred parcels or a million. A survey or an area of a road reads all of it, so it collides with the younger edits along it.
+An edit takes longer the more corners its parcel has. So if you merge a long row of lots one by one, twice as many take four times as long. The programs in bench/ time roads, bends and deeds, and each says at its top how to run it. `sh slow/road_times.sh` checks the times of roads and of cancels.
 
-An edit of a long parcel still glances at each of its pieces, so it takes longer the more corners the parcel has. Merging a row of 40,000 lots into one parcel, one by one, takes about 3 s, and twice as many take four times as long. Splitting 1,000 lots along a road takes about 1 ms, and 100,000 take 0.1 s, or 1.7 s if each bend takes land from the road.
+## How it works
 
-Whatever was done to a road before, it's about as quick to edit as the same road freshly loaded. Cutting 40,000 lots along a road's one long side takes 0.75 s if it's slanted, and 0.5 s if it runs due east. While a parcel has such a long slanted side, threads gain little on moves of its other corners. `sh slow/road_times.sh` checks the times of roads and of cancels.
+The map is stored in *pieces*. A piece has a parcel's corners side by side in memory, with a link from each side to the piece across it. The pieces are grouped in parallel *strips* of the map.
+
+A *long* parcel, such as a road, is roughly one with more than 48 corners. It's stored as a chain of short pieces, which are its *stretches*. Each stretch lies inside an *envelope*, by which an edit skips those that are far away. The envelope is a *box* that's square to the axes. If the parcel has a long slanted side, it's narrowed by a *lane*, which runs the way that the stretch does.
+
+An edit *claims* each piece as it comes to it, by marking it with its age, and then *holds* it. So checking for a collision takes one comparison. The edit changes the piece in place, and keeps what was there in an *undo log*.
+
+A batch goes in *rounds* of about 8,192 edits (batch.stet). For that, a deed counts as its surveys, steps and areas, but is never cut in two.
+1. Each thread, or *worker*, is lent a run of strips, which is its *band*. It makes the edits that start there, and they keep their claims and their undo logs.
+2. An edit that turns out to need more than its band, or to reshape a long parcel, is undone.
+3. The calling thread commits the edits in order of age, and *retries* each undone one on the whole map. If that needs a piece which a younger edit holds, the younger backs off, along with any that built on it.
+
+The calling thread looks for a cancel before each retry, and whenever the workers have read about a million sides each. If there is one, it undoes the edits that aren't committed yet.
+
+A deed's steps share one age and one undo log, so a worker makes and undoes it like any other edit. On the whole map, a second log keeps what the steps do to ids and long parcels (journal.stet).
 
 ## What's proved, and what's tested
 
 The proofs cover a batch's report, who wins a collision, undoing, and the total area. **That an edit makes the right parcels, that parcels never overlap, and that a replay gives the same map are only tested.** So is the reason for a refusal, except where it says otherwise below. The proofs are about calls that return, so they don't rule out a panic, or an edit that never ends.
 
-A *long* parcel is, roughly, one with more than 48 corners. Its pieces are called *stretches*, and each has a *box* around it, by which an edit skips those that are far away. If the parcel has a long slanted side, each also has a tighter *lane*, which runs the way that it does.
+`stet prove` checks the proofs, and `stet test --scripts` runs the tests.
 
 ### Proved
 
@@ -160,8 +196,8 @@ A *long* parcel is, roughly, one with more than 48 corners. Its pieces are calle
 - An edit that's refused, or reaches past its worker's band, leaves every piece's corners and links as it found them, apart from undoing the younger edits that it beat. That it leaves no id or spare piece behind is only tested.
 - When an edit backs off, each of its pieces is restored, provided that any later edit's changes to that piece have been undone first. That they always have been is only tested.
 
-**Deeds** (editor.stet, edits/deeds.stet, edits/checking.stet, long.stet)
-- What's said above of an edit holds for a whole deed. One that's refused also leaves each long parcel's stretches, boxes and lanes as it found them.
+**Deeds** (edits/carrying_out.stet, edits/deeds.stet, edits/checking.stet, long.stet)
+- What's said above of an edit holds for a whole deed. One that's refused also leaves each long parcel's stretches and envelopes as it found them.
 - A deed's surveys are checked first, then each step is tried once and in order, and then its areas are checked. It only succeeds if all of those do. A refusal at a step has the position of the last step that was tried.
 - The surveys of a deed with a move only pass if each parcel that isn't long has exactly the corners listed.
 - The areas only pass if each parcel that isn't long is within its bounds. If such a parcel is named in the refusal, it's the first of them that's missing or out of bounds. Finding a parcel by its id, the area or the survey of a long parcel, the surveys of a deed with no move, and that a right survey passes are only tested.
@@ -182,8 +218,8 @@ The package panics if one of these is false.
 
 ### Only tested
 
-The tests compare the package with a plain model of polygons, and with one edit at a time. The scripts in test/ do the latter on real threads.
-- A batch gives the same map and the same refusals as its edits would one at a time, on any number of workers. That's a `tested claim` of `Crew.run`. Reserved ids, boxes, lanes and far stretches have tests of their own in batch.tests and bends.tests, since claims on pieces don't cover them.
+The tests compare the package with a slow, simple model of polygons (model.tests), and with one edit at a time. The scripts in test/ do the latter on real threads, and run the two programs above.
+- A batch gives the same map and the same refusals as its edits would one at a time, on any number of workers. That's a `tested claim` of `Crew.run`. New ids, envelopes and far stretches have tests of their own in batch.tests and bends.tests, since claims on pieces don't cover them.
 - A deed that isn't made leaves no id behind, and no other edit sees part of it. Shortening a long deed's undo log changes no piece.
 - Each edit or deed gives the right parcels, or is refused for the right reason, and parcels never overlap, even after a bend.
 - The total area is unchanged by a whole batch, and is the sum of the parcels' areas.
